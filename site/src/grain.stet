@@ -1,0 +1,20 @@
+// A grain of sediment, which remembers what it's made of and when it fell.
+
+pub table Stuff | label: Str    | hex: u32 {
+  pale_mud      | "pale mud"    | 0xb9a584
+  dark_mud      | "dark mud"    | 0x5f5044
+  red_ash       | "red ash"     | 0xe2482b
+  blue_ash      | "blue ash"    | 0x3f8fe0
+  gold_ash      | "gold ash"    | 0xf7b521
+  violet_ash    | "violet ash"  | 0x9b62dc
+  white_shell   | "white shell" | 0xfbf6ea
+  pink_shell    | "pink shell"  | 0xf9a3bd
+  food          | "food"        | 0x63c947
+}
+
+// `shade` makes each grain a little lighter or darker than its neighbors, and gives it its shape.
+// `event` numbers the ash fall, shell fall or bloom that brought it. Everyday mud has none.
+pub data Grain { stuff: Stuff, year: Int, shade: u8 = 128, event: Int? = none }
+
+// Food can be digested, and everything else is mineral.
+pub fn Grain.is_mineral(self) -> Bool { @stuff != :food }

@@ -1,0 +1,129 @@
+// Every grain that has landed, whether it lies in the bed or is passing through an animal. Other
+// modules can only move grains by these methods, so the rules here hold whatever they do.
+must only panic explicitly
+
+import ./column { Column }
+import ./grain { Grain }
+
+pub const width = 384
+pub const gut_count = 32
+
+pub type ColumnId = Int where 0 <= it < width
+pub type GutId = Int where 0 <= it < gut_count
+
+pub data Cell { x: ColumnId, row: Int }
+
+// All that an animal can do to the bed. A gut passes its grains in the order it swallowed them.
+pub type Act =
+  | swallow(gut: GutId, from: Cell)
+  | pass(gut: GutId, to: Cell)
+  | shove(from: Cell, to: Cell)
+
+// `fallen` lists every grain that ever landed. It's only for the proof, and is never stored.
+pub type Seabed {
+  pub readonly columns: List<Column>,
+  pub readonly guts: List<List<Grain>>,
+  fallen: ProofOnly<List<Grain>> = proof_only([]),
+} where columns.size == width and guts.size == gut_count
+  // No mineral grain is ever lost, copied, recolored or given another date.
+  claim every grain: Grain {
+    if grain.is_mineral() { copies(@columns, @guts, grain) == @fallen.count_of(grain) }
+  }
+
+// How many grains there are that match this one in every way.
+spec fn copies(columns: [Column], guts: [List<Grain>], grain: Grain) -> Int {
+  columns.sum(column => column.grains.count_of(grain)) + guts.sum(gut => gut.count_of(grain))
+}
+
+// Every grain that lacked oxygen in `earlier` is exactly where it was.
+pub spec fn Seabed.preserves(self, earlier: Seabed) -> Bool {
+  every x in 0..width { @columns[x].preserves(earlier.columns[x]) }
+}
+
+pub fn Seabed.new() -> Seabed {
+  Seabed { columns: List.filled(width, Column()), guts: List.filled(gut_count, List<Grain>()) }
+}
+
+// The cell just above the top of a column.
+pub fn Seabed.above(self, x: ColumnId) -> Cell { Cell { x, row: @columns[x].height() } }
+
+// The cell that holds a column's top grain.
+pub fn Seabed.top(self, x: ColumnId) -> Cell { Cell { x, row: @columns[x].height() - 1 } }
+
+pub fn Seabed.grain_at(self, cell: Cell) -> Grain? { @columns[cell.x].grains.get(cell.row) }
+
+pub fn Seabed.has_oxygen_at(self, cell: Cell) -> Bool { @columns[cell.x].has_oxygen_at(cell.row) }
+
+pub fn Seabed.has_room_at(self, cell: Cell) -> Bool { @columns[cell.x].has_room_at(cell.row) }
+
+pub fn Seabed.settle(edit self, x: ColumnId, grain: Grain) {
+  claim @fallen == old @fallen + [grain] and @guts == old @guts
+  claim @columns[x].grains == (old @columns)[x].grains + [grain]
+  claim every other in 0..width { other == x or @columns[other] == (old @columns)[other] }
+
+  @columns[x].settle(grain)
+  @fallen = proof_only(@fallen + [grain])
+}
+
+pub fn Seabed.move_front_toward(edit self, cell: Cell) {
+  claim @fallen == old @fallen and @guts == old @guts
+  claim every x in 0..width { @columns[x].grains == (old @columns)[x].grains }
+
+  @columns[cell.x].move_front_toward(cell.row)
+}
+
+// Carries out each act in turn, apart from those that need a cell that has no oxygen.
+pub fn Seabed.stir(edit self, acts: [Act]) {
+  claim @preserves(old self)
+  claim @fallen == old @fallen
+
+  for act in acts {
+    match act {
+      :swallow(gut, from) => @swallow(gut, from)
+      :pass(gut, to) => @pass(gut, to)
+      :shove(from, to) => @shove(from, to)
+    }
+  }
+}
+
+fn Seabed.swallow(edit self, gut: GutId, from: Cell) {
+  claim @preserves(old self) and @fallen == old @fallen
+  claim if old @has_oxygen_at(from) {
+    @guts[gut] == (old @guts)[gut] + [(old @columns)[from.x].grains[from.row]]
+  } else {
+    identical(self, old self)
+  }
+
+  if not @has_oxygen_at(from) { return }
+  @guts[gut].push(@columns[from.x].dig_out(from.row))
+}
+
+// Food that reaches the end of a gut is digested, and a mineral grain comes out as it went in.
+fn Seabed.pass(edit self, gut: GutId, to: Cell) {
+  spec waiting = (old @guts)[gut]
+  claim @preserves(old self) and @fallen == old @fallen
+  claim if waiting.size > 0 and old @has_room_at(to) {
+    @guts[gut] == waiting[1..]
+      and if waiting[0].is_mineral() {
+        @columns[to.x].grains[to.row] == waiting[0]
+      } else {
+        @columns == old @columns
+      }
+  } else {
+    identical(self, old self)
+  }
+
+  if @guts[gut].is_empty() or not @has_room_at(to) { return }
+  grain = @guts[gut].remove(0)
+  if grain.is_mineral() { @columns[to.x].push_in(to.row, grain) }
+}
+
+fn Seabed.shove(edit self, from: Cell, to: Cell) {
+  claim @preserves(old self) and @fallen == old @fallen
+
+  if not @has_oxygen_at(from) or not @has_room_at(to) { return }
+  grain = @columns[from.x].dig_out(from.row)
+
+  // A column that has just given up the grain is one row shorter.
+  @columns[to.x].push_in(min(to.row, @columns[to.x].height()), grain)
+}
