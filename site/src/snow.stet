@@ -1,0 +1,95 @@
+// The grains that are still sinking through the water.
+import random { Rng }
+import shading { Vec2, vec2 }
+import ./grain { Grain, Stuff }
+import ./seabed { ColumnId, Seabed, width }
+import ./terrain
+
+// Snow comes into being this far above the bed, which is out of sight.
+pub const ceiling: F32 = 110
+
+// The everyday mud builds up by this many rows a second.
+const mud_rate: F32 = 0.6
+const mud_speed: F32 = 15
+
+// Ash, shell and food are coarser than mud, and sink faster.
+const coarse_speed: F32 = 30
+
+// `drift` is a push that soon dies away, which leaves the flake sinking at `speed`.
+pub data Flake { at: Vec2, drift: Vec2, speed: F32, stuff: Stuff, shade: u8, event: Int? }
+
+// Mud falls a row at a time, on each of the `unfed` columns in turn, which keeps its stripes even.
+// The climate swings between pale and dark mud every few rows.
+pub type Snow {
+  pub readonly flakes: List<Flake> = [],
+  rng: Rng,
+  unfed: List<ColumnId> = [],
+  season: Stuff = :pale_mud,
+  rows_left_in_season: Int = 0,
+  flakes_due: F32 = 0,
+}
+
+pub fn Snow.new(seed: Int) -> Snow { Snow { rng: random.new(seed) } }
+
+// A handful that's thrown into the water, and spreads as it sinks.
+pub fn Snow.sprinkle(edit self, stuff: Stuff, event: Int, at: Vec2, count: Size) {
+  for _ in 0..count {
+    (x, y) = @rng.normal32_pair()
+    @add(stuff, event, at + vec2(x, y), vec2(x * 15, y * 7), coarse_speed)
+  }
+}
+
+// A billowing cloud across the whole sea, which settles as an even layer.
+pub fn Snow.blanket(edit self, stuff: Stuff, event: Int, rows: Size, height: F32) {
+  for column in 0..width {
+    x = F32(column) + 0.5
+    billow = shading.noise(vec2(x * 0.035, height * 0.37)) * 18
+    for _ in 0..rows {
+      at = vec2(x, height + billow + F32(@rng.float()).powi(2) * 16)
+      @add(stuff, event, at, Vec2.zero(), coarse_speed)
+    }
+  }
+}
+
+pub fn Snow.shed_mud(edit self, seconds: F32, height: F32) {
+  @flakes_due += seconds * mud_rate * F32(width)
+  while @flakes_due >= 1 {
+    @flakes_due -= 1
+    if @unfed.is_empty() { @begin_row() }
+    column = @unfed.pop() else panic("a row has columns")
+    at = vec2(F32(column) + 0.5, height + F32(@rng.float()) * 2)
+    @add(@season, none, at, Vec2.zero(), mud_speed)
+  }
+}
+
+fn Snow.begin_row(edit self) {
+  for column in 0..width { @unfed.push(column) }
+  @rng.shuffle(edit @unfed)
+  if @rows_left_in_season == 0 {
+    @season = if @season == :pale_mud { :dark_mud } else { :pale_mud }
+    @rows_left_in_season = @rng.between(2, 3)
+  }
+
+  @rows_left_in_season -= 1
+}
+
+fn Snow.add(edit self, stuff: Stuff, event: Int?, at: Vec2, drift: Vec2, usual_speed: F32) {
+  speed = usual_speed * F32(0.98 + @rng.float() * 0.04)
+  @flakes.push(Flake { at, drift, speed, stuff, shade: u8(@rng.below(256)), event })
+}
+
+// Each flake that reaches the bed becomes a grain, with the date that it keeps from then on.
+pub fn Snow.sink(edit self, edit bed: Seabed, seconds: F32, year: Int) {
+  for edit flake in @flakes {
+    flake.at += (flake.drift - vec2(0, flake.speed)) * seconds
+    flake.drift *= 1 - seconds * 2
+  }
+
+  for index in reverse 0..@flakes.size {
+    x = terrain.column_at(@flakes[index].at.x)
+    if @flakes[index].at.y > F32(bed.columns[x].height()) { continue }
+    flake = @flakes.swap_remove(index)
+    grain = Grain { stuff: flake.stuff, year, shade: flake.shade, event: flake.event }
+    bed.settle(terrain.resting_place(bed, x), grain)
+  }
+}
