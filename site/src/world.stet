@@ -1,6 +1,7 @@
 // The whole sea, and the passing of time in it.
 import shading
-import ./oxygen { Oxygen }
+import ./fauna { Fauna }
+import ./oxygen { Oxygen, Percent }
 import ./seabed { Seabed }
 import ./snow { Snow }
 import ./terrain
@@ -12,12 +13,17 @@ pub type World {
   pub readonly bed: Seabed,
   pub readonly snow: Snow,
   pub readonly oxygen: Oxygen,
+  pub readonly fauna: Fauna,
   pub readonly level: F32 = 0,
   pub readonly time: F64 = 0.0,
   pub readonly year: Int = 0,
 }
 
-pub fn World.new(seed: Int) -> World { World { bed: Seabed(), snow: Snow(seed), oxygen: Oxygen() } }
+pub fn World.new(seed: Int) -> World {
+  World { bed: Seabed(), snow: Snow(seed), oxygen: Oxygen(), fauna: Fauna(seed) }
+}
+
+pub fn World.supply_oxygen(edit self, supply: Percent) { @oxygen.supply = supply }
 
 // A step should be no longer than a year.
 pub fn World.step(edit self, seconds: F32) {
@@ -25,6 +31,7 @@ pub fn World.step(edit self, seconds: F32) {
   @level = shading.mix(@level, terrain.mean_height(@bed), seconds)
   @snow.shed_mud(seconds, @level + snow.ceiling)
   @snow.sink(edit @bed, seconds, @year)
+  @fauna.step(edit @bed, @oxygen, seconds)
   if @time * F64(years_per_second) >= F64(@year + 1) { @begin_year() }
 }
 

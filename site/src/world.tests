@@ -1,3 +1,5 @@
+import ./seabed
+
 test "a second is ten years, however short the steps are" {
   var world = World(1)
   for _ in 0..603 { world.step(1.0 / 60.0) }
@@ -8,4 +10,51 @@ test "the bed builds up, and the view's level rises with it" {
   var world = World(1)
   world.pass_years(400)
   expect 18 < terrain.mean_height(world.bed) < 21 and 17 < world.level < 21
+}
+
+// How many grains lie on top of one that's more than a century younger.
+fn inversions(world: World, from_row: Size) -> Int {
+  var count = 0
+  for column in world.bed.columns {
+    for row in from_row + 1..column.height() {
+      if column.grains[row].year < column.grains[row - 1].year - 100 { count += 1 }
+    }
+  }
+
+  count
+}
+
+test "the animals stir the record" {
+  var world = World(1)
+  world.pass_years(1000)
+  expect world.fauna.feeding_count() == 16 and inversions(world, 0) > 3 * seabed.width
+}
+
+test "cutting off the oxygen sends every animal away empty, and then the record is perfect" {
+  var world = World(each(1..4))
+  world.pass_years(700)
+  world.supply_oxygen(0)
+  world.pass_years(300)
+  expect world.fauna.worms.all(worm => worm.presence == :away)
+  expect world.fauna.cucumbers.all(cucumber => cucumber.presence == :away)
+  expect world.bed.guts.all(gut => gut.is_empty())
+
+  before = world.bed
+  world.pass_years(300)
+  for x, column in world.bed.columns {
+    height = before.columns[x].height()
+    expect column.grains[..height] == before.columns[x].grains
+    expect column.grains[height..] == column.grains[height..].sorted_by(grain => grain.year)
+  }
+
+  world.supply_oxygen(100)
+  world.pass_years(250)
+  expect world.fauna.feeding_count() == 16
+}
+
+test "thin oxygen keeps fewer animals" {
+  var world = World(1)
+  world.supply_oxygen(30)
+  world.pass_years(400)
+  expect world.fauna.feeding_count() == 9
 }

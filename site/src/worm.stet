@@ -15,6 +15,7 @@ pub type Habit = lifter | burier | rambler
 pub const body_length = 24
 pub const gut_size = 45
 const path_length = 80
+const home_range: F32 = 45
 const digging_speed: F32 = 8
 const swimming_speed: F32 = 19
 
@@ -65,8 +66,11 @@ pub fn Worm.step(
   acts
 }
 
+// Steps of the golden ratio spread the homes evenly, however many worms there are.
+fn Worm.home(self) -> F32 { shading.fract(F32(@gut) * 0.618) * F32(width) }
+
 fn Worm.appear(edit self, bed: Seabed) {
-  x = F32(@rng.between(20, width - 20))
+  x = @home()
   @head = vec2(x, height_near(bed, x) + presence.far_above + F32(@rng.below(50)))
   @path = List.filled_by(body_length + 1, k => @head + vec2(0, F32(k)))
   @heading = -pi / 2
@@ -83,12 +87,13 @@ fn Worm.plan(edit self, bed: Seabed, oxygen: Oxygen, seconds: F32) {
   if has_arrived or @goal.seconds_left < 0 or @is_laden != was_laden { @choose_goal(oxygen) }
 }
 
-// It tends to carry on the way that it's going, unless there's more food behind it.
+// It tends to carry on the way that it's going, until it's far from home. Food outweighs that.
 fn Worm.choose_goal(edit self, oxygen: Oxygen) {
-  stride = F32(@rng.between(18, 50)) * shading.sign(@heading.cos() + F32(@rng.normal()) * 0.4)
+  urge = @heading.cos() + (@home() - @head.x) / home_range + F32(@rng.normal()) * 0.4
+  stride = F32(@rng.between(18, 50)) * shading.sign(urge)
   (ahead, behind) = (@head.x + stride, @head.x - stride)
   smells_food_behind = oxygen.food_near(column_at(behind)) > oxygen.food_near(column_at(ahead)) + 8
-  x = if smells_food_behind or not (0 < ahead < F32(width)) { behind } else { ahead }
+  x = if smells_food_behind { behind } else { ahead }
 
   luck = F32(@rng.float())
   depth = match (@habit, @is_laden) {

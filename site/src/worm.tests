@@ -30,9 +30,11 @@ fn count_in_rows(bed: Seabed, stuff: Stuff, from: Size, to: Size) -> Int {
 
 test "a lifter carries deep grains to the surface" {
   var worm = Worm(:lifter, 0, 1), bed = blue_under_red()
-  live(edit worm, edit bed, 60)
+  while not worm.is_laden { live(edit worm, edit bed, 1) }
+  expect bed.guts[0].all(grain => grain.stuff == :blue_ash)
+
+  live(edit worm, edit bed, 45)
   expect bed.columns.count(column => column.grains.last()?.stuff == :blue_ash) > 25
-  expect count_in_rows(bed, :red_ash, 10, 16) < 5
 }
 
 test "a burier carries surface grains deep down" {

@@ -1,17 +1,15 @@
 // Marine snow: the grains that are still sinking.
 import graphics { Fragment }
-import shading { Quad, Rgb, Rgba, Vec2, exp, gray, smoothstep, srgb, vec2 }
-import ../grain { Stuff }
+import shading { Quad, Rgb, Rgba, Vec2, exp, gray, smoothstep, vec2 }
 import ../snow { Flake }
+import ./palette
 import ./stage { Stage }
-
-const colors: List<Rgb> = Stuff.all.map(stuff => srgb(stuff.hex))
 
 // `seed` runs from 0 to 1. `boldness` is 1 for what an event brought, and less for everyday mud.
 pub data Speck { at: Vec2, color: Rgb, seed: F32, boldness: F32 }
 
 pub fn Speck.new(flake: Flake) -> Speck {
-  (color, seed) = (colors[Int(flake.stuff)], F32(flake.shade) / 255)
+  (color, seed) = (palette.color_of(flake.stuff), F32(flake.shade) / 255)
   if flake.event is not none { return Speck { at: flake.at, color, seed, boldness: 1 } }
   Speck { at: flake.at, color: color.mix(gray(0.6), 0.5), seed, boldness: 0.1 + seed.powi(4) * 0.5 }
 }

@@ -1,9 +1,10 @@
 // The outline of the bed, column by column, for shaders to read.
 import gpu
 import graphics { Grid }
-import shading { Rgb, black, srgb, vec2 }
+import shading { Rgb, black, vec2 }
 import ../seabed { ColumnId, Seabed, width }
 import ../terrain
+import ./palette
 
 // `color` is the average of the grains on top.
 pub data Profile { surface: F32, front: F32, color: Rgb }
@@ -19,7 +20,7 @@ fn around(bed: Seabed, x: ColumnId) -> Profile {
   near = bed.columns[max(x - 3, 0)..min(x + 4, width)]
   var color = black
   for column in near {
-    if column.grains.last() is some(grain) { color += srgb(grain.stuff.hex) }
+    if column.grains.last() is some(grain) { color += palette.color_of(grain.stuff) }
   }
 
   Profile {

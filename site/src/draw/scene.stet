@@ -1,14 +1,17 @@
 // Draws the world from back to front.
 import browser
 import gpu
-import graphics { Frame }
+import graphics { Frame, RenderPass }
 import shading { Camera2d, black }
 import ../world { World }
+import ./blob { Blob }
+import ./cucumbers { Body }
 import ./flakes { Speck }
 import ./mud { Face }
 import ./profile
 import ./stage { Stage }
 import ./water
+import ./worms
 
 pub fn draw(canvas: HTMLCanvasElement, world: World, view: Camera2d) {
   frame = Frame.new(canvas)
@@ -31,5 +34,37 @@ pub fn draw(canvas: HTMLCanvasElement, world: World, view: Camera2d) {
       (pixel, speck) => speck.color_at(pixel, stage),
     )
     pass.fill_with_alpha(:alpha, pixel => face.color_at(pixel.position_2d(), profiles, stage))
+    draw_animals(edit pass, world, stage)
   })
+}
+
+fn draw_animals(edit pass: RenderPass, world: World, stage: Stage) {
+  diggers = world.fauna.worms.filter(worm => worm.presence != :away)
+  grazers = world.fauna.cucumbers.filter(cucumber => cucumber.presence != :away)
+  var blobs = List<Blob>()
+  for worm in diggers { worms.add_burrow(edit blobs, worm, world.bed) }
+  for worm in diggers {
+    worms.add_body(edit blobs, worm, world.bed.guts[worm.gut], stage.time)
+  }
+
+  for cucumber in grazers {
+    cucumbers.add_parts(edit blobs, cucumber, world.bed.guts[cucumber.gut], stage.time)
+  }
+
+  draw_blobs(edit pass, blobs, stage)
+  pass.draw_quads(
+    gpu.Buffer.of(grazers.map(cucumber => Body(cucumber))),
+    :alpha,
+    body => body.quad(),
+    (pixel, body) => body.color_at(pixel, stage),
+  )
+}
+
+fn draw_blobs(edit pass: RenderPass, blobs: [Blob], stage: Stage) {
+  pass.draw_quads(
+    gpu.Buffer.of(blobs),
+    :alpha,
+    blob => blob.quad(stage),
+    (pixel, blob) => blob.color_at(pixel, stage),
+  )
 }

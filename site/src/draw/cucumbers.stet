@@ -1,0 +1,135 @@
+// How a sea cucumber looks: a clear, plump body with its meal inside, on rows of tube feet.
+import graphics { Fragment }
+import shading {
+  Quad, Rgb, Rgba, Vec2, direction, exp, gray, noise, saturate, smoothstep, srgb, vec2,
+}
+import ../cucumber { Cucumber, Species, gut_size }
+import ../grain { Grain }
+import ./blob { Blob }
+import ./palette
+import ./stage { Stage }
+
+// A body's own x runs from -1 at the tail to 1 at the mouth, and its y runs up from its middle on
+// the same scale. `forward` and `up` turn those into cells. A swimmer's body arches by `bend`.
+pub data Body { middle: Vec2, forward: Vec2, up: Vec2, bend: F32, stride: F32, skin: Rgb }
+
+const thickness: F32 = 0.36
+const leg_length: F32 = 0.16
+
+table skin(species: Species) -> Rgb {
+  :sea_pig   => srgb(0xff9cc0)
+  :sail_tail => srgb(0xffc94d)
+}
+
+pub fn Body.new(cucumber: Cucumber) -> Body {
+  // An animal that's turning round is seen end on, so it looks short, but never flat.
+  length = shading.mix(thickness, 1, cucumber.facing.abs()).copysign(cucumber.facing)
+  along = direction(cucumber.tilt) * cucumber.half_length
+  up = vec2(-along.y, along.x)
+  Body {
+    middle: cucumber.at + up * (thickness + leg_length - 0.06),
+    forward: along * length,
+    up,
+    bend: if cucumber.presence.is_swimming() { cucumber.stride.sin() * 0.25 } else { -0.1 },
+    stride: cucumber.stride,
+    skin: skin(cucumber.species),
+  }
+}
+
+fn Body.place(self, x: F32, y: F32) -> Vec2 { @middle + @forward * x + @up * (y + @bend * x * x) }
+
+pub fn Body.quad(self) -> Quad {
+  Quad { center: @middle, across: @forward * 1.1, down: @up * 0.8 }
+}
+
+// The skin is clearest in the middle, and glows at the rim where more of it is in the way.
+pub fn Body.color_at(self, pixel: Fragment, stage: Stage) -> Rgba {
+  x = (pixel.uv.x * 2 - 1) * 1.1
+  y = (pixel.uv.y * 2 - 1) * 0.8 - @bend * x * x
+  across = y / (thickness * (1 + (x * 9 + @stride).sin() * 0.035 - x * 0.08))
+  rim = (across * across + x.abs().powi(3)).sqrt()
+  freckles = smoothstep(0.62, 0.85, noise(vec2(x * 26, y * 26)))
+  muscles = smoothstep(0.8, 1, (across * 8 / (1.05 - saturate(x * x) * 0.6)).cos()) * 0.1
+  glint = exp(-(rim - 0.76).powi(2) * 130) * smoothstep(0.45, 0.75, across)
+  color = @skin * (0.55 + across * 0.25 + rim.powi(4) * 0.45 + freckles * 0.3) + gray(glint * 0.5)
+  opacity = saturate(0.3 + rim.powi(3) * 0.62 + freckles * 0.14 + muscles + glint * 0.3)
+  color.with_alpha(opacity * stage.coverage((rim - 1) * thickness * @up.length()))
+}
+
+// Everything that goes behind the skin.
+pub fn add_parts(edit blobs: List<Blob>, cucumber: Cucumber, gut: [Grain], time: F32) {
+  body = Body(cucumber)
+  blobs.push(Blob.blur(body.middle, cucumber.half_length * 1.6, body.skin.with_alpha(0.035)))
+  body.add_legs(edit blobs)
+  body.add_tentacles(edit blobs, time)
+  match cucumber.species {
+    :sea_pig => {
+      body.add_streamer(edit blobs, 0.5, 1.15, 0.8, 0.05, time)
+      body.add_streamer(edit blobs, 0.38, 1.6, 0.7, 0.045, time + 1)
+      body.add_streamer(edit blobs, -0.3, 1.9, 0.6, 0.05, time + 2)
+    }
+    :sail_tail => body.add_streamer(edit blobs, -0.6, 2, 1.25, 0.2, time)
+  }
+
+  body.add_meal(edit blobs, gut)
+}
+
+fn Body.add_legs(self, edit blobs: List<Blob>) {
+  for k in 0..12 {
+    (x, is_near) = (F32(k) * 0.12 - 0.7, k % 2 == 0)
+    phase = @stride + F32(k) * 0.55 + (if is_near { 0 } else { 3 })
+    lift = max(phase.cos(), 0) * 0.06
+    foot =
+      @place(x * 1.08 + phase.sin() * 0.09, lift - thickness - leg_length + 0.06 - @bend * x * x)
+    color = (@skin * (if is_near { 0.9 } else { 0.4 })).opaque()
+    knee = @place(x, -thickness * 0.78)
+    blobs.push(Blob { from: knee.mix(foot, 0.4), to: foot, radius: @up.length() * 0.036, color })
+    blobs.push(Blob { from: knee, to: knee.mix(foot, 0.4), radius: @up.length() * 0.052, color })
+  }
+}
+
+// The tentacles dab the mud in turn, and curl back to the mouth.
+fn Body.add_tentacles(self, edit blobs: List<Blob>, time: F32) {
+  for k in 0..6 {
+    reach = direction(-1.75 + F32(k) * 0.3) * (0.27 + (time * 4 + F32(k) * 2.3).sin() * 0.08)
+    tip = @place(0.93 + reach.x, -0.08 + reach.y)
+    blobs.push(Blob { from: @place(0.93, -0.08), to: tip, radius: 0.45, color: @skin.opaque() })
+    blobs.push(Blob.ball(tip, 0.85, @skin.mix(gray(1), 0.3).opaque()))
+  }
+}
+
+// A feeler or a sail, which stands on the back at x, leans at an angle, and trails in the current.
+fn Body.add_streamer(
+  self,
+  edit blobs: List<Blob>,
+  x: F32,
+  angle: F32,
+  length: F32,
+  width: F32,
+  time: F32,
+) {
+  var at = vec2(x, thickness * 0.7)
+  for k in 0..14 {
+    along = F32(k) / 14
+    next =
+      at + direction(angle + along * (0.5 + (time * 1.5 - along * 3).sin() * 0.4)) * (length / 14)
+    blobs.push(Blob {
+      from: @place(at.x, at.y),
+      to: @place(next.x, next.y),
+      radius: @up.length() * width * (1 - along * 0.85),
+      color: (@skin * (0.6 + along * 0.4)).opaque(),
+    })
+
+    at = next
+  }
+}
+
+// The gut winds from the mouth to the tail, with the newest grain first.
+fn Body.add_meal(self, edit blobs: List<Blob>, gut: [Grain]) {
+  for index, grain in gut {
+    along = min(F32(gut.size - index) / F32(gut_size), 1)
+    loop_offset = direction(along * 17) * (along * (1 - along) * 0.62)
+    place = @place(0.86 - along * 1.7 + loop_offset.x * 0.8, loop_offset.y * 1.2 - 0.03)
+    blobs.push(palette.bead(grain, place, 0.95))
+  }
+}

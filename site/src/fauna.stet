@@ -1,0 +1,55 @@
+// All of the animals, and how many of them the sea can keep.
+import shading
+import ./cucumber { Cucumber }
+import ./oxygen { Oxygen }
+import ./seabed { Seabed }
+import ./worm { Habit, Worm }
+
+const cucumber_count = 6
+const worm_count = seabed.gut_count - cucumber_count
+
+// `plenty` follows the food supply slowly, from 0 to 1.
+pub type Fauna {
+  pub readonly cucumbers: List<Cucumber>,
+  pub readonly worms: List<Worm>,
+  plenty: F32 = 0,
+}
+
+pub fn Fauna.new(seed: Int) -> Fauna {
+  habits: [Habit; 4] = [:rambler, :lifter, :burier, :rambler]
+  Fauna {
+    cucumbers: List.filled_by(
+      cucumber_count,
+      k => Cucumber(if k % 2 == 0 { :sea_pig } else { :sail_tail }, k, seed),
+    ),
+    worms: List.filled_by(worm_count, k => Worm(habits[k % 4], cucumber_count + k, seed)),
+  }
+}
+
+// Half of the animals stay in a lean sea, and food brings the rest. The later ones also need more
+// oxygen, so the crowd thins as it runs low.
+fn Fauna.welcomes(self, rank: Size, count: Size, oxygen: Oxygen) -> Bool {
+  share = F32(rank) / F32(count)
+  share < 0.5 + @plenty * 0.5 and F32(oxygen.level) > 15 + share * 60
+}
+
+pub fn Fauna.step(edit self, edit bed: Seabed, oxygen: Oxygen, seconds: F32) {
+  claim bed.preserves(old bed)
+
+  @plenty =
+    shading.mix(@plenty, shading.smoothstep(60, 600, F32(oxygen.total_food())), seconds * 0.15)
+  for k in 0..@cucumbers.size {
+    is_welcome = @welcomes(k, @cucumbers.size, oxygen)
+    bed.stir(@cucumbers[k].step(bed, oxygen, is_welcome, seconds))
+  }
+
+  for k in 0..@worms.size {
+    is_welcome = @welcomes(k, @worms.size, oxygen)
+    bed.stir(@worms[k].step(bed, oxygen, is_welcome, seconds))
+  }
+}
+
+pub fn Fauna.feeding_count(self) -> Int {
+  @cucumbers.count(cucumber => cucumber.presence == :feeding)
+    + @worms.count(worm => worm.presence == :feeding)
+}
