@@ -4,7 +4,7 @@ import gpu
 import graphics
 import ./camera { Camera }
 import ./draw/scene
-import ./world { World }
+import ./history
 
 var screen: HTMLCanvasElement? = none
 var has_gpu: Bool? = none
@@ -24,8 +24,7 @@ task find_gpu {
 
 // The world is kept on the CPU, so it only waits while there's no GPU, and loses nothing.
 task play {
-  var world = World(1), camera = Camera()
-  world.pass_years(2800)
+  var world = history.world_today(1), camera = Camera()
   var last_frame = await Window.next_frame()
   loop {
     now = await Window.next_frame()

@@ -3,6 +3,7 @@ import shading { Vec2 }
 import test_tabs { BrowserTab, TestColor, css, open_blank_tab, open_tab, wait }
 import ./camera { Camera }
 import ./draw/cucumbers { Body }
+import ./history
 import ./worm { Habit }
 import ./world { World }
 
@@ -40,8 +41,8 @@ test "blue water lies over brown mud" {
 
 // The same world as the page's, to say where things should be.
 fn twin_world() -> World {
-  var world = World(1)
-  world.pass_years(2804)
+  var world = history.world_today(1)
+  world.pass_years(4)
   world
 }
 

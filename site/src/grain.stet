@@ -1,8 +1,8 @@
 // A grain of sediment, which remembers what it's made of and when it fell.
 
 pub table Stuff | label: Str    | hex: u32 {
-  pale_mud      | "pale mud"    | 0x97846b
-  dark_mud      | "dark mud"    | 0x68594c
+  pale_mud      | "pale mud"    | 0xa08b6e
+  dark_mud      | "dark mud"    | 0x64554a
   red_ash       | "red ash"     | 0xe2482b
   blue_ash      | "blue ash"    | 0x3f8fe0
   gold_ash      | "gold ash"    | 0xf7b521

@@ -15,6 +15,10 @@ const mud_speed: F32 = 15
 // Ash, shell and food are coarser than mud, and sink faster.
 const coarse_speed: F32 = 30
 
+// A cloud starts at least this far above the bed's level, and takes this long to land.
+const cloud_height: F32 = 72
+const cloud_seconds: F32 = 2.6
+
 // `drift` is a push that soon dies away, which leaves the flake sinking at `speed`.
 pub data Flake { at: Vec2, drift: Vec2, speed: F32, stuff: Stuff, shade: u8, event: Int? }
 
@@ -39,14 +43,15 @@ pub fn Snow.sprinkle(edit self, stuff: Stuff, event: Int, at: Vec2, count: Size)
   }
 }
 
-// A billowing cloud across the whole sea, which settles as an even layer.
-pub fn Snow.blanket(edit self, stuff: Stuff, event: Int, rows: Size, height: F32) {
+// A billowing cloud across the whole sea. Its top sinks faster than its bottom, so that it all
+// lands at once, and makes a crisp layer.
+pub fn Snow.blanket(edit self, stuff: Stuff, event: Int, rows: Size, level: F32) {
   for column in 0..width {
     x = F32(column) + 0.5
-    billow = shading.noise(vec2(x * 0.035, height * 0.37)) * 18
+    billow = shading.noise(vec2(x * 0.035, level * 0.37)) * 20
     for _ in 0..rows {
-      at = vec2(x, height + billow + F32(@rng.float()).powi(2) * 16)
-      @add(stuff, event, at, Vec2.zero(), coarse_speed)
+      height = cloud_height + billow + F32(@rng.float()).powi(2) * 22
+      @add(stuff, event, vec2(x, level + height), Vec2.zero(), height / cloud_seconds)
     }
   }
 }

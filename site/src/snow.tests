@@ -6,7 +6,7 @@ fn sink_all(edit snow: Snow, edit bed: Seabed, year: Int) {
 
 test "a blanket settles as a crisp layer, dated when it lands" {
   var snow = Snow(1), bed = flat_bed(5)
-  snow.blanket(:red_ash, 7, 4, 60)
+  snow.blanket(:red_ash, 7, 4, 5)
   sink_all(edit snow, edit bed, 1234)
 
   expect count_in_bed(bed, :red_ash) == 4 * width

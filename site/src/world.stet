@@ -1,5 +1,6 @@
 // The whole sea, and the passing of time in it.
-import shading
+import shading { Vec2 }
+import ./chronicle { Chronicle, Material }
 import ./fauna { Fauna }
 import ./oxygen { Oxygen, Percent }
 import ./seabed { Seabed }
@@ -14,6 +15,7 @@ pub type World {
   pub readonly snow: Snow,
   pub readonly oxygen: Oxygen,
   pub readonly fauna: Fauna,
+  pub readonly chronicle: Chronicle = Chronicle(),
   pub readonly level: F32 = 0,
   pub readonly time: F64 = 0.0,
   pub readonly year: Int = 0,
@@ -23,7 +25,23 @@ pub fn World.new(seed: Int) -> World {
   World { bed: Seabed(), snow: Snow(seed), oxygen: Oxygen(), fauna: Fauna(seed) }
 }
 
+// ## What the viewer can do
+
+pub fn World.drop_layer(edit self, material: Material) {
+  event = @chronicle.begin(material, @year)
+  @snow.blanket(event.stuff, event.number, material.layer_rows, @level)
+}
+
+// A handful that's aimed at the mud is let go in the water above it.
+pub fn World.sprinkle(edit self, material: Material, at: Vec2, count: Size) {
+  event = @chronicle.begin_or_extend(material, @year)
+  height = max(at.y, terrain.height_near(@bed, at.x) + 14)
+  @snow.sprinkle(event.stuff, event.number, shading.vec2(at.x, height), count)
+}
+
 pub fn World.supply_oxygen(edit self, supply: Percent) { @oxygen.supply = supply }
+
+// ## Time
 
 // A step should be no longer than a year.
 pub fn World.step(edit self, seconds: F32) {

@@ -1,0 +1,48 @@
+// The true order of events. Each fall of ash, shell or food gets a number, which its grains carry.
+import ./grain { Stuff }
+
+pub table Material | label: Str | layer_rows: Size {
+  ash              | "Ash"      | 4
+  shell            | "Shell"    | 3
+  food             | "Food"     | 2
+}
+
+// Each fall takes the next of its material's colors, so that neighbors can be told apart.
+const ashes: [Stuff; 4] = [:red_ash, :blue_ash, :gold_ash, :violet_ash]
+const shells: [Stuff; 2] = [:white_shell, :pink_shell]
+
+// Handfuls of one material that come within this many years of each other are one event.
+const pause_between_events = 25
+
+pub data Event { number: Int, material: Material, stuff: Stuff, last_year: Int }
+
+pub type Chronicle { pub readonly events: List<Event> = [] }
+
+pub fn Chronicle.new() -> Chronicle { Chronicle {} }
+
+// What the next event of this material will be made of.
+pub fn Chronicle.next_stuff(self, material: Material) -> Stuff {
+  earlier = @events.count(event => event.material == material)
+  match material {
+    :ash => ashes[earlier % ashes.size]
+    :shell => shells[earlier % shells.size]
+    :food => :food
+  }
+}
+
+pub fn Chronicle.begin(edit self, material: Material, year: Int) -> Event {
+  event = Event { number: @events.size, material, stuff: @next_stuff(material), last_year: year }
+  @events.push(event)
+  event
+}
+
+// The event that a handful belongs to, which is the latest one if that's still going on.
+pub fn Chronicle.begin_or_extend(edit self, material: Material, year: Int) -> Event {
+  latest = @events.last() else return @begin(material, year)
+  if latest.material != material or year - latest.last_year > pause_between_events {
+    return @begin(material, year)
+  }
+
+  @events[latest.number].last_year = year
+  @events[latest.number]
+}
