@@ -12,7 +12,7 @@ pub type Species = sea_pig | sail_tail
 pub const gut_size = 66
 const walking_speed: F32 = 4.2
 const swimming_speed: F32 = 13
-const grains_per_second: F32 = 10
+const grains_per_second: F32 = 13
 
 // `at` is under the middle of the belly. `way` is -1 for left or 1 for right, and `facing` follows
 // it as the animal turns. `stride` is the angle that the legs have reached in their cycle.
@@ -47,7 +47,7 @@ pub fn Cucumber.step(
   @presence = @presence.next(is_welcome, bed.guts[@gut].is_empty(), @at.y - @ground(bed))
   if @presence == :away { return [] }
 
-  @facing += (@way - @facing).clamp(-seconds * 1.4, seconds * 1.4)
+  @facing = @way.clamp(@facing - seconds * 1.4, @facing + seconds * 1.4)
   if @presence.is_swimming() {
     @swim(seconds)
     return []
@@ -110,6 +110,12 @@ fn Cucumber.work(edit self, bed: Seabed, oxygen: Oxygen, seconds: F32) -> List<A
   }
 
   acts
+}
+
+// It turns round when it's about to walk into another.
+pub fn Cucumber.give_way(edit self, other_x: F32) {
+  is_in_the_way = 0 < (other_x - @at.x) * @way < @half_length + 26
+  if is_in_the_way and @facing == @way { @way = -@way }
 }
 
 // It turns back for food, and once in a while for no reason.

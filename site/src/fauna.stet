@@ -38,6 +38,7 @@ pub fn Fauna.step(edit self, edit bed: Seabed, oxygen: Oxygen, seconds: F32) {
 
   @plenty =
     shading.mix(@plenty, shading.smoothstep(60, 600, F32(oxygen.total_food())), seconds * 0.15)
+  @keep_cucumbers_apart()
   for k in 0..@cucumbers.size {
     is_welcome = @welcomes(k, @cucumbers.size, oxygen)
     bed.stir(@cucumbers[k].step(bed, oxygen, is_welcome, seconds))
@@ -46,6 +47,13 @@ pub fn Fauna.step(edit self, edit bed: Seabed, oxygen: Oxygen, seconds: F32) {
   for k in 0..@worms.size {
     is_welcome = @welcomes(k, @worms.size, oxygen)
     bed.stir(@worms[k].step(bed, oxygen, is_welcome, seconds))
+  }
+}
+
+fn Fauna.keep_cucumbers_apart(edit self) {
+  walkers = @cucumbers.filter(cucumber => cucumber.presence == :feeding).map(cucumber => cucumber.at.x)
+  for edit cucumber in @cucumbers {
+    for x in walkers { cucumber.give_way(x) }
   }
 }
 

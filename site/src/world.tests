@@ -1,3 +1,4 @@
+import ./helpers { count_in_bed }
 import ./seabed
 
 test "a second is ten years, however short the steps are" {
@@ -57,4 +58,26 @@ test "thin oxygen keeps fewer animals" {
   world.supply_oxygen(30)
   world.pass_years(400)
   expect world.fauna.feeding_count() == 9
+}
+
+test "sea cucumbers seldom stand in the same place" {
+  var world = World(1), crowded_years = 0
+  world.pass_years(200)
+  for _ in 0..1000 {
+    world.pass_years(1)
+    places = world.fauna.cucumbers[..3].map(cucumber => cucumber.at.x).sorted_by(x => x)
+    if min(places[1] - places[0], places[2] - places[1]) < 25 { crowded_years += 1 }
+  }
+
+  expect crowded_years < 50
+}
+
+test "a feast brings more animals, which eat it" {
+  var world = World(1)
+  world.pass_years(200)
+  world.drop_layer(:food)
+  world.pass_years(200)
+  expect world.fauna.feeding_count() > 22
+  world.pass_years(400)
+  expect count_in_bed(world.bed, :food) < seabed.width
 }
