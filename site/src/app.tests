@@ -1,57 +1,57 @@
-// These tests open the page in a tab that has a GPU, and look at what it draws.
-import shading { Vec2 }
-import test_tabs { BrowserTab, TestColor, css, open_blank_tab, open_tab, wait }
-import ./camera { Camera }
+// These tests open the page in a tab that has a GPU. They read its text, and look in its picture.
+import shading { Vec2, vec2 }
+import test_tabs { BrowserTab, TestColor, css, open_tab, wait }
 import ./draw/cucumbers { Body }
+import ./draw/flakes { Speck }
+import ./grain { Stuff }
 import ./history
-import ./worm { Habit }
+import ./page_helpers {
+  color_at, color_of_place, colors_down, is_ash_blue, is_ash_red, look, mostly, open_sea, play_for,
+  press_at,
+}
+import ./terrain
 import ./world { World }
+import ./worm { Habit }
 
 with test_tabs
 
-// The window is two pixels to a cell. The GPU is slow, so it only draws when a test looks.
-fn open_sea() -> BrowserTab {
-  tab = open_blank_tab()
-  tab.add_gpu()
-  tab.resize(768, 480)
-  tab.set_frame_rate(10)
-  tab.set_gpu_drawing(false)
-  tab.visit("/")
-  wait(300ms)
-  tab
+// The colors of a few grains of this stuff, from across the bed.
+fn grains(tab: BrowserTab, world: World, stuff: Stuff) -> List<TestColor> {
+  var colors = List<TestColor>()
+  for x in 10..380 by 40 {
+    row = world.bed.columns[x].grains.find_last_where(grain => grain.stuff == stuff) else continue
+    colors.push(color_of_place(tab, world, vec2(F32(x) + 0.5, F32(row) + 0.5)))
+  }
+
+  colors
 }
 
-fn look(tab: BrowserTab) {
-  tab.set_gpu_drawing(true)
-  wait(200ms)
-  tab.set_gpu_drawing(false)
-}
-
-fn color_at(tab: BrowserTab, x: Int, y: Int) -> TestColor {
-  tab.color_at(css("canvas"), F64(x), F64(y))
-}
-
-test "blue water lies over brown mud" {
-  set_time_limit(3m)
-  tab = open_sea()
+test "the first screen has water, snow, mud, the oxygen's front and each layer" {
+  set_time_limit(4m)
+  (tab, world) = (open_sea(), history.world_today(1))
   look(tab)
-  (water, mud) = (color_at(tab, 260, 90), color_at(tab, 260, 215))
-  expect water.b > water.r + 30 and mud.r > mud.b + 10
+  expect tab.texts(css(".heading p"))
+    == ["Year 2,250 · oxygen 100%", "16 animals are stirring the mud."]
+  expect mostly(colors_down(tab, 320, 100, 140), c => c.b > c.r + 30)
+  expect mostly(grains(tab, world, :pale_mud), c => c.r > c.g > c.b > 60)
+  expect mostly(grains(tab, world, :red_ash), is_ash_red)
+  expect mostly(grains(tab, world, :blue_ash), is_ash_blue)
+  expect mostly(grains(tab, world, :gold_ash), c => c.r > c.g > c.b + 80)
+
+  flakes =
+    world.snow.flakes.filter(flake => flake.shade > 245 and 40 < flake.at.y - world.level < 80)
+  expect mostly(
+    flakes.map(flake => color_of_place(tab, world, Speck(flake).quad().center)),
+    c => c.r > 90,
+  )
+
+  front = List.filled_by(40, k => color_of_place(tab, world, on_front(world, 100 + F32(k) * 4.3)))
+  expect front.count(c => c.g > c.r + 30 and c.b > c.r + 30) >= 6
 }
 
-// The same world as the page's, to say where things should be.
-fn twin_world() -> World {
-  var world = history.world_today(1)
-  world.pass_years(4)
-  world
-}
-
-fn color_of_place(tab: BrowserTab, world: World, place: Vec2) -> TestColor {
-  var camera = Camera()
-  camera.resize(768, 480)
-  view = camera.view(world.level)
-  uv = (place - view.top_left) / view.size
-  tab.color_at(css("canvas"), F64(uv.x) * 768.0, F64(uv.y) * 480.0)
+fn on_front(world: World, x: F32) -> Vec2 {
+  column = terrain.column_at(x)
+  vec2(x, F32(world.bed.columns[column - 3..column + 4].sum(near => near.front)) / 7)
 }
 
 // The colors along the flanks of the worms that have this habit, where their guts don't show.
@@ -67,30 +67,79 @@ fn flanks(tab: BrowserTab, world: World, habit: Habit) -> List<TestColor> {
   colors
 }
 
-// Animals cross each other, so any one place may be hidden.
-fn mostly(colors: [TestColor], is_right: fn(TestColor) -> Bool) -> Bool {
-  colors.count(is_right) * 2 > colors.size
-}
-
 fn back(tab: BrowserTab, world: World, body: Body) -> TestColor {
-  color_of_place(tab, world, body.middle + body.up * 0.3)
+  color_of_place(tab, world, body.middle + body.up * 0.32)
 }
 
 test "each kind of animal is drawn where it is, in its own color" {
-  set_time_limit(3m)
-  (tab, world) = (open_sea(), twin_world())
+  set_time_limit(4m)
+  (tab, world) = (open_sea(), history.world_today(1))
   look(tab)
   expect mostly(flanks(tab, world, :rambler), c => c.r > c.b > c.g > 100)
   expect mostly(flanks(tab, world, :lifter), c => c.r > c.g + 70 and c.g > c.b)
   expect mostly(flanks(tab, world, :burier), c => c.g > c.r + 60)
 
-  [pig, sail, ..] =
-    world.fauna.cucumbers.map(c => back(tab, world, Body(c))) else panic("there are two")
-  expect pig.r > pig.b > pig.g > 100
-  expect sail.r > sail.g > sail.b + 40 and sail.g > 150
+  (pig, sail) = (Body(world.fauna.cucumbers[0]), Body(world.fauna.cucumbers[1]))
+  (pink, yellow) = (back(tab, world, pig), back(tab, world, sail))
+  expect pink.r > pink.b > pink.g > 100
+  expect yellow.r > yellow.g > yellow.b + 40 and yellow.g > 150
+}
+
+test "a press sprinkles under the pointer, and a layer sinks and lands everywhere" {
+  set_time_limit(4m)
+  tab = open_sea()
+  tab.click("Food")
+  press_at(tab, 700, 60)
+  look(tab)
+  (food, water) = (color_at(tab, 700, 60), color_at(tab, 260, 110))
+  expect food.g > food.b + 50 and water.g < water.b
+
+  tab.click("Ash")
+  tab.click("Drop a layer")
+  play_for(tab, 1500ms)
+  look(tab)
+  expect [100, 330, 480, 630, 860].count(x => colors_down(tab, x, 100, 170).any(is_ash_blue)) >= 4
+
+  play_for(tab, 2s)
+  look(tab)
+  expect not colors_down(tab, 330, 100, 170).any(is_ash_blue)
+  expect [100, 330, 480, 630, 860].count(x => colors_down(tab, x, 200, 260).any(is_ash_blue)) >= 4
+}
+
+test "cutting off the oxygen turns the water purple and empties it, until it's restored" {
+  set_time_limit(4m)
+  tab = open_sea()
+  tab.click("Cut off")
+  tab.click("Fast forward")
+  play_for(tab, 6s)
+  look(tab)
+  expect tab.texts(css(".heading p"))
+    == ["Year 2,550 · oxygen 0%", "Nobody is stirring, so every stripe is kept."]
+  expect mostly(colors_down(tab, 320, 100, 140), c => c.r > c.g + 10)
+
+  tab.click("Restore")
+  play_for(tab, 6s)
+  expect tab.has_text(css(".figures"), "oxygen 100%")
+    and tab.has_text(css(".stirring"), "animals are")
+
+  tab.type("Oxygen", "30")
+  play_for(tab, 2s)
+  expect tab.has_text(css(".figures"), "oxygen 30%")
+}
+
+test "the world outlasts the loss of the GPU" {
+  set_time_limit(4m)
+  tab = open_sea()
+  play_for(tab, 1s)
+  tab.lose_gpu()
+  wait(10s)
+  look(tab)
+  expect tab.has_text(css(".figures"), "Year 2,260")
+  expect colors_down(tab, 480, 460, 540).any(is_ash_blue)
 }
 
 test "a browser that has no GPU is told so" {
+  set_time_limit(2m)
   tab = open_tab("/")
   expect tab.is_visible("This page needs a browser that has WebGPU.")
 }

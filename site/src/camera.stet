@@ -22,3 +22,8 @@ pub fn Camera.view(self, level: F32) -> Camera2d {
   top_left = vec2((F32(seabed.width) - size.x) / 2, level + size.y * water_share)
   Camera2d { top_left, size: vec2(size.x, -size.y) }
 }
+
+pub fn Camera.place_under(self, pixel: Vec2, level: F32) -> Vec2 {
+  view = @view(level)
+  view.top_left + pixel / @window * view.size
+}

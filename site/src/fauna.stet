@@ -51,7 +51,8 @@ pub fn Fauna.step(edit self, edit bed: Seabed, oxygen: Oxygen, seconds: F32) {
 }
 
 fn Fauna.keep_cucumbers_apart(edit self) {
-  walkers = @cucumbers.filter(cucumber => cucumber.presence == :feeding).map(cucumber => cucumber.at.x)
+  walkers =
+    @cucumbers.filter(cucumber => cucumber.presence == :feeding).map(cucumber => cucumber.at.x)
   for edit cucumber in @cucumbers {
     for x in walkers { cucumber.give_way(x) }
   }

@@ -10,7 +10,9 @@ test "a second is ten years, however short the steps are" {
 test "the bed builds up, and the view's level rises with it" {
   var world = World(1)
   world.pass_years(400)
-  expect 18 < terrain.mean_height(world.bed) < 21 and 17 < world.level < 21
+  swallowed_rows = F32(world.bed.guts.sum(gut => gut.size)) / F32(seabed.width)
+  expect 19 < terrain.mean_height(world.bed) + swallowed_rows < 20
+  expect (world.level - terrain.mean_height(world.bed)).abs() < 1
 }
 
 // How many grains lie on top of one that's more than a century younger.

@@ -16,7 +16,7 @@ pub const body_length = 24
 pub const gut_size = 45
 const path_length = 80
 const home_range: F32 = 45
-const digging_speed: F32 = 8
+const digging_speed: F32 = 10.5
 const swimming_speed: F32 = 19
 
 // `depth` goes from 0 at the surface to 1 where the oxygen runs out, so a goal moves with the
@@ -90,7 +90,7 @@ fn Worm.plan(edit self, bed: Seabed, oxygen: Oxygen, seconds: F32) {
 // It tends to carry on the way that it's going, until it's far from home. Food outweighs that.
 fn Worm.choose_goal(edit self, oxygen: Oxygen) {
   urge = @heading.cos() + (@home() - @head.x) / home_range + F32(@rng.normal()) * 0.4
-  stride = F32(@rng.between(18, 50)) * shading.sign(urge)
+  stride = F32(@rng.between(12, 36)) * shading.sign(urge)
   (ahead, behind) = (@head.x + stride, @head.x - stride)
   smells_food_behind = oxygen.food_near(column_at(behind)) > oxygen.food_near(column_at(ahead)) + 8
   x = if smells_food_behind { behind } else { ahead }

@@ -2,11 +2,11 @@ import ./grain { Stuff }
 import ./helpers { add_rows, count_in_bed, flat_bed }
 import ./seabed { Cell }
 
-// Rows 10 to 24 are blue and rows 25 to 39 are red. Only those have oxygen.
+// Rows 10 to 27 are blue and rows 28 to 39 are red. Only those have oxygen.
 fn blue_under_red() -> Seabed {
   var bed = flat_bed(10, aired: 0)
-  add_rows(edit bed, :blue_ash, 15)
-  add_rows(edit bed, :red_ash, 15)
+  add_rows(edit bed, :blue_ash, 18)
+  add_rows(edit bed, :red_ash, 12)
   for x in 0..width {
     for _ in 0..30 { bed.move_front_toward(Cell { x, row: 10 }) }
   }
@@ -18,6 +18,7 @@ fn live(edit worm: Worm, edit bed: Seabed, seconds: Size, is_welcome: Bool = tru
   oxygen = Oxygen()
   for _ in 0..seconds * 20 {
     bed.stir(worm.step(bed, oxygen, is_welcome, 0.05))
+    terrain.slump(edit bed)
     expect worm.presence == :away or worm.head.y >= F32(bed.columns[column_at(worm.head.x)].front)
   }
 }
@@ -39,9 +40,11 @@ test "a lifter carries deep grains to the surface" {
 
 test "a burier carries surface grains deep down" {
   var worm = Worm(:burier, 0, 1), bed = blue_under_red()
-  live(edit worm, edit bed, 60)
+  while not worm.is_laden { live(edit worm, edit bed, 1) }
+  expect bed.guts[0].all(grain => grain.stuff == :red_ash)
+
+  live(edit worm, edit bed, 45)
   expect count_in_rows(bed, :red_ash, 10, 21) > 60
-  expect bed.columns.all(column => column.grains.last()?.stuff == :red_ash)
 }
 
 test "a rambler carries grains sideways" {
@@ -60,7 +63,7 @@ test "a worm that leaves puts back every grain, and comes back when it's welcome
   live(edit worm, edit bed, 30)
   live(edit worm, edit bed, 25, is_welcome: false)
   expect worm.presence == :away
-  expect count_in_bed(bed, :red_ash) == 15 * width and count_in_bed(bed, :blue_ash) == 15 * width
+  expect count_in_bed(bed, :red_ash) == 12 * width and count_in_bed(bed, :blue_ash) == 18 * width
 
   live(edit worm, edit bed, 15)
   expect worm.presence == :feeding

@@ -1,0 +1,69 @@
+// For tests that open the page in a tab that has a GPU, and look at what it draws.
+import shading { Vec2 }
+import test_tabs { BrowserTab, TestColor, css, open_blank_tab, wait }
+import ./camera { Camera }
+import ./world { World }
+
+// The page opens paused, so it shows just what `history.world_today(1)` has. There are 2.5 pixels
+// to a cell, and the surface is 228 pixels down. The GPU is slow, so it only draws when a test
+// looks.
+pub fn open_sea(width: Int = 960, height: Int = 600) -> BrowserTab {
+  tab = open_blank_tab()
+  tab.add_gpu()
+  tab.resize(width, height)
+  tab.set_frame_rate(10)
+  tab.set_reduced_motion(true)
+  tab.set_gpu_drawing(false)
+  tab.visit("/")
+  wait(300ms)
+  tab
+}
+
+pub fn play_for(tab: BrowserTab, time: Duration) {
+  tab.click("Pause")
+  wait(time)
+  tab.click("Pause")
+}
+
+pub fn look(tab: BrowserTab) {
+  tab.set_gpu_drawing(true)
+  wait(200ms)
+  tab.set_gpu_drawing(false)
+}
+
+pub fn press_at(tab: BrowserTab, x: Int, y: Int) {
+  tab.point_at(css("canvas"), F64(x), F64(y))
+  tab.pointer_down()
+  tab.pointer_up()
+  wait(100ms)
+}
+
+pub fn color_at(tab: BrowserTab, x: Int, y: Int) -> TestColor {
+  tab.color_at(css("canvas"), F64(x), F64(y))
+}
+
+// The colors down a line, at every fourth pixel.
+pub fn colors_down(tab: BrowserTab, x: Int, from: Int, to: Int) -> List<TestColor> {
+  List.filled_by((to - from) / 4, k => color_at(tab, x, from + k * 4))
+}
+
+pub fn pixel_of(world: World, place: Vec2) -> Vec2 {
+  var camera = Camera()
+  camera.resize(960, 600)
+  view = camera.view(world.level)
+  (place - view.top_left) / view.size * shading.vec2(960, 600)
+}
+
+pub fn color_of_place(tab: BrowserTab, world: World, place: Vec2) -> TestColor {
+  pixel = pixel_of(world, place)
+  tab.color_at(css("canvas"), F64(pixel.x), F64(pixel.y))
+}
+
+// Things cross in front of each other, so any one place may be hidden.
+pub fn mostly(colors: [TestColor], is_right: fn(TestColor) -> Bool) -> Bool {
+  colors.count(is_right) * 2 > colors.size
+}
+
+pub fn is_ash_blue(color: TestColor) -> Bool { color.b > 150 and color.b > color.r + 80 }
+
+pub fn is_ash_red(color: TestColor) -> Bool { color.r > 140 and color.r > color.g + 80 }

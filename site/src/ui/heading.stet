@@ -1,0 +1,30 @@
+// The title, and a few words on the state of the sea.
+import ../oxygen { Percent }
+import ../world { World }
+
+data Report { year: Int, oxygen: Percent, animals: Int }
+
+var latest: Report? = none
+
+pub fn report(world: World) {
+  @latest = Report {
+    year: world.year,
+    oxygen: world.oxygen.level,
+    animals: world.fauna.feeding_count(),
+  }
+}
+
+fn stirring(animals: Int) -> Text {
+  if animals == 0 { return "Nobody is stirring, so every stripe is kept." }
+  "{animals.with_noun("animal is", "animals are")} stirring the mud."
+}
+
+pub view Heading() {
+  <header class="heading">
+    <h1>"Who Stirred the Seabed"</h1>
+    if @latest is some(latest) {
+      <p class="figures">"Year {latest.year.with_commas()} · oxygen {latest.oxygen}%"</p>
+      <p class="stirring">{stirring(latest.animals)}</p>
+    }
+  </header>
+}

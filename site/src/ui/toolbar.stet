@@ -1,0 +1,71 @@
+// The controls along the bottom of the window, and what the viewer has chosen with them.
+import icons { Icon }
+import ../chronicle { Material }
+import ../oxygen { Percent }
+
+const fast_pace = 5
+
+pub var material = Material.ash
+pub var supply: Percent = 100
+pub var is_paused = Window.matches_media("(prefers-reduced-motion: reduce)")
+var is_fast = false
+var layers_asked_for: List<Material> = []
+
+// How many seconds pass in the sea for each real one.
+pub live pace: Size = if @is_paused { 0 } else if @is_fast { fast_pace } else { 1 }
+
+pub fn take_layers() -> List<Material> { replace(edit @layers_asked_for, []) }
+
+fn drop_layer() { @layers_asked_for.push(@material) }
+
+fn switch_oxygen() {
+  @supply = if @supply == 0 { 100 } else { 0 }
+}
+
+pub view Toolbar() {
+  <footer class="toolbar panel">
+    <div class="group">
+      <div class="segmented" role="group" aria-label="Tool">
+        for choice in Material.all {
+          <button aria-pressed={@material == choice} on.click={@material = choice}>
+            <span class="swatch swatch-{choice.name}"></span>
+            {choice.label}
+          </button>
+        }
+      </div>
+      <button class="primary" on.click={drop_layer()}>
+        <Icon name={icons.layers}/>
+        "Drop a layer"
+      </button>
+    </div>
+    <OxygenControls/>
+    <div class="group">
+      <Toggle label="Pause" is_on={edit @is_paused}><Icon name={icons.pause}/></Toggle>
+      <Toggle label="Fast forward" is_on={edit @is_fast}><Icon name={icons.fast_forward}/></Toggle>
+    </div>
+  </footer>
+}
+
+view OxygenControls() {
+  <div class="group oxygen">
+    <label>
+      <span>"Oxygen"</span>
+      <input type="range" min="0" max="100" step="5" value={edit @supply}/>
+    </label>
+    <button on.click={switch_oxygen()}>
+      if @supply == 0 { "Restore" } else { "Cut off" }
+    </button>
+  </div>
+}
+
+view Toggle(label: Str, edit is_on: Bool, children: view()) {
+  <button
+    class="ghost icon"
+    aria-label={label}
+    data-tip={label}
+    aria-pressed={@is_on}
+    on.click={@is_on = not @is_on}
+  >
+    children()
+  </button>
+}
