@@ -1,0 +1,116 @@
+// A core, and what a geologist makes of it. She knows exactly how fast the mud built up, so she
+// would date every grain correctly from its depth, if nothing had moved.
+import ./grain { Grain, Stuff }
+import ./seabed { Cell, ColumnId, Seabed }
+
+pub const width = 11
+pub const length = 130
+
+// An event needs this many grains in the core to be noticed.
+const fewest_grains = 6
+
+// One column of a core, from the bottom up. `fallen` is the same grains, put back in true order.
+pub type Strip { pub readonly found: List<Grain>, pub readonly fallen: List<Grain> }
+  claim is_permutation(@fallen, @found)
+  claim every row in 1..@fallen.size { @fallen[row - 1].year <= @fallen[row].year }
+
+fn Strip.new(grains: [Grain]) -> Strip {
+  claim result.found == grains
+
+  Strip { found: grains, fallen: grains.sorted_by(grain => grain.year) }
+}
+
+// The date that a row's depth suggests.
+fn Strip.apparent_year(self, row: Size) -> Int { @fallen[row].year }
+
+// A core is a copy, so taking one leaves the bed as it was.
+pub type Core {
+  pub readonly left: ColumnId,
+  pub readonly bottom: Size,
+  pub readonly strips: List<Strip>,
+}
+
+// It runs down from the surface, unless it has to start lower to include the cell.
+pub fn Core.new(bed: Seabed, cell: Cell) -> Core {
+  claim result.strips.size == width and result.left <= cell.x < result.left + width
+  claim every k, strip in result.strips {
+    every row, grain in strip.found {
+      grain == bed.columns[result.left + k].grains[result.bottom + row]
+    }
+  }
+
+  left = (cell.x - width / 2).clamp(0, seabed.width - width)
+  columns = bed.columns[left..left + width]
+  surface = columns.map(column => column.height()).max() else panic("a core has columns")
+  bottom = max(min(surface - length, max(cell.row, 0) - 10), 0)
+  Core { left, bottom, strips: columns.map(column => Strip(section(column.grains, bottom))) }
+}
+
+fn section(grains: [Grain], bottom: Size) -> [Grain] {
+  grains[min(bottom, grains.size)..min(bottom + length, grains.size)]
+}
+
+// How many years the geologist's date for a grain is out by, on average.
+pub fn Core.mean_error(self) -> Int {
+  var total = 0
+  for strip in @strips {
+    for row, grain in strip.found { total += (strip.apparent_year(row) - grain.year).abs() }
+  }
+
+  total / max(@strips.sum(strip => strip.found.size), 1)
+}
+
+// The row at which a year begins in the true order, averaged across the core.
+pub fn Core.row_of(self, year: Int) -> F64 {
+  F64(@strips.sum(strip => strip.fallen.count(grain => grain.year < year))) / F64(width)
+}
+
+// An event, as the core shows it. Like a real geologist, she dates it by its deepest grain.
+pub data Mark { key event: Int, stuff: Stuff, true_year: Int, apparent_year: Int, grains: Int }
+
+// The events that can be seen in the core, from the oldest to the newest.
+pub fn Core.marks(self) -> List<Mark> {
+  var marks = Map<Int, Mark>()
+  for strip in @strips {
+    for row, grain in strip.found {
+      event = grain.event else continue
+      seen = Mark {
+        event,
+        stuff: grain.stuff,
+        true_year: grain.year,
+        apparent_year: strip.apparent_year(row),
+        grains: 0,
+      }
+
+      edit mark = marks.get_or_insert(event, seen)
+      mark.true_year = min(mark.true_year, seen.true_year)
+      mark.apparent_year = min(mark.apparent_year, seen.apparent_year)
+      mark.grains += 1
+    }
+  }
+
+  marks.values().filter(mark => mark.grains >= fewest_grains).sorted_by(mark => mark.true_year)
+}
+
+// Two events that the geologist has the wrong way round.
+pub type Mixup { pub readonly earlier: Mark, pub readonly later: Mark }
+  claim @earlier.true_year < @later.true_year and @later.apparent_year < @earlier.apparent_year
+
+pub fn mixups(marks: [Mark]) -> List<Mixup> {
+  claim result.is_empty() == every a in marks {
+    every b in marks {
+      if a.true_year < b.true_year { a.apparent_year <= b.apparent_year }
+    }
+  }
+
+  var found = List<Mixup>()
+  for earlier in marks {
+    for later in marks {
+      if earlier.true_year < later.true_year and later.apparent_year < earlier.apparent_year {
+        found.push(Mixup { earlier, later })
+      }
+    }
+  }
+
+  found
+}

@@ -1,0 +1,74 @@
+import ./helpers { add_rows, flat_bed }
+
+// Red ash fell in the years 10 and 11, and white shell in 16 and 17. The bed is 20 rows deep.
+fn layered_bed() -> Seabed {
+  var bed = flat_bed(10)
+  add_rows(edit bed, :red_ash, 2, event: 0)
+  add_rows(edit bed, :pale_mud, 4)
+  add_rows(edit bed, :white_shell, 2, event: 1)
+  add_rows(edit bed, :pale_mud, 2)
+  for _ in 0..20 { bed.move_front_toward(Cell { x: 50, row: 0 }) }
+  bed
+}
+
+fn dates(core: Core) -> List<(Int, Int)> {
+  core.marks().map(mark => (mark.true_year, mark.apparent_year))
+}
+
+test "a core of still mud tells the truth" {
+  core = Core(layered_bed(), Cell { x: 50, row: 99 })
+  expect dates(core) == [(10, 10), (16, 16)] and core.row_of(16) == 16.0
+  expect core.mean_error() == 0 and mixups(core.marks()).is_empty()
+}
+
+test "one grain of shell that's carried below the ash turns the order round" {
+  var bed = layered_bed()
+  bed.stir([:shove(Cell { x: 50, row: 17 }, Cell { x: 50, row: 3 })])
+  core = Core(bed, Cell { x: 52, row: 5 })
+  expect dates(core) == [(10, 10), (16, 3)]
+  expect mixups(core.marks()).map(mixup => (mixup.earlier.stuff, mixup.later.stuff))
+    == [(:red_ash, :white_shell)]
+  expect dates(Core(bed, Cell { x: 56, row: 5 })) == [(10, 10), (16, 16)]
+}
+
+test "the error is the average over all of the grains" {
+  var bed = Seabed()
+  for x in 0..width {
+    for year in [300, 100, 200] { bed.settle(x, Grain { stuff: :pale_mud, year }) }
+  }
+
+  expect Core(bed, Cell { x: 0, row: 0 }).mean_error() == 133
+}
+
+test "a few stray grains aren't taken for an event" {
+  var bed = flat_bed(5)
+  for x in 0..5 { bed.settle(x, Grain { stuff: :red_ash, year: 9, event: 0 }) }
+  expect Core(bed, Cell { x: 0, row: 0 }).marks().is_empty()
+  bed.settle(5, Grain { stuff: :red_ash, year: 9, event: 0 })
+  expect Core(bed, Cell { x: 0, row: 0 }).marks().size == 1
+}
+
+test "a core starts at the surface, or lower if that's where it was aimed" {
+  bed = flat_bed(300)
+  expect Core(bed, Cell { x: 383, row: 400 }).bottom == 170
+  expect Core(bed, Cell { x: 383, row: 50 }).bottom == 40
+  expect Core(bed, Cell { x: 383, row: -9 }).strips.all(strip => strip.found.size == length)
+}
+
+test "a core can be taken anywhere, even from bare rock" (cell: Cell) {
+  expect Core(Seabed(), cell).mean_error() == 0
+}
+
+test "grains that land in order never mislead, however unevenly they pile up" (
+  falls: List<(u8, u8, Stuff)>,
+) {
+  var bed = Seabed()
+  for year, (x, count, stuff) in falls {
+    for k in 0..Int(count % 16) {
+      bed.settle((Int(x) + k / 4) % width, Grain { stuff, year, event: year / 3 })
+    }
+  }
+
+  core = Core(bed, Cell { x: 0, row: 999 })
+  expect core.mean_error() == 0 and mixups(core.marks()).is_empty()
+}
