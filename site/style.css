@@ -9,7 +9,7 @@ canvas { position: fixed; inset: 0; width: 100%; height: 100%; touch-action: non
 .panel {
   position: fixed;
   color: #e4f1f4;
-  background: rgb(6 18 27 / 0.92);
+  background: rgb(6 18 27 / 0.97);
   border: 1px solid rgb(160 215 230 / 0.18);
   border-radius: 12px;
   box-shadow: 0 6px 28px rgb(0 0 0 / 0.45);
@@ -35,7 +35,7 @@ canvas { position: fixed; inset: 0; width: 100%; height: 100%; touch-action: non
 
 .group, .oxygen label { display: flex; align-items: center; gap: 8px; }
 .toolbar button { white-space: nowrap; }
-.toolbar .icon[aria-pressed="true"] { color: #04202b; background: #8fe3ee; }
+.toolbar .toggle[aria-pressed="true"] { color: #04202b; background: #8fe3ee; }
 .oxygen input { width: 96px; }
 .oxygen button { min-width: 78px; }
 
@@ -43,3 +43,31 @@ canvas { position: fixed; inset: 0; width: 100%; height: 100%; touch-action: non
 .swatch-ash { background: conic-gradient(#e2482b 25%, #3f8fe0 0 50%, #f7b521 0 75%, #9b62dc 0); }
 .swatch-shell { background: conic-gradient(#fbf6ea 50%, #f9a3bd 0); }
 .swatch-food { background: #63c947; }
+
+.core {
+  top: 14px;
+  right: 14px;
+  width: min(370px, 100vw - 16px);
+  max-height: calc(100dvh - 96px);
+  padding: 10px 14px 12px;
+  display: flex;
+  flex-direction: column;
+  gap: 4px;
+}
+
+.core.on-left { right: auto; left: 14px; }
+.core header { display: flex; align-items: center; justify-content: space-between; }
+.core h2 { margin: 0; font: 500 19px var(--font-heading); color: #f3ead8; }
+.core p { margin: 0; min-height: 2lh; }
+.core .verdict { color: #9fe8c4; }
+.core .verdict.misled { color: #ffcf8a; }
+.core .hint { min-height: 0; color: #86a5ae; font-size: 13px; }
+.core .error { color: #b5d6de; font-size: 13px; }
+
+.core-chart { min-height: 0; user-select: none; }
+.core-chart .grains { fill: currentColor; shape-rendering: crispEdges; }
+.core-chart .tie { fill: none; stroke: currentColor; stroke-width: 1; opacity: 0.7; }
+.core-chart .tie.mixed-up { stroke-width: 2.5; opacity: 1; }
+.core-chart text { fill: color-mix(in srgb, currentColor 75%, white); font-size: 12px; dominant-baseline: middle; }
+.core-chart .title { fill: #b5d6de; text-anchor: middle; }
+.core-chart .apparent { text-anchor: end; }

@@ -1,5 +1,7 @@
 // The page: the sea fills the window, and everything else floats over it.
 import widgets/tooltips { Tooltips }
+import ./ui/core_panel { CorePanel }
+import ./ui/coring
 import ./ui/heading { Heading }
 import ./ui/sea { Sea }
 import ./ui/toolbar { Toolbar }
@@ -8,6 +10,9 @@ view Page() {
   <main class="dark">
     <Sea/>
     <Heading/>
+    if coring.sample is some(sample) {
+      <CorePanel core={sample} on.close={toolbar.stop_coring()}/>
+    }
     <Toolbar/>
     <Tooltips/>
   </main>

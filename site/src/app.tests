@@ -1,13 +1,15 @@
 // These tests open the page in a tab that has a GPU. They read its text, and look in its picture.
 import shading { Vec2, vec2 }
 import test_tabs { BrowserTab, TestColor, css, open_tab, wait }
+import ./core { Core, mixups_among }
+import ./seabed { Cell, ColumnId }
 import ./draw/cucumbers { Body }
 import ./draw/flakes { Speck }
 import ./grain { Stuff }
 import ./history
 import ./page_helpers {
-  color_at, color_of_place, colors_down, is_ash_blue, is_ash_red, look, mostly, open_sea, play_for,
-  press_at,
+  color_at, color_of_place, colors_down, is_ash_blue, is_ash_gold, is_ash_red, look, mostly,
+  open_sea, pixel_of, play_for, press_at,
 }
 import ./terrain
 import ./world { World }
@@ -36,7 +38,7 @@ test "the first screen has water, snow, mud, the oxygen's front and each layer" 
   expect mostly(grains(tab, world, :pale_mud), c => c.r > c.g > c.b > 60)
   expect mostly(grains(tab, world, :red_ash), is_ash_red)
   expect mostly(grains(tab, world, :blue_ash), is_ash_blue)
-  expect mostly(grains(tab, world, :gold_ash), c => c.r > c.g > c.b + 80)
+  expect mostly(grains(tab, world, :gold_ash), is_ash_gold)
 
   flakes =
     world.snow.flakes.filter(flake => flake.shade > 245 and 40 < flake.at.y - world.level < 80)
@@ -98,12 +100,12 @@ test "a press sprinkles under the pointer, and a layer sinks and lands everywher
   tab.click("Drop a layer")
   play_for(tab, 1500ms)
   look(tab)
-  expect [100, 330, 480, 630, 860].count(x => colors_down(tab, x, 100, 170).any(is_ash_blue)) >= 4
+  expect [100, 330, 480, 630, 860].count(x => colors_down(tab, x, 100, 170).any(is_ash_gold)) >= 4
 
   play_for(tab, 2s)
   look(tab)
-  expect not colors_down(tab, 330, 100, 170).any(is_ash_blue)
-  expect [100, 330, 480, 630, 860].count(x => colors_down(tab, x, 200, 260).any(is_ash_blue)) >= 4
+  expect not colors_down(tab, 330, 100, 170).any(is_ash_gold)
+  expect [100, 330, 480, 630, 860].count(x => colors_down(tab, x, 200, 260).any(is_ash_gold)) >= 4
 }
 
 test "cutting off the oxygen turns the water purple and empties it, until it's restored" {
@@ -127,6 +129,45 @@ test "cutting off the oxygen turns the water purple and empties it, until it's r
   expect tab.has_text(css(".figures"), "oxygen 30%")
 }
 
+fn core_at(world: World, x: ColumnId) -> Core { Core(world.bed, Cell { x, row: 999 }) }
+
+test "a core is read where it's taken, and its tube is drawn there" {
+  set_time_limit(4m)
+  (tab, world) = (open_sea(), history.world_today(1))
+  x = List
+      .filled_by(100, k => k + 110)
+      .first_where(x => mixups_among(core_at(world, x).marks()).size == 1)
+    else panic("the first screen should have a mix-up to find")
+  (sample, pixel) = (core_at(world, x), pixel_of(world, vec2(F32(x) + 0.5, 0)).x.to_int_clamped())
+  tab.click("Take a core")
+  wait(1s)
+  press_at(tab, pixel, 150)
+  [mixup] = mixups_among(sample.marks()) else panic("there's just one")
+  (earlier, later) = (mixup.earlier, mixup.later)
+  gap = later.true_year - earlier.true_year
+  expect tab.texts(css(".verdict")) == [
+    "The {later.stuff.label} looks older than the {earlier.stuff.label}, but it fell {gap} years later.",
+  ]
+  expect tab.texts(css(".error")) == [
+    "1 pair of events is swapped. On average, a grain's depth misdates it by {sample.mean_error()} years.",
+  ]
+  expect tab.count(css(".tie.mixed-up")) == 2
+  expect tab.attribute(css(".found .stuff-violet_ash path"), "d")
+    != tab.attribute(css(".fallen .stuff-violet_ash path"), "d")
+
+  expect tab.texts(css(".true"))
+    == sample.marks().map(mark => "{mark.true_year.with_commas()} {mark.stuff.label}")
+  expect tab.texts(css(".apparent"))
+    == sample.marks().map(mark => mark.apparent_year).sorted().map(year => year.with_commas())
+
+  wall = vec2(F32(sample.left) - 0.4, world.level - 60)
+  look(tab)
+  expect color_of_place(tab, world, wall).b > 170
+  tab.click("Put the core away")
+  look(tab)
+  expect tab.count(css(".core")) == 0 and color_of_place(tab, world, wall).b < 140
+}
+
 test "the world outlasts the loss of the GPU" {
   set_time_limit(4m)
   tab = open_sea()
@@ -135,7 +176,7 @@ test "the world outlasts the loss of the GPU" {
   wait(10s)
   look(tab)
   expect tab.has_text(css(".figures"), "Year 2,260")
-  expect colors_down(tab, 480, 460, 540).any(is_ash_blue)
+  expect colors_down(tab, 480, 480, 548).any(is_ash_blue)
 }
 
 test "a browser that has no GPU is told so" {

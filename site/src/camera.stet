@@ -27,3 +27,5 @@ pub fn Camera.place_under(self, pixel: Vec2, level: F32) -> Vec2 {
   view = @view(level)
   view.top_left + pixel / @window * view.size
 }
+
+pub fn Camera.middle(self, level: F32) -> Vec2 { @place_under(@window / 2, level) }

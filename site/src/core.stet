@@ -9,6 +9,9 @@ pub const length = 130
 // An event needs this many grains in the core to be noticed.
 const fewest_grains = 6
 
+// If there are more events than this, only the thickest are noticed.
+const most_marks = 12
+
 // One column of a core, from the bottom up. `fallen` is the same grains, put back in true order.
 pub type Strip { pub readonly found: List<Grain>, pub readonly fallen: List<Grain> }
   claim is_permutation(@fallen, @found)
@@ -89,14 +92,17 @@ pub fn Core.marks(self) -> List<Mark> {
     }
   }
 
-  marks.values().filter(mark => mark.grains >= fewest_grains).sorted_by(mark => mark.true_year)
+  var noticed = marks.values().filter(mark => mark.grains >= fewest_grains)
+  noticed.sort_by(mark => -mark.grains)
+  noticed.truncate(most_marks)
+  noticed.sorted_by(mark => mark.true_year)
 }
 
 // Two events that the geologist has the wrong way round.
 pub type Mixup { pub readonly earlier: Mark, pub readonly later: Mark }
   claim @earlier.true_year < @later.true_year and @later.apparent_year < @earlier.apparent_year
 
-pub fn mixups(marks: [Mark]) -> List<Mixup> {
+pub fn mixups_among(marks: [Mark]) -> List<Mixup> {
   claim result.is_empty() == every a in marks {
     every b in marks {
       if a.true_year < b.true_year { a.apparent_year <= b.apparent_year }

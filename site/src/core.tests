@@ -18,7 +18,7 @@ fn dates(core: Core) -> List<(Int, Int)> {
 test "a core of still mud tells the truth" {
   core = Core(layered_bed(), Cell { x: 50, row: 99 })
   expect dates(core) == [(10, 10), (16, 16)] and core.row_of(16) == 16.0
-  expect core.mean_error() == 0 and mixups(core.marks()).is_empty()
+  expect core.mean_error() == 0 and mixups_among(core.marks()).is_empty()
 }
 
 test "one grain of shell that's carried below the ash turns the order round" {
@@ -26,7 +26,7 @@ test "one grain of shell that's carried below the ash turns the order round" {
   bed.stir([:shove(Cell { x: 50, row: 17 }, Cell { x: 50, row: 3 })])
   core = Core(bed, Cell { x: 52, row: 5 })
   expect dates(core) == [(10, 10), (16, 3)]
-  expect mixups(core.marks()).map(mixup => (mixup.earlier.stuff, mixup.later.stuff))
+  expect mixups_among(core.marks()).map(mixup => (mixup.earlier.stuff, mixup.later.stuff))
     == [(:red_ash, :white_shell)]
   expect dates(Core(bed, Cell { x: 56, row: 5 })) == [(10, 10), (16, 16)]
 }
@@ -46,6 +46,16 @@ test "a few stray grains aren't taken for an event" {
   expect Core(bed, Cell { x: 0, row: 0 }).marks().is_empty()
   bed.settle(5, Grain { stuff: :red_ash, year: 9, event: 0 })
   expect Core(bed, Cell { x: 0, row: 0 }).marks().size == 1
+}
+
+test "of a great many events, the twelve thickest are noticed" {
+  var bed = Seabed()
+  for event in 0..20 {
+    add_rows(edit bed, :red_ash, if event < 8 { 1 } else { 2 }, event)
+  }
+
+  expect Core(bed, Cell { x: 0, row: 0 }).marks().map(mark => mark.event)
+    == List.filled_by(12, k => k + 8)
 }
 
 test "a core starts at the surface, or lower if that's where it was aimed" {
@@ -70,5 +80,5 @@ test "grains that land in order never mislead, however unevenly they pile up" (
   }
 
   core = Core(bed, Cell { x: 0, row: 999 })
-  expect core.mean_error() == 0 and mixups(core.marks()).is_empty()
+  expect core.mean_error() == 0 and mixups_among(core.marks()).is_empty()
 }

@@ -16,13 +16,13 @@ pub type Fauna {
 }
 
 pub fn Fauna.new(seed: Int) -> Fauna {
-  habits: [Habit; 4] = [:rambler, :lifter, :burier, :rambler]
+  habits: [Habit; 5] = [:rambler, :lifter, :burier, :rambler, :burier]
   Fauna {
     cucumbers: List.filled_by(
       cucumber_count,
       k => Cucumber(if k % 2 == 0 { :sea_pig } else { :sail_tail }, k, seed),
     ),
-    worms: List.filled_by(worm_count, k => Worm(habits[k % 4], cucumber_count + k, seed)),
+    worms: List.filled_by(worm_count, k => Worm(habits[k % habits.size], cucumber_count + k, seed)),
   }
 }
 
@@ -30,7 +30,7 @@ pub fn Fauna.new(seed: Int) -> Fauna {
 // oxygen, so the crowd thins as it runs low.
 fn Fauna.welcomes(self, rank: Size, count: Size, oxygen: Oxygen) -> Bool {
   share = F32(rank) / F32(count)
-  share < 0.5 + @plenty * 0.5 and F32(oxygen.level) > 15 + share * 60
+  share < 0.49 + @plenty * 0.51 and F32(oxygen.level) > 15 + share * 60
 }
 
 pub fn Fauna.step(edit self, edit bed: Seabed, oxygen: Oxygen, seconds: F32) {

@@ -11,13 +11,15 @@ const past: List<(Int, Happening)> = [
   (380, :layer(:shell)),
   (600, :oxygen(0)),
   (780, :layer(:ash)),
-  (880, :layer(:shell)),
-  (990, :layer(:food)),
-  (1110, :layer(:ash)),
-  (1600, :oxygen(100)),
-  (1780, :layer(:ash)),
-  (1850, :layer(:shell)),
-  (2180, :layer(:ash)),
+  (860, :layer(:shell)),
+  (950, :layer(:food)),
+  (1040, :layer(:ash)),
+  (1560, :oxygen(100)),
+  (1720, :layer(:ash)),
+  (1750, :layer(:shell)),
+  (1900, :layer(:ash)),
+  (1935, :layer(:shell)),
+  (2215, :layer(:ash)),
 ]
 
 const present = 2250

@@ -67,3 +67,5 @@ pub fn mostly(colors: [TestColor], is_right: fn(TestColor) -> Bool) -> Bool {
 pub fn is_ash_blue(color: TestColor) -> Bool { color.b > 150 and color.b > color.r + 80 }
 
 pub fn is_ash_red(color: TestColor) -> Bool { color.r > 140 and color.r > color.g + 80 }
+
+pub fn is_ash_gold(color: TestColor) -> Bool { color.r > color.g > color.b + 80 }

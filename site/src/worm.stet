@@ -99,7 +99,8 @@ fn Worm.choose_goal(edit self, oxygen: Oxygen) {
   depth = match (@habit, @is_laden) {
     (:rambler, _) => luck
     (:lifter, false) | (:burier, true) => 0.65 + luck * 0.35
-    (:lifter, true) | (:burier, false) => 0
+    (:burier, false) => 0.05 + luck * 0.15
+    (:lifter, true) => 0
   }
 
   @goal = Goal { x: x.clamp(2, F32(width - 2)), depth, seconds_left: 8 }
@@ -145,15 +146,9 @@ fn Worm.work(self, bed: Seabed, edit acts: List<Act>) {
 
   match (@habit, @is_laden) {
     (:rambler, _) => @tunnel(bed, edit acts)
-    (:lifter, false) if is_deep(bed, head) => {
-      for place in @girth(0) { acts.push(:swallow(@gut, cell_at(place))) }
-    }
+    (:lifter, false) if is_deep(bed, head) => @gulp(edit acts)
     (:lifter, true) if is_at_surface(bed, tail) => @cast(bed, tail, edit acts)
-    (:burier, false) if is_at_surface(bed, head) => {
-      for side in -1..=1 {
-        acts.push(:swallow(@gut, bed.top(column_at(head.x + F32(side)))))
-      }
-    }
+    (:burier, false) if is_shallow(bed, head) => @gulp(edit acts)
     (:burier, true) if is_deep(bed, tail) => {
       for place in @girth(body_length - 1) { acts.push(:pass(@gut, cell_at(place))) }
     }
@@ -177,6 +172,10 @@ fn Worm.tunnel(self, bed: Seabed, edit acts: List<Act>) {
   }
 }
 
+fn Worm.gulp(self, edit acts: List<Act>) {
+  for place in @girth(0) { acts.push(:swallow(@gut, cell_at(place))) }
+}
+
 fn Worm.cast(self, bed: Seabed, tail: Vec2, edit acts: List<Act>) {
   for side in -1..=1 {
     acts.push(:pass(@gut, bed.above(column_at(tail.x + F32(side)))))
@@ -191,6 +190,8 @@ fn Worm.jostle(self, edit acts: List<Act>) {
 }
 
 fn is_at_surface(bed: Seabed, place: Vec2) -> Bool { place.y > height_near(bed, place.x) - 3 }
+
+fn is_shallow(bed: Seabed, place: Vec2) -> Bool { place.y > height_near(bed, place.x) - 8 }
 
 fn is_deep(bed: Seabed, place: Vec2) -> Bool {
   place.y < mix(height_near(bed, place.x), lowest_place(bed, place.x), 0.55)

@@ -15,7 +15,8 @@ pub fn Blob.blur(at: Vec2, radius: F32, color: Rgba) -> Blob {
 }
 
 pub fn Blob.quad(self, stage: Stage) -> Quad {
-  Quad.square(@from.mix(@to, 0.5), (@to - @from).length() / 2 + @radius + stage.pixel)
+  if @from == @to { return Quad.square(@from, @radius + stage.pixel) }
+  Quad.stroke(@from, @to, @radius + stage.pixel)
 }
 
 pub fn Blob.color_at(self, pixel: Fragment, stage: Stage) -> Rgba {

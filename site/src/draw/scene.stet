@@ -13,7 +13,8 @@ import ./stage { Stage }
 import ./water
 import ./worms
 
-pub fn draw(canvas: HTMLCanvasElement, world: World, view: Camera2d) {
+// `tools` are drawn in front of the world.
+pub fn draw(canvas: HTMLCanvasElement, world: World, view: Camera2d, tools: [Blob]) {
   frame = Frame.new(canvas)
   stage = Stage {
     view,
@@ -35,6 +36,7 @@ pub fn draw(canvas: HTMLCanvasElement, world: World, view: Camera2d) {
     )
     pass.fill_with_alpha(:alpha, pixel => face.color_at(pixel.position_2d(), profiles, stage))
     draw_animals(edit pass, world, stage)
+    draw_blobs(edit pass, tools, stage)
   })
 }
 

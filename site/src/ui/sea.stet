@@ -7,6 +7,7 @@ import ../camera { Camera }
 import ../draw/scene
 import ../history
 import ../world { World }
+import ./coring
 import ./heading
 import ./toolbar
 
@@ -55,7 +56,7 @@ task play {
     for _ in 0..toolbar.pace { world.step(seconds) }
     heading.report(world)
     graphics.resize_to_display(canvas)
-    scene.draw(canvas, world, @camera.view(world.level))
+    scene.draw(canvas, world, @camera.view(world.level), coring.tube(world.bed))
   }
 }
 
@@ -63,15 +64,32 @@ fn obey(edit world: World, seconds: F32) {
   world.supply_oxygen(toolbar.supply)
   for material in toolbar.take_layers() { world.drop_layer(material) }
 
+  is_new_press = replace(edit @has_pressed, false)
+  if toolbar.is_coring {
+    work_corer(world, is_new_press, seconds)
+  } else {
+    coring.put_away()
+    sprinkle(edit world, is_new_press, seconds)
+  }
+}
+
+fn sprinkle(edit world: World, is_new_press: Bool, seconds: F32) {
   place = @camera.place_under(@pointer, world.level)
-  if replace(edit @has_pressed, false) {
+  if is_new_press {
     world.sprinkle(toolbar.material, place, handful)
   } else if @is_held and not toolbar.is_paused {
-    world.sprinkle(
-      toolbar.material,
-      place,
-      (grains_per_second * seconds).ceil().to_int_clamped(0, handful),
-    )
+    count = (grains_per_second * seconds).ceil().to_int_clamped(0, handful)
+    world.sprinkle(toolbar.material, place, count)
+  }
+}
+
+// The first core comes from the middle of the view, and a press or a drag takes another.
+fn work_corer(world: World, is_new_press: Bool, seconds: F32) {
+  coring.lower_tube(seconds)
+  if is_new_press or @is_held {
+    coring.take_at(world.bed, @camera.place_under(@pointer, world.level))
+  } else if coring.sample is none {
+    coring.take_at(world.bed, @camera.middle(world.level))
   }
 }
 

@@ -6,6 +6,7 @@ import ../oxygen { Percent }
 const fast_pace = 5
 
 pub var material = Material.ash
+pub var is_coring = false
 pub var supply: Percent = 100
 pub var is_paused = Window.matches_media("(prefers-reduced-motion: reduce)")
 var is_fast = false
@@ -15,6 +16,10 @@ var layers_asked_for: List<Material> = []
 pub live pace: Size = if @is_paused { 0 } else if @is_fast { fast_pace } else { 1 }
 
 pub fn take_layers() -> List<Material> { replace(edit @layers_asked_for, []) }
+
+fn choose(choice: Material) { (@material, @is_coring) = (choice, false) }
+
+pub fn stop_coring() { @is_coring = false }
 
 fn drop_layer() { @layers_asked_for.push(@material) }
 
@@ -27,7 +32,7 @@ pub view Toolbar() {
     <div class="group">
       <div class="segmented" role="group" aria-label="Tool">
         for choice in Material.all {
-          <button aria-pressed={@material == choice} on.click={@material = choice}>
+          <button aria-pressed={@material == choice and not @is_coring} on.click={choose(choice)}>
             <span class="swatch swatch-{choice.name}"></span>
             {choice.label}
           </button>
@@ -39,6 +44,10 @@ pub view Toolbar() {
       </button>
     </div>
     <OxygenControls/>
+    <button class="toggle" aria-pressed={@is_coring} on.click={@is_coring = not @is_coring}>
+      <Icon name={icons.test_tube}/>
+      "Take a core"
+    </button>
     <div class="group">
       <Toggle label="Pause" is_on={edit @is_paused}><Icon name={icons.pause}/></Toggle>
       <Toggle label="Fast forward" is_on={edit @is_fast}><Icon name={icons.fast_forward}/></Toggle>
@@ -60,7 +69,7 @@ view OxygenControls() {
 
 view Toggle(label: Str, edit is_on: Bool, children: view()) {
   <button
-    class="ghost icon"
+    class="ghost icon toggle"
     aria-label={label}
     data-tip={label}
     aria-pressed={@is_on}

@@ -1,0 +1,110 @@
+// A core as it was found, beside the same grains in the order that they fell. A line joins each
+// event's two places, so lines cross where the record misleads.
+import ../core { Core, Mark, Mixup }
+import ../grain { Stuff }
+
+// These are in the chart's own units, and a grain is a square of `grain_size`.
+const grain_size = 3
+const strip_width = core.width * grain_size
+const chart_height = core.length * grain_size
+const found_left = 58
+const fallen_left = 172
+const label_height = 14.0
+
+// Moves labels just far enough apart to be read. They run from the bottom of the chart up.
+fn spread(wanted: [F64]) -> List<F64> {
+  var places = List<F64>(), floor = F64(chart_height)
+  for index, y in wanted {
+    place = max(min(y, floor), F64(wanted.size - 1 - index) * label_height)
+    places.push(place)
+    floor = place - label_height
+  }
+
+  places
+}
+
+fn y_of(core: Core, year: Int) -> F64 {
+  F64(chart_height) - (core.row_of(year) + 0.5) * F64(grain_size)
+}
+
+// One path for all of the grains of one stuff, which is far lighter than a shape for each.
+fn squares(core: Core, stuff: Stuff, is_as_found: Bool) -> Text {
+  var path = ""
+  for x, strip in core.strips {
+    for row, grain in (if is_as_found { strip.found } else { strip.fallen }) {
+      if grain.stuff != stuff { continue }
+      (left, bottom) = (x * grain_size, chart_height - row * grain_size)
+      path.add("M{left} {bottom}h{grain_size}v-{grain_size}h-{grain_size}z")
+    }
+  }
+
+  path
+}
+
+pub view CoreChart(core: Core, marks: List<Mark>, mixups: List<Mixup>) {
+  <svg
+    class="core-chart"
+    viewBox="0 -26 340 {chart_height + 34}"
+    role="img"
+    aria-label="The core as found, and in true order"
+  >
+    <Strip core={core} left={found_left} is_as_found={true} title="As found"/>
+    <Strip core={core} left={fallen_left} is_as_found={false} title="As it fell"/>
+    for mark in marks {
+      is_mixed_up = mixups.any(mixup => mark == mixup.earlier or mark == mixup.later)
+      (from, to) = (y_of(core, mark.apparent_year), y_of(core, mark.true_year))
+      (start, middle) = (found_left + strip_width, (found_left + strip_width + fallen_left) / 2)
+      <Painted stuff={mark.stuff}>
+        <path
+          class="tie"
+          class.mixed-up={is_mixed_up}
+          d="M{start} {from}C{middle} {from} {middle} {to} {fallen_left} {to}"
+        />
+      </Painted>
+    }
+    <ApparentYears core={core} marks={marks.sorted_by(mark => mark.apparent_year)}/>
+    <TrueYears core={core} marks={marks}/>
+  </svg>
+}
+
+view Strip(core: Core, left: Int, is_as_found: Bool, title: Str) {
+  <g transform="translate({left} 0)" class={if is_as_found { "found" } else { "fallen" }}>
+    <text class="title" x={strip_width / 2} y="-12">{title}</text>
+    for stuff in Stuff.all {
+      <Painted stuff={stuff}><path class="grains" d={squares(core, stuff, is_as_found)}/></Painted>
+    }
+  </g>
+}
+
+view ApparentYears(core: Core, marks: List<Mark>) {
+  live places = spread(marks.map(mark => y_of(core, mark.apparent_year)))
+
+  for index, mark in marks {
+    <Painted stuff={mark.stuff}>
+      <text class="apparent" x={found_left - 10} y={@places[index]}>
+        {mark.apparent_year.with_commas()}
+      </text>
+    </Painted>
+  }
+}
+
+view TrueYears(core: Core, marks: List<Mark>) {
+  live places = spread(marks.map(mark => y_of(core, mark.true_year)))
+
+  for index, mark in marks {
+    <Painted stuff={mark.stuff}>
+      <text class="true" x={fallen_left + strip_width + 10} y={@places[index]}>
+        "{mark.true_year.with_commas()} {mark.stuff.label}"
+      </text>
+    </Painted>
+  }
+}
+
+view Painted(stuff: Stuff, children: view()) {
+  <g
+    class="stuff-{stuff.name}"
+    style.color="rgb({stuff.hex >> 16} {(stuff.hex >> 8) & 0xff} {stuff.hex & 0xff})"
+  >
+    children()
+  </g>
+}
