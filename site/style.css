@@ -17,6 +17,8 @@ canvas { position: fixed; inset: 0; width: 100%; height: 100%; touch-action: non
 
 .notice { top: 40%; left: 50%; translate: -50%; padding: 1rem 1.5rem; }
 
+.zoom { position: fixed; top: 56px; right: 8px; }
+
 .heading { position: fixed; top: 14px; left: 20px; pointer-events: none; user-select: none; text-shadow: 0 1px 6px #02101a; }
 .heading h1 { margin: 0 0 2px; font-size: 26px; font-weight: 500; color: #f3ead8; }
 .heading p { margin: 0; color: #b5d6de; font-variant-numeric: tabular-nums; }

@@ -168,6 +168,21 @@ test "a core is read where it's taken, and its tube is drawn there" {
   expect tab.count(css(".core")) == 0 and color_of_place(tab, world, wall).b < 140
 }
 
+test "scrolling down finds the bedrock, and zooming in makes the layers thicker" {
+  set_time_limit(4m)
+  tab = open_sea()
+  tab.scroll_by(css("canvas"), 0.0, 900.0)
+  look(tab)
+  rock = color_at(tab, 20, 580)
+  expect rock.r + rock.g + rock.b < 160 and color_at(tab, 20, 500).r > 50
+
+  tab.click("Show all")
+  tab.click("Zoom in")
+  tab.click("Zoom in")
+  look(tab)
+  expect colors_down(tab, 480, 160, 360).count(is_ash_blue) >= 6
+}
+
 test "the world outlasts the loss of the GPU" {
   set_time_limit(4m)
   tab = open_sea()

@@ -2,30 +2,69 @@
 import shading { Camera2d, Vec2, vec2 }
 import ./seabed
 
+pub const closest_zoom: F32 = 8
 const most_rows: F32 = 250
+const sea_width = F32(seabed.width)
 
-// The water takes up this share of the window.
-const water_share: F32 = 0.38
+// The view stops short of where snow appears, and shows only a little of the bedrock.
+const most_water: F32 = 100
+const most_bedrock: F32 = 30
 
-// `window` is in pixels.
-pub type Camera { window: Vec2 = vec2(960, 600) }
+// At first the surface is at this place in the window, and zooming by a button keeps it there.
+const pivot = vec2(0.5, 0.38)
+const home = vec2(sea_width / 2, 0)
+
+// `window` is in pixels. `focus` is the place that's at the pivot, measured from the bed's `level`.
+pub type Camera {
+  pub readonly window: Vec2 = vec2(960, 600),
+  pub readonly zoom: F32 = 1,
+  level: F32 = 0,
+  focus: Vec2 = home,
+}
 
 pub fn Camera.new() -> Camera { Camera {} }
 
-pub fn Camera.resize(edit self, width: F32, height: F32) {
-  @window = vec2(max(width, 1), max(height, 1))
+pub fn Camera.fit(edit self, width: F32, height: F32, level: F32) {
+  (@window, @level) = (vec2(max(width, 1), max(height, 1)), level)
+  @keep_in_bounds()
+}
+
+// What was under the gesture has moved by `shift` pixels to `pixel`, and grown by `growth`.
+pub fn Camera.follow(edit self, pixel: Vec2, shift: Vec2, growth: F32) {
+  held = @place_under(pixel - shift)
+  @zoom = (@zoom * growth).clamp(1, closest_zoom)
+  @focus += held - @place_under(pixel)
+  @keep_in_bounds()
+}
+
+// A growth of 0 goes back to the first view.
+pub fn Camera.zoom_by(edit self, growth: F32) {
+  if growth == 0 { @focus = home }
+  @zoom = (@zoom * growth).clamp(1, closest_zoom)
+  @keep_in_bounds()
+}
+
+pub fn Camera.has_moved(self) -> Bool { @zoom > 1 or (@focus - home).length() > 1 }
+
+fn Camera.size(self) -> Vec2 {
+  @window * (min(sea_width / @window.x, most_rows / @window.y) / @zoom)
+}
+
+fn Camera.keep_in_bounds(edit self) {
+  (before, after) = (@size() * pivot, @size() - @size() * pivot)
+  @focus = vec2(
+    min(max(@focus.x, before.x), sea_width - after.x),
+    min(max(@focus.y, after.y - @level - most_bedrock), most_water - before.y),
+  )
 }
 
 // The world's y runs up and the picture's runs down, so the view's height is negative.
-pub fn Camera.view(self, level: F32) -> Camera2d {
-  size = @window * min(F32(seabed.width) / @window.x, most_rows / @window.y)
-  top_left = vec2((F32(seabed.width) - size.x) / 2, level + size.y * water_share)
-  Camera2d { top_left, size: vec2(size.x, -size.y) }
+pub fn Camera.view(self) -> Camera2d {
+  size = @size() * vec2(1, -1)
+  Camera2d { top_left: @focus + vec2(0, @level) - size * pivot, size }
 }
 
-pub fn Camera.place_under(self, pixel: Vec2, level: F32) -> Vec2 {
-  view = @view(level)
+pub fn Camera.place_under(self, pixel: Vec2) -> Vec2 {
+  view = @view()
   view.top_left + pixel / @window * view.size
 }
-
-pub fn Camera.middle(self, level: F32) -> Vec2 { @place_under(@window / 2, level) }

@@ -49,8 +49,8 @@ pub fn colors_down(tab: BrowserTab, x: Int, from: Int, to: Int) -> List<TestColo
 
 pub fn pixel_of(world: World, place: Vec2) -> Vec2 {
   var camera = Camera()
-  camera.resize(960, 600)
-  view = camera.view(world.level)
+  camera.fit(960, 600, world.level)
+  view = camera.view()
   (place - view.top_left) / view.size * shading.vec2(960, 600)
 }
 

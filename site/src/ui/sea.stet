@@ -2,13 +2,15 @@
 import browser
 import gpu
 import graphics
-import shading { Vec2, vec2 }
-import ../camera { Camera }
+import extra/gestures
+import extra/zoomable/buttons { Buttons }
+import ../camera
 import ../draw/scene
 import ../history
 import ../world { World }
 import ./coring
 import ./heading
+import ./pointer
 import ./toolbar
 
 // A press lets go of a handful at once, and then a steady stream for as long as it's held.
@@ -17,12 +19,6 @@ const grains_per_second: F32 = 240
 
 var screen: HTMLCanvasElement? = none
 var has_gpu: Bool? = none
-var camera = Camera()
-
-// The pointer's place is in pixels. `has_pressed` keeps a tap that's over before the next frame.
-var pointer = Vec2.zero()
-var is_held = false
-var has_pressed = false
 
 // A browser may take its GPU away, as after a long sleep, and then have none for a while.
 task find_gpu {
@@ -50,13 +46,12 @@ task play {
     canvas = @screen else continue
     if @has_gpu != true { continue }
 
-    (width, height) = Window.size()
-    @camera.resize(F32(width), F32(height))
     obey(edit world, seconds)
     for _ in 0..toolbar.pace { world.step(seconds) }
+    pointer.fit_camera(world.level)
     heading.report(world)
     graphics.resize_to_display(canvas)
-    scene.draw(canvas, world, @camera.view(world.level), coring.tube(world.bed))
+    scene.draw(canvas, world, pointer.camera.view(), coring.tube(world.bed))
   }
 }
 
@@ -64,40 +59,30 @@ fn obey(edit world: World, seconds: F32) {
   world.supply_oxygen(toolbar.supply)
   for material in toolbar.take_layers() { world.drop_layer(material) }
 
-  is_new_press = replace(edit @has_pressed, false)
   if toolbar.is_coring {
-    work_corer(world, is_new_press, seconds)
+    work_corer(world, seconds)
   } else {
     coring.put_away()
-    sprinkle(edit world, is_new_press, seconds)
+    sprinkle(edit world, seconds)
   }
 }
 
-fn sprinkle(edit world: World, is_new_press: Bool, seconds: F32) {
-  place = @camera.place_under(@pointer, world.level)
-  if is_new_press {
-    world.sprinkle(toolbar.material, place, handful)
-  } else if @is_held and not toolbar.is_paused {
+fn sprinkle(edit world: World, seconds: F32) {
+  if pointer.take_press() is some(pixel) {
+    world.sprinkle(toolbar.material, pointer.camera.place_under(pixel), handful)
+  } else if pointer.is_held and not toolbar.is_paused and pointer.pixel is some(pixel) {
     count = (grains_per_second * seconds).ceil().to_int_clamped(0, handful)
-    world.sprinkle(toolbar.material, place, count)
+    world.sprinkle(toolbar.material, pointer.camera.place_under(pixel), count)
   }
 }
 
 // The first core comes from the middle of the view, and a press or a drag takes another.
-fn work_corer(world: World, is_new_press: Bool, seconds: F32) {
+fn work_corer(world: World, seconds: F32) {
   coring.lower_tube(seconds)
-  if is_new_press or @is_held {
-    coring.take_at(world.bed, @camera.place_under(@pointer, world.level))
-  } else if coring.sample is none {
-    coring.take_at(world.bed, @camera.middle(world.level))
-  }
-}
-
-fn follow(event: PointerEvent) { @pointer = vec2(F32(event.x), F32(event.y)) }
-
-fn press(event: PointerEvent) {
-  follow(event)
-  (@is_held, @has_pressed) = (true, true)
+  var aim = pointer.take_press()
+  if pointer.is_held { aim = pointer.pixel }
+  if aim is none and coring.sample is none { aim = pointer.camera.window / 2 }
+  if aim is some(pixel) { coring.take_at(world.bed, pointer.camera.place_under(pixel)) }
 }
 
 pub view Sea() {
@@ -105,11 +90,21 @@ pub view Sea() {
     role="img"
     aria-label="A cutaway of the deep seabed, where sea cucumbers and worms stir layers of sediment"
     on.mount={@screen = element}
-    on.pointerdown={press(event)}
-    on.pointermove={follow(event)}
-    on.pointerup={@is_held = false}
-    on.pointercancel={@is_held = false}
+    on.pointerdown={pointer.press(event)}
+    on.pointermove={pointer.move(event)}
+    on.pointerup={pointer.release(event)}
+    on.pointercancel={pointer.release(event)}
+    on.pointerleave={pointer.leave()}
+    on.wheel.prevent={pointer.move_view(gestures.wheel(event))}
+    on.contextmenu.prevent={}
   ></canvas>
+  <div class="zoom">
+    <Buttons
+      can_zoom_in={pointer.camera.zoom < camera.closest_zoom}
+      can_zoom_out={pointer.camera.has_moved()}
+      on.zoom={pointer.zoom_by(value)}
+    />
+  </div>
   if @has_gpu == false {
     <p class="notice panel" role="alert">"This page needs a browser that has WebGPU."</p>
   }

@@ -1,0 +1,34 @@
+fn camera_over(level: F32, width: F32 = 960, height: F32 = 600) -> Camera {
+  var camera = Camera()
+  camera.fit(width, height, level)
+  camera
+}
+
+fn is_near(a: Vec2, b: Vec2) -> Bool { (a - b).length() < 0.01 }
+
+test "a wide window shows the whole bed, with y running up" {
+  camera = camera_over(200)
+  expect is_near(camera.place_under(vec2(0, 228)), vec2(0, 200))
+  expect is_near(camera.place_under(vec2(960, 478)), vec2(384, 100)) and not camera.has_moved()
+}
+
+test "what's under a pinch stays under it, and a reset undoes that" {
+  var camera = camera_over(200)
+  held = camera.place_under(vec2(300, 400))
+  camera.follow(vec2(320, 350), vec2(20, -50), 3)
+  expect is_near(camera.place_under(vec2(320, 350)), held) and camera.zoom == 3
+  expect camera.has_moved()
+
+  camera.zoom_by(0)
+  expect camera.view() == camera_over(200).view()
+}
+
+test "no gesture takes the view out of the sea" (is_phone: Bool, moves: List<(i16, i16, u8)>) {
+  var camera = if is_phone { camera_over(200, 390, 800) } else { camera_over(200) }
+  for (dx, dy, growth) in moves {
+    camera.follow(vec2(100, 100), vec2(F32(dx), F32(dy)), F32(growth) / 32)
+    (top_left, bottom_right) = (camera.place_under(Vec2.zero()), camera.place_under(camera.window))
+    expect top_left.x > -0.1 and bottom_right.x < 384.1
+    expect top_left.y < 300.1 and bottom_right.y > -30.1
+  }
+}
