@@ -23,6 +23,10 @@ canvas { position: fixed; inset: 0; width: 100%; height: 100%; touch-action: non
 .heading h1 { margin: 0 0 2px; font-size: 26px; font-weight: 500; color: #f3ead8; }
 .heading p { margin: 0; color: #b5d6de; font-variant-numeric: tabular-nums; }
 
+.label { display: grid; padding: 6px 10px; translate: 16px -110%; white-space: nowrap; pointer-events: none; }
+.label.on-left { translate: calc(-100% - 16px) -110%; }
+.label small { color: #8fc3cf; }
+
 .toolbar {
   inset: auto 8px 12px;
   width: fit-content;

@@ -3,6 +3,7 @@ import widgets/tooltips { Tooltips }
 import ./ui/core_panel { CorePanel }
 import ./ui/coring
 import ./ui/heading { Heading }
+import ./ui/label { GrainLabel }
 import ./ui/sea { Sea }
 import ./ui/toolbar { Toolbar }
 
@@ -10,6 +11,7 @@ view Page() {
   <main class="dark">
     <Sea/>
     <Heading/>
+    <GrainLabel/>
     if coring.sample is some(sample) {
       <CorePanel core={sample} on.close={toolbar.stop_coring()}/>
     }

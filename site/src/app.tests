@@ -168,6 +168,33 @@ test "a core is read where it's taken, and its tube is drawn there" {
   expect tab.count(css(".core")) == 0 and color_of_place(tab, world, wall).b < 140
 }
 
+test "a grain tells its date to the pointer, and shows it as a color" {
+  set_time_limit(4m)
+  (tab, world) = (open_sea(), history.world_today(1))
+  column = world.bed.columns[100]
+  row = (column.grains.find_where(grain => grain.stuff == :gold_ash) else panic("it fell")) + 1
+  (place, year) = (vec2(100.5, F32(row) + 0.5), column.grains[row].year)
+  pixel = pixel_of(world, place)
+  tab.point_at(css("canvas"), F64(pixel.x), F64(pixel.y))
+  wait(200ms)
+  expect tab.texts(css(".label > *")) == [
+    "A grain of gold ash",
+    "fell {(2250 - year).with_commas()} years ago, in the year {year.with_commas()}",
+    "Safe, where there's no oxygen",
+  ]
+
+  tab.point_at(css("canvas"), 250.0, 262.0)
+  wait(200ms)
+  expect tab.texts(css(".label small")) == ["Within the animals' reach"]
+
+  // The gold ash fell in about 1,064, which is between the rainbow's blue and its purple.
+  tab.click("Color by date")
+  look(tab)
+  expect tab.count(css(".label")) == 0 and tab.is_visible("Each turn of the rainbow is 600 years.")
+  expect mostly(grains(tab, world, :gold_ash), c => c.b > c.r > c.g)
+  expect mostly(grains(tab, world, :food), c => c.b > c.g > c.r)
+}
+
 test "scrolling down finds the bedrock, and zooming in makes the layers thicker" {
   set_time_limit(4m)
   tab = open_sea()

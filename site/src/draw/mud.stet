@@ -1,8 +1,8 @@
 // The cut face of the bed, in which every grain is a tiny pebble.
 import graphics { Grid, Sampler, Texture }
 import shading { Rgb, Rgba, Vec2, black, exp, floor, fract, noise, rgb, smoothstep, vec2 }
-import ../grain { Grain }
 import ../seabed { Seabed, width }
+import ./palette { Lens }
 import ./profile { Profile }
 import ./stage { Stage }
 
@@ -11,24 +11,19 @@ import ./stage { Stage }
 pub data Face { grains: Texture, bottom: F32 }
 
 // Only the rows that are in view go to the GPU.
-pub fn Face.new(bed: Seabed, stage: Stage) -> Face {
+pub fn Face.new(bed: Seabed, lens: Lens, stage: Stage) -> Face {
   bottom = (stage.view.top_left.y + stage.view.size.y - 2).to_int_clamped(0)
   rows = (4 - stage.view.size.y).to_int_clamped(1, 1024)
   var texels = List.filled(width * rows, u32(0))
   for x, column in bed.columns {
     for row in bottom..min(bottom + rows, column.height()) {
-      texels[(row - bottom) * width + x] = texel(column.grains[row])
+      grain = column.grains[row]
+      texels[(row - bottom) * width + x] = lens.texel_of(grain) | (u32(max(grain.shade, 1)) << 24)
     }
   }
 
   sampler = Sampler { smooth: false, mipmaps: false }
   Face { grains: graphics.create_texture(texels, width, sampler), bottom: F32(bottom) }
-}
-
-// CSS puts red in the high byte, and a texel has it in the low one.
-fn texel(grain: Grain) -> u32 {
-  hex = grain.stuff.hex
-  (hex >> 16) | (hex & 0xff00) | ((hex & 0xff) << 16) | (u32(max(grain.shade, 1)) << 24)
 }
 
 pub fn Face.color_at(self, at: Vec2, profiles: Grid<Profile>, stage: Stage) -> Rgba {

@@ -1,13 +1,36 @@
-// The colors of grains, as amounts of light.
-import shading { Rgb, Vec2, srgb }
+// The colors of grains.
+import shading { Rgb, srgb }
 import ../grain { Grain, Stuff }
-import ./blob { Blob }
 
-const colors: List<Rgb> = Stuff.all.map(stuff => srgb(stuff.hex))
+// A grain is shown in its own color, or in one that tells its date.
+pub type Lens = color | date
 
-pub fn color_of(stuff: Stuff) -> Rgb { colors[Int(stuff)] }
+// The dates go once round these colors in this many years.
+pub const rainbow_years = 600
+const rainbow_stops: [u32; 6] = [0xf0503c, 0xf9b233, 0x8fd14f, 0x22b8c4, 0x4f63e0, 0xc455c9]
 
-// A grain that's seen through an animal's skin.
-pub fn bead(grain: Grain, at: Vec2, radius: F32) -> Blob {
-  Blob.ball(at, radius, color_of(grain.stuff).with_alpha(0.9))
+const stuff_colors: List<Rgb> = Stuff.all.map(stuff => srgb(stuff.hex))
+const date_colors: List<Rgb> = List.filled_by(rainbow_years, year => rainbow(year))
+const stuff_texels: List<u32> = stuff_colors.map(color => color.with_alpha(0).to_packed())
+const date_texels: List<u32> = date_colors.map(color => color.with_alpha(0).to_packed())
+
+fn rainbow(year: Int) -> Rgb {
+  span = rainbow_years / rainbow_stops.size
+  (from, to) = (rainbow_stops[year / span], rainbow_stops[(year / span + 1) % rainbow_stops.size])
+  srgb(from).mix(srgb(to), F32(year % span) / F32(span))
+}
+
+pub fn color_of(stuff: Stuff) -> Rgb { stuff_colors[Int(stuff)] }
+
+pub fn Lens.color_of(self, grain: Grain) -> Rgb {
+  if self == :date { date_colors[grain.year % rainbow_years] } else { color_of(grain.stuff) }
+}
+
+// The same color packed for a texture, with an alpha of 0.
+pub fn Lens.texel_of(self, grain: Grain) -> u32 {
+  if self == :date {
+    date_texels[grain.year % rainbow_years]
+  } else {
+    stuff_texels[Int(grain.stuff)]
+  }
 }

@@ -8,13 +8,14 @@ import ./blob { Blob }
 import ./cucumbers { Body }
 import ./flakes { Speck }
 import ./mud { Face }
+import ./palette { Lens }
 import ./profile
 import ./stage { Stage }
 import ./water
 import ./worms
 
 // `tools` are drawn in front of the world.
-pub fn draw(canvas: HTMLCanvasElement, world: World, view: Camera2d, tools: [Blob]) {
+pub fn draw(canvas: HTMLCanvasElement, world: World, view: Camera2d, lens: Lens, tools: [Blob]) {
   frame = Frame.new(canvas)
   stage = Stage {
     view,
@@ -24,7 +25,7 @@ pub fn draw(canvas: HTMLCanvasElement, world: World, view: Camera2d, tools: [Blo
     murk: shading.smoothstep(70, 0, F32(world.oxygen.level)),
   }
 
-  (profiles, face) = (profile.of(world.bed), Face(world.bed, stage))
+  (profiles, face) = (profile.of(world.bed), Face(world.bed, lens, stage))
   frame.render_to_screen(black, (edit pass) => {
     pass.camera = view
     pass.fill(pixel => water.color_at(pixel.position_2d(), profiles, stage))
@@ -35,22 +36,22 @@ pub fn draw(canvas: HTMLCanvasElement, world: World, view: Camera2d, tools: [Blo
       (pixel, speck) => speck.color_at(pixel, stage),
     )
     pass.fill_with_alpha(:alpha, pixel => face.color_at(pixel.position_2d(), profiles, stage))
-    draw_animals(edit pass, world, stage)
+    draw_animals(edit pass, world, lens, stage)
     draw_blobs(edit pass, tools, stage)
   })
 }
 
-fn draw_animals(edit pass: RenderPass, world: World, stage: Stage) {
+fn draw_animals(edit pass: RenderPass, world: World, lens: Lens, stage: Stage) {
   diggers = world.fauna.worms.filter(worm => worm.presence != :away)
   grazers = world.fauna.cucumbers.filter(cucumber => cucumber.presence != :away)
   var blobs = List<Blob>()
   for worm in diggers { worms.add_burrow(edit blobs, worm, world.bed) }
   for worm in diggers {
-    worms.add_body(edit blobs, worm, world.bed.guts[worm.gut], stage.time)
+    worms.add_body(edit blobs, worm, world.bed.guts[worm.gut], lens, stage.time)
   }
 
   for cucumber in grazers {
-    cucumbers.add_parts(edit blobs, cucumber, world.bed.guts[cucumber.gut], stage.time)
+    cucumbers.add_parts(edit blobs, cucumber, world.bed.guts[cucumber.gut], lens, stage.time)
   }
 
   draw_blobs(edit pass, blobs, stage)

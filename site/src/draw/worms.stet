@@ -5,7 +5,7 @@ import ../seabed { Seabed }
 import ../terrain
 import ../worm { Habit, Worm, body_length }
 import ./blob { Blob }
-import ./palette
+import ./palette { Lens }
 
 table skin(habit: Habit) -> Rgb {
   :lifter  => srgb(0xff7a5c)
@@ -22,7 +22,7 @@ pub fn add_burrow(edit blobs: List<Blob>, worm: Worm, bed: Seabed) {
   }
 }
 
-pub fn add_body(edit blobs: List<Blob>, worm: Worm, gut: [Grain], time: F32) {
+pub fn add_body(edit blobs: List<Blob>, worm: Worm, gut: [Grain], lens: Lens, time: F32) {
   joints = joints_of(worm)
   color = skin(worm.habit)
   for k in 2..body_length { add_bristles(edit blobs, joints, k, color, time) }
@@ -41,7 +41,9 @@ pub fn add_body(edit blobs: List<Blob>, worm: Worm, gut: [Grain], time: F32) {
     along = F32(gut.size - index) * 0.42 + 2
     k = along.to_int_clamped(0, body_length - 1)
     place = joints[k].mix(joints[k + 1], shading.saturate(along - F32(k)))
-    blobs.push(palette.bead(grain, place + direction(F32(grain.shade)) * 0.3, 0.55))
+    blobs.push(
+      Blob.ball(place + direction(F32(grain.shade)) * 0.3, 0.55, lens.color_of(grain).opaque())
+    )
   }
 
   add_feelers(edit blobs, joints, color, time)

@@ -1,6 +1,8 @@
 // The title, and a few words on the state of the sea.
+import ../draw/palette
 import ../oxygen { Percent }
 import ../world { World }
+import ./toolbar
 
 data Report { year: Int, oxygen: Percent, animals: Int }
 
@@ -25,6 +27,9 @@ pub view Heading() {
     if @latest is some(latest) {
       <p class="figures">"Year {latest.year.with_commas()} · oxygen {latest.oxygen}%"</p>
       <p class="stirring">{stirring(latest.animals)}</p>
+    }
+    if toolbar.lens == :date {
+      <p class="legend">"Each turn of the rainbow is {palette.rainbow_years} years."</p>
     }
   </header>
 }

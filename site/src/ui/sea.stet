@@ -10,6 +10,7 @@ import ../history
 import ../world { World }
 import ./coring
 import ./heading
+import ./label
 import ./pointer
 import ./toolbar
 
@@ -50,8 +51,9 @@ task play {
     for _ in 0..toolbar.pace { world.step(seconds) }
     pointer.fit_camera(world.level)
     heading.report(world)
+    label.look_under_pointer(world)
     graphics.resize_to_display(canvas)
-    scene.draw(canvas, world, pointer.camera.view(), coring.tube(world.bed))
+    scene.draw(canvas, world, pointer.camera.view(), toolbar.lens, coring.tube(world.bed))
   }
 }
 

@@ -1,6 +1,7 @@
 // The controls along the bottom of the window, and what the viewer has chosen with them.
 import icons { Icon }
 import ../chronicle { Material }
+import ../draw/palette { Lens }
 import ../oxygen { Percent }
 
 const fast_pace = 5
@@ -10,10 +11,13 @@ pub var is_coring = false
 pub var supply: Percent = 100
 pub var is_paused = Window.matches_media("(prefers-reduced-motion: reduce)")
 var is_fast = false
+var shows_dates = false
 var layers_asked_for: List<Material> = []
 
 // How many seconds pass in the sea for each real one.
 pub live pace: Size = if @is_paused { 0 } else if @is_fast { fast_pace } else { 1 }
+
+pub live lens: Lens = if @shows_dates { :date } else { :color }
 
 pub fn take_layers() -> List<Material> { replace(edit @layers_asked_for, []) }
 
@@ -49,6 +53,7 @@ pub view Toolbar() {
       "Take a core"
     </button>
     <div class="group">
+      <Toggle label="Color by date" is_on={edit @shows_dates}><Icon name={icons.rainbow}/></Toggle>
       <Toggle label="Pause" is_on={edit @is_paused}><Icon name={icons.pause}/></Toggle>
       <Toggle label="Fast forward" is_on={edit @is_fast}><Icon name={icons.fast_forward}/></Toggle>
     </div>

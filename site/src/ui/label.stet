@@ -1,0 +1,38 @@
+// A label beside the pointer, which tells the story of the grain under it.
+import shading { Vec2 }
+import ../grain { Grain }
+import ../terrain
+import ../world { World }
+import ./pointer
+
+data Sighting { pixel: Vec2, grain: Grain, age: Int, has_oxygen: Bool }
+
+var sighting: Sighting? = none
+
+pub fn look_under_pointer(world: World) { @sighting = sighting_in(world) }
+
+fn sighting_in(world: World) -> Sighting? {
+  pixel = try pointer.pixel
+  cell = terrain.cell_at(pointer.camera.place_under(pixel))
+  grain = try world.bed.grain_at(cell)
+  Sighting { pixel, grain, age: world.year - grain.year, has_oxygen: world.bed.has_oxygen_at(cell) }
+}
+
+pub view GrainLabel() {
+  if @sighting is some(seen) and not pointer.is_held {
+    <div
+      class="label panel"
+      class.on-left={seen.pixel.x > pointer.camera.window.x / 2}
+      style.left="{seen.pixel.x}px"
+      style.top="{seen.pixel.y}px"
+    >
+      <strong>"A grain of {seen.grain.stuff.label}"</strong>
+      <span>
+        "fell {seen.age.with_noun("year", "years")} ago, in the year {seen.grain.year.with_commas()}"
+      </span>
+      <small>
+        if seen.has_oxygen { "Within the animals' reach" } else { "Safe, where there's no oxygen" }
+      </small>
+    </div>
+  }
+}
