@@ -119,6 +119,9 @@ test "cutting off the oxygen turns the water purple and empties it, until it's r
     == ["Year 2,550 · oxygen 0%", "Nobody is stirring, so every stripe is kept."]
   expect mostly(colors_down(tab, 320, 100, 140), c => c.r > c.g + 10)
 
+  // Nature has dropped some shell in the meantime.
+  expect [100, 330, 630, 860].count(x => colors_down(tab, x, 200, 260).any(c => c.r > 170 and c.b > 150)) >= 3
+
   tab.click("Restore")
   play_for(tab, 6s)
   expect tab.has_text(css(".figures"), "oxygen 100%")

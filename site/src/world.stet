@@ -9,6 +9,10 @@ import ./terrain
 
 pub const years_per_second = 10
 
+// Every grain is kept, so the basin has a brim, which bounds the memory. It takes about two hours
+// to fill at the usual pace.
+const basin_rows: F32 = 5000
+
 // `level` follows the bed's mean height smoothly, for the view to rest on.
 pub type World {
   pub readonly bed: Seabed,
@@ -19,21 +23,27 @@ pub type World {
   pub readonly level: F32 = 0,
   pub readonly time: F64 = 0.0,
   pub readonly year: Int = 0,
+  brim: F32,
 }
 
-pub fn World.new(seed: Int) -> World {
-  World { bed: Seabed(), snow: Snow(seed), oxygen: Oxygen(), fauna: Fauna(seed) }
+pub fn World.new(seed: Int, brim: F32 = basin_rows) -> World {
+  World { bed: Seabed(), snow: Snow(seed), oxygen: Oxygen(), fauna: Fauna(seed), brim }
 }
+
+// Nothing more falls into a full basin, though the animals carry on.
+pub fn World.is_full(self) -> Bool { @level >= @brim }
 
 // ## What the viewer can do
 
 pub fn World.drop_layer(edit self, material: Material) {
+  if @is_full() { return }
   event = @chronicle.begin(material, @year)
   @snow.blanket(event.stuff, event.number, material.layer_rows, @level)
 }
 
 // A handful that's aimed at the mud is let go in the water above it.
 pub fn World.sprinkle(edit self, material: Material, at: Vec2, count: Size) {
+  if @is_full() { return }
   event = @chronicle.begin_or_extend(material, @year)
   height = max(at.y, terrain.height_near(@bed, at.x) + 14)
   @snow.sprinkle(event.stuff, event.number, shading.vec2(at.x, height), count)
@@ -47,7 +57,7 @@ pub fn World.supply_oxygen(edit self, supply: Percent) { @oxygen.supply = supply
 pub fn World.step(edit self, seconds: F32) {
   @time += seconds
   @level = shading.mix(@level, terrain.mean_height(@bed), seconds)
-  @snow.shed_mud(seconds, @level + snow.ceiling)
+  if not @is_full() { @snow.shed_mud(seconds, @level + snow.ceiling) }
   @snow.sink(edit @bed, seconds, @year)
   @fauna.step(edit @bed, @oxygen, seconds)
   if @time * F64(years_per_second) >= F64(@year + 1) { @begin_year() }

@@ -83,3 +83,11 @@ test "a feast brings more animals, which eat it" {
   world.pass_years(400)
   expect count_in_bed(world.bed, :food) < seabed.width
 }
+
+test "nothing more falls into a full basin" {
+  var world = World(1, brim: 10)
+  world.pass_years(500)
+  world.drop_layer(:ash)
+  world.sprinkle(:shell, shading.vec2(100, 50), 10)
+  expect world.is_full() and world.snow.flakes.is_empty() and world.level < 16
+}

@@ -4,7 +4,7 @@ import ../oxygen { Percent }
 import ../world { World }
 import ./toolbar
 
-data Report { year: Int, oxygen: Percent, animals: Int }
+data Report { year: Int, oxygen: Percent, animals: Int, is_full: Bool }
 
 var latest: Report? = none
 
@@ -13,6 +13,7 @@ pub fn report(world: World) {
     year: world.year,
     oxygen: world.oxygen.level,
     animals: world.fauna.feeding_count(),
+    is_full: world.is_full(),
   }
 }
 
@@ -27,6 +28,7 @@ pub view Heading() {
     if @latest is some(latest) {
       <p class="figures">"Year {latest.year.with_commas()} · oxygen {latest.oxygen}%"</p>
       <p class="stirring">{stirring(latest.animals)}</p>
+      if latest.is_full { <p>"The basin is full. Reload the page for a new one."</p> }
     }
     if toolbar.lens == :date {
       <p class="legend">"Each turn of the rainbow is {palette.rainbow_years} years."</p>

@@ -7,6 +7,7 @@ import extra/zoomable/buttons { Buttons }
 import ../camera
 import ../draw/scene
 import ../history
+import ../nature { Nature }
 import ../world { World }
 import ./coring
 import ./heading
@@ -37,7 +38,7 @@ task find_gpu {
 // The world is kept on the CPU, so it only waits while there's no GPU, and loses nothing.
 task play {
   var last_frame = await Window.next_frame()
-  var world = history.world_today(1)
+  var world = history.world_today(1), nature = Nature()
   loop {
     now = await Window.next_frame()
 
@@ -49,6 +50,7 @@ task play {
 
     obey(edit world, seconds)
     for _ in 0..toolbar.pace { world.step(seconds) }
+    nature.take_its_course(edit world)
     pointer.fit_camera(world.level)
     heading.report(world)
     label.look_under_pointer(world)
