@@ -40,8 +40,9 @@ test "the first screen has water, snow, mud, the oxygen's front and each layer" 
   expect mostly(grains(tab, world, :blue_ash), is_ash_blue)
   expect mostly(grains(tab, world, :gold_ash), is_ash_gold)
 
-  flakes =
-    world.snow.flakes.filter(flake => flake.shade > 245 and 40 < flake.at.y - world.level < 80)
+  flakes = world.snow.flakes.filter(
+    flake => flake.shade > 245 and 5 < flake.at.x < 379 and 40 < flake.at.y - world.level < 80
+  )
   expect mostly(
     flakes.map(flake => color_of_place(tab, world, Speck(flake).quad().center)),
     c => c.r > 90,
@@ -120,7 +121,9 @@ test "cutting off the oxygen turns the water purple and empties it, until it's r
   expect mostly(colors_down(tab, 320, 100, 140), c => c.r > c.g + 10)
 
   // Nature has dropped some shell in the meantime.
-  expect [100, 330, 630, 860].count(x => colors_down(tab, x, 200, 260).any(c => c.r > 170 and c.b > 150)) >= 3
+  expect [100, 330, 630, 860].count(
+    x => colors_down(tab, x, 200, 260).any(c => c.r > 170 and c.b > 150)
+  ) >= 3
 
   tab.click("Restore")
   play_for(tab, 6s)

@@ -103,7 +103,7 @@ fn Cucumber.work(edit self, bed: Seabed, oxygen: Oxygen, seconds: F32) -> List<A
     @grains_due -= 1
     reach = F32(@rng.between(-3, 3))
     if @is_casting {
-      acts.push(:pass(@gut, bed.above(column_at(@vent() + reach * 0.5))))
+      acts.push(:pass(@gut, terrain.landing_cell(bed, @vent() + reach * 0.5)))
     } else {
       acts.push(:swallow(@gut, bed.top(column_at(@mouth() + reach))))
     }

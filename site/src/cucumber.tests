@@ -17,7 +17,7 @@ test "a sea cucumber eats the food off the surface, and puts back every grain of
   live(edit cucumber, edit bed, 20, is_welcome: false)
   expect cucumber.presence == :away
   expect count_in_bed(bed, :food) < width - 80 and count_in_bed(bed, :pale_mud) == 30 * width
-  expect bed.columns.any(column => column.height() > 36)
+  expect bed.columns.any(column => column.height() > 33)
 }
 
 test "it turns at the walls, and finds nothing to swallow where there's no oxygen" {

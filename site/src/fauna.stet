@@ -8,6 +8,10 @@ import ./worm { Habit, Worm }
 const cucumber_count = 6
 const worm_count = seabed.gut_count - cucumber_count
 
+// A cycle of seven mixes the habits across the bed. With five, each would get its own stretch,
+// because every fifth worm has nearly the same home.
+const habits: [Habit; 7] = [:rambler, :lifter, :burier, :burier, :rambler, :lifter, :burier]
+
 // `plenty` follows the food supply slowly, from 0 to 1.
 pub type Fauna {
   pub readonly cucumbers: List<Cucumber>,
@@ -16,7 +20,6 @@ pub type Fauna {
 }
 
 pub fn Fauna.new(seed: Int) -> Fauna {
-  habits: [Habit; 5] = [:rambler, :lifter, :burier, :rambler, :burier]
   Fauna {
     cucumbers: List.filled_by(
       cucumber_count,

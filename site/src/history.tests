@@ -2,21 +2,20 @@ import ./core { Core, mixups_among }
 import ./grain { Stuff }
 import ./seabed { Cell, width }
 
-// The most grains of this stuff that any one row has.
-fn richest_row(world: World, stuff: Stuff) -> Int {
-  counts = List.filled_by(
-    200,
-    row => world.bed.columns.count(column => column.grains.get(row)?.stuff == stuff),
-  )
-  counts.max() else 0
+// How many columns have all of their grains of this stuff within five rows.
+fn crisp_columns(world: World, stuff: Stuff) -> Int {
+  world.bed.columns.count(column => {
+    lowest = column.grains.find_where(grain => grain.stuff == stuff) else return false
+    not column.grains[lowest + 5..].any(grain => grain.stuff == stuff)
+  })
 }
 
 test "the past leaves ash that's crisp from the airless age, and smeared from the lively one" {
   set_time_limit(2m)
   world = world_today(1)
   expect world.year == present and world.oxygen.level == 100
-  expect richest_row(world, :blue_ash) > width * 3 / 5
-  expect 0 < richest_row(world, :violet_ash) < width * 2 / 5
+  expect crisp_columns(world, :gold_ash) > width * 9 / 10
+  expect crisp_columns(world, :violet_ash) < width * 2 / 5
 }
 
 test "wherever a core is taken, it dates the airless age exactly, and somewhere it's misled" {

@@ -44,6 +44,9 @@ pub fn resting_place(bed: Seabed, x: ColumnId) -> ColumnId {
   place
 }
 
+// The cell where a grain that's dropped at x would end up.
+pub fn landing_cell(bed: Seabed, x: F32) -> Cell { bed.above(resting_place(bed, column_at(x))) }
+
 // The animals leave pits and mounds, whose steep sides crumble.
 pub fn slump(edit bed: Seabed) {
   for x in 0..width {

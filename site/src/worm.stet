@@ -178,7 +178,7 @@ fn Worm.gulp(self, edit acts: List<Act>) {
 
 fn Worm.cast(self, bed: Seabed, tail: Vec2, edit acts: List<Act>) {
   for side in -1..=1 {
-    acts.push(:pass(@gut, bed.above(column_at(tail.x + F32(side)))))
+    acts.push(:pass(@gut, terrain.landing_cell(bed, tail.x + F32(side))))
   }
 }
 

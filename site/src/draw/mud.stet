@@ -66,8 +66,8 @@ fn pebble_shade(shade: F32, offset: Vec2, height: F32, stage: Stage) -> F32 {
 // The light is warm where there's oxygen, and cool below that.
 fn light(at: Vec2, here: Profile, stage: Stage) -> Rgb {
   depth = max(here.surface - at.y, 0)
-  tint = rgb(0.56, 0.68, 0.88).mix(rgb(1, 0.9, 0.78), smoothstep(-2, 2, at.y - here.front))
-  tint * (0.62 + stage.lamplight(at) * 0.2 + exp(-depth * 0.4) * 0.3)
+  tint = rgb(0.74, 0.82, 0.98).mix(rgb(1.1, 0.96, 0.8), smoothstep(-2, 2, at.y - here.front))
+  tint * (0.68 + stage.lamplight(at) * 0.2 + exp(-depth * 0.4) * 0.3)
 }
 
 // A dashed line marks the depth where the oxygen runs out.

@@ -1,0 +1,67 @@
+import random
+import ./chronicle { Material }
+import ./grain { Grain }
+import ./oxygen { Percent }
+import ./terrain
+import ./world { World }
+
+test "each half of the bed has worms of every habit" {
+  var world = World(1), seen = Set<(Habit, Bool)>()
+  world.pass_years(300)
+  for worm in world.fauna.worms.filter(worm => worm.presence == :feeding) {
+    seen.add((worm.habit, worm.head.x < F32(seabed.width / 2)))
+  }
+
+  expect seen.size == 6
+}
+
+type Meddling = layer(Material) | heap(Material, x: u8) | oxygen(Percent)
+
+fn meddle(edit world: World, meddling: Meddling) {
+  match meddling {
+    :layer(material) => world.drop_layer(material)
+    :heap(material, x) => world.sprinkle(material, shading.vec2(F32(x) * 1.5, 0), 900)
+    :oxygen(supply) => world.supply_oxygen(supply)
+  }
+}
+
+// Every mineral grain in the bed or in a gut, in a fixed order.
+fn minerals(bed: Seabed) -> List<Grain> {
+  all = bed.columns.flat_map(column => column.grains) + bed.guts.flat_map(gut => gut)
+  all
+    .filter(grain => grain.is_mineral())
+    .sorted_by(grain => (grain.year, grain.shade, Int(grain.stuff), grain.event else -1))
+}
+
+// All of the animals work the same bed at once here.
+test "however the viewer meddles, the animals keep the rules" {
+  set_time_limit(2m)
+  seed = each(1..5)
+  var world = World(seed), rng = random.new(seed)
+  world.pass_years(300)
+  for _ in 0..16 {
+    material = rng.choice(Material.all) else panic("there are materials")
+    choices: List<Meddling> = [
+      :layer(material),
+      :heap(material, u8(rng.below(256))),
+      :oxygen(rng.below(3) * 50),
+    ]
+    meddle(edit world, rng.choice(choices) else panic("there are choices"))
+    world.pass_years(40)
+
+    var bed = copy world.bed, fauna = copy world.fauna
+    for _ in 0..30 { fauna.step(edit bed, world.oxygen, 0.05) }
+    expect minerals(bed) == minerals(world.bed)
+    for x, column in world.bed.columns {
+      expect bed.columns[x].grains[..column.front] == column.grains[..column.front]
+    }
+
+    for worm in fauna.worms.filter(worm => worm.presence != :away) {
+      expect worm.head.y >= F32(bed.columns[terrain.column_at(worm.head.x)].front)
+    }
+  }
+
+  world.supply_oxygen(0)
+  world.pass_years(400)
+  expect world.bed.guts.all(gut => gut.is_empty()) and world.fauna.feeding_count() == 0
+}
