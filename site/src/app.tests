@@ -5,6 +5,7 @@ import ./core { Core, mixups_among }
 import ./seabed { Cell, ColumnId }
 import ./draw/cucumbers { Body }
 import ./draw/flakes { Speck }
+import ./draw/scenery
 import ./grain { Stuff }
 import ./history
 import ./page_helpers {
@@ -86,6 +87,31 @@ test "each kind of animal is drawn where it is, in its own color" {
   (pink, yellow) = (back(tab, world, pig), back(tab, world, sail))
   expect pink.r > pink.b > pink.g > 100
   expect yellow.r > yellow.g > yellow.b + 40 and yellow.g > 150
+}
+
+test "jellyfish and sea pens are drawn behind the bed, and a worm's burrow and meal show" {
+  set_time_limit(4m)
+  (tab, world) = (open_sea(), history.world_today(1))
+  look(tab)
+  jellies = scenery.jellies(world.level, F32(world.time)).filter(jelly => 5 < jelly.at.x < 379)
+  expect mostly(
+    jellies.map(jelly => color_of_place(tab, world, jelly.at + vec2(0.1, 0.25) * jelly.radius)),
+    c => c.r > 130,
+  )
+  stalks = List.filled_by(
+    4,
+    k => scenery.pen_foot(scenery.pen_count - 1 - k, world.bed, world.level) + vec2(0, 2),
+  )
+  expect mostly(stalks.map(place => color_of_place(tab, world, place)), c => c.r > c.g + 15)
+
+  diggers = world.fauna.worms.filter(worm => worm.presence == :feeding)
+  burrows = diggers.map(worm => worm.path[30]).filter(place => place.y < world.level - 8)
+  expect mostly(burrows.map(place => color_of_place(tab, world, place)), c => c.g < 62)
+  full = diggers.filter(worm => worm.habit == :rambler)
+  expect mostly(
+    full.map(worm => color_of_place(tab, world, worm.path[10])),
+    c => c.r < 200 or c.b < 150,
+  )
 }
 
 test "a press sprinkles under the pointer, and a layer sinks and lands everywhere" {

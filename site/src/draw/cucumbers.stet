@@ -48,12 +48,19 @@ pub fn Body.color_at(self, pixel: Fragment, stage: Stage) -> Rgba {
   y = (pixel.uv.y * 2 - 1) * 0.8 - @bend * x * x
   across = y / (thickness * (1 + (x * 9 + @stride).sin() * 0.035 - x * 0.08))
   rim = (across * across + x.abs().powi(3)).sqrt()
-  freckles = smoothstep(0.62, 0.85, noise(vec2(x * 26, y * 26)))
+  freckles = freckles_at(vec2(x, y) * 11) * smoothstep(0.3, 0.8, rim)
   muscles = smoothstep(0.8, 1, (across * 8 / (1.05 - saturate(x * x) * 0.6)).cos()) * 0.1
   glint = exp(-(rim - 0.76).powi(2) * 130) * smoothstep(0.45, 0.75, across)
   color = @skin * (0.55 + across * 0.25 + rim.powi(4) * 0.45 + freckles * 0.3) + gray(glint * 0.5)
-  opacity = saturate(0.3 + rim.powi(3) * 0.62 + freckles * 0.14 + muscles + glint * 0.3)
+  opacity = saturate(0.17 + rim.powi(3) * 0.75 + freckles * 0.35 + muscles + glint * 0.3)
   color.with_alpha(opacity * stage.coverage((rim - 1) * thickness * @up.length()))
+}
+
+// There's one freckle somewhere in each square of a grid.
+fn freckles_at(at: Vec2) -> F32 {
+  square = at.map(shading.floor)
+  middle = square + vec2(noise(square), noise(square + vec2(31, 17))) * 0.5 + vec2(0.25, 0.25)
+  smoothstep(0.24, 0.12, (at - middle).length())
 }
 
 // Everything that goes behind the skin.
@@ -130,6 +137,6 @@ fn Body.add_meal(self, edit blobs: List<Blob>, gut: [Grain], lens: Lens) {
     along = min(F32(gut.size - index) / F32(gut_size), 1)
     loop_offset = direction(along * 17) * (along * (1 - along) * 0.62)
     place = @place(0.86 - along * 1.7 + loop_offset.x * 0.8, loop_offset.y * 1.2 - 0.03)
-    blobs.push(Blob.ball(place, 0.95, lens.color_of(grain).opaque()))
+    blobs.push(Blob.ball(place, 1.1, lens.color_of(grain).opaque()))
   }
 }

@@ -32,7 +32,8 @@ pub fn Face.color_at(self, at: Vec2, profiles: Grid<Profile>, stage: Stage) -> R
   if at.y < 0 { return bedrock(at).opaque() }
 
   pebbles = @pebbles_at(at, stage)
-  (pebbles.rgb() * light(at, here, stage) + front_line(at, here, stage)).with_alpha(pebbles.a)
+  lit = pebbles.rgb() * light(at, here, stage)
+  lit.mix(rgb(0.25, 0.9, 1), front_line(at, here, stage)).with_alpha(pebbles.a)
 }
 
 // Pebbles overlap, so a pixel shows whichever of the four nearest stands out the furthest.
@@ -71,10 +72,10 @@ fn light(at: Vec2, here: Profile, stage: Stage) -> Rgb {
 }
 
 // A dashed line marks the depth where the oxygen runs out.
-fn front_line(at: Vec2, here: Profile, stage: Stage) -> Rgb {
-  line = stage.coverage((at.y - here.front).abs() - stage.pixel * 0.6)
+fn front_line(at: Vec2, here: Profile, stage: Stage) -> F32 {
+  line = stage.coverage((at.y - here.front).abs() - max(stage.pixel * 0.8, 0.18))
   dash = smoothstep(0.3, 0.2, (fract(at.x * 0.25 - stage.time * 0.2) - 0.5).abs())
-  rgb(0.1, 0.55, 0.6) * (line * dash * smoothstep(1, 3, here.surface - here.front))
+  line * dash * smoothstep(1, 3, here.surface - here.front)
 }
 
 fn bedrock(at: Vec2) -> Rgb {

@@ -10,6 +10,7 @@ import ./flakes { Speck }
 import ./mud { Face }
 import ./palette { Lens }
 import ./profile
+import ./scenery
 import ./stage { Stage }
 import ./water
 import ./worms
@@ -29,16 +30,27 @@ pub fn draw(canvas: HTMLCanvasElement, world: World, view: Camera2d, lens: Lens,
   frame.render_to_screen(black, (edit pass) => {
     pass.camera = view
     pass.fill(pixel => water.color_at(pixel.position_2d(), profiles, stage))
-    pass.draw_quads(
-      gpu.Buffer.of(world.snow.flakes.map(flake => Speck(flake))),
-      :alpha,
-      speck => speck.quad(),
-      (pixel, speck) => speck.color_at(pixel, stage),
-    )
+    draw_sea_life_and_snow(edit pass, world, stage)
     pass.fill_with_alpha(:alpha, pixel => face.color_at(pixel.position_2d(), profiles, stage))
     draw_animals(edit pass, world, lens, stage)
     draw_blobs(edit pass, tools, stage)
   })
+}
+
+fn draw_sea_life_and_snow(edit pass: RenderPass, world: World, stage: Stage) {
+  pass.draw_quads(
+    gpu.Buffer.of(scenery.jellies(stage.level, stage.time)),
+    :add,
+    jelly => jelly.quad(),
+    (pixel, jelly) => jelly.color_at(pixel, stage),
+  )
+  draw_blobs(edit pass, scenery.sea_pens(world.bed, stage), stage)
+  pass.draw_quads(
+    gpu.Buffer.of(world.snow.flakes.map(flake => Speck(flake))),
+    :alpha,
+    speck => speck.quad(),
+    (pixel, speck) => speck.color_at(pixel, stage),
+  )
 }
 
 fn draw_animals(edit pass: RenderPass, world: World, lens: Lens, stage: Stage) {

@@ -18,7 +18,7 @@ pub fn add_burrow(edit blobs: List<Blob>, worm: Worm, bed: Seabed) {
   for k, place in worm.path {
     if place.y > terrain.height_near(bed, place.x) - 1 { continue }
     openness = smoothstep(F32(worm.path.size), F32(body_length) * 0.8, F32(k))
-    blobs.push(Blob.blur(place, 1.8 + openness * 1.6, black.with_alpha(openness * 0.42)))
+    blobs.push(Blob.blur(place, 1.8 + openness * 1.6, black.with_alpha(openness * 0.48)))
   }
 }
 
