@@ -17,6 +17,8 @@ canvas { position: fixed; inset: 0; width: 100%; height: 100%; touch-action: non
 
 .notice { top: 40%; left: 50%; translate: -50%; padding: 1rem 1.5rem; }
 
+.heading p.invitation { color: #ffd98f; }
+
 .zoom { position: fixed; top: 56px; right: 8px; }
 
 .heading { position: fixed; top: 14px; left: 20px; pointer-events: none; user-select: none; text-shadow: 0 1px 6px #02101a; }
@@ -49,6 +51,18 @@ canvas { position: fixed; inset: 0; width: 100%; height: 100%; touch-action: non
 .swatch-ash { background: conic-gradient(#e2482b 25%, #3f8fe0 0 50%, #f7b521 0 75%, #9b62dc 0); }
 .swatch-shell { background: conic-gradient(#fbf6ea 50%, #f9a3bd 0); }
 .swatch-food { background: #63c947; }
+.swatch-cucumber { background: conic-gradient(#ff9cc0 50%, #ffc94d 0); }
+.swatch-lifter { background: #ff7a5c; }
+.swatch-burier { background: #35e0c0; }
+.swatch-rambler { background: #ffc2d6; }
+.swatch-front { height: 0; border-top: 2px dashed #89f3ff; border-radius: 0; translate: 0 -3px; }
+
+.guide { width: min(640px, 100vw - 24px); max-width: none; background: #06121b; }
+.guide header { display: flex; align-items: start; justify-content: space-between; }
+.guide dl.shortcuts { display: block; columns: 2; column-gap: 28px; }
+.guide h2 { font: 500 22px var(--font-heading); color: #f3ead8; }
+.guide .entries { padding: 0; }
+.guide .entries li { display: flex; align-items: baseline; gap: 10px; }
 
 .core {
   top: 14px;
@@ -77,3 +91,15 @@ canvas { position: fixed; inset: 0; width: 100%; height: 100%; touch-action: non
 .core-chart text { fill: color-mix(in srgb, currentColor 75%, white); font-size: 12px; dominant-baseline: middle; }
 .core-chart .title { fill: #b5d6de; text-anchor: middle; }
 .core-chart .apparent { text-anchor: end; }
+
+@media (max-width: 640px) {
+  .heading { top: 10px; left: 12px; }
+  .heading h1 { font-size: 20px; }
+  .toolbar { padding: 6px; gap: 6px 8px; }
+  .group, .oxygen label { gap: 4px; }
+  .toolbar button { padding-inline: 8px; }
+
+  /* The reading covers the water, and leaves a strip of the bed to press. */
+  .core, .core.on-left { top: 8px; left: 8px; right: auto; width: calc(100vw - 16px); max-height: 60dvh; }
+  .core .hint { display: none; }
+}

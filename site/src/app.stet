@@ -2,20 +2,23 @@
 import widgets/tooltips { Tooltips }
 import ./ui/core_panel { CorePanel }
 import ./ui/coring
+import ./ui/guide { Guide }
 import ./ui/heading { Heading }
+import ./ui/keys
 import ./ui/label { GrainLabel }
 import ./ui/sea { Sea }
 import ./ui/toolbar { Toolbar }
 
 view Page() {
-  <main class="dark">
+  <main class="dark" on.keydown={keys.press(event)}>
     <Sea/>
     <Heading/>
     <GrainLabel/>
     if coring.sample is some(sample) {
-      <CorePanel core={sample} on.close={toolbar.stop_coring()}/>
+      <CorePanel core={sample} on.close={toolbar.switch_coring()}/>
     }
     <Toolbar/>
+    <Guide/>
     <Tooltips/>
   </main>
 }

@@ -33,8 +33,11 @@ test "the first screen has water, snow, mud, the oxygen's front and each layer" 
   set_time_limit(4m)
   (tab, world) = (open_sea(), history.world_today(1))
   look(tab)
-  expect tab.texts(css(".heading p"))
-    == ["Year 2,250 · oxygen 100%", "16 animals are stirring the mud."]
+  expect tab.texts(css(".heading p")) == [
+    "Year 2,250 · oxygen 100%",
+    "16 animals are stirring the mud.",
+    "Press the water to sprinkle ash.",
+  ]
   expect mostly(colors_down(tab, 320, 100, 140), c => c.b > c.r + 30)
   expect mostly(grains(tab, world, :pale_mud), c => c.r > c.g > c.b > 60)
   expect mostly(grains(tab, world, :red_ash), is_ash_red)
@@ -142,7 +145,7 @@ test "cutting off the oxygen turns the water purple and empties it, until it's r
   tab.click("Fast forward")
   play_for(tab, 6s)
   look(tab)
-  expect tab.texts(css(".heading p"))
+  expect tab.texts(css(".figures, .stirring"))
     == ["Year 2,550 · oxygen 0%", "Nobody is stirring, so every stripe is kept."]
   expect mostly(colors_down(tab, 320, 100, 140), c => c.r > c.g + 10)
 
@@ -240,6 +243,43 @@ test "scrolling down finds the bedrock, and zooming in makes the layers thicker"
   tab.click("Zoom in")
   look(tab)
   expect colors_down(tab, 480, 160, 360).count(is_ash_blue) >= 6
+}
+
+test "the keys work the toolbar and the view, and open the field guide" {
+  set_time_limit(4m)
+  tab = open_sea()
+  for key in ["2", "o", "d", "f", "p"] { tab.press(key) }
+  expect tab.texts(css(".segmented [aria-pressed=true]")) == ["Shell"] and tab.is_visible("Restore")
+  expect ["Color by date", "Fast forward", "Pause"].map(
+    name => tab.attribute(name, "aria-pressed") == "true"
+  ) == [true, true, false]
+
+  tab.press("+")
+  expect tab.is_enabled("Zoom out")
+  tab.press("c")
+  wait(200ms)
+  expect tab.is_visible("What the geologist reads")
+  tab.press("?")
+  expect tab.count(css(".guide .entries li")) == 5 and tab.has_text(css(".guide"), "Drop a layer")
+  tab.click("Back to the sea")
+  expect tab.count(css(".guide")) == 0
+}
+
+test "on a phone the controls fit, and two fingers zoom" {
+  set_time_limit(4m)
+  tab = open_sea(390, 800)
+  tab.finger_down(css("canvas"), 150.0, 400.0, finger: 1)
+  tab.finger_down(css("canvas"), 250.0, 400.0, finger: 2)
+  expect tab.is_disabled("Zoom out")
+  tab.finger_move(css("canvas"), 350.0, 400.0, finger: 2)
+  expect tab.is_enabled("Zoom out")
+  for finger in [1, 2] { tab.finger_up(finger) }
+
+  tab.click("Take a core")
+  wait(200ms)
+  (bar, reading) = (tab.bounding_box(css(".toolbar")), tab.bounding_box(css(".core")))
+  expect not bar.overlaps(reading)
+  expect [bar, reading].all(box => box.x >= 0.0 and box.x + box.width <= 390.0)
 }
 
 test "the world outlasts the loss of the GPU" {

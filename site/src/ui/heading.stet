@@ -2,6 +2,7 @@
 import ../draw/palette
 import ../oxygen { Percent }
 import ../world { World }
+import ./pointer
 import ./toolbar
 
 data Report { year: Int, oxygen: Percent, animals: Int, is_full: Bool }
@@ -29,6 +30,9 @@ pub view Heading() {
       <p class="figures">"Year {latest.year.with_commas()} · oxygen {latest.oxygen}%"</p>
       <p class="stirring">{stirring(latest.animals)}</p>
       if latest.is_full { <p>"The basin is full. Reload the page for a new one."</p> }
+    }
+    if @latest is not none and not pointer.has_ever_pressed and not toolbar.is_coring {
+      <p class="invitation">"Press the water to sprinkle {toolbar.material.name}."</p>
     }
     if toolbar.lens == :date {
       <p class="legend">"Each turn of the rainbow is {palette.rainbow_years} years."</p>

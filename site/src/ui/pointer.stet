@@ -9,6 +9,7 @@ pub var camera = Camera()
 // Where the pointer is in pixels, unless it has left the canvas.
 pub var pixel: Vec2? = none
 pub var is_held = false
+pub var has_ever_pressed = false
 
 // This keeps a tap that's over before the next frame.
 var new_press: Vec2? = none
@@ -30,6 +31,7 @@ pub fn move_view(motion: Motion) {
 
 pub fn press(event: PointerEvent) {
   @pointers.press(event)
+  @has_ever_pressed = true
   @pixel = vec2(F32(event.x), F32(event.y))
   @is_held = event.button == 0 and @pointers.count() == 1
   @new_press = if @is_held { @pixel } else { none }

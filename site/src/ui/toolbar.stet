@@ -3,6 +3,7 @@ import icons { Icon }
 import ../chronicle { Material }
 import ../draw/palette { Lens }
 import ../oxygen { Percent }
+import ./guide
 
 const fast_pace = 5
 
@@ -21,13 +22,19 @@ pub live lens: Lens = if @shows_dates { :date } else { :color }
 
 pub fn take_layers() -> List<Material> { replace(edit @layers_asked_for, []) }
 
-fn choose(choice: Material) { (@material, @is_coring) = (choice, false) }
+pub fn choose(choice: Material) { (@material, @is_coring) = (choice, false) }
 
-pub fn stop_coring() { @is_coring = false }
+pub fn switch_coring() { @is_coring = not @is_coring }
 
-fn drop_layer() { @layers_asked_for.push(@material) }
+pub fn switch_lens() { @shows_dates = not @shows_dates }
 
-fn switch_oxygen() {
+pub fn switch_pause() { @is_paused = not @is_paused }
+
+pub fn switch_speed() { @is_fast = not @is_fast }
+
+pub fn drop_layer() { @layers_asked_for.push(@material) }
+
+pub fn switch_oxygen() {
   @supply = if @supply == 0 { 100 } else { 0 }
 }
 
@@ -48,7 +55,7 @@ pub view Toolbar() {
       </button>
     </div>
     <OxygenControls/>
-    <button class="toggle" aria-pressed={@is_coring} on.click={@is_coring = not @is_coring}>
+    <button class="toggle" aria-pressed={@is_coring} on.click={switch_coring()}>
       <Icon name={icons.test_tube}/>
       "Take a core"
     </button>
@@ -56,6 +63,14 @@ pub view Toolbar() {
       <Toggle label="Color by date" is_on={edit @shows_dates}><Icon name={icons.rainbow}/></Toggle>
       <Toggle label="Pause" is_on={edit @is_paused}><Icon name={icons.pause}/></Toggle>
       <Toggle label="Fast forward" is_on={edit @is_fast}><Icon name={icons.fast_forward}/></Toggle>
+      <button
+        class="ghost icon"
+        aria-label="Field guide"
+        data-tip="Field guide"
+        on.click={guide.open()}
+      >
+        <Icon name={icons.book_open}/>
+      </button>
     </div>
   </footer>
 }

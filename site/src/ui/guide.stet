@@ -1,0 +1,55 @@
+// A field guide, which says who's who and what to try.
+import icons { Icon }
+import widgets/dialog { Dialog }
+import widgets/shortcuts
+import ./keys
+
+table Entry | title: Str        | story: Str {
+  cucumber  | "Sea cucumbers"   | "swallow the surface, and leave it in heaps further on."
+  lifter    | "Orange worms"    | "feed deep down, and carry old grains up."
+  burier    | "Green worms"     | "feed near the top, and carry young grains down."
+  rambler   | "Pink worms"      | "tunnel along, and smear grains sideways."
+  front     | "The dashed line" | "is where the oxygen runs out. Nothing below it moves."
+}
+
+var is_open = false
+
+pub fn open() { @is_open = true }
+
+pub view Guide() {
+  if @is_open {
+    <Dialog class="guide" aria-label="Field guide" on.close={@is_open = false}>
+      <header>
+        <h2>"Ocean mud is a calendar that animals keep stirring"</h2>
+        <button class="ghost icon" aria-label="Back to the sea" on.click={@is_open = false}>
+          <Icon name={icons.x}/>
+        </button>
+      </header>
+      <ul class="entries">
+        for entry in Entry.all {
+          <li>
+            <span class="swatch swatch-{entry.name}"></span>
+            <span><strong>{entry.title}</strong>" {entry.story}"</span>
+          </li>
+        }
+      </ul>
+      <h3>"Things to try"</h3>
+      <ul>
+        <li>
+          "Drop two layers a moment apart, fast forward, and look for a core that reads them the wrong way round."
+        </li>
+        <li>
+          "Cut off the oxygen and drop some more. Bury them deep before you restore it, or the worms will get them."
+        </li>
+        <li>
+          "Food draws a crowd, but a heap of it rots, and makes a little dead zone of its own."
+        </li>
+        <li>"Scroll down into the past, and zoom in to see what each animal has swallowed."</li>
+      </ul>
+      <div class="wide-only">
+        <h3>"Keys"</h3>
+        <shortcuts.Sheet commands={keys.commands}/>
+      </div>
+    </Dialog>
+  }
+}

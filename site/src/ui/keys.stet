@@ -1,0 +1,46 @@
+// The keyboard's shortcuts.
+import extra/gestures
+import widgets/shortcuts { Command, Listener }
+import ../chronicle { Material }
+import ./guide
+import ./pointer
+import ./toolbar
+
+pub type Shortcut = choose(Material) | drop_layer | oxygen | core | dates | pause | fast | guide
+
+pub const commands: List<Command<Shortcut>> = [
+  Command { id: :choose(:ash), label: "Sprinkle ash", keys: "1" },
+  Command { id: :choose(:shell), label: "Sprinkle shell", keys: "2" },
+  Command { id: :choose(:food), label: "Sprinkle food", keys: "3" },
+  Command { id: :drop_layer, label: "Drop a layer", keys: "l" },
+  Command { id: :oxygen, label: "Cut off or restore the oxygen", keys: "o" },
+  Command { id: :core, label: "Take a core", keys: "c" },
+  Command { id: :dates, label: "Color by date", keys: "d" },
+  Command { id: :pause, label: "Pause", keys: "p" },
+  Command { id: :fast, label: "Fast forward", keys: "f" },
+  Command { id: :guide, label: "Field guide", keys: "?" },
+]
+
+var listener = Listener()
+
+pub fn press(event: KeyEvent) {
+  window = pointer.camera.window
+  if @listener.press(event, commands) is some(shortcut) {
+    run(shortcut)
+  } else if gestures.key(event, F64(window.x), F64(window.y)) is some(motion) {
+    pointer.move_view(motion)
+  }
+}
+
+fn run(shortcut: Shortcut) {
+  match shortcut {
+    :choose(material) => toolbar.choose(material)
+    :drop_layer => toolbar.drop_layer()
+    :oxygen => toolbar.switch_oxygen()
+    :core => toolbar.switch_coring()
+    :dates => toolbar.switch_lens()
+    :pause => toolbar.switch_pause()
+    :fast => toolbar.switch_speed()
+    :guide => guide.open()
+  }
+}
