@@ -13,6 +13,9 @@ pub const years_per_second = 10
 // to fill at the usual pace.
 const basin_rows: F32 = 5000
 
+// A key that's held down could otherwise fill the water without limit.
+const most_flakes = 12_000
+
 // `level` follows the bed's mean height smoothly, for the view to rest on.
 pub type World {
   pub readonly bed: Seabed,
@@ -35,15 +38,17 @@ pub fn World.is_full(self) -> Bool { @level >= @brim }
 
 // ## What the viewer can do
 
+fn World.has_room(self) -> Bool { not @is_full() and @snow.flakes.size < most_flakes }
+
 pub fn World.drop_layer(edit self, material: Material) {
-  if @is_full() { return }
+  if not @has_room() { return }
   event = @chronicle.begin(material, @year)
   @snow.blanket(event.stuff, event.number, material.layer_rows, @level)
 }
 
 // A handful that's aimed at the mud is let go in the water above it.
 pub fn World.sprinkle(edit self, material: Material, at: Vec2, count: Size) {
-  if @is_full() { return }
+  if not @has_room() { return }
   event = @chronicle.begin_or_extend(material, @year)
   height = max(at.y, terrain.height_near(@bed, at.x) + 14)
   @snow.sprinkle(event.stuff, event.number, shading.vec2(at.x, height), count)

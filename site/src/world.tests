@@ -91,3 +91,14 @@ test "nothing more falls into a full basin" {
   world.sprinkle(:shell, shading.vec2(100, 50), 10)
   expect world.is_full() and world.snow.flakes.is_empty() and world.level < 16
 }
+
+test "the water only holds so many layers at once, and the animals dig their way out" {
+  var world = World(1)
+  world.pass_years(300)
+  for _ in 0..500 { world.drop_layer(:ash) }
+  expect world.chronicle.events.size == 7
+
+  world.pass_years(100)
+  expect world.fauna.feeding_count() == 16
+  expect world.fauna.cucumbers[..3].all(cucumber => (cucumber.at.y - world.level).abs() < 10)
+}
