@@ -59,6 +59,7 @@ pub fn Seabed.has_room_at(self, cell: Cell) -> Bool { @columns[cell.x].has_room_
 pub fn Seabed.settle(edit self, x: ColumnId, grain: Grain) {
   claim @fallen == old @fallen + [grain] and @guts == old @guts
   claim @columns[x].grains == (old @columns)[x].grains + [grain]
+  claim @columns[x].front == (old @columns)[x].front + 1
   claim every other in 0..width { other == x or @columns[other] == (old @columns)[other] }
 
   @columns[x].settle(grain)

@@ -85,6 +85,11 @@ fn Snow.add(edit self, stuff: Stuff, event: Int?, at: Vec2, drift: Vec2, usual_s
 
 // Each flake that reaches the bed becomes a grain, with the date that it keeps from then on.
 pub fn Snow.sink(edit self, edit bed: Seabed, seconds: F32, year: Int) {
+  claim every x, before in (old bed).columns {
+    bed.columns[x].front >= before.front
+      and every row, grain in before.grains { bed.columns[x].grains[row] == grain }
+  }
+
   for edit flake in @flakes {
     flake.at += (flake.drift - vec2(0, flake.speed)) * seconds
     flake.drift *= 1 - seconds * 2

@@ -60,6 +60,11 @@ pub fn World.supply_oxygen(edit self, supply: Percent) { @oxygen.supply = supply
 
 // A step should be no longer than a year.
 pub fn World.step(edit self, seconds: F32) {
+  // Whatever falls, crumbles or is eaten, each grain that had no oxygen is still in its cell.
+  claim every x, before in (old @bed).columns {
+    every row in 0..before.front { @bed.columns[x].grains[row] == before.grains[row] }
+  }
+
   @time += seconds
   @level = shading.mix(@level, terrain.mean_height(@bed), seconds)
   if not @is_full() { @snow.shed_mud(seconds, @level + snow.ceiling) }
@@ -70,8 +75,8 @@ pub fn World.step(edit self, seconds: F32) {
 
 fn World.begin_year(edit self) {
   @year += 1
-  @oxygen.soak(edit @bed)
   terrain.slump(edit @bed)
+  @oxygen.soak(edit @bed)
 }
 
 // Hurries through many years, a whole one at a time.
