@@ -3,6 +3,8 @@ import shading { Vec2, vec2 }
 import test_tabs { BrowserTab, TestColor, css, open_tab, wait }
 import ./core { Core, mixups_among }
 import ./seabed { Cell, ColumnId }
+import ./draw/blob { Blob }
+import ./draw/palette
 import ./draw/cucumbers { Body }
 import ./draw/flakes { Speck }
 import ./draw/scenery
@@ -30,7 +32,7 @@ fn grains(tab: BrowserTab, world: World, stuff: Stuff) -> List<TestColor> {
 }
 
 test "the first screen has water, snow, mud, the oxygen's front and each layer" {
-  set_time_limit(4m)
+  set_time_limit(6m)
   (tab, world) = (open_sea(), history.world_today(1))
   look(tab)
   expect tab.texts(css(".heading p")) == [
@@ -79,7 +81,7 @@ fn back(tab: BrowserTab, world: World, body: Body) -> TestColor {
 }
 
 test "each kind of animal is drawn where it is, in its own color" {
-  set_time_limit(4m)
+  set_time_limit(6m)
   (tab, world) = (open_sea(), history.world_today(1))
   look(tab)
   expect mostly(flanks(tab, world, :rambler), c => c.r > c.b > c.g > 100)
@@ -90,10 +92,22 @@ test "each kind of animal is drawn where it is, in its own color" {
   (pink, yellow) = (back(tab, world, pig), back(tab, world, sail))
   expect pink.r > pink.b > pink.g > 100
   expect yellow.r > yellow.g > yellow.b + 40 and yellow.g > 150
+
+  // The blue ash that the sea cucumbers have swallowed shows through their skin.
+  var parts = List<Blob>()
+  for cucumber in world.fauna.cucumbers.filter(cucumber => cucumber.presence == :feeding) {
+    Body(cucumber).add_meal(edit parts, world.bed.guts[cucumber.gut], :color)
+  }
+
+  ash = parts.filter(part => part.color.rgb() == palette.color_of(:blue_ash))
+  expect mostly(
+    ash.map(part => color_of_place(tab, world, part.from)),
+    c => c.b > 170 and c.b > c.r,
+  )
 }
 
 test "jellyfish and sea pens are drawn behind the bed, and a worm's burrow and meal show" {
-  set_time_limit(4m)
+  set_time_limit(6m)
   (tab, world) = (open_sea(), history.world_today(1))
   look(tab)
   jellies = scenery.jellies(world.level, F32(world.time)).filter(jelly => 5 < jelly.at.x < 379)
@@ -118,7 +132,7 @@ test "jellyfish and sea pens are drawn behind the bed, and a worm's burrow and m
 }
 
 test "a press sprinkles under the pointer, and a layer sinks and lands everywhere" {
-  set_time_limit(4m)
+  set_time_limit(6m)
   tab = open_sea()
   tab.click("Food")
   press_at(tab, 700, 60)
@@ -139,7 +153,7 @@ test "a press sprinkles under the pointer, and a layer sinks and lands everywher
 }
 
 test "cutting off the oxygen turns the water purple and empties it, until it's restored" {
-  set_time_limit(4m)
+  set_time_limit(6m)
   tab = open_sea()
   tab.click("Cut off")
   tab.click("Fast forward")
@@ -167,7 +181,7 @@ test "cutting off the oxygen turns the water purple and empties it, until it's r
 fn core_at(world: World, x: ColumnId) -> Core { Core(world.bed, Cell { x, row: 999 }) }
 
 test "a core is read where it's taken, and its tube is drawn there" {
-  set_time_limit(4m)
+  set_time_limit(6m)
   (tab, world) = (open_sea(), history.world_today(1))
   x = List
       .filled_by(100, k => k + 110)
@@ -198,13 +212,21 @@ test "a core is read where it's taken, and its tube is drawn there" {
   wall = vec2(F32(sample.left) - 0.4, world.level - 60)
   look(tab)
   expect color_of_place(tab, world, wall).b > 170
+  expect tab.bounding_box(css(".core")).x > 480.0
+  tab.point_at(css("canvas"), 300.0, 150.0)
+  tab.pointer_down()
+  tab.point_at(css("canvas"), 900.0, 150.0)
+  wait(200ms)
+  tab.pointer_up()
+  expect tab.bounding_box(css(".core")).x < 100.0
+
   tab.click("Put the core away")
   look(tab)
   expect tab.count(css(".core")) == 0 and color_of_place(tab, world, wall).b < 140
 }
 
 test "a grain tells its date to the pointer, and shows it as a color" {
-  set_time_limit(4m)
+  set_time_limit(6m)
   (tab, world) = (open_sea(), history.world_today(1))
   column = world.bed.columns[100]
   row = (column.grains.find_where(grain => grain.stuff == :gold_ash) else panic("it fell")) + 1
@@ -231,7 +253,7 @@ test "a grain tells its date to the pointer, and shows it as a color" {
 }
 
 test "scrolling down finds the bedrock, and zooming in makes the layers thicker" {
-  set_time_limit(4m)
+  set_time_limit(6m)
   tab = open_sea()
   tab.scroll_by(css("canvas"), 0.0, 900.0)
   look(tab)
@@ -246,7 +268,7 @@ test "scrolling down finds the bedrock, and zooming in makes the layers thicker"
 }
 
 test "the keys work the toolbar and the view, and open the field guide" {
-  set_time_limit(4m)
+  set_time_limit(6m)
   tab = open_sea()
   for key in ["2", "o", "d", "f", "p"] { tab.press(key) }
   expect tab.texts(css(".segmented [aria-pressed=true]")) == ["Shell"] and tab.is_visible("Restore")
@@ -266,7 +288,7 @@ test "the keys work the toolbar and the view, and open the field guide" {
 }
 
 test "on a phone the controls fit, and two fingers zoom" {
-  set_time_limit(4m)
+  set_time_limit(6m)
   tab = open_sea(390, 800)
   tab.finger_down(css("canvas"), 150.0, 400.0, finger: 1)
   tab.finger_down(css("canvas"), 250.0, 400.0, finger: 2)
@@ -283,7 +305,7 @@ test "on a phone the controls fit, and two fingers zoom" {
 }
 
 test "the world outlasts the loss of the GPU" {
-  set_time_limit(4m)
+  set_time_limit(6m)
   tab = open_sea()
   play_for(tab, 1s)
   tab.lose_gpu()

@@ -64,7 +64,7 @@ fn freckles_at(at: Vec2) -> F32 {
 }
 
 // Everything that goes behind the skin.
-pub fn add_parts(edit blobs: List<Blob>, cucumber: Cucumber, gut: [Grain], lens: Lens, time: F32) {
+pub fn add_limbs(edit blobs: List<Blob>, cucumber: Cucumber, time: F32) {
   body = Body(cucumber)
   blobs.push(Blob.blur(body.middle, cucumber.half_length * 1.6, body.skin.with_alpha(0.035)))
   body.add_legs(edit blobs)
@@ -77,8 +77,6 @@ pub fn add_parts(edit blobs: List<Blob>, cucumber: Cucumber, gut: [Grain], lens:
     }
     :sail_tail => body.add_streamer(edit blobs, -0.6, 2, 1.25, 0.2, time)
   }
-
-  body.add_meal(edit blobs, gut, lens)
 }
 
 fn Body.add_legs(self, edit blobs: List<Blob>) {
@@ -131,12 +129,13 @@ fn Body.add_streamer(
   }
 }
 
-// The gut winds from the mouth to the tail, with the newest grain first.
-fn Body.add_meal(self, edit blobs: List<Blob>, gut: [Grain], lens: Lens) {
+// The gut winds from the mouth to the tail, with the newest grain first. It's drawn over the skin,
+// which would otherwise hide the grains' colors.
+pub fn Body.add_meal(self, edit blobs: List<Blob>, gut: [Grain], lens: Lens) {
   for index, grain in gut {
     along = min(F32(gut.size - index) / F32(gut_size), 1)
     loop_offset = direction(along * 17) * (along * (1 - along) * 0.62)
     place = @place(0.86 - along * 1.7 + loop_offset.x * 0.8, loop_offset.y * 1.2 - 0.03)
-    blobs.push(Blob.ball(place, 1.1, lens.color_of(grain).opaque()))
+    blobs.push(Blob.ball(place, 0.95, lens.color_of(grain).with_alpha(0.85)))
   }
 }

@@ -32,7 +32,8 @@ pub fn draw(canvas: HTMLCanvasElement, world: World, view: Camera2d, lens: Lens,
     pass.fill(pixel => water.color_at(pixel.position_2d(), profiles, stage))
     draw_sea_life_and_snow(edit pass, world, stage)
     pass.fill_with_alpha(:alpha, pixel => face.color_at(pixel.position_2d(), profiles, stage))
-    draw_animals(edit pass, world, lens, stage)
+    draw_worms(edit pass, world, lens, stage)
+    draw_cucumbers(edit pass, world, lens, stage)
     draw_blobs(edit pass, tools, stage)
   })
 }
@@ -53,26 +54,33 @@ fn draw_sea_life_and_snow(edit pass: RenderPass, world: World, stage: Stage) {
   )
 }
 
-fn draw_animals(edit pass: RenderPass, world: World, lens: Lens, stage: Stage) {
-  diggers = world.fauna.worms.filter(worm => worm.presence != :away)
-  grazers = world.fauna.cucumbers.filter(cucumber => cucumber.presence != :away)
+fn draw_worms(edit pass: RenderPass, world: World, lens: Lens, stage: Stage) {
+  present = world.fauna.worms.filter(worm => worm.presence != :away)
   var blobs = List<Blob>()
-  for worm in diggers { worms.add_burrow(edit blobs, worm, world.bed) }
-  for worm in diggers {
+  for worm in present { worms.add_burrow(edit blobs, worm, world.bed) }
+  for worm in present {
     worms.add_body(edit blobs, worm, world.bed.guts[worm.gut], lens, stage.time)
   }
 
-  for cucumber in grazers {
-    cucumbers.add_parts(edit blobs, cucumber, world.bed.guts[cucumber.gut], lens, stage.time)
+  draw_blobs(edit pass, blobs, stage)
+}
+
+fn draw_cucumbers(edit pass: RenderPass, world: World, lens: Lens, stage: Stage) {
+  present = world.fauna.cucumbers.filter(cucumber => cucumber.presence != :away)
+  var limbs = List<Blob>(), meals = List<Blob>()
+  for cucumber in present {
+    cucumbers.add_limbs(edit limbs, cucumber, stage.time)
+    Body(cucumber).add_meal(edit meals, world.bed.guts[cucumber.gut], lens)
   }
 
-  draw_blobs(edit pass, blobs, stage)
+  draw_blobs(edit pass, limbs, stage)
   pass.draw_quads(
-    gpu.Buffer.of(grazers.map(cucumber => Body(cucumber))),
+    gpu.Buffer.of(present.map(cucumber => Body(cucumber))),
     :alpha,
     body => body.quad(),
     (pixel, body) => body.color_at(pixel, stage),
   )
+  draw_blobs(edit pass, meals, stage)
 }
 
 fn draw_blobs(edit pass: RenderPass, blobs: [Blob], stage: Stage) {

@@ -1,8 +1,8 @@
 // The geologist's reading of a core.
 import icons { Icon }
 import ../core { Core, Mark, Mixup, mixups_among }
-import ../seabed
 import ./core_chart { CoreChart }
+import ./pointer
 
 fn verdict(marks: [Mark], mixups: [Mixup]) -> Text {
   if marks.size < 2 { return "There are too few events here to put in order." }
@@ -23,8 +23,13 @@ fn error_note(core: Core, mixups: [Mixup]) -> Text {
 pub view CorePanel(core: Core, on.close) {
   live marks = core.marks()
   live mixups = mixups_among(@marks)
+  live shown = pointer.camera.view()
 
-  <aside class="core panel" class.on-left={core.left > seabed.width * 3 / 5} aria-label="Core">
+  <aside
+    class="core panel"
+    class.on-left={F32(core.left) > @shown.top_left.x + @shown.size.x * 0.6}
+    aria-label="Core"
+  >
     <header>
       <h2>"What the geologist reads"</h2>
       <button class="ghost icon small" aria-label="Put the core away" on.click={on.close()}>
