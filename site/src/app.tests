@@ -93,6 +93,10 @@ test "each kind of animal is drawn where it is, in its own color" {
   expect pink.r > pink.b > pink.g > 100
   expect yellow.r > yellow.g > yellow.b + 40 and yellow.g > 150
 
+  // A sail rises above the skin, leaning back.
+  sail_middle = sail.middle - sail.forward * 0.8 + sail.up * 0.6
+  expect is_ash_gold(color_of_place(tab, world, sail_middle))
+
   // The blue ash that the sea cucumbers have swallowed shows through their skin.
   var parts = List<Blob>()
   for cucumber in world.fauna.cucumbers.filter(cucumber => cucumber.presence == :feeding) {
@@ -150,6 +154,19 @@ test "a press sprinkles under the pointer, and a layer sinks and lands everywher
   look(tab)
   expect not colors_down(tab, 330, 100, 170).any(is_ash_gold)
   expect [100, 330, 480, 630, 860].count(x => colors_down(tab, x, 200, 260).any(is_ash_gold)) >= 4
+}
+
+test "holding the pointer down pours a stream, which follows it" {
+  set_time_limit(6m)
+  tab = open_sea()
+  tab.click("Pause")
+  tab.point_at(css("canvas"), 300.0, 60.0)
+  tab.pointer_down()
+  wait(200ms)
+  tab.point_at(css("canvas"), 600.0, 60.0)
+  wait(1s)
+  look(tab)
+  expect colors_down(tab, 600, 64, 112).count(is_ash_gold) >= 5
 }
 
 test "cutting off the oxygen turns the water purple and empties it, until it's restored" {

@@ -1,3 +1,19 @@
+import ../grain { Grain }
+import ../seabed { Cell, Seabed }
+
+test "a young grain that lies at the bottom is drawn there as found, and on top as it fell" {
+  var bed = Seabed()
+  for x in 0..core.width {
+    bed.settle(x, Grain { stuff: if x == 2 { :red_ash } else { :dark_mud }, year: 9 })
+    for year in 0..4 { bed.settle(x, Grain { stuff: :pale_mud, year }) }
+  }
+
+  sample = Core(bed, Cell { x: 0, row: 0 })
+  expect squares(sample, :red_ash, true) == "M6 390h3v-3h-3z"
+  expect squares(sample, :red_ash, false) == "M6 378h3v-3h-3z"
+  expect y_of(sample, 0) == 388.5 and y_of(sample, 9) == 376.5
+}
+
 test "labels stay where they're wanted, unless they'd overlap or leave the chart" {
   expect spread([]).is_empty() and spread([300.0, 100.0]) == [300.0, 100.0]
   expect spread([200.0, 200.0, 195.0]) == [200.0, 186.0, 172.0]
