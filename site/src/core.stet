@@ -42,6 +42,11 @@ pub fn Core.new(bed: Seabed, cell: Cell) -> Core {
     }
   }
 
+  // It's full length, unless the column ends first.
+  claim every k, strip in result.strips {
+    strip.found.size == (bed.columns[result.left + k].height() - result.bottom).clamp(0, length)
+  }
+
   left = (cell.x - width / 2).clamp(0, seabed.width - width)
   columns = bed.columns[left..left + width]
   surface = columns.map(column => column.height()).max() else panic("a core has columns")

@@ -89,6 +89,7 @@ pub fn Seabed.stir(edit self, acts: [Act]) {
 
 fn Seabed.swallow(edit self, gut: GutId, from: Cell) {
   claim @preserves(old self) and @fallen == old @fallen
+  claim every other in 0..gut_count { other == gut or @guts[other] == (old @guts)[other] }
   claim if old @has_oxygen_at(from) {
     @guts[gut] == (old @guts)[gut] + [(old @columns)[from.x].grains[from.row]]
   } else {
@@ -103,6 +104,7 @@ fn Seabed.swallow(edit self, gut: GutId, from: Cell) {
 fn Seabed.pass(edit self, gut: GutId, to: Cell) {
   spec waiting = (old @guts)[gut]
   claim @preserves(old self) and @fallen == old @fallen
+  claim every other in 0..gut_count { other == gut or @guts[other] == (old @guts)[other] }
   claim if waiting.size > 0 and old @has_room_at(to) {
     @guts[gut] == waiting[1..]
       and if waiting[0].is_mineral() {
@@ -120,7 +122,7 @@ fn Seabed.pass(edit self, gut: GutId, to: Cell) {
 }
 
 fn Seabed.shove(edit self, from: Cell, to: Cell) {
-  claim @preserves(old self) and @fallen == old @fallen
+  claim @preserves(old self) and @fallen == old @fallen and @guts == old @guts
 
   if not @has_oxygen_at(from) or not @has_room_at(to) { return }
   grain = @columns[from.x].dig_out(from.row)
