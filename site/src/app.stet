@@ -14,7 +14,7 @@ view Page() {
     <Sea/>
     <Heading/>
     <GrainLabel/>
-    if coring.sample is some(sample) {
+    if toolbar.is_coring and coring.sample is some(sample) {
       <CorePanel core={sample} on.close={toolbar.switch_coring()}/>
     }
     <Toolbar/>

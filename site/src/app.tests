@@ -2,11 +2,10 @@
 import shading { Vec2, vec2 }
 import test_tabs { BrowserTab, TestColor, css, open_tab, wait }
 import ./core { Core, mixups_among }
-import ./seabed { Cell, ColumnId }
 import ./draw/blob { Blob }
-import ./draw/palette
 import ./draw/cucumbers { Body }
 import ./draw/flakes { Speck }
+import ./draw/palette
 import ./draw/scenery
 import ./grain { Stuff }
 import ./history
@@ -14,6 +13,7 @@ import ./page_helpers {
   color_at, color_of_place, colors_down, is_ash_blue, is_ash_gold, is_ash_red, look, mostly,
   open_sea, pixel_of, play_for, press_at,
 }
+import ./seabed { Cell, ColumnId }
 import ./terrain
 import ./world { World }
 import ./worm { Habit }

@@ -33,6 +33,8 @@ pub fn Fauna.new(seed: Int) -> Fauna {
 // oxygen, so the crowd thins as it runs low.
 fn Fauna.welcomes(self, rank: Size, count: Size, oxygen: Oxygen) -> Bool {
   share = F32(rank) / F32(count)
+
+  // Plenty never quite falls to 0, so the line is drawn just short of a half.
   share < 0.49 + @plenty * 0.51 and F32(oxygen.level) > 15 + share * 60
 }
 
