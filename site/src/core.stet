@@ -108,6 +108,12 @@ pub type Mixup { pub readonly earlier: Mark, pub readonly later: Mark }
   claim @earlier.true_year < @later.true_year and @later.apparent_year < @earlier.apparent_year
 
 pub fn mixups_among(marks: [Mark]) -> List<Mixup> {
+  // Each pair that's the wrong way round is listed once, and nothing else is.
+  claim every mixup: Mixup {
+    result.count_of(mixup) == marks.count_of(mixup.earlier) * marks.count_of(mixup.later)
+  }
+
+  // The geologist is never told that all is well when it isn't.
   claim result.is_empty() == every a in marks {
     every b in marks {
       if a.true_year < b.true_year { a.apparent_year <= b.apparent_year }
@@ -115,8 +121,18 @@ pub fn mixups_among(marks: [Mark]) -> List<Mixup> {
   }
 
   var found = List<Mixup>()
-  for earlier in marks {
-    for later in marks {
+  for i, earlier in marks {
+    invariant every mixup: Mixup {
+      found.count_of(mixup) == marks[..i].count_of(mixup.earlier) * marks.count_of(mixup.later)
+    }
+
+    spec before = found
+    for j, later in marks {
+      invariant every mixup: Mixup {
+        found.count_of(mixup) - before.count_of(mixup)
+          == if mixup.earlier == earlier { marks[..j].count_of(mixup.later) } else { 0 }
+      }
+
       if earlier.true_year < later.true_year and later.apparent_year < earlier.apparent_year {
         found.push(Mixup { earlier, later })
       }
@@ -124,4 +140,17 @@ pub fn mixups_among(marks: [Mark]) -> List<Mixup> {
   }
 
   found
+}
+
+// The pair whose apparent dates are the furthest the wrong way round.
+pub fn worst_of(mixups: [Mixup]) -> Mixup? {
+  claim (result is none) == mixups.is_empty()
+  claim if result is some(worst) {
+    mixups.has(worst) and every other in mixups {
+      other.earlier.apparent_year - other.later.apparent_year
+        <= worst.earlier.apparent_year - worst.later.apparent_year
+    }
+  }
+
+  mixups.max_by(mixup => mixup.earlier.apparent_year - mixup.later.apparent_year)
 }

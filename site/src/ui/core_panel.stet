@@ -1,13 +1,12 @@
 // The geologist's reading of a core.
 import icons { Icon }
-import ../core { Core, Mark, Mixup, mixups_among }
+import ../core { Core, Mark, Mixup, mixups_among, worst_of }
 import ./core_chart { CoreChart }
 import ./pointer
 
 fn verdict(marks: [Mark], mixups: [Mixup]) -> Text {
   if marks.size < 2 { return "There are too few events here to put in order." }
-  worst = mixups.max_by(mixup => mixup.earlier.apparent_year - mixup.later.apparent_year)
-    else return "All {marks.size} events read in their true order."
+  worst = worst_of(mixups) else return "All {marks.size} events read in their true order."
   gap = (worst.later.true_year - worst.earlier.true_year).with_noun("year", "years")
   "The {worst.later.stuff.label} looks older than the {worst.earlier.stuff.label}, but it fell {gap} later."
 }

@@ -1,4 +1,5 @@
 import ../grain { Stuff }
+import ../seabed { Cell, Seabed }
 
 fn mark(stuff: Stuff, true_year: Int, apparent_year: Int) -> Mark {
   Mark { event: true_year, stuff, true_year, apparent_year, grains: 9 }
@@ -12,4 +13,18 @@ test "the verdict names the worst mix-up, if there's one" {
   expect verdict_on([red, shell]) == "All 2 events read in their true order."
   expect verdict_on([red, shell, mark(:food, 170, 60)])
     == "The food looks older than the white shell, but it fell 40 years later."
+}
+
+test "every swapped pair is counted, a tie isn't, and the worst can come last" {
+  marks = [
+    mark(:red_ash, 100, 90),
+    mark(:white_shell, 130, 85),
+    mark(:food, 170, 85),
+    mark(:blue_ash, 300, 290),
+    mark(:pink_shell, 301, 80),
+  ]
+  expect error_note(Core(Seabed(), Cell { x: 0, row: 0 }), mixups_among(marks))
+    == "6 pairs of events are swapped. On average, a grain's depth misdates it by 0 years."
+  expect verdict_on(marks)
+    == "The pink shell looks older than the blue ash, but it fell 1 year later."
 }
