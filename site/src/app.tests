@@ -242,6 +242,23 @@ test "a core is read where it's taken, and its tube is drawn there" {
   expect tab.count(css(".core")) == 0 and color_of_place(tab, world, wall).b < 140
 }
 
+test "a core that's aimed deep in the bed starts there, and reads the oldest events" {
+  set_time_limit(6m)
+  (tab, world) = (open_sea(), history.world_today(1))
+  tab.click("Take a core")
+  tab.scroll_by(css("canvas"), 0.0, 900.0)
+  wait(200ms)
+  from_surface = tab.texts(css(".true"))
+
+  // This is just above the bedrock, in the middle of column 100.
+  press_at(tab, 251, 515)
+  marks = Core(world.bed, Cell { x: 100, row: 0 }).marks()
+  expect marks[0].stuff == :red_ash and marks[0].true_year < 250
+  expect tab.texts(css(".true"))
+    == marks.map(mark => "{mark.true_year.with_commas()} {mark.stuff.label}")
+  expect tab.texts(css(".true")) != from_surface
+}
+
 test "a grain tells its date to the pointer, and shows it as a color" {
   set_time_limit(6m)
   (tab, world) = (open_sea(), history.world_today(1))

@@ -47,6 +47,21 @@ pub fn Core.new(bed: Seabed, cell: Cell) -> Core {
     strip.found.size == (bed.columns[result.left + k].height() - result.bottom).clamp(0, length)
   }
 
+  // It holds the grain that was pressed, and the ten rows under that.
+  claim if bed.grain_at(cell) is some(grain) {
+    result.strips[cell.x - result.left].found.get(cell.row - result.bottom) == grain
+  }
+
+  claim result.bottom <= max(cell.row - 10, 0)
+
+  // It reaches the surface whenever it can do that too, and is never wasted on water.
+  spec heights = bed.columns[result.left..result.left + width].map(column => column.height())
+  claim if every height in heights { height <= max(cell.row - 10, 0) + length } {
+    every height in heights { height <= result.bottom + length }
+  }
+
+  claim result.bottom == 0 or any strip in result.strips { strip.found.size == length }
+
   left = (cell.x - width / 2).clamp(0, seabed.width - width)
   columns = bed.columns[left..left + width]
   surface = columns.map(column => column.height()).max() else panic("a core has columns")

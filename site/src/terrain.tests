@@ -27,3 +27,9 @@ test "heights are averaged up to the walls" {
   bed = with_tower(flat_bed(10))
   expect height_near(bed, 50.5, radius: 1) == 12 and height_near(bed, -7) == 10
 }
+
+test "a place is in the cell that covers it, or else in the nearest column" {
+  expect cell_at(shading.vec2(7.9, 4999.9)) == Cell { x: 7, row: 4999 }
+  expect cell_at(shading.vec2(-3, -0.1)) == Cell { x: 0, row: -1 }
+  expect cell_at(shading.vec2(900, 0)) == Cell { x: 383, row: 0 }
+}
