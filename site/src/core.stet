@@ -91,31 +91,127 @@ pub fn Core.row_of(self, year: Int) -> F64 {
 // An event, as the core shows it. Like a real geologist, she dates it by its deepest grain.
 pub data Mark { key event: Int, stuff: Stuff, true_year: Int, apparent_year: Int, grains: Int }
 
+// A grain, with the date that the true order has in the same row.
+spec data Find { grain: Grain, apparent_year: Int }
+
+spec fn finds_in(strip: Strip) -> [Find] {
+  range_list(0, strip.found.size)
+    .map(row => Find { grain: strip.found[row], apparent_year: strip.fallen[row].year })
+}
+
+spec fn thickness(finds: [Find], event: Int) -> Int {
+  finds.count(find => find.grain.event == event)
+}
+
+// The mark counts its event's grains, and has their color and the earliest of their dates.
+spec fn Mark.sums_up(self, finds: [Find]) -> Bool {
+  @grains == thickness(finds, @event)
+    and (any find in finds { find.grain.event == @event and find.grain.stuff == @stuff })
+    and (any find in finds { find.grain.event == @event and find.grain.year == @true_year })
+    and (any find in finds {
+      find.grain.event == @event and find.apparent_year == @apparent_year
+    })
+    and every find in finds {
+      if find.grain.event == @event {
+        @true_year <= find.grain.year and @apparent_year <= find.apparent_year
+      }
+    }
+}
+
+spec fn tallies(marks: Map<Int, Mark>, finds: [Find]) -> Bool {
+  (every event, mark in marks { mark.event == event and mark.sums_up(finds) })
+    and every event: Int { marks.has(event) or thickness(finds, event) == 0 }
+}
+
 // The events that can be seen in the core, from the oldest to the newest.
 pub fn Core.marks(self) -> List<Mark> {
-  var marks = Map<Int, Mark>()
-  for strip in @strips {
-    for row, grain in strip.found {
-      event = grain.event else continue
-      seen = Mark {
-        event,
-        stuff: grain.stuff,
-        true_year: grain.year,
-        apparent_year: strip.apparent_year(row),
-        grains: 0,
-      }
+  spec finds = @strips.flat_map(finds_in)
+  claim every mark in result { mark.sums_up(finds) and mark.grains >= 6 }
+  claim result.size <= 12
+  claim are_distinct(result)
+  claim every k in 1..result.size { result[k - 1].true_year <= result[k].true_year }
 
-      edit mark = marks.get_or_insert(event, seen)
-      mark.true_year = min(mark.true_year, seen.true_year)
-      mark.apparent_year = min(mark.apparent_year, seen.apparent_year)
-      mark.grains += 1
+  // An event of six grains or more is only left out for twelve that are at least as thick.
+  claim every event: Int {
+    if thickness(finds, event) >= 6 and every mark in result { mark.event != event } {
+      result.size == 12 and every mark in result { mark.grains >= thickness(finds, event) }
     }
   }
 
-  var noticed = marks.values().filter(mark => mark.grains >= fewest_grains)
-  noticed.sort_by(mark => -mark.grains)
-  noticed.truncate(most_marks)
+  tally = @tally()
+  noticed = thickest(tally.values())
+  prove every event: Int {
+    if thickness(finds, event) >= 6 { tally.has(event) and tally.values().has(tally[event]) }
+  }
+
   noticed.sorted_by(mark => mark.true_year)
+}
+
+spec fn are_distinct(marks: [Mark]) -> Bool {
+  every later in 0..marks.size {
+    every earlier in 0..later { marks[earlier].event != marks[later].event }
+  }
+}
+
+fn thickest(marks: [Mark]) -> List<Mark> {
+  proved require are_distinct(marks)
+  claim are_distinct(result) and result.size <= 12
+  claim every mark in result { marks.has(mark) and mark.grains >= 6 }
+  claim every other in marks {
+    if other.grains >= 6 and not result.has(other) {
+      result.size == 12 and every mark in result { mark.grains >= other.grains }
+    }
+  }
+
+  var noticed = marks.filter(mark => mark.grains >= fewest_grains)
+  prove are_distinct(noticed)
+  noticed.sort_by(mark => -mark.grains)
+  prove are_distinct(noticed)
+  prove every other in marks {
+    if other.grains >= 6 { noticed.has(other) }
+  }
+
+  noticed.truncate(most_marks)
+  noticed
+}
+
+// A mark for every event that has a grain in the core.
+fn Core.tally(self) -> Map<Int, Mark> {
+  claim tallies(result, @strips.flat_map(finds_in))
+
+  var marks = Map<Int, Mark>()
+  for k, strip in @strips {
+    spec earlier_strips = @strips[..k].flat_map(finds_in)
+
+    invariant tallies(marks, earlier_strips)
+
+    for row, grain in strip.found {
+      spec done = earlier_strips + finds_in(strip)[..row]
+
+      invariant tallies(marks, done)
+
+      add_grain(edit marks, grain, strip.apparent_year(row), proof_only(done))
+    }
+  }
+
+  marks
+}
+
+fn add_grain(
+  edit marks: Map<Int, Mark>,
+  grain: Grain,
+  apparent_year: Int,
+  done: ProofOnly<List<Find>>,
+) {
+  proved require tallies(marks, done)
+  claim tallies(marks, done + [Find { grain, apparent_year }])
+
+  event = grain.event else return
+  first = Mark { event, stuff: grain.stuff, true_year: grain.year, apparent_year, grains: 0 }
+  edit mark = marks.get_or_insert(event, first)
+  mark.true_year = min(mark.true_year, grain.year)
+  mark.apparent_year = min(mark.apparent_year, apparent_year)
+  mark.grains += 1
 }
 
 // Two events that the geologist has the wrong way round.
