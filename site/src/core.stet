@@ -15,7 +15,13 @@ const most_marks = 12
 // One column of a core, from the bottom up. `fallen` is the same grains, put back in true order.
 pub type Strip { pub readonly found: List<Grain>, pub readonly fallen: List<Grain> }
   claim is_permutation(@fallen, @found)
-  claim every row in 1..@fallen.size { @fallen[row - 1].year <= @fallen[row].year }
+  claim are_in_order(@fallen)
+  claim if are_in_order(@found) { @fallen == @found }
+
+// No grain lies on a younger one.
+spec fn are_in_order(grains: [Grain]) -> Bool {
+  every row in 1..grains.size { grains[row - 1].year <= grains[row].year }
+}
 
 fn Strip.new(grains: [Grain]) -> Strip {
   claim result.found == grains
@@ -73,11 +79,33 @@ fn section(grains: [Grain], bottom: Size) -> [Grain] {
   grains[min(bottom, grains.size)..min(bottom + length, grains.size)]
 }
 
+// A grain, with the date that the true order has in the same row.
+spec data Find { grain: Grain, apparent_year: Int }
+
+spec fn finds_in(strip: Strip) -> [Find] {
+  range_list(0, strip.found.size)
+    .map(row => Find { grain: strip.found[row], apparent_year: strip.fallen[row].year })
+}
+
+spec fn years_out_by(find: Find) -> Int { (find.apparent_year - find.grain.year).abs() }
+
 // How many years the geologist's date for a grain is out by, on average.
 pub fn Core.mean_error(self) -> Int {
+  spec grains = @strips.sum(strip => strip.found.size)
+  spec years_out = @strips.sum(strip => finds_in(strip).sum(years_out_by))
+  claim result == if grains == 0 { 0 } else { years_out / grains }
+
   var total = 0
-  for strip in @strips {
-    for row, grain in strip.found { total += (strip.apparent_year(row) - grain.year).abs() }
+  for k, strip in @strips {
+    spec earlier_strips = @strips[..k].sum(earlier => finds_in(earlier).sum(years_out_by))
+
+    invariant total == earlier_strips
+
+    for row, grain in strip.found {
+      invariant total == earlier_strips + finds_in(strip)[..row].sum(years_out_by)
+
+      total += (strip.apparent_year(row) - grain.year).abs()
+    }
   }
 
   total / max(@strips.sum(strip => strip.found.size), 1)
@@ -90,14 +118,6 @@ pub fn Core.row_of(self, year: Int) -> F64 {
 
 // An event, as the core shows it. Like a real geologist, she dates it by its deepest grain.
 pub data Mark { key event: Int, stuff: Stuff, true_year: Int, apparent_year: Int, grains: Int }
-
-// A grain, with the date that the true order has in the same row.
-spec data Find { grain: Grain, apparent_year: Int }
-
-spec fn finds_in(strip: Strip) -> [Find] {
-  range_list(0, strip.found.size)
-    .map(row => Find { grain: strip.found[row], apparent_year: strip.fallen[row].year })
-}
 
 spec fn thickness(finds: [Find], event: Int) -> Int {
   finds.count(find => find.grain.event == event)
@@ -136,6 +156,15 @@ pub fn Core.marks(self) -> List<Mark> {
     if thickness(finds, event) >= 6 and every mark in result { mark.event != event } {
       result.size == 12 and every mark in result { mark.grains >= thickness(finds, event) }
     }
+  }
+
+  // Mud that nobody has stirred never misleads her.
+  claim if every strip in @strips { are_in_order(strip.found) } {
+    every mark in result { mark.apparent_year == mark.true_year }
+  }
+
+  prove if every strip in @strips { are_in_order(strip.found) } {
+    every find in finds { find.apparent_year == find.grain.year }
   }
 
   tally = @tally()
