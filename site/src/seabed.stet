@@ -4,6 +4,7 @@ must only panic explicitly
 
 import ./column { Column }
 import ./grain { Grain }
+import ./layout { Layout }
 
 pub const width = 384
 pub const gut_count = 32
@@ -19,6 +20,13 @@ pub type Act =
   | pass(gut: GutId, to: Cell)
   | shove(from: Cell, to: Cell)
 
+pub spec fn Act.gut(self) -> GutId? {
+  match self {
+    :swallow(gut, _) | :pass(gut, _) => gut
+    :shove(_, _) => none
+  }
+}
+
 // `fallen` lists every grain that ever landed. It's only for the proof, and is never stored.
 pub type Seabed {
   pub readonly columns: List<Column>,
@@ -29,6 +37,8 @@ pub type Seabed {
   claim every grain: Grain {
     if grain.is_mineral() { copies(@columns, @guts, grain) == @fallen.count_of(grain) }
   }
+  // Food can be digested, but it's never copied or given another date either.
+  claim every grain: Grain { copies(@columns, @guts, grain) <= @fallen.count_of(grain) }
 
 // How many grains there are that match this one in every way.
 spec fn copies(columns: [Column], guts: [List<Grain>], grain: Grain) -> Int {
@@ -38,6 +48,14 @@ spec fn copies(columns: [Column], guts: [List<Grain>], grain: Grain) -> Int {
 // Every grain that lacked oxygen in `earlier` is exactly where it was.
 pub spec fn Seabed.preserves(self, earlier: Seabed) -> Bool {
   every x in 0..width { @columns[x].preserves(earlier.columns[x]) }
+}
+
+pub spec fn Seabed.layout(self) -> Layout {
+  Layout {
+    stacks: @columns.map(column => column.grains),
+    fronts: @columns.map(column => Int(column.front)),
+    guts: @guts,
+  }
 }
 
 pub fn Seabed.new() -> Seabed {
@@ -75,10 +93,33 @@ pub fn Seabed.move_front_toward(edit self, cell: Cell) {
 
 // Carries out each act in turn, apart from those that need a cell that has no oxygen.
 pub fn Seabed.stir(edit self, acts: [Act]) {
+  claim @layout() == (old self).layout().after_all(acts)
   claim @preserves(old self)
   claim @fallen == old @fallen
 
-  for act in acts {
+  // No grain jumps the queue. A gut loses grains only from its front, at most one for each pass,
+  // and any new ones are behind those that are left.
+  claim every gut, waiting in old @guts { has_kept_order(waiting, @guts[gut], passes(acts, gut)) }
+
+  // A gut that no act names is left alone.
+  claim every gut, waiting in old @guts {
+    if every act in acts { act.gut() != gut } { @guts[gut] == waiting }
+  }
+
+  spec var gone = (old @guts).map(_ => 0)
+  for done, act in acts {
+    invariant @layout() == (old self).layout().after_all(acts[..done]) and gone.size == gut_count
+    invariant every gut, waiting in old @guts {
+      0 <= gone[gut] <= passes(acts[..done], gut)
+        and waiting[min(gone[gut], waiting.size)..].is_prefix_of(@guts[gut])
+    }
+
+    spec gone = if act is :pass(gut, to) and @has_room_at(to) {
+      gone.with_item_at(gut, gone[gut] + 1)
+    } else {
+      gone
+    }
+
     match act {
       :swallow(gut, from) => @swallow(gut, from)
       :pass(gut, to) => @pass(gut, to)
@@ -87,7 +128,16 @@ pub fn Seabed.stir(edit self, acts: [Act]) {
   }
 }
 
+spec fn passes(acts: [Act], gut: Int) -> Int {
+  acts.count(act => act is :pass(own, _) and own == gut)
+}
+
+spec fn has_kept_order(waiting: [Grain], now: [Grain], most_gone: Int) -> Bool {
+  any gone in 0..=min(most_gone, waiting.size) { waiting[gone..].is_prefix_of(now) }
+}
+
 fn Seabed.swallow(edit self, gut: GutId, from: Cell) {
+  claim @layout() == (old self).layout().after(:swallow(gut, from))
   claim @preserves(old self) and @fallen == old @fallen
   claim every other in 0..gut_count { other == gut or @guts[other] == (old @guts)[other] }
   claim if old @has_oxygen_at(from) {
@@ -103,6 +153,7 @@ fn Seabed.swallow(edit self, gut: GutId, from: Cell) {
 // Food that reaches the end of a gut is digested, and a mineral grain comes out as it went in.
 fn Seabed.pass(edit self, gut: GutId, to: Cell) {
   spec waiting = (old @guts)[gut]
+  claim @layout() == (old self).layout().after(:pass(gut, to))
   claim @preserves(old self) and @fallen == old @fallen
   claim every other in 0..gut_count { other == gut or @guts[other] == (old @guts)[other] }
   claim if waiting.size > 0 and old @has_room_at(to) {
@@ -122,6 +173,7 @@ fn Seabed.pass(edit self, gut: GutId, to: Cell) {
 }
 
 fn Seabed.shove(edit self, from: Cell, to: Cell) {
+  claim @layout() == (old self).layout().after(:shove(from, to))
   claim @preserves(old self) and @fallen == old @fallen and @guts == old @guts
 
   if not @has_oxygen_at(from) or not @has_room_at(to) { return }

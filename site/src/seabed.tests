@@ -63,3 +63,13 @@ test "the front moves a row at a time, and stays in the column" {
   for _ in 0..9 { bed.move_front_toward(cell(-99)) }
   expect bed.columns[0].front == 0
 }
+
+test "several guts that work in one batch each keep their own order" {
+  var bed = small_bed()
+  bed.stir([:swallow(0, cell(5)), :swallow(1, cell(4)), :swallow(0, cell(3))])
+  bed.stir([
+    :pass(0, cell(3)), :swallow(1, cell(3)), :pass(1, cell(3)), :pass(0, cell(3)),
+    :pass(1, cell(3)),
+  ])
+  expect years(bed.columns[0].grains) == [0, 1, 2, 5, 3] and bed.guts.all(gut => gut.is_empty())
+}
