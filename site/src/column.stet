@@ -21,6 +21,14 @@ pub spec fn Column.preserves(self, earlier: Column) -> Bool {
   @front == earlier.front and every row in 0..earlier.front { @grains[row] == earlier.grains[row] }
 }
 
+// The column is `earlier` with only grains of this year on top, and no more rows have oxygen.
+pub spec fn Column.has_grown_from(self, earlier: Column, year: Int) -> Bool {
+  @grains.size - @front == earlier.grains.size - earlier.front
+    and @grains.size >= earlier.grains.size
+    and (every row, grain in earlier.grains { @grains[row] == grain })
+    and every row in earlier.grains.size..@grains.size { @grains[row].year == year }
+}
+
 // The new grain buries the others by one more row, so the front rises with it.
 pub fn Column.settle(edit self, grain: Grain) {
   claim @grains == old @grains + [grain] and @front == old @front + 1

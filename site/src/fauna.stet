@@ -39,7 +39,7 @@ fn Fauna.welcomes(self, rank: Size, count: Size, oxygen: Oxygen) -> Bool {
 }
 
 pub fn Fauna.step(edit self, edit bed: Seabed, oxygen: Oxygen, seconds: F32) {
-  claim bed.preserves(old bed)
+  claim bed.preserves(old bed) and bed.fallen == (old bed).fallen
 
   @plenty =
     shading.mix(@plenty, shading.smoothstep(60, 600, F32(oxygen.total_food())), seconds * 0.15)

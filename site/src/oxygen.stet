@@ -44,6 +44,7 @@ pub fn Oxygen.total_food(self) -> Size { @food.sum() }
 // A year's change. It moves the front, and never a grain.
 pub fn Oxygen.soak(edit self, edit bed: Seabed) {
   claim every x in 0..width { bed.columns[x].grains == (old bed).columns[x].grains }
+  claim bed.fallen == (old bed).fallen and bed.guts == (old bed).guts
 
   @level = @supply.clamp(@level - 2, @level + 2)
   for x in 0..width { @food[x] = count_food(bed.columns[x]) }

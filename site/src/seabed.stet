@@ -31,7 +31,7 @@ pub spec fn Act.gut(self) -> GutId? {
 pub type Seabed {
   pub readonly columns: List<Column>,
   pub readonly guts: List<List<Grain>>,
-  fallen: ProofOnly<List<Grain>> = proof_only([]),
+  pub readonly fallen: ProofOnly<List<Grain>> = proof_only([]),
 } where columns.size == width and guts.size == gut_count
   // No mineral grain is ever lost, copied, recolored or given another date.
   claim every grain: Grain {

@@ -57,6 +57,12 @@ pub fn Snow.blanket(edit self, stuff: Stuff, event: Int, rows: Size, level: F32)
 }
 
 pub fn Snow.shed_mud(edit self, seconds: F32, height: F32) {
+  claim every grain: Grain {
+    if grain.event is not none {
+      flakes_like(@flakes, grain) == flakes_like(old @flakes, grain)
+    }
+  }
+
   @flakes_due += seconds * mud_rate * F32(width)
   while @flakes_due >= 1 {
     @flakes_due -= 1
@@ -83,19 +89,54 @@ fn Snow.add(edit self, stuff: Stuff, event: Int?, at: Vec2, drift: Vec2, usual_s
   @flakes.push(Flake { at, drift, speed, stuff, shade: u8(@rng.below(256)), event })
 }
 
+// How many of the flakes would become this grain, if they landed in its year.
+pub spec fn flakes_like(flakes: [Flake], grain: Grain) -> Int {
+  flakes.count(
+    flake => flake.stuff == grain.stuff
+      and flake.shade == grain.shade
+      and flake.event == grain.event
+  )
+}
+
+// The grains that the bed has gained are just the flakes that the water has lost, all dated `year`.
+spec fn have_landed(was: [Flake], now: [Flake], before: Seabed, bed: Seabed, year: Int) -> Bool {
+  every grain: Grain {
+    bed.fallen.count_of(grain) - before.fallen.count_of(grain)
+      == if grain.year == year { flakes_like(was, grain) - flakes_like(now, grain) } else { 0 }
+  }
+}
+
+spec fn Flake.is_above(self, bed: Seabed) -> Bool {
+  @at.y > F32(bed.columns[terrain.column_at(@at.x)].height())
+}
+
 // Each flake that reaches the bed becomes a grain, with the date that it keeps from then on.
 pub fn Snow.sink(edit self, edit bed: Seabed, seconds: F32, year: Int) {
-  claim every x, before in (old bed).columns {
-    bed.columns[x].front >= before.front
-      and every row, grain in before.grains { bed.columns[x].grains[row] == grain }
-  }
+  claim have_landed(old @flakes, @flakes, old bed, bed, year)
+  claim (old bed).fallen.is_prefix_of(bed.fallen)
+
+  // They land on top, and each one lifts its column's front by a row.
+  claim every x, before in (old bed).columns { bed.columns[x].has_grown_from(before, year) }
+  claim bed.guts == (old bed).guts
+
+  // No flake is left hanging in the mud.
+  claim every flake in @flakes { flake.is_above(old bed) }
 
   for edit flake in @flakes {
+    invariant every grain: Grain {
+      flakes_like(@flakes, grain) == flakes_like(old @flakes, grain)
+    }
+
     flake.at += (flake.drift - vec2(0, flake.speed)) * seconds
     flake.drift *= 1 - seconds * 2
   }
 
   for index in reverse 0..@flakes.size {
+    invariant have_landed(old @flakes, @flakes, old bed, bed, year)
+    invariant every x, before in (old bed).columns { bed.columns[x].has_grown_from(before, year) }
+    invariant index <= @flakes.size
+      and every k in index..@flakes.size { @flakes[k].is_above(old bed) }
+
     x = terrain.column_at(@flakes[index].at.x)
     if @flakes[index].at.y > F32(bed.columns[x].height()) { continue }
     flake = @flakes.swap_remove(index)

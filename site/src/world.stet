@@ -2,9 +2,10 @@
 import shading { Vec2 }
 import ./chronicle { Chronicle, Material }
 import ./fauna { Fauna }
+import ./grain { Grain }
 import ./oxygen { Oxygen, Percent }
 import ./seabed { Seabed }
-import ./snow { Snow }
+import ./snow { Snow, flakes_like }
 import ./terrain
 
 pub const years_per_second = 10
@@ -28,6 +29,14 @@ pub type World {
   pub readonly year: Int = 0,
   brim: F32,
 }
+  // No grain is dated before the sea began, or in the future.
+  claim @year >= 0 and every grain: Grain {
+    if @bed.fallen.count_of(grain) > 0 { 0 <= grain.year <= @year }
+  }
+  // Nothing that the viewer does touches the bed or the calendar. Only time does.
+  claim every pub method except [step, pass_years] {
+    identical(@bed, old @bed) and @year == old @year
+  }
 
 pub fn World.new(seed: Int, brim: F32 = basin_rows) -> World {
   World { bed: Seabed(), snow: Snow(seed), oxygen: Oxygen(), fauna: Fauna(seed), brim }
@@ -64,6 +73,26 @@ pub fn World.step(edit self, seconds: F32) {
   claim every x, before in (old @bed).columns {
     every row in 0..before.front { @bed.columns[x].grains[row] == before.grains[row] }
   }
+
+  // The past is never forgotten or added to. Whatever lands is dated with the present year.
+  claim (old @bed).fallen.is_prefix_of(@bed.fallen)
+  claim every grain: Grain {
+    if grain.year != old @year {
+      @bed.fallen.count_of(grain) == (old @bed).fallen.count_of(grain)
+    }
+  }
+
+  // A grain of ash, shell or food lands if and only if a flake just like it leaves the water.
+  claim every grain: Grain {
+    if grain.event is not none and grain.year == old @year {
+      @bed.fallen.count_of(grain) + flakes_like(@snow.flakes, grain)
+        == (old @bed).fallen.count_of(grain) + flakes_like((old @snow).flakes, grain)
+    }
+  }
+
+  // A new year begins with each tenth of a second.
+  claim identical(@time, old @time + seconds)
+  claim @year == old @year + if @time * 10.0 >= F64(old @year + 1) { 1 } else { 0 }
 
   @time += seconds
   @level = shading.mix(@level, terrain.mean_height(@bed), seconds)

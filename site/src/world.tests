@@ -102,3 +102,14 @@ test "the water only holds so many layers at once, and the animals dig their way
   expect world.fauna.feeding_count() == 16
   expect world.fauna.cucumbers[..3].all(cucumber => (cucumber.at.y - world.level).abs() < 10)
 }
+
+test "in an old sea, a handful is still dated with the years in which it lands" {
+  set_time_limit(2m)
+  var world = World(1)
+  world.pass_years(5000)
+  world.sprinkle(:shell, shading.vec2(100, world.level + 60), 200)
+  world.pass_years(40)
+  grains = world.bed.columns.flat_map(column => column.grains) + world.bed.guts.flat_map(gut => gut)
+  shells = grains.filter(grain => grain.stuff == :white_shell)
+  expect shells.size == 200 and shells.all(grain => 5010 < grain.year < 5030)
+}
