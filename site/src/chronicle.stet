@@ -17,6 +17,18 @@ const pause_between_events = 25
 pub data Event { number: Int, material: Material, stuff: Stuff, last_year: Int }
 
 pub type Chronicle { pub readonly events: List<Event> = [] }
+  // No two events share a number, so the geologist never takes two for one.
+  claim every number, event in @events {
+    event.number == number and event.material.comes_as(event.stuff)
+  }
+
+pub spec fn Material.comes_as(self, stuff: Stuff) -> Bool {
+  match self {
+    :ash => stuff is :red_ash | :blue_ash | :gold_ash | :violet_ash
+    :shell => stuff is :white_shell | :pink_shell
+    :food => stuff == :food
+  }
+}
 
 pub fn Chronicle.new() -> Chronicle { Chronicle {} }
 

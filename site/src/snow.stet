@@ -35,8 +35,21 @@ pub type Snow {
 
 pub fn Snow.new(seed: Int) -> Snow { Snow { rng: random.new(seed) } }
 
+// The flakes that were sinking still are, and `count` more of this stuff and event have joined
+// them.
+pub spec fn Snow.has_added(self, earlier: Snow, count: Int, stuff: Stuff, event: Int) -> Bool {
+  @flakes.size == earlier.flakes.size + count
+    and count >= 0
+    and (every k, flake in earlier.flakes { identical(@flakes[k], flake) })
+    and every k in earlier.flakes.size..@flakes.size {
+      @flakes[k].stuff == stuff and @flakes[k].event == event
+    }
+}
+
 // A handful that's thrown into the water, and spreads as it sinks.
 pub fn Snow.sprinkle(edit self, stuff: Stuff, event: Int, at: Vec2, count: Size) {
+  claim @has_added(old self, count, stuff, event)
+
   for _ in 0..count {
     (x, y) = @rng.normal32_pair()
     @add(stuff, event, at + vec2(x, y), vec2(x * 15, y * 7), coarse_speed)
@@ -46,10 +59,16 @@ pub fn Snow.sprinkle(edit self, stuff: Stuff, event: Int, at: Vec2, count: Size)
 // A billowing cloud across the whole sea. Its top sinks faster than its bottom, so that it all
 // lands at once, and makes a crisp layer.
 pub fn Snow.blanket(edit self, stuff: Stuff, event: Int, rows: Size, level: F32) {
+  claim @has_added(old self, rows * width, stuff, event)
+
   for column in 0..width {
+    invariant @has_added(old self, rows * column, stuff, event)
+
     x = F32(column) + 0.5
     billow = shading.noise(vec2(x * 0.035, level * 0.37)) * 20
-    for _ in 0..rows {
+    for row in 0..rows {
+      invariant @has_added(old self, rows * column + row, stuff, event)
+
       height = cloud_height + billow + F32(@rng.float()).powi(2) * 22
       @add(stuff, event, vec2(x, level + height), Vec2.zero(), height / cloud_seconds)
     }

@@ -49,7 +49,21 @@ pub fn World.is_full(self) -> Bool { @level >= @brim }
 
 fn World.has_room(self) -> Bool { not @is_full() and @snow.flakes.size < most_flakes }
 
+// The latest event is of this material, and has just put `count` flakes in the water.
+spec fn World.has_let_go(self, earlier: World, material: Material, count: Int) -> Bool {
+  @chronicle.events.last() is some(event)
+    and event.material == material
+    and @snow.has_added(earlier.snow, count, event.stuff, event.number)
+}
+
 pub fn World.drop_layer(edit self, material: Material) {
+  claim if old @is_full() or (old @snow).flakes.size >= 12_000 {
+    identical(self, old self)
+  } else {
+    @has_let_go(old self, material, material.layer_rows * seabed.width)
+      and @chronicle.events.size == (old @chronicle).events.size + 1
+  }
+
   if not @has_room() { return }
   event = @chronicle.begin(material, @year)
   @snow.blanket(event.stuff, event.number, material.layer_rows, @level)
@@ -57,6 +71,12 @@ pub fn World.drop_layer(edit self, material: Material) {
 
 // A handful that's aimed at the mud is let go in the water above it.
 pub fn World.sprinkle(edit self, material: Material, at: Vec2, count: Size) {
+  claim if old @is_full() or (old @snow).flakes.size >= 12_000 {
+    identical(self, old self)
+  } else {
+    @has_let_go(old self, material, count)
+  }
+
   if not @has_room() { return }
   event = @chronicle.begin_or_extend(material, @year)
   height = max(at.y, terrain.height_near(@bed, at.x) + 14)
