@@ -16,7 +16,8 @@ const pause_between_events = 25
 
 pub data Event { number: Int, material: Material, stuff: Stuff, last_year: Int }
 
-pub type Chronicle { pub readonly events: List<Event> = [] }
+// `drops` counts every layer and handful, even one that only joins an event.
+pub type Chronicle { pub readonly events: List<Event> = [], pub readonly drops: Int = 0 }
   // No two events share a number, so the geologist never takes two for one.
   claim every number, event in @events {
     event.number == number and event.material.comes_as(event.stuff)
@@ -45,6 +46,7 @@ pub fn Chronicle.next_stuff(self, material: Material) -> Stuff {
 pub fn Chronicle.begin(edit self, material: Material, year: Int) -> Event {
   event = Event { number: @events.size, material, stuff: @next_stuff(material), last_year: year }
   @events.push(event)
+  @drops += 1
   event
 }
 
@@ -56,5 +58,6 @@ pub fn Chronicle.begin_or_extend(edit self, material: Material, year: Int) -> Ev
   }
 
   @events[latest.number].last_year = year
+  @drops += 1
   @events[latest.number]
 }

@@ -17,18 +17,18 @@ const cycle: List<(Int, Material)> = [
 // Nature waits at least this long after anything that the viewer drops.
 const years_after_viewer = 260
 
-// `own_event` is the number of the last event that nature caused.
-pub type Nature { turn: Size = 0, own_event: Int? = none }
+// `drops_seen` is the chronicle's count just after nature's last fall. Any more are the viewer's.
+pub type Nature { turn: Size = 0, drops_seen: Int? = none }
 
 pub fn Nature.new() -> Nature { Nature {} }
 
 pub fn Nature.take_its_course(edit self, edit world: World) {
   latest = world.chronicle.events.last() else return
   (pause, material) = cycle[@turn % cycle.size]
-  quiet_years = if latest.number == @own_event { pause } else { years_after_viewer }
+  quiet_years = if world.chronicle.drops == @drops_seen { pause } else { years_after_viewer }
   if world.year - latest.last_year < quiet_years { return }
 
-  @own_event = latest.number + 1
-  @turn += 1
   world.drop_layer(material)
+  @drops_seen = world.chronicle.drops
+  @turn += 1
 }
