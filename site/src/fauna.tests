@@ -25,6 +25,16 @@ fn meddle(edit world: World, meddling: Meddling) {
   }
 }
 
+fn meddle_at_random(edit world: World, edit rng: random.Rng) {
+  material = rng.choice(Material.all) else panic("there are materials")
+  choices: List<Meddling> = [
+    :layer(material),
+    :heap(material, u8(rng.below(256))),
+    :oxygen(rng.below(3) * 50),
+  ]
+  meddle(edit world, rng.choice(choices) else panic("there are choices"))
+}
+
 // Every mineral grain in the bed or in a gut, in a fixed order.
 fn minerals(bed: Seabed) -> List<Grain> {
   all = bed.columns.flat_map(column => column.grains) + bed.guts.flat_map(gut => gut)
@@ -40,13 +50,7 @@ test "however the viewer meddles, the animals keep the rules" {
   var world = World(seed), rng = random.new(seed)
   world.pass_years(300)
   for _ in 0..16 {
-    material = rng.choice(Material.all) else panic("there are materials")
-    choices: List<Meddling> = [
-      :layer(material),
-      :heap(material, u8(rng.below(256))),
-      :oxygen(rng.below(3) * 50),
-    ]
-    meddle(edit world, rng.choice(choices) else panic("there are choices"))
+    meddle_at_random(edit world, edit rng)
     world.pass_years(40)
 
     var bed = copy world.bed, fauna = copy world.fauna
@@ -64,4 +68,18 @@ test "however the viewer meddles, the animals keep the rules" {
   world.supply_oxygen(0)
   world.pass_years(400)
   expect world.bed.guts.all(gut => gut.is_empty()) and world.fauna.feeding_count() == 0
+}
+
+// Bumps and new mounds add a few rows to the oxygen's 32. The most that has been seen is 39.
+test "in an old sea, a front is never more than 42 rows under its column's top" {
+  set_time_limit(2m)
+  seed = each(1..3)
+  var world = World(seed), rng = random.new(seed), deepest = 0
+  for year in 0..7000 {
+    if year % 100 == 0 { meddle_at_random(edit world, edit rng) }
+    world.pass_years(1)
+    for column in world.bed.columns { deepest = max(deepest, column.height() - column.front) }
+  }
+
+  expect world.level > 450 and 32 <= deepest <= 42
 }

@@ -13,6 +13,20 @@ test "the front settles at a depth that follows the supply" {
   expect oxygen.level == supply and bed.columns.all(column => column.front == front)
 }
 
+test "the oxygen reaches no deeper in a tall bed, even up to the basin's brim" {
+  rows = each(33, 450, 5000)
+  var oxygen = Oxygen(), bed = flat_bed(rows)
+  soak_for(edit oxygen, edit bed, 70)
+  expect bed.columns.all(column => column.front == rows - 32)
+}
+
+test "the front follows the broad surface, so it's further under the top of a bump" {
+  var oxygen = Oxygen(), bed = flat_bed(50)
+  for year in 0..10 { bed.settle(100, Grain { stuff: :red_ash, year }) }
+  soak_for(edit oxygen, edit bed, 70)
+  expect [90, 91, 100, 109, 110].map(x => bed.columns[x].front) == [18, 19, 19, 19, 18]
+}
+
 test "with the oxygen cut off, even the top of a bump has none" {
   var oxygen = Oxygen(), bed = flat_bed(50, aired: 25)
   for year in 0..5 { bed.settle(9, Grain { stuff: :red_ash, year }) }

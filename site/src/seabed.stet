@@ -87,6 +87,14 @@ pub fn Seabed.settle(edit self, x: ColumnId, grain: Grain) {
 pub fn Seabed.move_front_toward(edit self, cell: Cell) {
   claim @fallen == old @fallen and @guts == old @guts
   claim every x in 0..width { @columns[x].grains == (old @columns)[x].grains }
+  claim every x, before in old @columns {
+    @columns[x].front
+      == if x == cell.x {
+        cell.row.clamp(before.front - 1, before.front + 1).clamp(0, before.height())
+      } else {
+        before.front
+      }
+  }
 
   @columns[cell.x].move_front_toward(cell.row)
 }

@@ -94,6 +94,19 @@ pub fn World.step(edit self, seconds: F32) {
     every row in 0..before.front { @bed.columns[x].grains[row] == before.grains[row] }
   }
 
+  // And it stays without oxygen, unless it's within 32 rows of the broad surface.
+  claim every x, before in (old @bed).columns {
+    @bed.columns[x].front >= min(before.front, oxygen.reach_limit(@bed, x))
+  }
+
+  // A front that has been left deeper than that rises every year.
+  claim every x, before in (old @bed).columns {
+    if @year > old @year
+        and before.front < min(oxygen.reach_limit(@bed, x), @bed.columns[x].height()) {
+      @bed.columns[x].front > before.front
+    }
+  }
+
   // The past is never forgotten or added to. Whatever lands is dated with the present year.
   claim (old @bed).fallen.is_prefix_of(@bed.fallen)
   claim every grain: Grain {
