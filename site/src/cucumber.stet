@@ -43,6 +43,14 @@ pub fn Cucumber.step(
   is_welcome: Bool,
   seconds: F32,
 ) -> List<Act> {
+  // It uses only its own gut, does nothing while it swims, and leaves the bed empty.
+  claim @gut == old @gut and every act in result { act.is_by(@gut) }
+  claim if not @presence.may_carry() {
+    result.is_empty() and if (old @presence).may_carry() { bed.guts[@gut].is_empty() }
+  }
+
+  claim if @presence == :feeding { is_welcome }
+
   if @presence == :away and is_welcome { @appear(bed) }
   @presence = @presence.next(is_welcome, bed.guts[@gut].is_empty(), @at.y - @ground(bed))
   if @presence == :away { return [] }

@@ -18,6 +18,16 @@ pub type Fauna {
   pub readonly worms: List<Worm>,
   plenty: F32 = 0,
 }
+  // Each gut belongs to just one animal.
+  claim @cucumbers.size == cucumber_count and every k, cucumber in @cucumbers { cucumber.gut == k }
+  claim @worms.size == worm_count and every k, worm in @worms { worm.gut == cucumber_count + k }
+
+// An animal that's swimming or has gone has no grain inside it.
+pub spec fn Fauna.takes_nothing_away(self, bed: Seabed) -> Bool {
+  (every cucumber in @cucumbers {
+    cucumber.presence.may_carry() or bed.guts[cucumber.gut].is_empty()
+  }) and every worm in @worms { worm.presence.may_carry() or bed.guts[worm.gut].is_empty() }
+}
 
 pub fn Fauna.new(seed: Int) -> Fauna {
   Fauna {
@@ -32,6 +42,8 @@ pub fn Fauna.new(seed: Int) -> Fauna {
 // Half of the animals stay in a lean sea, and food brings the rest. The later ones also need more
 // oxygen, so the crowd thins as it runs low.
 fn Fauna.welcomes(self, rank: Size, count: Size, oxygen: Oxygen) -> Bool {
+  claim if oxygen.level <= 15 and count > 0 { not result }
+
   share = F32(rank) / F32(count)
 
   // Plenty never quite falls to 0, so the line is drawn just short of a half.
@@ -40,6 +52,13 @@ fn Fauna.welcomes(self, rank: Size, count: Size, oxygen: Oxygen) -> Bool {
 
 pub fn Fauna.step(edit self, edit bed: Seabed, oxygen: Oxygen, seconds: F32) {
   claim bed.preserves(old bed) and bed.fallen == (old bed).fallen
+  claim if (old self).takes_nothing_away(old bed) { @takes_nothing_away(bed) }
+
+  // No animal feeds in water that has almost no oxygen.
+  claim if oxygen.level <= 15 {
+    (every cucumber in @cucumbers { cucumber.presence != :feeding })
+      and every worm in @worms { worm.presence != :feeding }
+  }
 
   @plenty =
     shading.mix(@plenty, shading.smoothstep(60, 600, F32(oxygen.total_food())), seconds * 0.15)

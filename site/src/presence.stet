@@ -21,3 +21,6 @@ pub fn Presence.next(self, is_welcome: Bool, is_gut_empty: Bool, altitude: F32) 
 }
 
 pub fn Presence.is_swimming(self) -> Bool { self is :arriving | :departing }
+
+// Only an animal that's on the bed may have a grain inside it.
+pub spec fn Presence.may_carry(self) -> Bool { self is :feeding | :emptying }

@@ -27,6 +27,9 @@ pub spec fn Act.gut(self) -> GutId? {
   }
 }
 
+// The act touches no gut but this one.
+pub spec fn Act.is_by(self, own: GutId) -> Bool { @gut() is none or @gut() == own }
+
 // `fallen` lists every grain that ever landed. It's only for the proof, and is never stored.
 pub type Seabed {
   pub readonly columns: List<Column>,

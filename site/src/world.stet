@@ -33,6 +33,8 @@ pub type World {
   claim @year >= 0 and every grain: Grain {
     if @bed.fallen.count_of(grain) > 0 { 0 <= grain.year <= @year }
   }
+  // No animal swims off with a grain.
+  claim @fauna.takes_nothing_away(@bed)
   // Nothing that the viewer does touches the bed or the calendar. Only time does.
   claim every pub method except [step, pass_years] {
     identical(@bed, old @bed) and @year == old @year

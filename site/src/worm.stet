@@ -49,6 +49,14 @@ pub fn Worm.step(
   is_welcome: Bool,
   seconds: F32,
 ) -> List<Act> {
+  // It uses only its own gut, does nothing while it swims, and leaves the bed empty.
+  claim @gut == old @gut and every act in result { act.is_by(@gut) }
+  claim if not @presence.may_carry() {
+    result.is_empty() and if (old @presence).may_carry() { bed.guts[@gut].is_empty() }
+  }
+
+  claim if @presence == :feeding { is_welcome }
+
   if @presence == :away and is_welcome { @appear(bed) }
   altitude = @head.y - height_near(bed, @head.x)
   @presence = @presence.next(is_welcome, bed.guts[@gut].is_empty(), altitude)
@@ -137,6 +145,10 @@ fn Worm.crawl(edit self, bed: Seabed, seconds: F32) {
 
 // This is done once for each cell that the worm moves.
 fn Worm.work(self, bed: Seabed, edit acts: List<Act>) {
+  claim if every act in old acts { act.is_by(@gut) } {
+    every act in acts { act.is_by(@gut) }
+  }
+
   if @presence.is_swimming() { return }
   (head, tail) = (@path[0], @path[body_length])
   if @presence == :emptying {
