@@ -52,6 +52,7 @@ fn Fauna.welcomes(self, rank: Size, count: Size, oxygen: Oxygen) -> Bool {
 
 pub fn Fauna.step(edit self, edit bed: Seabed, oxygen: Oxygen, seconds: F32) {
   claim bed.preserves(old bed) and bed.fallen == (old bed).fallen
+  claim if (old bed).is_still() { identical(bed, old bed) }
   claim if (old self).takes_nothing_away(old bed) { @takes_nothing_away(bed) }
 
   // No animal feeds in water that has almost no oxygen.

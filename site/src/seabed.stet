@@ -53,6 +53,12 @@ pub spec fn Seabed.preserves(self, earlier: Seabed) -> Bool {
   every x in 0..width { @columns[x].preserves(earlier.columns[x]) }
 }
 
+// No grain has oxygen, and none is inside an animal.
+pub spec fn Seabed.is_still(self) -> Bool {
+  (every column in @columns { column.front == column.height() })
+    and every gut in @guts { gut.is_empty() }
+}
+
 pub spec fn Seabed.layout(self) -> Layout {
   Layout {
     stacks: @columns.map(column => column.grains),
@@ -107,6 +113,7 @@ pub fn Seabed.stir(edit self, acts: [Act]) {
   claim @layout() == (old self).layout().after_all(acts)
   claim @preserves(old self)
   claim @fallen == old @fallen
+  claim if (old self).is_still() { identical(self, old self) }
 
   // No grain jumps the queue. A gut loses grains only from its front, at most one for each pass,
   // and any new ones are behind those that are left.

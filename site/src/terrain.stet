@@ -50,6 +50,7 @@ pub fn landing_cell(bed: Seabed, x: F32) -> Cell { bed.above(resting_place(bed, 
 // The animals leave pits and mounds, whose steep sides crumble.
 pub fn slump(edit bed: Seabed) {
   claim bed.preserves(old bed) and bed.fallen == (old bed).fallen and bed.guts == (old bed).guts
+  claim if (old bed).is_still() { identical(bed, old bed) }
 
   for x in 0..width {
     if downhill(bed, x) is some(lower) { bed.stir([Act.shove(bed.top(x), bed.above(lower))]) }

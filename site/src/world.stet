@@ -89,6 +89,10 @@ pub fn World.supply_oxygen(edit self, supply: Percent) { @oxygen.supply = supply
 
 // ## Time
 
+spec fn World.is_still(self) -> Bool {
+  @oxygen.supply == 0 and @oxygen.level == 0 and @bed.is_still()
+}
+
 // A step should be no longer than a year.
 pub fn World.step(edit self, seconds: F32) {
   // Whatever falls, crumbles or is eaten, each grain that had no oxygen is still in its cell.
@@ -106,6 +110,20 @@ pub fn World.step(edit self, seconds: F32) {
     if @year > old @year
         and before.front < min(oxygen.reach_limit(@bed, x), @bed.columns[x].height()) {
       @bed.columns[x].front > before.front
+    }
+  }
+
+  // With the oxygen gone, every front rises each year, until it's at the top.
+  claim every x, before in (old @bed).columns {
+    if @oxygen.level == 0 and @year > old @year {
+      @bed.columns[x].front >= min(before.front + 1, @bed.columns[x].height())
+    }
+  }
+
+  // From then on, once the guts are empty, grains only pile up in the order that they fall.
+  claim if (old self).is_still() {
+    @is_still() and every x, before in (old @bed).columns {
+      @bed.columns[x].has_grown_from(before, old @year)
     }
   }
 
