@@ -83,3 +83,18 @@ test "in an old sea, a front is never more than 42 rows under its column's top" 
 
   expect world.level > 450 and 32 <= deepest <= 42
 }
+
+test "an animal that stays passes all that it has swallowed, even in thin oxygen" {
+  set_time_limit(2m)
+  var world = World(each(1..4))
+  world.supply_oxygen(each(100, 40, 20))
+  world.pass_years(600)
+  var waiting = copy world.bed.guts
+  expect waiting.any(gut => not gut.is_empty())
+  for _ in 0..500 {
+    world.pass_years(1)
+    for gut, edit grains in waiting { grains.retain(grain => world.bed.guts[gut].has(grain)) }
+  }
+
+  expect world.fauna.feeding_count() > 0 and waiting.all(gut => gut.is_empty())
+}
