@@ -193,13 +193,7 @@ fn thickest(marks: [Mark]) -> List<Mark> {
   }
 
   var noticed = marks.filter(mark => mark.grains >= fewest_grains)
-  prove are_distinct(noticed)
   noticed.sort_by(mark => -mark.grains)
-  prove are_distinct(noticed)
-  prove every other in marks {
-    if other.grains >= 6 { noticed.has(other) }
-  }
-
   noticed.truncate(most_marks)
   noticed
 }

@@ -62,8 +62,6 @@ pub fn Snow.blanket(edit self, stuff: Stuff, event: Int, rows: Size, level: F32)
   claim @has_added(old self, rows * width, stuff, event)
 
   for column in 0..width {
-    invariant @has_added(old self, rows * column, stuff, event)
-
     x = F32(column) + 0.5
     billow = shading.noise(vec2(x * 0.035, level * 0.37)) * 20
     for row in 0..rows {

@@ -66,6 +66,10 @@ pub fn Worm.step(
   @crawl(bed, seconds)
   var acts = List<Act>()
   while (@head - @path[0]).length() >= 1 {
+    // This saves the prover a long search.
+    invariant (every act in acts { act.is_by(@gut) })
+      and if @presence.is_swimming() { acts.is_empty() }
+
     @path.insert(0, @path[0] + (@head - @path[0]).normalize_or_zero())
     @path.truncate(path_length)
     @work(bed, edit acts)
@@ -87,6 +91,8 @@ fn Worm.appear(edit self, bed: Seabed) {
 // ## Moving
 
 fn Worm.plan(edit self, bed: Seabed, oxygen: Oxygen, seconds: F32) {
+  claim @gut == old @gut and @presence == old @presence
+
   load = bed.guts[@gut].size
   was_laden = @is_laden
   @is_laden = load >= gut_size or (was_laden and load > 0)
@@ -128,6 +134,8 @@ fn Worm.destination(self, bed: Seabed) -> Vec2 {
 fn lowest_place(bed: Seabed, x: F32) -> F32 { F32(bed.columns[column_at(x)].front) + 1.5 }
 
 fn Worm.crawl(edit self, bed: Seabed, seconds: F32) {
+  claim @gut == old @gut and @presence == old @presence
+
   is_swimming = @presence.is_swimming()
   distance = seconds * (if is_swimming { swimming_speed } else { digging_speed })
   to_goal = @destination(bed) - @head
@@ -148,6 +156,8 @@ fn Worm.work(self, bed: Seabed, edit acts: List<Act>) {
   claim if every act in old acts { act.is_by(@gut) } {
     every act in acts { act.is_by(@gut) }
   }
+
+  claim if @presence.is_swimming() { acts == old acts }
 
   if @presence.is_swimming() { return }
   (head, tail) = (@path[0], @path[body_length])
