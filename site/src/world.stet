@@ -85,7 +85,11 @@ pub fn World.sprinkle(edit self, material: Material, at: Vec2, count: Size) {
   @snow.sprinkle(event.stuff, event.number, shading.vec2(at.x, height), count)
 }
 
-pub fn World.supply_oxygen(edit self, supply: Percent) { @oxygen.supply = supply }
+pub fn World.supply_oxygen(edit self, supply: Percent) {
+  claim @oxygen.supply == supply and @oxygen.level == (old @oxygen).level
+
+  @oxygen.supply = supply
+}
 
 // ## Time
 
@@ -112,6 +116,12 @@ pub fn World.step(edit self, seconds: F32) {
       @bed.columns[x].front > before.front
     }
   }
+
+  // The water's oxygen follows the supply, by up to two points a year.
+  spec was = old @oxygen
+  claim @oxygen.supply == was.supply
+  claim @oxygen.level
+    == if @year > old @year { was.supply.clamp(was.level - 2, was.level + 2) } else { was.level }
 
   // With the oxygen gone, every front rises each year, until it's at the top.
   claim every x, before in (old @bed).columns {
