@@ -22,37 +22,76 @@ To run it, you need a browser that has WebGPU.
 ## The rules
 
 ### Proved
+These hold for any world, of any age, whenever a call returns. Outside seabed.stet, it isn't proved
+that the code never panics or that its loops end.
+
+**Grains**
 - **No mineral grain is lost, copied, recolored or redated.** The mineral grains in the bed and in
-  the guts are always exactly those that have landed.
+  the guts are always exactly those that have landed. Food can be digested, but it's never copied
+  or redated.
+- **Every grain remembers when it fell.** The grains that land are just the flakes that leave the
+  water, with their colors and events, and each gets the year in which it lands. No grain is dated
+  in the future. That a flake sinks all the way is only tested.
+- **A layer or a handful lets go the number of grains that was asked for,** of the right material,
+  unless the basin or the water is full. Nothing that the viewer does touches the bed directly.
+
+**Animals**
 - **A gut passes grains in the order it swallowed them.** A mineral grain comes out as it went in,
-  and only food is digested.
+  and only food is digested. Any list of acts does just what the plain model in layout.stet says.
+- **No animal swims off with a grain.** Each has a gut of its own, which is empty whenever it's
+  swimming or away. That it ever finishes emptying is only tested.
 - **Nothing is dug from a cell that lacks oxygen, or pushed into one.** After each step of the
   world, every grain that had no oxygen is still in the same cell.
-- **A core is faithful.** It holds the bed's own grains in their places, and its true order is
-  those same grains, sorted by date. Given the dates of its events, a mix-up is reported if two of
-  them are the wrong way round, and only then.
 
-The animals only read the bed, and ask it for each change. So a new animal can't break these rules.
+The animals only read the bed, and ask it for each change. So a new animal can't lose a grain,
+reorder a gut or dig where there's no oxygen.
+
+**Oxygen**
+- **Layers out of reach stay exactly as they were left.** Oxygen never soaks into a grain that's
+  more than 32 rows under the *broad surface*, which is the mean height of the columns within nine
+  of its own. If digging lowers that surface, the limit goes down with it.
+- **The front,** which is the lowest row that has oxygen, rises with each grain that lands. It also
+  moves one row a year toward the depth that the water's oxygen and the rotting food allow. So it
+  can lag under a mound that the animals have just raised, and then it rises each year until it's
+  back within the 32 rows. How far it lags is only tested.
+- **Cutting off the oxygen stops the stirring.** The water loses two points a year, and no animal
+  feeds at 15% or less. At 0%, every front rises each year until it's at the top. Once they're all
+  there and the guts are empty, no grain moves again, and new ones pile up in the order they fall,
+  until the oxygen is restored.
+
+**Cores**
+- **A core is faithful.** It holds the bed's own grains in their places, including the one in the
+  cell that was pressed. It reaches the surface, unless it has to start lower to hold that cell and
+  the ten rows under it. Its true order is those same grains, sorted by date.
+- **The geologist notices and dates events just as the choices below say,** and the mean error is
+  the average over all of the core's grains. Unstirred mud never misleads her.
+- **Every pair of noticed events that's the wrong way round is listed once,** and no other pair is.
+  The worst is one whose apparent dates are furthest apart.
 
 ### Only tested
 - That the animals do stir, each in its own way, and that a swallowed grain comes out sooner or
-  later. An animal that's leaving empties its gut first.
+  later, whether its animal stays or leaves.
 - That a worm's head stays out of the cells that lack oxygen.
-- Where the oxygen runs out, and that cutting it off sends every animal away and leaves a perfect
-  record.
-- That what's sprinkled lands, and is dated with the year of its landing.
-- The dates that the geologist gives to events, and that unstirred mud never misleads her.
-- What the page shows. Its tests read the text, and look in the picture for each kind of thing.
-  They use a software GPU, so the frame rate on a real one hasn't been measured.
+- How far a front lies under its own column's top. Bumps and new mounds add to the 32 rows. The most
+  that has been seen is 39, and the test allows 42.
+- That cutting off the oxygen does empty every gut and send every animal away, and that they return.
+- That what's sprinkled sinks and lands under the place where it was thrown, where grains roll to,
+  and the stripes of the everyday mud.
+- Which handfuls count as one event, and when layers fall by themselves.
+- The page: that a press finds the right cell, that the controls and the clock reach the world, and
+  that the panel, the chart and the picture show what the rules worked out. Its tests read the text,
+  and look in the picture for each kind of thing. They use a software GPU, so the frame rate on a
+  real one hasn't been measured.
 
 ### Choices that the brief left open
 - The geologist gives each row of a core the date that it would have if the core's grains were in
-  order. She dates an event by its deepest grain, and notices the twelve thickest events that have
-  six grains or more. Taking a core leaves the bed as it was.
+  order, column by column. She dates an event by its deepest grain, which is the one whose row has
+  the earliest date, and its true date is that of its oldest grain in the core. She notices the
+  twelve thickest events that have six grains or more. Taking a core leaves the bed as it was.
 - No animal dies. It leaves when there's too little oxygen or food, and comes back when there's more.
 - The page opens on 2,250 years of history, which is the same on each visit. It opens paused for
   someone who prefers reduced motion.
-- If you drop nothing for a while, layers fall by themselves.
+- If you drop nothing for 260 years, layers start to fall by themselves.
 - A layer or a handful is ignored while 12,000 grains are already sinking.
 - Every grain is kept, so the basin is full at 5,000 rows, which takes about two hours. Nothing more
   falls after that. Nothing is saved between visits.
@@ -63,6 +102,7 @@ It's all in site/src.
 | Where | What |
 |-|-|
 | seabed, column, grain | The grains, and the only ways to move them. Start here. |
+| layout | A plain model of those moves, which only the proofs use |
 | snow, terrain, oxygen | Sinking, rolling, and how deep the oxygen reaches |
 | worm, cucumber, presence, fauna | The animals |
 | core | The geologist |
