@@ -22,8 +22,8 @@ To run it, you need a browser that has WebGPU.
 ## The rules
 
 ### Proved
-These hold for any world, of any age, whenever a call returns. Outside seabed.stet, it isn't proved
-that the code never panics or that its loops end.
+These hold for any world, of any age, whenever a call returns. It isn't proved that the code never
+panics, or that its loops end.
 
 **Grains**
 - **No mineral grain is lost, copied, recolored or redated.** The mineral grains in the bed and in

@@ -123,6 +123,9 @@ pub fn World.step(edit self, seconds: F32) {
   claim @oxygen.level
     == if @year > old @year { was.supply.clamp(was.level - 2, was.level + 2) } else { was.level }
 
+  // No animal feeds in water that has almost none.
+  claim if was.level <= 15 { @fauna.feeding_count() == 0 }
+
   // With the oxygen gone, every front rises each year, until it's at the top.
   claim every x, before in (old @bed).columns {
     if @oxygen.level == 0 and @year > old @year {
@@ -144,6 +147,9 @@ pub fn World.step(edit self, seconds: F32) {
       @bed.fallen.count_of(grain) == (old @bed).fallen.count_of(grain)
     }
   }
+
+  // Every grain that lands comes out of the water, even the everyday mud.
+  claim never uses Seabed.settle except [Snow.sink]
 
   // A grain of ash, shell or food lands if and only if a flake just like it leaves the water.
   claim every grain: Grain {
