@@ -98,3 +98,24 @@ test "an animal that stays passes all that it has swallowed, even in thin oxygen
 
   expect world.fauna.feeding_count() > 0 and waiting.all(gut => gut.is_empty())
 }
+
+// Lets time pass, and returns how many of the grains that were in a gut have never left it.
+fn still_swallowed(edit world: World, years: Size, each_year: fn(edit World)) -> Int {
+  var waiting = copy world.bed.guts
+  for _ in 0..years {
+    each_year(edit world)
+    world.pass_years(1)
+    for gut, edit grains in waiting { grains.retain(grain => world.bed.guts[gut].has(grain)) }
+  }
+
+  waiting.sum(gut => gut.size)
+}
+
+test "animals pass what they've swallowed, though the basin is full and its top has rotted" {
+  var world = World(1, brim: 40)
+  while world.level < 39 { world.pass_years(1) }
+  for _ in 0..7 { world.drop_layer(:food) }
+  world.pass_years(100)
+  expect world.is_full() and world.bed.guts.any(gut => not gut.is_empty())
+  expect still_swallowed(edit world, 800, (edit _) => {}) == 0
+}
