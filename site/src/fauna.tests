@@ -119,3 +119,25 @@ test "animals pass what they've swallowed, though the basin is full and its top 
   expect world.is_full() and world.bed.guts.any(gut => not gut.is_empty())
   expect still_swallowed(edit world, 800, (edit _) => {}) == 0
 }
+
+type Pause = Int where 10 <= it <= 100
+
+test "whatever the viewer keeps doing, a swallowed grain is out within 800 years" (
+  supply: Percent,
+  habit: (Meddling, Meddling),
+  pause: Pause,
+  fills_up: Bool,
+) {
+  set_time_limit(2m)
+  var world = World(1, brim: if fills_up { 30 } else { 5000 })
+  world.supply_oxygen(supply)
+  world.pass_years(300)
+  left = still_swallowed(edit world, 800, (edit sea) => {
+    if sea.year % pause == 0 {
+      meddle(edit sea, habit.0)
+      meddle(edit sea, habit.1)
+    }
+  })
+
+  expect left == 0
+}
