@@ -69,8 +69,8 @@ reorder a gut or dig where there's no oxygen.
   The worst is one whose apparent dates are furthest apart.
 
 ### Only tested
-- That the animals do stir, each in its own way, and that a swallowed grain comes out sooner or
-  later, whether its animal stays or leaves.
+- That the animals do stir, each in its own way, and that a swallowed grain comes out within 800
+  years, whether its animal stays or leaves, and whatever the viewer keeps dropping.
 - That a worm's head stays out of the cells that lack oxygen.
 - How far a front lies under its own column's top. Bumps and new mounds add to the 32 rows. The most
   that has been seen is 39, and the test allows 42.
@@ -89,6 +89,7 @@ reorder a gut or dig where there's no oxygen.
   the earliest date, and its true date is that of its oldest grain in the core. She notices the
   twelve thickest events that have six grains or more. Taking a core leaves the bed as it was.
 - No animal dies. It leaves when there's too little oxygen or food, and comes back when there's more.
+  One that has been 200 years over a meal, as on a rotten patch, stops and casts it on the surface.
 - The page opens on 2,250 years of history, which is the same on each visit. It opens paused for
   someone who prefers reduced motion.
 - If you drop nothing for 260 years, layers start to fall by themselves.
@@ -104,7 +105,7 @@ It's all in site/src.
 | seabed, column, grain | The grains, and the only ways to move them. Start here. |
 | layout | A plain model of those moves, which only the proofs use |
 | snow, terrain, oxygen | Sinking, rolling, and how deep the oxygen reaches |
-| worm, cucumber, presence, fauna | The animals |
+| worm, cucumber, presence, digestion, fauna | The animals |
 | core | The geologist |
 | world, chronicle, history, nature | Time, and the events in it |
 | camera, draw/ | The view and the shaders. There are no images. |

@@ -1,8 +1,9 @@
 // All of the animals, and how many of them the sea can keep.
 import shading
 import ./cucumber { Cucumber }
+import ./digestion { Digestion }
 import ./oxygen { Oxygen }
-import ./seabed { Seabed }
+import ./seabed { GutId, Seabed }
 import ./worm { Habit, Worm }
 
 const cucumber_count = 6
@@ -12,12 +13,13 @@ const worm_count = seabed.gut_count - cucumber_count
 // because every fifth worm has nearly the same home.
 const habits: [Habit; 7] = [:rambler, :lifter, :burier, :burier, :rambler, :lifter, :burier]
 
-// `plenty` follows the food supply slowly, from 0 to 1.
+// `plenty` follows the food supply slowly, from 0 to 1. There's one of `digestions` for each gut.
 pub type Fauna {
   pub readonly cucumbers: List<Cucumber>,
   pub readonly worms: List<Worm>,
   plenty: F32 = 0,
-}
+  digestions: List<Digestion> = List.filled(seabed.gut_count, Digestion()),
+} where digestions.size == seabed.gut_count
   // Each gut belongs to just one animal.
   claim @cucumbers.size == cucumber_count and every k, cucumber in @cucumbers { cucumber.gut == k }
   claim @worms.size == worm_count and every k, worm in @worms { worm.gut == cucumber_count + k }
@@ -50,6 +52,8 @@ fn Fauna.welcomes(self, rank: Size, count: Size, oxygen: Oxygen) -> Bool {
   share < 0.49 + @plenty * 0.51 and F32(oxygen.level) > 15 + share * 60
 }
 
+fn Fauna.is_overdue(self, gut: GutId) -> Bool { @digestions[gut].is_overdue() }
+
 pub fn Fauna.step(edit self, edit bed: Seabed, oxygen: Oxygen, seconds: F32) {
   claim bed.preserves(old bed) and bed.fallen == (old bed).fallen
   claim if (old bed).is_still() { identical(bed, old bed) }
@@ -64,13 +68,16 @@ pub fn Fauna.step(edit self, edit bed: Seabed, oxygen: Oxygen, seconds: F32) {
   @plenty =
     shading.mix(@plenty, shading.smoothstep(60, 600, F32(oxygen.total_food())), seconds * 0.15)
   @keep_cucumbers_apart()
+
+  // An animal whose meal is overdue stops feeding and casts it, as if it were about to leave.
+  for gut, edit digestion in @digestions { digestion.watch(bed.guts[gut], seconds) }
   for k in 0..@cucumbers.size {
-    is_welcome = @welcomes(k, @cucumbers.size, oxygen)
+    is_welcome = @welcomes(k, @cucumbers.size, oxygen) and not @is_overdue(@cucumbers[k].gut)
     bed.stir(@cucumbers[k].step(bed, oxygen, is_welcome, seconds))
   }
 
   for k in 0..@worms.size {
-    is_welcome = @welcomes(k, @worms.size, oxygen)
+    is_welcome = @welcomes(k, @worms.size, oxygen) and not @is_overdue(@worms[k].gut)
     bed.stir(@worms[k].step(bed, oxygen, is_welcome, seconds))
   }
 }

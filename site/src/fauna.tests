@@ -89,14 +89,8 @@ test "an animal that stays passes all that it has swallowed, even in thin oxygen
   var world = World(each(1..4))
   world.supply_oxygen(each(100, 40, 20))
   world.pass_years(600)
-  var waiting = copy world.bed.guts
-  expect waiting.any(gut => not gut.is_empty())
-  for _ in 0..500 {
-    world.pass_years(1)
-    for gut, edit grains in waiting { grains.retain(grain => world.bed.guts[gut].has(grain)) }
-  }
-
-  expect world.fauna.feeding_count() > 0 and waiting.all(gut => gut.is_empty())
+  expect world.bed.guts.any(gut => not gut.is_empty())
+  expect still_swallowed(edit world, 500, (edit _) => {}) == 0 and world.fauna.feeding_count() > 0
 }
 
 // Lets time pass, and returns how many of the grains that were in a gut have never left it.
@@ -118,6 +112,14 @@ test "animals pass what they've swallowed, though the basin is full and its top 
   world.pass_years(100)
   expect world.is_full() and world.bed.guts.any(gut => not gut.is_empty())
   expect still_swallowed(edit world, 800, (edit _) => {}) == 0
+}
+
+test "a worm whose tail is buried again and again still empties its gut, and leaves" {
+  var world = World(1)
+  world.pass_years(300)
+  world.supply_oxygen(0)
+  expect still_swallowed(edit world, 400, (edit sea) => sea.drop_layer(:ash)) == 0
+  expect world.fauna.worms.all(worm => worm.presence is :departing | :away)
 }
 
 type Pause = Int where 10 <= it <= 100

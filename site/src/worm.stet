@@ -19,6 +19,9 @@ const home_range: F32 = 45
 const digging_speed: F32 = 10.5
 const swimming_speed: F32 = 19
 
+// This is long enough for a whole worm to climb out from the deepest front.
+const seconds_to_surface: F32 = 10
+
 // `depth` goes from 0 at the surface to 1 where the oxygen runs out, so a goal moves with the
 // front.
 data Goal { x: F32, depth: F32, seconds_left: F32 }
@@ -35,6 +38,7 @@ pub type Worm {
   wriggle: F32 = 0,
   goal: Goal = Goal { x: 0, depth: 0, seconds_left: 0 },
   is_laden: Bool = false,
+  seconds_emptying: F32 = 0,
   rng: Rng,
 }
 
@@ -96,6 +100,7 @@ fn Worm.plan(edit self, bed: Seabed, oxygen: Oxygen, seconds: F32) {
   load = bed.guts[@gut].size
   was_laden = @is_laden
   @is_laden = load >= gut_size or (was_laden and load > 0)
+  @seconds_emptying = if @presence == :emptying { @seconds_emptying + seconds } else { 0 }
   @goal.seconds_left -= seconds
   has_arrived = (@destination(bed) - @head).length() < 4
   if has_arrived or @goal.seconds_left < 0 or @is_laden != was_laden { @choose_goal(oxygen) }
@@ -162,7 +167,9 @@ fn Worm.work(self, bed: Seabed, edit acts: List<Act>) {
   if @presence.is_swimming() { return }
   (head, tail) = (@path[0], @path[body_length])
   if @presence == :emptying {
-    if is_at_surface(bed, tail) { @cast(bed, tail, edit acts) }
+    // If layers fall so fast that they keep its tail buried, it casts up through them.
+    may_cast = is_at_surface(bed, tail) or @seconds_emptying > seconds_to_surface
+    if may_cast { @cast(bed, tail, edit acts) }
     return
   }
 
