@@ -25,3 +25,11 @@ test "it turns at the walls, and finds nothing to swallow where there's no oxyge
   live(edit cucumber, edit bed, 200)
   expect bed.columns == flat_bed(30).columns
 }
+
+test "one that's sent away and called back, again and again, doesn't swim out through a wall" {
+  var cucumber = Cucumber(:sea_pig, 0, 1), bed = flat_bed(30)
+  for _ in 0..30 {
+    live(edit cucumber, edit bed, 5)
+    live(edit cucumber, edit bed, 5, is_welcome: false)
+  }
+}
