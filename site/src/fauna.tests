@@ -143,3 +143,20 @@ test "whatever the viewer keeps doing, a swallowed grain is out within 800 years
 
   expect left == 0
 }
+
+test "however the oxygen comes and goes, every animal stays between the walls" (
+  seed: u8,
+  pauses: (Pause, Pause),
+  low: Percent,
+) {
+  set_time_limit(2m)
+  var world = World(seed)
+  for _ in 0..15 {
+    for (supply, years) in [(100, pauses.0), (low, pauses.1)] {
+      world.supply_oxygen(supply)
+      world.pass_years(years)
+      expect world.fauna.cucumbers.all(cucumber => 0 <= cucumber.at.x <= F32(seabed.width))
+      expect world.fauna.worms.all(worm => 0 <= worm.head.x <= F32(seabed.width))
+    }
+  }
+}
