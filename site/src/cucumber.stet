@@ -56,6 +56,7 @@ pub fn Cucumber.step(
   if @presence == :away { return [] }
 
   @facing = @way.clamp(@facing - seconds * 1.4, @facing + seconds * 1.4)
+  @turn_at_walls()
   if @presence.is_swimming() {
     @swim(seconds)
     return []
@@ -78,6 +79,11 @@ fn Cucumber.mouth(self) -> F32 { @at.x + @facing * @half_length }
 
 fn Cucumber.vent(self) -> F32 { @at.x - @facing * @half_length }
 
+fn Cucumber.turn_at_walls(edit self) {
+  if @at.x < @half_length + 4 { @way = 1 }
+  if @at.x > F32(width) - @half_length - 4 { @way = -1 }
+}
+
 // It swims by flexing its whole body, so it rises and sinks in surges.
 fn Cucumber.swim(edit self, seconds: F32) {
   climb: F32 = if @presence == :departing { 1 } else { -1 }
@@ -87,8 +93,6 @@ fn Cucumber.swim(edit self, seconds: F32) {
 }
 
 fn Cucumber.walk(edit self, bed: Seabed, seconds: F32) {
-  if @at.x < @half_length + 4 { @way = 1 }
-  if @at.x > F32(width) - @half_length - 4 { @way = -1 }
   if not @is_casting {
     @at.x += @facing * walking_speed * seconds
     @stride += seconds * 4
