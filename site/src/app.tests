@@ -195,6 +195,22 @@ test "cutting off the oxygen turns the water purple and empties it, until it's r
   expect tab.has_text(css(".figures"), "oxygen 30%")
 }
 
+test "the heading only says that every stripe is kept once no grain can move" {
+  set_time_limit(6m)
+  tab = open_sea()
+  tab.type("Oxygen", "15")
+  play_for(tab, 4500ms)
+
+  // None of them is feeding by now, but they still have grains to put back.
+  expect tab.texts(css(".figures")) == ["Year 2,295 · oxygen 15%"]
+  expect tab.has_text(css(".stirring"), "animals are stirring the mud.")
+
+  // With this much oxygen, a steep heap can still crumble onto younger mud.
+  tab.click("Fast forward")
+  play_for(tab, 3s)
+  expect tab.texts(css(".stirring")) == ["Nobody is stirring."]
+}
+
 fn core_at(world: World, x: ColumnId) -> Core { Core(world.bed, Cell { x, row: 999 }) }
 
 test "a core is read where it's taken, and its tube is drawn there" {
