@@ -59,6 +59,12 @@ pub fn Fauna.step(edit self, edit bed: Seabed, oxygen: Oxygen, seconds: F32) {
   claim if (old bed).is_still() { identical(bed, old bed) }
   claim if (old self).takes_nothing_away(old bed) { @takes_nothing_away(bed) }
 
+  // When the page says that nobody is stirring, no animal has touched the bed, or holds a grain.
+  claim if @feeding_count() == 0 { identical(bed, old bed) }
+  claim if @feeding_count() == 0 and (old self).takes_nothing_away(old bed) {
+    every gut in bed.guts { gut.is_empty() }
+  }
+
   // No animal feeds in water that has almost no oxygen.
   claim if oxygen.level <= 15 {
     (every cucumber in @cucumbers { cucumber.presence != :feeding })
