@@ -40,6 +40,7 @@ panics, or that its loops end.
   and only food is digested. Any list of acts does just what the plain model in layout.stet says.
 - **No animal swims off with a grain.** Each has a gut of its own, which is empty whenever it's
   swimming or away. That it ever finishes emptying is only tested.
+- **When the heading counts no animals,** none has touched the bed in that step, or holds a grain.
 - **Nothing is dug from a cell that lacks oxygen, or pushed into one.** After each step of the
   world, every grain that had no oxygen is still in the same cell.
 
@@ -57,7 +58,8 @@ reorder a gut or dig where there's no oxygen.
 - **Cutting off the oxygen stops the stirring.** The water loses two points a year, and no animal
   feeds at 15% or less. At 0%, every front rises each year until it's at the top. Once they're all
   there and the guts are empty, no grain moves again, and new ones pile up in the order they fall,
-  until the oxygen is restored.
+  until the oxygen is restored. That's the only state in which the heading says that every stripe is
+  kept. With a little oxygen and no animals, a steep heap can still crumble.
 
 **Cores**
 - **A core is faithful.** It holds the bed's own grains in their places, including the one in the

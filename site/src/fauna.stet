@@ -60,8 +60,8 @@ pub fn Fauna.step(edit self, edit bed: Seabed, oxygen: Oxygen, seconds: F32) {
   claim if (old self).takes_nothing_away(old bed) { @takes_nothing_away(bed) }
 
   // When the page says that nobody is stirring, no animal has touched the bed, or holds a grain.
-  claim if @feeding_count() == 0 { identical(bed, old bed) }
-  claim if @feeding_count() == 0 and (old self).takes_nothing_away(old bed) {
+  claim if @stirring_count() == 0 { identical(bed, old bed) }
+  claim if @stirring_count() == 0 and (old self).takes_nothing_away(old bed) {
     every gut in bed.guts { gut.is_empty() }
   }
 
@@ -78,13 +78,24 @@ pub fn Fauna.step(edit self, edit bed: Seabed, oxygen: Oxygen, seconds: F32) {
   // An animal whose meal is overdue stops feeding and casts it, as if it were about to leave.
   for gut, edit digestion in @digestions { digestion.watch(bed.guts[gut], seconds) }
   for k in 0..@cucumbers.size {
+    invariant identical(bed, old bed) or any j in 0..k { @cucumbers[j].presence.may_carry() }
+
     is_welcome = @welcomes(k, @cucumbers.size, oxygen) and not @is_overdue(@cucumbers[k].gut)
     bed.stir(@cucumbers[k].step(bed, oxygen, is_welcome, seconds))
   }
 
   for k in 0..@worms.size {
+    invariant identical(bed, old bed)
+      or (any cucumber in @cucumbers { cucumber.presence.may_carry() })
+      or any j in 0..k { @worms[j].presence.may_carry() }
+
     is_welcome = @welcomes(k, @worms.size, oxygen) and not @is_overdue(@worms[k].gut)
     bed.stir(@worms[k].step(bed, oxygen, is_welcome, seconds))
+  }
+
+  // Every gut has an owner.
+  prove every gut in 0..seabed.gut_count {
+    gut == if gut < cucumber_count { @cucumbers[gut].gut } else { @worms[gut - cucumber_count].gut }
   }
 }
 
@@ -94,6 +105,12 @@ fn Fauna.keep_cucumbers_apart(edit self) {
   for edit cucumber in @cucumbers {
     for x in walkers { cucumber.give_way(x) }
   }
+}
+
+// Those that are emptying their guts count too, since they put old grains on top of new ones.
+pub fn Fauna.stirring_count(self) -> Int {
+  @cucumbers.count(cucumber => cucumber.presence is :feeding | :emptying)
+    + @worms.count(worm => worm.presence is :feeding | :emptying)
 }
 
 pub fn Fauna.feeding_count(self) -> Int {

@@ -54,9 +54,8 @@ pub spec fn Seabed.preserves(self, earlier: Seabed) -> Bool {
 }
 
 // No grain has oxygen, and none is inside an animal.
-pub spec fn Seabed.is_still(self) -> Bool {
-  (every column in @columns { column.front == column.height() })
-    and every gut in @guts { gut.is_empty() }
+pub fn Seabed.is_still(self) -> Bool {
+  @columns.all(column => column.front == column.height()) and @guts.all(gut => gut.is_empty())
 }
 
 pub spec fn Seabed.layout(self) -> Layout {

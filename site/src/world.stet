@@ -93,7 +93,8 @@ pub fn World.supply_oxygen(edit self, supply: Percent) {
 
 // ## Time
 
-spec fn World.is_still(self) -> Bool {
+// No grain can move until the oxygen is restored.
+pub fn World.is_still(self) -> Bool {
   @oxygen.supply == 0 and @oxygen.level == 0 and @bed.is_still()
 }
 

@@ -5,7 +5,7 @@ import ../world { World }
 import ./pointer
 import ./toolbar
 
-data Report { year: Int, oxygen: Percent, animals: Int, is_full: Bool }
+data Report { year: Int, oxygen: Percent, animals: Int, is_still: Bool, is_full: Bool }
 
 var latest: Report? = none
 
@@ -13,13 +13,15 @@ pub fn report(world: World) {
   @latest = Report {
     year: world.year,
     oxygen: world.oxygen.level,
-    animals: world.fauna.feeding_count(),
+    animals: world.fauna.stirring_count(),
+    is_still: world.is_still(),
     is_full: world.is_full(),
   }
 }
 
-fn stirring(animals: Int) -> Text {
-  if animals == 0 { return "Nobody is stirring, so every stripe is kept." }
+fn stirring(animals: Int, is_still: Bool) -> Text {
+  if is_still { return "Nobody is stirring, so every stripe is kept." }
+  if animals == 0 { return "Nobody is stirring." }
   "{animals.with_noun("animal is", "animals are")} stirring the mud."
 }
 
@@ -28,7 +30,7 @@ pub view Heading() {
     <h1>"Who Stirred the Seabed"</h1>
     if @latest is some(latest) {
       <p class="figures">"Year {latest.year.with_commas()} · oxygen {latest.oxygen}%"</p>
-      <p class="stirring">{stirring(latest.animals)}</p>
+      <p class="stirring">{stirring(latest.animals, latest.is_still)}</p>
       if latest.is_full { <p>"The basin is full. Reload the page for a new one."</p> }
     }
     if @latest is not none and not pointer.has_ever_pressed and not toolbar.is_coring {
