@@ -56,7 +56,7 @@ reorder a gut or dig where there's no oxygen.
   can lag under a mound that the animals have just raised, and then it rises each year until it's
   back within the 32 rows. How far it lags is only tested.
 - **Cutting off the oxygen stops the stirring.** The water loses two points a year, and no animal
-  feeds at 15% or less. At 0%, every front rises each year until it's at the top. Once they're all
+  swallows at 15% or less. At 0%, every front rises each year until it's at the top. Once they're all
   there and the guts are empty, no grain moves again, and new ones pile up in the order they fall,
   until the oxygen is restored. That's the only state in which the heading says that every stripe is
   kept. With a little oxygen and no animals, a steep heap can still crumble.

@@ -49,7 +49,12 @@ pub fn Cucumber.step(
     result.is_empty() and if (old @presence).may_carry() { bed.guts[@gut].is_empty() }
   }
 
-  claim if @presence == :feeding { is_welcome }
+  // One that isn't welcome digs nothing. It only puts back what it has.
+  claim if @presence == :feeding {
+    is_welcome
+  } else {
+    every act in result { act is :pass(_, _) }
+  }
 
   if @presence == :away and is_welcome { @appear(bed) }
   @presence = @presence.next(is_welcome, bed.guts[@gut].is_empty(), @at.y - @ground(bed))

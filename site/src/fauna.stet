@@ -71,6 +71,8 @@ pub fn Fauna.step(edit self, edit bed: Seabed, oxygen: Oxygen, seconds: F32) {
       and every worm in @worms { worm.presence != :feeding }
   }
 
+  claim if oxygen.level <= 15 { bed.has_swallowed_nothing_since(old bed) }
+
   @plenty =
     shading.mix(@plenty, shading.smoothstep(60, 600, F32(oxygen.total_food())), seconds * 0.15)
   @keep_cucumbers_apart()

@@ -58,6 +58,11 @@ pub fn Seabed.is_still(self) -> Bool {
   @columns.all(column => column.front == column.height()) and @guts.all(gut => gut.is_empty())
 }
 
+// Each gut has only what's left of the grains that it had in `earlier`.
+pub spec fn Seabed.has_swallowed_nothing_since(self, earlier: Seabed) -> Bool {
+  every gut, waiting in earlier.guts { waiting.ends_with(@guts[gut]) }
+}
+
 pub spec fn Seabed.layout(self) -> Layout {
   Layout {
     stacks: @columns.map(column => column.grains),
@@ -117,6 +122,8 @@ pub fn Seabed.stir(edit self, acts: [Act]) {
   // No grain jumps the queue. A gut loses grains only from its front, at most one for each pass,
   // and any new ones are behind those that are left.
   claim every gut, waiting in old @guts { has_kept_order(waiting, @guts[gut], passes(acts, gut)) }
+
+  claim if every act in acts { act is :pass(_, _) } { @has_swallowed_nothing_since(old self) }
 
   // A gut that no act names is left alone.
   claim every gut, waiting in old @guts {

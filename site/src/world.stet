@@ -126,6 +126,7 @@ pub fn World.step(edit self, seconds: F32) {
 
   // No animal feeds in water that has almost none.
   claim if was.level <= 15 { @fauna.feeding_count() == 0 }
+  claim if was.level <= 15 { @bed.has_swallowed_nothing_since(old @bed) }
 
   // With the oxygen gone, every front rises each year, until it's at the top.
   claim every x, before in (old @bed).columns {

@@ -59,7 +59,12 @@ pub fn Worm.step(
     result.is_empty() and if (old @presence).may_carry() { bed.guts[@gut].is_empty() }
   }
 
-  claim if @presence == :feeding { is_welcome }
+  // One that isn't welcome digs nothing. It only puts back what it has.
+  claim if @presence == :feeding {
+    is_welcome
+  } else {
+    every act in result { act is :pass(_, _) }
+  }
 
   if @presence == :away and is_welcome { @appear(bed) }
   altitude = @head.y - height_near(bed, @head.x)
@@ -73,6 +78,7 @@ pub fn Worm.step(
     // This saves the prover a long search.
     invariant (every act in acts { act.is_by(@gut) })
       and if @presence.is_swimming() { acts.is_empty() }
+    invariant @presence == :feeding or every act in acts { act is :pass(_, _) }
 
     @path.insert(0, @path[0] + (@head - @path[0]).normalize_or_zero())
     @path.truncate(path_length)
@@ -163,6 +169,9 @@ fn Worm.work(self, bed: Seabed, edit acts: List<Act>) {
   }
 
   claim if @presence.is_swimming() { acts == old acts }
+  claim if @presence == :emptying and every act in old acts { act is :pass(_, _) } {
+    every act in acts { act is :pass(_, _) }
+  }
 
   if @presence.is_swimming() { return }
   (head, tail) = (@path[0], @path[body_length])
