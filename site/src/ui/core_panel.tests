@@ -28,3 +28,17 @@ test "every swapped pair is counted, a tie isn't, and the worst can come last" {
   expect verdict_on(marks)
     == "The pink shell looks older than the blue ash, but it fell 1 year later."
 }
+
+test "events that look the same age, or fell in the same year, aren't said to be in order" {
+  red = mark(:red_ash, 100, 90)
+  expect verdict_on([red, mark(:white_shell, 130, 90)])
+    == "The white shell looks as old as the red ash, but it fell 30 years later."
+  expect verdict_on([red, mark(:white_shell, 100, 40)])
+    == "The white shell looks older than the red ash, but they fell in the same year."
+  expect verdict_on([red, mark(:white_shell, 100, 90)]) == "All 2 events read in their true order."
+}
+
+test "two falls of the same stuff aren't both called by its name" {
+  expect verdict_on([mark(:food, 100, 90), mark(:food, 120, 60)])
+    == "One fall of food looks older than another, but it fell 20 years later."
+}
