@@ -42,3 +42,18 @@ test "two falls of the same stuff aren't both called by its name" {
   expect verdict_on([mark(:food, 100, 90), mark(:food, 120, 60)])
     == "One fall of food looks older than another, but it fell 20 years later."
 }
+
+type Year = Int where 0 <= it <= 3
+
+test "the verdict is good just when her dates rank the events as the true ones do" (
+  first: (Stuff, Year, Year),
+  second: (Stuff, Year, Year),
+  others: List<(Stuff, Year, Year)>,
+) {
+  marks = ([first, second] + others).map(((stuff, fell, looks)) => mark(stuff, fell, looks))
+  true_ranks = marks.map(own => marks.count(other => other.true_year < own.true_year))
+  her_ranks = marks.map(own => marks.count(other => other.apparent_year < own.apparent_year))
+  said = verdict_on(marks)
+  expect said.starts_with("All") == (her_ranks == true_ranks)
+  expect Stuff.all.all(stuff => said.split_text(stuff.label).list().size <= 2)
+}
