@@ -69,6 +69,8 @@ reorder a gut or dig where there's no oxygen.
   the average over all of the core's grains. Unstirred mud never misleads her.
 - **Every pair of noticed events that's the wrong way round is listed once,** and no other pair is.
   The worst is one whose apparent dates are furthest apart.
+- **The noticed events are only said to read in their true order if they do.** Two that look the same
+  age but aren't, or that fell in one year but don't look it, are a misreading too.
 
 ### Only tested
 - That the animals do stir, each in its own way, and that a swallowed grain comes out within 800

@@ -247,7 +247,6 @@ pub fn mixups_among(marks: [Mark]) -> List<Mixup> {
     result.count_of(mixup) == marks.count_of(mixup.earlier) * marks.count_of(mixup.later)
   }
 
-  // The geologist is never told that all is well when it isn't.
   claim result.is_empty() == every a in marks {
     every b in marks {
       if a.true_year < b.true_year { a.apparent_year <= b.apparent_year }
@@ -287,4 +286,33 @@ pub fn worst_of(mixups: [Mixup]) -> Mixup? {
   }
 
   mixups.max_by(mixup => mixup.earlier.apparent_year - mixup.later.apparent_year)
+}
+
+// The pair to tell the viewer of: the worst mix-up, or else two events that share one of their
+// dates and not the other. The second fell no earlier than the first, and looks no younger.
+pub fn misreading_among(marks: [Mark]) -> (Mark, Mark)? {
+  // The viewer is never told that all is well when it isn't, or the reverse.
+  claim (result is none) == every a in marks {
+    every b in marks {
+      (a.true_year < b.true_year) == (a.apparent_year < b.apparent_year)
+    }
+  }
+
+  claim if result is some((a, b)) {
+    marks.has(a)
+      and marks.has(b)
+      and a.true_year <= b.true_year
+      and b.apparent_year <= a.apparent_year
+      and (a.true_year < b.true_year or b.apparent_year < a.apparent_year)
+  }
+
+  if worst_of(mixups_among(marks)) is some(worst) { return (worst.earlier, worst.later) }
+  earlier = try marks.first_where(a => marks.any(b => is_tie(a, b)))
+  later = marks.first_where(b => is_tie(earlier, b)) else panic("it has a tie")
+  (earlier, later)
+}
+
+fn is_tie(earlier: Mark, later: Mark) -> Bool {
+  (earlier.true_year < later.true_year and later.apparent_year == earlier.apparent_year)
+    or (earlier.true_year == later.true_year and later.apparent_year < earlier.apparent_year)
 }

@@ -1,14 +1,28 @@
 // The geologist's reading of a core.
 import icons { Icon }
-import ../core { Core, Mark, Mixup, mixups_among, worst_of }
+import ../core { Core, Mark, Mixup, misreading_among, mixups_among }
 import ./core_chart { CoreChart }
 import ./pointer
 
-fn verdict(marks: [Mark], mixups: [Mixup]) -> Text {
+fn verdict(marks: [Mark]) -> Text {
   if marks.size < 2 { return "There are too few events here to put in order." }
-  worst = worst_of(mixups) else return "All {marks.size} events read in their true order."
-  gap = (worst.later.true_year - worst.earlier.true_year).with_noun("year", "years")
-  "The {worst.later.stuff.label} looks older than the {worst.earlier.stuff.label}, but it fell {gap} later."
+  (earlier, later) =
+    misreading_among(marks) else return "All {marks.size} events read in their true order."
+  looks = if later.apparent_year < earlier.apparent_year {
+    "looks older than"
+  } else {
+    "looks as old as"
+  }
+
+  reading = if later.stuff == earlier.stuff {
+    "One fall of {later.stuff.label} {looks} another"
+  } else {
+    "The {later.stuff.label} {looks} the {earlier.stuff.label}"
+  }
+
+  gap = later.true_year - earlier.true_year
+  if gap == 0 { return "{reading}, but they fell in the same year." }
+  "{reading}, but it fell {gap.with_noun("year", "years")} later."
 }
 
 fn error_note(core: Core, mixups: [Mixup]) -> Text {
@@ -35,8 +49,8 @@ pub view CorePanel(core: Core, on.close) {
         <Icon name={icons.x}/>
       </button>
     </header>
-    <p class="verdict" class.misled={not @mixups.is_empty()} role="status">
-      {verdict(@marks, @mixups)}
+    <p class="verdict" class.misled={misreading_among(@marks) is not none} role="status">
+      {verdict(@marks)}
     </p>
     <CoreChart core={core} marks={@marks} mixups={@mixups}/>
     <p class="error">{error_note(core, @mixups)}</p>

@@ -5,13 +5,11 @@ fn mark(stuff: Stuff, true_year: Int, apparent_year: Int) -> Mark {
   Mark { event: true_year, stuff, true_year, apparent_year, grains: 9 }
 }
 
-fn verdict_on(marks: [Mark]) -> Text { verdict(marks, mixups_among(marks)) }
-
 test "the verdict names the worst mix-up, if there's one" {
   (red, shell) = (mark(:red_ash, 100, 90), mark(:white_shell, 130, 95))
-  expect verdict_on([red]) == "There are too few events here to put in order."
-  expect verdict_on([red, shell]) == "All 2 events read in their true order."
-  expect verdict_on([red, shell, mark(:food, 170, 60)])
+  expect verdict([red]) == "There are too few events here to put in order."
+  expect verdict([red, shell]) == "All 2 events read in their true order."
+  expect verdict([red, shell, mark(:food, 170, 60)])
     == "The food looks older than the white shell, but it fell 40 years later."
 }
 
@@ -25,21 +23,20 @@ test "every swapped pair is counted, a tie isn't, and the worst can come last" {
   ]
   expect error_note(Core(Seabed(), Cell { x: 0, row: 0 }), mixups_among(marks))
     == "6 pairs of events are swapped. On average, a grain's depth misdates it by 0 years."
-  expect verdict_on(marks)
-    == "The pink shell looks older than the blue ash, but it fell 1 year later."
+  expect verdict(marks) == "The pink shell looks older than the blue ash, but it fell 1 year later."
 }
 
 test "events that look the same age, or fell in the same year, aren't said to be in order" {
   red = mark(:red_ash, 100, 90)
-  expect verdict_on([red, mark(:white_shell, 130, 90)])
+  expect verdict([red, mark(:white_shell, 130, 90)])
     == "The white shell looks as old as the red ash, but it fell 30 years later."
-  expect verdict_on([red, mark(:white_shell, 100, 40)])
+  expect verdict([red, mark(:white_shell, 100, 40)])
     == "The white shell looks older than the red ash, but they fell in the same year."
-  expect verdict_on([red, mark(:white_shell, 100, 90)]) == "All 2 events read in their true order."
+  expect verdict([red, mark(:white_shell, 100, 90)]) == "All 2 events read in their true order."
 }
 
 test "two falls of the same stuff aren't both called by its name" {
-  expect verdict_on([mark(:food, 100, 90), mark(:food, 120, 60)])
+  expect verdict([mark(:food, 100, 90), mark(:food, 120, 60)])
     == "One fall of food looks older than another, but it fell 20 years later."
 }
 
@@ -53,7 +50,7 @@ test "the verdict is good just when her dates rank the events as the true ones d
   marks = ([first, second] + others).map(((stuff, fell, looks)) => mark(stuff, fell, looks))
   true_ranks = marks.map(own => marks.count(other => other.true_year < own.true_year))
   her_ranks = marks.map(own => marks.count(other => other.apparent_year < own.apparent_year))
-  said = verdict_on(marks)
+  said = verdict(marks)
   expect said.starts_with("All") == (her_ranks == true_ranks)
   expect Stuff.all.all(stuff => said.split_text(stuff.label).list().size <= 2)
 }
