@@ -33,18 +33,40 @@ pub fn press(event: PointerEvent) {
   @pointers.press(event)
   @has_ever_pressed = true
   @pixel = vec2(F32(event.x), F32(event.y))
-  @is_held = event.button == 0 and @pointers.count() == 1
-  @new_press = if @is_held { @pixel } else { none }
+  stop_tool()
+  if event.button != 0 or @pointers.count() > 1 { return }
+  if event.touch { wait_for_second_finger() } else { start_tool() }
+}
+
+// The fingers of a pinch never land quite together, and what the tool does can't be undone.
+action wait_for_second_finger() {
+  restart if running
+
+  await sleep(200ms)
+  start_tool()
+}
+
+fn start_tool() { (@is_held, @new_press) = (true, @pixel) }
+
+fn stop_tool() {
+  wait_for_second_finger.stop()
+  @is_held = false
 }
 
 pub fn move(event: PointerEvent) {
   @pixel = vec2(F32(event.x), F32(event.y))
-  if @pointers.move(event) is some(motion) and not @is_held { move_view(motion) }
+  is_for_tool = @is_held or wait_for_second_finger.running
+  if @pointers.move(event) is some(motion) and not is_for_tool { move_view(motion) }
 }
 
 pub fn release(event: PointerEvent) {
+  if wait_for_second_finger.running { start_tool() }
+  cancel(event)
+}
+
+pub fn cancel(event: PointerEvent) {
   @pointers.cancel(event)
-  @is_held = false
+  stop_tool()
 }
 
 pub fn leave() { @pixel = none }

@@ -97,7 +97,7 @@ pub view Sea() {
     on.pointerdown={pointer.press(event)}
     on.pointermove={pointer.move(event)}
     on.pointerup={pointer.release(event)}
-    on.pointercancel={pointer.release(event)}
+    on.pointercancel={pointer.cancel(event)}
     on.pointerleave={pointer.leave()}
     on.wheel.prevent={pointer.move_view(gestures.wheel(event))}
     on.contextmenu.prevent={}
