@@ -25,9 +25,12 @@ var listener = Listener()
 
 pub fn press(event: KeyEvent) {
   window = pointer.camera.window
+
+  // The whole page is the frame, so a key is meant for it even while a button has the focus.
+  on_frame = KeyEvent { ..event, target_is_self: true }
   if @listener.press(event, commands) is some(shortcut) {
     run(shortcut)
-  } else if gestures.key(event, F64(window.x), F64(window.y)) is some(motion) {
+  } else if gestures.key(on_frame, F64(window.x), F64(window.y)) is some(motion) {
     pointer.move_view(motion)
   }
 }

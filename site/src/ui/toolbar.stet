@@ -75,11 +75,16 @@ pub view Toolbar() {
   </footer>
 }
 
+// The arrows move the view, unless the slider has the focus.
+fn keep_arrows(event: KeyEvent) {
+  if event.key.starts_with("Arrow") { event.stop_propagation() }
+}
+
 view OxygenControls() {
   <div class="group oxygen">
     <label>
       <span>"Oxygen"</span>
-      <input type="range" min="0" max="100" step="5" value={edit @supply}/>
+      <input type="range" min="0" max="100" step="5" value={edit @supply} on.keydown={keep_arrows(event)}/>
     </label>
     <button on.click={switch_oxygen()}>
       if @supply == 0 { "Restore" } else { "Cut off" }
