@@ -42,6 +42,13 @@ pub fn color_at(tab: BrowserTab, x: Int, y: Int) -> TestColor {
   tab.color_at(css("canvas"), F64(x), F64(y))
 }
 
+// While the sea is paused, a handful stays where it was thrown.
+pub fn has_food_at(tab: BrowserTab, x: Int, y: Int) -> Bool {
+  look(tab)
+  color = color_at(tab, x, y)
+  color.g > color.b + 50
+}
+
 // The colors down a line, at every fourth pixel.
 pub fn colors_down(tab: BrowserTab, x: Int, from: Int, to: Int) -> List<TestColor> {
   List.filled_by((to - from) / 4, k => color_at(tab, x, from + k * 4))

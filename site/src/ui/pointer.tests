@@ -1,14 +1,7 @@
 import test_tabs { BrowserTab, css, wait }
-import ../page_helpers { color_at, look, open_sea }
+import ../page_helpers { has_food_at, open_sea }
 
 with test_tabs
-
-// The sea is paused, so a handful stays where it was thrown.
-fn has_food_at(tab: BrowserTab, x: Int, y: Int) -> Bool {
-  look(tab)
-  color = color_at(tab, x, y)
-  color.g > color.b + 50
-}
 
 test "a pinch sprinkles nothing, though one finger lands before the other" {
   set_time_limit(6m)
