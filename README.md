@@ -12,6 +12,7 @@ kinds of worm carry grains up, down and sideways. Ten years pass each second.
   fell, and lines cross where a geologist would get two events the wrong way round.
 - Point at a grain to read its date, or **color by date** to see every burrow. Scroll down into the
   past, and zoom in to watch grains pass through the animals. Press `?` for the keys.
+  Shift and the arrows aim a crosshair, and `x` presses there.
 
 To run it, you need a browser that has WebGPU.
 

@@ -25,6 +25,16 @@ canvas { position: fixed; inset: 0; width: 100%; height: 100%; touch-action: non
 .heading h1 { margin: 0 0 2px; font-size: 26px; font-weight: 500; color: #f3ead8; }
 .heading p { margin: 0; color: #b5d6de; font-variant-numeric: tabular-nums; }
 
+.crosshair {
+  position: fixed;
+  width: 19px;
+  height: 19px;
+  translate: -50% -50%;
+  background: linear-gradient(white 0 0) center / 100% 3px no-repeat, linear-gradient(white 0 0) center / 3px 100% no-repeat;
+  filter: drop-shadow(0 0 1px black) drop-shadow(0 0 2px black);
+  pointer-events: none;
+}
+
 .label { display: grid; padding: 6px 10px; translate: 16px -110%; white-space: nowrap; pointer-events: none; }
 .label.on-left { translate: calc(-100% - 16px) -110%; }
 .label small { color: #8fc3cf; }

@@ -6,6 +6,7 @@ import ./ui/guide { Guide }
 import ./ui/heading { Heading }
 import ./ui/keys
 import ./ui/label { GrainLabel }
+import ./ui/pointer { Crosshair }
 import ./ui/sea { Sea }
 import ./ui/toolbar { Toolbar }
 
@@ -13,6 +14,7 @@ view Page() {
   <main class="dark" on.keydown={keys.press(event)}>
     <Sea/>
     <Heading/>
+    <Crosshair/>
     <GrainLabel/>
     if toolbar.is_coring and coring.sample is some(sample) {
       <CorePanel core={sample} on.close={toolbar.switch_coring()}/>

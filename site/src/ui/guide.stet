@@ -49,6 +49,7 @@ pub view Guide() {
       <div class="wide-only">
         <h3>"Keys"</h3>
         <shortcuts.Sheet commands={keys.commands}/>
+        <p>"The arrows scroll, and + and − zoom."</p>
       </div>
     </Dialog>
   }

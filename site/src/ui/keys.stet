@@ -6,7 +6,17 @@ import ./guide
 import ./pointer
 import ./toolbar
 
-pub type Shortcut = choose(Material) | drop_layer | oxygen | core | dates | pause | fast | guide
+pub type Shortcut =
+  | choose(Material)
+  | drop_layer
+  | oxygen
+  | core
+  | dates
+  | pause
+  | fast
+  | guide
+  | aim(right: Int, down: Int)
+  | use_tool
 
 pub const commands: List<Command<Shortcut>> = [
   Command { id: :choose(:ash), label: "Sprinkle ash", keys: "1" },
@@ -19,6 +29,11 @@ pub const commands: List<Command<Shortcut>> = [
   Command { id: :pause, label: "Pause", keys: "p" },
   Command { id: :fast, label: "Fast forward", keys: "f" },
   Command { id: :guide, label: "Field guide", keys: "?" },
+  Command { id: :aim(-1, 0), label: "Aim left", keys: "shift+left" },
+  Command { id: :aim(1, 0), label: "Aim right", keys: "shift+right" },
+  Command { id: :aim(0, -1), label: "Aim up", keys: "shift+up" },
+  Command { id: :aim(0, 1), label: "Aim down", keys: "shift+down" },
+  Command { id: :use_tool, label: "Sprinkle or core there", keys: "x" },
 ]
 
 var listener = Listener()
@@ -45,5 +60,7 @@ fn run(shortcut: Shortcut) {
     :pause => toolbar.switch_pause()
     :fast => toolbar.switch_speed()
     :guide => guide.open()
+    :aim(right, down) => pointer.move_by_key(right, down)
+    :use_tool => pointer.press_by_key()
   }
 }

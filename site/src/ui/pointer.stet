@@ -1,8 +1,11 @@
 // The mouse and fingers on the canvas. One uses the tool, and the wheel, two fingers or another
-// button move the view.
+// button move the view. The keyboard points too, with a crosshair.
 import shading { Vec2, vec2 }
 import extra/gestures { Motion, Pointers }
 import ../camera { Camera }
+
+// How many pixels a key moves the crosshair.
+const key_step: F32 = 10
 
 pub var camera = Camera()
 
@@ -10,6 +13,7 @@ pub var camera = Camera()
 pub var pixel: Vec2? = none
 pub var is_held = false
 pub var has_ever_pressed = false
+var is_keyed = false
 
 // This keeps a tap that's over before the next frame.
 var new_press: Vec2? = none
@@ -29,10 +33,12 @@ pub fn move_view(motion: Motion) {
   @camera.follow(at, shift, F32(motion.scale))
 }
 
+fn follow(event: PointerEvent) { (@pixel, @is_keyed) = (vec2(F32(event.x), F32(event.y)), false) }
+
 pub fn press(event: PointerEvent) {
   @pointers.press(event)
   @has_ever_pressed = true
-  @pixel = vec2(F32(event.x), F32(event.y))
+  follow(event)
   stop_tool()
   if event.button != 0 or @pointers.count() > 1 { return }
   if event.touch { wait_for_second_finger() } else { start_tool() }
@@ -54,7 +60,7 @@ fn stop_tool() {
 }
 
 pub fn move(event: PointerEvent) {
-  @pixel = vec2(F32(event.x), F32(event.y))
+  follow(event)
   is_for_tool = @is_held or wait_for_second_finger.running
   if @pointers.move(event) is some(motion) and not is_for_tool { move_view(motion) }
 }
@@ -70,3 +76,23 @@ pub fn cancel(event: PointerEvent) {
 }
 
 pub fn leave() { @pixel = none }
+
+// ## The keyboard
+
+pub fn move_by_key(right: Int, down: Int) {
+  window = @camera.window
+  moved = (@pixel else window / 2) + vec2(F32(right), F32(down)) * key_step
+  @pixel = vec2(moved.x.clamp(0, window.x - 1), moved.y.clamp(0, window.y - 1))
+  @is_keyed = true
+}
+
+pub fn press_by_key() {
+  move_by_key(0, 0)
+  (@new_press, @has_ever_pressed) = (@pixel, true)
+}
+
+pub view Crosshair() {
+  if @is_keyed and @pixel is some(pixel) {
+    <div class="crosshair" style.left="{pixel.x}px" style.top="{pixel.y}px"></div>
+  }
+}

@@ -77,7 +77,7 @@ pub view Toolbar() {
 
 // The arrows move the view, unless the slider has the focus.
 fn keep_arrows(event: KeyEvent) {
-  if event.key.starts_with("Arrow") { event.stop_propagation() }
+  if event.key.starts_with("Arrow") and not event.shift { event.stop_propagation() }
 }
 
 view OxygenControls() {
