@@ -370,3 +370,11 @@ test "a browser that has no GPU is told so" {
   tab = open_tab("/")
   expect tab.is_visible("This page needs a browser that has WebGPU.")
 }
+
+test "the zoom buttons can be pressed while a core is being read" {
+  set_time_limit(6m)
+  tab = open_sea()
+  tab.click("Take a core")
+  wait(200ms)
+  expect not tab.bounding_box("Zoom in").overlaps(tab.bounding_box(css(".core")))
+}

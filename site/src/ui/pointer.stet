@@ -33,7 +33,9 @@ pub fn move_view(motion: Motion) {
   @camera.follow(at, shift, F32(motion.scale))
 }
 
-fn follow(event: PointerEvent) { (@pixel, @is_keyed) = (vec2(F32(event.x), F32(event.y)), false) }
+fn follow(event: PointerEvent) {
+  (@pixel, @is_keyed) = (vec2(F32(event.x), F32(event.y)), false)
+}
 
 pub fn press(event: PointerEvent) {
   @pointers.press(event)

@@ -84,7 +84,14 @@ view OxygenControls() {
   <div class="group oxygen">
     <label>
       <span>"Oxygen"</span>
-      <input type="range" min="0" max="100" step="5" value={edit @supply} on.keydown={keep_arrows(event)}/>
+      <input
+        type="range"
+        min="0"
+        max="100"
+        step="5"
+        value={edit @supply}
+        on.keydown={keep_arrows(event)}
+      />
     </label>
     <button on.click={switch_oxygen()}>
       if @supply == 0 { "Restore" } else { "Cut off" }
