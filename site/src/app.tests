@@ -378,3 +378,19 @@ test "the zoom buttons can be pressed while a core is being read" {
   wait(200ms)
   expect not tab.bounding_box("Zoom in").overlaps(tab.bounding_box(css(".core")))
 }
+
+test "in any window, a core's chart can be read, and its panel is clear of the controls" {
+  set_time_limit(6m)
+  tab = open_sea()
+  tab.click("Take a core")
+  for (width, height) in [(1440, 900), (960, 600), (820, 600), (650, 600), (800, 360), (360, 640)] {
+    tab.resize(width, height)
+    wait(200ms)
+    reading = tab.bounding_box(css(".core"))
+    expect not reading.overlaps(tab.bounding_box(css(".toolbar")))
+    expect tab.bounding_box(css(".core-chart")).height >= 230.0
+
+    // On a phone it takes the whole width, and two fingers zoom.
+    expect width <= 640 or not reading.overlaps(tab.bounding_box("Zoom in"))
+  }
+}
