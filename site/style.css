@@ -35,8 +35,9 @@ canvas { position: fixed; inset: 0; width: 100%; height: 100%; touch-action: non
   pointer-events: none;
 }
 
-.label { display: grid; padding: 6px 10px; translate: 16px -110%; white-space: nowrap; pointer-events: none; }
-.label.on-left { translate: calc(-100% - 16px) -110%; }
+/* It slides left as the pointer goes right, so it's always inside the window. */
+.label { display: grid; padding: 6px 10px; translate: calc(-1 * var(--across)) -120%; white-space: nowrap; pointer-events: none; }
+.label.below { translate: calc(-1 * var(--across)) 24px; }
 .label small { color: #8fc3cf; }
 
 .toolbar {
@@ -75,10 +76,11 @@ canvas { position: fixed; inset: 0; width: 100%; height: 100%; touch-action: non
 .guide .entries li { display: flex; align-items: baseline; gap: 10px; }
 
 .core {
-  top: 14px;
+  top: 56px;
   right: 14px;
   width: min(370px, 100vw - 16px);
-  max-height: calc(100dvh - 96px);
+  max-height: calc(100dvh - 126px);
+  overflow-y: auto;
   padding: 10px 14px 12px;
   display: flex;
   flex-direction: column;
@@ -88,19 +90,24 @@ canvas { position: fixed; inset: 0; width: 100%; height: 100%; touch-action: non
 .core.on-left { right: auto; left: 14px; }
 .core header { display: flex; align-items: center; justify-content: space-between; }
 .core h2 { margin: 0; font: 500 19px var(--font-heading); color: #f3ead8; }
-.core p { margin: 0; min-height: 2lh; }
+.core p { flex: none; margin: 0; min-height: 2lh; }
 .core .verdict { color: #9fe8c4; }
 .core .verdict.misled { color: #ffcf8a; }
 .core .hint { min-height: 0; color: #86a5ae; font-size: 13px; }
 .core .error { color: #b5d6de; font-size: 13px; }
 
-.core-chart { min-height: 0; user-select: none; }
+.core-chart { min-height: 230px; user-select: none; }
 .core-chart .grains { fill: currentColor; shape-rendering: crispEdges; }
 .core-chart .tie { fill: none; stroke: currentColor; stroke-width: 1; opacity: 0.7; }
 .core-chart .tie.mixed-up { stroke-width: 2.5; opacity: 1; }
 .core-chart text { fill: color-mix(in srgb, currentColor 75%, white); font-size: 12px; dominant-baseline: middle; }
 .core-chart .title { fill: #b5d6de; text-anchor: middle; }
 .core-chart .apparent { text-anchor: end; }
+
+/* The toolbar takes two rows. */
+@media (max-width: 959px) {
+  .core { max-height: calc(100dvh - 164px); }
+}
 
 @media (max-width: 640px) {
   .heading { top: 10px; left: 12px; }

@@ -22,7 +22,8 @@ pub view GrainLabel() {
   if @sighting is some(seen) and not pointer.is_held {
     <div
       class="label panel"
-      class.on-left={seen.pixel.x > pointer.camera.window.x / 2}
+      class.below={seen.pixel.y < 100}
+      style.--across="{seen.pixel.x / pointer.camera.window.x * 100}%"
       style.left="{seen.pixel.x}px"
       style.top="{seen.pixel.y}px"
     >
