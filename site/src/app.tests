@@ -365,6 +365,19 @@ test "the world outlasts the loss of the GPU" {
   expect colors_down(tab, 480, 480, 548).any(is_ash_blue)
 }
 
+test "while the GPU is away, the viewer is told to wait, and not to find another browser" {
+  set_time_limit(6m)
+  tab = open_sea()
+  for _ in 0..2 {
+    tab.lose_gpu()
+    wait(3s)
+    expect tab.texts(css(".notice"))
+      == ["The browser has paused its graphics. The sea will carry on when they're back."]
+    wait(7s)
+    expect tab.count(css(".notice")) == 0
+  }
+}
+
 test "a browser that has no GPU is told so" {
   set_time_limit(2m)
   tab = open_tab("/")
