@@ -21,6 +21,7 @@ const grains_per_second: F32 = 240
 
 var screen: HTMLCanvasElement? = none
 var has_gpu: Bool? = none
+var has_lost_gpu = false
 
 // A browser may take its GPU away, as after a long sleep, and then have none for a while.
 task find_gpu {
@@ -28,7 +29,7 @@ task find_gpu {
     @has_gpu = await gpu.start()
     if @has_gpu == true {
       await gpu.lost()
-      @has_gpu = none
+      (@has_gpu, @has_lost_gpu) = (none, true)
     }
 
     await sleep(2s)
@@ -110,6 +111,12 @@ pub view Sea() {
     />
   </div>
   if @has_gpu == false {
-    <p class="notice panel" role="alert">"This page needs a browser that has WebGPU."</p>
+    <p class="notice panel" role="alert">
+      if @has_lost_gpu {
+        "The browser has paused its graphics. The sea will carry on when they're back."
+      } else {
+        "This page needs a browser that has WebGPU."
+      }
+    </p>
   }
 }
