@@ -20,6 +20,20 @@ To run it, you need a browser that has WebGPU.
     stet prove    # proves the claims
     stet test     # runs the tests, some of them in Chromium
 
+## Open questions
+- **Should a layer that was once out of reach be safe for good?** Today the reach follows the
+  surface, so when the animals level a mound or eat a heap of food, they can get at mud that lay too
+  deep before. That has been seen to go 16 rows down, and 4 in a sea that's left alone. A grain's
+  label says "Safe" whenever it has no oxygen, even just under a bed whose oxygen is cut off. A floor
+  that only rose would keep such layers, but would leave bare, dead ground where mounds had been.
+- **Should a core always notice the viewer's own events?** Today it takes the twelve thickest, so a
+  small handful can be left out, and the verdict says nothing of it.
+- **Should a mound be limited?** A minute of pouring against a wall raises one 100 rows above the
+  rest. Its top is then beyond where the view can scroll, and layers land on it with no fall.
+- **Should a finger be able to read a grain?** Today any touch uses the tool, so only a mouse or the
+  keyboard shows the label.
+- **Should the sea be saved?** Today a reload loses it, and doesn't ask first.
+
 ## The rules
 
 ### Proved
@@ -76,13 +90,13 @@ reorder a gut or dig where there's no oxygen.
 ### Only tested
 - That the animals do stir, each in its own way, and that a swallowed grain comes out within 800
   years, whether its animal stays or leaves, and whatever the viewer keeps dropping.
-- That a worm's head stays out of the cells that lack oxygen.
+- That a worm's head stays out of the cells that lack oxygen, and every animal between the walls.
 - How far a front lies under its own column's top. Bumps and new mounds add to the 32 rows. The most
-  that has been seen is 39, and the test allows 42.
+  that has been seen in a whole basin's life is 42, which is what the test allows.
 - That cutting off the oxygen does empty every gut and send every animal away, and that they return.
 - That what's sprinkled sinks and lands under the place where it was thrown, where grains roll to,
   and the stripes of the everyday mud.
-- Which handfuls count as one event, and when layers fall by themselves.
+- Which handfuls count as one event, when layers fall by themselves, and when the basin is full.
 - The page: that a press finds the right cell, that the controls and the clock reach the world, and
   that the panel, the chart and the picture show what the rules worked out. Its tests read the text,
   and look in the picture for each kind of thing. They use a software GPU, so the frame rate on a
@@ -97,10 +111,11 @@ reorder a gut or dig where there's no oxygen.
   One that has been 200 years over a meal, as on a rotten patch, stops and casts it on the surface.
 - The page opens on 2,250 years of history, which is the same on each visit. It opens paused for
   someone who prefers reduced motion.
-- If you drop nothing for 260 years, layers start to fall by themselves.
+- Once nothing has been dropped for 260 years, layers start to fall by themselves.
 - A layer or a handful is ignored while 12,000 grains are already sinking.
-- Every grain is kept, so the basin is full at 5,000 rows, which takes about two hours. Nothing more
-  falls after that. Nothing is saved between visits.
+- Every grain is kept, so the basin is full at 5,000 rows, which takes about two hours. Nothing falls
+  while it's full, though the animals may eat it back under the brim.
+- A finger uses the tool when it lifts, or after a fifth of a second, so a pinch sprinkles nothing.
 
 ## The code
 It's all in site/src.

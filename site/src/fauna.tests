@@ -70,7 +70,7 @@ test "however the viewer meddles, the animals keep the rules" {
   expect world.bed.guts.all(gut => gut.is_empty()) and world.fauna.feeding_count() == 0
 }
 
-// Bumps and new mounds add a few rows to the oxygen's 32. The most that has been seen is 39.
+// Bumps and new mounds add a few rows to the oxygen's 32. The most that has been seen is 42.
 test "in an old sea, a front is never more than 42 rows under its column's top" {
   set_time_limit(2m)
   seed = each(1..3)
