@@ -78,7 +78,6 @@ pub fn Worm.step(
     // This saves the prover a long search.
     invariant (every act in acts { act.is_by(@gut) })
       and if @presence.is_swimming() { acts.is_empty() }
-    invariant @presence == :feeding or every act in acts { act is :pass(_, _) }
 
     @path.insert(0, @path[0] + (@head - @path[0]).normalize_or_zero())
     @path.truncate(path_length)
