@@ -55,7 +55,7 @@ panics, or that its loops end.
   and only food is digested. Any list of acts does just what the plain model in layout.stet says.
 - **No animal swims off with a grain.** Each has a gut of its own, which is empty whenever it's
   swimming or away. That it ever finishes emptying is only tested.
-- **When the heading counts no animals,** none has touched the bed in that step, or holds a grain.
+- **When no animal is counted as stirring,** none has touched the bed in that step, or holds a grain.
 - **Nothing is dug from a cell that lacks oxygen, or pushed into one.** After each step of the
   world, every grain that had no oxygen is still in the same cell.
 
@@ -71,10 +71,9 @@ reorder a gut or dig where there's no oxygen.
   can lag under a mound that the animals have just raised, and then it rises each year until it's
   back within the 32 rows. How far it lags is only tested.
 - **Cutting off the oxygen stops the stirring.** The water loses two points a year, and no animal
-  swallows at 15% or less. At 0%, every front rises each year until it's at the top. Once they're all
-  there and the guts are empty, no grain moves again, and new ones pile up in the order they fall,
-  until the oxygen is restored. That's the only state in which the heading says that every stripe is
-  kept. With a little oxygen and no animals, a steep heap can still crumble.
+  swallows at 15% or less. At 0%, every front rises each year until it's at the top. Once they're
+  all there and the guts are empty, no grain moves again, and new ones pile up in the order they
+  fall, until the oxygen is restored. With a little oxygen and no animals, a heap can still crumble.
 
 **Cores**
 - **A core is faithful.** It holds the bed's own grains in their places, including the one in the
@@ -84,8 +83,8 @@ reorder a gut or dig where there's no oxygen.
   the average over all of the core's grains. Unstirred mud never misleads her.
 - **Every pair of noticed events that's the wrong way round is listed once,** and no other pair is.
   The worst is one whose apparent dates are furthest apart.
-- **The noticed events are only said to read in their true order if they do.** Two that look the same
-  age but aren't, or that fell in one year but don't look it, are a misreading too.
+- **She's found to be right just when she ranks the noticed events as they fell.** Two that look the
+  same age but aren't, or that fell in one year but don't look it, are a misreading too.
 
 ### Only tested
 - That the animals do stir, each in its own way, and that a swallowed grain comes out within 800
@@ -98,9 +97,10 @@ reorder a gut or dig where there's no oxygen.
   and the stripes of the everyday mud.
 - Which handfuls count as one event, when layers fall by themselves, and when the basin is full.
 - The page: that a press finds the right cell, that the controls and the clock reach the world, and
-  that the panel, the chart and the picture show what the rules worked out. Its tests read the text,
-  and look in the picture for each kind of thing. They use a software GPU, so the frame rate on a
-  real one hasn't been measured.
+  that the heading, the panel, the chart and the picture show what the rules worked out. So it's only
+  tested that the heading waits for a still sea to say that every stripe is kept. Its tests read the
+  text, and look in the picture for each kind of thing. They use a software GPU, so the frame rate on
+  a real one hasn't been measured.
 
 ### Choices that the brief left open
 - The geologist gives each row of a core the date that it would have if the core's grains were in
