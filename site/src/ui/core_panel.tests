@@ -1,4 +1,5 @@
 import ../grain { Stuff }
+import ../history
 import ../seabed { Cell, Seabed }
 
 fn mark(stuff: Stuff, true_year: Int, apparent_year: Int) -> Mark {
@@ -53,4 +54,23 @@ test "the verdict is good just when her dates rank the events as the true ones d
   said = verdict(marks)
   expect said.starts_with("All") == (her_ranks == true_ranks)
   expect Stuff.all.all(stuff => said.split_text(stuff.label).list().size <= 2)
+}
+
+// Ten layers have fallen on the opening sea, ten years apart.
+fn crowded_core() -> Core {
+  var world = history.world_today(1)
+  for k in 0..10 {
+    world.drop_layer(if k % 2 == 0 { :ash } else { :shell })
+    world.pass_years(10)
+  }
+
+  world.pass_years(2390 - world.year)
+  Core(world.bed, Cell { x: 207, row: 999 })
+}
+
+test "a crowded core isn't called right when two of its thinner events are swapped" {
+  set_time_limit(2m)
+  marks = crowded_core().marks()
+  expect verdict(marks).contains("looks older than")
+  expect marks.size == 15
 }
