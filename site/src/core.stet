@@ -316,3 +316,16 @@ fn is_tie(earlier: Mark, later: Mark) -> Bool {
   (earlier.true_year < later.true_year and later.apparent_year == earlier.apparent_year)
     or (earlier.true_year == later.true_year and later.apparent_year < earlier.apparent_year)
 }
+
+// The viewer is never told that a core reads true while any two of its events of six grains or more
+// don't. This speaks of the core's grains, and not of the events that she happens to pick out.
+pub proof fn is_never_wrongly_cleared(core: Core, a: Mark, b: Mark) {
+  spec finds = core.strips.flat_map(finds_in)
+
+  require a.sums_up(finds) and a.grains >= 6
+  require b.sums_up(finds) and b.grains >= 6
+
+  claim if misreading_among(core.marks()) is none {
+    (a.true_year < b.true_year) == (a.apparent_year < b.apparent_year)
+  }
+}
