@@ -26,8 +26,6 @@ To run it, you need a browser that has WebGPU.
   deep before. That has been seen to go 16 rows down, and 4 in a sea that's left alone. A grain's
   label says "Safe" whenever it has no oxygen, even just under a bed whose oxygen is cut off. A floor
   that only rose would keep such layers, but would leave bare, dead ground where mounds had been.
-- **Should a core always notice the viewer's own events?** Today it takes the twelve thickest, so a
-  small handful can be left out, and the verdict says nothing of it.
 - **Should a mound be limited?** A minute of pouring against a wall raises one 100 rows above the
   rest. Its top is then beyond where the view can scroll, and layers land on it with no fall.
 - **Should a finger be able to read a grain?** Today any touch uses the tool, so only a mouse or the
@@ -79,12 +77,15 @@ reorder a gut or dig where there's no oxygen.
 - **A core is faithful.** It holds the bed's own grains in their places, including the one in the
   cell that was pressed. It reaches the surface, unless it has to start lower to hold that cell and
   the ten rows under it. Its true order is those same grains, sorted by date.
-- **The geologist notices and dates events just as the choices below say,** and the mean error is
-  the average over all of the core's grains. Unstirred mud never misleads her.
+- **The geologist notices every event that has six grains or more in the core,** and no other. She
+  dates them just as the choices below say, and the mean error is the average over all of the core's
+  grains. Unstirred mud never misleads her.
 - **Every pair of noticed events that's the wrong way round is listed once,** and no other pair is.
   The worst is one whose apparent dates are furthest apart.
-- **She's found to be right just when she ranks the noticed events as they fell.** Two that look the
-  same age but aren't, or that fell in one year but don't look it, are a misreading too.
+- **She's found to be right just when she ranks all of those events as they fell.** Two that look
+  the same age but aren't, or that fell in one year but don't look it, are a misreading too.
+- **Twelve events at most get a label:** the two that the verdict names, the one that fell last, and
+  then the thickest, with ties going to the later fall. None goes without while there's room.
 
 ### Only tested
 - That the animals do stir, each in its own way, and that a swallowed grain comes out within 800
@@ -105,8 +106,9 @@ reorder a gut or dig where there's no oxygen.
 ### Choices that the brief left open
 - The geologist gives each row of a core the date that it would have if the core's grains were in
   order, column by column. She dates an event by its deepest grain, which is the one whose row has
-  the earliest date, and its true date is that of its oldest grain in the core. She notices the
-  twelve thickest events that have six grains or more. Taking a core leaves the bed as it was.
+  the earliest date, and its true date is that of its oldest grain in the core. Of two with one
+  true date, the one that was let go second is the later fall. Taking a core leaves the bed as it was.
+- The chart draws a line for every event that she notices, and the panel says how many have no label.
 - No animal dies. It leaves when there's too little oxygen or food, and comes back when there's more.
   One that has been 200 years over a meal, as on a rotten patch, stops and casts it on the surface.
 - The page opens on 2,250 years of history, which is the same on each visit. It opens paused for

@@ -94,7 +94,8 @@ canvas { position: fixed; inset: 0; width: 100%; height: 100%; touch-action: non
 .core .verdict { color: #9fe8c4; }
 .core .verdict.misled { color: #ffcf8a; }
 .core .hint { min-height: 0; color: #86a5ae; font-size: 13px; }
-.core .error { color: #b5d6de; font-size: 13px; }
+.core .error, .core .unlabeled { color: #b5d6de; font-size: 13px; }
+.core .unlabeled { min-height: 0; }
 
 .core-chart { min-height: 230px; user-select: none; }
 .core-chart .grains { fill: currentColor; shape-rendering: crispEdges; }

@@ -9,8 +9,8 @@ pub const length = 130
 // An event needs this many grains in the core to be noticed.
 const fewest_grains = 6
 
-// If there are more events than this, only the thickest are noticed.
-const most_marks = 12
+// The chart has room to label this many events.
+const most_labels = 12
 
 // One column of a core, from the bottom up. `fallen` is the same grains, put back in true order.
 pub type Strip { pub readonly found: List<Grain>, pub readonly fallen: List<Grain> }
@@ -147,14 +147,13 @@ spec fn tallies(marks: Map<Int, Mark>, finds: [Find]) -> Bool {
 pub fn Core.marks(self) -> List<Mark> {
   spec finds = @strips.flat_map(finds_in)
   claim every mark in result { mark.sums_up(finds) and mark.grains >= 6 }
-  claim result.size <= 12
   claim are_distinct(result)
   claim every k in 1..result.size { result[k - 1].true_year <= result[k].true_year }
 
-  // An event of six grains or more is only left out for twelve that are at least as thick.
+  // No event of six grains or more is left out.
   claim every event: Int {
-    if thickness(finds, event) >= 6 and every mark in result { mark.event != event } {
-      result.size == 12 and every mark in result { mark.grains >= thickness(finds, event) }
+    if thickness(finds, event) >= 6 {
+      any mark in result { mark.event == event }
     }
   }
 
@@ -168,34 +167,18 @@ pub fn Core.marks(self) -> List<Mark> {
   }
 
   tally = @tally()
-  noticed = thickest(tally.values())
+  noticed = tally.values().filter(mark => mark.grains >= fewest_grains)
   prove every event: Int {
     if thickness(finds, event) >= 6 { tally.has(event) and tally.values().has(tally[event]) }
   }
 
-  noticed.sorted_by(mark => mark.true_year)
+  noticed.sorted_by(mark => (mark.true_year, -mark.grains))
 }
 
 spec fn are_distinct(marks: [Mark]) -> Bool {
   every later in 0..marks.size {
     every earlier in 0..later { marks[earlier].event != marks[later].event }
   }
-}
-
-fn thickest(marks: [Mark]) -> List<Mark> {
-  proved require are_distinct(marks)
-  claim are_distinct(result) and result.size <= 12
-  claim every mark in result { marks.has(mark) and mark.grains >= 6 }
-  claim every other in marks {
-    if other.grains >= 6 and not result.has(other) {
-      result.size == 12 and every mark in result { mark.grains >= other.grains }
-    }
-  }
-
-  var noticed = marks.filter(mark => mark.grains >= fewest_grains)
-  noticed.sort_by(mark => -mark.grains)
-  noticed.truncate(most_marks)
-  noticed
 }
 
 // A mark for every event that has a grain in the core.
@@ -328,4 +311,58 @@ pub proof fn is_never_wrongly_cleared(core: Core, a: Mark, b: Mark) {
   claim if misreading_among(core.marks()) is none {
     (a.true_year < b.true_year) == (a.apparent_year < b.apparent_year)
   }
+}
+
+// Of two events that have one date, the one that was let go second counts as the later.
+spec fn Mark.fell_after(self, other: Mark) -> Bool {
+  @true_year > other.true_year or (@true_year == other.true_year and @event > other.event)
+}
+
+// It's the thicker, or as thick and no earlier.
+spec fn Mark.comes_before(self, other: Mark) -> Bool {
+  @grains > other.grains or (@grains == other.grains and not other.fell_after(self))
+}
+
+// The verdict names it, or it fell last.
+spec fn Mark.needs_label(self, marks: [Mark]) -> Bool {
+  (misreading_among(marks) is some((a, b)) and (self == a or self == b))
+    or every other in marks { not other.fell_after(self) }
+}
+
+// The events that the chart labels, from the oldest to the newest.
+pub fn labeled_among(marks: [Mark]) -> List<Mark> {
+  claim result.size <= 12 and every mark in result { marks.has(mark) }
+  claim if are_distinct(marks) { are_distinct(result) }
+  claim every k in 1..result.size { result[k - 1].true_year <= result[k].true_year }
+  claim if are_distinct(marks) {
+    every mark in marks {
+      if mark.needs_label(marks) { result.has(mark) }
+    }
+  }
+
+  // Any other only goes without once all twelve are taken, and not for a thinner or an earlier one.
+  claim every other in marks {
+    if not result.has(other) {
+      result.size == 12
+        and every mark in result { mark.needs_label(marks) or mark.comes_before(other) }
+    }
+  }
+
+  var needed = List<Mark>()
+  if misreading_among(marks) is some((a, b)) { needed = [a, b] }
+  last = marks.max_by(mark => (mark.true_year, mark.event)) else return []
+  if not needed.has(last) { needed.push(last) }
+
+  var others = marks.filter(mark => not needed.has(mark))
+  others.sort_by(mark => (-mark.grains, -mark.true_year, -mark.event))
+  spec ranked = others
+  prove every later in 0..ranked.size {
+    every earlier in 0..later { ranked[earlier].comes_before(ranked[later]) }
+  }
+
+  others.truncate(most_labels - needed.size)
+  prove every mark in needed { mark.needs_label(marks) }
+  prove if are_distinct(marks) { are_distinct(others) and are_distinct(needed) }
+  prove if are_distinct(marks) { are_distinct(needed + others) }
+  (needed + others).sorted_by(mark => (mark.true_year, -mark.grains))
 }

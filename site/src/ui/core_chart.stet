@@ -41,7 +41,7 @@ fn squares(core: Core, stuff: Stuff, is_as_found: Bool) -> Text {
   path
 }
 
-pub view CoreChart(core: Core, marks: List<Mark>, mixups: List<Mixup>) {
+pub view CoreChart(core: Core, marks: List<Mark>, labeled: List<Mark>, mixups: List<Mixup>) {
   <svg
     class="core-chart"
     viewBox="0 -26 340 {chart_height + 34}"
@@ -62,8 +62,8 @@ pub view CoreChart(core: Core, marks: List<Mark>, mixups: List<Mixup>) {
         />
       </Painted>
     }
-    <ApparentYears core={core} marks={marks.sorted_by(mark => mark.apparent_year)}/>
-    <TrueYears core={core} marks={marks}/>
+    <ApparentYears core={core} marks={labeled.sorted_by(mark => mark.apparent_year)}/>
+    <TrueYears core={core} marks={labeled}/>
   </svg>
 }
 

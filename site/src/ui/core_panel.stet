@@ -1,6 +1,6 @@
 // The geologist's reading of a core.
 import icons { Icon }
-import ../core { Core, Mark, Mixup, misreading_among, mixups_among }
+import ../core { Core, Mark, Mixup, labeled_among, misreading_among, mixups_among }
 import ./core_chart { CoreChart }
 import ./pointer
 
@@ -35,6 +35,8 @@ fn error_note(core: Core, mixups: [Mixup]) -> Text {
 // The panel keeps to the other side of the window from the core.
 pub view CorePanel(core: Core, on.close) {
   live marks = core.marks()
+  live labeled = labeled_among(@marks)
+  live unlabeled = @marks.size - @labeled.size
   live mixups = mixups_among(@marks)
   live shown = pointer.camera.view()
 
@@ -52,7 +54,12 @@ pub view CorePanel(core: Core, on.close) {
     <p class="verdict" class.misled={misreading_among(@marks) is not none} role="status">
       {verdict(@marks)}
     </p>
-    <CoreChart core={core} marks={@marks} mixups={@mixups}/>
+    <CoreChart core={core} marks={@marks} labeled={@labeled} mixups={@mixups}/>
+    if @unlabeled > 0 {
+      <p class="unlabeled">
+        "{@unlabeled.with_noun("more event has", "more events have")} no label."
+      </p>
+    }
     <p class="error">{error_note(core, @mixups)}</p>
     <p class="hint">"Press or drag on the bed to core somewhere else."</p>
   </aside>

@@ -1,5 +1,7 @@
+import test_tabs { css, wait }
 import ../grain { Stuff }
 import ../history
+import ../page_helpers { open_sea, press_at }
 import ../seabed { Cell, Seabed }
 
 fn mark(stuff: Stuff, true_year: Int, apparent_year: Int) -> Mark {
@@ -73,4 +75,39 @@ test "a crowded core isn't called right when two of its thinner events are swapp
   marks = crowded_core().marks()
   expect verdict(marks).contains("looks older than")
   expect marks.size == 15
+}
+
+test "the panel reads all of a crowded core, labels twelve and counts the rest" with test_tabs {
+  set_time_limit(6m)
+  tab = open_sea()
+  tab.click("Take a core")
+  wait(200ms)
+  expect tab.texts(css(".verdict, .unlabeled")) == ["All 9 events read in their true order."]
+  expect tab.count(css(".true")) == 9
+
+  // Each frame is a year.
+  tab.press("p")
+  for k in 0..10 {
+    tab.press(if k % 2 == 0 { "1" } else { "2" })
+    tab.press("l")
+    wait(1s)
+  }
+
+  wait(4s)
+  tab.press("p")
+  tab.press("c")
+  press_at(tab, 518, 150)
+  expect tab.has_text(css(".figures"), "Year 2,390")
+  expect tab.texts(css(".verdict, .unlabeled")) == [
+    "The white shell looks older than the violet ash, but it fell 29 years later.",
+    "3 more events have no label.",
+  ]
+  expect tab.has_text(css(".error"), "1 pair of events is swapped.")
+  expect tab.count(css(".tie")) == 15 and tab.count(css(".tie.mixed-up")) == 2
+
+  // The violet ash has 21 grains here, and so is thinner than two of the three that have no label.
+  labels = tab.texts(css(".true"))
+  expect labels.size == 12 and tab.count(css(".apparent")) == 12
+  expect labels[..2] == ["1,745 violet ash", "1,774 white shell"]
+  expect labels.last() == "2,361 white shell"
 }
