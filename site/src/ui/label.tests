@@ -1,5 +1,5 @@
 import test_tabs { css, wait }
-import ../page_helpers { open_sea }
+import ../page_helpers { open_sea, play_for }
 
 with test_tabs
 
@@ -29,4 +29,14 @@ test "the label is inside the window wherever the pointer is" {
       }
     }
   }
+}
+
+test "a grain near the top of an airless bed isn't called safe" {
+  set_time_limit(6m)
+  tab = open_sea()
+  tab.click("Cut off")
+  play_for(tab, 7s)
+  tab.point_at(css("canvas"), 250.0, 250.0)
+  wait(200ms)
+  expect tab.texts(css(".label small")) == ["Out of reach until the oxygen gets here"]
 }
