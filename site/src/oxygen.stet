@@ -92,6 +92,13 @@ fn Oxygen.natural_front(self, bed: Seabed, x: ColumnId) -> Int {
   (near.sum(column => column.height()) + near.size / 2) / near.size - rows
 }
 
+// Whether the animals can get at a grain.
+pub type Exposure = within_reach | too_deep
+
+pub fn exposure_at(bed: Seabed, cell: Cell) -> Exposure {
+  if bed.has_oxygen_at(cell) { :within_reach } else { :too_deep }
+}
+
 // ## Where the front belongs
 // The numbers are written out again here, so that retuning the code above can't move the rules.
 

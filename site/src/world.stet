@@ -4,7 +4,7 @@ import ./chronicle { Chronicle, Material }
 import ./fauna { Fauna }
 import ./grain { Grain }
 import ./oxygen { Oxygen, Percent }
-import ./seabed { Seabed }
+import ./seabed { Cell, Seabed }
 import ./snow { Snow, flakes_like }
 import ./terrain
 
@@ -108,6 +108,17 @@ pub fn World.step(edit self, seconds: F32) {
   // And it stays without oxygen, unless it's within 32 rows of the broad surface.
   claim every x, before in (old @bed).columns {
     @bed.columns[x].front >= min(before.front, oxygen.reach_limit(@bed, x))
+  }
+
+  // A grain that's called too deep stays put, and stays too deep unless the broad surface comes
+  // down.
+  claim every cell: Cell {
+    if (old @bed).grain_at(cell) is some(grain)
+        and oxygen.exposure_at(old @bed, cell) == :too_deep {
+      @bed.grain_at(cell) == grain
+        and (oxygen.exposure_at(@bed, cell) == :too_deep
+          or oxygen.surface(@bed, cell.x) < oxygen.surface(old @bed, cell.x))
+    }
   }
 
   // A front that has been left deeper than that rises every year.

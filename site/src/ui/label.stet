@@ -1,11 +1,12 @@
 // A label beside the pointer, which tells the story of the grain under it.
 import shading { Vec2 }
 import ../grain { Grain }
+import ../oxygen { Exposure, exposure_at }
 import ../terrain
 import ../world { World }
 import ./pointer
 
-data Sighting { pixel: Vec2, grain: Grain, age: Int, has_oxygen: Bool }
+data Sighting { pixel: Vec2, grain: Grain, age: Int, exposure: Exposure }
 
 var sighting: Sighting? = none
 
@@ -15,7 +16,12 @@ fn sighting_in(world: World) -> Sighting? {
   pixel = try pointer.pixel
   cell = terrain.cell_at(pointer.camera.place_under(pixel))
   grain = try world.bed.grain_at(cell)
-  Sighting { pixel, grain, age: world.year - grain.year, has_oxygen: world.bed.has_oxygen_at(cell) }
+  Sighting { pixel, grain, age: world.year - grain.year, exposure: exposure_at(world.bed, cell) }
+}
+
+table describe(exposure: Exposure) -> Str {
+  :within_reach => "Within the animals' reach"
+  :too_deep     => "Safe, where there's no oxygen"
 }
 
 pub view GrainLabel() {
@@ -31,9 +37,7 @@ pub view GrainLabel() {
       <span>
         "fell {seen.age.with_noun("year", "years")} ago, in the year {seen.grain.year.with_commas()}"
       </span>
-      <small>
-        if seen.has_oxygen { "Within the animals' reach" } else { "Safe, where there's no oxygen" }
-      </small>
+      <small>{describe(seen.exposure)}</small>
     </div>
   }
 }
