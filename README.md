@@ -21,11 +21,6 @@ To run it, you need a browser that has WebGPU.
     stet test     # runs the tests, some of them in Chromium
 
 ## Open questions
-- **Should a layer that was once out of reach be safe for good?** Today the reach follows the
-  surface, so when the animals level a mound or eat a heap of food, they can get at mud that lay too
-  deep before. That has been seen to go 16 rows down, and 4 in a sea that's left alone. A grain's
-  label says "Safe" whenever it has no oxygen, even just under a bed whose oxygen is cut off. A floor
-  that only rose would keep such layers, but would leave bare, dead ground where mounds had been.
 - **Should a mound be limited?** A minute of pouring against a wall raises one 100 rows above the
   rest. Its top is then beyond where the view can scroll, and layers land on it with no fall.
 - **Should a finger be able to read a grain?** Today any touch uses the tool, so only a mouse or the
@@ -64,6 +59,9 @@ reorder a gut or dig where there's no oxygen.
 - **Layers out of reach stay exactly as they were left.** Oxygen never soaks into a grain that's
   more than 32 rows under the *broad surface*, which is the mean height of the columns within nine
   of its own. If digging lowers that surface, the limit goes down with it.
+- **A grain that's called too deep to reach stays put, unless the broad surface comes down.** It's
+  called that just when it has no oxygen and lies under that limit. One that has oxygen is within
+  reach, and any other is out of reach until the oxygen gets there.
 - **The front,** which is the lowest row that has oxygen, rises with each grain that lands. It also
   moves one row a year toward the depth that the water's oxygen and the rotting food allow. So it
   can lag under a mound that the animals have just raised, and then it rises each year until it's
@@ -109,6 +107,10 @@ reorder a gut or dig where there's no oxygen.
   the earliest date, and its true date is that of its oldest grain in the core. Of two with one
   true date, the one that was let go second is the later fall. Taking a core leaves the bed as it was.
 - The chart draws a line for every event that she notices, and the panel says how many have no label.
+- The reach follows the surface, as in a real seabed. So when the animals level a mound or eat a heap
+  of food, they can get at mud that lay too deep before.
+- A front may lie more than 32 rows under its own column's top, since the limit is measured from the
+  broad surface.
 - No animal dies. It leaves when there's too little oxygen or food, and comes back when there's more.
   One that has been 200 years over a meal, as on a rotten patch, stops and casts it on the surface.
 - The page opens on 2,250 years of history, which is the same on each visit. It opens paused for

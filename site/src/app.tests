@@ -287,7 +287,7 @@ test "a grain tells its date to the pointer, and shows it as a color" {
   expect tab.texts(css(".label > *")) == [
     "A grain of gold ash",
     "fell {(2250 - year).with_commas()} years ago, in the year {year.with_commas()}",
-    "Safe, where there's no oxygen",
+    "Too deep to reach, unless the bed is worn down",
   ]
 
   tab.point_at(css("canvas"), 250.0, 262.0)

@@ -88,15 +88,25 @@ fn Oxygen.natural_front(self, bed: Seabed, x: ColumnId) -> Int {
 
   rows = reach(@level, @food_near(x))
   if rows == 0 { return bed.columns[x].height() }
-  near = bed.columns[max(x - spread, 0)..min(x + spread + 1, width)]
-  (near.sum(column => column.height()) + near.size / 2) / near.size - rows
+  broad_surface(bed, x) - rows
 }
 
-// Whether the animals can get at a grain.
-pub type Exposure = within_reach | too_deep
+fn broad_surface(bed: Seabed, x: ColumnId) -> Int {
+  claim result == surface(bed, x)
+
+  near = bed.columns[max(x - spread, 0)..min(x + spread + 1, width)]
+  (near.sum(column => column.height()) + near.size / 2) / near.size
+}
+
+// Whether the animals can get at a grain now, could with more oxygen, or couldn't with any.
+pub type Exposure = within_reach | awaiting_oxygen | too_deep
 
 pub fn exposure_at(bed: Seabed, cell: Cell) -> Exposure {
-  if bed.has_oxygen_at(cell) { :within_reach } else { :too_deep }
+  claim (result == :within_reach) == bed.has_oxygen_at(cell)
+  claim (result == :too_deep) == (not bed.has_oxygen_at(cell) and cell.row < reach_limit(bed, cell.x))
+
+  if bed.has_oxygen_at(cell) { return :within_reach }
+  if broad_surface(bed, cell.x) - cell.row > deepest_reach { :too_deep } else { :awaiting_oxygen }
 }
 
 // ## Where the front belongs

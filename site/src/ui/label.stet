@@ -20,8 +20,9 @@ fn sighting_in(world: World) -> Sighting? {
 }
 
 table describe(exposure: Exposure) -> Str {
-  :within_reach => "Within the animals' reach"
-  :too_deep     => "Safe, where there's no oxygen"
+  :within_reach    => "Within the animals' reach"
+  :awaiting_oxygen => "Out of reach until the oxygen gets here"
+  :too_deep        => "Too deep to reach, unless the bed is worn down"
 }
 
 pub view GrainLabel() {

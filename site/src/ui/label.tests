@@ -1,5 +1,8 @@
 import test_tabs { css, wait }
+import ../helpers { flat_bed }
+import ../oxygen { Oxygen }
 import ../page_helpers { open_sea, play_for }
+import ../seabed { Cell, Seabed }
 
 with test_tabs
 
@@ -39,4 +42,22 @@ test "a grain near the top of an airless bed isn't called safe" {
   tab.point_at(css("canvas"), 250.0, 250.0)
   wait(200ms)
   expect tab.texts(css(".label small")) == ["Out of reach until the oxygen gets here"]
+}
+
+fn words_at(bed: Seabed, rows: [Int]) -> List<Text> {
+  rows.map(row => "{describe(exposure_at(bed, Cell { x: 200, row }))}")
+}
+
+test "a grain is too deep from 33 rows down, whether or not the water has oxygen" {
+  within = "Within the animals' reach"
+  waiting = "Out of reach until the oxygen gets here"
+  too_deep = "Too deep to reach, unless the bed is worn down"
+  var air = Oxygen(), bed = flat_bed(100, aired: 32)
+  air.supply = 0
+  for _ in 0..100 { air.soak(edit bed) }
+  expect words_at(bed, [99, 68, 67]) == [waiting, waiting, too_deep]
+
+  air.supply = 100
+  for _ in 0..100 { air.soak(edit bed) }
+  expect words_at(bed, [99, 68, 67]) == [within, within, too_deep]
 }
