@@ -54,11 +54,11 @@ pub fn colors_down(tab: BrowserTab, x: Int, from: Int, to: Int) -> List<TestColo
   List.filled_by((to - from) / 4, k => color_at(tab, x, from + k * 4))
 }
 
-pub fn pixel_of(world: World, place: Vec2) -> Vec2 {
+pub fn pixel_of(world: World, place: Vec2, width: F32 = 960, height: F32 = 600) -> Vec2 {
   var camera = Camera()
-  camera.fit(960, 600, world.level)
+  camera.fit(width, height, world.level)
   view = camera.view()
-  (place - view.top_left) / view.size * shading.vec2(960, 600)
+  (place - view.top_left) / view.size * camera.window
 }
 
 pub fn color_of_place(tab: BrowserTab, world: World, place: Vec2) -> TestColor {

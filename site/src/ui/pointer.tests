@@ -1,5 +1,9 @@
+import shading { vec2 }
 import test_tabs { BrowserTab, css, wait }
-import ../page_helpers { has_food_at, open_sea }
+import ../core { Core }
+import ../history
+import ../page_helpers { colors_down, has_food_at, is_ash_gold, look, open_sea, pixel_of }
+import ../seabed { Cell }
 
 with test_tabs
 
@@ -51,4 +55,43 @@ test "a touch uses the tool just when it's one finger that isn't interrupted" {
     perform(tab, gesture, F64(100 + k * 80))
     expect (gesture, tab.texts(css(".core-chart")) != before) == (gesture, gesture.uses_tool)
   }
+}
+
+fn tap_at(tab: BrowserTab, x: F64, y: F64) {
+  tab.finger_down(css("canvas"), x, y)
+  tab.finger_up()
+  wait(1s)
+}
+
+test "on a phone, a tap reads a grain, sprinkles in the water, and cores with the corer" {
+  set_time_limit(6m)
+  (tab, world) = (open_sea(390, 800), history.world_today(1))
+  column = world.bed.columns[160]
+  row = (column.grains.find_where(grain => grain.stuff == :gold_ash) else panic("it fell")) + 1
+  (spot, year) = (pixel_of(world, vec2(160.5, F32(row) + 0.5), 390, 800), column.grains[row].year)
+  (x, y) = (F64(spot.x), F64(spot.y))
+  tap_at(tab, x, y)
+  expect tab.texts(css(".label > *")) == [
+    "A grain of gold ash",
+    "fell {(2250 - year).with_commas()} years ago, in the year {year.with_commas()}",
+    "Too deep to reach, unless the bed is worn down",
+  ]
+  box = tab.bounding_box(css(".label"))
+  expect box.x >= 0.0 and box.x + box.width <= 390.0 and 0.0 <= box.y <= 800.0 - box.height
+
+  // The next ash is gold, and a handful that's aimed at the mud is let go just over it.
+  look(tab)
+  expect not colors_down(tab, x.to_int_clamped(), 220, 290).any(is_ash_gold)
+  tap_at(tab, x, 240.0)
+  look(tab)
+  expect colors_down(tab, x.to_int_clamped(), 220, 290).any(is_ash_gold)
+  expect tab.count(css(".label")) == 0
+
+  tab.click("Take a core")
+  wait(200ms)
+  tap_at(tab, x, y)
+  marks = Core(world.bed, Cell { x: 160, row }).marks()
+  expect tab.texts(css(".apparent"))
+    == marks.map(mark => mark.apparent_year).sorted().map(date => date.with_commas())
+  expect tab.count(css(".label")) == 0
 }
