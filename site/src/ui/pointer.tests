@@ -2,7 +2,7 @@ import shading { vec2 }
 import test_tabs { BrowserTab, css, wait }
 import ../core { Core }
 import ../history
-import ../page_helpers { colors_down, has_food_at, is_ash_gold, look, open_sea, pixel_of }
+import ../page_helpers { colors_down, has_food_at, is_ash_gold, look, open_sea, pixel_of, play_for }
 import ../seabed { Cell }
 
 with test_tabs
@@ -26,8 +26,14 @@ table Gesture     | uses_tool: Bool {
   interrupted     | false
 }
 
-fn perform(tab: BrowserTab, gesture: Gesture, x: F64) {
-  tab.finger_down(css("canvas"), x, 130.0, finger: 1)
+table Spot | y: F64 {
+  water    | 130.0
+  mud      | 400.0
+}
+
+fn perform(tab: BrowserTab, gesture: Gesture, x: F64, from: Spot = :water, to: Spot = :water) {
+  tab.finger_down(css("canvas"), x, from.y, finger: 1)
+  if to != from { tab.finger_move(css("canvas"), x, to.y, finger: 1) }
   wait(if gesture == :hold { 500ms } else { 100ms })
   if gesture is :pinch | :pinch_then_rest {
     tab.finger_down(css("canvas"), 20.0, 400.0, finger: 2)
@@ -55,6 +61,59 @@ test "a touch uses the tool just when it's one finger that isn't interrupted" {
     perform(tab, gesture, F64(100 + k * 80))
     expect (gesture, tab.texts(css(".core-chart")) != before) == (gesture, gesture.uses_tool)
   }
+}
+
+test "a touch sprinkles just when it begins in the water, and reads just when it begins in the mud" {
+  set_time_limit(6m)
+  tab = open_sea()
+  tab.click("Food")
+  var touches = List<(Gesture, Spot, Spot)>()
+  for gesture in Gesture.all {
+    for from in Spot.all {
+      for to in Spot.all { touches.push((gesture, from, to)) }
+    }
+  }
+
+  for k, (gesture, from, to) in touches {
+    perform(tab, gesture, F64(60 + k * 45), from, to)
+    reads = from == :mud and to == :mud and gesture is not :pinch | :pinch_then_rest
+    expect (touches[k], tab.count(css(".label")) == 1) == (touches[k], reads)
+  }
+
+  // No drag has moved the view, so each handful is over the place where it was thrown.
+  expect tab.is_disabled("Zoom out")
+  look(tab)
+  for k, (gesture, from, _) in touches {
+    has_food = colors_down(tab, 60 + k * 45, 122, 214).any(c => c.g > max(c.r, c.b) + 40)
+    expect (touches[k], has_food) == (touches[k], gesture.uses_tool and from == :water)
+  }
+}
+
+test "the label follows a finger, and then keeps its grain while the bed rises and the view moves" {
+  set_time_limit(6m)
+  tab = open_sea()
+  tab.point_at(css("canvas"), 600.0, 470.0)
+  wait(200ms)
+  under_mouse = tab.texts(css(".label > *"))
+  expect under_mouse[..2] == ["A grain of dark mud", "fell 1,284 years ago, in the year 966"]
+  tab.hover("Pause")
+
+  tab.finger_down(css("canvas"), 200.0, 300.0)
+  wait(500ms)
+  expect tab.count(css(".label")) == 1 and tab.texts(css(".label > *")) != under_mouse
+  tab.finger_move(css("canvas"), 600.0, 470.0)
+  wait(200ms)
+  expect tab.texts(css(".label > *")) == under_mouse
+  tab.finger_up()
+
+  play_for(tab, 10s)
+  tab.click("Zoom in")
+  tab.resize(360, 400)
+  wait(200ms)
+  expect tab.texts(css(".label > *"))
+    == [under_mouse[0], "fell 1,384 years ago, in the year 966", under_mouse[2]]
+  box = tab.bounding_box(css(".label"))
+  expect box.x >= 0.0 and box.x + box.width <= 360.0 and 0.0 <= box.y <= 400.0 - box.height
 }
 
 fn tap_at(tab: BrowserTab, x: F64, y: F64) {
