@@ -10,8 +10,8 @@ kinds of worm carry grains up, down and sideways. Ten years pass each second.
   Restore it, and they come back to stir whatever isn't yet buried out of reach.
 - **Take a core** anywhere. It's shown as it was found, beside the same grains in the order they
   fell, and lines cross where a geologist would get two events the wrong way round.
-- Point at a grain to read its date, or **color by date** to see every burrow. Scroll down into the
-  past, and zoom in to watch grains pass through the animals. Press `?` for the keys.
+- Point at a grain or touch it to read its date, or **color by date** to see every burrow. Scroll down
+  into the past, and zoom in to watch grains pass through the animals. Press `?` for the keys.
   Shift and the arrows aim a crosshair, and `x` presses there.
 
 To run it, you need a browser that has WebGPU.
@@ -23,8 +23,6 @@ To run it, you need a browser that has WebGPU.
 ## Open questions
 - **Should a mound be limited?** A minute of pouring against a wall raises one 100 rows above the
   rest. Its top is then beyond where the view can scroll, and layers land on it with no fall.
-- **Should a finger be able to read a grain?** Today any touch uses the tool, so only a mouse or the
-  keyboard shows the label.
 - **Should the sea be saved?** Today a reload loses it, and doesn't ask first.
 
 ## The rules
@@ -95,8 +93,10 @@ reorder a gut or dig where there's no oxygen.
 - That what's sprinkled sinks and lands under the place where it was thrown, where grains roll to,
   and the stripes of the everyday mud.
 - Which handfuls count as one event, when layers fall by themselves, and when the basin is full.
+- That a finger which reads a grain sprinkles nothing. The label itself can't change the sea, which
+  the compiler checks.
 - The page: that a press finds the right cell, that the controls and the clock reach the world, and
-  that the heading, the panel, the chart and the picture show what the rules worked out. So it's only
+  that the heading, the label, the panel, the chart and the picture show what the rules worked out. So it's only
   tested that the heading waits for a still sea to say that every stripe is kept. Its tests read the
   text, and look in the picture for each kind of thing. They use a software GPU, so the frame rate on
   a real one hasn't been measured.
@@ -120,6 +120,9 @@ reorder a gut or dig where there's no oxygen.
 - Every grain is kept, so the basin is full at 5,000 rows, which takes about two hours. Nothing falls
   while it's full, though the animals may eat it back under the brim.
 - A finger uses the tool when it lifts, or after a fifth of a second, so a pinch sprinkles nothing.
+- Unless the corer is chosen, a touch that begins on a grain only reads, wherever it's dragged. When
+  it lifts, the label keeps that grain until the next touch of the sea, or until the mouse or the
+  crosshair points at the sea. If an animal moves the grain, the label stops saying how safe it is.
 
 ## The code
 It's all in site/src.

@@ -7,9 +7,10 @@ import ./world { World }
 // The page opens paused, so it shows just what `history.world_today(1)` has. There are 2.5 pixels
 // to a cell, and the surface is 228 pixels down. The GPU is slow, so it only draws when a test
 // looks.
-pub fn open_sea(width: Int = 960, height: Int = 600) -> BrowserTab {
+pub fn open_sea(width: Int = 960, height: Int = 600, has_touch_screen: Bool = false) -> BrowserTab {
   tab = open_blank_tab()
   tab.add_gpu()
+  if has_touch_screen { tab.add_touch_screen() }
   tab.resize(width, height)
   tab.set_frame_rate(10)
   tab.set_reduced_motion(true)

@@ -44,6 +44,9 @@ pub view Guide() {
         <li>
           "Food draws a crowd, but a heap of it rots, and makes a little dead zone of its own."
         </li>
+        <li>
+          "Point at a grain to read its date. A finger that starts on the mud only reads, so touch the water to sprinkle."
+        </li>
         <li>"Scroll down into the past, and zoom in to see what each animal has swallowed."</li>
       </ul>
       <div class="wide-only">

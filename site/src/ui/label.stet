@@ -2,21 +2,33 @@
 import shading { Vec2 }
 import ../grain { Grain }
 import ../oxygen { Exposure, exposure_at }
+import ../seabed { Cell }
 import ../terrain
 import ../world { World }
 import ./pointer
 
-data Sighting { pixel: Vec2, grain: Grain, age: Int, exposure: Exposure }
+// A label can outstay its grain's time in `cell`, and then the `exposure` isn't known.
+data Sighting { pixel: Vec2, cell: Cell, grain: Grain, age: Int, exposure: Exposure? }
 
 var sighting: Sighting? = none
 
-pub fn look_under_pointer(world: World) { @sighting = sighting_in(world) }
+pub fn look_under_pointer(world: World) {
+  @sighting = if pointer.keeps_label {
+    @sighting.map(seen => Sighting(world, seen.pixel, seen.cell, seen.grain))
+  } else {
+    sighting_in(world)
+  }
+}
 
 fn sighting_in(world: World) -> Sighting? {
-  pixel = try pointer.pixel
+  pixel = pointer.take_lift() else try pointer.pixel
   cell = terrain.cell_at(pointer.camera.place_under(pixel))
-  grain = try world.bed.grain_at(cell)
-  Sighting { pixel, grain, age: world.year - grain.year, exposure: exposure_at(world.bed, cell) }
+  Sighting(world, pixel, cell, try world.bed.grain_at(cell))
+}
+
+fn Sighting.new(world: World, pixel: Vec2, cell: Cell, grain: Grain) -> Sighting {
+  exposure = if world.bed.grain_at(cell) == grain { some(exposure_at(world.bed, cell)) } else { none }
+  Sighting { pixel, cell, grain, age: world.year - grain.year, exposure }
 }
 
 table describe(exposure: Exposure) -> Str {
@@ -27,18 +39,19 @@ table describe(exposure: Exposure) -> Str {
 
 pub view GrainLabel() {
   if @sighting is some(seen) and not pointer.is_held {
+    at = pointer.inside_window(seen.pixel)
     <div
       class="label panel"
-      class.below={seen.pixel.y < 100}
-      style.--across="{seen.pixel.x / pointer.camera.window.x * 100}%"
-      style.left="{seen.pixel.x}px"
-      style.top="{seen.pixel.y}px"
+      class.below={at.y < 100}
+      style.--across="{at.x / pointer.camera.window.x * 100}%"
+      style.left="{at.x}px"
+      style.top="{at.y}px"
     >
       <strong>"A grain of {seen.grain.stuff.label}"</strong>
       <span>
         "fell {seen.age.with_noun("year", "years")} ago, in the year {seen.grain.year.with_commas()}"
       </span>
-      <small>{describe(seen.exposure)}</small>
+      if seen.exposure is some(exposure) { <small>{describe(exposure)}</small> }
     </div>
   }
 }

@@ -61,3 +61,22 @@ test "a grain is too deep from 33 rows down, whether or not the water has oxygen
   for _ in 0..100 { air.soak(edit bed) }
   expect words_at(bed, [99, 68, 67]) == [within, within, too_deep]
 }
+
+test "a label that's kept only says how deep its grain lies while the grain is still there" {
+  var world = World(1)
+  world.pass_years(300)
+  cells = List.filled_by(seabed.width, x => Cell { x, row: 5 })
+  grains = cells.map(cell => world.bed.grain_at(cell) else panic("the bed is deeper than that"))
+  world.pass_years(700)
+
+  var stayed = 0
+  for k, cell in cells {
+    seen = Sighting(world, Vec2.zero(), cell, grains[k])
+    expect seen.grain == grains[k] and seen.age == 1000 - grains[k].year
+    has_stayed = world.bed.grain_at(cell) == grains[k]
+    expect seen.exposure == if has_stayed { some(Exposure.too_deep) } else { none }
+    if has_stayed { stayed += 1 }
+  }
+
+  expect 0 < stayed < seabed.width
+}

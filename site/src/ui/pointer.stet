@@ -1,19 +1,30 @@
 // The mouse and fingers on the canvas. One uses the tool, and the wheel, two fingers or another
-// button move the view. The keyboard points too, with a crosshair.
+// button move the view. A finger that lands on a grain only reads. The keyboard points too, with a
+// crosshair.
 import shading { Vec2, vec2 }
 import extra/gestures { Motion, Pointers }
 import ../camera { Camera }
+import ../terrain
+import ../world { World }
 
 // How many pixels a key moves the crosshair.
 const key_step: F32 = 10
 
+// A finger that reads is `following` until it has `lifted`, and its label is then `kept`.
+type Reading = off | following | lifted(Vec2) | kept
+
 pub var camera = Camera()
+
+// The columns as they were last drawn, which tell a touch at once whether it's on a grain.
+var heights: List<Size> = []
 
 // Where the pointer is in pixels, unless it has left the canvas.
 pub var pixel: Vec2? = none
 pub var is_held = false
 pub var has_ever_pressed = false
 var is_keyed = false
+var reading = Reading.off
+pub live keeps_label = @reading == :kept
 
 // This keeps a tap that's over before the next frame.
 var new_press: Vec2? = none
@@ -21,9 +32,17 @@ var pointers = Pointers.new()
 
 pub fn take_press() -> Vec2? { @new_press.take() }
 
-pub fn fit_camera(level: F32) {
+// Where a finger that was reading has just lifted.
+pub fn take_lift() -> Vec2? {
+  :lifted(at) = @reading else return none
+  @reading = :kept
+  at
+}
+
+pub fn fit_to(world: World) {
   (width, height) = Window.size()
-  @camera.fit(F32(width), F32(height), level)
+  @camera.fit(F32(width), F32(height), world.level)
+  @heights = world.bed.columns.map(column => column.height())
 }
 
 pub fn zoom_by(growth: F64) { @camera.zoom_by(F32(growth)) }
@@ -33,17 +52,31 @@ pub fn move_view(motion: Motion) {
   @camera.follow(at, shift, F32(motion.scale))
 }
 
-fn follow(event: PointerEvent) {
-  (@pixel, @is_keyed) = (vec2(F32(event.x), F32(event.y)), false)
+fn aim_at(at: Vec2, is_by_key: Bool) {
+  (@pixel, @is_keyed) = (at, is_by_key)
+  if @reading != :following { @reading = :off }
 }
 
-pub fn press(event: PointerEvent) {
+fn pixel_at(event: PointerEvent) -> Vec2 { vec2(F32(event.x), F32(event.y)) }
+
+fn is_on_grain(at: Vec2) -> Bool {
+  cell = terrain.cell_at(@camera.place_under(at))
+  @heights.get(cell.x) is some(height) and 0 <= cell.row < height
+}
+
+pub fn press(event: PointerEvent, is_coring: Bool) {
   @pointers.press(event)
-  @has_ever_pressed = true
-  follow(event)
+  (@has_ever_pressed, @reading) = (true, :off)
+  aim_at(pixel_at(event), false)
   stop_tool()
   if event.button != 0 or @pointers.count() > 1 { return }
-  if event.touch { wait_for_second_finger() } else { start_tool() }
+  if not event.touch {
+    start_tool()
+  } else if not is_coring and is_on_grain(pixel_at(event)) {
+    @reading = :following
+  } else {
+    wait_for_second_finger()
+  }
 }
 
 // The fingers of a pinch never land quite together, and what the tool does can't be undone.
@@ -62,9 +95,9 @@ fn stop_tool() {
 }
 
 pub fn move(event: PointerEvent) {
-  follow(event)
-  is_for_tool = @is_held or wait_for_second_finger.running
-  if @pointers.move(event) is some(motion) and not is_for_tool { move_view(motion) }
+  aim_at(pixel_at(event), false)
+  is_busy = @is_held or wait_for_second_finger.running or @reading == :following
+  if @pointers.move(event) is some(motion) and not is_busy { move_view(motion) }
 }
 
 pub fn release(event: PointerEvent) {
@@ -75,6 +108,13 @@ pub fn release(event: PointerEvent) {
 pub fn cancel(event: PointerEvent) {
   @pointers.cancel(event)
   stop_tool()
+  if @reading == :following {
+    @reading = if @pixel is some(at) { :lifted(at) } else { :off }
+  }
+}
+
+pub fn inside_window(at: Vec2) -> Vec2 {
+  vec2(at.x.clamp(0, @camera.window.x - 1), at.y.clamp(0, @camera.window.y - 1))
 }
 
 pub fn leave() { @pixel = none }
@@ -82,10 +122,8 @@ pub fn leave() { @pixel = none }
 // ## The keyboard
 
 pub fn move_by_key(right: Int, down: Int) {
-  window = @camera.window
-  moved = (@pixel else window / 2) + vec2(F32(right), F32(down)) * key_step
-  @pixel = vec2(moved.x.clamp(0, window.x - 1), moved.y.clamp(0, window.y - 1))
-  @is_keyed = true
+  moved = (@pixel else @camera.window / 2) + vec2(F32(right), F32(down)) * key_step
+  aim_at(inside_window(moved), true)
 }
 
 pub fn press_by_key() {

@@ -124,10 +124,10 @@ fn tap_at(tab: BrowserTab, x: F64, y: F64) {
 
 test "on a phone, a tap reads a grain, sprinkles in the water, and cores with the corer" {
   set_time_limit(6m)
-  (tab, world) = (open_sea(390, 800), history.world_today(1))
-  column = world.bed.columns[160]
+  (tab, world) = (open_sea(390, 800, has_touch_screen: true), history.world_today(1))
+  column = world.bed.columns[196]
   row = (column.grains.find_where(grain => grain.stuff == :gold_ash) else panic("it fell")) + 1
-  (spot, year) = (pixel_of(world, vec2(160.5, F32(row) + 0.5), 390, 800), column.grains[row].year)
+  (spot, year) = (pixel_of(world, vec2(196.5, F32(row) + 0.5), 390, 800), column.grains[row].year)
   (x, y) = (F64(spot.x), F64(spot.y))
   tap_at(tab, x, y)
   expect tab.texts(css(".label > *")) == [
@@ -149,7 +149,7 @@ test "on a phone, a tap reads a grain, sprinkles in the water, and cores with th
   tab.click("Take a core")
   wait(200ms)
   tap_at(tab, x, y)
-  marks = Core(world.bed, Cell { x: 160, row }).marks()
+  marks = Core(world.bed, Cell { x: 196, row }).marks()
   expect tab.texts(css(".apparent"))
     == marks.map(mark => mark.apparent_year).sorted().map(date => date.with_commas())
   expect tab.count(css(".label")) == 0

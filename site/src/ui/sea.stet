@@ -52,7 +52,7 @@ task play {
     obey(edit world, seconds)
     for _ in 0..toolbar.pace { world.step(seconds) }
     nature.take_its_course(edit world)
-    pointer.fit_camera(world.level)
+    pointer.fit_to(world)
     heading.report(world)
     label.look_under_pointer(world)
     graphics.resize_to_display(canvas)
@@ -95,7 +95,7 @@ pub view Sea() {
     role="img"
     aria-label="A cutaway of the deep seabed, where sea cucumbers and worms stir layers of sediment"
     on.mount={@screen = element}
-    on.pointerdown={pointer.press(event)}
+    on.pointerdown={pointer.press(event, toolbar.is_coring)}
     on.pointermove={pointer.move(event)}
     on.pointerup={pointer.release(event)}
     on.pointercancel={pointer.cancel(event)}
