@@ -103,7 +103,8 @@ pub type Exposure = within_reach | awaiting_oxygen | too_deep
 
 pub fn exposure_at(bed: Seabed, cell: Cell) -> Exposure {
   claim (result == :within_reach) == bed.has_oxygen_at(cell)
-  claim (result == :too_deep) == (not bed.has_oxygen_at(cell) and cell.row < reach_limit(bed, cell.x))
+  claim (result == :too_deep)
+    == (not bed.has_oxygen_at(cell) and cell.row < reach_limit(bed, cell.x))
 
   if bed.has_oxygen_at(cell) { return :within_reach }
   if broad_surface(bed, cell.x) - cell.row > deepest_reach { :too_deep } else { :awaiting_oxygen }

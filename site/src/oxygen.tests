@@ -49,6 +49,7 @@ test "a heap of rotting food uses up the oxygen beneath it, and not far away" {
 test "too deep is measured from the broad surface, and a grain that has oxygen never is" {
   var bed = flat_bed(50)
   for year in 0..19 { bed.settle(100, Grain { stuff: :red_ash, year }) }
-  expect [19, 18].map(row => exposure_at(bed, Cell { x: 100, row })) == [:awaiting_oxygen, :too_deep]
+  expect [19, 18].map(row => exposure_at(bed, Cell { x: 100, row }))
+    == [:awaiting_oxygen, :too_deep]
   expect exposure_at(flat_bed(50, aired: 40), Cell { x: 100, row: 10 }) == :within_reach
 }

@@ -27,7 +27,12 @@ fn sighting_in(world: World) -> Sighting? {
 }
 
 fn Sighting.new(world: World, pixel: Vec2, cell: Cell, grain: Grain) -> Sighting {
-  exposure = if world.bed.grain_at(cell) == grain { some(exposure_at(world.bed, cell)) } else { none }
+  exposure = if world.bed.grain_at(cell) == grain {
+    some(exposure_at(world.bed, cell))
+  } else {
+    none
+  }
+
   Sighting { pixel, cell, grain, age: world.year - grain.year, exposure }
 }
 
