@@ -408,3 +408,28 @@ test "in any window, a core's chart can be read, and its panel is clear of the c
     expect width <= 640 or not reading.overlaps(tab.bounding_box("Zoom in"))
   }
 }
+
+test "scrolling up shows the top of a mound, with 20 rows of water over it" {
+  set_time_limit(6m)
+  tab = open_sea()
+  tab.click("Cut off")
+  tab.click("Pause")
+  tab.point_at(css("canvas"), 1.0, 130.0)
+  tab.pointer_down()
+  wait(2m)
+  tab.pointer_up()
+  wait(3s)
+  tab.click("Pause")
+  tab.scroll_by(css("canvas"), 0.0, -900.0)
+
+  // Twenty rows are 50 pixels, and the label shows just where there's a grain.
+  for (y, is_grain) in [(48.0, false), (58.0, true)] {
+    tab.point_at(css("canvas"), 1.0, y)
+    wait(200ms)
+    expect (y, tab.count(css(".label")) == 1) == (y, is_grain)
+  }
+
+  tab.hover("Pause")
+  look(tab)
+  expect mostly(colors_down(tab, 6, 100, 140), is_ash_gold)
+}

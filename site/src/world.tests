@@ -1,4 +1,4 @@
-import ./helpers { count_in_bed }
+import ./helpers { count_in_bed, sea_with_mound }
 import ./seabed
 
 test "a second is ten years, however short the steps are" {
@@ -112,4 +112,19 @@ test "in an old sea, a handful is still dated with the years in which it lands" 
   grains = world.bed.columns.flat_map(column => column.grains) + world.bed.guts.flat_map(gut => gut)
   shells = grains.filter(grain => grain.stuff == :white_shell)
   expect shells.size == 200 and shells.all(grain => 5010 < grain.year < 5030)
+}
+
+fn is_in_water(flake: snow.Flake, bed: Seabed) -> Bool {
+  flake.at.y > F32(bed.columns[terrain.column_at(flake.at.x)].height())
+}
+
+test "a layer begins above a mound that has been poured against a wall" {
+  set_time_limit(2m)
+  var world = sea_with_mound(0)
+  expect 110 < F32(world.bed.columns[0].height()) - world.level < 130
+
+  sinking = world.snow.flakes.size
+  world.drop_layer(:ash)
+  expect world.snow.flakes[sinking..].count(flake => is_in_water(flake, world.bed))
+    == 4 * seabed.width
 }
