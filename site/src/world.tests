@@ -128,3 +128,29 @@ test "a layer begins above a mound that has been poured against a wall" {
   expect world.snow.flakes[sinking..].count(flake => is_in_water(flake, world.bed))
     == 4 * seabed.width
 }
+
+// A calm sea whose bed has these towers on it, each ten columns wide.
+fn sea_with_towers(towers: [(seabed.ColumnId, u8)]) -> World {
+  var bed = Seabed()
+  for (left, rows) in towers {
+    for x in left..min(left + 10, seabed.width) {
+      for _ in 0..Int(rows) { bed.settle(x, Grain { stuff: :pale_mud, year: 0 }) }
+    }
+  }
+
+  World { ..World(1), bed, level: terrain.mean_height(bed) }
+}
+
+test "whatever the bed's shape, a layer and the everyday mud are seen to fall before they land" (
+  towers: List<(seabed.ColumnId, u8)>,
+  material: Material,
+) {
+  set_time_limit(2m)
+  var world = sea_with_towers(towers)
+  world.drop_layer(material)
+  expect world.snow.flakes.all(flake => is_in_water(flake, world.bed))
+
+  // A year sheds 23 flakes of mud.
+  world.pass_years(1)
+  expect world.snow.flakes.size == material.layer_rows * seabed.width + 23
+}
