@@ -21,8 +21,6 @@ To run it, you need a browser that has WebGPU.
     stet test     # runs the tests, some of them in Chromium
 
 ## Open questions
-- **Should a mound be limited?** A minute of pouring against a wall raises one 100 rows above the
-  rest. Its top is then beyond where the view can scroll, and layers land on it with no fall.
 - **Should the sea be saved?** Today a reload loses it, and doesn't ask first.
 
 ## The rules
@@ -92,6 +90,8 @@ reorder a gut or dig where there's no oxygen.
 - That cutting off the oxygen does empty every gut and send every animal away, and that they return.
 - That what's sprinkled sinks and lands under the place where it was thrown, where grains roll to,
   and the stripes of the everyday mud.
+- That layers and the everyday mud begin in the water over a bed of any shape, and that the view can
+  show the highest column with 20 rows of water over it.
 - Which handfuls count as one event, when layers fall by themselves, and when the basin is full.
 - That a finger which reads a grain sprinkles nothing. The label itself can't change the sea, which
   the compiler checks.
@@ -116,6 +116,8 @@ reorder a gut or dig where there's no oxygen.
 - The page opens on 2,250 years of history, which is the same on each visit. It opens paused for
   someone who prefers reduced motion.
 - Once nothing has been dropped for 260 years, layers start to fall by themselves.
+- A mound has no limit. A layer rides up over it, to begin at least 20 rows above each column, and the
+  everyday mud always begins above the top of the view.
 - A layer or a handful is ignored while 12,000 grains are already sinking.
 - Every grain is kept, so the basin is full at 5,000 rows, which takes about two hours. Nothing falls
   while it's full, though the animals may eat it back under the brim.

@@ -6,8 +6,10 @@ pub const closest_zoom: F32 = 8
 const most_rows: F32 = 250
 const sea_width = F32(seabed.width)
 
-// The view stops short of where snow appears, and shows only a little of the bedrock.
-const most_water: F32 = 100
+// The view stops short of where snow appears, and shows only a little of the bedrock. It goes this
+// far above the bed's level or its peak, whichever takes it higher.
+const water_over_level: F32 = 100
+const water_over_peak: F32 = 20
 const most_bedrock: F32 = 30
 
 // At first the surface is at this place in the window, and zooming by a button keeps it there.
@@ -19,13 +21,14 @@ pub type Camera {
   pub readonly window: Vec2 = vec2(960, 600),
   pub readonly zoom: F32 = 1,
   level: F32 = 0,
+  peak: F32 = 0,
   focus: Vec2 = home,
 }
 
 pub fn Camera.new() -> Camera { Camera {} }
 
-pub fn Camera.fit(edit self, width: F32, height: F32, level: F32) {
-  (@window, @level) = (vec2(max(width, 1), max(height, 1)), level)
+pub fn Camera.fit(edit self, width: F32, height: F32, level: F32, peak: Size) {
+  (@window, @level, @peak) = (vec2(max(width, 1), max(height, 1)), level, F32(peak))
   @keep_in_bounds()
 }
 
@@ -52,6 +55,7 @@ fn Camera.size(self) -> Vec2 {
 
 fn Camera.keep_in_bounds(edit self) {
   (before, after) = (@size() * pivot, @size() - @size() * pivot)
+  most_water = max(water_over_level, @peak - @level + water_over_peak)
   @focus = vec2(
     min(max(@focus.x, before.x), sea_width - after.x),
     min(max(@focus.y, after.y - @level - most_bedrock), most_water - before.y),

@@ -1,6 +1,6 @@
 fn camera_over(level: F32, width: F32 = 960, height: F32 = 600) -> Camera {
   var camera = Camera()
-  camera.fit(width, height, level)
+  camera.fit(width, height, level, level.to_int_clamped(0, 5000))
   camera
 }
 
@@ -31,4 +31,18 @@ test "no gesture takes the view out of the sea" (is_phone: Bool, moves: List<(i1
     expect top_left.x > -0.1 and bottom_right.x < 384.1
     expect top_left.y < 300.1 and bottom_right.y > -30.1
   }
+}
+
+test "in any window and at any zoom, the view goes up to 20 rows over the highest column" (
+  mound: u8,
+  window: (u8, u8),
+  growth: u8,
+) {
+  var camera = Camera()
+  camera.fit(300 + F32(window.0) * 9, 300 + F32(window.1) * 9, 200, 200 + Int(mound))
+  camera.follow(vec2(100, 100), Vec2.zero(), F32(growth) / 32)
+  camera.follow(vec2(100, 100), vec2(0, 1e6), 1)
+
+  // Over a low mound it goes as high as it does over a flat bed.
+  expect is_near(vec2(0, camera.view().top_left.y), vec2(0, max(300, 220 + F32(mound))))
 }

@@ -2,6 +2,7 @@
 import shading { Vec2 }
 import test_tabs { BrowserTab, TestColor, css, open_blank_tab, wait }
 import ./camera { Camera }
+import ./terrain
 import ./world { World }
 
 // The page opens paused, so it shows just what `history.world_today(1)` has. There are 2.5 pixels
@@ -57,7 +58,7 @@ pub fn colors_down(tab: BrowserTab, x: Int, from: Int, to: Int) -> List<TestColo
 
 pub fn pixel_of(world: World, place: Vec2, width: F32 = 960, height: F32 = 600) -> Vec2 {
   var camera = Camera()
-  camera.fit(width, height, world.level)
+  camera.fit(width, height, world.level, terrain.peak(world.bed))
   view = camera.view()
   (place - view.top_left) / view.size * camera.window
 }

@@ -5,8 +5,10 @@ import ./grain { Grain, Stuff }
 import ./seabed { ColumnId, Seabed, width }
 import ./terrain
 
-// Snow comes into being this far above the bed, which is out of sight.
-pub const ceiling: F32 = 110
+// Snow comes into being at least this far above the bed's level and its peak, which is out of
+// sight.
+const ceiling_over_level: F32 = 110
+const ceiling_over_peak: F32 = 30
 
 // The everyday mud builds up by this many rows a second.
 const mud_rate: F32 = 0.6
@@ -18,6 +20,9 @@ const coarse_speed: F32 = 30
 // A cloud starts at least this far above the bed's level, and takes this long to land.
 const cloud_height: F32 = 72
 const cloud_seconds: F32 = 2.6
+
+// It rides up over a mound, so as to start at least this far above each column.
+const cloud_clearance: F32 = 20
 
 // `drift` is a push that soon dies away, which leaves the flake sinking at `speed`.
 pub data Flake { at: Vec2, drift: Vec2, speed: F32, stuff: Stuff, shade: u8, event: Int? }
@@ -58,19 +63,24 @@ pub fn Snow.sprinkle(edit self, stuff: Stuff, event: Int, at: Vec2, count: Size)
 
 // A billowing cloud across the whole sea. Its top sinks faster than its bottom, so that it all
 // lands at once, and makes a crisp layer.
-pub fn Snow.blanket(edit self, stuff: Stuff, event: Int, rows: Size, level: F32) {
+pub fn Snow.blanket(edit self, stuff: Stuff, event: Int, rows: Size, bed: Seabed, level: F32) {
   claim @has_added(old self, rows * width, stuff, event)
 
   for column in 0..width {
     x = F32(column) + 0.5
     billow = shading.noise(vec2(x * 0.035, level * 0.37)) * 20
+    base = max(level, F32(bed.columns[column].height()) + cloud_clearance - cloud_height)
     for row in 0..rows {
       invariant @has_added(old self, rows * column + row, stuff, event)
 
       height = cloud_height + billow + F32(@rng.float()).powi(2) * 22
-      @add(stuff, event, vec2(x, level + height), Vec2.zero(), height / cloud_seconds)
+      @add(stuff, event, vec2(x, base + height), Vec2.zero(), height / cloud_seconds)
     }
   }
+}
+
+pub fn ceiling(bed: Seabed, level: F32) -> F32 {
+  max(level + ceiling_over_level, F32(terrain.peak(bed)) + ceiling_over_peak)
 }
 
 pub fn Snow.shed_mud(edit self, seconds: F32, height: F32) {

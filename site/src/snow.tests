@@ -6,7 +6,7 @@ fn sink_all(edit snow: Snow, edit bed: Seabed, year: Int) {
 
 test "a blanket settles as a crisp layer, dated when it lands" {
   var snow = Snow(1), bed = flat_bed(5)
-  snow.blanket(:red_ash, 7, 4, 5)
+  snow.blanket(:red_ash, 7, 4, bed, 5)
   sink_all(edit snow, edit bed, 1234)
 
   expect count_in_bed(bed, :red_ash) == 4 * width
@@ -35,7 +35,7 @@ test "a handful lands under the place where it was thrown" {
 test "the everyday mud falls in pale and dark stripes" {
   var snow = Snow(1), bed = flat_bed(0)
   for year in 0..400 {
-    snow.shed_mud(0.1, terrain.mean_height(bed) + ceiling)
+    snow.shed_mud(0.1, ceiling(bed, terrain.mean_height(bed)))
     snow.sink(edit bed, 0.1, year)
   }
 

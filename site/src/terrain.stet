@@ -20,6 +20,14 @@ pub fn height_near(bed: Seabed, x: F32, radius: Size = 2) -> F32 {
 
 pub fn mean_height(bed: Seabed) -> F32 { height_near(bed, 0, radius: width) }
 
+// The height of the highest column.
+pub fn peak(bed: Seabed) -> Size {
+  claim every column in bed.columns { column.height() <= result }
+  claim any column in bed.columns { column.height() == result }
+
+  bed.columns.map(column => column.height()).max() else panic("a bed has columns")
+}
+
 // The lowest column that a grain could roll to from x, if there's one.
 fn downhill(bed: Seabed, x: ColumnId) -> ColumnId? {
   var best: ColumnId? = none, best_height = bed.columns[x].height() - 1

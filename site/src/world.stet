@@ -68,7 +68,7 @@ pub fn World.drop_layer(edit self, material: Material) {
 
   if not @has_room() { return }
   event = @chronicle.begin(material, @year)
-  @snow.blanket(event.stuff, event.number, material.layer_rows, @level)
+  @snow.blanket(event.stuff, event.number, material.layer_rows, @bed, @level)
 }
 
 // A handful that's aimed at the mud is let go in the water above it.
@@ -178,7 +178,7 @@ pub fn World.step(edit self, seconds: F32) {
 
   @time += seconds
   @level = shading.mix(@level, terrain.mean_height(@bed), seconds)
-  if not @is_full() { @snow.shed_mud(seconds, @level + snow.ceiling) }
+  if not @is_full() { @snow.shed_mud(seconds, snow.ceiling(@bed, @level)) }
   @snow.sink(edit @bed, seconds, @year)
   @fauna.step(edit @bed, @oxygen, seconds)
   if @time * F64(years_per_second) >= F64(@year + 1) { @begin_year() }

@@ -41,7 +41,7 @@ pub fn take_lift() -> Vec2? {
 
 pub fn fit_to(world: World) {
   (width, height) = Window.size()
-  @camera.fit(F32(width), F32(height), world.level)
+  @camera.fit(F32(width), F32(height), world.level, terrain.peak(world.bed))
   @heights = world.bed.columns.map(column => column.height())
 }
 
