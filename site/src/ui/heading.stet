@@ -1,4 +1,6 @@
 // The title, and a few words on the state of the sea.
+import shading { Vec2 }
+import ../chronicle { Material }
 import ../draw/palette
 import ../oxygen { Percent }
 import ../world { World }
@@ -9,14 +11,26 @@ data Report { year: Int, oxygen: Percent, animals: Int, is_still: Bool, is_full:
 
 var latest: Report? = none
 
-pub fn report(world: World) {
-  @latest = Report {
+pub fn report(world: World) { @latest = Report(world) }
+
+fn Report.new(world: World) -> Report {
+  Report {
     year: world.year,
     oxygen: world.oxygen.level,
     animals: world.fauna.stirring_count(),
     is_still: world.is_still(),
     is_full: world.is_full(),
   }
+}
+
+// Why nothing more can be dropped, if that's so.
+fn Report.notices(self) -> List<Text> {
+  var notices = List<Text>()
+  if @is_full {
+    notices.push("The basin is full. Reload the page for a new one.")
+  }
+
+  notices
 }
 
 fn stirring(animals: Int, is_still: Bool) -> Text {
@@ -31,7 +45,7 @@ pub view Heading() {
     if @latest is some(latest) {
       <p class="figures">"Year {latest.year.with_commas()} · oxygen {latest.oxygen}%"</p>
       <p class="stirring">{stirring(latest.animals, latest.is_still)}</p>
-      if latest.is_full { <p>"The basin is full. Reload the page for a new one."</p> }
+      for notice in latest.notices() { <p>{notice}</p> }
     }
     if @latest is not none and not pointer.has_ever_pressed and not toolbar.is_coring {
       <p class="invitation">"Press the water to sprinkle {toolbar.material.name}."</p>
@@ -40,4 +54,22 @@ pub view Heading() {
       <p class="legend">"Each turn of the rainbow is {palette.rainbow_years} years."</p>
     }
   </header>
+}
+
+spec fn takes_layer(world: World, material: Material) -> Bool {
+  var after = world
+  after.drop_layer(material)
+  after.snow.flakes.size > world.snow.flakes.size
+}
+
+spec fn takes_handful(world: World, material: Material, at: Vec2) -> Bool {
+  var after = world
+  after.sprinkle(material, at, 1)
+  after.snow.flakes.size > world.snow.flakes.size
+}
+
+// A layer or a handful is ignored just when the heading gives a reason.
+pub proof fn explains_every_refusal(world: World, material: Material, at: Vec2) {
+  claim Report(world).notices().is_empty() == takes_layer(world, material)
+  claim Report(world).notices().is_empty() == takes_handful(world, material, at)
 }
