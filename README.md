@@ -38,6 +38,8 @@ panics, or that its loops end.
   in the future. That a flake sinks all the way is only tested.
 - **A layer or a handful lets go the number of grains that was asked for,** of the right material,
   unless the basin or the water is full. Nothing that the viewer does touches the bed directly.
+- **A drop is ignored just when the heading has a notice to give.** Its words, and that it's shown,
+  are only tested.
 
 **Animals**
 - **A gut passes grains in the order it swallowed them.** A mineral grain comes out as it went in,
@@ -118,7 +120,7 @@ reorder a gut or dig where there's no oxygen.
 - Once nothing has been dropped for 260 years, layers start to fall by themselves.
 - A mound has no limit. A layer rides up over it, to begin at least 20 rows above each column, and the
   everyday mud always begins above the top of the view.
-- A layer or a handful is ignored while 12,000 grains are already sinking.
+- A layer or a handful is ignored while 12,000 grains are already sinking, and the heading says so.
 - Every grain is kept, so the basin is full at 5,000 rows, which takes about two hours. Nothing falls
   while it's full, though the animals may eat it back under the brim.
 - A finger uses the tool when it lifts, or after a fifth of a second, so a pinch sprinkles nothing.

@@ -47,9 +47,11 @@ pub fn World.new(seed: Int, brim: F32 = basin_rows) -> World {
 // Nothing more falls into a full basin, though the animals carry on.
 pub fn World.is_full(self) -> Bool { @level >= @brim }
 
+pub fn World.is_too_thick(self) -> Bool { @snow.flakes.size >= most_flakes }
+
 // ## What the viewer can do
 
-fn World.has_room(self) -> Bool { not @is_full() and @snow.flakes.size < most_flakes }
+fn World.has_room(self) -> Bool { not @is_full() and not @is_too_thick() }
 
 // The latest event is of this material, and has just put `count` flakes in the water.
 spec fn World.has_let_go(self, earlier: World, material: Material, count: Int) -> Bool {

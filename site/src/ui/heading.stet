@@ -7,7 +7,14 @@ import ../world { World }
 import ./pointer
 import ./toolbar
 
-data Report { year: Int, oxygen: Percent, animals: Int, is_still: Bool, is_full: Bool }
+data Report {
+  year: Int,
+  oxygen: Percent,
+  animals: Int,
+  is_still: Bool,
+  is_full: Bool,
+  is_too_thick: Bool,
+}
 
 var latest: Report? = none
 
@@ -20,6 +27,7 @@ fn Report.new(world: World) -> Report {
     animals: world.fauna.stirring_count(),
     is_still: world.is_still(),
     is_full: world.is_full(),
+    is_too_thick: world.is_too_thick(),
   }
 }
 
@@ -28,6 +36,10 @@ fn Report.notices(self) -> List<Text> {
   var notices = List<Text>()
   if @is_full {
     notices.push("The basin is full. Reload the page for a new one.")
+  }
+
+  if @is_too_thick {
+    notices.push("The water is too thick for more. Let it settle.")
   }
 
   notices
