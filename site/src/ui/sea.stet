@@ -8,6 +8,7 @@ import ../camera
 import ../draw/scene
 import ../history
 import ../nature { Nature }
+import ../stream { Stream }
 import ../world { World }
 import ./coring
 import ./heading
@@ -17,8 +18,8 @@ import ./toolbar
 
 // A press lets go of a handful at once, and then a steady stream for as long as it's held.
 const handful = 60
-const grains_per_second: F32 = 240
 
+var stream = Stream()
 var screen: HTMLCanvasElement? = none
 var has_gpu: Bool? = none
 var has_lost_gpu = false
@@ -76,8 +77,7 @@ fn sprinkle(edit world: World, seconds: F32) {
   if pointer.take_press() is some(pixel) {
     world.sprinkle(toolbar.material, pointer.camera.place_under(pixel), handful)
   } else if pointer.is_held and not toolbar.is_paused and pointer.pixel is some(pixel) {
-    count = (grains_per_second * seconds).ceil().to_int_clamped(0, handful)
-    world.sprinkle(toolbar.material, pointer.camera.place_under(pixel), count)
+    world.sprinkle(toolbar.material, pointer.camera.place_under(pixel), @stream.pour(seconds))
   }
 }
 
