@@ -94,6 +94,7 @@ reorder a gut or dig where there's no oxygen.
   and the stripes of the everyday mud.
 - That layers and the everyday mud begin in the water over a bed of any shape, and that the view can
   show the highest column with 20 rows of water over it.
+- That a held stream pours 240 grains a second, at any frame rate of 10 or more.
 - Which handfuls count as one event, when layers fall by themselves, and when the basin is full.
 - That a finger which reads a grain sprinkles nothing. The label itself can't change the sea, which
   the compiler checks.
@@ -135,7 +136,7 @@ It's all in site/src.
 |-|-|
 | seabed, column, grain | The grains, and the only ways to move them. Start here. |
 | layout | A plain model of those moves, which only the proofs use |
-| snow, terrain, oxygen | Sinking, rolling, and how deep the oxygen reaches |
+| stream, snow, terrain, oxygen | Pouring, sinking, rolling, and how deep the oxygen reaches |
 | worm, cucumber, presence, digestion, fauna | The animals |
 | core | The geologist |
 | world, chronicle, history, nature | Time, and the events in it |

@@ -76,7 +76,9 @@ fn obey(edit world: World, seconds: F32) {
 fn sprinkle(edit world: World, seconds: F32) {
   if pointer.take_press() is some(pixel) {
     world.sprinkle(toolbar.material, pointer.camera.place_under(pixel), handful)
-  } else if pointer.is_held and not toolbar.is_paused and pointer.pixel is some(pixel) {
+  }
+
+  if pointer.is_held and not toolbar.is_paused and pointer.pixel is some(pixel) {
     world.sprinkle(toolbar.material, pointer.camera.place_under(pixel), @stream.pour(seconds))
   }
 }
