@@ -92,6 +92,11 @@ test "nothing more falls into a full basin" {
   expect world.is_full() and world.snow.flakes.is_empty() and world.level < 16
 }
 
+test "the usual basin is full at 5,000 rows, and not before" {
+  expect not World { ..World(1), level: 4999 }.is_full()
+  expect World { ..World(1), level: 5000 }.is_full()
+}
+
 test "the water only holds so many layers at once, and the animals dig their way out" {
   var world = World(1)
   world.pass_years(300)

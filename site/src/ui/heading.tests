@@ -3,6 +3,13 @@ import ../page_helpers { open_sea }
 
 const too_thick = "The water is too thick for more. Let it settle."
 
+test "the heading says that the basin is full, just while it is" {
+  var world = World(1, brim: 10)
+  expect Report(world).notices().is_empty()
+  world.pass_years(500)
+  expect Report(world).notices() == ["The basin is full. Reload the page for a new one."]
+}
+
 test "the heading says that the water is too thick, just while it is" with test_tabs {
   set_time_limit(6m)
   tab = open_sea()
