@@ -30,3 +30,16 @@ test "wherever a core is taken, it dates the airless age exactly, and somewhere 
 
   expect readings.count(marks => not mixups_among(marks).is_empty()) >= 8
 }
+
+test "the opening sea is always the same, grain for grain" {
+  set_time_limit(2m)
+  var checksum = 0
+  for column in world_today(1).bed.columns {
+    for grain in column.grains {
+      checksum = (checksum * 31 + grain.year * 4096 + Int(grain.stuff) * 256 + Int(grain.shade))
+        % 1_000_000_007
+    }
+  }
+
+  expect checksum == 81203510
+}
