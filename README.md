@@ -20,9 +20,6 @@ To run it, you need a browser that has WebGPU.
     stet prove    # proves the claims
     stet test     # runs the tests, some of them in Chromium
 
-## Open questions
-- **Should the sea be saved?** Today a reload loses it, and doesn't ask first.
-
 ## The rules
 
 ### Proved
@@ -118,6 +115,7 @@ reorder a gut or dig where there's no oxygen.
   One that has been 200 years over a meal, as on a rotten patch, stops and casts it on the surface.
 - The page opens on 2,250 years of history, which is the same on each visit. It opens paused for
   someone who prefers reduced motion.
+- The sea isn't saved, and a reload starts afresh without asking.
 - Once nothing has been dropped for 260 years, layers start to fall by themselves.
 - A mound has no limit. A layer rides up over it, to begin at least 20 rows above each column, and the
   everyday mud always begins above the top of the view.
