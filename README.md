@@ -77,8 +77,8 @@ reorder a gut or dig where there's no oxygen.
   The worst is one whose apparent dates are furthest apart.
 - **She's found to be right just when she ranks all of those events as they fell.** Two that look
   the same age but aren't, or that fell in one year but don't look it, are a misreading too.
-- **Twelve events at most get a label:** the two that the verdict names, the one that fell last, and
-  then the thickest, with ties going to the later fall. None goes without while there's room.
+- **Twelve events at most are chosen for a label:** the two that the verdict names, the one that fell
+  last, and then the thickest, with ties going to the later fall. None goes without while there's room.
 
 ### Only tested
 - That the animals do stir, each in its own way, and that a swallowed grain comes out within 800
@@ -96,10 +96,10 @@ reorder a gut or dig where there's no oxygen.
 - That a finger which reads a grain sprinkles nothing. The label itself can't change the sea, which
   the compiler checks.
 - The page: that a press finds the right cell, that the controls and the clock reach the world, and
-  that the heading, the label, the panel, the chart and the picture show what the rules worked out. So it's only
-  tested that the heading waits for a still sea to say that every stripe is kept. Its tests read the
-  text, and look in the picture for each kind of thing. They use a software GPU, so the frame rate on
-  a real one hasn't been measured.
+  that the heading, the label, the panel, the chart and the picture show what the rules worked out.
+  So it's only tested that the heading waits for a still sea to say that every stripe is kept. Its
+  tests read the text, and look in the picture for each kind of thing. They use a software GPU, so
+  the frame rate on a real one hasn't been measured.
 
 ### Choices that the brief left open
 - The geologist gives each row of a core the date that it would have if the core's grains were in

@@ -1,8 +1,5 @@
-import shading
 import ./grain { Grain, Stuff }
-import ./history
 import ./seabed { Cell, Seabed, width }
-import ./world { World }
 
 // Adds whole rows to a bed. Each grain's year is its row, and its shade tells its column.
 pub fn add_rows(edit bed: Seabed, stuff: Stuff, rows: Size, event: Int? = none) {
@@ -26,16 +23,4 @@ pub fn flat_bed(rows: Size, aired: Size = 0) -> Seabed {
 
 pub fn count_in_bed(bed: Seabed, stuff: Stuff) -> Int {
   bed.columns.sum(column => column.grains.count(grain => grain.stuff == stuff))
-}
-
-// The opening sea, after two minutes of pouring ash at x with the oxygen cut off.
-pub fn sea_with_mound(x: F32) -> World {
-  var world = history.world_today(1)
-  world.supply_oxygen(0)
-  for _ in 0..1200 {
-    world.sprinkle(:ash, shading.vec2(x, world.level + 60), 24)
-    world.pass_years(1)
-  }
-
-  world
 }

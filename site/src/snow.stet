@@ -5,8 +5,7 @@ import ./grain { Grain, Stuff }
 import ./seabed { ColumnId, Seabed, width }
 import ./terrain
 
-// Snow comes into being at least this far above the bed's level and its peak, which is out of
-// sight.
+// Snow comes into being out of sight, at least this far above the bed's level and its peak.
 const ceiling_over_level: F32 = 110
 const ceiling_over_peak: F32 = 30
 

@@ -1,4 +1,5 @@
-import ./helpers { count_in_bed, sea_with_mound }
+import ./helpers { count_in_bed }
+import ./history
 import ./seabed
 
 test "a second is ten years, however short the steps are" {
@@ -125,7 +126,13 @@ fn is_in_water(flake: snow.Flake, bed: Seabed) -> Bool {
 
 test "a layer begins above a mound that has been poured against a wall" {
   set_time_limit(2m)
-  var world = sea_with_mound(0)
+  var world = history.world_today(1)
+  world.supply_oxygen(0)
+  for _ in 0..1200 {
+    world.sprinkle(:ash, shading.vec2(0, world.level + 60), 24)
+    world.pass_years(1)
+  }
+
   expect 110 < F32(world.bed.columns[0].height()) - world.level < 130
 
   sinking = world.snow.flakes.size
