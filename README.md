@@ -101,6 +101,24 @@ reorder a gut or dig where there's no oxygen.
   tests read the text, and look in the picture for each kind of thing. They use a software GPU, so
   the frame rate on a real one hasn't been measured.
 
+### Who stirred
+The four kinds are, in order, sea cucumbers, and orange, green and pink worms.
+- **A grain's record has every move that an animal has made of it, and no other:** how many times
+  each kind has moved it, by how many rows in all, and which kind was last. A swallowing is one move,
+  counted when the grain comes out, from the row where it was swallowed. So is a push into another
+  cell. Rolling, crumbling and shifting are nobody's moves.
+- A swallowed mineral grain still comes out with its date and color, and a grain without oxygen keeps
+  its place and its record.
+- When the verdict names two events, the chart rings the grain that dates the one that looks too old:
+  the lowest of several, and then the leftmost. The culprit is the kind that has moved it furthest
+  down in all, with ties going to the first. If none has moved it down, no animal is to blame.
+- "Next mix-up" takes the first core from the surface that has a swapped pair and shares no column
+  with the present one, going right and then round from the left wall. With none, the core stays.
+- **A kind that's switched off takes no grain from the bed, and none away with it.** It empties its
+  guts and leaves, and no others come in its place. Switched on, it returns as food and oxygen allow.
+- The core's panel never covers the heading or the zoom buttons.
+- The heading invites the viewer to sprinkle until they have.
+
 ### Choices that the brief left open
 - The geologist gives each row of a core the date that it would have if the core's grains were in
   order, column by column. She dates an event by its deepest grain, which is the one whose row has
