@@ -23,7 +23,7 @@ test "a core of still mud tells the truth" {
 
 test "one grain of shell that's carried below the ash turns the order round" {
   var bed = layered_bed()
-  bed.stir([:shove(Cell { x: 50, row: 17 }, Cell { x: 50, row: 3 })])
+  bed.stir(:burier, [:shove(Cell { x: 50, row: 17 }, Cell { x: 50, row: 3 })])
   core = Core(bed, Cell { x: 52, row: 5 })
   expect dates(core) == [(10, 10), (16, 3)]
   expect mixups_among(core.marks()).map(mixup => (mixup.earlier.stuff, mixup.later.stuff))

@@ -1,6 +1,6 @@
 // An animal passes old grains as it digs new ones. Where rotting food has left no oxygen to dig in,
 // it would keep them for ever, so this notices when they're overdue.
-import ./grain { Grain }
+import ./grain { Grain, Morsel }
 
 // That's 200 years, which is longer than a meal takes while there's something to dig.
 const most_seconds: F32 = 20
@@ -10,11 +10,11 @@ pub type Digestion { timed: Grain? = none, seconds: F32 = 0 }
 
 pub fn Digestion.new() -> Digestion { Digestion {} }
 
-pub fn Digestion.watch(edit self, gut: [Grain], seconds: F32) {
-  if @timed is some(grain) and gut.has(grain) {
+pub fn Digestion.watch(edit self, gut: [Morsel], seconds: F32) {
+  if @timed is some(grain) and gut.any(morsel => morsel.grain.as_fallen() == grain) {
     @seconds += seconds
   } else {
-    (@timed, @seconds) = (gut.last(), 0)
+    (@timed, @seconds) = (gut.last().map(morsel => morsel.grain.as_fallen()), 0)
   }
 }
 

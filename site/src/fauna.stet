@@ -83,7 +83,7 @@ pub fn Fauna.step(edit self, edit bed: Seabed, oxygen: Oxygen, seconds: F32) {
     invariant identical(bed, old bed) or any j in 0..k { @cucumbers[j].presence.may_carry() }
 
     is_welcome = @welcomes(k, @cucumbers.size, oxygen) and not @is_overdue(@cucumbers[k].gut)
-    bed.stir(@cucumbers[k].step(bed, oxygen, is_welcome, seconds))
+    bed.stir(:cucumber, @cucumbers[k].step(bed, oxygen, is_welcome, seconds))
   }
 
   for k in 0..@worms.size {
@@ -92,7 +92,7 @@ pub fn Fauna.step(edit self, edit bed: Seabed, oxygen: Oxygen, seconds: F32) {
       or any j in 0..k { @worms[j].presence.may_carry() }
 
     is_welcome = @welcomes(k, @worms.size, oxygen) and not @is_overdue(@worms[k].gut)
-    bed.stir(@worms[k].step(bed, oxygen, is_welcome, seconds))
+    bed.stir(@worms[k].habit.kind, @worms[k].step(bed, oxygen, is_welcome, seconds))
   }
 
   // Every gut has an owner.

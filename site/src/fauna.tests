@@ -35,11 +35,13 @@ fn meddle_at_random(edit world: World, edit rng: random.Rng) {
   meddle(edit world, rng.choice(choices) else panic("there are choices"))
 }
 
-// Every mineral grain in the bed or in a gut, in a fixed order.
+// Every mineral grain in the bed or in a gut, without its record, in a fixed order.
 fn minerals(bed: Seabed) -> List<Grain> {
-  all = bed.columns.flat_map(column => column.grains) + bed.guts.flat_map(gut => gut)
+  all = bed.columns.flat_map(column => column.grains)
+    + bed.guts.flat_map(gut => gut.map(morsel => morsel.grain))
   all
     .filter(grain => grain.is_mineral())
+    .map(grain => grain.as_fallen())
     .sorted_by(grain => (grain.year, grain.shade, Int(grain.stuff), grain.event else -1))
 }
 
@@ -99,7 +101,7 @@ fn still_swallowed(edit world: World, years: Size, each_year: fn(edit World)) ->
   for _ in 0..years {
     each_year(edit world)
     world.pass_years(1)
-    for gut, edit grains in waiting { grains.retain(grain => world.bed.guts[gut].has(grain)) }
+    for gut, edit meal in waiting { meal.retain(morsel => world.bed.guts[gut].has(morsel)) }
   }
 
   waiting.sum(gut => gut.size)

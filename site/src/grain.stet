@@ -1,4 +1,5 @@
-// A grain of sediment, which remembers what it's made of and when it fell.
+// A grain of sediment, which remembers what it's made of, when it fell and who has moved it.
+import ./record { Kind, Record, unmoved }
 
 pub table Stuff | label: Str    | hex: u32 {
   pale_mud      | "pale mud"    | 0xa08b6e
@@ -14,7 +15,23 @@ pub table Stuff | label: Str    | hex: u32 {
 
 // `shade` makes each grain a little lighter or darker than its neighbors, and gives it its shape.
 // `event` numbers the ash fall, shell fall or bloom that brought it. Everyday mud has none.
-pub data Grain { stuff: Stuff, year: Int, shade: u8 = 128, event: Int? = none }
+pub data Grain {
+  stuff: Stuff,
+  year: Int,
+  shade: u8 = 128,
+  event: Int? = none,
+  record: Record = unmoved,
+}
 
 // Food can be digested, and everything else is mineral.
 pub fn Grain.is_mineral(self) -> Bool { @stuff != :food }
+
+// The grain as it landed, before any animal had moved it.
+pub fn Grain.as_fallen(self) -> Grain { Grain { ..self, record: unmoved } }
+
+pub fn Grain.moved(self, kind: Kind, rise: Int) -> Grain {
+  Grain { ..self, record: @record.with_move(kind, rise) }
+}
+
+// A grain in a gut, and the row where it was swallowed.
+pub data Morsel { grain: Grain, row: Int }

@@ -1,5 +1,6 @@
 import ./core { Core, mixups_among }
 import ./grain { Stuff }
+import ./record { Kind, unmoved }
 import ./seabed { Cell, width }
 
 // How many columns have all of their grains of this stuff within five rows.
@@ -42,4 +43,14 @@ test "the opening sea is always the same, grain for grain" {
   }
 
   expect checksum == 81203510
+}
+
+test "the opening sea's grains have their records" {
+  set_time_limit(2m)
+  grains = world_today(1).bed.columns.flat_map(column => column.grains)
+  expect grains.count(grain => grain.record == unmoved) == 42_713
+  expect grains.count(grain => grain.record == unmoved and grain.stuff == :gold_ash) == 1536
+  expect grains.count(grain => grain.stuff == :gold_ash) == 1536
+  expect Kind.all.map(kind => grains.count(grain => grain.record.last == kind))
+    == [1720, 4257, 7345, 8303]
 }

@@ -3,8 +3,9 @@
 must only panic explicitly
 
 import ./column { Column }
-import ./grain { Grain }
+import ./grain { Grain, Morsel }
 import ./layout { Layout }
+import ./record { Kind, unmoved }
 
 pub const width = 384
 pub const gut_count = 32
@@ -33,7 +34,7 @@ pub spec fn Act.is_by(self, own: GutId) -> Bool { @gut() is none or @gut() == ow
 // `fallen` lists every grain that ever landed. It's only for the proof, and is never stored.
 pub type Seabed {
   pub readonly columns: List<Column>,
-  pub readonly guts: List<List<Grain>>,
+  pub readonly guts: List<List<Morsel>>,
   pub readonly fallen: ProofOnly<List<Grain>> = proof_only([]),
 } where columns.size == width and guts.size == gut_count
   // No mineral grain is ever lost, copied, recolored or given another date.
@@ -43,9 +44,10 @@ pub type Seabed {
   // Food can be digested, but it's never copied or given another date either.
   claim every grain: Grain { copies(@columns, @guts, grain) <= @fallen.count_of(grain) }
 
-// How many grains there are that match this one in every way.
-spec fn copies(columns: [Column], guts: [List<Grain>], grain: Grain) -> Int {
-  columns.sum(column => column.grains.count_of(grain)) + guts.sum(gut => gut.count_of(grain))
+// How many grains there are that match this one in every way, once their records are left out.
+spec fn copies(columns: [Column], guts: [List<Morsel>], grain: Grain) -> Int {
+  columns.sum(column => column.grains.count(other => other.as_fallen() == grain))
+    + guts.sum(gut => gut.count(morsel => morsel.grain.as_fallen() == grain))
 }
 
 // Every grain that lacked oxygen in `earlier` is exactly where it was.
@@ -72,7 +74,7 @@ pub spec fn Seabed.layout(self) -> Layout {
 }
 
 pub fn Seabed.new() -> Seabed {
-  Seabed { columns: List.filled(width, Column()), guts: List.filled(gut_count, List<Grain>()) }
+  Seabed { columns: List.filled(width, Column()), guts: List.filled(gut_count, List<Morsel>()) }
 }
 
 // The cell just above the top of a column.
@@ -88,6 +90,7 @@ pub fn Seabed.has_oxygen_at(self, cell: Cell) -> Bool { @columns[cell.x].has_oxy
 pub fn Seabed.has_room_at(self, cell: Cell) -> Bool { @columns[cell.x].has_room_at(cell.row) }
 
 pub fn Seabed.settle(edit self, x: ColumnId, grain: Grain) {
+  proved require grain.record == unmoved
   claim @fallen == old @fallen + [grain] and @guts == old @guts
   claim @columns[x].grains == (old @columns)[x].grains + [grain]
   claim @columns[x].front == (old @columns)[x].front + 1
@@ -112,9 +115,10 @@ pub fn Seabed.move_front_toward(edit self, cell: Cell) {
   @columns[cell.x].move_front_toward(cell.row)
 }
 
-// Carries out each act in turn, apart from those that need a cell that has no oxygen.
-pub fn Seabed.stir(edit self, acts: [Act]) {
-  claim @layout() == (old self).layout().after_all(acts)
+// Carries out each act of an animal of this kind in turn, apart from those that need a cell that
+// has no oxygen.
+pub fn Seabed.stir(edit self, kind: Kind, acts: [Act]) {
+  claim @layout() == (old self).layout().after_all(kind, acts)
   claim @preserves(old self)
   claim @fallen == old @fallen
   claim if (old self).is_still() { identical(self, old self) }
@@ -132,7 +136,8 @@ pub fn Seabed.stir(edit self, acts: [Act]) {
 
   spec var gone = (old @guts).map(_ => 0)
   for done, act in acts {
-    invariant @layout() == (old self).layout().after_all(acts[..done]) and gone.size == gut_count
+    invariant @layout() == (old self).layout().after_all(kind, acts[..done])
+      and gone.size == gut_count
     invariant every gut, waiting in old @guts {
       0 <= gone[gut] <= passes(acts[..done], gut)
         and waiting[min(gone[gut], waiting.size)..].is_prefix_of(@guts[gut])
@@ -146,8 +151,8 @@ pub fn Seabed.stir(edit self, acts: [Act]) {
 
     match act {
       :swallow(gut, from) => @swallow(gut, from)
-      :pass(gut, to) => @pass(gut, to)
-      :shove(from, to) => @shove(from, to)
+      :pass(gut, to) => @pass(kind, gut, to)
+      :shove(from, to) => @shove(kind, from, to)
     }
   }
 }
@@ -156,34 +161,37 @@ spec fn passes(acts: [Act], gut: Int) -> Int {
   acts.count(act => act is :pass(own, _) and own == gut)
 }
 
-spec fn has_kept_order(waiting: [Grain], now: [Grain], most_gone: Int) -> Bool {
+spec fn has_kept_order(waiting: [Morsel], now: [Morsel], most_gone: Int) -> Bool {
   any gone in 0..=min(most_gone, waiting.size) { waiting[gone..].is_prefix_of(now) }
 }
 
 fn Seabed.swallow(edit self, gut: GutId, from: Cell) {
-  claim @layout() == (old self).layout().after(:swallow(gut, from))
+  claim @layout() == (old self).layout().after_swallow(gut, from)
   claim @preserves(old self) and @fallen == old @fallen
   claim every other in 0..gut_count { other == gut or @guts[other] == (old @guts)[other] }
   claim if old @has_oxygen_at(from) {
-    @guts[gut] == (old @guts)[gut] + [(old @columns)[from.x].grains[from.row]]
+    @guts[gut]
+      == (old @guts)[gut]
+        + [Morsel { grain: (old @columns)[from.x].grains[from.row], row: from.row }]
   } else {
     identical(self, old self)
   }
 
   if not @has_oxygen_at(from) { return }
-  @guts[gut].push(@columns[from.x].dig_out(from.row))
+  @guts[gut].push(Morsel { grain: @columns[from.x].dig_out(from.row), row: from.row })
 }
 
-// Food that reaches the end of a gut is digested, and a mineral grain comes out as it went in.
-fn Seabed.pass(edit self, gut: GutId, to: Cell) {
+// Food that reaches the end of a gut is digested, and a mineral grain comes out as it went in, but
+// for one more move in its record.
+fn Seabed.pass(edit self, kind: Kind, gut: GutId, to: Cell) {
   spec waiting = (old @guts)[gut]
-  claim @layout() == (old self).layout().after(:pass(gut, to))
+  claim @layout() == (old self).layout().after_pass(kind, gut, to)
   claim @preserves(old self) and @fallen == old @fallen
   claim every other in 0..gut_count { other == gut or @guts[other] == (old @guts)[other] }
   claim if waiting.size > 0 and old @has_room_at(to) {
     @guts[gut] == waiting[1..]
-      and if waiting[0].is_mineral() {
-        @columns[to.x].grains[to.row] == waiting[0]
+      and if waiting[0].grain.is_mineral() {
+        @columns[to.x].grains[to.row].as_fallen() == waiting[0].grain.as_fallen()
       } else {
         @columns == old @columns
       }
@@ -192,17 +200,30 @@ fn Seabed.pass(edit self, gut: GutId, to: Cell) {
   }
 
   if @guts[gut].is_empty() or not @has_room_at(to) { return }
-  grain = @guts[gut].remove(0)
-  if grain.is_mineral() { @columns[to.x].push_in(to.row, grain) }
+  Morsel { grain, row } = @guts[gut].remove(0)
+  if grain.is_mineral() {
+    @columns[to.x].push_in(to.row, grain.moved(kind, to.row - row))
+  }
 }
 
-fn Seabed.shove(edit self, from: Cell, to: Cell) {
-  claim @layout() == (old self).layout().after(:shove(from, to))
+// A grain that slides off a heap has been moved by nobody.
+pub fn Seabed.crumble(edit self, from: Cell, to: Cell) {
+  claim @layout() == (old self).layout().after_shove(none, from, to)
+  claim @preserves(old self) and @fallen == old @fallen and @guts == old @guts
+  claim if (old self).is_still() { identical(self, old self) }
+
+  @shove(none, from, to)
+}
+
+fn Seabed.shove(edit self, pusher: Kind?, from: Cell, to: Cell) {
+  claim @layout() == (old self).layout().after_shove(pusher, from, to)
   claim @preserves(old self) and @fallen == old @fallen and @guts == old @guts
 
   if not @has_oxygen_at(from) or not @has_room_at(to) { return }
-  grain = @columns[from.x].dig_out(from.row)
+  var grain = @columns[from.x].dig_out(from.row)
 
-  // A column that has just given up the grain is one row shorter.
-  @columns[to.x].push_in(min(to.row, @columns[to.x].height()), grain)
+  // A column that has just given up the grain is one row shorter, so it may land where it was.
+  landing = Cell { x: to.x, row: min(to.row, @columns[to.x].height()) }
+  if pusher is some(kind) and landing != from { grain = grain.moved(kind, landing.row - from.row) }
+  @columns[to.x].push_in(landing.row, grain)
 }

@@ -2,6 +2,7 @@
 import random { Rng }
 import shading { Vec2, vec2 }
 import ./grain { Grain, Stuff }
+import ./record { unmoved }
 import ./seabed { ColumnId, Seabed, width }
 import ./terrain
 
@@ -121,6 +122,7 @@ pub spec fn flakes_like(flakes: [Flake], grain: Grain) -> Int {
     flake => flake.stuff == grain.stuff
       and flake.shade == grain.shade
       and flake.event == grain.event
+      and grain.record == unmoved
   )
 }
 

@@ -1,6 +1,6 @@
 // The lie of the land. Places are measured in cells, with y running up from the bedrock.
 import shading { Vec2 }
-import ./seabed { Act, Cell, ColumnId, Seabed, width }
+import ./seabed { Cell, ColumnId, Seabed, width }
 
 // A loose grain rolls to a column this near, if that's at least two rows lower.
 const roll_distance = 3
@@ -61,6 +61,6 @@ pub fn slump(edit bed: Seabed) {
   claim if (old bed).is_still() { identical(bed, old bed) }
 
   for x in 0..width {
-    if downhill(bed, x) is some(lower) { bed.stir([Act.shove(bed.top(x), bed.above(lower))]) }
+    if downhill(bed, x) is some(lower) { bed.crumble(bed.top(x), bed.above(lower)) }
   }
 }

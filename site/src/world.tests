@@ -115,7 +115,8 @@ test "in an old sea, a handful is still dated with the years in which it lands" 
   world.pass_years(5000)
   world.sprinkle(:shell, shading.vec2(100, world.level + 60), 200)
   world.pass_years(40)
-  grains = world.bed.columns.flat_map(column => column.grains) + world.bed.guts.flat_map(gut => gut)
+  grains = world.bed.columns.flat_map(column => column.grains)
+    + world.bed.guts.flat_map(gut => gut.map(morsel => morsel.grain))
   shells = grains.filter(grain => grain.stuff == :white_shell)
   expect shells.size == 200 and shells.all(grain => 5010 < grain.year < 5030)
 }

@@ -5,12 +5,17 @@ import random { Rng }
 import shading { Vec2, direction, mix, modulo, vec2 }
 import ./oxygen { Oxygen }
 import ./presence { Presence }
+import ./record { Kind }
 import ./seabed { Act, GutId, Seabed, width }
 import ./terrain { cell_at, column_at, height_near }
 
 // A lifter feeds deep down, and casts on the surface. A burier does the reverse. A rambler tunnels
 // along, and fills its tunnel with what it ate a little way back.
-pub type Habit = lifter | burier | rambler
+pub table Habit | kind: Kind {
+  lifter        | :lifter
+  burier        | :burier
+  rambler       | :rambler
+}
 
 pub const body_length = 24
 pub const gut_size = 45

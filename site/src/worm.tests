@@ -17,7 +17,7 @@ fn blue_under_red() -> Seabed {
 fn live(edit worm: Worm, edit bed: Seabed, seconds: Size, is_welcome: Bool = true) {
   oxygen = Oxygen()
   for _ in 0..seconds * 20 {
-    bed.stir(worm.step(bed, oxygen, is_welcome, 0.05))
+    bed.stir(worm.habit.kind, worm.step(bed, oxygen, is_welcome, 0.05))
     terrain.slump(edit bed)
     expect worm.presence == :away or worm.head.y >= F32(bed.columns[column_at(worm.head.x)].front)
   }
@@ -32,7 +32,7 @@ fn count_in_rows(bed: Seabed, stuff: Stuff, from: Size, to: Size) -> Int {
 test "a lifter carries deep grains to the surface" {
   var worm = Worm(:lifter, 0, 1), bed = blue_under_red()
   while not worm.is_laden { live(edit worm, edit bed, 1) }
-  expect bed.guts[0].all(grain => grain.stuff == :blue_ash)
+  expect bed.guts[0].all(morsel => morsel.grain.stuff == :blue_ash)
 
   live(edit worm, edit bed, 45)
   expect bed.columns.count(column => column.grains.last()?.stuff == :blue_ash) > 25
@@ -41,7 +41,7 @@ test "a lifter carries deep grains to the surface" {
 test "a burier carries surface grains deep down" {
   var worm = Worm(:burier, 0, 1), bed = blue_under_red()
   while not worm.is_laden { live(edit worm, edit bed, 1) }
-  expect bed.guts[0].all(grain => grain.stuff == :red_ash)
+  expect bed.guts[0].all(morsel => morsel.grain.stuff == :red_ash)
 
   live(edit worm, edit bed, 45)
   expect count_in_rows(bed, :red_ash, 10, 21) > 60

@@ -4,7 +4,7 @@ import shading {
   Quad, Rgb, Rgba, Vec2, direction, exp, gray, noise, saturate, smoothstep, srgb, vec2,
 }
 import ../cucumber { Cucumber, Species, gut_size }
-import ../grain { Grain }
+import ../grain { Morsel }
 import ./blob { Blob }
 import ./palette { Lens }
 import ./stage { Stage }
@@ -131,11 +131,11 @@ fn Body.add_streamer(
 
 // The gut winds from the mouth to the tail, with the newest grain first. It's drawn over the skin,
 // which would otherwise hide the grains' colors.
-pub fn Body.add_meal(self, edit blobs: List<Blob>, gut: [Grain], lens: Lens) {
-  for index, grain in gut {
+pub fn Body.add_meal(self, edit blobs: List<Blob>, gut: [Morsel], lens: Lens) {
+  for index, morsel in gut {
     along = min(F32(gut.size - index) / F32(gut_size), 1)
     loop_offset = direction(along * 17) * (along * (1 - along) * 0.62)
     place = @place(0.86 - along * 1.7 + loop_offset.x * 0.8, loop_offset.y * 1.2 - 0.03)
-    blobs.push(Blob.ball(place, 0.95, lens.color_of(grain).with_alpha(0.85)))
+    blobs.push(Blob.ball(place, 0.95, lens.color_of(morsel.grain).with_alpha(0.85)))
   }
 }

@@ -1,6 +1,6 @@
 // How a worm looks: a ringed body with bristles, the grains in its gut, and the burrow behind it.
 import shading { Rgb, Vec2, black, direction, smoothstep, srgb }
-import ../grain { Grain }
+import ../grain { Morsel }
 import ../seabed { Seabed }
 import ../terrain
 import ../worm { Habit, Worm, body_length }
@@ -22,7 +22,7 @@ pub fn add_burrow(edit blobs: List<Blob>, worm: Worm, bed: Seabed) {
   }
 }
 
-pub fn add_body(edit blobs: List<Blob>, worm: Worm, gut: [Grain], lens: Lens, time: F32) {
+pub fn add_body(edit blobs: List<Blob>, worm: Worm, gut: [Morsel], lens: Lens, time: F32) {
   joints = joints_of(worm)
   color = skin(worm.habit)
   for k in 2..body_length { add_bristles(edit blobs, joints, k, color, time) }
@@ -37,7 +37,8 @@ pub fn add_body(edit blobs: List<Blob>, worm: Worm, gut: [Grain], lens: Lens, ti
   }
 
   // The newest grain is nearest to the mouth.
-  for index, grain in gut {
+  for index, morsel in gut {
+    grain = morsel.grain
     along = F32(gut.size - index) * 0.42 + 2
     k = along.to_int_clamped(0, body_length - 1)
     place = joints[k].mix(joints[k + 1], shading.saturate(along - F32(k)))
