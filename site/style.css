@@ -36,9 +36,10 @@ canvas { position: fixed; inset: 0; width: 100%; height: 100%; touch-action: non
 }
 
 /* It slides left as the pointer goes right, so it's always inside the window. */
-.label { display: grid; padding: 6px 10px; translate: calc(-1 * var(--across)) -120%; white-space: nowrap; pointer-events: none; }
-.label.below { translate: calc(-1 * var(--across)) 24px; }
+.label { display: grid; padding: 6px 10px; translate: calc(-1 * var(--across)) calc(-100% - 16px); white-space: nowrap; pointer-events: none; }
+.label.below { translate: calc(-1 * var(--across)) min(24px, 100dvh - var(--above) - 100%); }
 .label small { color: #8fc3cf; }
+.label .moves { color: #f3ead8; font-size: 13px; line-height: 19px; }
 
 .toolbar {
   inset: auto 8px 12px;

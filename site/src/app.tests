@@ -288,6 +288,7 @@ test "a grain tells its date to the pointer, and shows it as a color" {
     "A grain of gold ash",
     "fell {(2250 - year).with_commas()} years ago, in the year {year.with_commas()}",
     "Too deep to reach, unless the bed is worn down",
+    "No animal has moved it",
   ]
 
   tab.point_at(css("canvas"), 250.0, 262.0)

@@ -47,7 +47,7 @@ test "the keyboard alone can read a grain, sprinkle and take a core, just as the
   press_times(tab, "shift+left", 18)
   press_times(tab, "shift+down", 10)
   (label, crosshair) = (tab.texts(css(".label > *")), tab.count(css(".crosshair")))
-  expect label.size == 3 and crosshair == 1
+  expect label.size == 4 and crosshair == 1
   tab.press("c")
   wait(200ms)
   first_core = tab.texts(css(".core-chart"))

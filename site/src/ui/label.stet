@@ -2,12 +2,14 @@
 import shading { Vec2 }
 import ../grain { Grain }
 import ../oxygen { Exposure, exposure_at }
+import ../record { Kind, Record }
 import ../seabed { Cell }
 import ../terrain
 import ../world { World }
 import ./pointer
 
-// A label can outstay its grain's time in `cell`, and then the `exposure` isn't known.
+// A label can outstay its grain's time in `cell`, and then the `exposure` isn't known, and the
+// grain's record may be out of date.
 data Sighting { pixel: Vec2, cell: Cell, grain: Grain, age: Int, exposure: Exposure? }
 
 var sighting: Sighting? = none
@@ -42,12 +44,33 @@ table describe(exposure: Exposure) -> Str {
   :too_deep        => "Too deep to reach, unless the bed is worn down"
 }
 
+// A line for each kind that has moved the grain.
+fn moves_in(record: Record) -> List<Text> {
+  movers = Kind.all.filter(kind => record.of(kind).moves > 0)
+  if movers.is_empty() { return ["No animal has moved it"] }
+  movers.map(kind => {
+    tally = record.of(kind)
+    "{kind.title}: {tally.moves.with_noun("move", "moves")}, {journey(tally.rise)}"
+  })
+}
+
+fn journey(rise: Int) -> Text {
+  if rise == 0 { return "level" }
+  "{rise.abs().with_noun("row", "rows")} {if rise > 0 { "up" } else { "down" }}"
+}
+
+// These lines are left out once they might be false.
+fn Sighting.moves(self) -> List<Text> {
+  if @exposure is none { [] } else { moves_in(@grain.record) }
+}
+
 pub view GrainLabel() {
   if @sighting is some(seen) and not pointer.is_held {
-    at = pointer.inside_window(seen.pixel)
+    (at, moves) = (pointer.inside_window(seen.pixel), seen.moves())
     <div
       class="label panel"
-      class.below={at.y < 100}
+      class.below={at.y < 100 + F32(moves.size) * 20}
+      style.--above="{at.y}px"
       style.--across="{at.x / pointer.camera.window.x * 100}%"
       style.left="{at.x}px"
       style.top="{at.y}px"
@@ -57,6 +80,7 @@ pub view GrainLabel() {
         "fell {seen.age.with_noun("year", "years")} ago, in the year {seen.grain.year.with_commas()}"
       </span>
       if seen.exposure is some(exposure) { <small>{describe(exposure)}</small> }
+      for line in moves { <span class="moves">{line}</span> }
     </div>
   }
 }

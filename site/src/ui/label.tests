@@ -1,7 +1,9 @@
 import test_tabs { css, wait }
 import ../helpers { flat_bed }
+import ../history
 import ../oxygen { Oxygen }
-import ../page_helpers { open_sea, play_for }
+import ../page_helpers { open_sea, play_for, point_at_cell }
+import ../record { unmoved }
 import ../seabed { Cell, Seabed }
 
 with test_tabs
@@ -62,7 +64,7 @@ test "a grain is too deep from 33 rows down, whether or not the water has oxygen
   expect words_at(bed, [99, 68, 67]) == [within, within, too_deep]
 }
 
-test "a label that's kept only says how deep its grain lies while the grain is still there" {
+test "a label that's kept only says how deep its grain lies, and who moved it, while the grain is still there" {
   var world = World(1)
   world.pass_years(300)
   cells = List.filled_by(seabed.width, x => Cell { x, row: 5 })
@@ -75,8 +77,61 @@ test "a label that's kept only says how deep its grain lies while the grain is s
     expect seen.grain == grains[k] and seen.age == 1000 - grains[k].year
     has_stayed = world.bed.grain_at(cell) == grains[k]
     expect seen.exposure == if has_stayed { some(Exposure.too_deep) } else { none }
+    expect seen.moves().is_empty() == not has_stayed
     if has_stayed { stayed += 1 }
   }
 
   expect 0 < stayed < seabed.width
+}
+
+test "a record has a line for each kind that has moved the grain, in the kinds' order" {
+  expect moves_in(unmoved) == ["No animal has moved it"]
+
+  record = unmoved
+    .with_move(:rambler, 0)
+    .with_move(:burier, -1)
+    .with_move(:lifter, 4)
+    .with_move(:lifter, -4)
+    .with_move(:cucumber, 1)
+  expect moves_in(record) == [
+    "Sea cucumbers: 1 move, 1 row up",
+    "Orange worms: 2 moves, level",
+    "Green worms: 1 move, 1 row down",
+    "Pink worms: 1 move, level",
+  ]
+}
+
+test "the label tells who has moved the grain under the pointer" {
+  set_time_limit(6m)
+  (tab, world) = (open_sea(), history.world_today(1))
+  point_at_cell(tab, world, 214, 113)
+  expect tab.texts(css(".label > *")) == [
+    "A grain of white shell",
+    "fell 476 years ago, in the year 1,774",
+    "Too deep to reach, unless the bed is worn down",
+    "Sea cucumbers: 1 move, 5 rows up",
+    "Green worms: 4 moves, 21 rows down",
+  ]
+
+  point_at_cell(tab, world, 77, 132)
+  expect tab.texts(css(".label .moves"))
+    == ["Green worms: 2 moves, 6 rows down", "Pink worms: 1 move, 7 rows down"]
+}
+
+test "a label that names all four kinds fits in a low window" {
+  set_time_limit(6m)
+  (tab, world) = (open_sea(800, 320), history.world_today(1))
+  var places = List<(Int, Int)>()
+  for x, column in world.bed.columns {
+    for row, grain in column.grains {
+      if moves_in(grain.record).size == 4 and row > 130 and 20 < x < 300 { places.push((row, x)) }
+    }
+  }
+
+  for place in [places.min(), places.max()] {
+    (row, x) = place else panic("some grains have been moved by every kind")
+    point_at_cell(tab, world, F32(x), F32(row), 800, 320)
+    box = tab.bounding_box(css(".label"))
+    expect tab.count(css(".label .moves")) == 4 and box.y >= 0.0 and box.y + box.height <= 320.0
+  }
 }

@@ -111,7 +111,7 @@ test "the label follows a finger, and then keeps its grain while the bed rises a
   tab.resize(360, 400)
   wait(200ms)
   expect tab.texts(css(".label > *"))
-    == [under_mouse[0], "fell 1,384 years ago, in the year 966", under_mouse[2]]
+    == [under_mouse[0], "fell 1,384 years ago, in the year 966", under_mouse[2], under_mouse[3]]
   box = tab.bounding_box(css(".label"))
   expect box.x >= 0.0 and box.x + box.width <= 360.0 and 0.0 <= box.y <= 400.0 - box.height
 }
@@ -134,6 +134,7 @@ test "on a phone, a tap reads a grain, sprinkles in the water, and cores with th
     "A grain of gold ash",
     "fell {(2250 - year).with_commas()} years ago, in the year {year.with_commas()}",
     "Too deep to reach, unless the bed is worn down",
+    "No animal has moved it",
   ]
   box = tab.bounding_box(css(".label"))
   expect box.x >= 0.0 and box.x + box.width <= 390.0 and 0.0 <= box.y <= 800.0 - box.height
