@@ -24,6 +24,8 @@ canvas { position: fixed; inset: 0; width: 100%; height: 100%; touch-action: non
 .heading { position: fixed; top: 14px; left: 20px; pointer-events: none; user-select: none; text-shadow: 0 1px 6px #02101a; }
 .heading h1 { margin: 0 0 2px; font-size: 26px; font-weight: 500; color: #f3ead8; }
 .heading p { margin: 0; color: #b5d6de; font-variant-numeric: tabular-nums; }
+.legend ul { display: flex; flex-wrap: wrap; gap: 0 12px; max-width: 310px; margin: 0; padding: 0; color: #b5d6de; font-size: 13px; }
+.legend li { display: flex; align-items: center; gap: 5px; margin: 0; }
 
 .crosshair {
   position: fixed;
@@ -49,7 +51,7 @@ canvas { position: fixed; inset: 0; width: 100%; height: 100%; touch-action: non
   display: flex;
   flex-wrap: wrap;
   justify-content: center;
-  gap: 6px 22px;
+  gap: 6px 10px;
   user-select: none;
 }
 

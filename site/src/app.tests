@@ -13,6 +13,7 @@ import ./page_helpers {
   color_at, color_of_place, colors_down, is_ash_blue, is_ash_gold, is_ash_red, look, mostly,
   open_sea, pixel_of, play_for, press_at,
 }
+import ./record { Kind }
 import ./seabed { Cell, ColumnId }
 import ./terrain
 import ./world { World }
@@ -301,6 +302,54 @@ test "a grain tells its date to the pointer, and shows it as a color" {
   expect tab.count(css(".label")) == 0 and tab.is_visible("Each turn of the rainbow is 600 years.")
   expect mostly(grains(tab, world, :gold_ash), c => c.b > c.r > c.g)
   expect mostly(grains(tab, world, :food), c => c.b > c.g > c.r)
+}
+
+// The colors of a few grains that this kind was the last to move, from under the worms.
+fn last_moved_by(tab: BrowserTab, world: World, kind: Kind?) -> List<TestColor> {
+  var colors = List<TestColor>()
+  for x in 10..380 by 40 {
+    row = world.bed.columns[x].grains[100..130].find_where(grain => grain.record.last == kind)
+      else continue
+    colors.push(color_of_place(tab, world, vec2(F32(x) + 0.5, F32(row + 100) + 0.5)))
+  }
+
+  colors
+}
+
+fn is_worm_green(color: TestColor) -> Bool { color.g > color.r + 60 and color.g > color.b }
+
+test "each grain can be shown in the color of the kind that moved it last, or gray" {
+  set_time_limit(6m)
+  (tab, world) = (open_sea(), history.world_today(1))
+  tab.click("Color by who stirred")
+  look(tab)
+  expect tab.texts(css(".legend li"))
+    == ["Sea cucumbers", "Orange worms", "Green worms", "Pink worms", "No animal"]
+  expect mostly(last_moved_by(tab, world, :cucumber), c => c.r > c.g > c.b + 50)
+  expect mostly(last_moved_by(tab, world, :lifter), c => c.r > c.g + 70 and c.g < c.b + 40)
+  expect mostly(last_moved_by(tab, world, :burier), is_worm_green)
+  expect mostly(last_moved_by(tab, world, :rambler), c => c.r > c.g > 120 and c.b > c.g)
+  expect mostly(grains(tab, world, :gold_ash), c => c.b < 120 and (c.r - c.b).abs() < 20)
+
+  // Pink worms have moved this one furthest, but a green worm moved it last.
+  expect is_worm_green(color_of_place(tab, world, vec2(77.5, 132.5)))
+}
+
+test "the two ways to color the grains turn each other off" {
+  set_time_limit(6m)
+  tab = open_sea()
+  for (key, pressed, legends) in [
+    ("w", [false, true], 1),
+    ("d", [true, false], 1),
+    ("w", [false, true], 1),
+    ("w", [false, false], 0),
+  ] {
+    tab.press(key)
+    expect ["Color by date", "Color by who stirred"].map(
+      name => tab.attribute(name, "aria-pressed") == "true"
+    ) == pressed
+    expect tab.count(css(".legend")) == legends
+  }
 }
 
 test "scrolling down finds the bedrock, and zooming in makes the layers thicker" {

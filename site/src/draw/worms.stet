@@ -3,15 +3,9 @@ import shading { Rgb, Vec2, black, direction, smoothstep, srgb }
 import ../grain { Morsel }
 import ../seabed { Seabed }
 import ../terrain
-import ../worm { Habit, Worm, body_length }
+import ../worm { Worm, body_length }
 import ./blob { Blob }
 import ./palette { Lens }
-
-table skin(habit: Habit) -> Rgb {
-  :lifter  => srgb(0xff7a5c)
-  :burier  => srgb(0x35e0c0)
-  :rambler => srgb(0xffc2d6)
-}
 
 // The burrow fades as the mud closes up again.
 pub fn add_burrow(edit blobs: List<Blob>, worm: Worm, bed: Seabed) {
@@ -24,7 +18,7 @@ pub fn add_burrow(edit blobs: List<Blob>, worm: Worm, bed: Seabed) {
 
 pub fn add_body(edit blobs: List<Blob>, worm: Worm, gut: [Morsel], lens: Lens, time: F32) {
   joints = joints_of(worm)
-  color = skin(worm.habit)
+  color = srgb(worm.habit.kind.hex)
   for k in 2..body_length { add_bristles(edit blobs, joints, k, color, time) }
   for k in reverse 1..=body_length {
     ring = color * (if k % 2 == 0 { 0.78 } else { 1 })

@@ -3,9 +3,10 @@ import shading { Vec2 }
 import ../chronicle { Material }
 import ../draw/palette
 import ../oxygen { Percent }
+import ../record { Kind }
 import ../world { World }
 import ./pointer
-import ./toolbar
+import ./toolbar { Swatch }
 
 data Report {
   year: Int,
@@ -65,7 +66,18 @@ pub view Heading() {
     if toolbar.lens == :date {
       <p class="legend">"Each turn of the rainbow is {palette.rainbow_years} years."</p>
     }
+    if toolbar.lens == :stirrer { <StirrerLegend/> }
   </header>
+}
+
+view StirrerLegend() {
+  <div class="legend">
+    <p>"Each grain was last moved by:"</p>
+    <ul>
+      for kind in Kind.all { <li><Swatch hex={kind.hex}/>{kind.title}</li> }
+      <li><Swatch hex={palette.unmoved_hex}/>"No animal"</li>
+    </ul>
+  </div>
 }
 
 spec fn takes_layer(world: World, material: Material) -> Bool {

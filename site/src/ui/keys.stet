@@ -2,6 +2,7 @@
 import extra/gestures
 import widgets/shortcuts { Command, Listener }
 import ../chronicle { Material }
+import ../draw/palette { Lens }
 import ./guide
 import ./pointer
 import ./toolbar
@@ -11,7 +12,7 @@ pub type Shortcut =
   | drop_layer
   | oxygen
   | core
-  | dates
+  | lens(Lens)
   | pause
   | fast
   | guide
@@ -25,7 +26,8 @@ pub const commands: List<Command<Shortcut>> = [
   Command { id: :drop_layer, label: "Drop a layer", keys: "l" },
   Command { id: :oxygen, label: "Cut off or restore the oxygen", keys: "o" },
   Command { id: :core, label: "Take a core", keys: "c" },
-  Command { id: :dates, label: "Color by date", keys: "d" },
+  Command { id: :lens(:date), label: "Color by date", keys: "d" },
+  Command { id: :lens(:stirrer), label: "Color by who stirred", keys: "w" },
   Command { id: :pause, label: "Pause", keys: "p" },
   Command { id: :fast, label: "Fast forward", keys: "f" },
   Command { id: :guide, label: "Field guide", keys: "?" },
@@ -56,7 +58,7 @@ fn run(shortcut: Shortcut) {
     :drop_layer => toolbar.drop_layer()
     :oxygen => toolbar.switch_oxygen()
     :core => toolbar.switch_coring()
-    :dates => toolbar.switch_lens()
+    :lens(lens) => toolbar.switch_lens(lens)
     :pause => toolbar.switch_pause()
     :fast => toolbar.switch_speed()
     :guide => guide.open()

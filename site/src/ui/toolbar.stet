@@ -12,13 +12,11 @@ pub var is_coring = false
 pub var supply: Percent = 100
 pub var is_paused = Window.matches_media("(prefers-reduced-motion: reduce)")
 var is_fast = false
-var shows_dates = false
+pub var lens = Lens.color
 var layers_asked_for: List<Material> = []
 
 // How many seconds pass in the sea for each real one.
 pub live pace: Size = if @is_paused { 0 } else if @is_fast { fast_pace } else { 1 }
-
-pub live lens: Lens = if @shows_dates { :date } else { :color }
 
 pub fn take_layers() -> List<Material> { replace(edit @layers_asked_for, []) }
 
@@ -26,7 +24,7 @@ pub fn choose(choice: Material) { (@material, @is_coring) = (choice, false) }
 
 pub fn switch_coring() { @is_coring = not @is_coring }
 
-pub fn switch_lens() { @shows_dates = not @shows_dates }
+pub fn switch_lens(choice: Lens) { @lens = if @lens == choice { :color } else { choice } }
 
 pub fn switch_pause() { @is_paused = not @is_paused }
 
@@ -60,9 +58,10 @@ pub view Toolbar() {
       "Take a core"
     </button>
     <div class="group">
-      <Toggle label="Color by date" is_on={edit @shows_dates}><Icon name={icons.rainbow}/></Toggle>
-      <Toggle label="Pause" is_on={edit @is_paused}><Icon name={icons.pause}/></Toggle>
-      <Toggle label="Fast forward" is_on={edit @is_fast}><Icon name={icons.fast_forward}/></Toggle>
+      <Toggle label="Color by date" is_on={@lens == :date} on.switch={switch_lens(:date)}><Icon name={icons.rainbow}/></Toggle>
+      <Toggle label="Color by who stirred" is_on={@lens == :stirrer} on.switch={switch_lens(:stirrer)}><Icon name={icons.worm}/></Toggle>
+      <Toggle label="Pause" is_on={@is_paused} on.switch={switch_pause()}><Icon name={icons.pause}/></Toggle>
+      <Toggle label="Fast forward" is_on={@is_fast} on.switch={switch_speed()}><Icon name={icons.fast_forward}/></Toggle>
       <button
         class="ghost icon"
         aria-label="Field guide"
@@ -99,14 +98,18 @@ view OxygenControls() {
   </div>
 }
 
-view Toggle(label: Str, edit is_on: Bool, children: view()) {
+view Toggle(label: Str, is_on: Bool, children: view(), on.switch) {
   <button
     class="ghost icon toggle"
     aria-label={label}
     data-tip={label}
-    aria-pressed={@is_on}
-    on.click={@is_on = not @is_on}
+    aria-pressed={is_on}
+    on.click={on.switch()}
   >
     children()
   </button>
+}
+
+pub view Swatch(hex: u32) {
+  <span class="swatch" style.background-color="rgb({hex >> 16} {(hex >> 8) & 0xff} {hex & 0xff})"></span>
 }
