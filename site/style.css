@@ -94,6 +94,9 @@ canvas { position: fixed; inset: 0; width: 100%; height: 100%; touch-action: non
 .core header { display: flex; align-items: center; justify-content: space-between; }
 .core h2 { margin: 0; font: 500 19px var(--font-heading); color: #f3ead8; }
 .core p { flex: none; margin: 0; min-height: 2lh; }
+.core .words { flex: none; min-height: 3lh; }
+.core .words p { min-height: 0; }
+.core .culprit { color: #f3ead8; }
 .core .verdict { color: #9fe8c4; }
 .core .verdict.misled { color: #ffcf8a; }
 .core .hint { min-height: 0; color: #86a5ae; font-size: 13px; }
@@ -104,6 +107,8 @@ canvas { position: fixed; inset: 0; width: 100%; height: 100%; touch-action: non
 .core-chart .grains { fill: currentColor; shape-rendering: crispEdges; }
 .core-chart .tie { fill: none; stroke: currentColor; stroke-width: 1; opacity: 0.7; }
 .core-chart .tie.mixed-up { stroke-width: 2.5; opacity: 1; }
+.core-chart .ring { fill: none; stroke: white; stroke-width: 2; }
+.core-chart .ring .edge { stroke: #06121b; stroke-width: 5; }
 .core-chart text { fill: color-mix(in srgb, currentColor 75%, white); font-size: 12px; dominant-baseline: middle; }
 .core-chart .title { fill: #b5d6de; text-anchor: middle; }
 .core-chart .apparent { text-anchor: end; }

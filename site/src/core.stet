@@ -313,6 +313,55 @@ pub proof fn is_never_wrongly_cleared(core: Core, a: Mark, b: Mark) {
   }
 }
 
+// A grain of a core, and its place there, counted from the core's own left and bottom.
+pub data Clue { column: Size, row: Size, grain: Grain }
+
+// The grain in this row is of the mark's event, and gives it its apparent date.
+spec fn Strip.dates(self, mark: Mark, row: Int) -> Bool {
+  0 <= row < @found.size
+    and @found[row].event == mark.event
+    and @fallen[row].year == mark.apparent_year
+}
+
+// It's the lowest of the grains that date the event, and the leftmost in that row.
+spec fn Clue.is_deepest_of(self, mark: Mark, strips: [Strip]) -> Bool {
+  @column < strips.size
+    and strips[@column].dates(mark, @row)
+    and @grain == strips[@column].found[@row]
+    and every column, strip in strips {
+      every row in 0..strip.found.size {
+        if strip.dates(mark, row) { @row < row or (@row == row and @column <= column) }
+      }
+    }
+}
+
+// The grain that dates the event that looks too old, if the verdict names one.
+pub fn Core.clue(self) -> Clue? {
+  claim match misreading_among(@marks()) {
+    none => result is none
+    some((_, too_old)) => result is some(clue) and clue.is_deepest_of(too_old, @strips)
+  }
+
+  (_, too_old) = try misreading_among(@marks())
+  @deepest_of(too_old) else panic("every mark is dated by a grain")
+}
+
+fn Core.deepest_of(self, mark: Mark) -> Clue? {
+  claim if result is some(clue) { clue.is_deepest_of(mark, @strips) }
+
+  var deepest: Clue? = none
+  for column, strip in @strips {
+    for row, grain in strip.found {
+      if deepest is some(clue) and clue.row <= row { break }
+      if grain.event == mark.event and strip.apparent_year(row) == mark.apparent_year {
+        deepest = Clue { column, row, grain }
+      }
+    }
+  }
+
+  deepest
+}
+
 // Of two events that have one date, the one that was let go second counts as the later.
 spec fn Mark.fell_after(self, other: Mark) -> Bool {
   @true_year > other.true_year or (@true_year == other.true_year and @event > other.event)

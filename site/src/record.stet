@@ -41,3 +41,21 @@ pub fn Record.with_move(self, kind: Kind, rise: Int) -> Record {
     :rambler => Record { ..self, rambler: tally, last: kind }
   }
 }
+
+// The kind that has moved the grain furthest down in all, if any has moved it down.
+pub fn Record.culprit(self) -> Kind? {
+  claim (result is none) == every kind: Kind { @of(kind).rise >= 0 }
+  claim if result is some(blamed) {
+    every other: Kind {
+      @of(blamed).rise < @of(other).rise
+        or (@of(blamed).rise == @of(other).rise and Int(blamed) <= Int(other))
+    }
+  }
+
+  var blamed: Kind? = none, lowest = 0
+  for kind in Kind.all {
+    if @of(kind).rise < lowest { (blamed, lowest) = (kind, @of(kind).rise) }
+  }
+
+  blamed
+}

@@ -1,6 +1,6 @@
 // A core as it was found, beside the same grains in the order that they fell. A line joins each
 // event's two places, so lines cross where the record misleads.
-import ../core { Core, Mark, Mixup }
+import ../core { Clue, Core, Mark, Mixup }
 import ../grain { Stuff }
 
 // These are in the chart's own units, and a grain is a square of `grain_size`.
@@ -41,7 +41,13 @@ fn squares(core: Core, stuff: Stuff, is_as_found: Bool) -> Text {
   path
 }
 
-pub view CoreChart(core: Core, marks: List<Mark>, labeled: List<Mark>, mixups: List<Mixup>) {
+pub view CoreChart(
+  core: Core,
+  marks: List<Mark>,
+  labeled: List<Mark>,
+  mixups: List<Mixup>,
+  clue: Clue?,
+) {
   <svg
     class="core-chart"
     viewBox="0 -26 340 {chart_height + 34}"
@@ -62,6 +68,7 @@ pub view CoreChart(core: Core, marks: List<Mark>, labeled: List<Mark>, mixups: L
         />
       </Painted>
     }
+    if clue is some(ringed) { <Ring clue={ringed}/> }
     <ApparentYears core={core} marks={labeled.sorted_by(mark => mark.apparent_year)}/>
     <TrueYears core={core} marks={labeled}/>
   </svg>
@@ -73,6 +80,17 @@ view Strip(core: Core, left: Int, is_as_found: Bool, title: Str) {
     for stuff in Stuff.all {
       <Painted stuff={stuff}><path class="grains" d={squares(core, stuff, is_as_found)}/></Painted>
     }
+  </g>
+}
+
+// It has a dark edge, so that it shows against shell.
+view Ring(clue: Clue) {
+  x = F64(found_left) + (F64(clue.column) + 0.5) * F64(grain_size)
+  y = F64(chart_height) - (F64(clue.row) + 0.5) * F64(grain_size)
+
+  <g class="ring" transform="translate({x} {y})">
+    <circle class="edge" r="6"/>
+    <circle r="6"/>
   </g>
 }
 

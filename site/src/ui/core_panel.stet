@@ -1,6 +1,7 @@
 // The geologist's reading of a core.
 import icons { Icon }
 import ../core { Core, Mark, Mixup, labeled_among, misreading_among, mixups_among }
+import ../record { Record }
 import ./core_chart { CoreChart }
 import ./pointer
 
@@ -25,6 +26,12 @@ fn verdict(marks: [Mark]) -> Text {
   "{reading}, but it fell {gap.with_noun("year", "years")} later."
 }
 
+fn accusation(record: Record) -> Text {
+  kind = record.culprit() else return "No animal is to blame for its deepest grain."
+  rows = -record.of(kind).rise
+  "{kind.title} carried its deepest grain {rows.with_noun("row", "rows")} down."
+}
+
 fn error_note(core: Core, mixups: [Mixup]) -> Text {
   dates =
     "On average, a grain's depth misdates it by {core.mean_error().with_noun("year", "years")}."
@@ -38,6 +45,7 @@ pub view CorePanel(core: Core, on.close) {
   live labeled = labeled_among(@marks)
   live unlabeled = @marks.size - @labeled.size
   live mixups = mixups_among(@marks)
+  live clue = core.clue()
   live shown = pointer.camera.view()
 
   <aside
@@ -51,10 +59,11 @@ pub view CorePanel(core: Core, on.close) {
         <Icon name={icons.x}/>
       </button>
     </header>
-    <p class="verdict" class.misled={misreading_among(@marks) is not none} role="status">
-      {verdict(@marks)}
-    </p>
-    <CoreChart core={core} marks={@marks} labeled={@labeled} mixups={@mixups}/>
+    <div class="words" role="status">
+      <p class="verdict" class.misled={misreading_among(@marks) is not none}>{verdict(@marks)}</p>
+      if @clue is some(clue) { <p class="culprit">{accusation(clue.grain.record)}</p> }
+    </div>
+    <CoreChart core={core} marks={@marks} labeled={@labeled} mixups={@mixups} clue={@clue}/>
     if @unlabeled > 0 {
       <p class="unlabeled">
         "{@unlabeled.with_noun("more event has", "more events have")} no label."

@@ -1,8 +1,9 @@
-import test_tabs { css, wait }
+import test_tabs { BrowserTab, css, wait }
 import ../grain { Stuff }
 import ../history
 import ../page_helpers { open_sea, press_at }
-import ../seabed { Cell, Seabed }
+import ../record { unmoved }
+import ../seabed { Cell, ColumnId, Seabed }
 
 fn mark(stuff: Stuff, true_year: Int, apparent_year: Int) -> Mark {
   Mark { event: true_year, stuff, true_year, apparent_year, grains: 9 }
@@ -110,4 +111,44 @@ test "the panel reads all of a crowded core, labels twelve and counts the rest" 
   expect labels.size == 12 and tab.count(css(".apparent")) == 12
   expect labels[..2] == ["1,745 violet ash", "1,774 white shell"]
   expect labels.last() == "2,361 white shell"
+}
+
+test "the culprit's line gives its own total, and not the grain's" {
+  record = unmoved.with_move(:lifter, 9).with_move(:cucumber, -1)
+  expect accusation(record) == "Sea cucumbers carried its deepest grain 1 row down."
+  expect accusation(record.with_move(:cucumber, 1))
+    == "No animal is to blame for its deepest grain."
+}
+
+// The cell of the bed that the chart rings, in the core from the surface at this column.
+fn ringed_cell(tab: BrowserTab, bed: Seabed, middle: ColumnId) -> (Int, Int) {
+  boxes = tab.bounding_boxes(css(".found .grains"))
+  left = boxes.map(box => box.x).min() else panic("it has grains")
+  right = boxes.map(box => box.x + box.width).max() else panic("it has grains")
+  bottom = boxes.map(box => box.y + box.height).max() else panic("it has grains")
+  (ring, grain_size) = (tab.bounding_box(css(".ring")), (right - left) / 11.0)
+  column = ((ring.x + ring.width / 2.0 - left) / grain_size).floor().to_int_clamped()
+  row = ((bottom - ring.y - ring.height / 2.0) / grain_size).floor().to_int_clamped()
+  (middle - 5 + column, Core(bed, Cell { x: middle, row: 999 }).bottom + row)
+}
+
+test "the panel names the culprit of a mix-up, and the chart rings its grain" with test_tabs {
+  set_time_limit(6m)
+  (tab, bed) = (open_sea(), history.world_today(1).bed)
+  tab.click("Take a core")
+  wait(200ms)
+  expect tab.texts(css(".words p")) == ["All 9 events read in their true order."]
+  expect tab.count(css(".ring")) == 0
+
+  press_at(tab, 201, 200)
+  expect tab.texts(css(".culprit")) == ["Pink worms carried its deepest grain 7 rows down."]
+  expect ringed_cell(tab, bed, 80) == (77, 132)
+
+  // Column 319 is behind the panel, so the corer is dragged there.
+  tab.pointer_down()
+  tab.point_at(css("canvas"), 798.0, 200.0)
+  wait(200ms)
+  tab.pointer_up()
+  expect tab.has_text(css(".error"), "swapped") and tab.count(css(".ring")) == 1
+  expect tab.texts(css(".culprit")) == ["No animal is to blame for its deepest grain."]
 }
