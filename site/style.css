@@ -93,15 +93,18 @@ canvas { position: fixed; inset: 0; width: 100%; height: 100%; touch-action: non
 .core.on-left { right: auto; left: 14px; }
 .core header { display: flex; align-items: center; justify-content: space-between; }
 .core h2 { margin: 0; font: 500 19px var(--font-heading); color: #f3ead8; }
-.core p { flex: none; margin: 0; min-height: 2lh; }
+.core p { flex: none; margin: 0; }
 .core .words { flex: none; min-height: 3lh; }
-.core .words p { min-height: 0; }
+.core .search { flex: none; display: flex; align-items: center; }
+.core .search button { flex: none; margin-right: 10px; }
+.core .search p { flex: initial; line-height: 1.2; }
+.core .no-other { color: #ffcf8a; }
 .core .culprit { color: #f3ead8; }
 .core .verdict { color: #9fe8c4; }
 .core .verdict.misled { color: #ffcf8a; }
-.core .hint { min-height: 0; color: #86a5ae; font-size: 13px; }
+.core .hint { color: #86a5ae; font-size: 13px; }
 .core .error, .core .unlabeled { color: #b5d6de; font-size: 13px; }
-.core .unlabeled { min-height: 0; }
+.core .error { min-height: 2lh; }
 
 .core-chart { min-height: 230px; user-select: none; }
 .core-chart .grains { fill: currentColor; shape-rendering: crispEdges; }

@@ -3,6 +3,7 @@ import icons { Icon }
 import ../core { Core, Mark, Mixup, labeled_among, misreading_among, mixups_among }
 import ../record { Record }
 import ./core_chart { CoreChart }
+import ./coring
 import ./pointer
 
 fn verdict(marks: [Mark]) -> Text {
@@ -63,6 +64,15 @@ pub view CorePanel(core: Core, on.close) {
       <p class="verdict" class.misled={misreading_among(@marks) is not none}>{verdict(@marks)}</p>
       if @clue is some(clue) { <p class="culprit">{accusation(clue.grain.record)}</p> }
     </div>
+    <div class="search">
+      <button on.click={coring.ask_for_mixup()}>"Next mix-up"</button>
+      <p class="no-other" role="status">
+        if coring.has_searched_in_vain { "No other place has a mix-up." }
+      </p>
+      if not coring.has_searched_in_vain {
+        <p class="hint">"Press or drag on the bed to core somewhere else."</p>
+      }
+    </div>
     <CoreChart core={core} marks={@marks} labeled={@labeled} mixups={@mixups} clue={@clue}/>
     if @unlabeled > 0 {
       <p class="unlabeled">
@@ -70,6 +80,5 @@ pub view CorePanel(core: Core, on.close) {
       </p>
     }
     <p class="error">{error_note(core, @mixups)}</p>
-    <p class="hint">"Press or drag on the bed to core somewhere else."</p>
   </aside>
 }

@@ -1,7 +1,7 @@
 import test_tabs { BrowserTab, css, wait }
 import ../grain { Stuff }
 import ../history
-import ../page_helpers { open_sea, press_at }
+import ../page_helpers { open_sea, play_for, press_at }
 import ../record { unmoved }
 import ../seabed { Cell, ColumnId, Seabed }
 
@@ -151,4 +151,60 @@ test "the panel names the culprit of a mix-up, and the chart rings its grain" wi
   tab.pointer_up()
   expect tab.has_text(css(".error"), "swapped") and tab.count(css(".ring")) == 1
   expect tab.texts(css(".culprit")) == ["No animal is to blame for its deepest grain."]
+}
+
+test "each press of Next mix-up takes the next core that has one" with test_tabs {
+  set_time_limit(6m)
+  (tab, bed) = (open_sea(), history.world_today(1).bed)
+  tab.click("Take a core")
+  wait(200ms)
+  tab.click("Next mix-up")
+  wait(200ms)
+  expect tab.texts(css(".words p")) == [
+    "The white shell looks older than the violet ash, but it fell 30 years later.",
+    "Green worms carried its deepest grain 20 rows down.",
+  ]
+  expect ringed_cell(tab, bed, 203) == (208, 106)
+
+  // The button keeps the focus, and it has a key of its own too.
+  tab.press("enter")
+  wait(200ms)
+  expect tab.texts(css(".culprit")) == ["Green worms carried its deepest grain 21 rows down."]
+  tab.press("n")
+  wait(200ms)
+  expect tab.texts(css(".culprit")) == ["Orange worms carried its deepest grain 3 rows down."]
+
+  press_at(tab, 923, 200)
+  tab.click("Next mix-up")
+  wait(200ms)
+  expect tab.texts(css(".culprit")) == ["Pink worms carried its deepest grain 21 rows down."]
+  expect not tab.is_visible("No other place has a mix-up.")
+
+  // A key that's pressed while there's no core isn't saved up.
+  for key in ["c", "n", "c"] {
+    tab.press(key)
+    wait(200ms)
+  }
+
+  expect tab.texts(css(".words p")) == ["All 9 events read in their true order."]
+}
+
+test "when no other place has a mix-up, the core stays, and the panel says so" with test_tabs {
+  set_time_limit(6m)
+  tab = open_sea()
+  for key in ["o", "f"] { tab.press(key) }
+  play_for(tab, 60s)
+  expect tab.has_text(css(".figures"), "Year 5,250")
+  tab.click("Take a core")
+  wait(200ms)
+  strips = tab.attribute(css(".found .stuff-pale_mud path"), "d")
+  expect not tab.is_visible("No other place has a mix-up.")
+
+  tab.click("Next mix-up")
+  wait(200ms)
+  expect tab.is_visible("No other place has a mix-up.")
+  expect tab.attribute(css(".found .stuff-pale_mud path"), "d") == strips
+
+  press_at(tab, 200, 200)
+  expect not tab.is_visible("No other place has a mix-up.")
 }

@@ -3,6 +3,7 @@ import extra/gestures
 import widgets/shortcuts { Command, Listener }
 import ../chronicle { Material }
 import ../draw/palette { Lens }
+import ./coring
 import ./guide
 import ./pointer
 import ./toolbar
@@ -12,6 +13,7 @@ pub type Shortcut =
   | drop_layer
   | oxygen
   | core
+  | next_mixup
   | lens(Lens)
   | pause
   | fast
@@ -26,6 +28,7 @@ pub const commands: List<Command<Shortcut>> = [
   Command { id: :drop_layer, label: "Drop a layer", keys: "l" },
   Command { id: :oxygen, label: "Cut off or restore the oxygen", keys: "o" },
   Command { id: :core, label: "Take a core", keys: "c" },
+  Command { id: :next_mixup, label: "Next mix-up", keys: "n" },
   Command { id: :lens(:date), label: "Color by date", keys: "d" },
   Command { id: :lens(:stirrer), label: "Color by who stirred", keys: "w" },
   Command { id: :pause, label: "Pause", keys: "p" },
@@ -58,6 +61,7 @@ fn run(shortcut: Shortcut) {
     :drop_layer => toolbar.drop_layer()
     :oxygen => toolbar.switch_oxygen()
     :core => toolbar.switch_coring()
+    :next_mixup => coring.ask_for_mixup()
     :lens(lens) => toolbar.switch_lens(lens)
     :pause => toolbar.switch_pause()
     :fast => toolbar.switch_speed()

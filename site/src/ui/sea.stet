@@ -90,6 +90,7 @@ fn work_corer(world: World, seconds: F32) {
   if pointer.is_held { aim = pointer.pixel }
   if aim is none and coring.sample is none { aim = pointer.camera.window / 2 }
   if aim is some(pixel) { coring.take_at(world.bed, pointer.camera.place_under(pixel)) }
+  _ = coring.seek_mixups(world.bed)
 }
 
 pub view Sea() {
