@@ -16,6 +16,10 @@ const most_bedrock: F32 = 30
 const pivot = vec2(0.5, 0.38)
 const home = vec2(sea_width / 2, 0)
 
+// Between these parts of the way down the window, the surface is clear of the heading and toolbar.
+const highest_clear: F32 = 0.2
+const lowest_clear: F32 = 0.5
+
 // `window` is in pixels. `focus` is the place that's at the pivot, measured from the bed's `level`.
 pub type Camera {
   pub readonly window: Vec2 = vec2(960, 600),
@@ -47,6 +51,35 @@ pub fn Camera.zoom_by(edit self, growth: F32) {
   @keep_in_bounds()
 }
 
+// Moves the view, if need be, to show a place on the surface with `margin` columns on each side.
+// It's put in the middle of the window, unless something would cover it there.
+pub fn Camera.show(edit self, place: Vec2, margin: F32, is_covered: fn(Camera) -> Bool) {
+  if not (highest_clear <= @pixel_of(place).y / @window.y <= lowest_clear) {
+    @focus.y = place.y - @level
+    @keep_in_bounds()
+  }
+
+  if @spans(place.x, margin) and not is_covered(self) { return }
+  for across in [pivot.x, 0.25, 0.75] {
+    @put_column(place.x, across)
+    if @spans(place.x, margin) and not is_covered(self) { return }
+  }
+
+  @put_column(place.x, pivot.x)
+}
+
+fn Camera.spans(self, x: F32, margin: F32) -> Bool {
+  (left, right) = (@view().top_left.x, @view().top_left.x + @size().x)
+
+  // The view can stop a hair short of a wall.
+  left <= max(x - margin, 0.01) and min(x + margin, sea_width - 0.01) <= right
+}
+
+fn Camera.put_column(edit self, x: F32, across: F32) {
+  @focus.x = x + (pivot.x - across) * @size().x
+  @keep_in_bounds()
+}
+
 pub fn Camera.has_moved(self) -> Bool { @zoom > 1 or (@focus - home).length() > 1 }
 
 fn Camera.size(self) -> Vec2 {
@@ -71,4 +104,9 @@ pub fn Camera.view(self) -> Camera2d {
 pub fn Camera.place_under(self, pixel: Vec2) -> Vec2 {
   view = @view()
   view.top_left + pixel / @window * view.size
+}
+
+pub fn Camera.pixel_of(self, place: Vec2) -> Vec2 {
+  view = @view()
+  (place - view.top_left) / view.size * @window
 }

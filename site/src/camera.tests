@@ -46,3 +46,34 @@ test "in any window and at any zoom, the view goes up to 20 rows over the highes
   // Over a low mound it goes as high as it does over a flat bed.
   expect is_near(vec2(0, camera.view().top_left.y), vec2(0, max(300, 220 + F32(mound))))
 }
+
+test "a place that can be seen is shown without moving the view" {
+  var camera = camera_over(200, 390, 780)
+  camera.show(vec2(240, 205), 7.5, _ => false)
+  expect not camera.has_moved()
+}
+
+test "a place that would be covered in the middle is shown to one side" {
+  var camera = camera_over(200, 768, 1024)
+  place = vec2(200, 200)
+  camera.show(place, 7.5, moved => moved.pixel_of(place).x > 350)
+  expect is_near(camera.pixel_of(place), vec2(192, 1024 * 0.38))
+}
+
+test "wherever the view has been taken, a core's top is brought into it, at the same zoom" (
+  is_phone: Bool,
+  moves: List<(i16, i16, u8)>,
+  along: u8,
+  bump: i8,
+) {
+  var camera = if is_phone { camera_over(200, 390, 780) } else { camera_over(200) }
+  for (dx, dy, growth) in moves {
+    camera.follow(vec2(100, 100), vec2(F32(dx), F32(dy)), F32(growth) / 32)
+  }
+
+  (place, zoom) = (vec2(5.5 + F32(along) / 255 * 373, 200 + F32(bump) / 10), camera.zoom)
+  camera.show(place, 7.5, _ => false)
+  (left, right) = (camera.pixel_of(place - vec2(5.5, 0)), camera.pixel_of(place + vec2(5.5, 0)))
+  expect left.x > -1 and right.x < camera.window.x + 1 and camera.zoom == zoom
+  expect 0.199 < left.y / camera.window.y < 0.501
+}

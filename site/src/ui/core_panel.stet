@@ -1,10 +1,18 @@
 // The geologist's reading of a core.
 import icons { Icon }
+import shading { vec2 }
+import ../camera { Camera }
 import ../core { Core, Mark, Mixup, labeled_among, misreading_among, mixups_among }
 import ../record { Record }
+import ../seabed { Seabed }
+import ../terrain
 import ./core_chart { CoreChart }
 import ./coring
 import ./pointer
+
+// These are in pixels, and match style.css. The panel's room includes its margin.
+const panel_room: F32 = 384
+const widest_phone: F32 = 640
 
 fn verdict(marks: [Mark]) -> Text {
   if marks.size < 2 { return "There are too few events here to put in order." }
@@ -41,19 +49,36 @@ fn error_note(core: Core, mixups: [Mixup]) -> Text {
 }
 
 // The panel keeps to the other side of the window from the core.
+fn is_on_left(core: Core, camera: Camera) -> Bool {
+  camera.pixel_of(vec2(F32(core.left), 0)).x > camera.window.x * 0.6
+}
+
+// On a phone the panel takes the whole width, so there's no getting out of its way.
+fn is_behind_panel(core: Core, camera: Camera) -> Bool {
+  right = camera.pixel_of(vec2(F32(core.left + core.strips.size), 0)).x
+  camera.window.x > widest_phone
+    and not is_on_left(core, camera)
+    and right > camera.window.x - panel_room
+}
+
+pub fn bring_into_view(core: Core, bed: Seabed) {
+  half_width = F32(core.strips.size) / 2
+  x = F32(core.left) + half_width
+  pointer.show(
+    vec2(x, terrain.height_near(bed, x)),
+    half_width + 2,
+    camera => is_behind_panel(core, camera),
+  )
+}
+
 pub view CorePanel(core: Core, on.close) {
   live marks = core.marks()
   live labeled = labeled_among(@marks)
   live unlabeled = @marks.size - @labeled.size
   live mixups = mixups_among(@marks)
   live clue = core.clue()
-  live shown = pointer.camera.view()
 
-  <aside
-    class="core panel"
-    class.on-left={F32(core.left) > @shown.top_left.x + @shown.size.x * 0.6}
-    aria-label="Core"
-  >
+  <aside class="core panel" class.on-left={is_on_left(core, pointer.camera)} aria-label="Core">
     <header>
       <h2>"What the geologist reads"</h2>
       <button class="ghost icon small" aria-label="Put the core away" on.click={on.close()}>

@@ -1,9 +1,11 @@
+import shading { Vec2 }
 import test_tabs { BrowserTab, css, wait }
 import ../grain { Stuff }
 import ../history
-import ../page_helpers { open_sea, play_for, press_at }
+import ../page_helpers { colors_down, look, mostly, open_sea, play_for, press_at }
 import ../record { unmoved }
 import ../seabed { Cell, ColumnId, Seabed }
+import ../survey
 
 fn mark(stuff: Stuff, true_year: Int, apparent_year: Int) -> Mark {
   Mark { event: true_year, stuff, true_year, apparent_year, grains: 9 }
@@ -207,4 +209,52 @@ test "when no other place has a mix-up, the core stays, and the panel says so" w
 
   press_at(tab, 200, 200)
   expect not tab.is_visible("No other place has a mix-up.")
+}
+
+// The corer's cable comes down from the top of the picture. It's gray, and the water beside it is
+// blue, apart from a flake here and there.
+fn has_cable_at(tab: BrowserTab, x: Int) -> Bool {
+  look(tab)
+  is_gray = colors_down(tab, x, 0, 12).all(color => color.r > 90)
+  is_gray and mostly(colors_down(tab, x + 12, 0, 12), color => color.r < 90)
+}
+
+test "on a phone, each next mix-up is brought into view" with test_tabs {
+  set_time_limit(6m)
+  (tab, world) = (open_sea(390, 780, has_touch_screen: true), history.world_today(1))
+  tab.tap("Take a core")
+  wait(200ms)
+  var camera = Camera(), sample = Core(world.bed, Cell { x: 192, row: 999 })
+  camera.fit(390, 780, world.level, terrain.peak(world.bed))
+  var middles = List<Int>()
+  while middles.last() != 11 {
+    tab.tap("Next mix-up")
+    wait(200ms)
+    sample = survey.next_mixup(world.bed, sample) else panic("the opening sea has many")
+    middles.push(sample.left + 5)
+
+    // The view only moves for a core that it doesn't already show.
+    place = vec2(F32(sample.left) + 5.5, world.level)
+    if not (24 < camera.pixel_of(place).x < 366) {
+      camera.follow(Vec2.zero(), vec2(195 - camera.pixel_of(place).x, 0), 1)
+    }
+
+    x = camera.pixel_of(place).x.to_int_clamped()
+    expect (middles.last(), has_cable_at(tab, x)) == (middles.last(), true)
+  }
+
+  expect middles[..3] == [203, 214, 249] and middles[middles.size - 2] == 369
+}
+
+test "on a tablet, a mix-up is brought up from the depths, and out from behind the panel"
+    with test_tabs {
+  set_time_limit(6m)
+  tab = open_sea(768, 1024)
+  tab.click("Take a core")
+  tab.click("Zoom in")
+  tab.scroll_by(css("canvas"), 0.0, 900.0)
+  wait(200ms)
+  tab.click("Next mix-up")
+  wait(200ms)
+  expect has_cable_at(tab, 192) and tab.bounding_box(css(".core")).x > 300.0
 }

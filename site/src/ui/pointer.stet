@@ -47,6 +47,10 @@ pub fn fit_to(world: World) {
 
 pub fn zoom_by(growth: F64) { @camera.zoom_by(F32(growth)) }
 
+pub fn show(place: Vec2, margin: F32, is_covered: fn(Camera) -> Bool) {
+  @camera.show(place, margin, is_covered)
+}
+
 pub fn move_view(motion: Motion) {
   (at, shift) = (vec2(F32(motion.x), F32(motion.y)), vec2(F32(motion.dx), F32(motion.dy)))
   @camera.follow(at, shift, F32(motion.scale))

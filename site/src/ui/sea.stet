@@ -10,6 +10,7 @@ import ../history
 import ../nature { Nature }
 import ../stream { Stream }
 import ../world { World }
+import ./core_panel
 import ./coring
 import ./heading
 import ./label
@@ -90,7 +91,9 @@ fn work_corer(world: World, seconds: F32) {
   if pointer.is_held { aim = pointer.pixel }
   if aim is none and coring.sample is none { aim = pointer.camera.window / 2 }
   if aim is some(pixel) { coring.take_at(world.bed, pointer.camera.place_under(pixel)) }
-  _ = coring.seek_mixups(world.bed)
+  if coring.seek_mixups(world.bed) and coring.sample is some(found) {
+    core_panel.bring_into_view(found, world.bed)
+  }
 }
 
 pub view Sea() {
