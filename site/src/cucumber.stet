@@ -56,6 +56,8 @@ pub fn Cucumber.step(
     every act in result { act is :pass(_, _) }
   }
 
+  claim is_welcome or @presence.has_withdrawn_since(old @presence)
+
   if @presence == :away and is_welcome { @appear(bed) }
   @presence = @presence.next(is_welcome, bed.guts[@gut].is_empty(), @at.y - @ground(bed))
   if @presence == :away { return [] }

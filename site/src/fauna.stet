@@ -3,6 +3,7 @@ import shading
 import ./cucumber { Cucumber }
 import ./digestion { Digestion }
 import ./oxygen { Oxygen }
+import ./record { Kind }
 import ./seabed { GutId, Seabed }
 import ./worm { Habit, Worm }
 
@@ -13,10 +14,12 @@ const worm_count = seabed.gut_count - cucumber_count
 // because every fifth worm has nearly the same home.
 const habits: [Habit; 7] = [:rambler, :lifter, :burier, :burier, :rambler, :lifter, :burier]
 
-// `plenty` follows the food supply slowly, from 0 to 1. There's one of `digestions` for each gut.
+// The viewer has one of the `switches` for each kind. `plenty` follows the food supply slowly, from
+// 0 to 1. There's one of `digestions` for each gut.
 pub type Fauna {
   pub readonly cucumbers: List<Cucumber>,
   pub readonly worms: List<Worm>,
+  pub readonly switches: [Bool; 4] = [true; 4],
   plenty: F32 = 0,
   digestions: List<Digestion> = List.filled(seabed.gut_count, Digestion()),
 } where digestions.size == seabed.gut_count
@@ -31,6 +34,25 @@ pub spec fn Fauna.takes_nothing_away(self, bed: Seabed) -> Bool {
   }) and every worm in @worms { worm.presence.may_carry() or bed.guts[worm.gut].is_empty() }
 }
 
+// No animal of a kind that's switched off is feeding, has come any nearer or has swallowed a grain.
+pub spec fn Fauna.keeps_off_kinds_out(
+  self,
+  earlier: Fauna,
+  bed: Seabed,
+  earlier_bed: Seabed,
+) -> Bool {
+  (every k, cucumber in @cucumbers {
+    earlier.is_on(:cucumber)
+      or (cucumber.presence.has_withdrawn_since(earlier.cucumbers[k].presence)
+        and earlier_bed.guts[cucumber.gut].ends_with(bed.guts[cucumber.gut]))
+  })
+    and every k, worm in @worms {
+      earlier.is_on(worm.habit.kind)
+        or (worm.presence.has_withdrawn_since(earlier.worms[k].presence)
+          and earlier_bed.guts[worm.gut].ends_with(bed.guts[worm.gut]))
+    }
+}
+
 pub fn Fauna.new(seed: Int) -> Fauna {
   Fauna {
     cucumbers: List.filled_by(
@@ -41,11 +63,17 @@ pub fn Fauna.new(seed: Int) -> Fauna {
   }
 }
 
+pub fn Fauna.is_on(self, kind: Kind) -> Bool { @switches[Int(kind)] }
+
+pub fn Fauna.switch(edit self, kind: Kind, is_on: Bool) { @switches[Int(kind)] = is_on }
+
 // Half of the animals stay in a lean sea, and food brings the rest. The later ones also need more
-// oxygen, so the crowd thins as it runs low.
-fn Fauna.welcomes(self, rank: Size, count: Size, oxygen: Oxygen) -> Bool {
+// oxygen, so the crowd thins as it runs low. Each keeps its rank, so none comes in the place of a
+// kind that's switched off.
+fn Fauna.welcomes(self, kind: Kind, rank: Size, count: Size, oxygen: Oxygen) -> Bool {
   claim if oxygen.level <= 15 and count > 0 { not result }
 
+  if not @is_on(kind) { return false }
   share = F32(rank) / F32(count)
 
   // Plenty never quite falls to 0, so the line is drawn just short of a half.
@@ -73,6 +101,13 @@ pub fn Fauna.step(edit self, edit bed: Seabed, oxygen: Oxygen, seconds: F32) {
 
   claim if oxygen.level <= 15 { bed.has_swallowed_nothing_since(old bed) }
 
+  // A kind that's switched off only puts back what it has, and any that has gone stays away.
+  claim before Seabed.stir(_, kind, acts) {
+    (old self).is_on(kind) or every act in acts { act is :pass(_, _) }
+  }
+
+  claim @keeps_off_kinds_out(old self, bed, old bed) and @switches == old @switches
+
   @plenty =
     shading.mix(@plenty, shading.smoothstep(60, 600, F32(oxygen.total_food())), seconds * 0.15)
   @keep_cucumbers_apart()
@@ -82,7 +117,8 @@ pub fn Fauna.step(edit self, edit bed: Seabed, oxygen: Oxygen, seconds: F32) {
   for k in 0..@cucumbers.size {
     invariant identical(bed, old bed) or any j in 0..k { @cucumbers[j].presence.may_carry() }
 
-    is_welcome = @welcomes(k, @cucumbers.size, oxygen) and not @is_overdue(@cucumbers[k].gut)
+    is_welcome =
+      @welcomes(:cucumber, k, @cucumbers.size, oxygen) and not @is_overdue(@cucumbers[k].gut)
     bed.stir(:cucumber, @cucumbers[k].step(bed, oxygen, is_welcome, seconds))
   }
 
@@ -91,8 +127,9 @@ pub fn Fauna.step(edit self, edit bed: Seabed, oxygen: Oxygen, seconds: F32) {
       or (any cucumber in @cucumbers { cucumber.presence.may_carry() })
       or any j in 0..k { @worms[j].presence.may_carry() }
 
-    is_welcome = @welcomes(k, @worms.size, oxygen) and not @is_overdue(@worms[k].gut)
-    bed.stir(@worms[k].habit.kind, @worms[k].step(bed, oxygen, is_welcome, seconds))
+    kind = @worms[k].habit.kind
+    is_welcome = @welcomes(kind, k, @worms.size, oxygen) and not @is_overdue(@worms[k].gut)
+    bed.stir(kind, @worms[k].step(bed, oxygen, is_welcome, seconds))
   }
 
   // Every gut has an owner.
@@ -113,6 +150,14 @@ fn Fauna.keep_cucumbers_apart(edit self) {
 pub fn Fauna.stirring_count(self) -> Int {
   @cucumbers.count(cucumber => cucumber.presence is :feeding | :emptying)
     + @worms.count(worm => worm.presence is :feeding | :emptying)
+}
+
+pub fn Fauna.stirring_count_of(self, kind: Kind) -> Int {
+  if kind == :cucumber {
+    return @cucumbers.count(cucumber => cucumber.presence is :feeding | :emptying)
+  }
+
+  @worms.count(worm => worm.habit.kind == kind and worm.presence is :feeding | :emptying)
 }
 
 pub fn Fauna.feeding_count(self) -> Int {

@@ -124,6 +124,29 @@ test "a worm whose tail is buried again and again still empties its gut, and lea
   expect world.fauna.worms.all(worm => worm.presence is :departing | :away)
 }
 
+fn moves_by(kind: Kind, bed: Seabed) -> Int {
+  bed.columns.sum(column => column.grains.sum(grain => grain.record.of(kind).moves))
+    + bed.guts.sum(gut => gut.sum(morsel => morsel.grain.record.of(kind).moves))
+}
+
+// The other kinds go on working the same bed. There's no food, so no grain's record is digested.
+test "once a kind is switched off, its only moves are of the grains that were inside it" {
+  (kind, seed) = (each(Kind.cucumber, Kind.lifter, Kind.burier, Kind.rambler), each(1..4))
+  var world = World(seed)
+  world.pass_years(500)
+  guts = if kind == :cucumber {
+    world.fauna.cucumbers.map(cucumber => cucumber.gut)
+  } else {
+    world.fauna.worms.filter(worm => worm.habit.kind == kind).map(worm => worm.gut)
+  }
+
+  (before, inside) = (moves_by(kind, world.bed), guts.sum(gut => world.bed.guts[gut].size))
+  world.switch_animals(kind, false)
+  world.pass_years(300)
+  expect inside > 0 and moves_by(kind, world.bed) == before + inside
+  expect world.fauna.stirring_count_of(kind) == 0
+}
+
 type Pause = Int where 10 <= it <= 100
 
 test "whatever the viewer keeps doing, a swallowed grain is out within 800 years" (

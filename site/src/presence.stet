@@ -24,3 +24,12 @@ pub fn Presence.is_swimming(self) -> Bool { self is :arriving | :departing }
 
 // Only an animal that's on the bed may have a grain inside it.
 pub spec fn Presence.may_carry(self) -> Bool { self is :feeding | :emptying }
+
+// It's on its way out or gone, and is no further back along that way than it was.
+pub spec fn Presence.has_withdrawn_since(self, earlier: Presence) -> Bool {
+  match earlier {
+    :feeding | :emptying => self is :emptying | :departing
+    :arriving | :departing => self is :departing | :away
+    :away => self == :away
+  }
+}

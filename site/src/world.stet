@@ -4,6 +4,7 @@ import ./chronicle { Chronicle, Material }
 import ./fauna { Fauna }
 import ./grain { Grain }
 import ./oxygen { Oxygen, Percent }
+import ./record { Kind }
 import ./seabed { Cell, Seabed }
 import ./snow { Snow, flakes_like }
 import ./terrain
@@ -93,6 +94,14 @@ pub fn World.supply_oxygen(edit self, supply: Percent) {
   @oxygen.supply = supply
 }
 
+pub fn World.switch_animals(edit self, kind: Kind, is_on: Bool) {
+  claim every other: Kind {
+    @fauna.is_on(other) == if other == kind { is_on } else { (old @fauna).is_on(other) }
+  }
+
+  @fauna.switch(kind, is_on)
+}
+
 // ## Time
 
 // No grain can move until the oxygen is restored.
@@ -140,6 +149,10 @@ pub fn World.step(edit self, seconds: F32) {
   // No animal feeds in water that has almost none.
   claim if was.level <= 15 { @fauna.feeding_count() == 0 }
   claim if was.level <= 15 { @bed.has_swallowed_nothing_since(old @bed) }
+
+  // A kind that's switched off swallows nothing, and neither food nor oxygen brings it back.
+  claim @fauna.keeps_off_kinds_out(old @fauna, @bed, old @bed)
+  claim @fauna.switches == (old @fauna).switches
 
   // With the oxygen gone, every front rises each year, until it's at the top.
   claim every x, before in (old @bed).columns {

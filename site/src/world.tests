@@ -1,3 +1,4 @@
+import ./core { Core }
 import ./helpers { count_in_bed }
 import ./history
 import ./seabed
@@ -166,4 +167,93 @@ test "whatever the bed's shape, a layer and the everyday mud are seen to fall be
   // A year sheds 23 flakes of mud.
   world.pass_years(1)
   expect world.snow.flakes.size == material.layer_rows * seabed.width + 23
+}
+
+fn head_counts(world: World) -> List<Int> {
+  Kind.all.map(kind => world.fauna.stirring_count_of(kind))
+}
+
+fn have_green_worms_gone(world: World) -> Bool {
+  world.fauna.worms.all(
+    worm => worm.habit != :burier
+      or (worm.presence == :away and world.bed.guts[worm.gut].is_empty())
+  )
+}
+
+test "a kind that's switched off leaves, and only its switch brings it back" {
+  set_time_limit(2m)
+  var world = history.world_today(1)
+  expect head_counts(world) == [3, 4, 5, 4] and world.fauna.stirring_count() == 16
+
+  world.switch_animals(:burier, false)
+  world.pass_years(200)
+  expect have_green_worms_gone(world) and head_counts(world) == [3, 4, 0, 4]
+
+  var crowd = 0
+  for _ in 0..8 {
+    world.drop_layer(:food)
+    world.pass_years(50)
+    crowd = max(crowd, world.fauna.stirring_count())
+    expect have_green_worms_gone(world) and head_counts(world).sum() == world.fauna.stirring_count()
+  }
+
+  expect crowd > 11
+  for supply in [0, 100] {
+    world.supply_oxygen(supply)
+    world.pass_years(300)
+    expect have_green_worms_gone(world) and (world.fauna.stirring_count() > 0) == (supply > 0)
+  }
+
+  world.switch_animals(:burier, true)
+  world.pass_years(200)
+  expect world.fauna.stirring_count_of(:burier) >= 5
+}
+
+test "a kind that's switched on again while it's leaving comes back" {
+  var world = World(1)
+  world.pass_years(300)
+  (kind, years_off) = (each(Kind.cucumber, Kind.lifter, Kind.burier, Kind.rambler), each(5, 40, 90))
+  world.switch_animals(kind, false)
+  world.pass_years(years_off)
+  world.switch_animals(kind, true)
+  world.pass_years(200)
+  expect world.fauna.feeding_count() == 16 and head_counts(world) == [3, 4, 5, 4]
+}
+
+// Ash and then shell fall on the opening sea, long after all but these kinds were switched off.
+fn experiment_with(kinds: [Kind]) -> World {
+  var world = history.world_today(1)
+  for kind in Kind.all { world.switch_animals(kind, kinds.has(kind)) }
+  world.pass_years(200)
+  world.drop_layer(:ash)
+  world.pass_years(30)
+  world.drop_layer(:shell)
+  world.pass_years(600)
+  world
+}
+
+fn movers_of_new_grains(world: World) -> List<Kind> {
+  grains = world.bed.columns.flat_map(column => column.grains).filter(grain => grain.year > 2450)
+  Kind.all.filter(kind => grains.any(grain => grain.record.of(kind).moves > 0))
+}
+
+fn cores_that_swap_last_two(world: World) -> Int {
+  ash = world.chronicle.events.size - 2
+  List.filled_by(seabed.width, x => x).count(x => {
+    marks = Core(world.bed, Cell { x, row: 999 }).marks()
+    core.mixups_among(marks).any(pair => (pair.earlier.event, pair.later.event) == (ash, ash + 1))
+  })
+}
+
+test "green worms alone swap two layers, and no other kind is in the new grains' records" {
+  set_time_limit(2m)
+  world = experiment_with([:burier])
+  expect movers_of_new_grains(world) == [:burier] and cores_that_swap_last_two(world) > 0
+}
+
+test "with every kind switched off, no new grain is moved, and no core swaps the two layers" {
+  set_time_limit(2m)
+  world = experiment_with([])
+  expect movers_of_new_grains(world).is_empty() and cores_that_swap_last_two(world) == 0
+  expect world.fauna.stirring_count() == 0 and not world.is_still()
 }

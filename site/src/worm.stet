@@ -71,6 +71,9 @@ pub fn Worm.step(
     every act in result { act is :pass(_, _) }
   }
 
+  claim @habit == old @habit
+  claim is_welcome or @presence.has_withdrawn_since(old @presence)
+
   if @presence == :away and is_welcome { @appear(bed) }
   altitude = @head.y - height_near(bed, @head.x)
   @presence = @presence.next(is_welcome, bed.guts[@gut].is_empty(), altitude)
