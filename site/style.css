@@ -6,8 +6,23 @@
 html, body { margin: 0; height: 100%; overflow: hidden; background: #03141f; }
 canvas { position: fixed; inset: 0; width: 100%; height: 100%; touch-action: none; cursor: crosshair; }
 
-.panel {
+/* The heading, the zoom buttons, the core and the toolbar each have their own part of a grid, so
+   none can cover another, however many lines they take. */
+main {
   position: fixed;
+  inset: 0;
+  padding: 10px 14px 12px;
+  display: grid;
+  grid-template:
+    "heading zoom" auto
+    "heading right" auto
+    "left right" minmax(0, 1fr)
+    "toolbar toolbar" auto / minmax(0, 1fr) auto;
+  gap: 8px;
+}
+
+.panel {
+  position: relative;
   color: #e4f1f4;
   background: rgb(6 18 27 / 0.97);
   border: 1px solid rgb(160 215 230 / 0.18);
@@ -15,13 +30,14 @@ canvas { position: fixed; inset: 0; width: 100%; height: 100%; touch-action: non
   box-shadow: 0 6px 28px rgb(0 0 0 / 0.45);
 }
 
-.notice { top: 40%; left: 50%; translate: -50%; padding: 1rem 1.5rem; }
+.notice { position: fixed; top: 40%; left: 50%; translate: -50%; padding: 1rem 1.5rem; }
 
 .heading p.invitation { color: #ffd98f; }
 
-.zoom { position: fixed; top: 56px; right: 8px; }
+.zoom { grid-area: zoom; place-self: start end; position: relative; }
+.zoom > * { position: static; }
 
-.heading { position: fixed; top: 14px; left: 20px; pointer-events: none; user-select: none; text-shadow: 0 1px 6px #02101a; }
+.heading { grid-area: heading; place-self: start; padding: 4px 12px 8px; pointer-events: none; user-select: none; }
 .heading h1 { margin: 0 0 2px; font-size: 26px; font-weight: 500; color: #f3ead8; }
 .heading p { margin: 0; color: #b5d6de; font-variant-numeric: tabular-nums; }
 .legend ul { display: flex; flex-wrap: wrap; gap: 0 12px; max-width: 310px; margin: 0; padding: 0; color: #b5d6de; font-size: 13px; }
@@ -38,20 +54,19 @@ canvas { position: fixed; inset: 0; width: 100%; height: 100%; touch-action: non
 }
 
 /* It slides left as the pointer goes right, so it's always inside the window. */
-.label { display: grid; padding: 6px 10px; translate: calc(-1 * var(--across)) calc(-100% - 16px); white-space: nowrap; pointer-events: none; }
+.label { position: fixed; display: grid; padding: 6px 10px; translate: calc(-1 * var(--across)) calc(-100% - 16px); white-space: nowrap; pointer-events: none; }
 .label.below { translate: calc(-1 * var(--across)) min(24px, 100dvh - var(--above) - 100%); }
 .label small { color: #8fc3cf; }
 .label .moves { color: #f3ead8; font-size: 13px; line-height: 19px; }
 
 .toolbar {
-  inset: auto 8px 12px;
-  width: fit-content;
-  margin-inline: auto;
+  grid-area: toolbar;
+  justify-self: center;
   padding: 8px 12px;
   display: flex;
   flex-wrap: wrap;
   justify-content: center;
-  gap: 6px 10px;
+  gap: 6px 22px;
   user-select: none;
 }
 
@@ -79,10 +94,10 @@ canvas { position: fixed; inset: 0; width: 100%; height: 100%; touch-action: non
 .guide .entries li { display: flex; align-items: baseline; gap: 10px; }
 
 .core {
-  top: 56px;
-  right: 14px;
-  width: min(370px, 100vw - 16px);
-  max-height: calc(100dvh - 126px);
+  grid-area: right;
+  align-self: start;
+  width: 370px;
+  max-height: 100%;
   overflow-y: auto;
   padding: 10px 14px 12px;
   display: flex;
@@ -90,15 +105,15 @@ canvas { position: fixed; inset: 0; width: 100%; height: 100%; touch-action: non
   gap: 4px;
 }
 
-.core.on-left { right: auto; left: 14px; }
-.core header { display: flex; align-items: center; justify-content: space-between; }
-.core h2 { margin: 0; font: 500 19px var(--font-heading); color: #f3ead8; }
+.core.on-left { grid-area: left; }
+.core header { display: flex; align-items: center; }
+.core h2 { flex: 1; margin: 0; font: 500 19px var(--font-heading); color: #f3ead8; }
 .core p { flex: none; margin: 0; }
 .core .words { flex: none; min-height: 3lh; }
 .core .search { flex: none; display: flex; align-items: center; }
 .core .search button { flex: none; margin-right: 10px; }
 .core .search p { flex: initial; line-height: 1.2; }
-.core .no-other { color: #ffcf8a; }
+.core .no-other { color: #ffcf8a; font-size: 13px; }
 .core .culprit { color: #f3ead8; }
 .core .verdict { color: #9fe8c4; }
 .core .verdict.misled { color: #ffcf8a; }
@@ -116,19 +131,26 @@ canvas { position: fixed; inset: 0; width: 100%; height: 100%; touch-action: non
 .core-chart .title { fill: #b5d6de; text-anchor: middle; }
 .core-chart .apparent { text-anchor: end; }
 
-/* The toolbar takes two rows. */
-@media (max-width: 959px) {
-  .core { max-height: calc(100dvh - 164px); }
-}
-
 @media (max-width: 640px) {
-  .heading { top: 10px; left: 12px; }
+  main { padding: 8px; }
+  .heading { padding: 3px 10px 6px; }
   .heading h1 { font-size: 20px; }
-  .toolbar { padding: 6px; gap: 6px 8px; }
+  .heading, .core, .toolbar, .core button, .toolbar button, .oxygen label { font-size: 14px; }
+  .toolbar { padding: 6px; gap: 4px 6px; }
+  .oxygen input { width: clamp(56px, 100vw - 300px, 96px); }
+  .oxygen button { min-width: 68px; }
   .group, .oxygen label { gap: 4px; }
   .toolbar button { padding-inline: 8px; }
 
-  /* The reading covers the water, and leaves a strip of the bed to press. */
-  .core, .core.on-left { top: 8px; left: 8px; right: auto; width: calc(100vw - 16px); max-height: 60dvh; }
-  .core .hint { display: none; }
+  /* The reading covers the water, and leaves a strip of the bed to press. Folded, it sinks to the
+     toolbar, and uncovers the surface. */
+  .core, .core.on-left { grid-area: left / left / left / right; width: auto; max-height: calc(100% - 36px); }
+  .core.folded { align-self: end; max-height: 100%; }
+  .core .hint, .core h2 { display: none; }
+  .core-chart { min-height: 280px; }
+  .core-chart text { font-size: 14px; }
+
+  /* Its buttons share one row. */
+  .core header { position: absolute; top: 6px; right: 6px; }
+  .core .search { order: -1; margin: -4px 116px 0 0; }
 }

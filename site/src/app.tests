@@ -268,7 +268,7 @@ test "a core that's aimed deep in the bed starts there, and reads the oldest eve
   from_surface = tab.texts(css(".true"))
 
   // This is just above the bedrock, in the middle of column 100.
-  press_at(tab, 251, 515)
+  press_at(tab, 251, 477)
   marks = Core(world.bed, Cell { x: 100, row: 0 }).marks()
   expect marks[0].stuff == :red_ash and marks[0].true_year < 250
   expect tab.texts(css(".true"))
@@ -358,7 +358,7 @@ test "scrolling down finds the bedrock, and zooming in makes the layers thicker"
   tab.scroll_by(css("canvas"), 0.0, 900.0)
   look(tab)
   rock = color_at(tab, 20, 580)
-  expect rock.r + rock.g + rock.b < 160 and color_at(tab, 20, 500).r > 50
+  expect rock.r + rock.g + rock.b < 160 and color_at(tab, 20, 462).r > 50
 
   tab.click("Show all")
   tab.click("Zoom in")
@@ -453,9 +453,7 @@ test "in any window, a core's chart can be read, and its panel is clear of the c
     reading = tab.bounding_box(css(".core"))
     expect not reading.overlaps(tab.bounding_box(css(".toolbar")))
     expect tab.bounding_box(css(".core-chart")).height >= 230.0
-
-    // On a phone it takes the whole width, and two fingers zoom.
-    expect width <= 640 or not reading.overlaps(tab.bounding_box("Zoom in"))
+    expect not reading.overlaps(tab.bounding_box("Zoom in"))
   }
 }
 

@@ -6,11 +6,12 @@ pub const closest_zoom: F32 = 8
 const most_rows: F32 = 250
 const sea_width = F32(seabed.width)
 
-// The view stops short of where snow appears, and shows only a little of the bedrock. It goes this
-// far above the bed's level or its peak, whichever takes it higher.
+// The view stops short of where snow appears, and shows only enough of the bedrock to lift the
+// oldest mud over the toolbar. It goes this far above the bed's level or its peak, whichever takes
+// it higher.
 const water_over_level: F32 = 100
 const water_over_peak: F32 = 20
-const most_bedrock: F32 = 30
+const most_bedrock: F32 = 45
 
 // At first the surface is at this place in the window, and zooming by a button keeps it there.
 const pivot = vec2(0.5, 0.38)

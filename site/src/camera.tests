@@ -29,7 +29,7 @@ test "no gesture takes the view out of the sea" (is_phone: Bool, moves: List<(i1
     camera.follow(vec2(100, 100), vec2(F32(dx), F32(dy)), F32(growth) / 32)
     (top_left, bottom_right) = (camera.place_under(Vec2.zero()), camera.place_under(camera.window))
     expect top_left.x > -0.1 and bottom_right.x < 384.1
-    expect top_left.y < 300.1 and bottom_right.y > -30.1
+    expect top_left.y < 300.1 and bottom_right.y > -45.1
   }
 }
 

@@ -64,7 +64,14 @@ pub fn pixel_of(world: World, place: Vec2, width: F32 = 960, height: F32 = 600) 
 }
 
 // Rests the mouse on the middle of a cell.
-pub fn point_at_cell(tab: BrowserTab, world: World, x: F32, row: F32, width: F32 = 960, height: F32 = 600) {
+pub fn point_at_cell(
+  tab: BrowserTab,
+  world: World,
+  x: F32,
+  row: F32,
+  width: F32 = 960,
+  height: F32 = 600,
+) {
   pixel = pixel_of(world, shading.vec2(x + 0.5, row + 0.5), width, height)
   tab.point_at(css("canvas"), F64(pixel.x), F64(pixel.y))
   wait(200ms)

@@ -14,6 +14,8 @@ import ./pointer
 const panel_room: F32 = 384
 const widest_phone: F32 = 640
 
+var is_folded = false
+
 fn verdict(marks: [Mark]) -> Text {
   if marks.size < 2 { return "There are too few events here to put in order." }
   (earlier, later) =
@@ -78,9 +80,17 @@ pub view CorePanel(core: Core, on.close) {
   live mixups = mixups_among(@marks)
   live clue = core.clue()
 
-  <aside class="core panel" class.on-left={is_on_left(core, pointer.camera)} aria-label="Core">
+  <aside
+    class="core panel"
+    class.folded={@is_folded}
+    class.on-left={is_on_left(core, pointer.camera)}
+    aria-label="Core"
+  >
     <header>
       <h2>"What the geologist reads"</h2>
+      <button class="ghost small" on.click={@is_folded = not @is_folded}>
+        if @is_folded { "Show chart" } else { "Hide chart" }
+      </button>
       <button class="ghost icon small" aria-label="Put the core away" on.click={on.close()}>
         <Icon name={icons.x}/>
       </button>
@@ -98,12 +108,14 @@ pub view CorePanel(core: Core, on.close) {
         <p class="hint">"Press or drag on the bed to core somewhere else."</p>
       }
     </div>
-    <CoreChart core={core} marks={@marks} labeled={@labeled} mixups={@mixups} clue={@clue}/>
-    if @unlabeled > 0 {
-      <p class="unlabeled">
-        "{@unlabeled.with_noun("more event has", "more events have")} no label."
-      </p>
+    if not @is_folded {
+      <CoreChart core={core} marks={@marks} labeled={@labeled} mixups={@mixups} clue={@clue}/>
+      if @unlabeled > 0 {
+        <p class="unlabeled">
+          "{@unlabeled.with_noun("more event has", "more events have")} no label."
+        </p>
+      }
+      <p class="error">{error_note(core, @mixups)}</p>
     }
-    <p class="error">{error_note(core, @mixups)}</p>
   </aside>
 }

@@ -258,3 +258,69 @@ test "on a tablet, a mix-up is brought up from the depths, and out from behind t
   wait(200ms)
   expect has_cable_at(tab, 192) and tab.bounding_box(css(".core")).x > 300.0
 }
+
+// Pauses with the water too thick, so that the heading has a notice.
+fn thicken_water(tab: BrowserTab) {
+  for _ in 0..8 { tab.press("l") }
+  wait(200ms)
+  expect tab.is_visible("The water is too thick for more. Let it settle.")
+}
+
+// Every part of the page is inside the window, and none covers another.
+fn has_tidy_layout(tab: BrowserTab, width: Int, height: Int) -> Bool {
+  boxes = tab.bounding_boxes(css(".heading, .zoom button, .core, .toolbar"))
+  boxes.size == 6
+    and boxes.all(
+      box => boxes.count(other => box.overlaps(other)) == 1
+        and box.x >= 0.0
+        and box.x + box.width <= F64(width)
+        and box.y >= 0.0
+        and box.y + box.height <= F64(height)
+    )
+}
+
+test "in any window, on either side, the panel is clear of the heading and the zoom"
+    with test_tabs {
+  set_time_limit(6m)
+  tab = open_sea(1280, 720, has_touch_screen: each(false, true))
+  for key in ["c", "w"] { tab.press(key) }
+  thicken_water(tab)
+  for is_by_right_wall in [false, true] {
+    if is_by_right_wall {
+      tab.resize(1280, 720)
+      press_at(tab, 1275, 200)
+      expect tab.bounding_box(css(".core")).x < 100.0
+    }
+
+    for (width, height) in [
+      (1280, 720), (960, 600), (650, 600), (844, 390), (390, 780), (360, 640),
+    ] {
+      tab.resize(width, height)
+      wait(200ms)
+      expect (width, has_tidy_layout(tab, width, height)) == (width, true)
+    }
+  }
+}
+
+test "on a phone, the panel folds down to its words, and uncovers the surface" with test_tabs {
+  set_time_limit(6m)
+  (width, height) = each((390, 780), (360, 680))
+  tab = open_sea(width, height, has_touch_screen: true)
+  tab.tap("Take a core")
+  wait(200ms)
+  tab.tap("Next mix-up")
+  thicken_water(tab)
+  tab.tap("Hide chart")
+  expect has_tidy_layout(tab, width, height) and tab.count(css(".core-chart")) == 0
+
+  (heading, panel) = (tab.bounding_box(css(".heading")), tab.bounding_box(css(".core")))
+  parts = tab.bounding_boxes(css(".verdict, .culprit, .search button"))
+  expect parts.size == 3
+  expect parts.all(box => panel.y <= box.y and box.y + box.height <= panel.y + panel.height)
+
+  surface = F64(height) * 0.38
+  expect heading.y + heading.height < surface - 40.0 and panel.y > surface + 40.0
+
+  tab.press_in("Show chart", "enter")
+  expect tab.count(css(".core-chart .ring")) == 1
+}

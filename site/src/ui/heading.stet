@@ -53,7 +53,7 @@ fn stirring(animals: Int, is_still: Bool) -> Text {
 }
 
 pub view Heading() {
-  <header class="heading">
+  <header class="heading panel">
     <h1>"Who Stirred the Seabed"</h1>
     if @latest is some(latest) {
       <p class="figures">"Year {latest.year.with_commas()} · oxygen {latest.oxygen}%"</p>

@@ -24,7 +24,9 @@ pub fn choose(choice: Material) { (@material, @is_coring) = (choice, false) }
 
 pub fn switch_coring() { @is_coring = not @is_coring }
 
-pub fn switch_lens(choice: Lens) { @lens = if @lens == choice { :color } else { choice } }
+pub fn switch_lens(choice: Lens) {
+  @lens = if @lens == choice { :color } else { choice }
+}
 
 pub fn switch_pause() { @is_paused = not @is_paused }
 
@@ -58,10 +60,22 @@ pub view Toolbar() {
       "Take a core"
     </button>
     <div class="group">
-      <Toggle label="Color by date" is_on={@lens == :date} on.switch={switch_lens(:date)}><Icon name={icons.rainbow}/></Toggle>
-      <Toggle label="Color by who stirred" is_on={@lens == :stirrer} on.switch={switch_lens(:stirrer)}><Icon name={icons.worm}/></Toggle>
-      <Toggle label="Pause" is_on={@is_paused} on.switch={switch_pause()}><Icon name={icons.pause}/></Toggle>
-      <Toggle label="Fast forward" is_on={@is_fast} on.switch={switch_speed()}><Icon name={icons.fast_forward}/></Toggle>
+      <Toggle label="Color by date" is_on={@lens == :date} on.switch={switch_lens(:date)}>
+        <Icon name={icons.rainbow}/>
+      </Toggle>
+      <Toggle
+        label="Color by who stirred"
+        is_on={@lens == :stirrer}
+        on.switch={switch_lens(:stirrer)}
+      >
+        <Icon name={icons.worm}/>
+      </Toggle>
+      <Toggle label="Pause" is_on={@is_paused} on.switch={switch_pause()}>
+        <Icon name={icons.pause}/>
+      </Toggle>
+      <Toggle label="Fast forward" is_on={@is_fast} on.switch={switch_speed()}>
+        <Icon name={icons.fast_forward}/>
+      </Toggle>
       <button
         class="ghost icon"
         aria-label="Field guide"
@@ -111,5 +125,8 @@ view Toggle(label: Str, is_on: Bool, children: view(), on.switch) {
 }
 
 pub view Swatch(hex: u32) {
-  <span class="swatch" style.background-color="rgb({hex >> 16} {(hex >> 8) & 0xff} {hex & 0xff})"></span>
+  <span
+    class="swatch"
+    style.background-color="rgb({hex >> 16} {(hex >> 8) & 0xff} {hex & 0xff})"
+  ></span>
 }
