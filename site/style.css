@@ -62,6 +62,7 @@ main {
 .toolbar {
   grid-area: toolbar;
   justify-self: center;
+  max-width: min(980px, 100%);
   padding: 8px 12px;
   display: flex;
   flex-wrap: wrap;
@@ -75,6 +76,10 @@ main {
 .toolbar .toggle[aria-pressed="true"] { color: #04202b; background: #8fe3ee; }
 .oxygen input { width: 96px; }
 .oxygen button { min-width: 78px; }
+.animals { display: flex; justify-content: center; gap: 22px; }
+.animals label { display: flex; align-items: center; gap: 7px; min-height: 26px; white-space: nowrap; cursor: pointer; }
+.animals .count { display: flex; align-items: center; gap: 4px; min-width: calc(15px + 2ch); font-variant-numeric: tabular-nums; }
+.animals label:not(:has(:checked)) { color: #86a5ae; }
 
 .swatch { display: inline-block; flex: none; width: 11px; height: 11px; border-radius: 50%; }
 .swatch-ash { background: conic-gradient(#e2482b 25%, #3f8fe0 0 50%, #f7b521 0 75%, #9b62dc 0); }
@@ -100,6 +105,7 @@ main {
   max-height: 100%;
   overflow-y: auto;
   padding: 10px 14px 12px;
+  font-size: 14px;
   display: flex;
   flex-direction: column;
   gap: 4px;
@@ -131,15 +137,24 @@ main {
 .core-chart .title { fill: #b5d6de; text-anchor: middle; }
 .core-chart .apparent { text-anchor: end; }
 
+/* Each animal's name goes over its switch, so that they don't need a row of their own. */
+@media (max-width: 1007px), (pointer: coarse) {
+  .animals { gap: 12px; }
+  .animals label { display: grid; grid-template-columns: auto auto; place-content: center; gap: 1px 6px; font-size: 12px; }
+  .animals .name { grid-area: 1 / 1 / 2 / 3; text-align: center; }
+  .animals input { justify-self: end; }
+}
+
 @media (max-width: 640px) {
   main { padding: 8px; }
   .heading { padding: 3px 10px 6px; }
   .heading h1 { font-size: 20px; }
-  .heading, .core, .toolbar, .core button, .toolbar button, .oxygen label { font-size: 14px; }
+  .heading, .toolbar, .core button, .toolbar button, .oxygen label { font-size: 14px; }
   .toolbar { padding: 6px; gap: 4px 6px; }
   .oxygen input { width: clamp(56px, 100vw - 300px, 96px); }
   .oxygen button { min-width: 68px; }
   .group, .oxygen label { gap: 4px; }
+  .animals { flex-basis: 100%; justify-content: space-around; gap: 2px; }
   .toolbar button { padding-inline: 8px; }
 
   /* The reading covers the water, and leaves a strip of the bed to press. Folded, it sinks to the
@@ -151,6 +166,6 @@ main {
   .core-chart text { font-size: 14px; }
 
   /* Its buttons share one row. */
-  .core header { position: absolute; top: 6px; right: 6px; }
-  .core .search { order: -1; margin: -4px 116px 0 0; }
+  .core header { position: absolute; top: 6px; right: 6px; height: 44px; }
+  .core .search { order: -1; min-height: 44px; margin: -4px 116px 0 0; }
 }

@@ -39,13 +39,16 @@ pub view Guide() {
           "Drop two layers a moment apart, fast forward, and look for a core that reads them the wrong way round."
         </li>
         <li>
+          "Find out who stirred. Switch off all but the green worms, and wait for the others to leave. Drop ash and then shell, fast forward, take a core and press Next mix-up. Then try it with each of the other kinds."
+        </li>
+        <li>
           "Cut off the oxygen and drop some more. Bury them deep before you restore it, or the worms will get them."
         </li>
         <li>
           "Food draws a crowd, but a heap of it rots, and makes a little dead zone of its own."
         </li>
         <li>
-          "Point at a grain to read its date. A finger that starts on the mud only reads, so touch the water to sprinkle."
+          "Point at a grain to read its date, and who has moved it. A finger that starts on the mud only reads, so touch the water to sprinkle."
         </li>
         <li>"Scroll down into the past, and zoom in to see what each animal has swallowed."</li>
       </ul>

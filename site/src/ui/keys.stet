@@ -3,6 +3,8 @@ import extra/gestures
 import widgets/shortcuts { Command, Listener }
 import ../chronicle { Material }
 import ../draw/palette { Lens }
+import ../record { Kind }
+import ./animals
 import ./coring
 import ./guide
 import ./pointer
@@ -10,6 +12,7 @@ import ./toolbar
 
 pub type Shortcut =
   | choose(Material)
+  | animals(Kind)
   | drop_layer
   | oxygen
   | core
@@ -25,6 +28,10 @@ pub const commands: List<Command<Shortcut>> = [
   Command { id: :choose(:ash), label: "Sprinkle ash", keys: "1" },
   Command { id: :choose(:shell), label: "Sprinkle shell", keys: "2" },
   Command { id: :choose(:food), label: "Sprinkle food", keys: "3" },
+  Command { id: :animals(:cucumber), label: "Sea cucumbers on or off", keys: "4" },
+  Command { id: :animals(:lifter), label: "Orange worms on or off", keys: "5" },
+  Command { id: :animals(:burier), label: "Green worms on or off", keys: "6" },
+  Command { id: :animals(:rambler), label: "Pink worms on or off", keys: "7" },
   Command { id: :drop_layer, label: "Drop a layer", keys: "l" },
   Command { id: :oxygen, label: "Cut off or restore the oxygen", keys: "o" },
   Command { id: :core, label: "Take a core", keys: "c" },
@@ -58,6 +65,7 @@ pub fn press(event: KeyEvent) {
 fn run(shortcut: Shortcut) {
   match shortcut {
     :choose(material) => toolbar.choose(material)
+    :animals(kind) => animals.switch(kind)
     :drop_layer => toolbar.drop_layer()
     :oxygen => toolbar.switch_oxygen()
     :core => toolbar.switch_coring()

@@ -8,8 +8,10 @@ import ../camera
 import ../draw/scene
 import ../history
 import ../nature { Nature }
+import ../record { Kind }
 import ../stream { Stream }
 import ../world { World }
+import ./animals
 import ./core_panel
 import ./coring
 import ./heading
@@ -56,6 +58,7 @@ task play {
     nature.take_its_course(edit world)
     pointer.fit_to(world)
     heading.report(world)
+    animals.count_in(world)
     label.look_under_pointer(world)
     graphics.resize_to_display(canvas)
     scene.draw(canvas, world, pointer.camera.view(), toolbar.lens, coring.tube(world.bed))
@@ -64,6 +67,7 @@ task play {
 
 fn obey(edit world: World, seconds: F32) {
   world.supply_oxygen(toolbar.supply)
+  for k, kind in Kind.all { world.switch_animals(kind, animals.switches[k]) }
   for material in toolbar.take_layers() { world.drop_layer(material) }
 
   if toolbar.is_coring {

@@ -3,6 +3,7 @@ import icons { Icon }
 import ../chronicle { Material }
 import ../draw/palette { Lens }
 import ../oxygen { Percent }
+import ./animals { AnimalSwitches }
 import ./guide
 
 const fast_pace = 5
@@ -85,6 +86,7 @@ pub view Toolbar() {
         <Icon name={icons.book_open}/>
       </button>
     </div>
+    <AnimalSwitches/>
   </footer>
 }
 
