@@ -133,8 +133,10 @@ main {
 .core-chart .tie.mixed-up { stroke-width: 2.5; opacity: 1; }
 .core-chart .ring { fill: none; stroke: white; stroke-width: 2; }
 .core-chart .ring .edge { stroke: #06121b; stroke-width: 5; }
-.core-chart text { fill: color-mix(in srgb, currentColor 75%, white); font-size: 12px; dominant-baseline: middle; }
-.core-chart .title { fill: #b5d6de; text-anchor: middle; }
+.core-chart text { fill: color-mix(in srgb, currentColor 75%, white); font-size: 13.5px; dominant-baseline: middle; }
+.core-chart .title { fill: #b5d6de; }
+.core-chart .scale path { stroke: #86a5ae; }
+.core-chart .depth { fill: #86a5ae; text-anchor: end; }
 .core-chart .apparent { text-anchor: end; }
 
 /* Each animal's name goes over its switch, so that they don't need a row of their own. */
@@ -163,7 +165,6 @@ main {
   .core.folded { align-self: end; max-height: 100%; }
   .core .hint, .core h2 { display: none; }
   .core-chart { min-height: 280px; }
-  .core-chart text { font-size: 14px; }
 
   /* Its buttons share one row. */
   .core header { position: absolute; top: 6px; right: 6px; height: 44px; }

@@ -235,6 +235,9 @@ test "a core is read where it's taken, and its tube is drawn there" {
     "1 pair of events is swapped. On average, a grain's depth misdates it by {sample.mean_error()} years.",
   ]
   expect tab.count(css(".tie.mixed-up")) == 2
+  expect tab.texts(css(".core-chart .title")).chunks(2).map(lines => lines.join(" "))
+    == ["Depth in rows", "Apparent year", "As found", "As it fell", "True year"]
+  expect tab.texts(css(".depth")) == ["0", "20", "40", "60", "80", "100", "120"]
   expect tab.attribute(css(".found .stuff-violet_ash path"), "d")
     != tab.attribute(css(".fallen .stuff-violet_ash path"), "d")
 
@@ -274,6 +277,7 @@ test "a core that's aimed deep in the bed starts there, and reads the oldest eve
   expect tab.texts(css(".true"))
     == marks.map(mark => "{mark.true_year.with_commas()} {mark.stuff.label}")
   expect tab.texts(css(".true")) != from_surface
+  expect tab.texts(css(".depth")) == ["40", "60", "80", "100", "120", "140", "160"]
 }
 
 test "a grain tells its date to the pointer, and shows it as a color" {

@@ -32,10 +32,12 @@ fn Strip.new(grains: [Grain]) -> Strip {
 // The date that a row's depth suggests.
 fn Strip.apparent_year(self, row: Size) -> Int { @fallen[row].year }
 
-// A core is a copy, so taking one leaves the bed as it was.
+// A core is a copy, so taking one leaves the bed as it was. `surface` is the height that the
+// highest of its columns had.
 pub type Core {
   pub readonly left: ColumnId,
   pub readonly bottom: Size,
+  pub readonly surface: Size,
   pub readonly strips: List<Strip>,
 }
 
@@ -66,13 +68,14 @@ pub fn Core.new(bed: Seabed, cell: Cell) -> Core {
     every height in heights { height <= result.bottom + length }
   }
 
+  claim result.surface == heights.max()
   claim result.bottom == 0 or any strip in result.strips { strip.found.size == length }
 
   left = (cell.x - width / 2).clamp(0, seabed.width - width)
   columns = bed.columns[left..left + width]
   surface = columns.map(column => column.height()).max() else panic("a core has columns")
   bottom = max(min(surface - length, max(cell.row, 0) - 10), 0)
-  Core { left, bottom, strips: columns.map(column => Strip(section(column.grains, bottom))) }
+  Core { left, bottom, surface, strips: columns.map(column => Strip(section(column.grains, bottom))) }
 }
 
 fn section(grains: [Grain], bottom: Size) -> [Grain] {

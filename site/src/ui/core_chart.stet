@@ -7,9 +7,11 @@ import ../grain { Stuff }
 const grain_size = 3
 const strip_width = core.width * grain_size
 const chart_height = core.length * grain_size
-const found_left = 58
-const fallen_left = 172
+const scale_right = 44
+const found_left = 128
+const fallen_left = 220
 const label_height = 14.0
+const rows_per_tick = 20
 
 // Moves labels just far enough apart to be read. They run from the bottom of the chart up.
 fn spread(wanted: [F64]) -> List<F64> {
@@ -25,6 +27,18 @@ fn spread(wanted: [F64]) -> List<F64> {
 
 fn y_of(core: Core, year: Int) -> F64 {
   F64(chart_height) - (core.row_of(year) + 0.5) * F64(grain_size)
+}
+
+// The round depths under the bed's surface that the chart reaches, and the y of each.
+fn ticks(core: Core) -> List<(Int, Int)> {
+  deepest = core.surface - core.bottom
+  var found = List<(Int, Int)>()
+  for depth in 0..=deepest by rows_per_tick {
+    y = chart_height - (deepest - depth) * grain_size
+    if y >= 0 { found.push((depth, y)) }
+  }
+
+  found
 }
 
 // One path for all of the grains of one stuff, which is far lighter than a shape for each.
@@ -50,12 +64,20 @@ pub view CoreChart(
 ) {
   <svg
     class="core-chart"
-    viewBox="0 -26 340 {chart_height + 34}"
+    viewBox="-4 -44 378 {chart_height + 52}"
     role="img"
     aria-label="The core as found, and in true order"
   >
-    <Strip core={core} left={found_left} is_as_found={true} title="As found"/>
-    <Strip core={core} left={fallen_left} is_as_found={false} title="As it fell"/>
+    <DepthScale core={core}/>
+    <Strip core={core} left={found_left} is_as_found={true}/>
+    <Strip core={core} left={fallen_left} is_as_found={false}/>
+    <g class="titles">
+      <Title x={scale_right} anchor="end" first="Depth" second="in rows"/>
+      <Title x={found_left - 10} anchor="end" first="Apparent" second="year"/>
+      <Title x={found_left + strip_width / 2} anchor="middle" first="As" second="found"/>
+      <Title x={fallen_left + strip_width / 2} anchor="middle" first="As it" second="fell"/>
+      <Title x={fallen_left + strip_width + 10} anchor="start" first="True" second="year"/>
+    </g>
     for mark in marks {
       is_mixed_up = mixups.any(mixup => mark == mixup.earlier or mark == mixup.later)
       (from, to) = (y_of(core, mark.apparent_year), y_of(core, mark.true_year))
@@ -74,9 +96,23 @@ pub view CoreChart(
   </svg>
 }
 
-view Strip(core: Core, left: Int, is_as_found: Bool, title: Str) {
+view Title(x: Int, anchor: Literal, first: Str, second: Str) {
+  <text class="title" text-anchor={anchor} x={x} y="-32">{first}</text>
+  <text class="title" text-anchor={anchor} x={x} y="-18">{second}</text>
+}
+
+view DepthScale(core: Core) {
+  <g class="scale">
+    <path d="M{scale_right} 0V{chart_height}"/>
+    for (depth, y) in ticks(core) key depth {
+      <path d="M{scale_right} {y}h-4"/>
+      <text class="depth" x={scale_right - 7} y={y}>{depth.with_commas()}</text>
+    }
+  </g>
+}
+
+view Strip(core: Core, left: Int, is_as_found: Bool) {
   <g transform="translate({left} 0)" class={if is_as_found { "found" } else { "fallen" }}>
-    <text class="title" x={strip_width / 2} y="-12">{title}</text>
     for stuff in Stuff.all {
       <Painted stuff={stuff}><path class="grains" d={squares(core, stuff, is_as_found)}/></Painted>
     }
