@@ -64,6 +64,31 @@ fn on_front(world: World, x: F32) -> Vec2 {
   vec2(x, F32(world.bed.columns[column - 3..column + 4].sum(near => near.front)) / 7)
 }
 
+test "the dashed line has a dark band under it, and so shows against bright shell" {
+  set_time_limit(6m)
+  tab = open_sea()
+  for key in ["2", "p"] { tab.press(key) }
+  for _ in 0..2 {
+    for _ in 0..7 { tab.press("l") }
+    wait(4s)
+  }
+
+  tab.press("p")
+  look(tab)
+
+  // Going down through the shell, a dash has a dark edge on each side.
+  var dashes = 0
+  for x in 300..340 by 3 {
+    colors = List.filled_by(70, k => color_at(tab, x, 240 + k))
+    y = colors.find_where(c => c.g > 200 and c.g > c.r + 60) else continue
+    if [colors[y - 3..y], colors[y + 1..y + 5]].all(edge => edge.any(c => c.r + c.g + c.b < 250)) {
+      dashes += 1
+    }
+  }
+
+  expect dashes >= 5
+}
+
 // The colors along the flanks of the worms that have this habit, where their guts don't show.
 fn flanks(tab: BrowserTab, world: World, habit: Habit) -> List<TestColor> {
   var colors = List<TestColor>()

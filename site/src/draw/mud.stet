@@ -33,7 +33,7 @@ pub fn Face.color_at(self, at: Vec2, profiles: Grid<Profile>, stage: Stage) -> R
 
   pebbles = @pebbles_at(at, stage)
   lit = pebbles.rgb() * light(at, here, stage)
-  lit.mix(rgb(0.25, 0.9, 1), front_line(at, here, stage)).with_alpha(pebbles.a)
+  with_front_line(lit, at, here, stage).with_alpha(pebbles.a)
 }
 
 // Pebbles overlap, so a pixel shows whichever of the four nearest stands out the furthest.
@@ -71,11 +71,16 @@ fn light(at: Vec2, here: Profile, stage: Stage) -> Rgb {
   tint * (0.68 + stage.lamplight(at) * 0.2 + exp(-depth * 0.4) * 0.3)
 }
 
-// A dashed line marks the depth where the oxygen runs out.
-fn front_line(at: Vec2, here: Profile, stage: Stage) -> F32 {
-  line = stage.coverage((at.y - here.front).abs() - max(stage.pixel * 0.8, 0.18))
-  dash = smoothstep(0.3, 0.2, (fract(at.x * 0.25 - stage.time * 0.2) - 0.5).abs())
-  line * dash * smoothstep(1, 3, here.surface - here.front)
+// A dashed line marks the depth where the oxygen runs out. It lies on a dark band, so that it shows
+// against any layer.
+fn with_front_line(mud: Rgb, at: Vec2, here: Profile, stage: Stage) -> Rgb {
+  // A sharp screen has finer pixels than the line should be.
+  fineness = max(stage.pixel, -stage.view.size.y / 700)
+  from_line = (at.y - here.front).abs() - max(fineness, 0.18)
+  strength = smoothstep(1, 3, here.surface - here.front)
+  band = stage.coverage(from_line - fineness * 1.8)
+  dash = smoothstep(0.33, 0.27, (fract(at.x * 0.25 - stage.time * 0.2) - 0.5).abs())
+  mud.mix(rgb(0.002, 0.008, 0.014), band * strength).mix(rgb(0.25, 0.9, 1), stage.coverage(from_line) * dash * strength)
 }
 
 fn bedrock(at: Vec2) -> Rgb {
