@@ -28,6 +28,7 @@ pub type World {
   pub readonly level: F32 = 0,
   pub readonly time: F64 = 0.0,
   pub readonly year: Int = 0,
+  pub readonly has_been_sprinkled: Bool = false,
   brim: F32,
 }
   // No grain is dated before the sea began, or in the future.
@@ -79,13 +80,14 @@ pub fn World.sprinkle(edit self, material: Material, at: Vec2, count: Size) {
   claim if old @is_full() or (old @snow).flakes.size >= 12_000 {
     identical(self, old self)
   } else {
-    @has_let_go(old self, material, count)
+    @has_let_go(old self, material, count) and @has_been_sprinkled
   }
 
   if not @has_room() { return }
   event = @chronicle.begin_or_extend(material, @year)
   height = max(at.y, terrain.height_near(@bed, at.x) + 14)
   @snow.sprinkle(event.stuff, event.number, shading.vec2(at.x, height), count)
+  @has_been_sprinkled = true
 }
 
 pub fn World.supply_oxygen(edit self, supply: Percent) {

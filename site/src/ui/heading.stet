@@ -5,7 +5,6 @@ import ../draw/palette
 import ../oxygen { Percent }
 import ../record { Kind }
 import ../world { World }
-import ./pointer
 import ./toolbar { Swatch }
 
 data Report {
@@ -15,6 +14,7 @@ data Report {
   is_still: Bool,
   is_full: Bool,
   is_too_thick: Bool,
+  has_been_sprinkled: Bool,
 }
 
 var latest: Report? = none
@@ -29,6 +29,7 @@ fn Report.new(world: World) -> Report {
     is_still: world.is_still(),
     is_full: world.is_full(),
     is_too_thick: world.is_too_thick(),
+    has_been_sprinkled: world.has_been_sprinkled,
   }
 }
 
@@ -60,7 +61,7 @@ pub view Heading() {
       <p class="stirring">{stirring(latest.animals, latest.is_still)}</p>
       for notice in latest.notices() { <p>{notice}</p> }
     }
-    if @latest is not none and not pointer.has_ever_pressed and not toolbar.is_coring {
+    if @latest is some(latest) and not latest.has_been_sprinkled and not toolbar.is_coring {
       <p class="invitation">"Press the water to sprinkle {toolbar.material.name}."</p>
     }
     if toolbar.lens == :date {

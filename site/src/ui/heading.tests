@@ -1,5 +1,5 @@
 import test_tabs { css, wait }
-import ../page_helpers { open_sea }
+import ../page_helpers { open_sea, play_for, press_at }
 
 const too_thick = "The water is too thick for more. Let it settle."
 
@@ -27,4 +27,29 @@ test "the heading says that the water is too thick, just while it is" with test_
   tab.click("Take a core")
   wait(200ms)
   expect tab.texts(css(".true")).count(label => label >= "2,250") == 7
+}
+
+test "the heading invites the viewer to sprinkle until they have" with test_tabs {
+  set_time_limit(6m)
+  (tab, invitation) = (open_sea(), "Press the water to sprinkle ash.")
+
+  // Reading a grain, taking a core and dropping layers aren't sprinkling.
+  tab.finger_down(css("canvas"), 200.0, 400.0)
+  tab.finger_up()
+  tab.press("c")
+  press_at(tab, 200, 150)
+  tab.press("x")
+  wait(200ms)
+  tab.press("c")
+  for _ in 0..7 { tab.press("l") }
+  wait(200ms)
+
+  // Nor is a press that the thick water ignores.
+  press_at(tab, 400, 150)
+  expect tab.is_visible(too_thick) and tab.is_visible(invitation)
+
+  play_for(tab, 4s)
+  press_at(tab, 400, 150)
+  wait(200ms)
+  expect not tab.is_visible(invitation)
 }

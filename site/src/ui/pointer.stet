@@ -21,7 +21,6 @@ var heights: List<Size> = []
 // Where the pointer is in pixels, unless it has left the canvas.
 pub var pixel: Vec2? = none
 pub var is_held = false
-pub var has_ever_pressed = false
 var is_keyed = false
 var reading = Reading.off
 pub live keeps_label = @reading == :kept
@@ -70,7 +69,7 @@ fn is_on_grain(at: Vec2) -> Bool {
 
 pub fn press(event: PointerEvent, is_coring: Bool) {
   @pointers.press(event)
-  (@has_ever_pressed, @reading) = (true, :off)
+  @reading = :off
   aim_at(pixel_at(event), false)
   stop_tool()
   if event.button != 0 or @pointers.count() > 1 { return }
@@ -132,7 +131,7 @@ pub fn move_by_key(right: Int, down: Int) {
 
 pub fn press_by_key() {
   move_by_key(0, 0)
-  (@new_press, @has_ever_pressed) = (@pixel, true)
+  @new_press = @pixel
 }
 
 pub view Crosshair() {
