@@ -50,17 +50,23 @@ fn error_note(core: Core, mixups: [Mixup]) -> Text {
   "{mixups.size.with_noun("pair of events is", "pairs of events are")} swapped. {dates}"
 }
 
+// How many pixels lie between the core and each side of the window.
+fn room_beside(core: Core, camera: Camera) -> (F32, F32) {
+  left = camera.pixel_of(vec2(F32(core.left), 0)).x
+  right = camera.pixel_of(vec2(F32(core.left + core.strips.size), 0)).x
+  (left, camera.window.x - right)
+}
+
 // The panel keeps to the other side of the window from the core.
 fn is_on_left(core: Core, camera: Camera) -> Bool {
-  camera.pixel_of(vec2(F32(core.left), 0)).x > camera.window.x * 0.6
+  (left, right) = room_beside(core, camera)
+  left > camera.window.x * 0.6 or right < panel_room <= left
 }
 
 // On a phone the panel takes the whole width, so there's no getting out of its way.
 fn is_behind_panel(core: Core, camera: Camera) -> Bool {
-  right = camera.pixel_of(vec2(F32(core.left + core.strips.size), 0)).x
-  camera.window.x > widest_phone
-    and not is_on_left(core, camera)
-    and right > camera.window.x - panel_room
+  (left, right) = room_beside(core, camera)
+  camera.window.x > widest_phone and max(left, right) < panel_room
 }
 
 pub fn bring_into_view(core: Core, bed: Seabed) {

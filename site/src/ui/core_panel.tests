@@ -1,6 +1,7 @@
 import shading { Vec2 }
 import test_tabs { BrowserTab, css, wait }
 import ../grain { Stuff }
+import ../helpers
 import ../history
 import ../page_helpers { colors_down, look, mostly, open_sea, play_for, press_at }
 import ../record { unmoved }
@@ -249,14 +250,14 @@ test "on a phone, each next mix-up is brought into view" with test_tabs {
 test "on a tablet, a mix-up is brought up from the depths, and out from behind the panel"
     with test_tabs {
   set_time_limit(6m)
-  tab = open_sea(768, 1024)
+  tab = open_sea(660, 1024)
   tab.click("Take a core")
   tab.click("Zoom in")
   tab.scroll_by(css("canvas"), 0.0, 900.0)
   wait(200ms)
   tab.click("Next mix-up")
   wait(200ms)
-  expect has_cable_at(tab, 192) and tab.bounding_box(css(".core")).x > 300.0
+  expect has_cable_at(tab, 165) and tab.bounding_box(css(".core")).x > 270.0
 }
 
 // Pauses with the water too thick, so that the heading has a notice.
@@ -323,4 +324,15 @@ test "on a phone, the panel folds down to its words, and uncovers the surface" w
 
   tab.press_in("Show chart", "enter")
   expect tab.count(css(".core-chart .ring")) == 1
+}
+
+test "where the whole sea is in view, the panel takes a side that leaves the core uncovered" {
+  (width, bed) = (each(F32(844), F32(960), F32(1280)), helpers.flat_bed(1))
+  var camera = Camera()
+  camera.fit(width, 390, 200, 200)
+  for x in 0..seabed.width {
+    sample = Core(bed, Cell { x, row: 0 })
+    (left, right) = (F32(sample.left) / 384 * width, F32(sample.left + 11) / 384 * width)
+    expect if is_on_left(sample, camera) { left >= 384 } else { right <= width - 384 }
+  }
 }
