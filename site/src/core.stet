@@ -75,7 +75,12 @@ pub fn Core.new(bed: Seabed, cell: Cell) -> Core {
   columns = bed.columns[left..left + width]
   surface = columns.map(column => column.height()).max() else panic("a core has columns")
   bottom = max(min(surface - length, max(cell.row, 0) - 10), 0)
-  Core { left, bottom, surface, strips: columns.map(column => Strip(section(column.grains, bottom))) }
+  Core {
+    left,
+    bottom,
+    surface,
+    strips: columns.map(column => Strip(section(column.grains, bottom))),
+  }
 }
 
 fn section(grains: [Grain], bottom: Size) -> [Grain] {
@@ -350,19 +355,38 @@ pub fn Core.clue(self) -> Clue? {
 }
 
 fn Core.deepest_of(self, mark: Mark) -> Clue? {
-  claim if result is some(clue) { clue.is_deepest_of(mark, @strips) }
+  claim is_deepest_in(result, mark, @strips)
 
   var deepest: Clue? = none
   for column, strip in @strips {
-    for row, grain in strip.found {
-      if deepest is some(clue) and clue.row <= row { break }
-      if grain.event == mark.event and strip.apparent_year(row) == mark.apparent_year {
-        deepest = Clue { column, row, grain }
-      }
-    }
+    invariant is_deepest_in(deepest, mark, @strips[..column])
+
+    row = strip.lowest_to_date(mark) else continue
+    if deepest is some(clue) and clue.row <= row { continue }
+    deepest = Clue { column, row, grain: strip.found[row] }
   }
 
   deepest
+}
+
+spec fn is_deepest_in(found: Clue?, mark: Mark, strips: [Strip]) -> Bool {
+  match found {
+    some(clue) => clue.is_deepest_of(mark, strips)
+    none => every strip in strips {
+      every row in 0..strip.found.size { not strip.dates(mark, row) }
+    }
+  }
+}
+
+fn Strip.lowest_to_date(self, mark: Mark) -> Size? {
+  claim if result is some(row) { @dates(mark, row) }
+  claim every row in 0..(result else @found.size) { not @dates(mark, row) }
+
+  for row, grain in @found {
+    if grain.event == mark.event and @apparent_year(row) == mark.apparent_year { return row }
+  }
+
+  none
 }
 
 // Of two events that have one date, the one that was let go second counts as the later.

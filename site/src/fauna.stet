@@ -35,22 +35,23 @@ pub spec fn Fauna.takes_nothing_away(self, bed: Seabed) -> Bool {
 }
 
 // No animal of a kind that's switched off is feeding, has come any nearer or has swallowed a grain.
-pub spec fn Fauna.keeps_off_kinds_out(
-  self,
-  earlier: Fauna,
-  bed: Seabed,
-  earlier_bed: Seabed,
-) -> Bool {
-  (every k, cucumber in @cucumbers {
-    earlier.is_on(:cucumber)
-      or (cucumber.presence.has_withdrawn_since(earlier.cucumbers[k].presence)
-        and earlier_bed.guts[cucumber.gut].ends_with(bed.guts[cucumber.gut]))
-  })
-    and every k, worm in @worms {
-      earlier.is_on(worm.habit.kind)
-        or (worm.presence.has_withdrawn_since(earlier.worms[k].presence)
-          and earlier_bed.guts[worm.gut].ends_with(bed.guts[worm.gut]))
-    }
+pub spec fn Fauna.keeps_off_kinds_out(self, was: Fauna, bed: Seabed, bed_was: Seabed) -> Bool {
+  (every k in 0..cucumber_count { @keeps_cucumber_out(k, was, bed, bed_was) })
+    and every k in 0..worm_count { @keeps_worm_out(k, was, bed, bed_was) }
+}
+
+spec fn Fauna.keeps_cucumber_out(self, k: Int, was: Fauna, bed: Seabed, bed_was: Seabed) -> Bool {
+  (now, before) = (@cucumbers[k], was.cucumbers[k])
+  was.is_on(:cucumber)
+    or (now.presence.has_withdrawn_since(before.presence)
+      and bed_was.guts[before.gut].ends_with(bed.guts[before.gut]))
+}
+
+spec fn Fauna.keeps_worm_out(self, k: Int, was: Fauna, bed: Seabed, bed_was: Seabed) -> Bool {
+  (now, before) = (@worms[k], was.worms[k])
+  was.is_on(before.habit.kind)
+    or (now.presence.has_withdrawn_since(before.presence)
+      and bed_was.guts[before.gut].ends_with(bed.guts[before.gut]))
 }
 
 pub fn Fauna.new(seed: Int) -> Fauna {
@@ -116,6 +117,14 @@ pub fn Fauna.step(edit self, edit bed: Seabed, oxygen: Oxygen, seconds: F32) {
   for gut, edit digestion in @digestions { digestion.watch(bed.guts[gut], seconds) }
   for k in 0..@cucumbers.size {
     invariant identical(bed, old bed) or any j in 0..k { @cucumbers[j].presence.may_carry() }
+    invariant every gut in k..seabed.gut_count { bed.guts[gut] == (old bed).guts[gut] }
+    invariant every j, before in old @cucumbers {
+      if j < k {
+        @keeps_cucumber_out(j, old self, bed, old bed)
+      } else {
+        @cucumbers[j].presence == before.presence
+      }
+    }
 
     is_welcome =
       @welcomes(:cucumber, k, @cucumbers.size, oxygen) and not @is_overdue(@cucumbers[k].gut)
@@ -126,6 +135,14 @@ pub fn Fauna.step(edit self, edit bed: Seabed, oxygen: Oxygen, seconds: F32) {
     invariant identical(bed, old bed)
       or (any cucumber in @cucumbers { cucumber.presence.may_carry() })
       or any j in 0..k { @worms[j].presence.may_carry() }
+    invariant every gut in cucumber_count + k..seabed.gut_count {
+      bed.guts[gut] == (old bed).guts[gut]
+    }
+
+    invariant every j in 0..cucumber_count { @keeps_cucumber_out(j, old self, bed, old bed) }
+    invariant every j, before in old @worms {
+      if j < k { @keeps_worm_out(j, old self, bed, old bed) } else { identical(@worms[j], before) }
+    }
 
     kind = @worms[k].habit.kind
     is_welcome = @welcomes(kind, k, @worms.size, oxygen) and not @is_overdue(@worms[k].gut)
@@ -139,6 +156,8 @@ pub fn Fauna.step(edit self, edit bed: Seabed, oxygen: Oxygen, seconds: F32) {
 }
 
 fn Fauna.keep_cucumbers_apart(edit self) {
+  claim every k, cucumber in @cucumbers { cucumber.presence == (old @cucumbers)[k].presence }
+
   walkers =
     @cucumbers.filter(cucumber => cucumber.presence == :feeding).map(cucumber => cucumber.at.x)
   for edit cucumber in @cucumbers {
@@ -158,6 +177,15 @@ pub fn Fauna.stirring_count_of(self, kind: Kind) -> Int {
   }
 
   @worms.count(worm => worm.habit.kind == kind and worm.presence is :feeding | :emptying)
+}
+
+// The four switches' counts add up to the heading's.
+pub proof fn counts_each_animal_once(fauna: Fauna) {
+  claim fauna.stirring_count()
+    == fauna.stirring_count_of(:cucumber)
+      + fauna.stirring_count_of(:lifter)
+      + fauna.stirring_count_of(:burier)
+      + fauna.stirring_count_of(:rambler)
 }
 
 pub fn Fauna.feeding_count(self) -> Int {

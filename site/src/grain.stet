@@ -34,4 +34,4 @@ pub fn Grain.moved(self, kind: Kind, rise: Int) -> Grain {
 }
 
 // A grain in a gut, and the row where it was swallowed.
-pub data Morsel { grain: Grain, row: Int }
+pub data Morsel { grain: Grain, row: Size }

@@ -25,11 +25,12 @@ spec fn Layout.is_whole(self) -> Bool {
 pub spec fn Layout.after_swallow(self, gut: GutId, from: Cell) -> Layout {
   if not @is_whole() { return self }
   stack = @stacks[from.x]
-  if not (max(@fronts[from.x], 0) <= from.row < stack.size) { return self }
+  row = Size.of(from.row) else return self
+  if not (@fronts[from.x] <= row < stack.size) { return self }
   Layout {
     fronts: @fronts,
-    stacks: @stacks.with_item_at(from.x, stack.without(from.row)),
-    guts: @guts.with_item_at(gut, @guts[gut] + [Morsel { grain: stack[from.row], row: from.row }]),
+    stacks: @stacks.with_item_at(from.x, stack.without(row)),
+    guts: @guts.with_item_at(gut, @guts[gut] + [Morsel { grain: stack[row], row }]),
   }
 }
 
@@ -85,5 +86,10 @@ spec fn carried(grain: Grain, kind: Kind, from_row: Int, to_row: Int) -> Grain {
 }
 
 spec fn counted(tally: Tally, is_mover: Bool, rise: Int) -> Tally {
-  if is_mover { Tally { moves: tally.moves + 1, rise: tally.rise + rise } } else { tally }
+  if not is_mover { return tally }
+
+  // The code would panic sooner than overflow, so it doesn't matter what's said of that.
+  moves = Int.of(tally.moves + 1) else return tally
+  total = Int.of(tally.rise + rise) else return tally
+  Tally { moves, rise: total }
 }

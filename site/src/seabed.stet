@@ -50,6 +50,21 @@ spec fn copies(columns: [Column], guts: [List<Morsel>], grain: Grain) -> Int {
     + guts.sum(gut => gut.count(morsel => morsel.grain.as_fallen() == grain))
 }
 
+// How many grains in the bed match this one, record and all.
+pub spec fn Seabed.count_in_columns(self, grain: Grain) -> Int {
+  @columns.sum(column => column.grains.count_of(grain))
+}
+
+// How many moves by this kind there are in the records of all of the mineral grains.
+spec fn Seabed.moves_by(self, kind: Kind) -> Int {
+  @columns.sum(column => column.grains.sum(grain => mineral_moves(grain, kind)))
+    + @guts.sum(gut => gut.sum(morsel => mineral_moves(morsel.grain, kind)))
+}
+
+spec fn mineral_moves(grain: Grain, kind: Kind) -> Int {
+  if grain.is_mineral() { grain.record.of(kind).moves } else { 0 }
+}
+
 // Every grain that lacked oxygen in `earlier` is exactly where it was.
 pub spec fn Seabed.preserves(self, earlier: Seabed) -> Bool {
   every x in 0..width { @columns[x].preserves(earlier.columns[x]) }
@@ -123,6 +138,11 @@ pub fn Seabed.stir(edit self, kind: Kind, acts: [Act]) {
   claim @fallen == old @fallen
   claim if (old self).is_still() { identical(self, old self) }
 
+  // No kind is blamed for what another has done.
+  claim every other: Kind {
+    other == kind or @moves_by(other) == (old self).moves_by(other)
+  }
+
   // No grain jumps the queue. A gut loses grains only from its front, at most one for each pass,
   // and any new ones are behind those that are left.
   claim every gut, waiting in old @guts { has_kept_order(waiting, @guts[gut], passes(acts, gut)) }
@@ -168,6 +188,7 @@ spec fn has_kept_order(waiting: [Morsel], now: [Morsel], most_gone: Int) -> Bool
 fn Seabed.swallow(edit self, gut: GutId, from: Cell) {
   claim @layout() == (old self).layout().after_swallow(gut, from)
   claim @preserves(old self) and @fallen == old @fallen
+  claim every kind: Kind { @moves_by(kind) == (old self).moves_by(kind) }
   claim every other in 0..gut_count { other == gut or @guts[other] == (old @guts)[other] }
   claim if old @has_oxygen_at(from) {
     @guts[gut]
@@ -188,6 +209,10 @@ fn Seabed.pass(edit self, kind: Kind, gut: GutId, to: Cell) {
   claim @layout() == (old self).layout().after_pass(kind, gut, to)
   claim @preserves(old self) and @fallen == old @fallen
   claim every other in 0..gut_count { other == gut or @guts[other] == (old @guts)[other] }
+  claim every other: Kind {
+    other == kind or @moves_by(other) == (old self).moves_by(other)
+  }
+
   claim if waiting.size > 0 and old @has_room_at(to) {
     @guts[gut] == waiting[1..]
       and if waiting[0].grain.is_mineral() {
@@ -211,6 +236,9 @@ pub fn Seabed.crumble(edit self, from: Cell, to: Cell) {
   claim @layout() == (old self).layout().after_shove(none, from, to)
   claim @preserves(old self) and @fallen == old @fallen and @guts == old @guts
   claim if (old self).is_still() { identical(self, old self) }
+  claim every grain: Grain {
+    @count_in_columns(grain) == (old self).count_in_columns(grain)
+  }
 
   @shove(none, from, to)
 }
@@ -218,6 +246,9 @@ pub fn Seabed.crumble(edit self, from: Cell, to: Cell) {
 fn Seabed.shove(edit self, pusher: Kind?, from: Cell, to: Cell) {
   claim @layout() == (old self).layout().after_shove(pusher, from, to)
   claim @preserves(old self) and @fallen == old @fallen and @guts == old @guts
+  claim every other: Kind {
+    other == pusher or @moves_by(other) == (old self).moves_by(other)
+  }
 
   if not @has_oxygen_at(from) or not @has_room_at(to) { return }
   var grain = @columns[from.x].dig_out(from.row)

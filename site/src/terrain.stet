@@ -1,5 +1,6 @@
 // The lie of the land. Places are measured in cells, with y running up from the bedrock.
 import shading { Vec2 }
+import ./grain { Grain }
 import ./seabed { Cell, ColumnId, Seabed, width }
 
 // A loose grain rolls to a column this near, if that's at least two rows lower.
@@ -59,6 +60,11 @@ pub fn landing_cell(bed: Seabed, x: F32) -> Cell { bed.above(resting_place(bed, 
 pub fn slump(edit bed: Seabed) {
   claim bed.preserves(old bed) and bed.fallen == (old bed).fallen and bed.guts == (old bed).guts
   claim if (old bed).is_still() { identical(bed, old bed) }
+
+  // No record changes, since that's nobody's doing.
+  claim every grain: Grain {
+    bed.count_in_columns(grain) == (old bed).count_in_columns(grain)
+  }
 
   for x in 0..width {
     if downhill(bed, x) is some(lower) { bed.crumble(bed.top(x), bed.above(lower)) }

@@ -181,6 +181,10 @@ pub fn World.step(edit self, seconds: F32) {
   // Every grain that lands comes out of the water, even the everyday mud.
   claim never uses Seabed.settle except [Snow.sink]
 
+  // Only the animals add to a record, and all that they do is put down to them.
+  claim never uses Seabed.stir except [Fauna.step]
+  claim never uses Seabed.crumble except [terrain.slump]
+
   // A grain of ash, shell or food lands if and only if a flake just like it leaves the water.
   claim every grain: Grain {
     if grain.event is not none and grain.year == old @year {

@@ -80,7 +80,9 @@ fn with_front_line(mud: Rgb, at: Vec2, here: Profile, stage: Stage) -> Rgb {
   strength = smoothstep(1, 3, here.surface - here.front)
   band = stage.coverage(from_line - fineness * 1.8)
   dash = smoothstep(0.33, 0.27, (fract(at.x * 0.25 - stage.time * 0.2) - 0.5).abs())
-  mud.mix(rgb(0.002, 0.008, 0.014), band * strength).mix(rgb(0.25, 0.9, 1), stage.coverage(from_line) * dash * strength)
+  mud
+    .mix(rgb(0.002, 0.008, 0.014), band * strength)
+    .mix(rgb(0.25, 0.9, 1), stage.coverage(from_line) * dash * strength)
 }
 
 fn bedrock(at: Vec2) -> Rgb {
