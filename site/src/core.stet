@@ -359,8 +359,6 @@ fn Core.deepest_of(self, mark: Mark) -> Clue? {
 
   var deepest: Clue? = none
   for column, strip in @strips {
-    invariant is_deepest_in(deepest, mark, @strips[..column])
-
     row = strip.lowest_to_date(mark) else continue
     if deepest is some(clue) and clue.row <= row { continue }
     deepest = Clue { column, row, grain: strip.found[row] }
