@@ -127,7 +127,7 @@ main {
 .core .error, .core .unlabeled { color: #b5d6de; font-size: 13px; }
 .core .error { min-height: 2lh; }
 
-.core-chart { min-height: 230px; user-select: none; }
+.core-chart { min-height: 280px; user-select: none; }
 .core-chart .grains { fill: currentColor; shape-rendering: crispEdges; }
 .core-chart .tie { fill: none; stroke: currentColor; stroke-width: 1; opacity: 0.7; }
 .core-chart .tie.mixed-up { stroke-width: 2.5; opacity: 1; }
@@ -164,9 +164,8 @@ main {
   .core, .core.on-left { grid-area: left / left / left / right; width: auto; max-height: calc(100% - 36px); }
   .core.folded { align-self: end; max-height: 100%; }
   .core .hint, .core h2 { display: none; }
-  .core-chart { min-height: 280px; }
 
   /* Its buttons share one row. */
   .core header { position: absolute; top: 6px; right: 6px; height: 44px; }
-  .core .search { order: -1; min-height: 44px; margin: -4px 116px 0 0; }
+  .core .search { order: -1; min-height: 44px; margin: -4px 128px 0 0; }
 }
