@@ -1,18 +1,22 @@
 # Who Stirred the Seabed
 
 Ocean mud is a calendar that animals keep stirring. This is a cutaway of the deep seafloor, drawn by
-WebGPU, in which every grain remembers when it fell. Sea cucumbers swallow the surface, and three
-kinds of worm carry grains up, down and sideways. Ten years pass each second.
+WebGPU, in which every grain remembers when it fell and who has moved it. There are four kinds of
+animal, in this order: sea cucumbers, which swallow the surface, and orange, green and pink worms,
+which carry grains up, down and sideways. Ten years pass each second.
 
 - **Sprinkle** ash, shell or food by pressing the water, or **drop a layer** over the whole bed.
   Food draws more animals, and a heap of it rots and uses up the oxygen beneath it.
 - **Cut off the oxygen.** The animals empty their guts and swim away, and fine stripes build up.
   Restore it, and they come back to stir whatever isn't yet buried out of reach.
 - **Take a core** anywhere. It's shown as it was found, beside the same grains in the order they
-  fell, and lines cross where a geologist would get two events the wrong way round.
-- Point at a grain or touch it to read its date, or **color by date** to see every burrow. Scroll down
-  into the past, and zoom in to watch grains pass through the animals. Press `?` for the keys.
-  Shift and the arrows aim a crosshair, and `x` presses there.
+  fell, and lines cross where a geologist would get two events the wrong way round. The chart rings
+  the grain that misled her, and the panel names the culprit. **Next mix-up** finds another.
+- **Switch off** any kind of animal, to see what the others do without it.
+- Point at a grain or touch it to read its date and its moves. **Color by date** to see every burrow,
+  or **by who stirred** to see whose it is. Scroll down into the past, and zoom in to watch grains
+  pass through the animals. Press `?` for the keys. Shift and the arrows aim a crosshair, and `x`
+  presses there.
 
 To run it, you need a browser that has WebGPU.
 
@@ -38,14 +42,27 @@ panics, or that its loops end.
 - **A drop is ignored just when the heading has a notice to give.** Its words, and that it's shown,
   are only tested.
 
+**Records**
+- **A grain's record has every move that an animal has made of it, and no other.** It has each kind's
+  number of moves, their sum in rows, and the kind that was last. A grain lands with none. A
+  swallowing is one move, counted when the grain comes out, from the row where it was swallowed. So
+  is a push that ends in another cell. Rolling, crumbling and shifting change no record.
+- **What's done in one kind's name never changes another's count of moves.** That each animal acts in
+  the name of its own kind is only tested.
+
 **Animals**
-- **A gut passes grains in the order it swallowed them.** A mineral grain comes out as it went in,
-  and only food is digested. Any list of acts does just what the plain model in layout.stet says.
+- **A gut passes grains in the order it swallowed them.** A mineral grain comes out with its date
+  and color, and only food is digested. Any list of acts does just what the plain model in
+  layout.stet says.
 - **No animal swims off with a grain.** Each has a gut of its own, which is empty whenever it's
   swimming or away. That it ever finishes emptying is only tested.
 - **When no animal is counted as stirring,** none has touched the bed in that step, or holds a grain.
 - **Nothing is dug from a cell that lacks oxygen, or pushed into one.** After each step of the
-  world, every grain that had no oxygen is still in the same cell.
+  world, every grain that had no oxygen is still in the same cell, with the same record.
+- **A kind that's switched off takes no grain from the bed, and none away with it.** From the next
+  step, its animals neither swallow nor push, and only put back what they have. None of them comes
+  back, whatever the food and oxygen, until it's switched on. The four kinds' counts add up to the
+  heading's.
 
 The animals only read the bed, and ask it for each change. So a new animal can't lose a grain,
 reorder a gut or dig where there's no oxygen.
@@ -79,6 +96,14 @@ reorder a gut or dig where there's no oxygen.
   the same age but aren't, or that fell in one year but don't look it, are a misreading too.
 - **Twelve events at most are chosen for a label:** the two that the verdict names, the one that fell
   last, and then the thickest, with ties going to the later fall. None goes without while there's room.
+- **A grain is picked for the ring just when the verdict names two events.** It dates the one that
+  looks too old, and is the lowest that does, and then the leftmost. That there is such a grain is
+  checked on every call.
+- **The culprit has moved that grain furthest down in all,** with ties going to the first kind. There's
+  none just when no kind's total is downward.
+- **The next mix-up is the first core from the surface that has a swapped pair and shares no column
+  with the present one,** going right and then round from the left wall. None is found just when
+  there's none.
 
 ### Only tested
 - That the animals do stir, each in its own way, and that a swallowed grain comes out within 800
@@ -87,6 +112,10 @@ reorder a gut or dig where there's no oxygen.
 - How far a front lies under its own column's top. Bumps and new mounds add to the 32 rows. The most
   that has been seen in a whole basin's life is 42, which is what the test allows.
 - That cutting off the oxygen does empty every gut and send every animal away, and that they return.
+- That a kind that's switched off does leave, that no others come in its place, and that it returns
+  when it's switched on, even while it's leaving.
+- That the view shows the next mix-up, and that the core's panel never covers the heading, the zoom
+  buttons or the toolbar.
 - That what's sprinkled sinks and lands under the place where it was thrown, where grains roll to,
   and the stripes of the everyday mud.
 - That layers and the everyday mud begin in the water over a bed of any shape, and that the view can
@@ -99,31 +128,24 @@ reorder a gut or dig where there's no oxygen.
   that the heading, the label, the panel, the chart and the picture show what the rules worked out.
   So it's only tested that the heading waits for a still sea to say that every stripe is kept. Its
   tests read the text, and look in the picture for each kind of thing. They use a software GPU, so
-  the frame rate on a real one hasn't been measured.
-
-### Who stirred
-The four kinds are, in order, sea cucumbers, and orange, green and pink worms.
-- **A grain's record has every move that an animal has made of it, and no other:** how many times
-  each kind has moved it, by how many rows in all, and which kind was last. A swallowing is one move,
-  counted when the grain comes out, from the row where it was swallowed. So is a push into another
-  cell. Rolling, crumbling and shifting are nobody's moves.
-- A swallowed mineral grain still comes out with its date and color, and a grain without oxygen keeps
-  its place and its record.
-- When the verdict names two events, the chart rings the grain that dates the one that looks too old:
-  the lowest of several, and then the leftmost. The culprit is the kind that has moved it furthest
-  down in all, with ties going to the first. If none has moved it down, no animal is to blame.
-- "Next mix-up" takes the first core from the surface that has a swapped pair and shares no column
-  with the present one, going right and then round from the left wall. With none, the core stays.
-- **A kind that's switched off takes no grain from the bed, and none away with it.** It empties its
-  guts and leaves, and no others come in its place. Switched on, it returns as food and oxygen allow.
-- The core's panel never covers the heading or the zoom buttons.
-- The heading invites the viewer to sprinkle until they have.
+  the frame rate on a real one hasn't been measured. That the heading can be read over a bright
+  layer has only been seen in pictures.
 
 ### Choices that the brief left open
 - The geologist gives each row of a core the date that it would have if the core's grains were in
   order, column by column. She dates an event by its deepest grain, which is the one whose row has
   the earliest date, and its true date is that of its oldest grain in the core. Of two with one
   true date, the one that was let go second is the later fall. Taking a core leaves the bed as it was.
+- When two events share one of their dates and not the other, the one that the verdict names first
+  counts as looking too old, and has a culprit. But they aren't a swapped pair, so "Next mix-up"
+  passes them by. "No other place has a mix-up" stays until the next core or search.
+- The view moves for the next mix-up when the core's top is out of the window or behind the panel,
+  or isn't between a fifth and a half of the way down. It keeps its zoom.
+- The chart's depth is counted from the top of the core's highest column, even if the core starts
+  lower. The panel starts unfolded, and stays as it was left. On a phone, it leaves a strip of the bed
+  to press, and folding it uncovers the surface.
+- "Color by who stirred" shows sea cucumbers as yellow, since there are pink worms. A grain in a gut
+  has the color of its last finished move.
 - The chart draws a line for every event that she notices, and the panel says how many have no label.
 - The reach follows the surface, as in a real seabed. So when the animals level a mound or eat a heap
   of food, they can get at mud that lay too deep before.
@@ -143,18 +165,21 @@ The four kinds are, in order, sea cucumbers, and orange, green and pink worms.
 - A finger uses the tool when it lifts, or after a fifth of a second, so a pinch sprinkles nothing.
 - Unless the corer is chosen, a touch that begins on a grain only reads, wherever it's dragged. When
   it lifts, the label keeps that grain until the next touch of the sea, or until the mouse or the
-  crosshair points at the sea. If an animal moves the grain, the label stops saying how safe it is.
+  crosshair points at the sea. Once the grain has moved or shifted, the label stops saying how safe
+  it is and who has moved it, since either could be false.
+- The invitation to sprinkle goes once a handful has been let go. A layer, a core or an ignored press
+  doesn't count. It's hidden while the corer is chosen.
 
 ## The code
 It's all in site/src.
 
 | Where | What |
 |-|-|
-| seabed, column, grain | The grains, and the only ways to move them. Start here. |
+| seabed, column, grain, record | The grains, and the only ways to move them. Start here. |
 | layout | A plain model of those moves, which only the proofs use |
 | stream, snow, terrain, oxygen | Pouring, sinking, rolling, and how deep the oxygen reaches |
 | worm, cucumber, presence, digestion, fauna | The animals |
-| core | The geologist |
+| core, survey | The geologist, and her search for a mix-up |
 | world, chronicle, history, nature | Time, and the events in it |
 | camera, draw/ | The view and the shaders. There are no images. |
 | app, ui/ | The page |
@@ -163,3 +188,4 @@ The page uses Stet's look, icons, tooltips, dialog, shortcuts, gestures and zoom
 extra/zoomable's frame, which takes every drag for panning and scales a finished picture, since here
 a drag sprinkles and the grains are drawn afresh at each zoom. A grain's label isn't a tooltip,
 because those belong to an element. The core is a chart and not a table, so it has no data_table.
+The switches are the browser's own, as the look advises.
