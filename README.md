@@ -12,6 +12,8 @@ which carry grains up, down and sideways. Ten years pass each second.
 - **Take a core** anywhere. It's shown as it was found, beside the same grains in the order they
   fell, and lines cross where a geologist would get two events the wrong way round. The chart rings
   the grain that misled her, and the panel names the culprit. **Next mix-up** finds another.
+- **Stir** the mud yourself, with a press or a drag, and see what she makes of that. The stick stops
+  at the dashed line, where the oxygen runs out.
 - **Switch off** any kind of animal, to see what the others do without it.
 - Point at a grain or touch it to read its date and its moves. **Color by date** to see every burrow,
   or **by who stirred** to see whose it is. Scroll down into the past, and zoom in to watch grains
@@ -24,7 +26,24 @@ To run it, you need a browser that has WebGPU.
     stet prove    # proves the claims
     stet test     # runs the tests, some of them in Chromium
 
+## An open question
+**Should the stick reach mud that has no oxygen?** Its ticket says that the grains in the ring trade
+places, and the brief says that layers below the animals' reach stay exactly as they were left. The
+ticket doesn't lift that rule, and all of its cases lie above the dashed line. So the rule stands:
+the stick leaves such grains alone, and the heading says why. That means that the crisp stripes of
+an airless age can't be stirred, unless the oxygen comes back while they're still near the top.
+
 ## The rules
+
+### Being added
+- Stirring only rearranges grains. Each keeps its date, color and record, and every column keeps its
+  height. It moves no grain that the ring hasn't passed over, and none that lacks oxygen.
+- The ring takes in each cell whose middle is within 5 cells of the middle of the cell pointed at.
+  A press or `x` shuffles its grains once, and a drag does so at each cell of its path, paused or not.
+- A finger stirs instead of reading, and a pinch stirs nothing.
+- The stick, the corer and the materials put each other away. The toolbar is no taller on a phone.
+- "Next mix-up" stays under the mouse, and the view moves to show each core. On a phone held
+  sideways, the button shows with the verdict and the culprit.
 
 ### Proved
 These hold for any world, of any age, whenever a call returns. It isn't proved that the code never
