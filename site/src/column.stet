@@ -55,6 +55,15 @@ pub fn Column.push_in(edit self, row: Int, grain: Grain) {
   @grains.insert(row, grain)
 }
 
+// Returns the grain that was there.
+pub fn Column.exchange(edit self, row: Int, grain: Grain) -> Grain {
+  proved require @has_oxygen_at(row)
+  claim result == (old @grains)[row] and @grains == (old @grains).with_item_at(row, grain)
+  claim @preserves(old self)
+
+  replace(edit @grains[row], grain)
+}
+
 // Oxygen spreads slowly, so the front moves by one row at most.
 pub fn Column.move_front_toward(edit self, row: Int) {
   claim @grains == old @grains

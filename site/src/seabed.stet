@@ -70,6 +70,14 @@ pub spec fn Seabed.preserves(self, earlier: Seabed) -> Bool {
   every x in 0..width { @columns[x].preserves(earlier.columns[x]) }
 }
 
+// The bed has the grains that `earlier` had, records and all, and no column's height has changed.
+pub spec fn Seabed.rearranges(self, earlier: Seabed) -> Bool {
+  (every grain: Grain { @count_in_columns(grain) == earlier.count_in_columns(grain) })
+    and (every x in 0..width { @columns[x].height() == earlier.columns[x].height() })
+    and @guts == earlier.guts
+    and @fallen == earlier.fallen
+}
+
 // No grain has oxygen, and none is inside an animal.
 pub fn Seabed.is_still(self) -> Bool {
   @columns.all(column => column.front == column.height()) and @guts.all(gut => gut.is_empty())
@@ -128,6 +136,20 @@ pub fn Seabed.move_front_toward(edit self, cell: Cell) {
   }
 
   @columns[cell.x].move_front_toward(cell.row)
+}
+
+// Two grains trade places. That's no animal's doing, so it adds to neither record.
+pub fn Seabed.trade(edit self, one: Cell, other: Cell) {
+  proved require @has_oxygen_at(one) and @has_oxygen_at(other)
+  claim @rearranges(old self) and @preserves(old self)
+  claim every cell: Cell {
+    @grain_at(cell)
+      == (old self).grain_at(if cell == one { other } else if cell == other { one } else { cell })
+  }
+
+  grain = @columns[one.x].grains[one.row]
+  displaced = @columns[other.x].exchange(other.row, grain)
+  _ = @columns[one.x].exchange(one.row, displaced)
 }
 
 // Carries out each act of an animal of this kind in turn, apart from those that need a cell that

@@ -7,6 +7,7 @@ import ./oxygen { Oxygen, Percent }
 import ./record { Kind }
 import ./seabed { Cell, Seabed }
 import ./snow { Snow, flakes_like }
+import ./stick { Stick }
 import ./terrain
 
 pub const years_per_second = 10
@@ -29,6 +30,7 @@ pub type World {
   pub readonly time: F64 = 0.0,
   pub readonly year: Int = 0,
   pub readonly has_been_sprinkled: Bool = false,
+  stick: Stick,
   brim: F32,
 }
   // No grain is dated before the sea began, or in the future.
@@ -37,13 +39,12 @@ pub type World {
   }
   // No animal swims off with a grain.
   claim @fauna.takes_nothing_away(@bed)
-  // Nothing that the viewer does touches the bed or the calendar. Only time does.
-  claim every pub method except [step, pass_years] {
-    identical(@bed, old @bed) and @year == old @year
-  }
+  // Nothing that the viewer does touches the calendar, and only stirring touches the bed.
+  claim every pub method except [step, pass_years] { @year == old @year }
+  claim every pub method except [step, pass_years, stir] { identical(@bed, old @bed) }
 
 pub fn World.new(seed: Int, brim: F32 = basin_rows) -> World {
-  World { bed: Seabed(), snow: Snow(seed), oxygen: Oxygen(), fauna: Fauna(seed), brim }
+  World { bed: Seabed(), snow: Snow(seed), oxygen: Oxygen(), fauna: Fauna(seed), stick: Stick(seed), brim }
 }
 
 // Nothing more falls into a full basin, though the animals carry on.
@@ -88,6 +89,24 @@ pub fn World.sprinkle(edit self, material: Material, at: Vec2, count: Size) {
   height = max(at.y, terrain.height_near(@bed, at.x) + 14)
   @snow.sprinkle(event.stuff, event.number, shading.vec2(at.x, height), count)
   @has_been_sprinkled = true
+}
+
+// The ring is put on each cell of the path in turn.
+pub fn World.stir(edit self, path: [Cell]) {
+  claim @bed.rearranges(old @bed)
+
+  // It moves no grain that the ring hasn't passed over, and none that lacks oxygen.
+  claim every cell: Cell {
+    (any middle in path { stick.is_in_ring(cell, middle) })
+      or @bed.grain_at(cell) == (old @bed).grain_at(cell)
+  }
+
+  claim @bed.preserves(old @bed)
+
+  // The water, the animals and the clock are left alone.
+  claim identical(self, World { ..old self, bed: @bed, stick: @stick })
+
+  for middle in path { @stick.stir(edit @bed, middle) }
 }
 
 pub fn World.supply_oxygen(edit self, supply: Percent) {
@@ -184,6 +203,7 @@ pub fn World.step(edit self, seconds: F32) {
   // Only the animals add to a record, and all that they do is put down to them.
   claim never uses Seabed.stir except [Fauna.step]
   claim never uses Seabed.crumble except [terrain.slump]
+  claim never uses Seabed.trade
 
   // A grain of ash, shell or food lands if and only if a flake just like it leaves the water.
   claim every grain: Grain {
