@@ -53,6 +53,18 @@ main {
   pointer-events: none;
 }
 
+/* The stick's ring. Its inner edge runs through the middles of the furthest cells that it takes in. */
+.stick {
+  position: fixed;
+  box-sizing: content-box;
+  aspect-ratio: 1;
+  translate: -50% -50%;
+  border: 2px solid white;
+  border-radius: 50%;
+  box-shadow: 0 0 0 1.5px #06121b;
+  pointer-events: none;
+}
+
 /* It slides left as the pointer goes right, so it's always inside the window. */
 .label { position: fixed; display: grid; padding: 6px 10px; translate: calc(-1 * var(--across)) calc(-100% - 16px); white-space: nowrap; pointer-events: none; }
 .label.below { translate: calc(-1 * var(--across)) min(24px, 100dvh - var(--above) - 100%); }
@@ -62,7 +74,7 @@ main {
 .toolbar {
   grid-area: toolbar;
   justify-self: center;
-  max-width: min(980px, 100%);
+  max-width: min(1080px, 100%);
   padding: 8px 12px;
   display: flex;
   flex-wrap: wrap;
@@ -147,17 +159,21 @@ main {
   .animals input { justify-self: end; }
 }
 
-@media (max-width: 640px) {
-  main { padding: 8px; }
-  .heading { padding: 3px 10px 6px; }
-  .heading h1 { font-size: 20px; }
-  .heading, .toolbar, .core button, .toolbar button, .oxygen label { font-size: 14px; }
+@media (max-width: 860px) {
+  .toolbar, .toolbar button, .oxygen label { font-size: 14px; }
   .toolbar { padding: 6px; gap: 4px 6px; }
   .oxygen input { width: clamp(56px, 100vw - 300px, 96px); }
   .oxygen button { min-width: 68px; }
   .group, .oxygen label { gap: 4px; }
-  .animals { flex-basis: 100%; justify-content: space-around; gap: 2px; }
   .toolbar button { padding-inline: 8px; }
+}
+
+@media (max-width: 640px) {
+  main { padding: 8px; }
+  .heading { padding: 3px 10px 6px; }
+  .heading h1 { font-size: 20px; }
+  .heading, .core button { font-size: 14px; }
+  .animals { flex-basis: 100%; justify-content: space-around; gap: 2px; }
 
   /* The reading covers the water, and leaves a strip of the bed to press. Folded, it sinks to the
      toolbar, and uncovers the surface. */

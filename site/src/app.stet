@@ -8,6 +8,7 @@ import ./ui/keys
 import ./ui/label { GrainLabel }
 import ./ui/pointer { Crosshair }
 import ./ui/sea { Sea }
+import ./ui/stirring { Ring }
 import ./ui/toolbar { Toolbar }
 
 view Page() {
@@ -16,8 +17,9 @@ view Page() {
     <Heading/>
     <Crosshair/>
     <GrainLabel/>
-    if toolbar.is_coring and coring.sample is some(sample) {
-      <CorePanel core={sample} on.close={toolbar.switch_coring()}/>
+    <Ring/>
+    if toolbar.tool == :corer and coring.sample is some(sample) {
+      <CorePanel core={sample} on.close={toolbar.switch_tool(:corer)}/>
     }
     <Toolbar/>
     <Guide/>

@@ -61,7 +61,7 @@ pub view Heading() {
       <p class="stirring">{stirring(latest.animals, latest.is_still)}</p>
       for notice in latest.notices() { <p>{notice}</p> }
     }
-    if @latest is some(latest) and not latest.has_been_sprinkled and not toolbar.is_coring {
+    if @latest is some(latest) and not latest.has_been_sprinkled and toolbar.tool == :sprinkler {
       <p class="invitation">"Press the water to sprinkle {toolbar.material.name}."</p>
     }
     if toolbar.lens == :date {

@@ -8,14 +8,14 @@ import ./animals
 import ./coring
 import ./guide
 import ./pointer
-import ./toolbar
+import ./toolbar { Tool }
 
 pub type Shortcut =
   | choose(Material)
   | animals(Kind)
   | drop_layer
   | oxygen
-  | core
+  | tool(Tool)
   | next_mixup
   | lens(Lens)
   | pause
@@ -34,7 +34,8 @@ pub const commands: List<Command<Shortcut>> = [
   Command { id: :animals(:rambler), label: "Pink worms on or off", keys: "7" },
   Command { id: :drop_layer, label: "Drop a layer", keys: "l" },
   Command { id: :oxygen, label: "Cut off or restore the oxygen", keys: "o" },
-  Command { id: :core, label: "Take a core", keys: "c" },
+  Command { id: :tool(:stick), label: "Stir", keys: "s" },
+  Command { id: :tool(:corer), label: "Take a core", keys: "c" },
   Command { id: :next_mixup, label: "Next mix-up", keys: "n" },
   Command { id: :lens(:date), label: "Color by date", keys: "d" },
   Command { id: :lens(:stirrer), label: "Color by who stirred", keys: "w" },
@@ -45,7 +46,7 @@ pub const commands: List<Command<Shortcut>> = [
   Command { id: :aim(1, 0), label: "Aim right", keys: "shift+right" },
   Command { id: :aim(0, -1), label: "Aim up", keys: "shift+up" },
   Command { id: :aim(0, 1), label: "Aim down", keys: "shift+down" },
-  Command { id: :use_tool, label: "Sprinkle or core there", keys: "x" },
+  Command { id: :use_tool, label: "Sprinkle, stir or core there", keys: "x" },
 ]
 
 var listener = Listener()
@@ -68,7 +69,7 @@ fn run(shortcut: Shortcut) {
     :animals(kind) => animals.switch(kind)
     :drop_layer => toolbar.drop_layer()
     :oxygen => toolbar.switch_oxygen()
-    :core => toolbar.switch_coring()
+    :tool(tool) => toolbar.switch_tool(tool)
     :next_mixup => coring.ask_for_mixup()
     :lens(lens) => toolbar.switch_lens(lens)
     :pause => toolbar.switch_pause()

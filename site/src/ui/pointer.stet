@@ -6,6 +6,8 @@ import extra/gestures { Motion, Pointers }
 import ../camera { Camera }
 import ../terrain
 import ../world { World }
+import ./stirring
+import ./toolbar
 
 // How many pixels a key moves the crosshair.
 const key_step: F32 = 10
@@ -60,22 +62,23 @@ fn aim_at(at: Vec2, is_by_key: Bool) {
   if @reading != :following { @reading = :off }
 }
 
-fn pixel_at(event: PointerEvent) -> Vec2 { vec2(F32(event.x), F32(event.y)) }
+pub fn pixel_at(event: PointerEvent) -> Vec2 { vec2(F32(event.x), F32(event.y)) }
 
 fn is_on_grain(at: Vec2) -> Bool {
   cell = terrain.cell_at(@camera.place_under(at))
   @heights.get(cell.x) is some(height) and 0 <= cell.row < height
 }
 
-pub fn press(event: PointerEvent, is_coring: Bool) {
+pub fn press(event: PointerEvent) {
   @pointers.press(event)
   @reading = :off
   aim_at(pixel_at(event), false)
   stop_tool()
   if event.button != 0 or @pointers.count() > 1 { return }
   if not event.touch {
+    stirring.begin_drag(event.id, pixel_at(event))
     start_tool()
-  } else if not is_coring and is_on_grain(pixel_at(event)) {
+  } else if toolbar.tool != :corer and is_on_grain(pixel_at(event)) {
     @reading = :following
   } else {
     wait_for_second_finger()
@@ -90,15 +93,20 @@ action wait_for_second_finger() {
   start_tool()
 }
 
-fn start_tool() { (@is_held, @new_press) = (true, @pixel) }
+fn start_tool() {
+  @is_held = true
+  if not toolbar.is_stirring { @new_press = @pixel }
+}
 
 fn stop_tool() {
   wait_for_second_finger.stop()
+  stirring.end_drag()
   @is_held = false
 }
 
 pub fn move(event: PointerEvent) {
   aim_at(pixel_at(event), false)
+  stirring.follow(event)
   is_busy = @is_held or wait_for_second_finger.running or @reading == :following
   if @pointers.move(event) is some(motion) and not is_busy { move_view(motion) }
 }
@@ -131,7 +139,11 @@ pub fn move_by_key(right: Int, down: Int) {
 
 pub fn press_by_key() {
   move_by_key(0, 0)
-  @new_press = @pixel
+  if toolbar.is_stirring and @pixel is some(pixel) {
+    stirring.stir_at(pixel)
+  } else {
+    @new_press = @pixel
+  }
 }
 
 pub view Crosshair() {

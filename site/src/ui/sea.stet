@@ -2,6 +2,7 @@
 import browser
 import gpu
 import graphics
+import shading { Vec2 }
 import extra/gestures
 import extra/zoomable/buttons { Buttons }
 import ../camera
@@ -17,6 +18,7 @@ import ./coring
 import ./heading
 import ./label
 import ./pointer
+import ./stirring
 import ./toolbar
 
 // A press lets go of a handful at once, and then a steady stream for as long as it's held.
@@ -69,17 +71,19 @@ fn obey(edit world: World, seconds: F32) {
   world.supply_oxygen(toolbar.supply)
   for k, kind in Kind.all { world.switch_animals(kind, animals.switches[k]) }
   for material in toolbar.take_layers() { world.drop_layer(material) }
+  world.stir(stirring.take_path())
 
-  if toolbar.is_coring {
-    work_corer(world, seconds)
-  } else {
-    coring.put_away()
-    sprinkle(edit world, seconds)
+  if toolbar.tool != :corer { coring.put_away() }
+  press = pointer.take_press()
+  match toolbar.tool {
+    :sprinkler => sprinkle(edit world, press, seconds)
+    :corer => work_corer(world, press, seconds)
+    :stick => {}
   }
 }
 
-fn sprinkle(edit world: World, seconds: F32) {
-  if pointer.take_press() is some(pixel) {
+fn sprinkle(edit world: World, press: Vec2?, seconds: F32) {
+  if press is some(pixel) {
     world.sprinkle(toolbar.material, pointer.camera.place_under(pixel), handful)
   }
 
@@ -89,9 +93,9 @@ fn sprinkle(edit world: World, seconds: F32) {
 }
 
 // The first core comes from the middle of the view, and a press or a drag takes another.
-fn work_corer(world: World, seconds: F32) {
+fn work_corer(world: World, press: Vec2?, seconds: F32) {
   coring.lower_tube(seconds)
-  var aim = pointer.take_press()
+  var aim = press
   if pointer.is_held { aim = pointer.pixel }
   if aim is none and coring.sample is none { aim = pointer.camera.window / 2 }
   if aim is some(pixel) { coring.take_at(world.bed, pointer.camera.place_under(pixel)) }
@@ -105,7 +109,7 @@ pub view Sea() {
     role="img"
     aria-label="A cutaway of the deep seabed, where sea cucumbers and worms stir layers of sediment"
     on.mount={@screen = element}
-    on.pointerdown={pointer.press(event, toolbar.is_coring)}
+    on.pointerdown={pointer.press(event)}
     on.pointermove={pointer.move(event)}
     on.pointerup={pointer.release(event)}
     on.pointercancel={pointer.cancel(event)}

@@ -8,22 +8,28 @@ import ./guide
 
 const fast_pace = 5
 
+pub type Tool = sprinkler | corer | stick
+
 pub var material = Material.ash
-pub var is_coring = false
+pub var tool = Tool.sprinkler
 pub var supply: Percent = 100
 pub var is_paused = Window.matches_media("(prefers-reduced-motion: reduce)")
 var is_fast = false
 pub var lens = Lens.color
 var layers_asked_for: List<Material> = []
 
+pub live is_stirring = @tool == :stick
+
 // How many seconds pass in the sea for each real one.
 pub live pace: Size = if @is_paused { 0 } else if @is_fast { fast_pace } else { 1 }
 
 pub fn take_layers() -> List<Material> { replace(edit @layers_asked_for, []) }
 
-pub fn choose(choice: Material) { (@material, @is_coring) = (choice, false) }
+pub fn choose(choice: Material) { (@material, @tool) = (choice, :sprinkler) }
 
-pub fn switch_coring() { @is_coring = not @is_coring }
+pub fn switch_tool(choice: Tool) {
+  @tool = if @tool == choice { :sprinkler } else { choice }
+}
 
 pub fn switch_lens(choice: Lens) {
   @lens = if @lens == choice { :color } else { choice }
@@ -44,7 +50,7 @@ pub view Toolbar() {
     <div class="group">
       <div class="segmented" role="group" aria-label="Tool">
         for choice in Material.all {
-          <button aria-pressed={@material == choice and not @is_coring} on.click={choose(choice)}>
+          <button aria-pressed={@material == choice and @tool == :sprinkler} on.click={choose(choice)}>
             <span class="swatch swatch-{choice.name}"></span>
             {choice.label}
           </button>
@@ -56,9 +62,13 @@ pub view Toolbar() {
       </button>
     </div>
     <OxygenControls/>
-    <button class="toggle" aria-pressed={@is_coring} on.click={switch_coring()}>
+    <button class="toggle" aria-pressed={@tool == :corer} on.click={switch_tool(:corer)}>
       <Icon name={icons.test_tube}/>
       "Take a core"
+    </button>
+    <button class="toggle" aria-pressed={@is_stirring} on.click={switch_tool(:stick)}>
+      <Icon name={icons.tornado}/>
+      "Stir"
     </button>
     <div class="group">
       <Toggle label="Color by date" is_on={@lens == :date} on.switch={switch_lens(:date)}>

@@ -1,0 +1,64 @@
+// The stick's ring, and the path that the viewer has dragged it along.
+import browser
+import shading { Vec2, vec2 }
+import ../seabed { Cell }
+import ../stick
+import ../terrain
+import ./pointer
+import ./toolbar
+
+// `pixel` is where the drag has got to. It isn't a cell, since the view may move under it, and the
+// ring doesn't pass over what the view skips.
+data Drag { pointer_id: Int, pixel: Vec2 }
+
+var drag: Drag? = none
+
+// Every cell that the ring has been on since the last frame, while it was pressed.
+var path: List<Cell> = []
+
+pub fn take_path() -> List<Cell> { replace(edit @path, []) }
+
+fn cell_under(pixel: Vec2) -> Cell { terrain.cell_at(pointer.camera.place_under(pixel)) }
+
+pub fn stir_at(pixel: Vec2) { @path.push(cell_under(pixel)) }
+
+pub fn begin_drag(pointer_id: Int, pixel: Vec2) {
+  @drag = Drag { pointer_id, pixel }
+  if toolbar.is_stirring { stir_at(pixel) }
+}
+
+pub fn follow(event: PointerEvent) {
+  if edit @drag is some(drag) and drag.pointer_id == event.id {
+    for pixel in pixels_passed(event) {
+      if toolbar.is_stirring {
+        @path.extend(stick.path_between(cell_under(drag.pixel), cell_under(pixel)))
+      }
+
+      drag.pixel = pixel
+    }
+  }
+}
+
+// A browser joins a frame's moves into one event, which alone would cut a quick drag's corners.
+fn pixels_passed(event: PointerEvent) -> List<Vec2> {
+  joined = browser.event_of(event.handle)?.as<browser.PointerEvent>()
+  moves = joined?.get_coalesced_events() else []
+  moves.map(move => vec2(F32(move.client_x), F32(move.client_y))) + [pointer.pixel_at(event)]
+}
+
+pub fn end_drag() { @drag = none }
+
+pub view Ring() {
+  if toolbar.is_stirring and pointer.pixel is some(pixel) {
+    cell = cell_under(pixel)
+    middle = vec2(F32(cell.x) + 0.5, F32(cell.row) + 0.5)
+    at = pointer.camera.pixel_of(middle)
+    radius = pointer.camera.pixel_of(middle + vec2(F32(stick.radius), 0)).x - at.x
+    <div
+      class="stick"
+      style.left="{at.x}px"
+      style.top="{at.y}px"
+      style.width="{radius * 2}px"
+    ></div>
+  }
+}

@@ -1,0 +1,168 @@
+import test_tabs { BrowserTab, TestColor, css, wait }
+import ../history
+import ../page_helpers {
+  color_of_place, colors_down, is_ash_gold, look, open_sea, pixel_of, play_for, point_at_cell,
+  press_at,
+}
+import ../seabed { ColumnId }
+import ../world { World }
+
+with test_tabs
+
+fn middle_of(cell: Cell) -> Vec2 { vec2(F32(cell.x) + 0.5, F32(cell.row) + 0.5) }
+
+fn cells_across(row: Int, from: ColumnId, to: ColumnId, step: Size = 1) -> List<Cell> {
+  List.filled_by((to - from) / step + 1, k => Cell { x: from + k * step, row })
+}
+
+// The mouse reads each of these cells, and finds just the grain that `world` has there.
+fn expect_grains(
+  tab: BrowserTab,
+  world: World,
+  cells: [Cell],
+  width: F32 = 960,
+  height: F32 = 600,
+) {
+  for cell in cells {
+    grain = world.bed.grain_at(cell) else panic("it's in the mud")
+    point_at_cell(tab, world, F32(cell.x), F32(cell.row), width, height)
+    lines = tab.texts(css(".label > *"))
+    expect (cell, lines[0]) == (cell, "A grain of {grain.stuff.label}")
+    expect (cell, lines[1].ends_with("year {grain.year.with_commas()}")) == (cell, true)
+  }
+}
+
+fn colors_of(tab: BrowserTab, world: World, cells: [Cell]) -> List<TestColor> {
+  look(tab)
+  cells.map(cell => color_of_place(tab, world, middle_of(cell)))
+}
+
+fn move_to(tab: BrowserTab, world: World, cell: Cell) {
+  pixel = pixel_of(world, middle_of(cell))
+  tab.point_at(css("canvas"), F64(pixel.x), F64(pixel.y))
+}
+
+fn chosen(tab: BrowserTab) -> List<Text> {
+  tab.texts(css(".toolbar [aria-pressed=true]:not(.icon)"))
+}
+
+test "a press stirs once while the sea is paused, and the picture shows it" {
+  set_time_limit(6m)
+  tab = open_sea()
+  var world = history.world_today(1)
+  (inside, outside) = (cells_across(145, 166, 174), cells_across(145, 177, 185))
+  tab.click("Stir")
+  (inside_was, outside_was) = (colors_of(tab, world, inside), colors_of(tab, world, outside))
+
+  move_to(tab, world, Cell { x: 170, row: 145 })
+  tab.pointer_down()
+  wait(1s)
+  tab.pointer_up()
+  tab.hover("Pause")
+  expect colors_of(tab, world, outside) == outside_was
+  inside_now = colors_of(tab, world, inside)
+  expect List.filled_by(9, k => k).count(k => inside_now[k] != inside_was[k]) > 6
+
+  world.stir([Cell { x: 170, row: 145 }])
+  expect_grains(tab, world, cells_across(145, 164, 176))
+  expect tab.has_text(css(".figures"), "Year 2,250")
+
+  // A press of the water sprinkles nothing, now or once the stick has been put away.
+  point_at_cell(tab, world, 170, 190)
+  tab.pointer_down()
+  tab.pointer_up()
+  tab.press("1")
+  wait(300ms)
+  expect tab.is_visible("Press the water to sprinkle ash.")
+}
+
+test "a drag within one frame stirs all along its path, and round its corners" {
+  set_time_limit(6m)
+  tab = open_sea()
+  var world = history.world_today(1)
+  corners = [Cell { x: 100, row: 155 }, Cell { x: 250, row: 155 }, Cell { x: 270, row: 145 }]
+  tab.press("s")
+  move_to(tab, world, corners[0])
+  tab.pointer_down()
+  for corner in corners[1..] { move_to(tab, world, corner) }
+  tab.pointer_up()
+
+  world.stir(
+    [corners[0]]
+      + stick.path_between(corners[0], corners[1])
+      + stick.path_between(corners[1], corners[2])
+  )
+  expect_grains(tab, world, cells_across(152, 90, 280, step: 10))
+}
+
+test "the ring is ten cells across at any zoom, and stirs nothing that the view skips" {
+  set_time_limit(6m)
+  tab = open_sea()
+  var world = history.world_today(1)
+  tab.press("s")
+  pixel = pixel_of(world, vec2(170.9, 145.1))
+  tab.point_at(css("canvas"), F64(pixel.x), F64(pixel.y))
+
+  // It's on the middle of the cell, and its line is two pixels thick.
+  (ring, middle) = (tab.bounding_box(css(".stick")), pixel_of(world, vec2(170.5, 145.5)))
+  expect (ring.width - 29.0).abs() < 0.1 and (ring.height - 29.0).abs() < 0.1
+  expect (vec2(F32(ring.x), F32(ring.y)) + vec2(14.5, 14.5) - middle).length() < 0.1
+
+  for _ in 0..9 { tab.press("+") }
+  tab.point_at(css("canvas"), 100.0, 400.0)
+  expect (tab.bounding_box(css(".stick")).width - 204.0).abs() < 0.1
+
+  // The view jumps back while the button is down, which takes the ring 130 columns to the left.
+  tab.pointer_down()
+  tab.press("0")
+  tab.point_at(css("canvas"), 100.0, 401.0)
+  tab.pointer_up()
+  expect_grains(tab, world, cells_across(150, 144, 164, step: 2))
+}
+
+test "the stick, the corer and the materials put each other away, and x stirs at the crosshair" {
+  set_time_limit(6m)
+  tab = open_sea()
+  var world = history.world_today(1)
+  tab.click("Shell")
+  tab.click("Take a core")
+  wait(200ms)
+  expect tab.count(css(".core")) == 1
+  tab.press("s")
+  expect chosen(tab) == ["Stir"] and tab.count(css(".core, .invitation")) == 0
+
+  point_at_cell(tab, world, 170, 145)
+  for key in ["shift+left", "shift+right", "x"] { tab.press(key) }
+  expect tab.count(css(".crosshair")) == 1 and tab.count(css(".stick")) == 1
+  world.stir([Cell { x: 170, row: 145 }])
+  expect_grains(tab, world, cells_across(145, 164, 176))
+
+  tab.press("l")
+  tab.press("1")
+  expect chosen(tab) == ["Ash"] and tab.count(css(".stick")) == 0
+  press_at(tab, 700, 130)
+  look(tab)
+  expect colors_down(tab, 700, 110, 150).any(is_ash_gold)
+
+  for key in ["s", "c"] { tab.press(key) }
+  play_for(tab, 4s)
+  press_at(tab, 200, 130)
+  expect chosen(tab) == ["Take a core"] and tab.count(css(".stick")) == 0
+  expect tab.texts(css(".true")).last() == "2,274 white shell"
+
+  for key in ["s", "s"] { tab.press(key) }
+  expect chosen(tab) == ["Ash"]
+}
+
+test "on a phone, upright or sideways, the toolbar is no taller than it was without Stir" {
+  set_time_limit(6m)
+  tab = open_sea(390, 780, has_touch_screen: true)
+  tab.tap("Stir")
+  for (width, height, tallest) in [
+    (320, 568, 242.0), (360, 640, 194.0), (390, 780, 194.0), (430, 900, 194.0), (568, 320, 146.0),
+    (667, 375, 162.0), (780, 390, 154.0), (844, 390, 112.0), (861, 400, 112.0), (932, 430, 112.0),
+  ] {
+    tab.resize(width, height)
+    expect (width, tab.bounding_box(css(".toolbar")).height <= tallest) == (width, true)
+  }
+}
