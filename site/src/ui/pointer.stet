@@ -1,6 +1,6 @@
 // The mouse and fingers on the canvas. One uses the tool, and the wheel, two fingers or another
-// button move the view. A finger that lands on a grain only reads. The keyboard points too, with a
-// crosshair.
+// button move the view. A finger that lands on a grain reads it, and doesn't sprinkle. The keyboard
+// points too, with a crosshair.
 import shading { Vec2, vec2 }
 import extra/gestures { Motion, Pointers }
 import ../camera { Camera }
@@ -30,6 +30,7 @@ pub live keeps_label = @reading == :kept
 // This keeps a tap that's over before the next frame.
 var new_press: Vec2? = none
 var pointers = Pointers.new()
+pub live is_pinching = @pointers.count() > 1
 
 pub fn take_press() -> Vec2? { @new_press.take() }
 
@@ -75,14 +76,13 @@ pub fn press(event: PointerEvent) {
   aim_at(pixel_at(event), false)
   stop_tool()
   if event.button != 0 or @pointers.count() > 1 { return }
-  if not event.touch {
-    stirring.begin_drag(event.id, pixel_at(event))
-    start_tool()
-  } else if toolbar.tool != :corer and is_on_grain(pixel_at(event)) {
+  if event.touch and toolbar.tool == :sprinkler and is_on_grain(pixel_at(event)) {
     @reading = :following
-  } else {
-    wait_for_second_finger()
+    return
   }
+
+  stirring.begin_drag(event.id, pixel_at(event))
+  if event.touch { wait_for_second_finger() } else { start_tool() }
 }
 
 // The fingers of a pinch never land quite together, and what the tool does can't be undone.
@@ -95,7 +95,7 @@ action wait_for_second_finger() {
 
 fn start_tool() {
   @is_held = true
-  if not toolbar.is_stirring { @new_press = @pixel }
+  if toolbar.is_stirring { stirring.confirm_drag() } else { @new_press = @pixel }
 }
 
 fn stop_tool() {

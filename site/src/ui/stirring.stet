@@ -8,8 +8,9 @@ import ./pointer
 import ./toolbar
 
 // `pixel` is where the drag has got to. It isn't a cell, since the view may move under it, and the
-// ring doesn't pass over what the view skips.
-data Drag { pointer_id: Int, pixel: Vec2 }
+// ring doesn't pass over what the view skips. A finger's path is `held_back` while it may yet be
+// half of a pinch.
+data Drag { pointer_id: Int, pixel: Vec2, held_back: List<Cell> }
 
 var drag: Drag? = none
 
@@ -23,20 +24,30 @@ fn cell_under(pixel: Vec2) -> Cell { terrain.cell_at(pointer.camera.place_under(
 pub fn stir_at(pixel: Vec2) { @path.push(cell_under(pixel)) }
 
 pub fn begin_drag(pointer_id: Int, pixel: Vec2) {
-  @drag = Drag { pointer_id, pixel }
-  if toolbar.is_stirring { stir_at(pixel) }
+  @drag = Drag {
+    pointer_id,
+    pixel,
+    held_back: if toolbar.is_stirring { [cell_under(pixel)] } else { [] },
+  }
+}
+
+// The drag is no pinch, so its path so far is stirred.
+pub fn confirm_drag() {
+  if edit @drag is some(drag) { @path.append(replace(edit drag.held_back, [])) }
 }
 
 pub fn follow(event: PointerEvent) {
   if edit @drag is some(drag) and drag.pointer_id == event.id {
     for pixel in pixels_passed(event) {
       if toolbar.is_stirring {
-        @path.extend(stick.path_between(cell_under(drag.pixel), cell_under(pixel)))
+        drag.held_back.extend(stick.path_between(cell_under(drag.pixel), cell_under(pixel)))
       }
 
       drag.pixel = pixel
     }
   }
+
+  if pointer.is_held { confirm_drag() }
 }
 
 // A browser joins a frame's moves into one event, which alone would cut a quick drag's corners.
@@ -49,7 +60,7 @@ fn pixels_passed(event: PointerEvent) -> List<Vec2> {
 pub fn end_drag() { @drag = none }
 
 pub view Ring() {
-  if toolbar.is_stirring and pointer.pixel is some(pixel) {
+  if toolbar.is_stirring and not pointer.is_pinching and pointer.pixel is some(pixel) {
     cell = cell_under(pixel)
     middle = vec2(F32(cell.x) + 0.5, F32(cell.row) + 0.5)
     at = pointer.camera.pixel_of(middle)

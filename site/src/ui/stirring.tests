@@ -166,3 +166,48 @@ test "on a phone, upright or sideways, the toolbar is no taller than it was with
     expect (width, tab.bounding_box(css(".toolbar")).height <= tallest) == (width, true)
   }
 }
+
+fn on_phone(world: World, cell: Cell) -> (F64, F64) {
+  pixel = pixel_of(world, middle_of(cell), 390, 780)
+  (F64(pixel.x), F64(pixel.y))
+}
+
+test "a finger stirs instead of reading, from where it lands, and a pinch stirs nothing" {
+  set_time_limit(6m)
+  tab = open_sea(390, 780, has_touch_screen: true)
+  var world = history.world_today(1)
+  (start, end) = (Cell { x: 192, row: 155 }, Cell { x: 222, row: 155 })
+  ((x, y), (end_x, _)) = (on_phone(world, start), on_phone(world, end))
+  tab.tap("Stir")
+
+  // The first finger slides before the second lands, and rests after it has lifted.
+  tab.finger_down(css("canvas"), x, y, finger: 1)
+  tab.finger_move(css("canvas"), end_x, y, finger: 1)
+  wait(100ms)
+  tab.finger_down(css("canvas"), 100.0, y, finger: 2)
+  tab.finger_move(css("canvas"), 40.0, y, finger: 2)
+  expect tab.is_enabled("Zoom out") and tab.count(css(".stick")) == 0
+  tab.finger_up(2)
+  wait(500ms)
+  tab.finger_move(css("canvas"), x, y, finger: 1)
+  tab.finger_up(1)
+  tab.tap("Show all")
+
+  // Nor does a touch that the browser interrupts.
+  tab.finger_down(css("canvas"), x, y)
+  tab.cancel_touch()
+
+  // A tap, a flick, and a drag that goes on after the wait for a second finger.
+  for (slides, rest) in [(false, 0ms), (true, 0ms), (true, 500ms)] {
+    tab.finger_down(css("canvas"), x, y)
+    expect tab.count(css(".stick")) == 1
+    wait(rest)
+    if slides { tab.finger_move(css("canvas"), end_x, y) }
+    tab.finger_up()
+    wait(200ms)
+    expect tab.count(css(".label")) == 0 and tab.is_disabled("Zoom out")
+    world.stir([start] + stick.path_between(start, if slides { end } else { start }))
+  }
+
+  expect_grains(tab, world, cells_across(155, 184, 232, step: 3), 390, 780)
+}
