@@ -32,7 +32,7 @@ main {
 
 .notice { position: fixed; top: 40%; left: 50%; translate: -50%; padding: 1rem 1.5rem; }
 
-.heading p.invitation { color: #ffd98f; }
+.heading p.invitation, .heading p.airless { color: #ffd98f; }
 
 .zoom { grid-area: zoom; place-self: start end; position: relative; }
 .zoom > * { position: static; }

@@ -414,6 +414,7 @@ test "the keys work the toolbar and the view, and open the field guide" {
   expect tab.count(css(".guide .entries li")) == 5 and tab.has_text(css(".guide"), "Drop a layer")
   expect tab.has_text(css(".guide"), "A finger that starts on the mud only reads")
   expect tab.has_text(css(".guide"), "Switch off all but the green worms")
+  expect tab.has_text(css(".guide"), "Choose Stir, drag the ring through two layers")
   tab.click("Back to the sea")
   expect tab.count(css(".guide")) == 0
 }

@@ -27,6 +27,11 @@ fn ring_around(middle: Cell) -> List<Cell> {
   cells
 }
 
+// Whether the ring takes in a grain that the stick has to leave alone.
+pub fn meets_airless_mud(bed: Seabed, middle: Cell) -> Bool {
+  ring_around(middle).any(cell => 0 <= cell.row < bed.columns[cell.x].front)
+}
+
 // It has random numbers of its own, and so takes none from the snow or the animals.
 pub type Stick { rng: Rng }
 

@@ -83,6 +83,8 @@ test "the stick stops where the oxygen does" {
   expect bed.columns == before.columns
 
   // Row 68 is the lowest that has oxygen.
+  expect [-6, -5, 72, 73, 200].map(row => meets_airless_mud(bed, Cell { x: 50, row }))
+    == [false, true, true, false, false]
   stick.stir(edit bed, Cell { x: 50, row: 68 })
   expect changed_cells(bed, before).map(cell => cell.row).min() == 68
 }

@@ -42,13 +42,16 @@ pub view Guide() {
           "Find out who stirred. Switch off all but the green worms, and wait for the others to leave. Drop ash and then shell, fast forward, take a core and press Next mix-up. Then try it with each of the other kinds."
         </li>
         <li>
+          "Stir it yourself. Choose Stir, drag the ring through two layers above the dashed line, and take a core to see what the geologist makes of it."
+        </li>
+        <li>
           "Cut off the oxygen and drop some more. Bury them deep before you restore it, or the worms will get them."
         </li>
         <li>
           "Food draws a crowd, but a heap of it rots, and makes a little dead zone of its own."
         </li>
         <li>
-          "Point at a grain to read its date, and who has moved it. A finger that starts on the mud only reads, so touch the water to sprinkle."
+          "Point at a grain to read its date, and who has moved it. A finger that starts on the mud only reads, unless it's stirring or coring, so touch the water to sprinkle."
         </li>
         <li>"Scroll down into the past, and zoom in to see what each animal has swallowed."</li>
       </ul>

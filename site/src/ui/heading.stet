@@ -5,6 +5,7 @@ import ../draw/palette
 import ../oxygen { Percent }
 import ../record { Kind }
 import ../world { World }
+import ./stirring
 import ./toolbar { Swatch }
 
 data Report {
@@ -47,7 +48,7 @@ fn Report.notices(self) -> List<Text> {
   notices
 }
 
-fn stirring(animals: Int, is_still: Bool) -> Text {
+fn who_is_stirring(animals: Int, is_still: Bool) -> Text {
   if is_still { return "Nobody is stirring, so every stripe is kept." }
   if animals == 0 { return "Nobody is stirring." }
   "{animals.with_noun("animal is", "animals are")} stirring the mud."
@@ -58,11 +59,14 @@ pub view Heading() {
     <h1>"Who Stirred the Seabed"</h1>
     if @latest is some(latest) {
       <p class="figures">"Year {latest.year.with_commas()} · oxygen {latest.oxygen}%"</p>
-      <p class="stirring">{stirring(latest.animals, latest.is_still)}</p>
+      <p class="stirring">{who_is_stirring(latest.animals, latest.is_still)}</p>
       for notice in latest.notices() { <p>{notice}</p> }
     }
     if @latest is some(latest) and not latest.has_been_sprinkled and toolbar.tool == :sprinkler {
       <p class="invitation">"Press the water to sprinkle {toolbar.material.name}."</p>
+    }
+    if stirring.has_met_airless_mud {
+      <p class="airless" role="status">"Mud without oxygen can't be stirred."</p>
     }
     if toolbar.lens == :date {
       <p class="legend">"Each turn of the rainbow is {palette.rainbow_years} years."</p>

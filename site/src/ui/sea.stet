@@ -71,7 +71,7 @@ fn obey(edit world: World, seconds: F32) {
   world.supply_oxygen(toolbar.supply)
   for k, kind in Kind.all { world.switch_animals(kind, animals.switches[k]) }
   for material in toolbar.take_layers() { world.drop_layer(material) }
-  world.stir(stirring.take_path())
+  stirring.work_stick(edit world)
 
   if toolbar.tool != :corer { coring.put_away() }
   press = pointer.take_press()

@@ -4,6 +4,7 @@ import shading { Vec2, vec2 }
 import ../seabed { Cell }
 import ../stick
 import ../terrain
+import ../world { World }
 import ./pointer
 import ./toolbar
 
@@ -17,7 +18,18 @@ var drag: Drag? = none
 // Every cell that the ring has been on since the last frame, while it was pressed.
 var path: List<Cell> = []
 
-pub fn take_path() -> List<Cell> { replace(edit @path, []) }
+// The latest stir left some grains alone, for lack of oxygen.
+pub var has_met_airless_mud = false
+
+pub fn work_stick(edit world: World) {
+  cells = replace(edit @path, [])
+  world.stir(cells)
+  if not cells.is_empty() {
+    @has_met_airless_mud = cells.any(cell => stick.meets_airless_mud(world.bed, cell))
+  }
+
+  if not toolbar.is_stirring { @has_met_airless_mud = false }
+}
 
 fn cell_under(pixel: Vec2) -> Cell { terrain.cell_at(pointer.camera.place_under(pixel)) }
 

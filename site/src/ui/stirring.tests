@@ -211,3 +211,22 @@ test "a finger stirs instead of reading, from where it lands, and a pinch stirs 
 
   expect_grains(tab, world, cells_across(155, 184, 232, step: 3), 390, 780)
 }
+
+test "mud without oxygen stays as it was left, and the heading says why" {
+  set_time_limit(6m)
+  (tab, world, notice) =
+    (open_sea(), history.world_today(1), "Mud without oxygen can't be stirred.")
+  tab.press("s")
+  for (row, is_airless) in [(75, true), (155, false), (135, true), (190, false), (75, true)] {
+    move_to(tab, world, Cell { x: 170, row })
+    tab.pointer_down()
+    tab.pointer_up()
+    wait(300ms)
+    expect (row, tab.is_visible(notice)) == (row, is_airless)
+  }
+
+  expect_grains(tab, world, List.filled_by(11, k => Cell { x: 170, row: 70 + k }))
+  tab.press("1")
+  wait(200ms)
+  expect not tab.is_visible(notice)
+}
