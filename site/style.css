@@ -183,5 +183,9 @@ main {
 
   /* Its buttons share one row. */
   .core header { position: absolute; top: 6px; right: 6px; height: 44px; }
-  .core .search { order: -1; min-height: 44px; margin: -4px 128px 0 0; }
+  .core .search { min-height: 44px; margin: -4px 128px 0 0; }
+
+  /* A folded panel grows upward, so its buttons go at the bottom, where they stay put. */
+  .core.folded header { top: auto; bottom: 6px; }
+  .core.folded .search { order: 1; margin: 0 128px -6px 0; }
 }

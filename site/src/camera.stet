@@ -22,18 +22,27 @@ const highest_clear: F32 = 0.2
 const lowest_clear: F32 = 0.5
 
 // `window` is in pixels. `focus` is the place that's at the pivot, measured from the bed's `level`.
+// The view may go `overhang` pixels past the right wall, or past the left one if that's negative.
 pub type Camera {
   pub readonly window: Vec2 = vec2(960, 600),
   pub readonly zoom: F32 = 1,
   level: F32 = 0,
   peak: F32 = 0,
   focus: Vec2 = home,
+  overhang: F32 = 0,
 }
 
 pub fn Camera.new() -> Camera { Camera {} }
 
 pub fn Camera.fit(edit self, width: F32, height: F32, level: F32, peak: Size) {
   (@window, @level, @peak) = (vec2(max(width, 1), max(height, 1)), level, F32(peak))
+  @keep_in_bounds()
+}
+
+pub fn Camera.allow_overhang(edit self, pixels: F32) {
+  // Until the camera has been fitted to a bed, its bounds would move it from home.
+  if pixels == @overhang { return }
+  @overhang = pixels
   @keep_in_bounds()
 }
 
@@ -90,8 +99,9 @@ fn Camera.size(self) -> Vec2 {
 fn Camera.keep_in_bounds(edit self) {
   (before, after) = (@size() * pivot, @size() - @size() * pivot)
   most_water = max(water_over_level, @peak - @level + water_over_peak)
+  past_wall = @overhang / @window.x * @size().x
   @focus = vec2(
-    min(max(@focus.x, before.x), sea_width - after.x),
+    min(max(@focus.x, before.x + min(past_wall, 0)), sea_width - after.x + max(past_wall, 0)),
     min(max(@focus.y, after.y - @level - most_bedrock), most_water - before.y),
   )
 }

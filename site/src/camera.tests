@@ -77,3 +77,18 @@ test "wherever the view has been taken, a core's top is brought into it, at the 
   expect left.x > -1 and right.x < camera.window.x + 1 and camera.zoom == zoom
   expect 0.199 < left.y / camera.window.y < 0.501
 }
+
+test "the view goes past just one wall, by as much as is allowed, and back when that ends" {
+  overhang = each(F32(400), F32(-400))
+  var camera = camera_over(200)
+  camera.allow_overhang(overhang)
+  camera.zoom_by(each(F32(1), F32(3)))
+  expect is_near(camera.pixel_of(vec2(192, 200)), vec2(480, 228))
+
+  camera.follow(Vec2.zero(), vec2(1e5, 0), 1)
+  expect (camera.pixel_of(vec2(0, 0)).x - max(-overhang, 0)).abs() < 0.01
+  camera.follow(Vec2.zero(), vec2(-1e5, 0), 1)
+  expect (camera.pixel_of(vec2(384, 0)).x - (960 - max(overhang, 0))).abs() < 0.01
+  camera.allow_overhang(0)
+  expect (camera.pixel_of(vec2(384, 0)).x - 960).abs() < 0.01
+}

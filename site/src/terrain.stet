@@ -12,6 +12,9 @@ pub fn cell_at(place: Vec2) -> Cell {
   Cell { x: column_at(place.x), row: place.y.floor().to_int_clamped() }
 }
 
+// The view can stop a hair beyond a wall without showing it.
+pub fn is_in_wall(place: Vec2) -> Bool { place.x < -0.01 or place.x > F32(width) + 0.01 }
+
 // The average height of the columns within `radius` of x.
 pub fn height_near(bed: Seabed, x: F32, radius: Size = 2) -> F32 {
   middle = column_at(x)

@@ -2,6 +2,7 @@
 import graphics { Grid, Sampler, Texture }
 import shading { Rgb, Rgba, Vec2, black, exp, floor, fract, noise, rgb, smoothstep, vec2 }
 import ../seabed { Seabed, width }
+import ../terrain
 import ./palette { Lens }
 import ./profile { Profile }
 import ./stage { Stage }
@@ -27,9 +28,9 @@ pub fn Face.new(bed: Seabed, lens: Lens, stage: Stage) -> Face {
 }
 
 pub fn Face.color_at(self, at: Vec2, profiles: Grid<Profile>, stage: Stage) -> Rgba {
+  if at.y < 0 or terrain.is_in_wall(at) { return bedrock(at).opaque() }
   here = profile.at(profiles, at.x)
   if at.y > here.surface + 12 { return shading.transparent }
-  if at.y < 0 { return bedrock(at).opaque() }
 
   pebbles = @pebbles_at(at, stage)
   lit = pebbles.rgb() * light(at, here, stage)

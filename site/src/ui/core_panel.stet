@@ -14,7 +14,18 @@ import ./pointer
 const panel_room: F32 = 384
 const widest_phone: F32 = 640
 
+type Side = left | right
+
 var is_folded = false
+
+// "Next mix-up" holds the panel on its side, so that the button stays under the mouse. The view
+// moves instead, and may go far enough past the wall there to bring the last column out.
+var held_side: Side? = none
+
+pub live overhang: F32 = match @held_side {
+  some(side) if has_sides(pointer.camera) => (panel_room + 16) * if side == :left { -1 } else { 1 }
+  else => 0
+}
 
 fn verdict(marks: [Mark]) -> Text {
   if marks.size < 2 { return "There are too few events here to put in order." }
@@ -64,9 +75,31 @@ fn is_on_left(core: Core, camera: Camera) -> Bool {
 }
 
 // On a phone the panel takes the whole width, so there's no getting out of its way.
-fn is_behind_panel(core: Core, camera: Camera) -> Bool {
+fn has_sides(camera: Camera) -> Bool { camera.window.x > widest_phone }
+
+fn Side.covers(self, core: Core, camera: Camera) -> Bool {
   (left, right) = room_beside(core, camera)
-  camera.window.x > widest_phone and max(left, right) < panel_room
+  has_sides(camera) and (if self == :left { left } else { right }) < panel_room
+}
+
+// A panel that's held only changes sides if that uncovers the core.
+fn side_for(core: Core, camera: Camera, held: Side?) -> Side {
+  if held is some(side) {
+    other = if side == :left { Side.right } else { :left }
+    return if side.covers(core, camera) and not other.covers(core, camera) { other } else { side }
+  }
+
+  if is_on_left(core, camera) { :left } else { :right }
+}
+
+pub fn ask_for_mixup() {
+  if coring.sample is some(core) { @held_side = side_for(core, pointer.camera, @held_side) }
+  coring.ask_for_mixup()
+}
+
+pub fn put_away() {
+  @held_side = none
+  coring.put_away()
 }
 
 pub fn bring_into_view(core: Core, bed: Seabed) {
@@ -75,7 +108,7 @@ pub fn bring_into_view(core: Core, bed: Seabed) {
   pointer.show(
     vec2(x, terrain.height_near(bed, x)),
     half_width + 2,
-    camera => is_behind_panel(core, camera),
+    camera => (@held_side else side_for(core, camera, none)).covers(core, camera),
   )
 }
 
@@ -89,7 +122,7 @@ pub view CorePanel(core: Core, on.close) {
   <aside
     class="core panel"
     class.folded={@is_folded}
-    class.on-left={is_on_left(core, pointer.camera)}
+    class.on-left={side_for(core, pointer.camera, @held_side) == :left}
     aria-label="Core"
   >
     <header>
@@ -101,18 +134,19 @@ pub view CorePanel(core: Core, on.close) {
         <Icon name={icons.x}/>
       </button>
     </header>
-    <div class="words" role="status">
-      <p class="verdict" class.misled={misreading_among(@marks) is not none}>{verdict(@marks)}</p>
-      if @clue is some(clue) { <p class="culprit">{accusation(clue.grain.record)}</p> }
-    </div>
+    // This is above the words, whose length would otherwise move it.
     <div class="search">
-      <button on.click={coring.ask_for_mixup()}>"Next mix-up"</button>
+      <button on.click={ask_for_mixup()}>"Next mix-up"</button>
       <p class="no-other" role="status">
         if coring.has_searched_in_vain { "No other place has a mix-up." }
       </p>
       if not coring.has_searched_in_vain {
         <p class="hint">"Press or drag on the bed to core somewhere else."</p>
       }
+    </div>
+    <div class="words" role="status">
+      <p class="verdict" class.misled={misreading_among(@marks) is not none}>{verdict(@marks)}</p>
+      if @clue is some(clue) { <p class="culprit">{accusation(clue.grain.record)}</p> }
     </div>
     if not @is_folded {
       <CoreChart core={core} marks={@marks} labeled={@labeled} mixups={@mixups} clue={@clue}/>

@@ -1,5 +1,5 @@
 import shading { Vec2 }
-import test_tabs { BrowserTab, css, wait }
+import test_tabs { BoundingBox, BrowserTab, css, wait }
 import ../grain { Stuff }
 import ../helpers
 import ../history
@@ -177,6 +177,8 @@ test "each press of Next mix-up takes the next core that has one" with test_tabs
   wait(200ms)
   expect tab.texts(css(".culprit")) == ["Orange worms carried its deepest grain 3 rows down."]
 
+  // The view has moved to show that core, and goes back. Then column 369 isn't behind the panel.
+  tab.click("Show all")
   press_at(tab, 923, 200)
   tab.click("Next mix-up")
   wait(200ms)
@@ -258,6 +260,96 @@ test "on a tablet, a mix-up is brought up from the depths, and out from behind t
   tab.click("Next mix-up")
   wait(200ms)
   expect has_cable_at(tab, 165) and tab.bounding_box(css(".core")).x > 270.0
+}
+
+// The chart shows the core from the surface at this column.
+fn shows_core_at(tab: BrowserTab, bed: Seabed, middle: ColumnId) -> Bool {
+  sample = Core(bed, Cell { x: middle, row: 999 })
+  clue = sample.clue() else panic("it has a mix-up")
+  tab.texts(css(".culprit")) == [accusation(clue.grain.record)]
+    and tab.texts(css(".apparent"))
+      == sample.marks().map(mark => mark.apparent_year).sorted().map(year => year.with_commas())
+}
+
+const mixup_columns: List<ColumnId> = [
+  203, 214, 249, 273, 284, 299, 310, 321, 332, 343, 358, 369, 11, 47, 58, 69, 80, 151, 162, 173,
+]
+
+test "twenty clicks of a mouse that doesn't move go through the mix-ups, and each can be seen"
+    with test_tabs {
+  set_time_limit(6m)
+  (tab, world) = (open_sea(1280, 720), history.world_today(1))
+  tab.click("Take a core")
+  wait(200ms)
+  tab.hover("Next mix-up")
+  button = tab.bounding_box("Next mix-up")
+
+  // The view slides by this many pixels when it has to, and by 400 at most.
+  var slide = 0.0
+  for middle in mixup_columns {
+    tab.pointer_down()
+    tab.pointer_up()
+    wait(200ms)
+    expect (middle, shows_core_at(tab, world.bed, middle)) == (middle, true)
+    expect tab.bounding_box("Next mix-up") == button
+
+    unslid = (F64(middle) + 0.5) * 1280.0 / 384.0
+    if not (0.0 < unslid - slide < 877.0) { slide = (unslid - 640.0).clamp(0.0, 400.0) }
+    top = BoundingBox { x: unslid - slide - 20.0, y: 230.0, width: 40.0, height: 80.0 }
+    expect not tab.bounding_boxes(css(".panel")).any(panel => panel.overlaps(top))
+    expect (middle, has_cable_at(tab, (unslid - slide).floor().to_int_clamped())) == (middle, true)
+  }
+}
+
+test "on either side, folded or not, and on a phone, Next mix-up stays where it is" with test_tabs {
+  set_time_limit(6m)
+  (width, folds) = each((960, false), (960, true), (360, true))
+  tab = open_sea(width, 680)
+  tab.press("c")
+  press_at(tab, width - 4, 200)
+  if folds { tab.click("Hide chart") }
+  button = tab.bounding_box("Next mix-up")
+  expect button.x < 100.0
+  for _ in 0..22 {
+    tab.press("n")
+    wait(100ms)
+    expect tab.bounding_box("Next mix-up") == button
+  }
+}
+
+test "past the wall there's rock, with no grain to read, until the core is put away"
+    with test_tabs {
+  set_time_limit(6m)
+  tab = open_sea()
+  tab.press("c")
+  wait(200ms)
+  tab.click("Hide chart")
+  for _ in 0..12 { tab.press("n") }
+  wait(200ms)
+
+  // The wall is 400 pixels in from the window's edge.
+  for (x, is_grain) in [(555.0, true), (565.0, false)] {
+    tab.point_at(css("canvas"), x, 400.0)
+    wait(200ms)
+    expect (x, tab.count(css(".label")) == 1) == (x, is_grain)
+  }
+
+  look(tab)
+  expect colors_down(tab, 565, 130, 450).all(color => color.r + color.g + color.b < 160)
+
+  tab.press("c")
+  wait(200ms)
+  expect tab.count(css(".label")) == 1 and tab.is_disabled("Zoom out")
+}
+
+test "a panel that's held changes sides only to uncover the core" {
+  bed = helpers.flat_bed(1)
+  var camera = Camera()
+  camera.fit(1280, 720, 200, 200)
+  cores = [100, 140, 250, 280].map(x => Core(bed, Cell { x, row: 0 }))
+  expect cores.map(sample => side_for(sample, camera, none)) == [:right, :right, :left, :left]
+  expect cores.map(sample => side_for(sample, camera, :left)) == [:right, :left, :left, :left]
+  expect cores.map(sample => side_for(sample, camera, :right)) == [:right, :right, :right, :left]
 }
 
 // Pauses with the water too thick, so that the heading has a notice.

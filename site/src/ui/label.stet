@@ -24,7 +24,9 @@ pub fn look_under_pointer(world: World) {
 
 fn sighting_in(world: World) -> Sighting? {
   pixel = pointer.take_lift() else try pointer.pixel
-  cell = terrain.cell_at(pointer.camera.place_under(pixel))
+  place = pointer.camera.place_under(pixel)
+  if terrain.is_in_wall(place) { return none }
+  cell = terrain.cell_at(place)
   Sighting(world, pixel, cell, try world.bed.grain_at(cell))
 }
 

@@ -49,6 +49,8 @@ pub fn fit_to(world: World) {
 
 pub fn zoom_by(growth: F64) { @camera.zoom_by(F32(growth)) }
 
+pub fn allow_overhang(pixels: F32) { @camera.allow_overhang(pixels) }
+
 pub fn show(place: Vec2, margin: F32, is_covered: fn(Camera) -> Bool) {
   @camera.show(place, margin, is_covered)
 }

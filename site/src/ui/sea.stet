@@ -73,7 +73,8 @@ fn obey(edit world: World, seconds: F32) {
   for material in toolbar.take_layers() { world.drop_layer(material) }
   stirring.work_stick(edit world)
 
-  if toolbar.tool != :corer { coring.put_away() }
+  if toolbar.tool != :corer { core_panel.put_away() }
+  pointer.allow_overhang(core_panel.overhang)
   press = pointer.take_press()
   match toolbar.tool {
     :sprinkler => sprinkle(edit world, press, seconds)
