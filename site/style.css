@@ -169,21 +169,32 @@ main {
 }
 
 @media (max-width: 640px) {
+  .animals { flex-basis: 100%; justify-content: space-around; gap: 2px; }
+}
+
+/* This is a phone, held either way. */
+@media (max-width: 640px), (max-height: 480px) {
   main { padding: 8px; }
   .heading { padding: 3px 10px 6px; }
   .heading h1 { font-size: 20px; }
   .heading, .core button { font-size: 14px; }
-  .animals { flex-basis: 100%; justify-content: space-around; gap: 2px; }
-
-  /* The reading covers the water, and leaves a strip of the bed to press. Folded, it sinks to the
-     toolbar, and uncovers the surface. */
-  .core, .core.on-left { grid-area: left / left / left / right; width: auto; max-height: calc(100% - 36px); }
-  .core.folded { align-self: end; max-height: 100%; }
   .core .hint, .core h2 { display: none; }
 
-  /* Its buttons share one row. */
+  /* The panel's buttons share one row. */
   .core header { position: absolute; top: 6px; right: 6px; height: 44px; }
   .core .search { min-height: 44px; margin: -4px 128px 0 0; }
+}
+
+@media (max-height: 480px) {
+  .core { gap: 2px; }
+  .core .words { line-height: 1.25; }
+}
+
+/* On an upright phone, the reading covers the water, and leaves a strip of the bed to press.
+   Folded, it sinks to the toolbar, and uncovers the surface. */
+@media (max-width: 640px) and (min-height: 481px), (max-width: 559px) {
+  .core, .core.on-left { grid-area: left / left / left / right; width: auto; max-height: calc(100% - 36px); }
+  .core.folded { align-self: end; max-height: 100%; }
 
   /* A folded panel grows upward, so its buttons go at the bottom, where they stay put. */
   .core.folded header { top: auto; bottom: 6px; }

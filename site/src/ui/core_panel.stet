@@ -13,6 +13,8 @@ import ./pointer
 // These are in pixels, and match style.css. The panel's room includes its margin.
 const panel_room: F32 = 384
 const widest_phone: F32 = 640
+const narrowest_sideways: F32 = 560
+const tallest_sideways: F32 = 480
 
 type Side = left | right
 
@@ -74,8 +76,11 @@ fn is_on_left(core: Core, camera: Camera) -> Bool {
   left > camera.window.x * 0.6 or right < panel_room <= left
 }
 
-// On a phone the panel takes the whole width, so there's no getting out of its way.
-fn has_sides(camera: Camera) -> Bool { camera.window.x > widest_phone }
+// On an upright phone the panel takes the whole width, so there's no getting out of its way.
+fn has_sides(camera: Camera) -> Bool {
+  window = camera.window
+  window.x > widest_phone or (window.x >= narrowest_sideways and window.y <= tallest_sideways)
+}
 
 fn Side.covers(self, core: Core, camera: Camera) -> Bool {
   (left, right) = room_beside(core, camera)

@@ -428,3 +428,52 @@ test "where the whole sea is in view, the panel takes a side that leaves the cor
     expect if is_on_left(sample, camera) { left >= 384 } else { right <= width - 384 }
   }
 }
+
+// The button, the verdict and the culprit all lie in the part of the panel that shows.
+fn shows_search_whole(tab: BrowserTab) -> Bool {
+  panel = tab.bounding_box(css(".core"))
+  parts = tab.bounding_boxes(css(".search button, .verdict, .culprit"))
+  parts.size == 3
+    and parts.all(box => panel.y <= box.y and box.y + box.height <= panel.y + panel.height)
+}
+
+test "on a phone held sideways, Next mix-up shows with the verdict and the culprit" with test_tabs {
+  set_time_limit(6m)
+  tab = open_sea(780, 390, has_touch_screen: true)
+  tab.tap("Take a core")
+  wait(200ms)
+
+  // The finger goes to where the button is, since a tap by its name would scroll to it.
+  (panel, button) = (tab.bounding_box(css(".core")), tab.bounding_box("Next mix-up"))
+  expect button.y + button.height <= panel.y + panel.height
+  tab.finger_down(css(".core"), button.x - panel.x + 20.0, button.y - panel.y + 20.0)
+  tab.finger_up()
+  wait(200ms)
+  expect tab.texts(css(".culprit")) == ["Green worms carried its deepest grain 20 rows down."]
+  expect shows_search_whole(tab) and has_tidy_layout(tab, 780, 390)
+
+  // The same holds on other phones, and on the left, under the heading.
+  for starts_by_wall in [false, true] {
+    if starts_by_wall {
+      for key in ["c", "c"] {
+        tab.press(key)
+        wait(200ms)
+      }
+
+      tab.click("Hide chart")
+      press_at(tab, 900, 230)
+      tab.click("Show chart")
+    }
+
+    for (width, height) in [
+      (640, 360), (667, 375), (740, 360), (780, 390), (844, 390), (932, 430),
+    ] {
+      tab.resize(width, height)
+      tab.press("n")
+      wait(200ms)
+      expect (width, tab.bounding_box(css(".core")).x < 100.0) == (width, starts_by_wall)
+      expect (width, shows_search_whole(tab), has_tidy_layout(tab, width, height))
+        == (width, true, true)
+    }
+  }
+}
