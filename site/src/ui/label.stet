@@ -7,6 +7,7 @@ import ../seabed { Cell }
 import ../terrain
 import ../world { World }
 import ./pointer
+import ./stirring
 
 // A label can outstay its grain's time in `cell`, and then the `exposure` isn't known, and the
 // grain's record may be out of date.
@@ -67,7 +68,7 @@ fn Sighting.moves(self) -> List<Text> {
 }
 
 pub view GrainLabel() {
-  if @sighting is some(seen) and not pointer.is_held {
+  if @sighting is some(seen) and not pointer.is_held and not stirring.is_pressed {
     (at, moves) = (pointer.inside_window(seen.pixel), seen.moves())
     <div
       class="label panel"

@@ -14,6 +14,7 @@ import ./toolbar
 data Drag { pointer_id: Int, pixel: Vec2, held_back: List<Cell> }
 
 var drag: Drag? = none
+pub live is_pressed = toolbar.is_stirring and @drag is not none
 
 // Every cell that the ring has been on since the last frame, while it was pressed.
 var path: List<Cell> = []

@@ -198,10 +198,10 @@ test "a finger stirs instead of reading, from where it lands, and a pinch stirs 
   tab.cancel_touch()
 
   // A tap, a flick, and a drag that goes on after the wait for a second finger.
-  for (slides, rest) in [(false, 0ms), (true, 0ms), (true, 500ms)] {
+  for (slides, rest) in [(false, 150ms), (true, 0ms), (true, 500ms)] {
     tab.finger_down(css("canvas"), x, y)
-    expect tab.count(css(".stick")) == 1
     wait(rest)
+    expect tab.count(css(".stick")) == 1 and tab.count(css(".label")) == 0
     if slides { tab.finger_move(css("canvas"), end_x, y) }
     tab.finger_up()
     wait(200ms)
