@@ -44,7 +44,14 @@ pub type World {
   claim every pub method except [step, pass_years, stir] { identical(@bed, old @bed) }
 
 pub fn World.new(seed: Int, brim: F32 = basin_rows) -> World {
-  World { bed: Seabed(), snow: Snow(seed), oxygen: Oxygen(), fauna: Fauna(seed), stick: Stick(seed), brim }
+  World {
+    bed: Seabed(),
+    snow: Snow(seed),
+    oxygen: Oxygen(),
+    fauna: Fauna(seed),
+    stick: Stick(seed),
+    brim,
+  }
 }
 
 // Nothing more falls into a full basin, though the animals carry on.

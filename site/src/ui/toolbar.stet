@@ -50,7 +50,10 @@ pub view Toolbar() {
     <div class="group">
       <div class="segmented" role="group" aria-label="Tool">
         for choice in Material.all {
-          <button aria-pressed={@material == choice and @tool == :sprinkler} on.click={choose(choice)}>
+          <button
+            aria-pressed={@material == choice and @tool == :sprinkler}
+            on.click={choose(choice)}
+          >
             <span class="swatch swatch-{choice.name}"></span>
             {choice.label}
           </button>
