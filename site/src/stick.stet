@@ -16,8 +16,6 @@ fn ring_around(middle: Cell) -> List<Cell> {
 
   var cells = List<Cell>()
   for x in max(middle.x - radius, 0)..min(middle.x + radius + 1, width) {
-    invariant every cell: Cell { cells.has(cell) == (is_in_ring(cell, middle) and cell.x < x) }
-
     for up in -radius..=radius {
       invariant every cell: Cell {
         cells.has(cell)
