@@ -35,16 +35,6 @@ an airless age can't be stirred, unless the oxygen comes back while they're stil
 
 ## The rules
 
-### Being added
-- Stirring only rearranges grains. Each keeps its date, color and record, and every column keeps its
-  height. It moves no grain that the ring hasn't passed over, and none that lacks oxygen.
-- The ring takes in each cell whose middle is within 5 cells of the middle of the cell pointed at.
-  A press or `x` shuffles its grains once, and a drag does so at each cell of its path, paused or not.
-- A finger stirs instead of reading, and a pinch stirs nothing.
-- The stick, the corer and the materials put each other away. The toolbar is no taller on a phone.
-- "Next mix-up" stays under the mouse, and the view moves to show each core. On a phone held
-  sideways, the button shows with the verdict and the culprit.
-
 ### Proved
 These hold for any world, of any age, whenever a call returns. It isn't proved that the code never
 panics, or that its loops end.
@@ -57,15 +47,23 @@ panics, or that its loops end.
   water, with their colors and events, and each gets the year in which it lands. No grain is dated
   in the future. That a flake sinks all the way is only tested.
 - **A layer or a handful lets go the number of grains that was asked for,** of the right material,
-  unless the basin or the water is full. Nothing that the viewer does touches the bed directly.
+  unless the basin or the water is full. Only the stick lets the viewer touch the bed directly.
 - **A drop is ignored just when the heading has a notice to give.** Its words, and that it's shown,
   are only tested.
+
+**The stick**
+- **Stirring only rearranges grains.** Each keeps its date, color and record, and every column keeps
+  its height. The water, the animals and the year are left alone.
+- **Stirring moves no grain that the ring hasn't passed over.** The ring takes in just the cells whose
+  middles are within 5 cells of its own cell's middle. That the cells it's put on are the ones that
+  the pointer went over is only tested, and so is that it mixes anything.
+- **It moves no grain that lacks oxygen,** so the rules under Oxygen hold whatever is stirred.
 
 **Records**
 - **A grain's record has every move that an animal has made of it, and no other.** It has each kind's
   number of moves, their sum in rows, and the kind that was last. A grain lands with none. A
   swallowing is one move, counted when the grain comes out, from the row where it was swallowed. So
-  is a push that ends in another cell. Rolling, crumbling and shifting change no record.
+  is a push that ends in another cell. Rolling, crumbling, shifting and the stick change no record.
 - **What's done in one kind's name never changes another's count of moves.** That each animal acts in
   the name of its own kind is only tested.
 
@@ -133,8 +131,12 @@ reorder a gut or dig where there's no oxygen.
 - That cutting off the oxygen does empty every gut and send every animal away, and that they return.
 - That a kind that's switched off does leave, that no others come in its place, and that it returns
   when it's switched on, even while it's leaving.
-- That the view shows the next mix-up, and that the core's panel never covers the heading, the zoom
-  buttons or the toolbar.
+- That the stick shuffles the ring's grains evenly, that a drag's path has no gaps, that a finger
+  stirs and a pinch doesn't, and that the heading says when the ring has met mud without oxygen. A
+  drag also follows the moves that a browser joins into one event, which no test makes it do.
+- That the view shows the next mix-up while its button stays put, and that the core's panel never
+  covers the heading, the zoom buttons or the toolbar. That a phone held sideways shows the button,
+  the verdict and the culprit, and that Stir has made the toolbar no taller on a phone.
 - That what's sprinkled sinks and lands under the place where it was thrown, where grains roll to,
   and the stripes of the everyday mud.
 - That layers and the everyday mud begin in the water over a bed of any shape, and that the view can
@@ -160,6 +162,14 @@ reorder a gut or dig where there's no oxygen.
   passes them by. "No other place has a mix-up" stays until the next core or search.
 - The view moves for the next mix-up when the core's top is out of the window or behind the panel,
   or isn't between a fifth and a half of the way down. It keeps its zoom.
+- After "Next mix-up", the panel keeps its side until the corer is put away. Meanwhile the view can
+  go past the wall on that side, where there's rock. The panel only changes sides if the viewer takes
+  the core or the view so that it would cover the core, and wouldn't from the other side.
+- The stick shuffles once for a press, however long it's held, and once at each cell of a drag. So a
+  drag can carry a grain a long way. It stirs nothing as the view scrolls or zooms under it.
+- Like the corer, the stick is put away by choosing it again. The mouse still reads grains with it.
+- The stick is never named as a culprit, since it's in no record. An animal that once moved the
+  ringed grain down is still named, with its own total.
 - The chart's depth is counted from the top of the core's highest column, even if the core starts
   lower. The panel starts unfolded, and stays as it was left. On a phone, it leaves a strip of the bed
   to press, and folding it uncovers the surface.
@@ -181,13 +191,14 @@ reorder a gut or dig where there's no oxygen.
 - A layer or a handful is ignored while 12,000 grains are already sinking, and the heading says so.
 - Every grain is kept, so the basin is full at 5,000 rows, which takes about two hours. Nothing falls
   while it's full, though the animals may eat it back under the brim.
-- A finger uses the tool when it lifts, or after a fifth of a second, so a pinch sprinkles nothing.
-- Unless the corer is chosen, a touch that begins on a grain only reads, wherever it's dragged. When
+- A finger uses the tool when it lifts, or after a fifth of a second, so a pinch sprinkles and stirs
+  nothing. The stick then catches up with all that the finger has passed over.
+- While a material is chosen, a touch that begins on a grain only reads, wherever it's dragged. When
   it lifts, the label keeps that grain until the next touch of the sea, or until the mouse or the
   crosshair points at the sea. Once the grain has moved or shifted, the label stops saying how safe
   it is and who has moved it, since either could be false.
 - The invitation to sprinkle goes once a handful has been let go. A layer, a core or an ignored press
-  doesn't count. It's hidden while the corer is chosen.
+  doesn't count. It's hidden while the corer or the stick is chosen.
 
 ## The code
 It's all in site/src.
@@ -198,6 +209,7 @@ It's all in site/src.
 | layout | A plain model of those moves, which only the proofs use |
 | stream, snow, terrain, oxygen | Pouring, sinking, rolling, and how deep the oxygen reaches |
 | worm, cucumber, presence, digestion, fauna | The animals |
+| stick | The viewer's stirring |
 | core, survey | The geologist, and her search for a mix-up |
 | world, chronicle, history, nature | Time, and the events in it |
 | camera, draw/ | The view and the shaders. There are no images. |
@@ -205,6 +217,6 @@ It's all in site/src.
 
 The page uses Stet's look, icons, tooltips, dialog, shortcuts, gestures and zoom buttons. It leaves
 extra/zoomable's frame, which takes every drag for panning and scales a finished picture, since here
-a drag sprinkles and the grains are drawn afresh at each zoom. A grain's label isn't a tooltip,
+a drag uses the tool and the grains are drawn afresh at each zoom. A grain's label isn't a tooltip,
 because those belong to an element. The core is a chart and not a table, so it has no data_table.
 The switches are the browser's own, as the look advises.
