@@ -2,6 +2,7 @@ import random
 import ./chronicle { Material }
 import ./grain { Grain }
 import ./oxygen { Percent }
+import ./stick
 import ./terrain
 import ./world { World }
 
@@ -184,4 +185,25 @@ test "however the oxygen comes and goes, every animal stays between the walls" (
       expect world.fauna.worms.all(worm => 0 <= worm.head.x <= F32(seabed.width))
     }
   }
+}
+
+test "the animals carry on in mud that's being stirred, and the airless layers stay as they were" {
+  set_time_limit(2m)
+  seed = each(1..3)
+  var world = World(seed), rng = random.new(seed)
+  world.pass_years(1000)
+  for _ in 0..40 {
+    before = world.bed
+    from = seabed.Cell { x: rng.below(seabed.width), row: rng.below(70) }
+    to = seabed.Cell { x: rng.below(seabed.width), row: rng.below(70) }
+    world.stir(stick.path_between(from, to))
+    expect minerals(world.bed) == minerals(before)
+
+    world.pass_years(1)
+    for x, column in before.columns {
+      expect world.bed.columns[x].grains[..column.front] == column.grains[..column.front]
+    }
+  }
+
+  expect world.fauna.feeding_count() == 16
 }
