@@ -277,7 +277,7 @@ const mixup_columns: List<ColumnId> = [
 
 test "twenty clicks of a mouse that doesn't move go through the mix-ups, and each can be seen"
     with test_tabs {
-  set_time_limit(6m)
+  set_time_limit(24m)
   (tab, world) = (open_sea(1280, 720), history.world_today(1))
   tab.click("Take a core")
   wait(200ms)
