@@ -6,7 +6,12 @@ touch. I tried drags that end on the toolbar or under the field guide, moves tha
 into one event, keys from the controls, the ticket's case 4 through the page, and "Next mix-up" in
 four windows at both ends of the zoom and on twelve sideways phones. I also ran 12,000 years of
 stirring, food and changing oxygen, and stirred and cored a full basin (434 MB, and no slower, with
-drawing off). Nothing panicked, and I saw no grain lost and no wrong date. I had no real GPU or phone.
+drawing off). Nothing panicked. I read every grain's label around four presses, at both walls, the
+surface and the dashed line, and the stick's proved rules held. I had no real GPU or phone.
+
+README.md called it proved that unstirred mud never misleads, but the claim is about grains that lie
+in order. Outside the page, 2,600 years after switching off every animal, I threw eight handfuls at
+one place a year apart, ash and shell in turn. Four cores then misread two of them as being of one age.
 
 ### Bugs, worst first
 Each starts in the opening sea, paused. None of them loses a grain.
@@ -25,8 +30,8 @@ Each starts in the opening sea, paused. None of them loses a grain.
      press "Next mix-up".
    - Right: the top of the core can be seen. The ticket says that the viewer should "still see each core".
    - Seen: the view slides column 203 to 167 pixels from the left, under the heading, which reaches
-     281 across and 159 down. The cap and the surface are hidden, and about 20 rows of mud show
-     between the heading and the dashed line. At 780 by 390, the thirteenth press hides the cap.
+     281 across and 159 down. The tube's cap and the bed's surface are hidden. At 780 by 390, the
+     thirteenth press hides the cap.
 
 3. **The stick goes on stirring after its button has been let go, if the right button is down.**
    - Input: at 1280 by 720, choose "Stir", and press the left button at pixel (100, 500). Press the
