@@ -36,8 +36,9 @@ an airless age can't be stirred, unless the oxygen comes back while they're stil
 ## The rules
 
 ### Proved
-These hold for any world, of any age, whenever a call returns. It isn't proved that the code never
-panics, or that its loops end.
+These hold for any sea, of any age. They're about the sea itself and the geologist's sums. That the
+page passes each press on to them, and shows their answers, is only tested. It isn't proved that the
+code never panics, or that its loops end. A *step* is one tick of the sea's clock, a year at most.
 
 **Grains**
 - **No mineral grain is lost, copied, recolored or redated.** The mineral grains in the bed and in
@@ -47,16 +48,16 @@ panics, or that its loops end.
   water, with their colors and events, and each gets the year in which it lands. No grain is dated
   in the future. That a flake sinks all the way is only tested.
 - **A layer or a handful lets go the number of grains that was asked for,** of the right material,
-  unless the basin or the water is full. Only the stick lets the viewer touch the bed directly.
-- **A drop is ignored just when the heading has a notice to give.** Its words, and that it's shown,
-  are only tested.
+  unless the basin is full or the water is too thick. Then it's ignored, and the heading has the
+  reason, which it has at no other time.
+- **Only the stick lets the viewer touch the bed directly.**
 
 **The stick**
 - **Stirring only rearranges grains.** Each keeps its date, color and record, and every column keeps
   its height. The water, the animals and the year are left alone.
-- **Stirring moves no grain that the ring hasn't passed over.** The ring takes in just the cells whose
-  middles are within 5 cells of its own cell's middle. That the cells it's put on are the ones that
-  the pointer went over is only tested, and so is that it mixes anything.
+- **Stirring moves no grain that the ring hasn't passed over.** The ring takes in just the cells
+  within 5 of the one that it's on, from middle to middle. That it follows the pointer, and that it
+  mixes anything, are only tested.
 - **It moves no grain that lacks oxygen,** so the rules under Oxygen hold whatever is stirred.
 
 **Records**
@@ -64,18 +65,17 @@ panics, or that its loops end.
   number of moves, their sum in rows, and the kind that was last. A grain lands with none. A
   swallowing is one move, counted when the grain comes out, from the row where it was swallowed. So
   is a push that ends in another cell. Rolling, crumbling, shifting and the stick change no record.
-- **What's done in one kind's name never changes another's count of moves.** That each animal acts in
-  the name of its own kind is only tested.
+- **Each move is counted for just one kind.** That it's the kind of the animal that made the move is
+  only tested.
 
 **Animals**
 - **A gut passes grains in the order it swallowed them.** A mineral grain comes out with its date
-  and color, and only food is digested. Any list of acts does just what the plain model in
-  layout.stet says.
+  and color, and only food is digested.
 - **No animal swims off with a grain.** Each has a gut of its own, which is empty whenever it's
-  swimming or away. That it ever finishes emptying is only tested.
+  swimming or away. That a swallowed grain ever comes out is only tested.
 - **When no animal is counted as stirring,** none has touched the bed in that step, or holds a grain.
-- **Nothing is dug from a cell that lacks oxygen, or pushed into one.** After each step of the
-  world, every grain that had no oxygen is still in the same cell, with the same record.
+- **Nothing is dug from a cell that lacks oxygen, or pushed into one.** After each step, every
+  grain that had no oxygen is still in the same cell, with the same record.
 - **A kind that's switched off takes no grain from the bed, and none away with it.** From the next
   step, its animals neither swallow nor push, and only put back what they have. None of them comes
   back, whatever the food and oxygen, until it's switched on. The four kinds' counts add up to the
@@ -89,38 +89,44 @@ reorder a gut or dig where there's no oxygen.
   more than 32 rows under the *broad surface*, which is the mean height of the columns within nine
   of its own. If digging lowers that surface, the limit goes down with it.
 - **A grain that's called too deep to reach stays put, unless the broad surface comes down.** It's
-  called that just when it has no oxygen and lies under that limit. One that has oxygen is within
-  reach, and any other is out of reach until the oxygen gets there.
+  called that just when it has no oxygen and lies under that limit. One that has oxygen is called
+  within reach, and any other is called out of reach until the oxygen gets there.
 - **The front,** which is the lowest row that has oxygen, rises with each grain that lands. It also
   moves one row a year toward the depth that the water's oxygen and the rotting food allow. So it
   can lag under a mound that the animals have just raised, and then it rises each year until it's
   back within the 32 rows. How far it lags is only tested.
 - **Cutting off the oxygen stops the stirring.** The water loses two points a year, and no animal
-  swallows at 15% or less. At 0%, every front rises each year until it's at the top. Once they're
-  all there and the guts are empty, no grain moves again, and new ones pile up in the order they
-  fall, until the oxygen is restored. With a little oxygen and no animals, a heap can still crumble.
+  swallows at 15% or less. At 0%, every column's front rises each year until it's at the top. Once
+  they're all there and the guts are empty, no grain moves again, and new ones pile up in the order
+  they fall, until the oxygen is restored. That the sea gets to that state is only tested.
 
 **Cores**
-- **A core is faithful.** It holds the bed's own grains in their places, including the one in the
-  cell that was pressed. It reaches the surface, unless it has to start lower to hold that cell and
-  the ten rows under it. Its true order is those same grains, sorted by date.
+- **A core is faithful.** It holds up to 130 rows of the bed's own grains in their places, including
+  the one that was pressed. It reaches the surface, unless it has to start lower to hold that grain
+  and the ten rows under it. Its true order is those same grains, sorted by date.
 - **The geologist notices every event that has six grains or more in the core,** and no other. She
   dates them just as the choices below say, and the mean error is the average over all of the core's
-  grains. Unstirred mud never misleads her.
+  grains.
+- **A core whose grains lie in the order they fell never misleads her.** Switching off the animals
+  doesn't ensure that order. While there's oxygen, a heap can crumble an older grain onto a younger
+  one, and that can mislead her too.
 - **Every pair of noticed events that's the wrong way round is listed once,** and no other pair is.
-  The worst is one whose apparent dates are furthest apart.
 - **She's found to be right just when she ranks all of those events as they fell.** Two that look
-  the same age but aren't, or that fell in one year but don't look it, are a misreading too.
+  the same age but aren't, or that fell in one year but don't look it, are a misreading too. When
+  she's wrong, the verdict names two events that she has misread. That it picks the worst swap, whose
+  apparent dates are furthest apart, is only tested.
 - **Twelve events at most are chosen for a label:** the two that the verdict names, the one that fell
   last, and then the thickest, with ties going to the later fall. None goes without while there's room.
-- **A grain is picked for the ring just when the verdict names two events.** It dates the one that
-  looks too old, and is the lowest that does, and then the leftmost. That there is such a grain is
-  checked on every call.
-- **The culprit has moved that grain furthest down in all,** with ties going to the first kind. There's
-  none just when no kind's total is downward.
+- **A grain is ringed in the chart just when the verdict names two events.** It's the grain that dates
+  the event that looks too old. Of several, it's the lowest, and then the leftmost. That there is such
+  a grain is checked on every call.
+- **The culprit is the kind that has moved that grain furthest down in all,** with ties going to the
+  first kind. There's none just when no kind's total is downward. That doesn't show that the culprit
+  caused the mix-up, since the stick may have.
 - **The next mix-up is the first core from the surface that has a swapped pair and shares no column
-  with the present one,** going right and then round from the left wall. None is found just when
-  there's none.
+  with the present one,** going right and then round from the left wall. It's always found if there
+  is one. The search goes no deeper than those cores, so "No other place has a mix-up" says nothing
+  of the mud below their 130 rows.
 
 ### Only tested
 - That the animals do stir, each in its own way, and that a swallowed grain comes out within 800
