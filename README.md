@@ -26,13 +26,6 @@ To run it, you need a browser that has WebGPU.
     stet prove    # proves the claims
     stet test     # runs the tests, some of them in Chromium
 
-## An open question
-**Should the stick reach mud that has no oxygen?** Its ticket says that the grains in the ring trade
-places, and the brief says that layers below the animals' reach stay exactly as they were left. The
-ticket doesn't lift that rule, and all of its cases lie above the dashed line. So the rule stands:
-the stick leaves such grains alone, and the heading says why. That means that the crisp stripes of
-an airless age can't be stirred, unless the oxygen comes back while they're still near the top.
-
 ## The rules
 
 ### Proved
@@ -173,6 +166,8 @@ reorder a gut or dig where there's no oxygen.
   the core or the view so that it would cover the core, and wouldn't from the other side.
 - The stick shuffles once for a press, however long it's held, and once at each cell of a drag. So a
   drag can carry a grain a long way. It stirs nothing as the view scrolls or zooms under it.
+- The stick never reaches mud without oxygen. So the crisp stripes of an airless age can't be stirred,
+  unless the oxygen comes back while they're still near the top.
 - Like the corer, the stick is put away by choosing it again. The mouse still reads grains with it.
 - The stick is never named as a culprit, since it's in no record. An animal that once moved the
   ringed grain down is still named, with its own total.
@@ -199,6 +194,7 @@ reorder a gut or dig where there's no oxygen.
   while it's full, though the animals may eat it back under the brim.
 - A finger uses the tool when it lifts, or after a fifth of a second, so a pinch sprinkles and stirs
   nothing. The stick then catches up with all that the finger has passed over.
+- A key that's held down repeats, even for a switch.
 - While a material is chosen, a touch that begins on a grain only reads, wherever it's dragged. When
   it lifts, the label keeps that grain until the next touch of the sea, or until the mouse or the
   crosshair points at the sea. Once the grain has moved or shifted, the label stops saying how safe
