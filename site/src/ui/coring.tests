@@ -1,0 +1,84 @@
+import shading { vec2 }
+import test_tabs { BrowserTab, css, wait }
+import ../history
+import ../page_helpers { open_sea, pixel_of, play_for }
+import ../world { World }
+
+with test_tabs
+
+const stirred_here = "You have stirred here, which may be the cause."
+
+// The mouse is pressed on the first of these cells, and dragged through the others.
+fn drag_through(tab: BrowserTab, world: World, cells: [(Int, Int)]) {
+  for k, (x, row) in cells {
+    pixel = pixel_of(world, vec2(F32(x) + 0.5, F32(row) + 0.5), 1280, 720)
+    tab.point_at(css("canvas"), F64(pixel.x), F64(pixel.y))
+    if k == 0 { tab.pointer_down() }
+  }
+
+  tab.pointer_up()
+  wait(100ms)
+}
+
+// What the panel says of the core from the surface at this column.
+fn words_at(tab: BrowserTab, world: World, x: Int) -> List<Text> {
+  drag_through(tab, world, [(x, 190)])
+  tab.texts(css(".words p"))
+}
+
+test "after a drag of the stick, each misread core along it says so, and no other does" {
+  set_time_limit(6m)
+  (tab, world) = (open_sea(1280, 720), history.world_today(1))
+  tab.press("c")
+  expect words_at(tab, world, 160) == ["All 9 events read in their true order."]
+  expect words_at(tab, world, 203)[1..] == ["Green worms carried its deepest grain 20 rows down."]
+
+  tab.press("s")
+  drag_through(tab, world, [(100, 145), (250, 145)])
+  tab.press("c")
+  expect words_at(tab, world, 80)[1..] == ["Pink worms carried its deepest grain 7 rows down."]
+  expect words_at(tab, world, 192) == ["All 9 events read in their true order."]
+  expect words_at(tab, world, 160)[1..]
+    == ["Green worms carried its deepest grain 16 rows down.", stirred_here]
+  expect words_at(tab, world, 203)[2..] == [stirred_here]
+
+  for x in 90..=260 {
+    words = words_at(tab, world, x)
+    if words[0].starts_with("All") {
+      expect (x, words.size) == (x, 1)
+    } else {
+      expect (x, words.size, words.last()) == (x, 3, stirred_here)
+    }
+  }
+}
+
+test "one stirred cell at a core's edge is enough, even a century later" {
+  set_time_limit(6m)
+  (tab, world) = (open_sea(1280, 720), history.world_today(1))
+  tab.press("s")
+  drag_through(tab, world, [(213, 155)])
+  tab.press("c")
+  expect words_at(tab, world, 203)[1..]
+    == ["Green worms carried its deepest grain 20 rows down.", stirred_here]
+
+  play_for(tab, 10s)
+  expect words_at(tab, world, 203)[2..] == [stirred_here]
+  expect tab.has_text(css(".figures"), "Year 2,350")
+}
+
+test "a press beside a core, in its airless mud or in the water over it doesn't count" {
+  set_time_limit(6m)
+  (tab, world) = (open_sea(1280, 720), history.world_today(1))
+  tab.press("c")
+  before = words_at(tab, world, 203)
+  tab.press("s")
+  for cell in [(214, 155), (203, 80), (203, 190)] { drag_through(tab, world, [cell]) }
+  tab.press("c")
+  expect before.size == 2 and words_at(tab, world, 203) == before
+
+  // Nor does the ring count when it only hovers there.
+  tab.press("s")
+  page_helpers.point_at_cell(tab, world, 203, 155, 1280, 720)
+  tab.press("c")
+  expect words_at(tab, world, 203) == before
+}
