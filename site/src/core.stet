@@ -83,6 +83,11 @@ pub fn Core.new(bed: Seabed, cell: Cell) -> Core {
   }
 }
 
+// One of the core's grains came from this cell of the bed.
+pub spec fn Core.takes_in(self, cell: Cell) -> Bool {
+  @strips.get(cell.x - @left) is some(strip) and 0 <= cell.row - @bottom < strip.found.size
+}
+
 fn section(grains: [Grain], bottom: Size) -> [Grain] {
   grains[min(bottom, grains.size)..min(bottom + length, grains.size)]
 }

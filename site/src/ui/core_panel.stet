@@ -4,8 +4,9 @@ import shading { vec2 }
 import ../camera { Camera }
 import ../core { Core, Mark, Mixup, labeled_among, misreading_among, mixups_among }
 import ../record { Record }
-import ../seabed { Seabed }
+import ../seabed { Cell, Seabed }
 import ../terrain
+import ../world { World }
 import ./core_chart { CoreChart }
 import ./coring
 import ./pointer
@@ -54,6 +55,12 @@ fn accusation(record: Record) -> Text {
   kind = record.culprit() else return "No animal is to blame for its deepest grain."
   rows = -record.of(kind).rise
   "{kind.title} carried its deepest grain {rows.with_noun("row", "rows")} down."
+}
+
+// The sentences that follow the verdict.
+fn blame(core: Core) -> List<Text> {
+  clue = core.clue() else return []
+  [accusation(clue.grain.record)]
 }
 
 fn error_note(core: Core, mixups: [Mixup]) -> Text {
@@ -123,6 +130,7 @@ pub view CorePanel(core: Core, on.close) {
   live unlabeled = @marks.size - @labeled.size
   live mixups = mixups_among(@marks)
   live clue = core.clue()
+  live sentences = blame(core)
 
   <aside
     class="core panel"
@@ -151,7 +159,7 @@ pub view CorePanel(core: Core, on.close) {
     </div>
     <div class="words" role="status">
       <p class="verdict" class.misled={misreading_among(@marks) is not none}>{verdict(@marks)}</p>
-      if @clue is some(clue) { <p class="culprit">{accusation(clue.grain.record)}</p> }
+      for sentence in @sentences { <p class="culprit">{sentence}</p> }
     </div>
     if not @is_folded {
       <CoreChart core={core} marks={@marks} labeled={@labeled} mixups={@mixups} clue={@clue}/>
@@ -163,4 +171,23 @@ pub view CorePanel(core: Core, on.close) {
       <p class="error">{error_note(core, @mixups)}</p>
     }
   </aside>
+}
+
+// This is only for the claim below, which can't edit a world itself.
+fn stirred_along(take world: World, path: [Cell]) -> Seabed? {
+  world.stir(path)
+  world.bed
+}
+
+// If the stick has changed any grain of a misread core, the animals aren't left to take the blame.
+pub proof fn owns_up_to_stirring(world: World, path: [Cell], bed: Seabed, aim: Cell, cell: Cell) {
+  require stirred_along(world, path) == some(bed)
+  require bed.grain_at(cell) != world.bed.grain_at(cell)
+
+  spec sample = Core(bed, aim)
+  claim if blame(sample) returns sentences {
+    if sample.takes_in(cell) and misreading_among(sample.marks()) is not none {
+      sentences.last() == "You have stirred here, which may be the cause."
+    }
+  }
 }
