@@ -13,7 +13,7 @@ which carry grains up, down and sideways. Ten years pass each second.
   fell, and lines cross where a geologist would get two events the wrong way round. The chart rings
   the grain that misled her, and the panel names the culprit. **Next mix-up** finds another.
 - **Stir** the mud yourself, with a press or a drag, and see what she makes of that. The stick stops
-  at the dashed line, where the oxygen runs out.
+  at the dashed line, where the oxygen runs out. A misread core tells you if you've stirred there.
 - **Switch off** any kind of animal, to see what the others do without it.
 - Point at a grain or touch it to read its date and its moves. **Color by date** to see every burrow,
   or **by who stirred** to see whose it is. Scroll down into the past, and zoom in to watch grains
@@ -52,6 +52,8 @@ code never panics, or that its loops end. A *step* is one tick of the sea's cloc
   within 5 of the one that it's on, from middle to middle. That it follows the pointer, and that it
   mixes anything, are only tested.
 - **It moves no grain that lacks oxygen,** so the rules under Oxygen hold whatever is stirred.
+- **A cell counts as stirred, for good, once the ring has taken it in while it held a grain with
+  oxygen.** No other cell ever does.
 
 **Records**
 - **A grain's record has every move that an animal has made of it, and no other.** It has each kind's
@@ -116,6 +118,11 @@ reorder a gut or dig where there's no oxygen.
 - **The culprit is the kind that has moved that grain furthest down in all,** with ties going to the
   first kind. There's none just when no kind's total is downward. That doesn't show that the culprit
   caused the mix-up, since the stick may have.
+- **A misread core says "You have stirred here" just when one of its grains lies in a stirred cell.**
+  No other core says so. So a core that's misread after a stir has changed any of its grains does.
+  The rule has a limit, since it marks cells and not grains, and nothing can settle whose fault a
+  mix-up is. It's said of a mix-up that was there before the stick came, or that animals made long
+  after. It isn't said when animals have carried stirred grains into a core that has no stirred cell.
 - **The next mix-up is the first core from the surface that has a swapped pair and shares no column
   with the present one,** going right and then round from the left wall. It's always found if there
   is one. The search goes no deeper than those cores, so "No other place has a mix-up" says nothing

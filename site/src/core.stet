@@ -33,12 +33,13 @@ fn Strip.new(grains: [Grain]) -> Strip {
 fn Strip.apparent_year(self, row: Size) -> Int { @fallen[row].year }
 
 // A core is a copy, so taking one leaves the bed as it was. `surface` is the height that the
-// highest of its columns had.
+// highest of its columns had. It `is_stirred` if it takes in a cell that the viewer has stirred.
 pub type Core {
   pub readonly left: ColumnId,
   pub readonly bottom: Size,
   pub readonly surface: Size,
   pub readonly strips: List<Strip>,
+  pub readonly is_stirred: Bool,
 }
 
 // It runs down from the surface, unless it has to start lower to include the cell.
@@ -70,6 +71,7 @@ pub fn Core.new(bed: Seabed, cell: Cell) -> Core {
 
   claim result.surface == heights.max()
   claim result.bottom == 0 or any strip in result.strips { strip.found.size == length }
+  claim result.is_stirred == any held: Cell { result.takes_in(held) and bed.is_stirred_at(held) }
 
   left = (cell.x - width / 2).clamp(0, seabed.width - width)
   columns = bed.columns[left..left + width]
@@ -80,7 +82,20 @@ pub fn Core.new(bed: Seabed, cell: Cell) -> Core {
     bottom,
     surface,
     strips: columns.map(column => Strip(section(column.grains, bottom))),
+    is_stirred: has_stirred_grain(bed, left, bottom),
   }
+}
+
+fn has_stirred_grain(bed: Seabed, left: ColumnId, bottom: Size) -> Bool {
+  require left + width <= seabed.width
+
+  for x in left..left + width {
+    for row in bottom..min(bottom + length, bed.columns[x].height()) {
+      if bed.is_stirred_at(Cell { x, row }) { return true }
+    }
+  }
+
+  false
 }
 
 // One of the core's grains came from this cell of the bed.

@@ -32,11 +32,13 @@ pub spec fn Act.gut(self) -> GutId? {
 pub spec fn Act.is_by(self, own: GutId) -> Bool { @gut() is none or @gut() == own }
 
 // `fallen` lists every grain that ever landed. It's only for the proof, and is never stored.
+// `stirred` says which cells the viewer has stirred, up to the highest one in each column.
 pub type Seabed {
   pub readonly columns: List<Column>,
   pub readonly guts: List<List<Morsel>>,
   pub readonly fallen: ProofOnly<List<Grain>> = proof_only([]),
-} where columns.size == width and guts.size == gut_count
+  pub readonly stirred: List<List<Bool>> = List.filled(width, List<Bool>()),
+} where columns.size == width and guts.size == gut_count and stirred.size == width
   // No mineral grain is ever lost, copied, recolored or given another date.
   claim every grain: Grain {
     if grain.is_mineral() { copies(@columns, @guts, grain) == @fallen.count_of(grain) }
@@ -111,6 +113,21 @@ pub fn Seabed.grain_at(self, cell: Cell) -> Grain? { @columns[cell.x].grains.get
 pub fn Seabed.has_oxygen_at(self, cell: Cell) -> Bool { @columns[cell.x].has_oxygen_at(cell.row) }
 
 pub fn Seabed.has_room_at(self, cell: Cell) -> Bool { @columns[cell.x].has_room_at(cell.row) }
+
+// The mark is on the cell, and stays there whichever grains come and go.
+pub fn Seabed.is_stirred_at(self, cell: Cell) -> Bool { @stirred[cell.x].get(cell.row) == true }
+
+pub fn Seabed.mark_stirred(edit self, cell: Cell) {
+  proved require @has_oxygen_at(cell)
+  claim @columns == old @columns and @guts == old @guts and @fallen == old @fallen
+  claim every other: Cell {
+    @is_stirred_at(other) == (other == cell or (old self).is_stirred_at(other))
+  }
+
+  edit rows = @stirred[cell.x]
+  if rows.size <= cell.row { rows.grow_by(cell.row + 1 - rows.size, false) }
+  rows[cell.row] = true
+}
 
 pub fn Seabed.settle(edit self, x: ColumnId, grain: Grain) {
   proved require grain.record == unmoved

@@ -51,7 +51,14 @@ pub fn Stick.stir(edit self, edit bed: Seabed, middle: Cell) {
     is_in_ring(cell, middle) or bed.grain_at(cell) == (old bed).grain_at(cell)
   }
 
+  claim every cell: Cell {
+    bed.is_stirred_at(cell)
+      == ((old bed).is_stirred_at(cell)
+        or (is_in_ring(cell, middle) and (old bed).has_oxygen_at(cell)))
+  }
+
   cells = ring_around(middle).filter(cell => bed.has_oxygen_at(cell))
+  for cell in cells { bed.mark_stirred(cell) }
   for k in 1..cells.size { bed.trade(cells[k], cells[@rng.below(k + 1)]) }
 }
 

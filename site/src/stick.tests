@@ -89,6 +89,27 @@ test "the stick stops where the oxygen does" {
   expect changed_cells(bed, before).map(cell => cell.row).min() == 68
 }
 
+fn is_core_stirred(bed: Seabed, row: Int) -> Bool { Core(bed, Cell { x: 50, row }).is_stirred }
+
+test "a cell stays stirred once it's buried, and only a core that reaches it takes it in" {
+  // Rows 155 to 165 are stirred.
+  var bed = flat_bed(170, aired: 32), stick = Stick(1)
+  stick.stir(edit bed, Cell { x: 50, row: 160 })
+  expect [999, 35, 36].map(row => is_core_stirred(bed, row)) == [true, false, true]
+
+  helpers.add_rows(edit bed, :pale_mud, 125)
+  expect is_core_stirred(bed, 999)
+  helpers.add_rows(edit bed, :pale_mud, 1)
+  expect not is_core_stirred(bed, 999) and is_core_stirred(bed, 160)
+}
+
+test "a lone grain in the ring counts as stirred, and the water that later fills with mud doesn't" {
+  var bed = flat_bed(100, aired: 32), stick = Stick(1)
+  stick.stir(edit bed, Cell { x: 50, row: 104 })
+  helpers.add_rows(edit bed, :pale_mud, 20)
+  expect cells_in(bed).filter(cell => bed.is_stirred_at(cell)) == [Cell { x: 50, row: 99 }]
+}
+
 test "a grain can end up in any cell of the ring, and in each about as often" {
   (before, middle) = (flat_bed(20, aired: 20), Cell { x: 50, row: 10 })
   cells = cells_in(before).filter(cell => is_near(cell, middle))

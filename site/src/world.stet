@@ -42,8 +42,12 @@ pub type World {
   // Nothing that the viewer does touches the calendar, and only stirring touches the bed.
   claim every pub method except [step, pass_years] { @year == old @year }
   claim every pub method except [step, pass_years, stir] { identical(@bed, old @bed) }
+  // A stirred cell stays so for good, and nothing but the stick makes one.
+  claim every pub method except [stir] { @bed.stirred == (old @bed).stirred }
 
 pub fn World.new(seed: Int, brim: F32 = basin_rows) -> World {
+  claim every cell: Cell { not result.bed.is_stirred_at(cell) }
+
   World {
     bed: Seabed(),
     snow: Snow(seed),
@@ -109,6 +113,14 @@ pub fn World.stir(edit self, path: [Cell]) {
   }
 
   claim @bed.preserves(old @bed)
+
+  // A cell counts as stirred once the ring has taken it in while it held a grain with oxygen.
+  claim every cell: Cell {
+    @bed.is_stirred_at(cell)
+      == ((old @bed).is_stirred_at(cell)
+        or ((old @bed).has_oxygen_at(cell)
+          and any middle in path { stick.is_in_ring(cell, middle) }))
+  }
 
   // The water, the animals and the clock are left alone.
   claim identical(self, World { ..old self, bed: @bed, stick: @stick })

@@ -59,8 +59,19 @@ fn accusation(record: Record) -> Text {
 
 // The sentences that follow the verdict.
 fn blame(core: Core) -> List<Text> {
+  spec is_misread = misreading_among(core.marks()) is not none
+  claim result.size == if not is_misread { 0 } else if core.is_stirred { 2 } else { 1 }
+  claim if result.size == 2 {
+    result[1] == "You have stirred here, which may be the cause."
+  }
+
   clue = core.clue() else return []
-  [accusation(clue.grain.record)]
+  culprit = accusation(clue.grain.record)
+  if core.is_stirred {
+    [culprit, "You have stirred here, which may be the cause."]
+  } else {
+    [culprit]
+  }
 }
 
 fn error_note(core: Core, mixups: [Mixup]) -> Text {

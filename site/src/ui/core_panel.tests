@@ -6,6 +6,7 @@ import ../history
 import ../page_helpers { colors_down, look, mostly, open_sea, play_for, press_at }
 import ../record { unmoved }
 import ../seabed { Cell, ColumnId, Seabed }
+import ../stick
 import ../survey
 
 fn mark(stuff: Stuff, true_year: Int, apparent_year: Int) -> Mark {
@@ -121,6 +122,19 @@ test "the culprit's line gives its own total, and not the grain's" {
   expect accusation(record) == "Sea cucumbers carried its deepest grain 1 row down."
   expect accusation(record.with_move(:cucumber, 1))
     == "No animal is to blame for its deepest grain."
+}
+
+test "after a drag from column 100 to 250, the stick is mentioned by the misread cores at 90 to 260" {
+  set_time_limit(2m)
+  var world = history.world_today(1)
+  (from, to) = (Cell { x: 100, row: 145 }, Cell { x: 250, row: 145 })
+  world.stir([from] + stick.path_between(from, to))
+  for x in 0..seabed.width {
+    sample = Core(world.bed, Cell { x, row: 999 })
+    is_misread = not verdict(sample.marks()).starts_with("All")
+    is_mentioned = blame(sample).has("You have stirred here, which may be the cause.")
+    expect (x, is_mentioned) == (x, is_misread and 90 <= x <= 260)
+  }
 }
 
 // The cell of the bed that the chart rings, in the core from the surface at this column.
