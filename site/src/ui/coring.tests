@@ -73,3 +73,41 @@ test "a press beside a core, in its airless mud or in the water over it doesn't 
   tab.press("c")
   expect words_at(tab, world, 203) == before
 }
+
+test "with only the sea cucumbers on, the verdicts show that the mix-ups are older than the drops" {
+  set_time_limit(6m)
+  (tab, world) = (open_sea(1280, 720), history.world_today(1))
+  for key in ["5", "6", "7"] { tab.press(key) }
+
+  // Each frame is a year.
+  tab.press("p")
+  wait(15s)
+  tab.press("l")
+  wait(2s)
+  for key in ["2", "l"] { tab.press(key) }
+  wait(30s)
+  for key in ["p", "c"] { tab.press(key) }
+  drag_through(tab, world, [(192, 190)])
+  expect tab.has_text(css(".figures"), "Year 2,720")
+  for press in 0..14 {
+    tab.click("Next mix-up")
+    wait(100ms)
+    [verdict] = tab.texts(css(".verdict")) else panic("there's one verdict")
+    if press == 0 {
+      expect verdict
+        == "The white shell looks older than the violet ash, but it fell 30 years later, in 1,774."
+    }
+
+    year = verdict.cut_last(' ').1?.replace(",", "").strip_suffix(".")?.to_int()
+    expect (verdict, year is some(fell) and fell < 2250) == (verdict, true)
+  }
+
+  tab.press("?")
+  for advice in [
+    "note the year",
+    "older mix-up may be any kind's work",
+    "Some kinds may swap nothing",
+  ] {
+    expect tab.has_text(css(".guide"), advice)
+  }
+}
