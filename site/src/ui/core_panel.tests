@@ -63,6 +63,16 @@ test "the verdict is good just when her dates rank the events as the true ones d
   expect Stuff.all.all(stuff => said.split_text(stuff.label).list().size <= 2)
 }
 
+// The colors come round again, so only its date tells a fall from another of the same stuff.
+test "a verdict that names two events ends with the true date of the one that looks too old" (
+  start: u16,
+  falls: List<(Stuff, Year, Year)>,
+) {
+  marks = falls.map(((stuff, fell, looks)) => mark(stuff, Int(start) + fell, Int(start) + looks))
+  (_, too_old) = misreading_among(marks) else return
+  expect verdict(marks).ends_with(" {too_old.true_year.with_commas()}.")
+}
+
 // Ten layers have fallen on the opening sea, ten years apart.
 fn crowded_core() -> Core {
   var world = history.world_today(1)
