@@ -11,7 +11,8 @@ which carry grains up, down and sideways. Ten years pass each second.
   Restore it, and they come back to stir whatever isn't yet buried out of reach.
 - **Take a core** anywhere. It's shown as it was found, beside the same grains in the order they
   fell, and lines cross where a geologist would get two events the wrong way round. The chart rings
-  the grain that misled her, and the panel names the culprit. **Next mix-up** finds another.
+  the grain that misled her, and the panel dates its fall and names the culprit. **Next mix-up** finds
+  another.
 - **Stir** the mud yourself, with a press or a drag, and see what she makes of that. The stick stops
   at the dashed line, where the oxygen runs out. A misread core tells you if you've stirred there.
 - **Switch off** any kind of animal, to see what the others do without it.
@@ -140,6 +141,7 @@ reorder a gut or dig where there's no oxygen.
 - That the stick shuffles the ring's grains evenly, that a drag's path has no gaps, that a finger
   stirs and a pinch doesn't, and that the heading says when the ring has met mud without oxygen. A
   drag also follows the moves that a browser joins into one event, which no test makes it do.
+- That a verdict which names two events ends with the true date of the one that looks too old.
 - That the view shows the next mix-up while its button stays put, and that the core's panel never
   covers the heading, the zoom buttons or the toolbar. That a phone held sideways shows the button,
   the verdict and the culprit, and that Stir has made the toolbar no taller on a phone.

@@ -254,7 +254,7 @@ test "a core is read where it's taken, and its tube is drawn there" {
   (earlier, later) = (mixup.earlier, mixup.later)
   gap = later.true_year - earlier.true_year
   expect tab.texts(css(".verdict")) == [
-    "The {later.stuff.label} looks older than the {earlier.stuff.label}, but it fell {gap} years later.",
+    "The {later.stuff.label} looks older than the {earlier.stuff.label}, but it fell {gap} years later, in {later.true_year.with_commas()}.",
   ]
   expect tab.texts(css(".error")) == [
     "1 pair of events is swapped. On average, a grain's depth misdates it by {sample.mean_error()} years.",

@@ -46,9 +46,9 @@ fn verdict(marks: [Mark]) -> Text {
     "The {later.stuff.label} {looks} the {earlier.stuff.label}"
   }
 
-  gap = later.true_year - earlier.true_year
-  if gap == 0 { return "{reading}, but they fell in the same year." }
-  "{reading}, but it fell {gap.with_noun("year", "years")} later."
+  (gap, date) = (later.true_year - earlier.true_year, later.true_year.with_commas())
+  if gap == 0 { return "{reading}, but they fell in the same year, {date}." }
+  "{reading}, but it fell {gap.with_noun("year", "years")} later, in {date}."
 }
 
 fn accusation(record: Record) -> Text {

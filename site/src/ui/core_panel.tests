@@ -18,7 +18,7 @@ test "the verdict names the worst mix-up, if there's one" {
   expect verdict([red]) == "There are too few events here to put in order."
   expect verdict([red, shell]) == "All 2 events read in their true order."
   expect verdict([red, shell, mark(:food, 170, 60)])
-    == "The food looks older than the white shell, but it fell 40 years later."
+    == "The food looks older than the white shell, but it fell 40 years later, in 170."
 }
 
 test "every swapped pair is counted, a tie isn't, and the worst can come last" {
@@ -31,21 +31,22 @@ test "every swapped pair is counted, a tie isn't, and the worst can come last" {
   ]
   expect error_note(Core(Seabed(), Cell { x: 0, row: 0 }), mixups_among(marks))
     == "6 pairs of events are swapped. On average, a grain's depth misdates it by 0 years."
-  expect verdict(marks) == "The pink shell looks older than the blue ash, but it fell 1 year later."
+  expect verdict(marks)
+    == "The pink shell looks older than the blue ash, but it fell 1 year later, in 301."
 }
 
 test "events that look the same age, or fell in the same year, aren't said to be in order" {
   red = mark(:red_ash, 100, 90)
   expect verdict([red, mark(:white_shell, 130, 90)])
-    == "The white shell looks as old as the red ash, but it fell 30 years later."
+    == "The white shell looks as old as the red ash, but it fell 30 years later, in 130."
   expect verdict([red, mark(:white_shell, 100, 40)])
-    == "The white shell looks older than the red ash, but they fell in the same year."
+    == "The white shell looks older than the red ash, but they fell in the same year, 100."
   expect verdict([red, mark(:white_shell, 100, 90)]) == "All 2 events read in their true order."
 }
 
 test "two falls of the same stuff aren't both called by its name" {
   expect verdict([mark(:food, 100, 90), mark(:food, 120, 60)])
-    == "One fall of food looks older than another, but it fell 20 years later."
+    == "One fall of food looks older than another, but it fell 20 years later, in 120."
 }
 
 type Year = Int where 0 <= it <= 3
@@ -114,7 +115,7 @@ test "the panel reads all of a crowded core, labels twelve and counts the rest" 
   press_at(tab, 518, 150)
   expect tab.has_text(css(".figures"), "Year 2,390")
   expect tab.texts(css(".verdict, .unlabeled")) == [
-    "The white shell looks older than the violet ash, but it fell 29 years later.",
+    "The white shell looks older than the violet ash, but it fell 29 years later, in 1,774.",
     "3 more events have no label.",
   ]
   expect tab.has_text(css(".error"), "1 pair of events is swapped.")
@@ -188,7 +189,7 @@ test "each press of Next mix-up takes the next core that has one" with test_tabs
   tab.click("Next mix-up")
   wait(200ms)
   expect tab.texts(css(".words p")) == [
-    "The white shell looks older than the violet ash, but it fell 30 years later.",
+    "The white shell looks older than the violet ash, but it fell 30 years later, in 1,774.",
     "Green worms carried its deepest grain 20 rows down.",
   ]
   expect ringed_cell(tab, bed, 203) == (208, 106)

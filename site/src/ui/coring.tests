@@ -31,7 +31,10 @@ test "after a drag of the stick, a misread core along it says so, and no other d
   (tab, world) = (open_sea(1280, 720), history.world_today(1))
   tab.press("c")
   expect words_at(tab, world, 160) == ["All 9 events read in their true order."]
-  expect words_at(tab, world, 203)[1..] == ["Green worms carried its deepest grain 20 rows down."]
+  expect words_at(tab, world, 203) == [
+    "The white shell looks older than the violet ash, but it fell 30 years later, in 1,774.",
+    "Green worms carried its deepest grain 20 rows down.",
+  ]
 
   tab.press("s")
   drag_through(tab, world, [(100, 145), (250, 145)])

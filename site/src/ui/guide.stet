@@ -39,7 +39,7 @@ pub view Guide() {
           "Drop two layers a moment apart, fast forward, and look for a core that reads them the wrong way round."
         </li>
         <li>
-          "Find out who stirred. Switch off all but the green worms, and wait for the others to leave. Drop ash and then shell, fast forward, take a core and press Next mix-up. Then try it with each of the other kinds."
+          "Find out who stirred. Switch off all but the green worms, and wait for the others to leave. Drop ash and then shell, and note the year. Fast forward, take a core and press Next mix-up. Look for a verdict that ends with a year just after yours, since an older mix-up may be any kind's work. Then try it with each of the other kinds. Some kinds may swap nothing."
         </li>
         <li>
           "Stir it yourself. Choose Stir, drag the ring through two layers above the dashed line, and take a core to see what the geologist makes of it."
