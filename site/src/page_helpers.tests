@@ -1,6 +1,6 @@
 // For tests that open the page in a tab that has a GPU, and look at what it draws.
 import shading { Vec2 }
-import test_tabs { BrowserTab, TestColor, css, open_blank_tab, wait }
+import test_tabs { BoundingBox, BrowserTab, TestColor, css, open_blank_tab, wait }
 import ./camera { Camera }
 import ./terrain
 import ./world { World }
@@ -38,6 +38,15 @@ pub fn press_at(tab: BrowserTab, x: Int, y: Int) {
   tab.pointer_down()
   tab.pointer_up()
   wait(100ms)
+}
+
+pub fn is_inside(box: BoundingBox, outer: BoundingBox) -> Bool {
+  outer.x <= box.x and box.x + box.width <= outer.x + outer.width
+    and outer.y <= box.y and box.y + box.height <= outer.y + outer.height
+}
+
+pub fn is_in_window(box: BoundingBox, width: Int, height: Int) -> Bool {
+  is_inside(box, BoundingBox { x: 0.0, y: 0.0, width: F64(width), height: F64(height) })
 }
 
 pub fn color_at(tab: BrowserTab, x: Int, y: Int) -> TestColor {

@@ -1,8 +1,8 @@
-import test_tabs { css, wait }
+import test_tabs { BoundingBox, BrowserTab, css, wait }
 import ../helpers { flat_bed }
 import ../history
 import ../oxygen { Oxygen }
-import ../page_helpers { open_sea, play_for, point_at_cell }
+import ../page_helpers { is_in_window, open_sea, play_for, point_at_cell }
 import ../record { unmoved }
 import ../seabed { Cell, Seabed }
 
@@ -134,4 +134,38 @@ test "a label that names all four kinds fits in a low window" {
     box = tab.bounding_box(css(".label"))
     expect tab.count(css(".label .moves")) == 4 and box.y >= 0.0 and box.y + box.height <= 320.0
   }
+}
+
+fn panels_in(tab: BrowserTab) -> List<BoundingBox> {
+  tab.bounding_boxes(css(".heading, .zoom button, .core, .toolbar"))
+}
+
+fn is_clear(box: BoundingBox, panels: [BoundingBox]) -> Bool {
+  not panels.any(panel => panel.overlaps(box))
+}
+
+test "on a low phone, a touched grain's label is clear of the toolbar, which still works" {
+  set_time_limit(6m)
+  tab = open_sea(667, 331, has_touch_screen: true)
+  tab.finger_down(css("canvas"), 426.0, 155.0)
+  tab.finger_up()
+  wait(200ms)
+  (lines, box) = (tab.texts(css(".label > *")), tab.bounding_box(css(".label")))
+  expect lines.size == 6 and lines[0] == "A grain of red ash"
+  expect is_clear(box, panels_in(tab)) and is_in_window(box, 667, 331)
+
+  tab.tap("Cut off")
+  expect tab.is_visible("Restore") and tab.texts(css(".label > *")) == lines
+}
+
+test "beside the core's panel, a label isn't cut off" {
+  set_time_limit(6m)
+  tab = open_sea(1280, 720)
+  tab.click("Take a core")
+  tab.point_at(css("canvas"), 885.0, 330.0)
+  wait(200ms)
+  (lines, box) = (tab.texts(css(".label > *")), tab.bounding_box(css(".label")))
+  expect lines.has("fell 290 years ago, in the year 1,960")
+  expect lines.has("Sea cucumbers: 1 move, 6 rows up")
+  expect is_clear(box, panels_in(tab)) and is_in_window(box, 1280, 720)
 }
