@@ -1,3 +1,4 @@
+import random
 import test_tabs { BoundingBox, BrowserTab, css, wait }
 import ../helpers { flat_bed }
 import ../history
@@ -168,4 +169,61 @@ test "beside the core's panel, a label isn't cut off" {
   expect lines.has("fell 290 years ago, in the year 1,960")
   expect lines.has("Sea cucumbers: 1 move, 6 rows up")
   expect is_clear(box, panels_in(tab)) and is_in_window(box, 1280, 720)
+}
+
+// Tries every place in the window, with a pixel to spare for rounding.
+fn has_room(label: BoundingBox, panels: [BoundingBox], width: Int, height: Int) -> Bool {
+  for x in 0..width {
+    for y in 0..height {
+      box = BoundingBox {
+        x: F64(x),
+        y: F64(y),
+        width: label.width + 1.0,
+        height: label.height + 1.0,
+      }
+
+      if is_in_window(box, width, height) and is_clear(box, panels) { return true }
+    }
+  }
+
+  false
+}
+
+test "anywhere in any window, a label is whole, and clear of the panels unless there's no room" {
+  set_time_limit(12m)
+  tab = open_sea(has_touch_screen: true)
+  for _ in 0..3 { tab.press("+") }
+  tab.scroll_by(css("canvas"), 0.0, 900.0)
+  var rng = random.new(1), crowded = 0
+  for (width, height) in [(1280, 720), (667, 331), (568, 320), (390, 780), (320, 454)] {
+    tab.resize(width, height)
+    for key in ["w", "c", "w", "c"] {
+      tab.press(key)
+      wait(200ms)
+      panels = panels_in(tab)
+      spots = List.filled_by(200, _ => BoundingBox {
+        x: F64(rng.below(width - 1)),
+        y: F64(rng.below(height - 1)),
+        width: 1.0,
+        height: 1.0,
+      })
+
+      controls = tab.bounding_boxes(css(".zoom, .core, .toolbar"))
+      for spot in spots.filter(spot => is_clear(spot, controls))[..4] {
+        tab.point_at(css("canvas"), spot.x, spot.y)
+        wait(100ms)
+        box = tab.bounding_box(css(".label"))
+        expect (width, spot, is_in_window(box, width, height)) == (width, spot, true)
+        expect not tab.overflows_horizontally(css(".label"))
+        if is_clear(box, panels) { continue }
+        expect (width, spot, has_room(box, panels, width, height)) == (width, spot, false)
+
+        // What comes later in the page is drawn in front.
+        expect tab.count(css(".label ~ :is(.heading, .zoom, .core, .toolbar)")) == 0
+        crowded += 1
+      }
+    }
+  }
+
+  expect crowded > 0
 }
