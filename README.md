@@ -129,6 +129,10 @@ reorder a gut or dig where there's no oxygen.
   is one. The search goes no deeper than those cores, so "No other place has a mix-up" says nothing
   of the mud below their 130 rows.
 
+**The label**
+- **A label is put wholly inside any window that can hold it, and clear of the panels if any place
+  there is clear.** Measuring the label and the panels is only tested.
+
 ### Only tested
 - That the animals do stir, each in its own way, and that a swallowed grain comes out within 800
   years, whether its animal stays or leaves, and whatever the viewer keeps dropping.
@@ -153,6 +157,7 @@ reorder a gut or dig where there's no oxygen.
 - Which handfuls count as one event, when layers fall by themselves, and when the basin is full.
 - That a finger which reads a grain sprinkles nothing. The label itself can't change the sea, which
   the compiler checks.
+- That a label which has no room is in front of the panels, and takes no press from a control.
 - The page: that a press finds the right cell, that the controls and the clock reach the world, and
   that the heading, the label, the panel, the chart and the picture show what the rules worked out.
   So it's only tested that the heading waits for a still sea to say that every stripe is kept. Its
@@ -208,6 +213,8 @@ reorder a gut or dig where there's no oxygen.
   it lifts, the label keeps that grain until the next touch of the sea, or until the mouse or the
   crosshair points at the sea. Once the grain has moved or shifted, the label stops saying how safe
   it is and who has moved it, since either could be false.
+- A label is just over the pointer, or else at the nearest place that's clear of the panels, however
+  far that is. If there's none, it tries to spare "Next mix-up" and the verdict.
 - The invitation to sprinkle goes once a handful has been let go. A layer, a core or an ignored press
   doesn't count. It's hidden while the corer or the stick is chosen.
 
@@ -229,5 +236,6 @@ It's all in site/src.
 The page uses Stet's look, icons, tooltips, dialog, shortcuts, gestures and zoom buttons. It leaves
 extra/zoomable's frame, which takes every drag for panning and scales a finished picture, since here
 a drag uses the tool and the grains are drawn afresh at each zoom. A grain's label isn't a tooltip,
-because those belong to an element. The core is a chart and not a table, so it has no data_table.
+because those belong to an element, nor in widgets/floating, which keeps clear only of the window's
+edges. The core is a chart and not a table, so it has no data_table.
 The switches are the browser's own, as the look advises.

@@ -65,9 +65,8 @@ main {
   pointer-events: none;
 }
 
-/* It slides left as the pointer goes right, so it's always inside the window. */
-.label { position: fixed; display: grid; padding: 6px 10px; translate: calc(-1 * var(--across)) calc(-100% - 16px); white-space: nowrap; pointer-events: none; }
-.label.below { translate: calc(-1 * var(--across)) min(24px, 100dvh - var(--above) - 100%); }
+/* label.stet measures it and puts it in its place, so its size mustn't depend on where it is. */
+.label { position: fixed; display: grid; width: max-content; max-width: 100vw; padding: 6px 10px; pointer-events: none; }
 .label small { color: #8fc3cf; }
 .label .moves { color: #f3ead8; font-size: 13px; line-height: 19px; }
 

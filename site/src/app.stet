@@ -16,12 +16,13 @@ view Page() {
     <Sea/>
     <Heading/>
     <Crosshair/>
-    <GrainLabel/>
     <Ring/>
     if toolbar.tool == :corer and coring.sample is some(sample) {
       <CorePanel core={sample} on.close={toolbar.switch_tool(:corer)}/>
     }
     <Toolbar/>
+    // This comes after the panels, so it's in front of any that it can't keep clear of.
+    <GrainLabel/>
     <Guide/>
     <Tooltips/>
   </main>

@@ -41,8 +41,10 @@ pub fn press_at(tab: BrowserTab, x: Int, y: Int) {
 }
 
 pub fn is_inside(box: BoundingBox, outer: BoundingBox) -> Bool {
-  outer.x <= box.x and box.x + box.width <= outer.x + outer.width
-    and outer.y <= box.y and box.y + box.height <= outer.y + outer.height
+  outer.x <= box.x
+    and box.x + box.width <= outer.x + outer.width
+    and outer.y <= box.y
+    and box.y + box.height <= outer.y + outer.height
 }
 
 pub fn is_in_window(box: BoundingBox, width: Int, height: Int) -> Bool {

@@ -1,4 +1,5 @@
 // A label beside the pointer, which tells the story of the grain under it.
+import page
 import shading { Vec2 }
 import ../grain { Grain }
 import ../oxygen { Exposure, exposure_at }
@@ -6,6 +7,7 @@ import ../record { Kind, Record }
 import ../seabed { Cell }
 import ../terrain
 import ../world { World }
+import ./placement { Box, Span }
 import ./pointer
 import ./stirring
 
@@ -67,23 +69,62 @@ fn Sighting.moves(self) -> List<Text> {
   if @exposure is none { [] } else { moves_in(@grain.record) }
 }
 
+// The whole pixels that a part of the page reaches into.
+fn pixels(start: F64, size: F64) -> Span {
+  first = start.floor().to_int_clamped()
+  Span { start: first, size: (start + size).ceil().to_int_clamped() - first }
+}
+
+fn boxes_of(selectors: [Str]) -> List<Box> {
+  selectors
+    .filter_map(selector => page.rect(selector))
+    .map(rect => Box { across: pixels(rect.x, rect.width), down: pixels(rect.y, rect.height) })
+}
+
+// The label is wanted just over the pointer, and slides left as that goes right.
+fn place_label(pixel: Vec2) -> Box? {
+  [label, window] = boxes_of([".label", "main"]) else return none
+  at = pointer.inside_window(pixel)
+  (x, y) = (at.x.to_int_clamped(), at.y.to_int_clamped())
+  tip = Box { across: Span { start: x - 16, size: 32 }, down: Span { start: y - 16, size: 40 } }
+  wanted = Box {
+    across: Span { ..label.across, start: x - label.across.size * x / max(window.across.size, 1) },
+    down: Span { ..label.down, start: tip.down.start - label.down.size },
+  }
+
+  panels = boxes_of([".heading", ".zoom", ".core", ".toolbar", ".notice"])
+  placement.place(wanted, window, tip, panels, boxes_of([".core .search", ".core .words"]))
+}
+
 pub view GrainLabel() {
   if @sighting is some(seen) and not pointer.is_held and not stirring.is_pressed {
-    (at, moves) = (pointer.inside_window(seen.pixel), seen.moves())
-    <div
-      class="label panel"
-      class.below={at.y < 100 + F32(moves.size) * 20}
-      style.--above="{at.y}px"
-      style.--across="{at.x / pointer.camera.window.x * 100}%"
-      style.left="{at.x}px"
-      style.top="{at.y}px"
-    >
-      <strong>"A grain of {seen.grain.stuff.label}"</strong>
-      <span>
-        "fell {seen.age.with_noun("year", "years")} ago, in the year {seen.grain.year.with_commas()}"
-      </span>
-      if seen.exposure is some(exposure) { <small>{describe(exposure)}</small> }
-      for line in moves { <span class="moves">{line}</span> }
-    </div>
+    <Label seen={seen}/>
   }
+}
+
+view Label(seen: Sighting) {
+  var spot: Box? = none
+
+  // Its words and the panels can change size in any frame, so they're measured before each is
+  // shown.
+  task keep_clear {
+    loop {
+      await next_draw()
+      @spot = place_label(seen.pixel)
+      _ = await Window.next_frame()
+    }
+  }
+
+  <div
+    class="label panel"
+    style.left="{@spot?.across.start else 0}px"
+    style.top="{@spot?.down.start else 0}px"
+  >
+    <strong>"A grain of {seen.grain.stuff.label}"</strong>
+    <span>
+      "fell {seen.age.with_noun("year", "years")} ago, in the year {seen.grain.year.with_commas()}"
+    </span>
+    if seen.exposure is some(exposure) { <small>{describe(exposure)}</small> }
+    for line in seen.moves() { <span class="moves">{line}</span> }
+  </div>
 }

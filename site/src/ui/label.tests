@@ -3,7 +3,7 @@ import test_tabs { BoundingBox, BrowserTab, css, wait }
 import ../helpers { flat_bed }
 import ../history
 import ../oxygen { Oxygen }
-import ../page_helpers { is_in_window, open_sea, play_for, point_at_cell }
+import ../page_helpers { is_in_window, is_inside, open_sea, play_for, point_at_cell }
 import ../record { unmoved }
 import ../seabed { Cell, Seabed }
 
@@ -226,4 +226,31 @@ test "anywhere in any window, a label is whole, and clear of the panels unless t
   }
 
   expect crowded > 0
+}
+
+test "a label that has room is just over the pointer, and follows it" {
+  set_time_limit(6m)
+  tab = open_sea()
+  for (x, y) in [(480.0, 300.0), (120.0, 450.0), (900.0, 400.0)] {
+    tab.point_at(css("canvas"), x, y)
+    wait(100ms)
+    box = tab.bounding_box(css(".label"))
+    expect (box.y + box.height - (y - 16.0)).abs() < 1.0
+    expect (box.x + box.width * x / 960.0 - x).abs() < 2.0
+  }
+}
+
+test "a label that has to cover the controls takes no press from them" {
+  set_time_limit(6m)
+  tab = open_sea(has_touch_screen: true)
+  tab.press("w")
+  tab.finger_down(css("canvas"), 330.0, 300.0)
+  tab.finger_up()
+  wait(200ms)
+  tab.resize(568, 320)
+  wait(200ms)
+  expect is_inside(tab.bounding_box("Color by date"), tab.bounding_box(css(".label")))
+  tab.finger_down("Color by date", 22.0, 22.0)
+  tab.finger_up()
+  expect tab.attribute("Color by date", "aria-pressed") == "true" and tab.count(css(".label")) == 1
 }
