@@ -1,0 +1,81 @@
+// How the heading, the core's panel and the toolbar share a small window.
+import shading { vec2 }
+import test_tabs { BrowserTab, css, wait }
+import ../history
+import ../page_helpers { is_in_window, is_inside, open_sea, pixel_of, press_at }
+
+with test_tabs
+
+// The stick has been dragged along row 145, from column 100 to 250.
+fn open_stirred_sea(has_touch_screen: Bool) -> BrowserTab {
+  (tab, world) = (open_sea(has_touch_screen: has_touch_screen), history.world_today(1))
+  tab.press("s")
+  for x in [F32(100.5), 250.5] {
+    pixel = pixel_of(world, vec2(x, 145.5))
+    tab.point_at(css("canvas"), F64(pixel.x), F64(pixel.y))
+    if x < 250 { tab.pointer_down() }
+  }
+
+  tab.pointer_up()
+  wait(100ms)
+  tab
+}
+
+// A tap by its name would scroll to the control, so the finger goes to where it is.
+fn touch(tab: BrowserTab, control: Str) {
+  box = tab.bounding_box(control)
+  tab.finger_down(css("main"), box.x + box.width / 2.0, box.y + box.height / 2.0)
+  tab.finger_up()
+  wait(100ms)
+}
+
+// The view is scrolled to the wall, and the sea is pressed at the window's edge.
+fn core_by_wall(tab: BrowserTab, width: Int, is_right: Bool) {
+  tab.point_at(css("canvas"), 2.0, 2.0)
+  tab.scroll_by(css("canvas"), if is_right { 2000.0 } else { -2000.0 }, 0.0)
+  press_at(tab, if is_right { width - 3 } else { 3 }, 100)
+}
+
+// The button and every sentence lie in the part of the panel that shows.
+fn shows_reading_whole(tab: BrowserTab, width: Int, height: Int) -> Bool {
+  (panel, toolbar) = (tab.bounding_box(css(".core")), tab.bounding_box(css(".toolbar")))
+  parts = tab.bounding_boxes(css(".search button, .words p"))
+  parts.size >= 3
+    and parts.all(box => is_inside(box, panel))
+    and is_in_window(panel, width, height)
+    and not panel.overlaps(toolbar)
+}
+
+test "on a small phone, each of twenty mix-ups shows whole, with either coloring, from either wall" {
+  set_time_limit(12m)
+  (width, height) = each((667, 375), (667, 331), (568, 320), (320, 568), (320, 454))
+  tab = open_stirred_sea(true)
+  tab.resize(width, height)
+  for (coloring, is_by_right_wall) in [
+    ("Color by who stirred", true),
+    ("Color by date", true),
+    ("Color by who stirred", false),
+  ] {
+    for control in [coloring, "Take a core"] { touch(tab, control) }
+    core_by_wall(tab, width, is_by_right_wall)
+    var stirred = 0
+    for press in 0..20 {
+      touch(tab, "Next mix-up")
+      expect (coloring, press, shows_reading_whole(tab, width, height)) == (coloring, press, true)
+      if tab.count(css(".words p")) == 3 { stirred += 1 }
+    }
+
+    expect 0 < stirred < 20
+    touch(tab, "Take a core")
+  }
+}
+
+test "on the smallest upright phone, a legend doesn't push the controls out of the window" {
+  set_time_limit(6m)
+  tab = open_sea(320, 454, has_touch_screen: true)
+  touch(tab, "Color by who stirred")
+  expect tab.count(css(".legend li")) == 5
+  controls = tab.bounding_boxes(css(".animals label"))
+    + ["Pause", "Color by who stirred"].map(name => tab.bounding_box(name))
+  expect controls.size == 6 and controls.all(box => is_in_window(box, 320, 454))
+}
