@@ -1,19 +1,20 @@
 // How the heading, the core's panel and the toolbar share a small window.
+import random
 import shading { vec2 }
-import test_tabs { BrowserTab, css, wait }
+import test_tabs { BoundingBox, BrowserTab, css, wait }
 import ../history
 import ../page_helpers { is_in_window, is_inside, open_sea, pixel_of, press_at }
 
 with test_tabs
 
-// The stick has been dragged along row 145, from column 100 to 250.
-fn open_stirred_sea(has_touch_screen: Bool) -> BrowserTab {
+// The stick has been dragged along row 145, between these columns.
+fn open_stirred_sea(from: F32, to: F32, has_touch_screen: Bool = true) -> BrowserTab {
   (tab, world) = (open_sea(has_touch_screen: has_touch_screen), history.world_today(1))
   tab.press("s")
-  for x in [F32(100.5), 250.5] {
-    pixel = pixel_of(world, vec2(x, 145.5))
+  for x in [from, to] {
+    pixel = pixel_of(world, vec2(x + 0.5, 145.5))
     tab.point_at(css("canvas"), F64(pixel.x), F64(pixel.y))
-    if x < 250 { tab.pointer_down() }
+    if x == from { tab.pointer_down() }
   }
 
   tab.pointer_up()
@@ -49,7 +50,7 @@ fn shows_reading_whole(tab: BrowserTab, width: Int, height: Int) -> Bool {
 test "on a small phone, each of twenty mix-ups shows whole, with either coloring, from either wall" {
   set_time_limit(12m)
   (width, height) = each((667, 375), (667, 331), (568, 320), (320, 568), (320, 454))
-  tab = open_stirred_sea(true)
+  tab = open_stirred_sea(100, 250)
   tab.resize(width, height)
   for (coloring, is_by_right_wall) in [
     ("Color by who stirred", true),
@@ -78,4 +79,76 @@ test "on the smallest upright phone, a legend doesn't push the controls out of t
   controls = tab.bounding_boxes(css(".animals label"))
     + ["Pause", "Color by who stirred"].map(name => tab.bounding_box(name))
   expect controls.size == 6 and controls.all(box => is_in_window(box, 320, 454))
+}
+
+// The panels are in the window and apart, and a fingertip of the bed shows between them.
+fn leaves_some_bed(tab: BrowserTab, width: Int, height: Int) -> Bool {
+  panels = tab.bounding_boxes(css(".heading, .zoom, .core, .toolbar"))
+  for panel in panels {
+    expect is_in_window(panel, width, height) and panels.count(other => other.overlaps(panel)) == 1
+  }
+
+  for y in height * 40 / 100..height - 24 by 2 {
+    for x in 0..width - 24 by 8 {
+      if panels.any(panel => panel.overlaps(BoundingBox {
+        x: F64(x),
+        y: F64(y),
+        width: 24.0,
+        height: 24.0,
+      })) {
+        continue
+      }
+
+      tab.point_at(css("canvas"), F64(x + 12), F64(y + 12))
+      wait(100ms)
+      if tab.count(css(".label")) == 1 { return true }
+    }
+  }
+
+  false
+}
+
+// The toolbar has seventeen controls, not counting one that unfolds it.
+fn has_controls_at_hand(tab: BrowserTab, width: Int, height: Int) -> Bool {
+  is_folded = tab.count(css(".toolbar [aria-expanded]")) == 1
+  if is_folded { touch(tab, css(".toolbar [aria-expanded]")) }
+  controls = tab.bounding_boxes(css(".toolbar :is(button, label):not([aria-expanded])"))
+  if is_folded { tab.press("escape") }
+  controls.size == 17
+    and controls.all(
+      box => is_in_window(box, width, height) and controls.count(other => other.overlaps(box)) == 1
+    )
+}
+
+test "in every window from the smallest up, the reading is whole, and the controls and bed are at hand" {
+  set_time_limit(24m)
+  tab = open_stirred_sea(0, 383, has_touch_screen: each(true, false))
+
+  // The heading has its longest legend, and a notice.
+  for key in ["1", "w", "l", "l", "l", "l", "l", "l", "l"] { tab.press(key) }
+  wait(100ms)
+  expect tab.is_visible("The water is too thick for more. Let it settle.")
+
+  var rng = random.new(1)
+  windows = [(320, 454), (568, 320)]
+    + List.filled_by(6, _ => (320 + rng.below(320), 454 + rng.below(400)))
+    + List.filled_by(6, _ => (568 + rng.below(500), 320 + rng.below(400)))
+  for (width, height) in windows {
+    tab.resize(width, height)
+    wait(100ms)
+    expect (width, height, leaves_some_bed(tab, width, height)) == (width, height, true)
+    expect (width, height, has_controls_at_hand(tab, width, height)) == (width, height, true)
+    for is_by_right_wall in [false, true] {
+      tab.press("c")
+      core_by_wall(tab, width, is_by_right_wall)
+      tab.press("n")
+      wait(100ms)
+      expect tab.count(css(".words p")) == 3
+      expect (width, height, shows_reading_whole(tab, width, height)) == (width, height, true)
+      expect (width, height, leaves_some_bed(tab, width, height)) == (width, height, true)
+      expect (width, height, has_controls_at_hand(tab, width, height)) == (width, height, true)
+      tab.press("c")
+      wait(100ms)
+    }
+  }
 }
