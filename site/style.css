@@ -40,7 +40,7 @@ main {
 .heading { grid-area: heading; place-self: start; padding: 4px 12px 8px; pointer-events: none; user-select: none; }
 .heading h1 { margin: 0 0 2px; font-size: 26px; font-weight: 500; color: #f3ead8; }
 .heading p { margin: 0; color: #b5d6de; font-variant-numeric: tabular-nums; }
-.legend ul { display: flex; flex-wrap: wrap; gap: 0 12px; max-width: 310px; margin: 0; padding: 0; color: #b5d6de; font-size: 13px; }
+.legend ul { display: flex; flex-wrap: wrap; gap: 0 12px; max-width: 310px; margin: 0; padding: 0; color: #b5d6de; font-size: min(13px, 1em); }
 .legend li { display: flex; align-items: center; gap: 5px; margin: 0; }
 
 .crosshair {
@@ -182,6 +182,20 @@ main {
   /* The panel's buttons share one row. */
   .core header { position: absolute; top: 6px; right: 6px; height: 44px; }
   .core .search { min-height: 44px; margin: -4px 128px 0 0; }
+}
+
+/* Here a heading with a legend and a notice would hide the bed, or push the toolbar out. */
+@media (max-width: 359px), (max-width: 640px) and (max-height: 559px), (max-height: 389px) {
+  main { row-gap: 4px; }
+  .heading { font-size: 12px; line-height: 15px; }
+  .heading h1 { margin: 0; font-size: 16px; }
+}
+
+/* On the narrowest phones, this saves the toolbar a row, and keeps the others inside it. */
+@media (max-width: 359px) {
+  .toolbar { padding-inline: 2px; }
+  .toolbar button:not(.icon) svg { display: none; }
+  .animals label { font-size: 11px; white-space: normal; }
 }
 
 @media (max-height: 480px) {
