@@ -82,6 +82,11 @@ main {
   user-select: none;
 }
 
+/* This holds the rest of a folded toolbar. Nothing can be in front of it, so the label waits. */
+.more { --popover-width: min(560px, 100vw - 10px); }
+.more > [role="dialog"] { padding: 6px 2px; display: flex; flex-wrap: wrap; justify-content: center; gap: 4px 6px; background: #06121b; }
+main:has(.more) .label { display: none; }
+
 .group, .oxygen label { display: flex; align-items: center; gap: 8px; }
 .toolbar button { white-space: nowrap; }
 .toolbar .toggle[aria-pressed="true"] { color: #04202b; background: #8fe3ee; }
@@ -196,12 +201,19 @@ main {
   .toolbar { padding-inline: 2px; }
   .toolbar button:not(.icon) svg { display: none; }
   .animals label { font-size: 11px; white-space: normal; }
+
+  /* The search's answer has no room beside its button, so it gets a line of its own. */
+  .core .no-other { white-space: nowrap; }
+  .core .search { flex-wrap: wrap; }
+  .core.folded .search { flex-wrap: wrap-reverse; }
 }
 
-@media (max-height: 480px) {
-  .core { gap: 2px; }
-  .core .words { line-height: 1.25; }
-}
+/* The heading keeps only its figures, its notices and its legend, to make room for a core's reading. */
+.cramped .heading { padding-block: 4px; font-size: 12px; line-height: 15px; }
+.cramped .heading :is(h1, .stirring, .legend > p) { display: none; }
+.cramped .legend ul { max-width: none; column-gap: 8px; }
+.cramped .core { gap: 2px; }
+.cramped .core .words { line-height: 1.25; }
 
 /* On an upright phone, the reading covers the water, and leaves a strip of the bed to press.
    Folded, it sinks to the toolbar, and uncovers the surface. */

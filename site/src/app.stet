@@ -12,7 +12,7 @@ import ./ui/stirring { Ring }
 import ./ui/toolbar { Toolbar }
 
 view Page() {
-  <main class="dark" on.keydown={keys.press(event)}>
+  <main class="dark" class.cramped={toolbar.is_cramped} on.keydown={keys.press(event)}>
     <Sea/>
     <Heading/>
     <Crosshair/>

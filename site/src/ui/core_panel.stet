@@ -100,6 +100,12 @@ fn has_sides(camera: Camera) -> Bool {
   window.x > widest_phone or (window.x >= narrowest_sideways and window.y <= tallest_sideways)
 }
 
+// Whether the longest reading fits between the longest heading and the whole toolbar. These heights
+// were measured, and have a line to spare.
+pub fn has_room_in(camera: Camera) -> Bool {
+  camera.window.y >= if camera.window.x > widest_phone { 600 } else { 700 }
+}
+
 fn Side.covers(self, core: Core, camera: Camera) -> Bool {
   (left, right) = room_beside(core, camera)
   has_sides(camera) and (if self == :left { left } else { right }) < panel_room

@@ -1,10 +1,14 @@
 // The controls along the bottom of the window, and what the viewer has chosen with them.
 import icons { Icon }
+import widgets/floating
+import widgets/menus
 import ../chronicle { Material }
 import ../draw/palette { Lens }
 import ../oxygen { Percent }
 import ./animals { AnimalSwitches }
+import ./core_panel
 import ./guide
+import ./pointer
 
 const fast_pace = 5
 
@@ -19,6 +23,9 @@ pub var lens = Lens.color
 var layers_asked_for: List<Material> = []
 
 pub live is_stirring = @tool == :stick
+
+// The toolbar folds to one row, and the heading shrinks, while a core's reading needs their room.
+pub live is_cramped = @tool == :corer and not core_panel.has_room_in(pointer.camera)
 
 // How many seconds pass in the sea for each real one.
 pub live pace: Size = if @is_paused { 0 } else if @is_fast { fast_pace } else { 1 }
@@ -47,32 +54,15 @@ pub fn switch_oxygen() {
 
 pub view Toolbar() {
   <footer class="toolbar panel">
-    <div class="group">
-      <div class="segmented" role="group" aria-label="Tool">
-        for choice in Material.all {
-          <button
-            aria-pressed={@material == choice and @tool == :sprinkler}
-            on.click={choose(choice)}
-          >
-            <span class="swatch swatch-{choice.name}"></span>
-            {choice.label}
-          </button>
-        }
-      </div>
-      <button class="primary" on.click={drop_layer()}>
-        <Icon name={icons.layers}/>
-        "Drop a layer"
-      </button>
-    </div>
-    <OxygenControls/>
+    if not @is_cramped {
+      <MaterialControls/>
+      <OxygenControls/>
+    }
     <button class="toggle" aria-pressed={@tool == :corer} on.click={switch_tool(:corer)}>
       <Icon name={icons.test_tube}/>
       "Take a core"
     </button>
-    <button class="toggle" aria-pressed={@is_stirring} on.click={switch_tool(:stick)}>
-      <Icon name={icons.tornado}/>
-      "Stir"
-    </button>
+    if not @is_cramped { <StirButton/> }
     <div class="group">
       <Toggle label="Color by date" is_on={@lens == :date} on.switch={switch_lens(:date)}>
         <Icon name={icons.rainbow}/>
@@ -87,20 +77,72 @@ pub view Toolbar() {
       <Toggle label="Pause" is_on={@is_paused} on.switch={switch_pause()}>
         <Icon name={icons.pause}/>
       </Toggle>
-      <Toggle label="Fast forward" is_on={@is_fast} on.switch={switch_speed()}>
-        <Icon name={icons.fast_forward}/>
-      </Toggle>
-      <button
-        class="ghost icon"
-        aria-label="Field guide"
-        data-tip="Field guide"
-        on.click={guide.open()}
-      >
-        <Icon name={icons.book_open}/>
-      </button>
+      if @is_cramped { <MoreControls/> } else { <SpeedAndGuide/> }
     </div>
-    <AnimalSwitches/>
+    if not @is_cramped { <AnimalSwitches/> }
   </footer>
+}
+
+// All that a folded toolbar leaves out.
+view MoreControls() {
+  <menus.Popover
+    class="ghost icon"
+    aria-label="More controls"
+    popup_label="More controls"
+    popup_class="more"
+    placement={floating.Placement { side: :top, align: :center, gap: 10 }}
+  >
+    view label() { <Icon name={icons.ellipsis}/> }
+    <MaterialControls/>
+    <OxygenControls/>
+    <StirButton/>
+    <div class="group"><SpeedAndGuide/></div>
+    <AnimalSwitches/>
+  </menus.Popover>
+}
+
+view MaterialControls() {
+  <div class="group">
+    <div class="segmented" role="group" aria-label="Tool">
+      for choice in Material.all {
+        <button
+          aria-pressed={@material == choice and @tool == :sprinkler}
+          on.click={choose(choice)}
+        >
+          <span class="swatch swatch-{choice.name}"></span>
+          {choice.label}
+        </button>
+      }
+    </div>
+    <button class="primary" on.click={drop_layer()}>
+      <Icon name={icons.layers}/>
+      "Drop a layer"
+    </button>
+  </div>
+}
+
+view StirButton() {
+  <button class="toggle" aria-pressed={@is_stirring} on.click={switch_tool(:stick)}>
+    <Icon name={icons.tornado}/>
+    "Stir"
+  </button>
+}
+
+view SpeedAndGuide() {
+  <Toggle label="Fast forward" is_on={@is_fast} on.switch={switch_speed()}>
+    <Icon name={icons.fast_forward}/>
+  </Toggle>
+  <button
+    class="ghost icon"
+    aria-label="Field guide"
+    data-tip="Field guide"
+    on.click={
+      menus.close_popover()
+      guide.open()
+    }
+  >
+    <Icon name={icons.book_open}/>
+  </button>
 }
 
 // The arrows move the view, unless the slider has the focus.

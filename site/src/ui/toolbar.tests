@@ -61,7 +61,9 @@ test "on a small phone, each of twenty mix-ups shows whole, with either coloring
     core_by_wall(tab, width, is_by_right_wall)
     var stirred = 0
     for press in 0..20 {
-      touch(tab, "Next mix-up")
+      // A key is far quicker to test than a finger.
+      if press == 0 { touch(tab, "Next mix-up") } else { tab.press("n") }
+      wait(100ms)
       expect (coloring, press, shows_reading_whole(tab, width, height)) == (coloring, press, true)
       if tab.count(css(".words p")) == 3 { stirred += 1 }
     }
@@ -129,10 +131,12 @@ test "in every window from the smallest up, the reading is whole, and the contro
   wait(100ms)
   expect tab.is_visible("The water is too thick for more. Let it settle.")
 
+  // These are the smallest, and then the lowest in which the heading or the toolbar is left as it
+  // is.
   var rng = random.new(1)
-  windows = [(320, 454), (568, 320)]
-    + List.filled_by(6, _ => (320 + rng.below(320), 454 + rng.below(400)))
-    + List.filled_by(6, _ => (568 + rng.below(500), 320 + rng.below(400)))
+  windows = [(320, 454), (568, 320), (360, 560), (568, 390), (320, 700), (360, 700), (641, 600)]
+    + List.filled_by(4, _ => (320 + rng.below(320), 454 + rng.below(400)))
+    + List.filled_by(4, _ => (568 + rng.below(500), 320 + rng.below(400)))
   for (width, height) in windows {
     tab.resize(width, height)
     wait(100ms)
@@ -151,4 +155,46 @@ test "in every window from the smallest up, the reading is whole, and the contro
       wait(100ms)
     }
   }
+}
+
+test "a folded toolbar's other controls are one press away, and work" {
+  set_time_limit(6m)
+  tab = open_sea(320, 454, has_touch_screen: true)
+  expect not tab.is_visible("More controls")
+  touch(tab, "Take a core")
+  expect tab.is_visible("More controls") and not tab.is_visible("Cut off")
+
+  for control in ["More controls", "Cut off", "Pink worms"] { touch(tab, control) }
+  expect tab.is_visible("Restore") and not tab.is_checked("Pink worms")
+
+  // A press elsewhere puts them away, and still counts.
+  touch(tab, "Next mix-up")
+  expect not tab.is_visible("Restore") and shows_reading_whole(tab, 320, 454)
+
+  for control in ["More controls", "Field guide"] { touch(tab, control) }
+  tab.click("Back to the sea")
+  expect tab.count(css(".guide, .more")) == 0
+
+  // The toolbar unfolds when the core goes, and the keys still work.
+  for control in ["More controls", "Stir"] { touch(tab, control) }
+  expect tab.count(css(".core, .more")) == 0 and tab.attribute("Stir", "aria-pressed") == "true"
+  tab.press("o")
+  expect tab.is_visible("Cut off") and not tab.is_checked("Pink worms")
+}
+
+test "on the narrowest phone, the search's answer takes one line, and leaves its button where it is" {
+  set_time_limit(6m)
+  tab = open_sea(320, 454, has_touch_screen: true)
+  for key in ["o", "f"] { tab.press(key) }
+  page_helpers.play_for(tab, 60s)
+  for control in ["Take a core", "Hide chart"] { touch(tab, control) }
+  button = tab.bounding_box("Next mix-up")
+  touch(tab, "Next mix-up")
+  expect tab.is_visible("No other place has a mix-up.")
+    and tab.bounding_box("Next mix-up") == button
+
+  touch(tab, "Show chart")
+  answer = tab.bounding_box(css(".no-other"))
+  expect answer.height < 20.0 and is_inside(answer, tab.bounding_box(css(".core")))
+  expect not tab.bounding_boxes(css(".core button")).any(box => box.overlaps(answer))
 }
