@@ -61,8 +61,8 @@ fn accusation(record: Record) -> Text {
 fn blame(core: Core) -> List<Text> {
   spec is_misread = misreading_among(core.marks()) is not none
   claim result.size == if not is_misread { 0 } else if core.is_stirred { 2 } else { 1 }
-  claim if result.size == 2 {
-    result[1] == "You have stirred here, which may be the cause."
+  claim every k, sentence in result {
+    (sentence == "You have stirred here, which may be the cause.") == (k == 1)
   }
 
   clue = core.clue() else return []
