@@ -21,7 +21,7 @@ which carry grains up, down and sideways. Ten years pass each second.
   pass through the animals. Press `?` for the keys. Shift and the arrows aim a crosshair, and `x`
   presses there.
 
-To run it, you need a browser that has WebGPU.
+To run it, you need a browser that has WebGPU. The smallest windows are 320 by 454 and 568 by 320.
 
     stet run      # serves it at http://127.0.0.1:8080
     stet prove    # proves the claims
@@ -120,10 +120,10 @@ reorder a gut or dig where there's no oxygen.
   first kind. There's none just when no kind's total is downward. That doesn't show that the culprit
   caused the mix-up, since the stick may have.
 - **A misread core says "You have stirred here" just when one of its grains lies in a stirred cell.**
-  No other core says so. So a core that's misread after a stir has changed any of its grains does.
-  The rule has a limit, since it marks cells and not grains, and nothing can settle whose fault a
-  mix-up is. It's said of a mix-up that was there before the stick came, or that animals made long
-  after. It isn't said when animals have carried stirred grains into a core that has no stirred cell.
+  No other core says so. A misread core always does if the stick has just changed any of its grains.
+  The rule has a limit: nothing can settle whose fault a mix-up is, and it marks cells, not grains. So
+  it's said of a mix-up that was there before the stick came, or that animals made long after. And it
+  isn't said of stirred grains that have since been carried or shifted out of the stirred cells.
 - **The next mix-up is the first core from the surface that has a swapped pair and shares no column
   with the present one,** going right and then round from the left wall. It's always found if there
   is one. The search goes no deeper than those cores, so "No other place has a mix-up" says nothing
@@ -147,8 +147,11 @@ reorder a gut or dig where there's no oxygen.
   drag also follows the moves that a browser joins into one event, which no test makes it do.
 - That a verdict which names two events ends with the true date of the one that looks too old.
 - That the view shows the next mix-up while its button stays put, and that the core's panel never
-  covers the heading, the zoom buttons or the toolbar. That a phone held sideways shows the button,
-  the verdict and the culprit, and that Stir has made the toolbar no taller on a phone.
+  covers the heading, the zoom buttons or the toolbar. That Stir has made the toolbar no taller on a
+  phone.
+- That from the smallest windows up, with any coloring, "Next mix-up", the verdict and the sentences
+  after it show whole without scrolling, every control is in view or one press away, and some of the
+  bed can be pressed. That's with Chromium's own fonts, at their usual size.
 - That what's sprinkled sinks and lands under the place where it was thrown, where grains roll to,
   and the stripes of the everyday mud.
 - That layers and the everyday mud begin in the water over a bed of any shape, and that the view can
@@ -188,6 +191,10 @@ reorder a gut or dig where there's no oxygen.
 - The chart's depth is counted from the top of the core's highest column, even if the core starts
   lower. The panel starts unfolded, and stays as it was left. On a phone, it leaves a strip of the bed
   to press, and folding it uncovers the surface.
+- While a core is read in a window that's under 600 high, or under 700 if it's 640 wide or less, the
+  toolbar folds to one row. That has the corer, the colorings, Pause and "More controls", which holds
+  the rest, and hides any label while it's open. The heading keeps only the year, the oxygen, its
+  notices and the legend's colors.
 - "Color by who stirred" shows sea cucumbers as yellow, since there are pink worms. A grain in a gut
   has the color of its last finished move.
 - The chart draws a line for every event that she notices, and the panel says how many have no label.
@@ -233,9 +240,9 @@ It's all in site/src.
 | camera, draw/ | The view and the shaders. There are no images. |
 | app, ui/ | The page |
 
-The page uses Stet's look, icons, tooltips, dialog, shortcuts, gestures and zoom buttons. It leaves
-extra/zoomable's frame, which takes every drag for panning and scales a finished picture, since here
-a drag uses the tool and the grains are drawn afresh at each zoom. A grain's label isn't a tooltip,
-because those belong to an element, nor in widgets/floating, which keeps clear only of the window's
-edges. The core is a chart and not a table, so it has no data_table.
-The switches are the browser's own, as the look advises.
+The page uses Stet's look, icons, tooltips, dialog, popover, shortcuts, gestures and zoom buttons. It
+leaves extra/zoomable's frame, which takes every drag for panning and scales a finished picture, since
+here a drag uses the tool and the grains are drawn afresh at each zoom. A grain's label isn't a
+tooltip, because those belong to an element, nor in widgets/floating, which keeps clear only of the
+window's edges. The core is a chart and not a table, so it has no data_table. The switches are the
+browser's own, as the look advises.
