@@ -8,13 +8,14 @@ import ./draw/flakes { Speck }
 import ./draw/palette
 import ./draw/scenery
 import ./grain { Stuff }
+import ./helpers { surface_core }
 import ./history
 import ./page_helpers {
   color_at, color_of_place, colors_down, is_ash_blue, is_ash_gold, is_ash_red, look, mostly,
   open_sea, pixel_of, play_for, press_at,
 }
 import ./record { Kind }
-import ./seabed { Cell, ColumnId }
+import ./seabed { Cell }
 import ./terrain
 import ./world { World }
 import ./worm { Habit }
@@ -237,16 +238,15 @@ test "the heading only says that every stripe is kept once no grain can move" {
   expect tab.texts(css(".stirring")) == ["Nobody is stirring."]
 }
 
-fn core_at(world: World, x: ColumnId) -> Core { Core(world.bed, Cell { x, row: 999 }) }
-
 test "a core is read where it's taken, and its tube is drawn there" {
   set_time_limit(6m)
   (tab, world) = (open_sea(), history.world_today(1))
   x = List
       .filled_by(100, k => k + 110)
-      .first_where(x => mixups_among(core_at(world, x).marks()).size == 1)
+      .first_where(x => mixups_among(surface_core(world.bed, x).marks()).size == 1)
     else panic("the first screen should have a mix-up to find")
-  (sample, pixel) = (core_at(world, x), pixel_of(world, vec2(F32(x) + 0.5, 0)).x.to_int_clamped())
+  (sample, pixel) =
+    (surface_core(world.bed, x), pixel_of(world, vec2(F32(x) + 0.5, 0)).x.to_int_clamped())
   tab.click("Take a core")
   wait(1s)
   press_at(tab, pixel, 150)

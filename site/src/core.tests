@@ -1,4 +1,4 @@
-import ./helpers { add_rows, flat_bed }
+import ./helpers { add_rows, flat_bed, surface_core }
 import ./record
 
 // Red ash fell in the years 10 and 11, and white shell in 16 and 17. The bed is 20 rows deep.
@@ -17,7 +17,7 @@ fn dates(core: Core) -> List<(Int, Int)> {
 }
 
 test "a core of still mud tells the truth" {
-  core = Core(layered_bed(), Cell { x: 50, row: 99 })
+  core = surface_core(layered_bed(), 50)
   expect dates(core) == [(10, 10), (16, 16)] and core.row_of(16) == 16.0
   expect core.mean_error() == 0 and mixups_among(core.marks()).is_empty()
 }
@@ -99,12 +99,12 @@ test "grains that land in order never mislead, however unevenly they pile up" (
     }
   }
 
-  core = Core(bed, Cell { x: 0, row: 999 })
+  core = surface_core(bed, 0)
   expect core.mean_error() == 0 and mixups_among(core.marks()).is_empty()
 }
 
 fn place_of_clue(bed: Seabed) -> (Int, Int)? {
-  Core(bed, Cell { x: 5, row: 99 }).clue().map(clue => (Int(clue.column), Int(clue.row)))
+  surface_core(bed, 5).clue().map(clue => (Int(clue.column), Int(clue.row)))
 }
 
 // Shell of the year 9 lies in these rows of these columns, and on top of the others. Under it is
@@ -138,7 +138,7 @@ test "of the grains that date the event that looks too old, the clue is the lowe
 test "a core keeps the records that it was taken with" {
   var bed = layered_bed()
   bed.stir(:burier, [:shove(Cell { x: 50, row: 17 }, Cell { x: 50, row: 3 })])
-  core = Core(bed, Cell { x: 50, row: 99 })
+  core = surface_core(bed, 50)
   bed.stir(:lifter, [:shove(Cell { x: 50, row: 3 }, Cell { x: 50, row: 19 })])
   expect core.clue()?.grain.record == record.unmoved.with_move(:burier, -14)
 }

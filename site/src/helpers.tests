@@ -1,5 +1,7 @@
+import ./core { Core, mixups_among }
 import ./grain { Grain, Stuff }
-import ./seabed { Cell, Seabed, width }
+import ./seabed { Cell, ColumnId, Seabed, width }
+import ./world { World }
 
 // Adds whole rows to a bed. Each grain's year is its row, and its shade tells its column.
 pub fn add_rows(edit bed: Seabed, stuff: Stuff, rows: Size, event: Int? = none) {
@@ -23,4 +25,20 @@ pub fn flat_bed(rows: Size, aired: Size = 0) -> Seabed {
 
 pub fn count_in_bed(bed: Seabed, stuff: Stuff) -> Int {
   bed.columns.sum(column => column.grains.count(grain => grain.stuff == stuff))
+}
+
+// A core that's aimed at the water runs down from the surface. No test's bed is this high.
+const row_in_the_water = 999
+
+pub fn surface_core(bed: Seabed, middle: ColumnId) -> Core {
+  Core(bed, Cell { x: middle, row: row_in_the_water })
+}
+
+// The columns where a core reads the last two events the wrong way round.
+pub fn swaps_of_last_two(world: World) -> List<Int> {
+  first = world.chronicle.events.size - 2
+  List.filled_by(width, x => x).filter(x => {
+    marks = surface_core(world.bed, x).marks()
+    mixups_among(marks).any(pair => (pair.earlier.event, pair.later.event) == (first, first + 1))
+  })
 }

@@ -1,7 +1,8 @@
-import ./core { Core, mixups_among }
+import ./core { mixups_among }
 import ./grain { Stuff }
+import ./helpers { surface_core }
 import ./record { Kind, unmoved }
-import ./seabed { Cell, width }
+import ./seabed { width }
 
 // How many columns have all of their grains of this stuff within five rows.
 fn crisp_columns(world: World, stuff: Stuff) -> Int {
@@ -22,7 +23,7 @@ test "the past leaves ash that's crisp from the airless age, and smeared from th
 test "wherever a core is taken, it dates the airless age exactly, and somewhere it's misled" {
   set_time_limit(2m)
   world = world_today(1)
-  readings = List.filled_by(38, k => Core(world.bed, Cell { x: k * 10 + 5, row: 999 }).marks())
+  readings = List.filled_by(38, k => surface_core(world.bed, k * 10 + 5).marks())
   for marks in readings {
     still = marks.filter(mark => 700 < mark.true_year < 1200)
     expect still.map(mark => mark.stuff) == [:blue_ash, :pink_shell, :food, :gold_ash]

@@ -1,6 +1,6 @@
-import ./core { Core, mixups_among }
+import ./core { Core }
 import ./grain { Grain, Stuff }
-import ./helpers { flat_bed }
+import ./helpers { flat_bed, surface_core, swaps_of_last_two }
 import ./history
 import ./record { Kind, unmoved }
 import ./seabed { ColumnId }
@@ -95,12 +95,13 @@ test "a cell stays stirred once it's buried, and only a core that reaches it tak
   // Rows 155 to 165 are stirred.
   var bed = flat_bed(170, aired: 32), stick = Stick(1)
   stick.stir(edit bed, Cell { x: 50, row: 160 })
-  expect [999, 35, 36].map(row => is_core_stirred(bed, row)) == [true, false, true]
+  expect surface_core(bed, 50).is_stirred
+  expect [35, 36].map(row => is_core_stirred(bed, row)) == [false, true]
 
   helpers.add_rows(edit bed, :pale_mud, 125)
-  expect is_core_stirred(bed, 999)
+  expect surface_core(bed, 50).is_stirred
   helpers.add_rows(edit bed, :pale_mud, 1)
-  expect not is_core_stirred(bed, 999) and is_core_stirred(bed, 160)
+  expect not surface_core(bed, 50).is_stirred and is_core_stirred(bed, 160)
 }
 
 test "a lone grain in the ring counts as stirred, and the water that later fills with mud doesn't" {
@@ -138,15 +139,6 @@ test "a path has no gaps, ends where it should, and keeps to the straight line" 
     off_line = (path[k].x - start.x) * up - (path[k].row - start.row) * across
     expect 2 * off_line.abs() <= max(across.abs(), up.abs())
   }
-}
-
-// The columns where a core reads the last two events the wrong way round.
-fn swaps_of_last_two(world: World) -> List<Int> {
-  ash = world.chronicle.events.size - 2
-  List.filled_by(width, x => x).filter(x => {
-    marks = Core(world.bed, Cell { x, row: 999 }).marks()
-    mixups_among(marks).any(pair => (pair.earlier.event, pair.later.event) == (ash, ash + 1))
-  })
 }
 
 test "a drag through two crisp layers misleads the geologist, and no animal is blamed" {

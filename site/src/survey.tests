@@ -1,4 +1,4 @@
-import ./helpers { add_rows, flat_bed }
+import ./helpers { add_rows, flat_bed, surface_core }
 import ./history
 import ./seabed { ColumnId }
 
@@ -16,7 +16,7 @@ fn bed_mixed_up_at(columns: [ColumnId]) -> Seabed {
 }
 
 fn middle_after(bed: Seabed, middle: ColumnId) -> Int? {
-  next_mixup(bed, Core(bed, Cell { x: middle, row: 999 })).map(next => next.left + 5)
+  next_mixup(bed, surface_core(bed, middle)).map(next => next.left + 5)
 }
 
 test "the search goes right, past the present core's columns, and then round from the left wall" {

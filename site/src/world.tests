@@ -1,5 +1,4 @@
-import ./core { Core }
-import ./helpers { count_in_bed }
+import ./helpers { count_in_bed, swaps_of_last_two }
 import ./history
 import ./seabed
 
@@ -237,23 +236,15 @@ fn movers_of_new_grains(world: World) -> List<Kind> {
   Kind.all.filter(kind => grains.any(grain => grain.record.of(kind).moves > 0))
 }
 
-fn cores_that_swap_last_two(world: World) -> Int {
-  ash = world.chronicle.events.size - 2
-  List.filled_by(seabed.width, x => x).count(x => {
-    marks = Core(world.bed, Cell { x, row: 999 }).marks()
-    core.mixups_among(marks).any(pair => (pair.earlier.event, pair.later.event) == (ash, ash + 1))
-  })
-}
-
 test "green worms alone swap two layers, and no other kind is in the new grains' records" {
   set_time_limit(2m)
   world = experiment_with([:burier])
-  expect movers_of_new_grains(world) == [:burier] and cores_that_swap_last_two(world) > 0
+  expect movers_of_new_grains(world) == [:burier] and not swaps_of_last_two(world).is_empty()
 }
 
 test "with every kind switched off, no new grain is moved, and no core swaps the two layers" {
   set_time_limit(2m)
   world = experiment_with([])
-  expect movers_of_new_grains(world).is_empty() and cores_that_swap_last_two(world) == 0
+  expect movers_of_new_grains(world).is_empty() and swaps_of_last_two(world).is_empty()
   expect world.fauna.stirring_count() == 0 and not world.is_still()
 }

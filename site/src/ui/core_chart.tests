@@ -1,5 +1,5 @@
 import ../grain { Grain }
-import ../helpers { flat_bed }
+import ../helpers { flat_bed, surface_core }
 import ../seabed { Cell, Seabed }
 
 test "a young grain that lies at the bottom is drawn there as found, and on top as it fell" {
@@ -22,7 +22,7 @@ test "labels stay where they're wanted, unless they'd overlap or leave the chart
 }
 
 test "the scale counts rows down from the bed's surface, even for a core that starts lower" {
-  from_surface = ticks(Core(flat_bed(300), Cell { x: 0, row: 999 }))
+  from_surface = ticks(surface_core(flat_bed(300), 0))
   expect from_surface == [(0, 0), (20, 60), (40, 120), (60, 180), (80, 240), (100, 300), (120, 360)]
 
   // This one holds rows 45 to 174, and the top of the last is 125 rows down.

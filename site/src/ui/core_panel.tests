@@ -1,7 +1,7 @@
 import shading { Vec2 }
 import test_tabs { BoundingBox, BrowserTab, css, wait }
 import ../grain { Stuff }
-import ../helpers
+import ../helpers { surface_core }
 import ../history
 import ../page_helpers { colors_down, look, mostly, open_sea, play_for, press_at }
 import ../record { unmoved }
@@ -83,7 +83,7 @@ fn crowded_core() -> Core {
   }
 
   world.pass_years(2390 - world.year)
-  Core(world.bed, Cell { x: 207, row: 999 })
+  surface_core(world.bed, 207)
 }
 
 test "a crowded core isn't called right when two of its thinner events are swapped" {
@@ -141,7 +141,7 @@ test "after a drag from column 100 to 250, the stick is mentioned by the misread
   (from, to) = (Cell { x: 100, row: 145 }, Cell { x: 250, row: 145 })
   world.stir([from] + stick.path_between(from, to))
   for x in 0..seabed.width {
-    sample = Core(world.bed, Cell { x, row: 999 })
+    sample = surface_core(world.bed, x)
     is_misread = not verdict(sample.marks()).starts_with("All")
     is_mentioned = blame(sample).has("You have stirred here, which may be the cause.")
     expect (x, is_mentioned) == (x, is_misread and 90 <= x <= 260)
@@ -157,7 +157,7 @@ fn ringed_cell(tab: BrowserTab, bed: Seabed, middle: ColumnId) -> (Int, Int) {
   (ring, grain_size) = (tab.bounding_box(css(".ring")), (right - left) / 11.0)
   column = ((ring.x + ring.width / 2.0 - left) / grain_size).floor().to_int_clamped()
   row = ((bottom - ring.y - ring.height / 2.0) / grain_size).floor().to_int_clamped()
-  (middle - 5 + column, Core(bed, Cell { x: middle, row: 999 }).bottom + row)
+  (middle - 5 + column, surface_core(bed, middle).bottom + row)
 }
 
 test "the panel names the culprit of a mix-up, and the chart rings its grain" with test_tabs {
@@ -252,7 +252,7 @@ test "on a phone, each next mix-up is brought into view" with test_tabs {
   (tab, world) = (open_sea(390, 780, has_touch_screen: true), history.world_today(1))
   tab.tap("Take a core")
   wait(200ms)
-  var camera = Camera(), sample = Core(world.bed, Cell { x: 192, row: 999 })
+  var camera = Camera(), sample = surface_core(world.bed, 192)
   camera.fit(390, 780, world.level, terrain.peak(world.bed))
   var middles = List<Int>()
   while middles.last() != 11 {
@@ -289,7 +289,7 @@ test "on a tablet, a mix-up is brought up from the depths, and out from behind t
 
 // The chart shows the core from the surface at this column.
 fn shows_core_at(tab: BrowserTab, bed: Seabed, middle: ColumnId) -> Bool {
-  sample = Core(bed, Cell { x: middle, row: 999 })
+  sample = surface_core(bed, middle)
   clue = sample.clue() else panic("it has a mix-up")
   tab.texts(css(".culprit")) == [accusation(clue.grain.record)]
     and tab.texts(css(".apparent"))
