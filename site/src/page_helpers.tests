@@ -2,6 +2,7 @@
 import shading { Vec2 }
 import test_tabs { BoundingBox, BrowserTab, TestColor, css, open_blank_tab, wait }
 import ./camera { Camera }
+import ./seabed { Cell }
 import ./terrain
 import ./world { World }
 
@@ -74,18 +75,37 @@ pub fn pixel_of(world: World, place: Vec2, width: F32 = 960, height: F32 = 600) 
   (place - view.top_left) / view.size * camera.window
 }
 
-// Rests the mouse on the middle of a cell.
-pub fn point_at_cell(
-  tab: BrowserTab,
-  world: World,
-  x: F32,
-  row: F32,
-  width: F32 = 960,
-  height: F32 = 600,
-) {
-  pixel = pixel_of(world, shading.vec2(x + 0.5, row + 0.5), width, height)
-  tab.point_at(css("canvas"), F64(pixel.x), F64(pixel.y))
+pub fn middle_of(cell: Cell) -> Vec2 { shading.vec2(F32(cell.x) + 0.5, F32(cell.row) + 0.5) }
+
+// Where the tab shows the middle of a cell, so long as its view hasn't been moved.
+pub fn pixel_of_cell(tab: BrowserTab, world: World, cell: Cell) -> (F64, F64) {
+  window = tab.bounding_box(css("canvas"))
+  pixel = pixel_of(world, middle_of(cell), F32(window.width), F32(window.height))
+  (F64(pixel.x), F64(pixel.y))
+}
+
+// No time passes, so several moves can come within one frame.
+pub fn point_at_cell(tab: BrowserTab, world: World, x: Int, row: Int) {
+  (across, down) = pixel_of_cell(tab, world, Cell { x, row })
+  tab.point_at(css("canvas"), across, down)
+}
+
+// The mouse is pressed on the first of these cells, and dragged through any others in that frame.
+pub fn drag_through(tab: BrowserTab, world: World, cells: [(Int, Int)]) {
+  for k, (x, row) in cells {
+    point_at_cell(tab, world, x, row)
+    if k == 0 { tab.pointer_down() }
+  }
+
+  tab.pointer_up()
+  wait(100ms)
+}
+
+// The label's lines, once the mouse has rested on a cell.
+pub fn label_at(tab: BrowserTab, world: World, x: Int, row: Int) -> List<Text> {
+  point_at_cell(tab, world, x, row)
   wait(200ms)
+  tab.texts(css(".label > *"))
 }
 
 pub fn color_of_place(tab: BrowserTab, world: World, place: Vec2) -> TestColor {

@@ -1,24 +1,11 @@
-import shading { vec2 }
 import test_tabs { BrowserTab, css, wait }
 import ../history
-import ../page_helpers { open_sea, pixel_of, play_for }
+import ../page_helpers { drag_through, open_sea, play_for, point_at_cell }
 import ../world { World }
 
 with test_tabs
 
 const stirred_here = "You have stirred here, which may be the cause."
-
-// The mouse is pressed on the first of these cells, and dragged through the others.
-fn drag_through(tab: BrowserTab, world: World, cells: [(Int, Int)]) {
-  for k, (x, row) in cells {
-    pixel = pixel_of(world, vec2(F32(x) + 0.5, F32(row) + 0.5), 1280, 720)
-    tab.point_at(css("canvas"), F64(pixel.x), F64(pixel.y))
-    if k == 0 { tab.pointer_down() }
-  }
-
-  tab.pointer_up()
-  wait(100ms)
-}
 
 // What the panel says of the core from the surface at this column.
 fn words_at(tab: BrowserTab, world: World, x: Int) -> List<Text> {
@@ -72,7 +59,8 @@ test "a press beside a core, in its airless mud or in the water over it doesn't 
 
   // Nor does the ring count when it only hovers there.
   tab.press("s")
-  page_helpers.point_at_cell(tab, world, 203, 155, 1280, 720)
+  point_at_cell(tab, world, 203, 155)
+  wait(200ms)
   tab.press("c")
   expect words_at(tab, world, 203) == before
 }

@@ -3,7 +3,7 @@ import test_tabs { BoundingBox, BrowserTab, css, wait }
 import ../helpers { flat_bed }
 import ../history
 import ../oxygen { Oxygen }
-import ../page_helpers { is_in_window, is_inside, open_sea, play_for, point_at_cell }
+import ../page_helpers { is_in_window, is_inside, label_at, open_sea, play_for, point_at_cell }
 import ../record { unmoved }
 import ../seabed { Cell, Seabed }
 
@@ -105,8 +105,7 @@ test "a record has a line for each kind that has moved the grain, in the kinds' 
 test "the label tells who has moved the grain under the pointer" {
   set_time_limit(6m)
   (tab, world) = (open_sea(), history.world_today(1))
-  point_at_cell(tab, world, 214, 113)
-  expect tab.texts(css(".label > *")) == [
+  expect label_at(tab, world, 214, 113) == [
     "A grain of white shell",
     "fell 476 years ago, in the year 1,774",
     "Too deep to reach, unless the bed is worn down",
@@ -115,6 +114,7 @@ test "the label tells who has moved the grain under the pointer" {
   ]
 
   point_at_cell(tab, world, 77, 132)
+  wait(200ms)
   expect tab.texts(css(".label .moves"))
     == ["Green worms: 2 moves, 6 rows down", "Pink worms: 1 move, 7 rows down"]
 }
@@ -131,7 +131,8 @@ test "a label that names all four kinds fits in a low window" {
 
   for place in [places.min(), places.max()] {
     (row, x) = place else panic("some grains have been moved by every kind")
-    point_at_cell(tab, world, F32(x), F32(row), 800, 320)
+    point_at_cell(tab, world, x, row)
+    wait(200ms)
     box = tab.bounding_box(css(".label"))
     expect tab.count(css(".label .moves")) == 4 and box.y >= 0.0 and box.y + box.height <= 320.0
   }

@@ -1,32 +1,23 @@
 import test_tabs { BrowserTab, TestColor, css, wait }
 import ../history
 import ../page_helpers {
-  color_of_place, colors_down, is_ash_gold, look, open_sea, pixel_of, play_for, point_at_cell,
-  press_at,
+  color_of_place, colors_down, drag_through, is_ash_gold, label_at, look, middle_of, open_sea,
+  pixel_of, pixel_of_cell, play_for, point_at_cell, press_at,
 }
 import ../seabed { ColumnId }
 import ../world { World }
 
 with test_tabs
 
-fn middle_of(cell: Cell) -> Vec2 { vec2(F32(cell.x) + 0.5, F32(cell.row) + 0.5) }
-
 fn cells_across(row: Int, from: ColumnId, to: ColumnId, step: Size = 1) -> List<Cell> {
   List.filled_by((to - from) / step + 1, k => Cell { x: from + k * step, row })
 }
 
 // The mouse reads each of these cells, and finds just the grain that `world` has there.
-fn expect_grains(
-  tab: BrowserTab,
-  world: World,
-  cells: [Cell],
-  width: F32 = 960,
-  height: F32 = 600,
-) {
+fn expect_grains(tab: BrowserTab, world: World, cells: [Cell]) {
   for cell in cells {
     grain = world.bed.grain_at(cell) else panic("it's in the mud")
-    point_at_cell(tab, world, F32(cell.x), F32(cell.row), width, height)
-    lines = tab.texts(css(".label > *"))
+    lines = label_at(tab, world, cell.x, cell.row)
     expect (cell, lines[0]) == (cell, "A grain of {grain.stuff.label}")
     expect (cell, lines[1].ends_with("year {grain.year.with_commas()}")) == (cell, true)
   }
@@ -35,11 +26,6 @@ fn expect_grains(
 fn colors_of(tab: BrowserTab, world: World, cells: [Cell]) -> List<TestColor> {
   look(tab)
   cells.map(cell => color_of_place(tab, world, middle_of(cell)))
-}
-
-fn move_to(tab: BrowserTab, world: World, cell: Cell) {
-  pixel = pixel_of(world, middle_of(cell))
-  tab.point_at(css("canvas"), F64(pixel.x), F64(pixel.y))
 }
 
 fn chosen(tab: BrowserTab) -> List<Text> {
@@ -54,7 +40,7 @@ test "a press stirs once while the sea is paused, and the picture shows it" {
   tab.click("Stir")
   (inside_was, outside_was) = (colors_of(tab, world, inside), colors_of(tab, world, outside))
 
-  move_to(tab, world, Cell { x: 170, row: 145 })
+  point_at_cell(tab, world, 170, 145)
   tab.pointer_down()
   wait(1s)
   tab.pointer_up()
@@ -69,6 +55,7 @@ test "a press stirs once while the sea is paused, and the picture shows it" {
 
   // A press of the water sprinkles nothing, now or once the stick has been put away.
   point_at_cell(tab, world, 170, 190)
+  wait(200ms)
   tab.pointer_down()
   tab.pointer_up()
   tab.press("1")
@@ -82,10 +69,7 @@ test "a drag within one frame stirs all along its path, and round its corners" {
   var world = history.world_today(1)
   corners = [Cell { x: 100, row: 155 }, Cell { x: 250, row: 155 }, Cell { x: 270, row: 145 }]
   tab.press("s")
-  move_to(tab, world, corners[0])
-  tab.pointer_down()
-  for corner in corners[1..] { move_to(tab, world, corner) }
-  tab.pointer_up()
+  drag_through(tab, world, corners.map(corner => (Int(corner.x), corner.row)))
 
   world.stir(
     [corners[0]]
@@ -132,6 +116,7 @@ test "the stick, the corer and the materials put each other away, and x stirs at
   expect chosen(tab) == ["Stir"] and tab.count(css(".core, .invitation")) == 0
 
   point_at_cell(tab, world, 170, 145)
+  wait(200ms)
   for key in ["shift+left", "shift+right", "x"] { tab.press(key) }
   expect tab.count(css(".crosshair")) == 1 and tab.count(css(".stick")) == 1
   world.stir([Cell { x: 170, row: 145 }])
@@ -167,17 +152,12 @@ test "on a phone, upright or sideways, the toolbar is no taller than it was with
   }
 }
 
-fn on_phone(world: World, cell: Cell) -> (F64, F64) {
-  pixel = pixel_of(world, middle_of(cell), 390, 780)
-  (F64(pixel.x), F64(pixel.y))
-}
-
 test "a finger stirs instead of reading, from where it lands, and a pinch stirs nothing" {
   set_time_limit(6m)
   tab = open_sea(390, 780, has_touch_screen: true)
   var world = history.world_today(1)
   (start, end) = (Cell { x: 192, row: 155 }, Cell { x: 222, row: 155 })
-  ((x, y), (end_x, _)) = (on_phone(world, start), on_phone(world, end))
+  ((x, y), (end_x, _)) = (pixel_of_cell(tab, world, start), pixel_of_cell(tab, world, end))
   tab.tap("Stir")
 
   // The first finger slides before the second lands, and rests after it has lifted.
@@ -209,7 +189,7 @@ test "a finger stirs instead of reading, from where it lands, and a pinch stirs 
     world.stir([start] + stick.path_between(start, if slides { end } else { start }))
   }
 
-  expect_grains(tab, world, cells_across(155, 184, 232, step: 3), 390, 780)
+  expect_grains(tab, world, cells_across(155, 184, 232, step: 3))
 }
 
 test "mud without oxygen stays as it was left, and the heading says why" {
@@ -218,10 +198,8 @@ test "mud without oxygen stays as it was left, and the heading says why" {
     (open_sea(), history.world_today(1), "Mud without oxygen can't be stirred.")
   tab.press("s")
   for (row, is_airless) in [(75, true), (155, false), (135, true), (190, false), (75, true)] {
-    move_to(tab, world, Cell { x: 170, row })
-    tab.pointer_down()
-    tab.pointer_up()
-    wait(300ms)
+    drag_through(tab, world, [(170, row)])
+    wait(200ms)
     expect (row, tab.is_visible(notice)) == (row, is_airless)
   }
 

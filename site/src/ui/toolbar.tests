@@ -1,26 +1,10 @@
 // How the heading, the core's panel and the toolbar share a small window.
 import random
-import shading { vec2 }
 import test_tabs { BoundingBox, BrowserTab, css, wait }
 import ../history
-import ../page_helpers { is_in_window, is_inside, open_sea, pixel_of, press_at }
+import ../page_helpers { drag_through, is_in_window, is_inside, open_sea, press_at }
 
 with test_tabs
-
-// The stick has been dragged along row 145, between these columns.
-fn open_stirred_sea(from: F32, to: F32, has_touch_screen: Bool = true) -> BrowserTab {
-  (tab, world) = (open_sea(has_touch_screen: has_touch_screen), history.world_today(1))
-  tab.press("s")
-  for x in [from, to] {
-    pixel = pixel_of(world, vec2(x + 0.5, 145.5))
-    tab.point_at(css("canvas"), F64(pixel.x), F64(pixel.y))
-    if x == from { tab.pointer_down() }
-  }
-
-  tab.pointer_up()
-  wait(100ms)
-  tab
-}
 
 // A tap by its name would scroll to the control, so the finger goes to where it is.
 fn touch(tab: BrowserTab, control: Str) {
@@ -50,7 +34,9 @@ fn shows_reading_whole(tab: BrowserTab, width: Int, height: Int) -> Bool {
 test "on a small phone, each of twenty mix-ups shows whole, with either coloring, from either wall" {
   set_time_limit(12m)
   (width, height) = each((667, 375), (667, 331), (568, 320), (320, 568), (320, 454))
-  tab = open_stirred_sea(100, 250)
+  tab = open_sea(has_touch_screen: true)
+  tab.press("s")
+  drag_through(tab, history.world_today(1), [(100, 145), (250, 145)])
   tab.resize(width, height)
   for (coloring, is_by_right_wall) in [
     ("Color by who stirred", true),
@@ -124,7 +110,9 @@ fn has_controls_at_hand(tab: BrowserTab, width: Int, height: Int) -> Bool {
 
 test "in every window from the smallest up, the reading is whole, and the controls and bed are at hand" {
   set_time_limit(24m)
-  tab = open_stirred_sea(0, 383, has_touch_screen: each(true, false))
+  tab = open_sea(has_touch_screen: each(true, false))
+  tab.press("s")
+  drag_through(tab, history.world_today(1), [(0, 145), (383, 145)])
 
   // The heading has its longest legend, and a notice.
   for key in ["1", "w", "l", "l", "l", "l", "l", "l", "l"] { tab.press(key) }
