@@ -6,16 +6,21 @@ import ./seabed { Cell }
 import ./terrain
 import ./world { World }
 
-// The page opens paused, so it shows just what `history.world_today(1)` has. There are 2.5 pixels
-// to a cell, and the surface is 228 pixels down. The GPU is slow, so it only draws when a test
-// looks.
-pub fn open_sea(width: Int = 960, height: Int = 600, has_touch_screen: Bool = false) -> BrowserTab {
+// With reduced motion the page opens paused, so it shows just what `history.world_today(1)` has.
+// There are 2.5 pixels to a cell, and the surface is 228 pixels down. The GPU is slow, so it only
+// draws when a test looks.
+pub fn open_sea(
+  width: Int = 960,
+  height: Int = 600,
+  has_touch_screen: Bool = false,
+  reduces_motion: Bool = true,
+) -> BrowserTab {
   tab = open_blank_tab()
   tab.add_gpu()
   if has_touch_screen { tab.add_touch_screen() }
   tab.resize(width, height)
   tab.set_frame_rate(10)
-  tab.set_reduced_motion(true)
+  tab.set_reduced_motion(reduces_motion)
   tab.set_gpu_drawing(false)
   tab.visit("/")
   wait(300ms)
@@ -106,6 +111,13 @@ pub fn label_at(tab: BrowserTab, world: World, x: Int, row: Int) -> List<Text> {
   point_at_cell(tab, world, x, row)
   wait(200ms)
   tab.texts(css(".label > *"))
+}
+
+// Presses the water over a column while the corer is chosen. Returns the verdict and what follows
+// it.
+pub fn words_at(tab: BrowserTab, world: World, x: Int) -> List<Text> {
+  drag_through(tab, world, [(x, 190)])
+  tab.texts(css(".words p"))
 }
 
 pub fn color_of_place(tab: BrowserTab, world: World, place: Vec2) -> TestColor {

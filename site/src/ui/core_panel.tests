@@ -288,7 +288,7 @@ test "on a tablet, a mix-up is brought up from the depths, and out from behind t
 }
 
 // The chart shows the core from the surface at this column.
-fn shows_core_at(tab: BrowserTab, bed: Seabed, middle: ColumnId) -> Bool {
+pub fn shows_core_at(tab: BrowserTab, bed: Seabed, middle: ColumnId) -> Bool {
   sample = surface_core(bed, middle)
   clue = sample.clue() else panic("it has a mix-up")
   tab.texts(css(".culprit")) == [accusation(clue.grain.record)]
@@ -501,4 +501,15 @@ test "on a phone held sideways, Next mix-up shows with the verdict and the culpr
         == (width, true, true)
     }
   }
+}
+
+test "a chart that's hidden stays hidden for the next core" with test_tabs {
+  set_time_limit(6m)
+  tab = open_sea(1280, 720)
+  for control in ["Take a core", "Hide chart", "Put the core away", "Take a core"] {
+    tab.click(control)
+    wait(200ms)
+  }
+
+  expect tab.is_visible("Show chart") and tab.count(css(".core-chart")) == 0
 }

@@ -68,3 +68,14 @@ test "the keyboard alone can read a grain, sprinkle and take a core, just as the
   press_times(tab, "x", 1)
   expect has_food_at(tab, 500, 60) and tab.value("Oxygen") == "100"
 }
+
+test "a key that's held down repeats, even for a switch" {
+  set_time_limit(6m)
+  tab = open_sea(1280, 720)
+  tab.key_down("o")
+  expect tab.value("Oxygen") == "0"
+  for supply in ["100", "0"] {
+    tab.key_repeat("o")
+    expect tab.value("Oxygen") == supply
+  }
+}

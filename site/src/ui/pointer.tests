@@ -2,7 +2,9 @@ import shading { vec2 }
 import test_tabs { BrowserTab, css, wait }
 import ../core { Core }
 import ../history
-import ../page_helpers { colors_down, has_food_at, is_ash_gold, look, open_sea, pixel_of, play_for }
+import ../page_helpers {
+  colors_down, has_food_at, is_ash_gold, look, open_sea, pixel_of, play_for, words_at,
+}
 import ../seabed { Cell }
 
 with test_tabs
@@ -154,4 +156,20 @@ test "on a phone, a tap reads a grain, sprinkles in the water, and cores with th
   expect tab.texts(css(".apparent"))
     == marks.map(mark => mark.apparent_year).sorted().map(date => date.with_commas())
   expect tab.count(css(".label")) == 0
+}
+
+test "a pinch stirs just when its second finger is over a fifth of a second late" {
+  set_time_limit(6m)
+  (delay, stirs) = each((100ms, false), (300ms, true))
+  tab = open_sea(1280, 720, has_touch_screen: true)
+  tab.tap("Stir")
+
+  // This is in column 203.
+  tab.finger_down(css("canvas"), 678.0, 310.0, finger: 1)
+  wait(delay)
+  tab.finger_down(css("canvas"), 300.0, 310.0, finger: 2)
+  for finger in [1, 2] { tab.finger_up(finger) }
+  tab.tap("Take a core")
+  words = words_at(tab, history.world_today(1), 203)
+  expect words[2..] == if stirs { ["You have stirred here, which may be the cause."] } else { [] }
 }

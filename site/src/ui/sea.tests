@@ -1,4 +1,4 @@
-import test_tabs { BrowserTab, css, wait }
+import test_tabs { BrowserTab, becomes_true, css, wait }
 import ../page_helpers { open_sea, play_for, press_at }
 
 with test_tabs
@@ -40,4 +40,16 @@ test "a stream that's held for five seconds lets go 1,200 grains, after its hand
   tab.click("Pause")
   (poured, one_frame) = (count_fresh_food(tab) - handful, 240 / frame_rate)
   expect 1200 - one_frame <= poured <= 1200 + one_frame
+}
+
+test "unless the viewer prefers reduced motion, the sea opens running, and a layer falls by itself" {
+  set_time_limit(6m)
+  tab = open_sea(1280, 720, reduces_motion: false)
+  expect becomes_true(30s, () => tab.has_text(css(".figures"), "Year 2,520"))
+
+  // The first core comes from column 192, in the middle of the view.
+  for key in ["p", "c"] { tab.press(key) }
+  wait(200ms)
+  expect tab.has_text(css(".figures"), "Year 2,520")
+  expect tab.texts(css(".true")).last() == "2,500 white shell"
 }

@@ -186,3 +186,44 @@ test "on the narrowest phone, the search's answer takes one line, and leaves its
   expect answer.height < 20.0 and is_inside(answer, tab.bounding_box(css(".core")))
   expect not tab.bounding_boxes(css(".core button")).any(box => box.overlaps(answer))
 }
+
+test "a core folds the toolbar and the heading under 600 high, or under 700 up to 640 wide" {
+  set_time_limit(6m)
+  tab = open_sea(1280, 720, has_touch_screen: each(false, true))
+  tab.press("c")
+  for (width, height, folds) in [
+    (641, 599, true), (640, 699, true), (1280, 599, true), (641, 600, false), (640, 700, false),
+  ] {
+    tab.resize(width, height)
+    wait(200ms)
+    shown =
+      ["More controls", "Drop a layer", "Who Stirred the Seabed"].map(name => tab.is_visible(name))
+    expect (width, height, shown) == (width, height, [folds, not folds, not folds])
+  }
+}
+
+test "a grain's label is hidden while More controls is open" {
+  set_time_limit(6m)
+  tab = open_sea(900, 500)
+  tab.press("c")
+  tab.point_at(css("canvas"), 100.0, 260.0)
+  wait(200ms)
+  expect tab.is_visible(css(".label"))
+
+  tab.press_in("More controls", "enter")
+  wait(200ms)
+  expect not tab.is_visible(css(".label"))
+
+  tab.press("escape")
+  wait(200ms)
+  expect tab.is_visible(css(".label"))
+}
+
+test "in More controls, a layer leaves the core and the controls showing, and a material doesn't" {
+  set_time_limit(6m)
+  tab = open_sea(568, 320, has_touch_screen: true)
+  for control in ["Take a core", "More controls", "Drop a layer"] { touch(tab, control) }
+  expect tab.is_visible(css(".core")) and tab.is_visible(css(".more"))
+  touch(tab, "Shell")
+  expect tab.count(css(".core, .more")) == 0
+}
