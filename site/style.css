@@ -210,7 +210,7 @@ main:has(.more) .label { display: none; }
 
 /* The heading keeps only its figures, its notices and its legend, to make room for a core's reading. */
 .cramped .heading { padding-block: 4px; font-size: 12px; line-height: 15px; }
-.cramped .heading :is(h1, .stirring, .legend > p) { display: none; }
+.cramped .heading :is(h1, .animals-digging, .legend > p) { display: none; }
 .cramped .legend ul { max-width: none; column-gap: 8px; }
 .cramped .core { gap: 2px; }
 .cramped .core .words { line-height: 1.25; }

@@ -8,7 +8,7 @@ import ./ui/keys
 import ./ui/label { GrainLabel }
 import ./ui/pointer { Crosshair }
 import ./ui/sea { Sea }
-import ./ui/stirring { Ring }
+import ./ui/stick_tool { Ring }
 import ./ui/toolbar { Toolbar }
 
 view Page() {

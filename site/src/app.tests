@@ -203,7 +203,7 @@ test "cutting off the oxygen turns the water purple and empties it, until it's r
   tab.click("Fast forward")
   play_for(tab, 6s)
   look(tab)
-  expect tab.texts(css(".figures, .stirring"))
+  expect tab.texts(css(".figures, .animals-digging"))
     == ["Year 2,550 · oxygen 0%", "Nobody is stirring, so every stripe is kept."]
   expect mostly(colors_down(tab, 320, 100, 140), c => c.r > c.g + 10)
 
@@ -215,7 +215,7 @@ test "cutting off the oxygen turns the water purple and empties it, until it's r
   tab.click("Restore")
   play_for(tab, 6s)
   expect tab.has_text(css(".figures"), "oxygen 100%")
-    and tab.has_text(css(".stirring"), "animals are")
+    and tab.has_text(css(".animals-digging"), "animals are")
 
   tab.type("Oxygen", "30")
   play_for(tab, 2s)
@@ -230,12 +230,12 @@ test "the heading only says that every stripe is kept once no grain can move" {
 
   // None of them is feeding by now, but they still have grains to put back.
   expect tab.texts(css(".figures")) == ["Year 2,295 · oxygen 15%"]
-  expect tab.has_text(css(".stirring"), "animals are stirring the mud.")
+  expect tab.has_text(css(".animals-digging"), "animals are stirring the mud.")
 
   // With this much oxygen, a steep heap can still crumble onto younger mud.
   tab.click("Fast forward")
   play_for(tab, 3s)
-  expect tab.texts(css(".stirring")) == ["Nobody is stirring."]
+  expect tab.texts(css(".animals-digging")) == ["Nobody is stirring."]
 }
 
 test "a core is read where it's taken, and its tube is drawn there" {

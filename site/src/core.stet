@@ -33,13 +33,14 @@ fn Strip.new(grains: [Grain]) -> Strip {
 fn Strip.apparent_year(self, row: Size) -> Int { @fallen[row].year }
 
 // A core is a copy, so taking one leaves the bed as it was. `surface` is the height that the
-// highest of its columns had. It `is_stirred` if it takes in a cell that the viewer has stirred.
+// highest of its columns had. It `is_stick_stirred` if it takes in a cell that the stick has
+// stirred.
 pub type Core {
   pub readonly left: ColumnId,
   pub readonly bottom: Size,
   pub readonly surface: Size,
   pub readonly strips: List<Strip>,
-  pub readonly is_stirred: Bool,
+  pub readonly is_stick_stirred: Bool,
 }
 
 // It runs down from the surface, unless it has to start lower to include the cell.
@@ -71,7 +72,8 @@ pub fn Core.new(bed: Seabed, cell: Cell) -> Core {
 
   claim result.surface == heights.max()
   claim result.bottom == 0 or any strip in result.strips { strip.found.size == length }
-  claim result.is_stirred == any held: Cell { result.takes_in(held) and bed.is_stirred_at(held) }
+  claim result.is_stick_stirred
+    == any held: Cell { result.takes_in(held) and bed.is_stick_stirred_at(held) }
 
   left = (cell.x - width / 2).clamp(0, seabed.width - width)
   columns = bed.columns[left..left + width]
@@ -82,16 +84,16 @@ pub fn Core.new(bed: Seabed, cell: Cell) -> Core {
     bottom,
     surface,
     strips: columns.map(column => Strip(section(column.grains, bottom))),
-    is_stirred: has_stirred_grain(bed, left, bottom),
+    is_stick_stirred: has_stick_stirred_grain(bed, left, bottom),
   }
 }
 
-fn has_stirred_grain(bed: Seabed, left: ColumnId, bottom: Size) -> Bool {
+fn has_stick_stirred_grain(bed: Seabed, left: ColumnId, bottom: Size) -> Bool {
   require left + width <= seabed.width
 
   for x in left..left + width {
     for row in bottom..min(bottom + length, bed.columns[x].height()) {
-      if bed.is_stirred_at(Cell { x, row }) { return true }
+      if bed.is_stick_stirred_at(Cell { x, row }) { return true }
     }
   }
 
@@ -185,7 +187,8 @@ pub fn Core.marks(self) -> List<Mark> {
     }
   }
 
-  // Mud that nobody has stirred never misleads her.
+  // Grains that lie in the order they fell never mislead her. A heap that crumbles can upset that
+  // order, even with no animal or stick.
   claim if every strip in @strips { are_in_order(strip.found) } {
     every mark in result { mark.apparent_year == mark.true_year }
   }

@@ -24,7 +24,7 @@ test "a core of still mud tells the truth" {
 
 test "one grain of shell that's carried below the ash turns the order round" {
   var bed = layered_bed()
-  bed.stir(:burier, [:shove(Cell { x: 50, row: 17 }, Cell { x: 50, row: 3 })])
+  bed.let_animal_dig(:burier, [:shove(Cell { x: 50, row: 17 }, Cell { x: 50, row: 3 })])
   core = Core(bed, Cell { x: 52, row: 5 })
   expect dates(core) == [(10, 10), (16, 3)]
   expect mixups_among(core.marks()).map(mixup => (mixup.earlier.stuff, mixup.later.stuff))
@@ -137,8 +137,8 @@ test "of the grains that date the event that looks too old, the clue is the lowe
 
 test "a core keeps the records that it was taken with" {
   var bed = layered_bed()
-  bed.stir(:burier, [:shove(Cell { x: 50, row: 17 }, Cell { x: 50, row: 3 })])
+  bed.let_animal_dig(:burier, [:shove(Cell { x: 50, row: 17 }, Cell { x: 50, row: 3 })])
   core = surface_core(bed, 50)
-  bed.stir(:lifter, [:shove(Cell { x: 50, row: 3 }, Cell { x: 50, row: 19 })])
+  bed.let_animal_dig(:lifter, [:shove(Cell { x: 50, row: 3 }, Cell { x: 50, row: 19 })])
   expect core.clue()?.grain.record == record.unmoved.with_move(:burier, -14)
 }

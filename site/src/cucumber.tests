@@ -3,7 +3,7 @@ import ./helpers { add_rows, count_in_bed, flat_bed }
 fn live(edit cucumber: Cucumber, edit bed: Seabed, seconds: Size, is_welcome: Bool = true) {
   oxygen = Oxygen()
   for _ in 0..seconds * 20 {
-    bed.stir(:cucumber, cucumber.step(bed, oxygen, is_welcome, 0.05))
+    bed.let_animal_dig(:cucumber, cucumber.step(bed, oxygen, is_welcome, 0.05))
     expect cucumber.presence == :away or 0 < cucumber.at.x < F32(width)
   }
 }

@@ -89,8 +89,8 @@ pub fn Fauna.step(edit self, edit bed: Seabed, oxygen: Oxygen, seconds: F32) {
   claim if (old self).takes_nothing_away(old bed) { @takes_nothing_away(bed) }
 
   // When the page says that nobody is stirring, no animal has touched the bed, or holds a grain.
-  claim if @stirring_count() == 0 { identical(bed, old bed) }
-  claim if @stirring_count() == 0 and (old self).takes_nothing_away(old bed) {
+  claim if @digging_count() == 0 { identical(bed, old bed) }
+  claim if @digging_count() == 0 and (old self).takes_nothing_away(old bed) {
     every gut in bed.guts { gut.is_empty() }
   }
 
@@ -103,7 +103,7 @@ pub fn Fauna.step(edit self, edit bed: Seabed, oxygen: Oxygen, seconds: F32) {
   claim if oxygen.level <= 15 { bed.has_swallowed_nothing_since(old bed) }
 
   // A kind that's switched off only puts back what it has, and any that has gone stays away.
-  claim before Seabed.stir(_, kind, acts) {
+  claim before Seabed.let_animal_dig(_, kind, acts) {
     (old self).is_on(kind) or every act in acts { act is :pass(_, _) }
   }
 
@@ -128,7 +128,7 @@ pub fn Fauna.step(edit self, edit bed: Seabed, oxygen: Oxygen, seconds: F32) {
 
     is_welcome =
       @welcomes(:cucumber, k, @cucumbers.size, oxygen) and not @is_overdue(@cucumbers[k].gut)
-    bed.stir(:cucumber, @cucumbers[k].step(bed, oxygen, is_welcome, seconds))
+    bed.let_animal_dig(:cucumber, @cucumbers[k].step(bed, oxygen, is_welcome, seconds))
   }
 
   for k in 0..@worms.size {
@@ -146,7 +146,7 @@ pub fn Fauna.step(edit self, edit bed: Seabed, oxygen: Oxygen, seconds: F32) {
 
     kind = @worms[k].habit.kind
     is_welcome = @welcomes(kind, k, @worms.size, oxygen) and not @is_overdue(@worms[k].gut)
-    bed.stir(kind, @worms[k].step(bed, oxygen, is_welcome, seconds))
+    bed.let_animal_dig(kind, @worms[k].step(bed, oxygen, is_welcome, seconds))
   }
 
   // Every gut has an owner.
@@ -166,12 +166,12 @@ fn Fauna.keep_cucumbers_apart(edit self) {
 }
 
 // Those that are emptying their guts count too, since they put old grains on top of new ones.
-pub fn Fauna.stirring_count(self) -> Int {
+pub fn Fauna.digging_count(self) -> Int {
   @cucumbers.count(cucumber => cucumber.presence is :feeding | :emptying)
     + @worms.count(worm => worm.presence is :feeding | :emptying)
 }
 
-pub fn Fauna.stirring_count_of(self, kind: Kind) -> Int {
+pub fn Fauna.digging_count_of(self, kind: Kind) -> Int {
   if kind == :cucumber {
     return @cucumbers.count(cucumber => cucumber.presence is :feeding | :emptying)
   }
@@ -181,11 +181,11 @@ pub fn Fauna.stirring_count_of(self, kind: Kind) -> Int {
 
 // The four switches' counts add up to the heading's.
 pub proof fn counts_each_animal_once(fauna: Fauna) {
-  claim fauna.stirring_count()
-    == fauna.stirring_count_of(:cucumber)
-      + fauna.stirring_count_of(:lifter)
-      + fauna.stirring_count_of(:burier)
-      + fauna.stirring_count_of(:rambler)
+  claim fauna.digging_count()
+    == fauna.digging_count_of(:cucumber)
+      + fauna.digging_count_of(:lifter)
+      + fauna.digging_count_of(:burier)
+      + fauna.digging_count_of(:rambler)
 }
 
 pub fn Fauna.feeding_count(self) -> Int {

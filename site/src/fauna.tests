@@ -145,7 +145,7 @@ test "once a kind is switched off, its only moves are of the grains that were in
   world.switch_animals(kind, false)
   world.pass_years(300)
   expect inside > 0 and moves_by(kind, world.bed) == before + inside
-  expect world.fauna.stirring_count_of(kind) == 0
+  expect world.fauna.digging_count_of(kind) == 0
 }
 
 type Pause = Int where 10 <= it <= 100
@@ -196,7 +196,7 @@ test "the animals carry on in mud that's being stirred, and the airless layers s
     before = world.bed
     from = seabed.Cell { x: rng.below(seabed.width), row: rng.below(70) }
     to = seabed.Cell { x: rng.below(seabed.width), row: rng.below(70) }
-    world.stir(stick.path_between(from, to))
+    world.stir_with_stick(stick.path_between(from, to))
     expect minerals(world.bed) == minerals(before)
 
     world.pass_years(1)

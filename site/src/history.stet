@@ -1,5 +1,5 @@
 // The sea's past, which is lived through before the page shows it. So the first screen has a record
-// to read: a stirred age, an age with no oxygen, and then another stirred one.
+// to read: an age of digging, an age with no oxygen, and then more digging.
 import ./chronicle { Material }
 import ./oxygen { Percent }
 import ./world { World }

@@ -1,5 +1,8 @@
 // Every grain that has landed, whether it lies in the bed or is passing through an animal. Other
 // modules can only move grains by these methods, so the rules here hold whatever they do.
+//
+// The page says "stir" of both the animals and the viewer, but the rules keep them apart. So in the
+// code an animal digs, which adds to a grain's record, and only the stick stirs, which marks cells.
 must only panic explicitly
 
 import ./column { Column }
@@ -32,13 +35,13 @@ pub spec fn Act.gut(self) -> GutId? {
 pub spec fn Act.is_by(self, own: GutId) -> Bool { @gut() is none or @gut() == own }
 
 // `fallen` lists every grain that ever landed. It's only for the proof, and is never stored.
-// `stirred` says which cells the viewer has stirred, up to the highest one in each column.
+// `stick_stirred` says which cells the stick has stirred, up to the highest one in each column.
 pub type Seabed {
   pub readonly columns: List<Column>,
   pub readonly guts: List<List<Morsel>>,
   pub readonly fallen: ProofOnly<List<Grain>> = proof_only([]),
-  pub readonly stirred: List<List<Bool>> = List.filled(width, List<Bool>()),
-} where columns.size == width and guts.size == gut_count and stirred.size == width
+  pub readonly stick_stirred: List<List<Bool>> = List.filled(width, List<Bool>()),
+} where columns.size == width and guts.size == gut_count and stick_stirred.size == width
   // No mineral grain is ever lost, copied, recolored or given another date.
   claim every grain: Grain {
     if grain.is_mineral() { copies(@columns, @guts, grain) == @fallen.count_of(grain) }
@@ -115,16 +118,18 @@ pub fn Seabed.has_oxygen_at(self, cell: Cell) -> Bool { @columns[cell.x].has_oxy
 pub fn Seabed.has_room_at(self, cell: Cell) -> Bool { @columns[cell.x].has_room_at(cell.row) }
 
 // The mark is on the cell, and stays there whichever grains come and go.
-pub fn Seabed.is_stirred_at(self, cell: Cell) -> Bool { @stirred[cell.x].get(cell.row) == true }
+pub fn Seabed.is_stick_stirred_at(self, cell: Cell) -> Bool {
+  @stick_stirred[cell.x].get(cell.row) == true
+}
 
-pub fn Seabed.mark_stirred(edit self, cell: Cell) {
+pub fn Seabed.mark_stick_stirred(edit self, cell: Cell) {
   proved require @has_oxygen_at(cell)
   claim @columns == old @columns and @guts == old @guts and @fallen == old @fallen
   claim every other: Cell {
-    @is_stirred_at(other) == (other == cell or (old self).is_stirred_at(other))
+    @is_stick_stirred_at(other) == (other == cell or (old self).is_stick_stirred_at(other))
   }
 
-  edit rows = @stirred[cell.x]
+  edit rows = @stick_stirred[cell.x]
   if rows.size <= cell.row { rows.grow_by(cell.row + 1 - rows.size, false) }
   rows[cell.row] = true
 }
@@ -171,7 +176,7 @@ pub fn Seabed.trade(edit self, one: Cell, other: Cell) {
 
 // Carries out each act of an animal of this kind in turn, apart from those that need a cell that
 // has no oxygen.
-pub fn Seabed.stir(edit self, kind: Kind, acts: [Act]) {
+pub fn Seabed.let_animal_dig(edit self, kind: Kind, acts: [Act]) {
   claim @layout() == (old self).layout().after_all(kind, acts)
   claim @preserves(old self)
   claim @fallen == old @fallen

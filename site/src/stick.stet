@@ -52,13 +52,13 @@ pub fn Stick.stir(edit self, edit bed: Seabed, middle: Cell) {
   }
 
   claim every cell: Cell {
-    bed.is_stirred_at(cell)
-      == ((old bed).is_stirred_at(cell)
+    bed.is_stick_stirred_at(cell)
+      == ((old bed).is_stick_stirred_at(cell)
         or (is_in_ring(cell, middle) and (old bed).has_oxygen_at(cell)))
   }
 
   cells = ring_around(middle).filter(cell => bed.has_oxygen_at(cell))
-  for cell in cells { bed.mark_stirred(cell) }
+  for cell in cells { bed.mark_stick_stirred(cell) }
   for k in 1..cells.size { bed.trade(cells[k], cells[@rng.below(k + 1)]) }
 }
 

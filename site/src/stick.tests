@@ -33,7 +33,7 @@ fn heights(bed: Seabed) -> List<Int> { bed.columns.map(column => column.height()
 // Presses once, checks that the ring's grains were only rearranged, and returns them.
 fn press(edit world: World, middle: Cell) -> List<Grain> {
   before = world
-  world.stir([middle])
+  world.stir_with_stick([middle])
   (was, now) = (grains_near(before.bed, middle), grains_near(world.bed, middle))
   expect heights(world.bed) == heights(before.bed)
   expect was.all(grain => now.count(other => other == grain) == was.count(other => other == grain))
@@ -44,7 +44,9 @@ fn press(edit world: World, middle: Cell) -> List<Grain> {
   now
 }
 
-fn drag(edit world: World, from: Cell, to: Cell) { world.stir([from] + path_between(from, to)) }
+fn drag(edit world: World, from: Cell, to: Cell) {
+  world.stir_with_stick([from] + path_between(from, to))
+}
 
 test "a press mixes the 81 grains in the ring, and nothing else" {
   set_time_limit(2m)
@@ -89,26 +91,28 @@ test "the stick stops where the oxygen does" {
   expect changed_cells(bed, before).map(cell => cell.row).min() == 68
 }
 
-fn is_core_stirred(bed: Seabed, row: Int) -> Bool { Core(bed, Cell { x: 50, row }).is_stirred }
+fn is_core_stick_stirred(bed: Seabed, row: Int) -> Bool {
+  Core(bed, Cell { x: 50, row }).is_stick_stirred
+}
 
 test "a cell stays stirred once it's buried, and only a core that reaches it takes it in" {
   // Rows 155 to 165 are stirred.
   var bed = flat_bed(170, aired: 32), stick = Stick(1)
   stick.stir(edit bed, Cell { x: 50, row: 160 })
-  expect surface_core(bed, 50).is_stirred
-  expect [35, 36].map(row => is_core_stirred(bed, row)) == [false, true]
+  expect surface_core(bed, 50).is_stick_stirred
+  expect [35, 36].map(row => is_core_stick_stirred(bed, row)) == [false, true]
 
   helpers.add_rows(edit bed, :pale_mud, 125)
-  expect surface_core(bed, 50).is_stirred
+  expect surface_core(bed, 50).is_stick_stirred
   helpers.add_rows(edit bed, :pale_mud, 1)
-  expect not surface_core(bed, 50).is_stirred and is_core_stirred(bed, 160)
+  expect not surface_core(bed, 50).is_stick_stirred and is_core_stick_stirred(bed, 160)
 }
 
 test "a lone grain in the ring counts as stirred, and the water that later fills with mud doesn't" {
   var bed = flat_bed(100, aired: 32), stick = Stick(1)
   stick.stir(edit bed, Cell { x: 50, row: 104 })
   helpers.add_rows(edit bed, :pale_mud, 20)
-  expect cells_in(bed).filter(cell => bed.is_stirred_at(cell)) == [Cell { x: 50, row: 99 }]
+  expect cells_in(bed).filter(cell => bed.is_stick_stirred_at(cell)) == [Cell { x: 50, row: 99 }]
 }
 
 test "a grain can end up in any cell of the ring, and in each about as often" {

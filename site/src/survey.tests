@@ -9,7 +9,7 @@ fn bed_mixed_up_at(columns: [ColumnId]) -> Seabed {
   add_rows(edit bed, :white_shell, 1, event: 1)
   for x in columns {
     for _ in 0..6 { bed.move_front_toward(Cell { x, row: 0 }) }
-    bed.stir(:burier, [:shove(bed.top(x), Cell { x, row: 0 })])
+    bed.let_animal_dig(:burier, [:shove(bed.top(x), Cell { x, row: 0 })])
   }
 
   bed

@@ -39,14 +39,14 @@ pub type World {
   }
   // No animal swims off with a grain.
   claim @fauna.takes_nothing_away(@bed)
-  // Nothing that the viewer does touches the calendar, and only stirring touches the bed.
+  // Nothing that the viewer does touches the calendar, and only the stick touches the bed.
   claim every pub method except [step, pass_years] { @year == old @year }
-  claim every pub method except [step, pass_years, stir] { identical(@bed, old @bed) }
+  claim every pub method except [step, pass_years, stir_with_stick] { identical(@bed, old @bed) }
   // A stirred cell stays so for good, and nothing but the stick makes one.
-  claim every pub method except [stir] { @bed.stirred == (old @bed).stirred }
+  claim every pub method except [stir_with_stick] { @bed.stick_stirred == (old @bed).stick_stirred }
 
 pub fn World.new(seed: Int, brim: F32 = basin_rows) -> World {
-  claim every cell: Cell { not result.bed.is_stirred_at(cell) }
+  claim every cell: Cell { not result.bed.is_stick_stirred_at(cell) }
 
   World {
     bed: Seabed(),
@@ -103,7 +103,7 @@ pub fn World.sprinkle(edit self, material: Material, at: Vec2, count: Size) {
 }
 
 // The ring is put on each cell of the path in turn.
-pub fn World.stir(edit self, path: [Cell]) {
+pub fn World.stir_with_stick(edit self, path: [Cell]) {
   claim @bed.rearranges(old @bed)
 
   // It moves no grain that the ring hasn't passed over, and none that lacks oxygen.
@@ -116,8 +116,8 @@ pub fn World.stir(edit self, path: [Cell]) {
 
   // A cell counts as stirred once the ring has taken it in while it held a grain with oxygen.
   claim every cell: Cell {
-    @bed.is_stirred_at(cell)
-      == ((old @bed).is_stirred_at(cell)
+    @bed.is_stick_stirred_at(cell)
+      == ((old @bed).is_stick_stirred_at(cell)
         or ((old @bed).has_oxygen_at(cell)
           and any middle in path { stick.is_in_ring(cell, middle) }))
   }
@@ -220,7 +220,7 @@ pub fn World.step(edit self, seconds: F32) {
   claim never uses Seabed.settle except [Snow.sink]
 
   // Only the animals add to a record, and all that they do is put down to them.
-  claim never uses Seabed.stir except [Fauna.step]
+  claim never uses Seabed.let_animal_dig except [Fauna.step]
   claim never uses Seabed.crumble except [terrain.slump]
   claim never uses Seabed.trade
 

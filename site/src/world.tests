@@ -169,7 +169,7 @@ test "whatever the bed's shape, a layer and the everyday mud are seen to fall be
 }
 
 fn head_counts(world: World) -> List<Int> {
-  Kind.all.map(kind => world.fauna.stirring_count_of(kind))
+  Kind.all.map(kind => world.fauna.digging_count_of(kind))
 }
 
 fn have_green_worms_gone(world: World) -> Bool {
@@ -182,7 +182,7 @@ fn have_green_worms_gone(world: World) -> Bool {
 test "a kind that's switched off leaves, and only its switch brings it back" {
   set_time_limit(2m)
   var world = history.world_today(1)
-  expect head_counts(world) == [3, 4, 5, 4] and world.fauna.stirring_count() == 16
+  expect head_counts(world) == [3, 4, 5, 4] and world.fauna.digging_count() == 16
 
   world.switch_animals(:burier, false)
   world.pass_years(200)
@@ -192,20 +192,20 @@ test "a kind that's switched off leaves, and only its switch brings it back" {
   for _ in 0..8 {
     world.drop_layer(:food)
     world.pass_years(50)
-    crowd = max(crowd, world.fauna.stirring_count())
-    expect have_green_worms_gone(world) and head_counts(world).sum() == world.fauna.stirring_count()
+    crowd = max(crowd, world.fauna.digging_count())
+    expect have_green_worms_gone(world) and head_counts(world).sum() == world.fauna.digging_count()
   }
 
   expect crowd > 11
   for supply in [0, 100] {
     world.supply_oxygen(supply)
     world.pass_years(300)
-    expect have_green_worms_gone(world) and (world.fauna.stirring_count() > 0) == (supply > 0)
+    expect have_green_worms_gone(world) and (world.fauna.digging_count() > 0) == (supply > 0)
   }
 
   world.switch_animals(:burier, true)
   world.pass_years(200)
-  expect world.fauna.stirring_count_of(:burier) >= 5
+  expect world.fauna.digging_count_of(:burier) >= 5
 }
 
 test "a kind that's switched on again while it's leaving comes back" {
@@ -246,5 +246,5 @@ test "with every kind switched off, no new grain is moved, and no core swaps the
   set_time_limit(2m)
   world = experiment_with([])
   expect movers_of_new_grains(world).is_empty() and swaps_of_last_two(world).is_empty()
-  expect world.fauna.stirring_count() == 0 and not world.is_still()
+  expect world.fauna.digging_count() == 0 and not world.is_still()
 }

@@ -17,7 +17,7 @@ fn blue_under_red() -> Seabed {
 fn live(edit worm: Worm, edit bed: Seabed, seconds: Size, is_welcome: Bool = true) {
   oxygen = Oxygen()
   for _ in 0..seconds * 20 {
-    bed.stir(worm.habit.kind, worm.step(bed, oxygen, is_welcome, 0.05))
+    bed.let_animal_dig(worm.habit.kind, worm.step(bed, oxygen, is_welcome, 0.05))
     terrain.slump(edit bed)
     expect worm.presence == :away or worm.head.y >= F32(bed.columns[column_at(worm.head.x)].front)
   }

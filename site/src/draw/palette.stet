@@ -3,8 +3,8 @@ import shading { Rgb, srgb }
 import ../grain { Grain, Stuff }
 import ../record { Kind }
 
-// A grain is shown in its own color, or in one that tells its date or who moved it last.
-pub type Lens = color | date | stirrer
+// A grain is shown in its own color, or in one that tells its date or which animal moved it last.
+pub type Lens = color | date | last_animal
 
 // The color of a grain that no animal has moved.
 pub const unmoved_hex: u32 = 0x626262
@@ -15,10 +15,10 @@ const rainbow_stops: [u32; 6] = [0xf0503c, 0xf9b233, 0x8fd14f, 0x22b8c4, 0x4f63e
 
 const stuff_colors: List<Rgb> = Stuff.all.map(stuff => srgb(stuff.hex))
 const date_colors: List<Rgb> = List.filled_by(rainbow_years, year => rainbow(year))
-const stirrer_colors: List<Rgb> = Kind.all.map(kind => srgb(kind.hex)) + [srgb(unmoved_hex)]
+const animal_colors: List<Rgb> = Kind.all.map(kind => srgb(kind.hex)) + [srgb(unmoved_hex)]
 const stuff_texels: List<u32> = stuff_colors.map(color => color.with_alpha(0).to_packed())
 const date_texels: List<u32> = date_colors.map(color => color.with_alpha(0).to_packed())
-const stirrer_texels: List<u32> = stirrer_colors.map(color => color.with_alpha(0).to_packed())
+const animal_texels: List<u32> = animal_colors.map(color => color.with_alpha(0).to_packed())
 
 fn rainbow(year: Int) -> Rgb {
   span = rainbow_years / rainbow_stops.size
@@ -26,8 +26,8 @@ fn rainbow(year: Int) -> Rgb {
   srgb(from).mix(srgb(to), F32(year % span) / F32(span))
 }
 
-fn stirrer_index(grain: Grain) -> Int {
-  if grain.record.last is some(kind) { Int(kind) } else { stirrer_colors.size - 1 }
+fn animal_index(grain: Grain) -> Int {
+  if grain.record.last is some(kind) { Int(kind) } else { animal_colors.size - 1 }
 }
 
 pub fn color_of(stuff: Stuff) -> Rgb { stuff_colors[Int(stuff)] }
@@ -36,7 +36,7 @@ pub fn Lens.color_of(self, grain: Grain) -> Rgb {
   match self {
     :color => color_of(grain.stuff)
     :date => date_colors[grain.year % rainbow_years]
-    :stirrer => stirrer_colors[stirrer_index(grain)]
+    :last_animal => animal_colors[animal_index(grain)]
   }
 }
 
@@ -45,6 +45,6 @@ pub fn Lens.texel_of(self, grain: Grain) -> u32 {
   match self {
     :color => stuff_texels[Int(grain.stuff)]
     :date => date_texels[grain.year % rainbow_years]
-    :stirrer => stirrer_texels[stirrer_index(grain)]
+    :last_animal => animal_texels[animal_index(grain)]
   }
 }

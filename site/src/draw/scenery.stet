@@ -1,4 +1,4 @@
-// Life that doesn't stir the mud: sea pens on the plain, and jellyfish far off in the water. It has
+// Life that doesn't dig the mud: sea pens on the plain, and jellyfish far off in the water. It has
 // no state, since the time and the oxygen alone say how it looks.
 import graphics { Fragment }
 import shading { Quad, Rgba, Vec2, direction, exp, mix, modulo, random, rgb, smoothstep, vec2 }

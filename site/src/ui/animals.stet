@@ -1,4 +1,4 @@
-// A switch for each kind of animal, which shows how many of that kind are stirring.
+// A switch for each kind of animal, which shows how many of that kind are digging.
 import ../record { Kind }
 import ../world { World }
 import ./toolbar { Swatch }
@@ -9,7 +9,7 @@ var counts: List<Int> = []
 pub fn switch(kind: Kind) { @switches[Int(kind)] = not @switches[Int(kind)] }
 
 pub fn count_in(world: World) {
-  @counts = Kind.all.map(kind => world.fauna.stirring_count_of(kind))
+  @counts = Kind.all.map(kind => world.fauna.digging_count_of(kind))
 }
 
 pub view AnimalSwitches() {

@@ -16,7 +16,7 @@ test "each switch starts on, counts its kind, and sends it away or calls it back
   tab.click("Fast forward")
   play_for(tab, 4s)
   expect are_on(tab) == [true, true, false, true] and head_counts(tab) == ["3", "4", "0", "4"]
-  expect tab.texts(css(".stirring")) == ["11 animals are stirring the mud."]
+  expect tab.texts(css(".animals-digging")) == ["11 animals are stirring the mud."]
 
   tab.press_in("Green worms", "space")
   play_for(tab, 3s)
@@ -29,7 +29,7 @@ test "each switch starts on, counts its kind, and sends it away or calls it back
 
   play_for(tab, 4s)
   expect head_counts(tab) == ["0", "0", "0", "0"]
-  expect tab.texts(css(".stirring")) == ["Nobody is stirring."]
+  expect tab.texts(css(".animals-digging")) == ["Nobody is stirring."]
 }
 
 test "on a phone, the switches fit, and a finger works them" {

@@ -60,14 +60,14 @@ fn accusation(record: Record) -> Text {
 // The sentences that follow the verdict.
 fn blame(core: Core) -> List<Text> {
   spec is_misread = misreading_among(core.marks()) is not none
-  claim result.size == if not is_misread { 0 } else if core.is_stirred { 2 } else { 1 }
+  claim result.size == if not is_misread { 0 } else if core.is_stick_stirred { 2 } else { 1 }
   claim every k, sentence in result {
     (sentence == "You have stirred here, which may be the cause.") == (k == 1)
   }
 
   clue = core.clue() else return []
   culprit = accusation(clue.grain.record)
-  if core.is_stirred {
+  if core.is_stick_stirred {
     [culprit, "You have stirred here, which may be the cause."]
   } else {
     [culprit]
@@ -191,14 +191,14 @@ pub view CorePanel(core: Core, on.close) {
 }
 
 // This is only for the claim below, which can't edit a world itself.
-fn stirred_along(take world: World, path: [Cell]) -> Seabed? {
-  world.stir(path)
+fn after_stick(take world: World, path: [Cell]) -> Seabed? {
+  world.stir_with_stick(path)
   world.bed
 }
 
 // If the stick has changed any grain of a misread core, the animals aren't left to take the blame.
-pub proof fn owns_up_to_stirring(world: World, path: [Cell], bed: Seabed, aim: Cell, cell: Cell) {
-  require stirred_along(world, path) == some(bed)
+pub proof fn owns_up_to_the_stick(world: World, path: [Cell], bed: Seabed, aim: Cell, cell: Cell) {
+  require after_stick(world, path) == some(bed)
   require bed.grain_at(cell) != world.bed.grain_at(cell)
 
   spec sample = Core(bed, aim)

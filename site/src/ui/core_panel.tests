@@ -139,7 +139,7 @@ test "after a drag from column 100 to 250, the stick is mentioned by the misread
   set_time_limit(2m)
   var world = history.world_today(1)
   (from, to) = (Cell { x: 100, row: 145 }, Cell { x: 250, row: 145 })
-  world.stir([from] + stick.path_between(from, to))
+  world.stir_with_stick([from] + stick.path_between(from, to))
   for x in 0..seabed.width {
     sample = surface_core(world.bed, x)
     is_misread = not verdict(sample.marks()).starts_with("All")

@@ -5,7 +5,7 @@ import ../draw/palette
 import ../oxygen { Percent }
 import ../record { Kind }
 import ../world { World }
-import ./stirring
+import ./stick_tool
 import ./toolbar { Swatch }
 
 data Report {
@@ -26,7 +26,7 @@ fn Report.new(world: World) -> Report {
   Report {
     year: world.year,
     oxygen: world.oxygen.level,
-    animals: world.fauna.stirring_count(),
+    animals: world.fauna.digging_count(),
     is_still: world.is_still(),
     is_full: world.is_full(),
     is_too_thick: world.is_too_thick(),
@@ -48,7 +48,7 @@ fn Report.notices(self) -> List<Text> {
   notices
 }
 
-fn who_is_stirring(animals: Int, is_still: Bool) -> Text {
+fn animals_digging(animals: Int, is_still: Bool) -> Text {
   if is_still { return "Nobody is stirring, so every stripe is kept." }
   if animals == 0 { return "Nobody is stirring." }
   "{animals.with_noun("animal is", "animals are")} stirring the mud."
@@ -59,23 +59,23 @@ pub view Heading() {
     <h1>"Who Stirred the Seabed"</h1>
     if @latest is some(latest) {
       <p class="figures">"Year {latest.year.with_commas()} · oxygen {latest.oxygen}%"</p>
-      <p class="stirring">{who_is_stirring(latest.animals, latest.is_still)}</p>
+      <p class="animals-digging">{animals_digging(latest.animals, latest.is_still)}</p>
       for notice in latest.notices() { <p>{notice}</p> }
     }
     if @latest is some(latest) and not latest.has_been_sprinkled and toolbar.tool == :sprinkler {
       <p class="invitation">"Press the water to sprinkle {toolbar.material.name}."</p>
     }
-    if stirring.has_met_airless_mud {
+    if stick_tool.has_met_airless_mud {
       <p class="airless" role="status">"Mud without oxygen can't be stirred."</p>
     }
     if toolbar.lens == :date {
       <p class="legend">"Each turn of the rainbow is {palette.rainbow_years} years."</p>
     }
-    if toolbar.lens == :stirrer { <StirrerLegend/> }
+    if toolbar.lens == :last_animal { <LastAnimalLegend/> }
   </header>
 }
 
-view StirrerLegend() {
+view LastAnimalLegend() {
   <div class="legend">
     <p>"Each grain was last moved by:"</p>
     <ul>

@@ -38,7 +38,7 @@ pub const commands: List<Command<Shortcut>> = [
   Command { id: :tool(:corer), label: "Take a core", keys: "c" },
   Command { id: :next_mixup, label: "Next mix-up", keys: "n" },
   Command { id: :lens(:date), label: "Color by date", keys: "d" },
-  Command { id: :lens(:stirrer), label: "Color by who stirred", keys: "w" },
+  Command { id: :lens(:last_animal), label: "Color by who stirred", keys: "w" },
   Command { id: :pause, label: "Pause", keys: "p" },
   Command { id: :fast, label: "Fast forward", keys: "f" },
   Command { id: :guide, label: "Field guide", keys: "?" },

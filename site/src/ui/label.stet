@@ -9,7 +9,7 @@ import ../terrain
 import ../world { World }
 import ./placement { Box, Span }
 import ./pointer
-import ./stirring
+import ./stick_tool
 
 // A label can outstay its grain's time in `cell`, and then the `exposure` isn't known, and the
 // grain's record may be out of date.
@@ -97,7 +97,7 @@ fn place_label(pixel: Vec2) -> Box? {
 }
 
 pub view GrainLabel() {
-  if @sighting is some(seen) and not pointer.is_held and not stirring.is_pressed {
+  if @sighting is some(seen) and not pointer.is_held and not stick_tool.is_pressed {
     <Label seen={seen}/>
   }
 }

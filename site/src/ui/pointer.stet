@@ -6,7 +6,7 @@ import extra/gestures { Motion, Pointers }
 import ../camera { Camera }
 import ../terrain
 import ../world { World }
-import ./stirring
+import ./stick_tool
 import ./toolbar
 
 // How many pixels a key moves the crosshair.
@@ -83,7 +83,7 @@ pub fn press(event: PointerEvent) {
     return
   }
 
-  stirring.begin_drag(event.id, pixel_at(event))
+  stick_tool.begin_drag(event.id, pixel_at(event))
   if event.touch { wait_for_second_finger() } else { start_tool() }
 }
 
@@ -97,18 +97,18 @@ action wait_for_second_finger() {
 
 fn start_tool() {
   @is_held = true
-  if toolbar.is_stirring { stirring.confirm_drag() } else { @new_press = @pixel }
+  if toolbar.is_stick_chosen { stick_tool.confirm_drag() } else { @new_press = @pixel }
 }
 
 fn stop_tool() {
   wait_for_second_finger.stop()
-  stirring.end_drag()
+  stick_tool.end_drag()
   @is_held = false
 }
 
 pub fn move(event: PointerEvent) {
   aim_at(pixel_at(event), false)
-  stirring.follow(event)
+  stick_tool.follow(event)
   is_busy = @is_held or wait_for_second_finger.running or @reading == :following
   if @pointers.move(event) is some(motion) and not is_busy { move_view(motion) }
 }
@@ -141,8 +141,8 @@ pub fn move_by_key(right: Int, down: Int) {
 
 pub fn press_by_key() {
   move_by_key(0, 0)
-  if toolbar.is_stirring and @pixel is some(pixel) {
-    stirring.stir_at(pixel)
+  if toolbar.is_stick_chosen and @pixel is some(pixel) {
+    stick_tool.stir_at(pixel)
   } else {
     @new_press = @pixel
   }

@@ -18,7 +18,7 @@ import ./coring
 import ./heading
 import ./label
 import ./pointer
-import ./stirring
+import ./stick_tool
 import ./toolbar
 
 // A press lets go of a handful at once, and then a steady stream for as long as it's held.
@@ -71,7 +71,7 @@ fn obey(edit world: World, seconds: F32) {
   world.supply_oxygen(toolbar.supply)
   for k, kind in Kind.all { world.switch_animals(kind, animals.switches[k]) }
   for material in toolbar.take_layers() { world.drop_layer(material) }
-  stirring.work_stick(edit world)
+  stick_tool.work_stick(edit world)
 
   if toolbar.tool != :corer { core_panel.put_away() }
   pointer.allow_overhang(core_panel.overhang)

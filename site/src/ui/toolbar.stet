@@ -22,7 +22,7 @@ var is_fast = false
 pub var lens = Lens.color
 var layers_asked_for: List<Material> = []
 
-pub live is_stirring = @tool == :stick
+pub live is_stick_chosen = @tool == :stick
 
 // The toolbar folds to one row, and the heading shrinks, while a core's reading needs their room.
 pub live is_cramped = @tool == :corer and not core_panel.has_room_in(pointer.camera)
@@ -69,8 +69,8 @@ pub view Toolbar() {
       </Toggle>
       <Toggle
         label="Color by who stirred"
-        is_on={@lens == :stirrer}
-        on.switch={switch_lens(:stirrer)}
+        is_on={@lens == :last_animal}
+        on.switch={switch_lens(:last_animal)}
       >
         <Icon name={icons.worm}/>
       </Toggle>
@@ -122,7 +122,7 @@ view MaterialControls() {
 }
 
 view StirButton() {
-  <button class="toggle" aria-pressed={@is_stirring} on.click={switch_tool(:stick)}>
+  <button class="toggle" aria-pressed={@is_stick_chosen} on.click={switch_tool(:stick)}>
     <Icon name={icons.tornado}/>
     "Stir"
   </button>

@@ -14,7 +14,7 @@ import ./toolbar
 data Drag { pointer_id: Int, pixel: Vec2, held_back: List<Cell> }
 
 var drag: Drag? = none
-pub live is_pressed = toolbar.is_stirring and @drag is not none
+pub live is_pressed = toolbar.is_stick_chosen and @drag is not none
 
 // Every cell that the ring has been on since the last frame, while it was pressed.
 var path: List<Cell> = []
@@ -24,12 +24,12 @@ pub var has_met_airless_mud = false
 
 pub fn work_stick(edit world: World) {
   cells = replace(edit @path, [])
-  world.stir(cells)
+  world.stir_with_stick(cells)
   if not cells.is_empty() {
     @has_met_airless_mud = cells.any(cell => stick.meets_airless_mud(world.bed, cell))
   }
 
-  if not toolbar.is_stirring { @has_met_airless_mud = false }
+  if not toolbar.is_stick_chosen { @has_met_airless_mud = false }
 }
 
 fn cell_under(pixel: Vec2) -> Cell { terrain.cell_at(pointer.camera.place_under(pixel)) }
@@ -40,7 +40,7 @@ pub fn begin_drag(pointer_id: Int, pixel: Vec2) {
   @drag = Drag {
     pointer_id,
     pixel,
-    held_back: if toolbar.is_stirring { [cell_under(pixel)] } else { [] },
+    held_back: if toolbar.is_stick_chosen { [cell_under(pixel)] } else { [] },
   }
 }
 
@@ -52,7 +52,7 @@ pub fn confirm_drag() {
 pub fn follow(event: PointerEvent) {
   if edit @drag is some(drag) and drag.pointer_id == event.id {
     for pixel in pixels_passed(event) {
-      if toolbar.is_stirring {
+      if toolbar.is_stick_chosen {
         drag.held_back.extend(stick.path_between(cell_under(drag.pixel), cell_under(pixel)))
       }
 
@@ -73,7 +73,7 @@ fn pixels_passed(event: PointerEvent) -> List<Vec2> {
 pub fn end_drag() { @drag = none }
 
 pub view Ring() {
-  if toolbar.is_stirring and not pointer.is_pinching and pointer.pixel is some(pixel) {
+  if toolbar.is_stick_chosen and not pointer.is_pinching and pointer.pixel is some(pixel) {
     cell = cell_under(pixel)
     middle = vec2(F32(cell.x) + 0.5, F32(cell.row) + 0.5)
     at = pointer.camera.pixel_of(middle)

@@ -49,7 +49,7 @@ test "a press stirs once while the sea is paused, and the picture shows it" {
   inside_now = colors_of(tab, world, inside)
   expect List.filled_by(9, k => k).count(k => inside_now[k] != inside_was[k]) > 6
 
-  world.stir([Cell { x: 170, row: 145 }])
+  world.stir_with_stick([Cell { x: 170, row: 145 }])
   expect_grains(tab, world, cells_across(145, 164, 176))
   expect tab.has_text(css(".figures"), "Year 2,250")
 
@@ -71,7 +71,7 @@ test "a drag within one frame stirs all along its path, and round its corners" {
   tab.press("s")
   drag_through(tab, world, corners.map(corner => (Int(corner.x), corner.row)))
 
-  world.stir(
+  world.stir_with_stick(
     [corners[0]]
       + stick.path_between(corners[0], corners[1])
       + stick.path_between(corners[1], corners[2])
@@ -119,7 +119,7 @@ test "the stick, the corer and the materials put each other away, and x stirs at
   wait(200ms)
   for key in ["shift+left", "shift+right", "x"] { tab.press(key) }
   expect tab.count(css(".crosshair")) == 1 and tab.count(css(".stick")) == 1
-  world.stir([Cell { x: 170, row: 145 }])
+  world.stir_with_stick([Cell { x: 170, row: 145 }])
   expect_grains(tab, world, cells_across(145, 164, 176))
 
   tab.press("l")
@@ -186,7 +186,7 @@ test "a finger stirs instead of reading, from where it lands, and a pinch stirs 
     tab.finger_up()
     wait(200ms)
     expect tab.count(css(".label")) == 0 and tab.is_disabled("Zoom out")
-    world.stir([start] + stick.path_between(start, if slides { end } else { start }))
+    world.stir_with_stick([start] + stick.path_between(start, if slides { end } else { start }))
   }
 
   expect_grains(tab, world, cells_across(155, 184, 232, step: 3))
