@@ -1,12 +1,14 @@
 // These tests open the page in a tab that has a GPU. They read its text, and look in its picture.
 import shading { Vec2, vec2 }
 import test_tabs { BrowserTab, TestColor, css, open_tab, wait }
-import ./core { Core, mixups_among }
+import ./core { Core }
 import ./draw/blob { Blob }
 import ./draw/cucumbers { Body }
 import ./draw/flakes { Speck }
 import ./draw/palette
 import ./draw/scenery
+import ./geologist/dating { marks_in, mean_error }
+import ./geologist/misreading { mixups_among }
 import ./grain { Stuff }
 import ./helpers { surface_core }
 import ./history
@@ -243,21 +245,21 @@ test "a core is read where it's taken, and its tube is drawn there" {
   (tab, world) = (open_sea(), history.world_today(1))
   x = List
       .filled_by(100, k => k + 110)
-      .first_where(x => mixups_among(surface_core(world.bed, x).marks()).size == 1)
+      .first_where(x => mixups_among(marks_in(surface_core(world.bed, x))).size == 1)
     else panic("the first screen should have a mix-up to find")
   (sample, pixel) =
     (surface_core(world.bed, x), pixel_of(world, vec2(F32(x) + 0.5, 0)).x.to_int_clamped())
   tab.click("Take a core")
   wait(1s)
   press_at(tab, pixel, 150)
-  [mixup] = mixups_among(sample.marks()) else panic("there's just one")
+  [mixup] = mixups_among(marks_in(sample)) else panic("there's just one")
   (earlier, later) = (mixup.earlier, mixup.later)
   gap = later.true_year - earlier.true_year
   expect tab.texts(css(".verdict")) == [
     "The {later.stuff.label} looks older than the {earlier.stuff.label}, but it fell {gap} years later, in {later.true_year.with_commas()}.",
   ]
   expect tab.texts(css(".error")) == [
-    "1 pair of events is swapped. On average, a grain's depth misdates it by {sample.mean_error()} years.",
+    "1 pair of events is swapped. On average, a grain's depth misdates it by {mean_error(sample)} years.",
   ]
   expect tab.count(css(".tie.mixed-up")) == 2
   expect tab.texts(css(".core-chart .title")).chunks(2).map(lines => lines.join(" "))
@@ -267,9 +269,9 @@ test "a core is read where it's taken, and its tube is drawn there" {
     != tab.attribute(css(".fallen .stuff-violet_ash path"), "d")
 
   expect tab.texts(css(".true"))
-    == sample.marks().map(mark => "{mark.true_year.with_commas()} {mark.stuff.label}")
+    == marks_in(sample).map(mark => "{mark.true_year.with_commas()} {mark.stuff.label}")
   expect tab.texts(css(".apparent"))
-    == sample.marks().map(mark => mark.apparent_year).sorted().map(year => year.with_commas())
+    == marks_in(sample).map(mark => mark.apparent_year).sorted().map(year => year.with_commas())
 
   wall = vec2(F32(sample.left) - 0.4, world.level - 60)
   look(tab)
@@ -297,7 +299,7 @@ test "a core that's aimed deep in the bed starts there, and reads the oldest eve
 
   // This is just above the bedrock, in the middle of column 100.
   press_at(tab, 251, 477)
-  marks = Core(world.bed, Cell { x: 100, row: 0 }).marks()
+  marks = marks_in(Core(world.bed, Cell { x: 100, row: 0 }))
   expect marks[0].stuff == :red_ash and marks[0].true_year < 250
   expect tab.texts(css(".true"))
     == marks.map(mark => "{mark.true_year.with_commas()} {mark.stuff.label}")

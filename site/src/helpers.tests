@@ -1,4 +1,6 @@
-import ./core { Core, mixups_among }
+import ./core { Core }
+import ./geologist/dating { marks_in }
+import ./geologist/misreading { mixups_among }
 import ./grain { Grain, Stuff }
 import ./seabed { Cell, ColumnId, Seabed, width }
 import ./world { World }
@@ -23,6 +25,17 @@ pub fn flat_bed(rows: Size, aired: Size = 0) -> Seabed {
   bed
 }
 
+// Red ash fell in the years 10 and 11, and white shell in 16 and 17. The bed is 20 rows deep.
+pub fn layered_bed() -> Seabed {
+  var bed = flat_bed(10)
+  add_rows(edit bed, :red_ash, 2, event: 0)
+  add_rows(edit bed, :pale_mud, 4)
+  add_rows(edit bed, :white_shell, 2, event: 1)
+  add_rows(edit bed, :pale_mud, 2)
+  for _ in 0..20 { bed.move_front_toward(Cell { x: 50, row: 0 }) }
+  bed
+}
+
 pub fn count_in_bed(bed: Seabed, stuff: Stuff) -> Int {
   bed.columns.sum(column => column.grains.count(grain => grain.stuff == stuff))
 }
@@ -38,7 +51,7 @@ pub fn surface_core(bed: Seabed, middle: ColumnId) -> Core {
 pub fn swaps_of_last_two(world: World) -> List<Int> {
   first = world.chronicle.events.size - 2
   List.filled_by(width, x => x).filter(x => {
-    marks = surface_core(world.bed, x).marks()
+    marks = marks_in(surface_core(world.bed, x))
     mixups_among(marks).any(pair => (pair.earlier.event, pair.later.event) == (first, first + 1))
   })
 }

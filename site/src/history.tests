@@ -1,4 +1,5 @@
-import ./core { mixups_among }
+import ./geologist/dating { marks_in }
+import ./geologist/misreading { mixups_among }
 import ./grain { Stuff }
 import ./helpers { surface_core }
 import ./record { Kind, unmoved }
@@ -23,7 +24,7 @@ test "the past leaves ash that's crisp from the airless age, and smeared from th
 test "wherever a core is taken, it dates the airless age exactly, and somewhere it's misled" {
   set_time_limit(2m)
   world = world_today(1)
-  readings = List.filled_by(38, k => surface_core(world.bed, k * 10 + 5).marks())
+  readings = List.filled_by(38, k => marks_in(surface_core(world.bed, k * 10 + 5)))
   for marks in readings {
     still = marks.filter(mark => 700 < mark.true_year < 1200)
     expect still.map(mark => mark.stuff) == [:blue_ash, :pink_shell, :food, :gold_ash]

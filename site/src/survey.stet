@@ -1,5 +1,7 @@
 // The search along the bed for a core that misleads.
-import ./core { Core, mixups_among }
+import ./core { Core }
+import ./geologist/dating { marks_in }
+import ./geologist/misreading { mixups_among }
 import ./seabed { Cell, Seabed }
 import ./terrain
 
@@ -20,7 +22,7 @@ fn core_from_surface(bed: Seabed, left: Left) -> Core {
 // The core from the surface there has a swapped pair, and shares no column with the present one.
 spec fn is_another_mixup(bed: Seabed, present: Core, left: Left) -> Bool {
   (left + 11 <= present.left or present.left + 11 <= left)
-    and not mixups_among(core_from_surface(bed, left).marks()).is_empty()
+    and not mixups_among(marks_in(core_from_surface(bed, left))).is_empty()
 }
 
 // The search goes right, and then round from the left wall.
@@ -48,7 +50,7 @@ fn first_mixup(bed: Seabed, from: Size, to: Int) -> Core? {
 
   for left in from..to {
     sample = core_from_surface(bed, left)
-    if not mixups_among(sample.marks()).is_empty() { return sample }
+    if not mixups_among(marks_in(sample)).is_empty() { return sample }
   }
 
   none

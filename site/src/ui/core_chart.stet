@@ -1,6 +1,9 @@
 // A core as it was found, beside the same grains in the order that they fell. A line joins each
 // event's two places, so lines cross where the record misleads.
-import ../core { Clue, Core, Mark, Mixup }
+import ../core { Core }
+import ../geologist/clue { Clue }
+import ../geologist/dating { Mark, row_of }
+import ../geologist/misreading { Mixup }
 import ../grain { Stuff }
 
 // These are in the chart's own units, and a grain is a square of `grain_size`.
@@ -26,7 +29,7 @@ fn spread(wanted: [F64]) -> List<F64> {
 }
 
 fn y_of(core: Core, year: Int) -> F64 {
-  F64(chart_height) - (core.row_of(year) + 0.5) * F64(grain_size)
+  F64(chart_height) - (row_of(core, year) + 0.5) * F64(grain_size)
 }
 
 // The round depths under the bed's surface that the chart reaches, and the y of each.

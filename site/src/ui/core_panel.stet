@@ -2,7 +2,11 @@
 import icons { Icon }
 import shading { vec2 }
 import ../camera { Camera }
-import ../core { Core, Mark, Mixup, labeled_among, misreading_among, mixups_among }
+import ../core { Core }
+import ../geologist/clue { clue_in }
+import ../geologist/dating { Mark, marks_in, mean_error }
+import ../geologist/labels { labeled_among }
+import ../geologist/misreading { Mixup, misreading_among, mixups_among }
 import ../record { Record }
 import ../seabed { Cell, Seabed }
 import ../terrain
@@ -59,13 +63,13 @@ fn accusation(record: Record) -> Text {
 
 // The sentences that follow the verdict.
 fn blame(core: Core) -> List<Text> {
-  spec is_misread = misreading_among(core.marks()) is not none
+  spec is_misread = misreading_among(marks_in(core)) is not none
   claim result.size == if not is_misread { 0 } else if core.is_stick_stirred { 2 } else { 1 }
   claim every k, sentence in result {
     (sentence == "You have stirred here, which may be the cause.") == (k == 1)
   }
 
-  clue = core.clue() else return []
+  clue = clue_in(core) else return []
   culprit = accusation(clue.grain.record)
   if core.is_stick_stirred {
     [culprit, "You have stirred here, which may be the cause."]
@@ -76,7 +80,7 @@ fn blame(core: Core) -> List<Text> {
 
 fn error_note(core: Core, mixups: [Mixup]) -> Text {
   dates =
-    "On average, a grain's depth misdates it by {core.mean_error().with_noun("year", "years")}."
+    "On average, a grain's depth misdates it by {mean_error(core).with_noun("year", "years")}."
   if mixups.is_empty() { return dates }
   "{mixups.size.with_noun("pair of events is", "pairs of events are")} swapped. {dates}"
 }
@@ -142,11 +146,11 @@ pub fn bring_into_view(core: Core, bed: Seabed) {
 }
 
 pub view CorePanel(core: Core, on.close) {
-  live marks = core.marks()
+  live marks = marks_in(core)
   live labeled = labeled_among(@marks)
   live unlabeled = @marks.size - @labeled.size
   live mixups = mixups_among(@marks)
-  live clue = core.clue()
+  live clue = clue_in(core)
   live sentences = blame(core)
 
   <aside
@@ -203,7 +207,7 @@ pub proof fn owns_up_to_the_stick(world: World, path: [Cell], bed: Seabed, aim: 
 
   spec sample = Core(bed, aim)
   claim if blame(sample) returns sentences {
-    if sample.takes_in(cell) and misreading_among(sample.marks()) is not none {
+    if sample.takes_in(cell) and misreading_among(marks_in(sample)) is not none {
       sentences.last() == "You have stirred here, which may be the cause."
     }
   }

@@ -88,7 +88,7 @@ fn crowded_core() -> Core {
 
 test "a crowded core isn't called right when two of its thinner events are swapped" {
   set_time_limit(2m)
-  marks = crowded_core().marks()
+  marks = marks_in(crowded_core())
   expect verdict(marks).contains("looks older than")
   expect marks.size == 15
 }
@@ -142,7 +142,7 @@ test "after a drag from column 100 to 250, the stick is mentioned by the misread
   world.stir_with_stick([from] + stick.path_between(from, to))
   for x in 0..seabed.width {
     sample = surface_core(world.bed, x)
-    is_misread = not verdict(sample.marks()).starts_with("All")
+    is_misread = not verdict(marks_in(sample)).starts_with("All")
     is_mentioned = blame(sample).has("You have stirred here, which may be the cause.")
     expect (x, is_mentioned) == (x, is_misread and 90 <= x <= 260)
   }
@@ -290,10 +290,10 @@ test "on a tablet, a mix-up is brought up from the depths, and out from behind t
 // The chart shows the core from the surface at this column.
 pub fn shows_core_at(tab: BrowserTab, bed: Seabed, middle: ColumnId) -> Bool {
   sample = surface_core(bed, middle)
-  clue = sample.clue() else panic("it has a mix-up")
+  clue = clue_in(sample) else panic("it has a mix-up")
   tab.texts(css(".culprit")) == [accusation(clue.grain.record)]
     and tab.texts(css(".apparent"))
-      == sample.marks().map(mark => mark.apparent_year).sorted().map(year => year.with_commas())
+      == marks_in(sample).map(mark => mark.apparent_year).sorted().map(year => year.with_commas())
 }
 
 const mixup_columns: List<ColumnId> = [

@@ -1,6 +1,7 @@
 import shading { vec2 }
 import test_tabs { BrowserTab, css, wait }
 import ../core { Core }
+import ../geologist/dating { marks_in }
 import ../history
 import ../page_helpers {
   colors_down, has_food_at, is_ash_gold, look, open_sea, pixel_of, play_for, words_at,
@@ -152,7 +153,7 @@ test "on a phone, a tap reads a grain, sprinkles in the water, and cores with th
   tab.click("Take a core")
   wait(200ms)
   tap_at(tab, x, y)
-  marks = Core(world.bed, Cell { x: 196, row }).marks()
+  marks = marks_in(Core(world.bed, Cell { x: 196, row }))
   expect tab.texts(css(".apparent"))
     == marks.map(mark => mark.apparent_year).sorted().map(date => date.with_commas())
   expect tab.count(css(".label")) == 0
