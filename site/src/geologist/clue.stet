@@ -30,11 +30,11 @@ spec fn Clue.is_deepest_of(self, mark: Mark, strips: [Strip]) -> Bool {
 pub fn clue_in(core: Core) -> Clue? {
   claim match misreading_among(marks_in(core)) {
     none => result is none
-    some((_, too_old)) => result is some(clue) and clue.is_deepest_of(too_old, core.strips)
+    some(pair) => result is some(clue) and clue.is_deepest_of(pair.later, core.strips)
   }
 
-  (_, too_old) = try misreading_among(marks_in(core))
-  deepest_of(core, too_old) else panic("every mark is dated by a grain")
+  pair = try misreading_among(marks_in(core))
+  deepest_of(core, pair.later) else panic("every mark is dated by a grain")
 }
 
 fn deepest_of(core: Core, mark: Mark) -> Clue? {

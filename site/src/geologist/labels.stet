@@ -18,7 +18,7 @@ spec fn comes_before(mark: Mark, other: Mark) -> Bool {
 
 // The verdict names it, or it fell last.
 spec fn needs_label(mark: Mark, marks: [Mark]) -> Bool {
-  (misreading_among(marks) is some((a, b)) and (mark == a or mark == b))
+  (misreading_among(marks) is some(pair) and (mark == pair.earlier or mark == pair.later))
     or every other in marks { not fell_after(other, mark) }
 }
 
@@ -42,7 +42,7 @@ pub fn labeled_among(marks: [Mark]) -> List<Mark> {
   }
 
   var needed = List<Mark>()
-  if misreading_among(marks) is some((a, b)) { needed = [a, b] }
+  if misreading_among(marks) is some(pair) { needed = [pair.earlier, pair.later] }
   last = marks.max_by(mark => (mark.true_year, mark.event)) else return []
   if not needed.has(last) { needed.push(last) }
 

@@ -2,14 +2,24 @@
 import ../core { Core }
 import ./dating { Mark, finds_in, marks_in }
 
-// Two events that the geologist has the wrong way round.
-pub type Mixup { pub readonly earlier: Mark, pub readonly later: Mark }
-  claim @earlier.true_year < @later.true_year and @later.apparent_year < @earlier.apparent_year
+// `later` is the event that looks too old. It fell no earlier than the other and looks no younger,
+// and the two don't share both dates.
+pub type Misreading { pub readonly earlier: Mark, pub readonly later: Mark }
+  claim @earlier.true_year <= @later.true_year and @later.apparent_year <= @earlier.apparent_year
+  claim @earlier.true_year < @later.true_year or @later.apparent_year < @earlier.apparent_year
 
-pub fn mixups_among(marks: [Mark]) -> List<Mixup> {
+// A mix-up is a pair that she has the wrong way round. Any other misreading is a tie in one date.
+spec fn Misreading.is_mixup(self) -> Bool {
+  @earlier.true_year < @later.true_year and @later.apparent_year < @earlier.apparent_year
+}
+
+pub fn mixups_among(marks: [Mark]) -> List<Misreading> {
   // Each pair that's the wrong way round is listed once, and nothing else is.
-  claim every mixup: Mixup {
-    result.count_of(mixup) == marks.count_of(mixup.earlier) * marks.count_of(mixup.later)
+  claim every pair in result { pair.is_mixup() }
+  claim every pair: Misreading {
+    if pair.is_mixup() {
+      result.count_of(pair) == marks.count_of(pair.earlier) * marks.count_of(pair.later)
+    }
   }
 
   claim result.is_empty() == every a in marks {
@@ -18,21 +28,25 @@ pub fn mixups_among(marks: [Mark]) -> List<Mixup> {
     }
   }
 
-  var found = List<Mixup>()
+  var found = List<Misreading>()
   for i, earlier in marks {
-    invariant every mixup: Mixup {
-      found.count_of(mixup) == marks[..i].count_of(mixup.earlier) * marks.count_of(mixup.later)
+    invariant every pair: Misreading {
+      if pair.is_mixup() {
+        found.count_of(pair) == marks[..i].count_of(pair.earlier) * marks.count_of(pair.later)
+      }
     }
 
     spec before = found
     for j, later in marks {
-      invariant every mixup: Mixup {
-        found.count_of(mixup) - before.count_of(mixup)
-          == if mixup.earlier == earlier { marks[..j].count_of(mixup.later) } else { 0 }
+      invariant every pair: Misreading {
+        if pair.is_mixup() {
+          found.count_of(pair) - before.count_of(pair)
+            == if pair.earlier == earlier { marks[..j].count_of(pair.later) } else { 0 }
+        }
       }
 
       if earlier.true_year < later.true_year and later.apparent_year < earlier.apparent_year {
-        found.push(Mixup { earlier, later })
+        found.push(Misreading { earlier, later })
       }
     }
   }
@@ -41,7 +55,7 @@ pub fn mixups_among(marks: [Mark]) -> List<Mixup> {
 }
 
 // The pair whose apparent dates are the furthest the wrong way round.
-pub fn worst_of(mixups: [Mixup]) -> Mixup? {
+fn worst_of(mixups: [Misreading]) -> Misreading? {
   claim (result is none) == mixups.is_empty()
   claim if result is some(worst) {
     mixups.has(worst) and every other in mixups {
@@ -53,9 +67,8 @@ pub fn worst_of(mixups: [Mixup]) -> Mixup? {
   mixups.max_by(mixup => mixup.earlier.apparent_year - mixup.later.apparent_year)
 }
 
-// The pair to tell the viewer of: the worst mix-up, or else two events that share one of their
-// dates and not the other. The second fell no earlier than the first, and looks no younger.
-pub fn misreading_among(marks: [Mark]) -> (Mark, Mark)? {
+// The pair to tell the viewer of: the worst mix-up, or else a tie.
+pub fn misreading_among(marks: [Mark]) -> Misreading? {
   // The viewer is never told that all is well when it isn't, or the reverse.
   claim (result is none) == every a in marks {
     every b in marks {
@@ -63,18 +76,12 @@ pub fn misreading_among(marks: [Mark]) -> (Mark, Mark)? {
     }
   }
 
-  claim if result is some((a, b)) {
-    marks.has(a)
-      and marks.has(b)
-      and a.true_year <= b.true_year
-      and b.apparent_year <= a.apparent_year
-      and (a.true_year < b.true_year or b.apparent_year < a.apparent_year)
-  }
+  claim if result is some(pair) { marks.has(pair.earlier) and marks.has(pair.later) }
 
-  if worst_of(mixups_among(marks)) is some(worst) { return (worst.earlier, worst.later) }
+  if worst_of(mixups_among(marks)) is some(worst) { return worst }
   earlier = try marks.first_where(a => marks.any(b => is_tie(a, b)))
   later = marks.first_where(b => is_tie(earlier, b)) else panic("it has a tie")
-  (earlier, later)
+  Misreading { earlier, later }
 }
 
 fn is_tie(earlier: Mark, later: Mark) -> Bool {

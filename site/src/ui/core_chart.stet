@@ -3,7 +3,7 @@
 import ../core { Core }
 import ../geologist/clue { Clue }
 import ../geologist/dating { Mark, row_of }
-import ../geologist/misreading { Mixup }
+import ../geologist/misreading { Misreading }
 import ../grain { Stuff }
 
 // These are in the chart's own units, and a grain is a square of `grain_size`.
@@ -62,7 +62,7 @@ pub view CoreChart(
   core: Core,
   marks: List<Mark>,
   labeled: List<Mark>,
-  mixups: List<Mixup>,
+  mixups: List<Misreading>,
   clue: Clue?,
 ) {
   <svg

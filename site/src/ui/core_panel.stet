@@ -6,7 +6,7 @@ import ../core { Core }
 import ../geologist/clue { clue_in }
 import ../geologist/dating { Mark, marks_in, mean_error }
 import ../geologist/labels { labeled_among }
-import ../geologist/misreading { Mixup, misreading_among, mixups_among }
+import ../geologist/misreading { Misreading, misreading_among, mixups_among }
 import ../record { Record }
 import ../seabed { Cell, Seabed }
 import ../terrain
@@ -36,8 +36,8 @@ pub live overhang: F32 = match @held_side {
 
 fn verdict(marks: [Mark]) -> Text {
   if marks.size < 2 { return "There are too few events here to put in order." }
-  (earlier, later) =
-    misreading_among(marks) else return "All {marks.size} events read in their true order."
+  pair = misreading_among(marks) else return "All {marks.size} events read in their true order."
+  (earlier, later) = (pair.earlier, pair.later)
   looks = if later.apparent_year < earlier.apparent_year {
     "looks older than"
   } else {
@@ -78,7 +78,7 @@ fn blame(core: Core) -> List<Text> {
   }
 }
 
-fn error_note(core: Core, mixups: [Mixup]) -> Text {
+fn error_note(core: Core, mixups: [Misreading]) -> Text {
   dates =
     "On average, a grain's depth misdates it by {mean_error(core).with_noun("year", "years")}."
   if mixups.is_empty() { return dates }

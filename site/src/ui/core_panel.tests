@@ -70,7 +70,7 @@ test "a verdict that names two events ends with the true date of the one that lo
   falls: List<(Stuff, Year, Year)>,
 ) {
   marks = falls.map(((stuff, fell, looks)) => mark(stuff, Int(start) + fell, Int(start) + looks))
-  (_, too_old) = misreading_among(marks) else return
+  too_old = misreading_among(marks)?.later else return
   expect verdict(marks).ends_with(" {too_old.true_year.with_commas()}.")
 }
 
