@@ -1,8 +1,7 @@
 // The grain that misled the geologist.
 import ../core { Core, Strip }
 import ../grain { Grain }
-import ./dating { Mark, marks_in }
-import ./misreading { misreading_among }
+import ./dating { Mark }
 
 // A grain of a core, and its place there, counted from the core's own left and bottom.
 pub data Clue { column: Size, row: Size, grain: Grain }
@@ -15,7 +14,7 @@ spec fn dates(strip: Strip, mark: Mark, row: Int) -> Bool {
 }
 
 // It's the lowest of the grains that date the event, and the leftmost in that row.
-spec fn Clue.is_deepest_of(self, mark: Mark, strips: [Strip]) -> Bool {
+pub spec fn Clue.is_deepest_of(self, mark: Mark, strips: [Strip]) -> Bool {
   @column < strips.size
     and dates(strips[@column], mark, @row)
     and @grain == strips[@column].found[@row]
@@ -26,15 +25,11 @@ spec fn Clue.is_deepest_of(self, mark: Mark, strips: [Strip]) -> Bool {
     }
 }
 
-// The grain that dates the event that looks too old, if the verdict names one.
-pub fn clue_in(core: Core) -> Clue? {
-  claim match misreading_among(marks_in(core)) {
-    none => result is none
-    some(pair) => result is some(clue) and clue.is_deepest_of(pair.later, core.strips)
-  }
+// The grain that dates one of the core's events.
+pub fn clue_to(mark: Mark, core: Core) -> Clue {
+  claim result.is_deepest_of(mark, core.strips)
 
-  pair = try misreading_among(marks_in(core))
-  deepest_of(core, pair.later) else panic("every mark is dated by a grain")
+  deepest_of(core, mark) else panic("every mark is dated by a grain")
 }
 
 fn deepest_of(core: Core, mark: Mark) -> Clue? {

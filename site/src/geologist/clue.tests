@@ -2,9 +2,10 @@ import ../core { width }
 import ../helpers { layered_bed, surface_core }
 import ../record
 import ../seabed { Cell, Seabed }
+import ./reading { Reading }
 
 fn place_of_clue(bed: Seabed) -> (Int, Int)? {
-  clue_in(surface_core(bed, 5)).map(clue => (Int(clue.column), Int(clue.row)))
+  Reading(surface_core(bed, 5)).clue.map(clue => (Int(clue.column), Int(clue.row)))
 }
 
 // Shell of the year 9 lies in these rows of these columns, and on top of the others. Under it is
@@ -40,5 +41,5 @@ test "a core keeps the records that it was taken with" {
   bed.let_animal_dig(:burier, [:shove(Cell { x: 50, row: 17 }, Cell { x: 50, row: 3 })])
   core = surface_core(bed, 50)
   bed.let_animal_dig(:lifter, [:shove(Cell { x: 50, row: 3 }, Cell { x: 50, row: 19 })])
-  expect clue_in(core)?.grain.record == record.unmoved.with_move(:burier, -14)
+  expect Reading(core).clue?.grain.record == record.unmoved.with_move(:burier, -14)
 }

@@ -1,6 +1,6 @@
 // Which of a core's events get a label in the chart.
 import ./dating { Mark, are_distinct }
-import ./misreading { misreading_among }
+import ./misreading { Misreading, misreading_among }
 
 // The chart has room to label this many events.
 const most_labels = 12
@@ -23,7 +23,8 @@ spec fn needs_label(mark: Mark, marks: [Mark]) -> Bool {
 }
 
 // The events that the chart labels, from the oldest to the newest.
-pub fn labeled_among(marks: [Mark]) -> List<Mark> {
+pub fn labeled_among(marks: [Mark], misreading: Misreading?) -> List<Mark> {
+  proved require misreading == misreading_among(marks)
   claim result.size <= 12 and every mark in result { marks.has(mark) }
   claim if are_distinct(marks) { are_distinct(result) }
   claim every k in 1..result.size { result[k - 1].true_year <= result[k].true_year }
@@ -42,7 +43,7 @@ pub fn labeled_among(marks: [Mark]) -> List<Mark> {
   }
 
   var needed = List<Mark>()
-  if misreading_among(marks) is some(pair) { needed = [pair.earlier, pair.later] }
+  if misreading is some(pair) { needed = [pair.earlier, pair.later] }
   last = marks.max_by(mark => (mark.true_year, mark.event)) else return []
   if not needed.has(last) { needed.push(last) }
 

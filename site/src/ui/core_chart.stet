@@ -3,7 +3,7 @@
 import ../core { Core }
 import ../geologist/clue { Clue }
 import ../geologist/dating { Mark, row_of }
-import ../geologist/misreading { Misreading }
+import ../geologist/reading { Reading }
 import ../grain { Stuff }
 
 // These are in the chart's own units, and a grain is a square of `grain_size`.
@@ -58,13 +58,7 @@ fn squares(core: Core, stuff: Stuff, is_as_found: Bool) -> Text {
   path
 }
 
-pub view CoreChart(
-  core: Core,
-  marks: List<Mark>,
-  labeled: List<Mark>,
-  mixups: List<Misreading>,
-  clue: Clue?,
-) {
+pub view CoreChart(core: Core, reading: Reading) {
   <svg
     class="core-chart"
     viewBox="-4 -44 378 {chart_height + 52}"
@@ -81,8 +75,8 @@ pub view CoreChart(
       <Title x={fallen_left + strip_width / 2} anchor="middle" first="As it" second="fell"/>
       <Title x={fallen_left + strip_width + 10} anchor="start" first="True" second="year"/>
     </g>
-    for mark in marks {
-      is_mixed_up = mixups.any(mixup => mark == mixup.earlier or mark == mixup.later)
+    for mark in reading.marks {
+      is_mixed_up = reading.mixups.any(mixup => mark == mixup.earlier or mark == mixup.later)
       (from, to) = (y_of(core, mark.apparent_year), y_of(core, mark.true_year))
       (start, middle) = (found_left + strip_width, (found_left + strip_width + fallen_left) / 2)
       <Painted stuff={mark.stuff}>
@@ -93,9 +87,9 @@ pub view CoreChart(
         />
       </Painted>
     }
-    if clue is some(ringed) { <Ring clue={ringed}/> }
-    <ApparentYears core={core} marks={labeled.sorted_by(mark => mark.apparent_year)}/>
-    <TrueYears core={core} marks={labeled}/>
+    if reading.clue is some(ringed) { <Ring clue={ringed}/> }
+    <ApparentYears core={core} marks={reading.labeled.sorted_by(mark => mark.apparent_year)}/>
+    <TrueYears core={core} marks={reading.labeled}/>
   </svg>
 }
 

@@ -3,10 +3,9 @@ import icons { Icon }
 import shading { vec2 }
 import ../camera { Camera }
 import ../core { Core }
-import ../geologist/clue { clue_in }
 import ../geologist/dating { Mark, marks_in, mean_error }
-import ../geologist/labels { labeled_among }
-import ../geologist/misreading { Misreading, misreading_among, mixups_among }
+import ../geologist/misreading { Misreading, misreading_among }
+import ../geologist/reading { Reading }
 import ../record { Record }
 import ../seabed { Cell, Seabed }
 import ../terrain
@@ -34,9 +33,9 @@ pub live overhang: F32 = match @held_side {
   else => 0
 }
 
-fn verdict(marks: [Mark]) -> Text {
+fn verdict(marks: [Mark], misreading: Misreading?) -> Text {
   if marks.size < 2 { return "There are too few events here to put in order." }
-  pair = misreading_among(marks) else return "All {marks.size} events read in their true order."
+  pair = misreading else return "All {marks.size} events read in their true order."
   (earlier, later) = (pair.earlier, pair.later)
   looks = if later.apparent_year < earlier.apparent_year {
     "looks older than"
@@ -62,16 +61,16 @@ fn accusation(record: Record) -> Text {
 }
 
 // The sentences that follow the verdict.
-fn blame(core: Core) -> List<Text> {
-  spec is_misread = misreading_among(marks_in(core)) is not none
-  claim result.size == if not is_misread { 0 } else if core.is_stick_stirred { 2 } else { 1 }
+fn blame(reading: Reading) -> List<Text> {
+  spec is_misread = reading.misreading is not none
+  claim result.size == if not is_misread { 0 } else if reading.is_stick_stirred { 2 } else { 1 }
   claim every k, sentence in result {
     (sentence == "You have stirred here, which may be the cause.") == (k == 1)
   }
 
-  clue = clue_in(core) else return []
+  clue = reading.clue else return []
   culprit = accusation(clue.grain.record)
-  if core.is_stick_stirred {
+  if reading.is_stick_stirred {
     [culprit, "You have stirred here, which may be the cause."]
   } else {
     [culprit]
@@ -146,12 +145,8 @@ pub fn bring_into_view(core: Core, bed: Seabed) {
 }
 
 pub view CorePanel(core: Core, on.close) {
-  live marks = marks_in(core)
-  live labeled = labeled_among(@marks)
-  live unlabeled = @marks.size - @labeled.size
-  live mixups = mixups_among(@marks)
-  live clue = clue_in(core)
-  live sentences = blame(core)
+  live reading = Reading(core)
+  live unlabeled = @reading.marks.size - @reading.labeled.size
 
   <aside
     class="core panel"
@@ -179,17 +174,19 @@ pub view CorePanel(core: Core, on.close) {
       }
     </div>
     <div class="words" role="status">
-      <p class="verdict" class.misled={misreading_among(@marks) is not none}>{verdict(@marks)}</p>
-      for sentence in @sentences { <p class="culprit">{sentence}</p> }
+      <p class="verdict" class.misled={@reading.misreading is not none}>
+        {verdict(@reading.marks, @reading.misreading)}
+      </p>
+      for sentence in blame(@reading) { <p class="culprit">{sentence}</p> }
     </div>
     if not @is_folded {
-      <CoreChart core={core} marks={@marks} labeled={@labeled} mixups={@mixups} clue={@clue}/>
+      <CoreChart core={core} reading={@reading}/>
       if @unlabeled > 0 {
         <p class="unlabeled">
           "{@unlabeled.with_noun("more event has", "more events have")} no label."
         </p>
       }
-      <p class="error">{error_note(core, @mixups)}</p>
+      <p class="error">{error_note(core, @reading.mixups)}</p>
     }
   </aside>
 }
@@ -206,7 +203,7 @@ pub proof fn owns_up_to_the_stick(world: World, path: [Cell], bed: Seabed, aim: 
   require bed.grain_at(cell) != world.bed.grain_at(cell)
 
   spec sample = Core(bed, aim)
-  claim if blame(sample) returns sentences {
+  claim if blame(Reading(sample)) returns sentences {
     if sample.takes_in(cell) and misreading_among(marks_in(sample)) is not none {
       sentences.last() == "You have stirred here, which may be the cause."
     }

@@ -1,5 +1,6 @@
 import shading { Vec2 }
 import test_tabs { BoundingBox, BrowserTab, css, wait }
+import ../geologist/misreading { mixups_among }
 import ../grain { Stuff }
 import ../helpers { surface_core }
 import ../history
@@ -13,11 +14,13 @@ fn mark(stuff: Stuff, true_year: Int, apparent_year: Int) -> Mark {
   Mark { event: true_year, stuff, true_year, apparent_year, grains: 9 }
 }
 
+fn verdict_on(marks: [Mark]) -> Text { verdict(marks, misreading_among(marks)) }
+
 test "the verdict names the worst mix-up, if there's one" {
   (red, shell) = (mark(:red_ash, 100, 90), mark(:white_shell, 130, 95))
-  expect verdict([red]) == "There are too few events here to put in order."
-  expect verdict([red, shell]) == "All 2 events read in their true order."
-  expect verdict([red, shell, mark(:food, 170, 60)])
+  expect verdict_on([red]) == "There are too few events here to put in order."
+  expect verdict_on([red, shell]) == "All 2 events read in their true order."
+  expect verdict_on([red, shell, mark(:food, 170, 60)])
     == "The food looks older than the white shell, but it fell 40 years later, in 170."
 }
 
@@ -31,21 +34,21 @@ test "every swapped pair is counted, a tie isn't, and the worst can come last" {
   ]
   expect error_note(Core(Seabed(), Cell { x: 0, row: 0 }), mixups_among(marks))
     == "6 pairs of events are swapped. On average, a grain's depth misdates it by 0 years."
-  expect verdict(marks)
+  expect verdict_on(marks)
     == "The pink shell looks older than the blue ash, but it fell 1 year later, in 301."
 }
 
 test "events that look the same age, or fell in the same year, aren't said to be in order" {
   red = mark(:red_ash, 100, 90)
-  expect verdict([red, mark(:white_shell, 130, 90)])
+  expect verdict_on([red, mark(:white_shell, 130, 90)])
     == "The white shell looks as old as the red ash, but it fell 30 years later, in 130."
-  expect verdict([red, mark(:white_shell, 100, 40)])
+  expect verdict_on([red, mark(:white_shell, 100, 40)])
     == "The white shell looks older than the red ash, but they fell in the same year, 100."
-  expect verdict([red, mark(:white_shell, 100, 90)]) == "All 2 events read in their true order."
+  expect verdict_on([red, mark(:white_shell, 100, 90)]) == "All 2 events read in their true order."
 }
 
 test "two falls of the same stuff aren't both called by its name" {
-  expect verdict([mark(:food, 100, 90), mark(:food, 120, 60)])
+  expect verdict_on([mark(:food, 100, 90), mark(:food, 120, 60)])
     == "One fall of food looks older than another, but it fell 20 years later, in 120."
 }
 
@@ -59,7 +62,7 @@ test "the verdict is good just when her dates rank the events as the true ones d
   marks = ([first, second] + others).map(((stuff, fell, looks)) => mark(stuff, fell, looks))
   true_ranks = marks.map(own => marks.count(other => other.true_year < own.true_year))
   her_ranks = marks.map(own => marks.count(other => other.apparent_year < own.apparent_year))
-  said = verdict(marks)
+  said = verdict_on(marks)
   expect said.starts_with("All") == (her_ranks == true_ranks)
   expect Stuff.all.all(stuff => said.split_text(stuff.label).list().size <= 2)
 }
@@ -71,7 +74,7 @@ test "a verdict that names two events ends with the true date of the one that lo
 ) {
   marks = falls.map(((stuff, fell, looks)) => mark(stuff, Int(start) + fell, Int(start) + looks))
   too_old = misreading_among(marks)?.later else return
-  expect verdict(marks).ends_with(" {too_old.true_year.with_commas()}.")
+  expect verdict_on(marks).ends_with(" {too_old.true_year.with_commas()}.")
 }
 
 // Ten layers have fallen on the opening sea, ten years apart.
@@ -89,7 +92,7 @@ fn crowded_core() -> Core {
 test "a crowded core isn't called right when two of its thinner events are swapped" {
   set_time_limit(2m)
   marks = marks_in(crowded_core())
-  expect verdict(marks).contains("looks older than")
+  expect verdict_on(marks).contains("looks older than")
   expect marks.size == 15
 }
 
@@ -142,8 +145,8 @@ test "after a drag from column 100 to 250, the stick is mentioned by the misread
   world.stir_with_stick([from] + stick.path_between(from, to))
   for x in 0..seabed.width {
     sample = surface_core(world.bed, x)
-    is_misread = not verdict(marks_in(sample)).starts_with("All")
-    is_mentioned = blame(sample).has("You have stirred here, which may be the cause.")
+    is_misread = not verdict_on(marks_in(sample)).starts_with("All")
+    is_mentioned = blame(Reading(sample)).has("You have stirred here, which may be the cause.")
     expect (x, is_mentioned) == (x, is_misread and 90 <= x <= 260)
   }
 }
@@ -290,7 +293,7 @@ test "on a tablet, a mix-up is brought up from the depths, and out from behind t
 // The chart shows the core from the surface at this column.
 pub fn shows_core_at(tab: BrowserTab, bed: Seabed, middle: ColumnId) -> Bool {
   sample = surface_core(bed, middle)
-  clue = clue_in(sample) else panic("it has a mix-up")
+  clue = Reading(sample).clue else panic("it has a mix-up")
   tab.texts(css(".culprit")) == [accusation(clue.grain.record)]
     and tab.texts(css(".apparent"))
       == marks_in(sample).map(mark => mark.apparent_year).sorted().map(year => year.with_commas())
