@@ -1,100 +1,11 @@
 import shading { Vec2 }
 import test_tabs { BoundingBox, BrowserTab, css, wait }
-import ../geologist/misreading { mixups_among }
-import ../grain { Stuff }
+import ../geologist/dating { marks_in }
 import ../helpers { surface_core }
 import ../history
 import ../page_helpers { colors_down, look, mostly, open_sea, play_for, press_at }
-import ../record { unmoved }
 import ../seabed { Cell, ColumnId, Seabed }
-import ../stick
 import ../survey
-
-fn mark(stuff: Stuff, true_year: Int, apparent_year: Int) -> Mark {
-  Mark { event: true_year, stuff, true_year, apparent_year, grains: 9 }
-}
-
-fn verdict_on(marks: [Mark]) -> Text { verdict(marks, misreading_among(marks)) }
-
-test "the verdict names the worst mix-up, if there's one" {
-  (red, shell) = (mark(:red_ash, 100, 90), mark(:white_shell, 130, 95))
-  expect verdict_on([red]) == "There are too few events here to put in order."
-  expect verdict_on([red, shell]) == "All 2 events read in their true order."
-  expect verdict_on([red, shell, mark(:food, 170, 60)])
-    == "The food looks older than the white shell, but it fell 40 years later, in 170."
-}
-
-test "every swapped pair is counted, a tie isn't, and the worst can come last" {
-  marks = [
-    mark(:red_ash, 100, 90),
-    mark(:white_shell, 130, 85),
-    mark(:food, 170, 85),
-    mark(:blue_ash, 300, 290),
-    mark(:pink_shell, 301, 80),
-  ]
-  expect error_note(Core(Seabed(), Cell { x: 0, row: 0 }), mixups_among(marks))
-    == "6 pairs of events are swapped. On average, a grain's depth misdates it by 0 years."
-  expect verdict_on(marks)
-    == "The pink shell looks older than the blue ash, but it fell 1 year later, in 301."
-}
-
-test "events that look the same age, or fell in the same year, aren't said to be in order" {
-  red = mark(:red_ash, 100, 90)
-  expect verdict_on([red, mark(:white_shell, 130, 90)])
-    == "The white shell looks as old as the red ash, but it fell 30 years later, in 130."
-  expect verdict_on([red, mark(:white_shell, 100, 40)])
-    == "The white shell looks older than the red ash, but they fell in the same year, 100."
-  expect verdict_on([red, mark(:white_shell, 100, 90)]) == "All 2 events read in their true order."
-}
-
-test "two falls of the same stuff aren't both called by its name" {
-  expect verdict_on([mark(:food, 100, 90), mark(:food, 120, 60)])
-    == "One fall of food looks older than another, but it fell 20 years later, in 120."
-}
-
-type Year = Int where 0 <= it <= 3
-
-test "the verdict is good just when her dates rank the events as the true ones do" (
-  first: (Stuff, Year, Year),
-  second: (Stuff, Year, Year),
-  others: List<(Stuff, Year, Year)>,
-) {
-  marks = ([first, second] + others).map(((stuff, fell, looks)) => mark(stuff, fell, looks))
-  true_ranks = marks.map(own => marks.count(other => other.true_year < own.true_year))
-  her_ranks = marks.map(own => marks.count(other => other.apparent_year < own.apparent_year))
-  said = verdict_on(marks)
-  expect said.starts_with("All") == (her_ranks == true_ranks)
-  expect Stuff.all.all(stuff => said.split_text(stuff.label).list().size <= 2)
-}
-
-// The colors come round again, so only its date tells a fall from another of the same stuff.
-test "a verdict that names two events ends with the true date of the one that looks too old" (
-  start: u16,
-  falls: List<(Stuff, Year, Year)>,
-) {
-  marks = falls.map(((stuff, fell, looks)) => mark(stuff, Int(start) + fell, Int(start) + looks))
-  too_old = misreading_among(marks)?.later else return
-  expect verdict_on(marks).ends_with(" {too_old.true_year.with_commas()}.")
-}
-
-// Ten layers have fallen on the opening sea, ten years apart.
-fn crowded_core() -> Core {
-  var world = history.world_today(1)
-  for k in 0..10 {
-    world.drop_layer(if k % 2 == 0 { :ash } else { :shell })
-    world.pass_years(10)
-  }
-
-  world.pass_years(2390 - world.year)
-  surface_core(world.bed, 207)
-}
-
-test "a crowded core isn't called right when two of its thinner events are swapped" {
-  set_time_limit(2m)
-  marks = marks_in(crowded_core())
-  expect verdict_on(marks).contains("looks older than")
-  expect marks.size == 15
-}
 
 test "the panel reads all of a crowded core, labels twelve and counts the rest" with test_tabs {
   set_time_limit(6m)
@@ -129,26 +40,6 @@ test "the panel reads all of a crowded core, labels twelve and counts the rest" 
   expect labels.size == 12 and tab.count(css(".apparent")) == 12
   expect labels[..2] == ["1,745 violet ash", "1,774 white shell"]
   expect labels.last() == "2,361 white shell"
-}
-
-test "the culprit's line gives its own total, and not the grain's" {
-  record = unmoved.with_move(:lifter, 9).with_move(:cucumber, -1)
-  expect accusation(record) == "Sea cucumbers carried its deepest grain 1 row down."
-  expect accusation(record.with_move(:cucumber, 1))
-    == "No animal is to blame for its deepest grain."
-}
-
-test "after a drag from column 100 to 250, the stick is mentioned by the misread cores at 90 to 260" {
-  set_time_limit(2m)
-  var world = history.world_today(1)
-  (from, to) = (Cell { x: 100, row: 145 }, Cell { x: 250, row: 145 })
-  world.stir_with_stick([from] + stick.path_between(from, to))
-  for x in 0..seabed.width {
-    sample = surface_core(world.bed, x)
-    is_misread = not verdict_on(marks_in(sample)).starts_with("All")
-    is_mentioned = blame(Reading(sample)).has("You have stirred here, which may be the cause.")
-    expect (x, is_mentioned) == (x, is_misread and 90 <= x <= 260)
-  }
 }
 
 // The cell of the bed that the chart rings, in the core from the surface at this column.
@@ -293,8 +184,8 @@ test "on a tablet, a mix-up is brought up from the depths, and out from behind t
 // The chart shows the core from the surface at this column.
 pub fn shows_core_at(tab: BrowserTab, bed: Seabed, middle: ColumnId) -> Bool {
   sample = surface_core(bed, middle)
-  clue = Reading(sample).clue else panic("it has a mix-up")
-  tab.texts(css(".culprit")) == [accusation(clue.grain.record)]
+  [culprit] = blame(Reading(sample)) else panic("it has a mix-up")
+  tab.texts(css(".culprit")) == [culprit]
     and tab.texts(css(".apparent"))
       == marks_in(sample).map(mark => mark.apparent_year).sorted().map(year => year.with_commas())
 }
