@@ -2,11 +2,11 @@
 import widgets/tooltips { Tooltips }
 import ./ui/core_panel { CorePanel }
 import ./ui/coring
+import ./ui/crosshair { Crosshair }
 import ./ui/guide { Guide }
 import ./ui/heading { Heading }
 import ./ui/keys
 import ./ui/label { GrainLabel }
-import ./ui/pointer { Crosshair }
 import ./ui/sea { Sea }
 import ./ui/stick_tool { Ring }
 import ./ui/toolbar { Toolbar }

@@ -8,8 +8,8 @@ import ../seabed { Seabed }
 import ../terrain
 import ./core_chart { CoreChart }
 import ./coring
-import ./pointer
 import ./verdict { blame, error_note, verdict }
+import ./viewport
 
 // These are in pixels, and match style.css. The panel's room includes its margin.
 const panel_room: F32 = 384
@@ -26,7 +26,7 @@ var is_folded = false
 var held_side: Side? = none
 
 pub live overhang: F32 = match @held_side {
-  some(side) if has_sides(pointer.camera) => (panel_room + 16) * if side == :left { -1 } else { 1 }
+  some(side) if has_sides(viewport.camera) => (panel_room + 16) * if side == :left { -1 } else { 1 }
   else => 0
 }
 
@@ -71,7 +71,7 @@ fn side_for(core: Core, camera: Camera, held: Side?) -> Side {
 }
 
 pub fn ask_for_mixup() {
-  if coring.sample is some(core) { @held_side = side_for(core, pointer.camera, @held_side) }
+  if coring.sample is some(core) { @held_side = side_for(core, viewport.camera, @held_side) }
   coring.ask_for_mixup()
 }
 
@@ -83,7 +83,7 @@ pub fn put_away() {
 pub fn bring_into_view(core: Core, bed: Seabed) {
   half_width = F32(core.strips.size) / 2
   x = F32(core.left) + half_width
-  pointer.show(
+  viewport.show(
     vec2(x, terrain.height_near(bed, x)),
     half_width + 2,
     camera => (@held_side else side_for(core, camera, none)).covers(core, camera),
@@ -97,7 +97,7 @@ pub view CorePanel(core: Core, on.close) {
   <aside
     class="core panel"
     class.folded={@is_folded}
-    class.on-left={side_for(core, pointer.camera, @held_side) == :left}
+    class.on-left={side_for(core, viewport.camera, @held_side) == :left}
     aria-label="Core"
   >
     <header>

@@ -6,9 +6,10 @@ import ../draw/palette { Lens }
 import ../record { Kind }
 import ./animals
 import ./core_panel
+import ./crosshair
 import ./guide
-import ./pointer
 import ./toolbar { Tool }
+import ./viewport
 
 pub type Shortcut =
   | choose(Material)
@@ -52,14 +53,14 @@ pub const commands: List<Command<Shortcut>> = [
 var listener = Listener()
 
 pub fn press(event: KeyEvent) {
-  window = pointer.camera.window
+  window = viewport.camera.window
 
   // The whole page is the frame, so a key is meant for it even while a button has the focus.
   on_frame = KeyEvent { ..event, target_is_self: true }
   if @listener.press(event, commands) is some(shortcut) {
     run(shortcut)
   } else if gestures.key(on_frame, F64(window.x), F64(window.y)) is some(motion) {
-    pointer.move_view(motion)
+    viewport.move_view(motion)
   }
 }
 
@@ -75,7 +76,7 @@ fn run(shortcut: Shortcut) {
     :pause => toolbar.switch_pause()
     :fast => toolbar.switch_speed()
     :guide => guide.open()
-    :aim(right, down) => pointer.move_by_key(right, down)
-    :use_tool => pointer.press_by_key()
+    :aim(right, down) => crosshair.move(right, down)
+    :use_tool => crosshair.press()
   }
 }

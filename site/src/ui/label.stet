@@ -10,6 +10,7 @@ import ../world { World }
 import ./placement { Box, Span }
 import ./pointer
 import ./stick_tool
+import ./viewport
 
 // A label can outstay its grain's time in `cell`, and then the `exposure` isn't known, and the
 // grain's record may be out of date.
@@ -27,7 +28,7 @@ pub fn look_under_pointer(world: World) {
 
 fn sighting_in(world: World) -> Sighting? {
   pixel = pointer.take_lift() else try pointer.pixel
-  place = pointer.camera.place_under(pixel)
+  place = viewport.camera.place_under(pixel)
   if terrain.is_in_wall(place) { return none }
   cell = terrain.cell_at(place)
   Sighting(world, pixel, cell, try world.bed.grain_at(cell))
@@ -84,7 +85,7 @@ fn boxes_of(selectors: [Str]) -> List<Box> {
 // The label is wanted just over the pointer, and slides left as that goes right.
 fn place_label(pixel: Vec2) -> Box? {
   [label, window] = boxes_of([".label", "main"]) else return none
-  at = pointer.inside_window(pixel)
+  at = viewport.inside_window(pixel)
   (x, y) = (at.x.to_int_clamped(), at.y.to_int_clamped())
   tip = Box { across: Span { start: x - 16, size: 32 }, down: Span { start: y - 16, size: 40 } }
   wanted = Box {

@@ -20,6 +20,7 @@ import ./label
 import ./pointer
 import ./stick_tool
 import ./toolbar
+import ./viewport
 
 // A press lets go of a handful at once, and then a steady stream for as long as it's held.
 const handful = 60
@@ -58,12 +59,12 @@ task play {
     obey(edit world, seconds)
     for _ in 0..toolbar.pace { world.step(seconds) }
     nature.take_its_course(edit world)
-    pointer.fit_to(world)
+    viewport.fit_to(world)
     heading.report(world)
     animals.count_in(world)
     label.look_under_pointer(world)
     graphics.resize_to_display(canvas)
-    scene.draw(canvas, world, pointer.camera.view(), toolbar.lens, coring.tube(world.bed))
+    scene.draw(canvas, world, viewport.camera.view(), toolbar.lens, coring.tube(world.bed))
   }
 }
 
@@ -74,7 +75,7 @@ fn obey(edit world: World, seconds: F32) {
   stick_tool.work_stick(edit world)
 
   if toolbar.tool != :corer { core_panel.put_away() }
-  pointer.allow_overhang(core_panel.overhang)
+  viewport.allow_overhang(core_panel.overhang)
   press = pointer.take_press()
   match toolbar.tool {
     :sprinkler => sprinkle(edit world, press, seconds)
@@ -85,11 +86,11 @@ fn obey(edit world: World, seconds: F32) {
 
 fn sprinkle(edit world: World, press: Vec2?, seconds: F32) {
   if press is some(pixel) {
-    world.sprinkle(toolbar.material, pointer.camera.place_under(pixel), handful)
+    world.sprinkle(toolbar.material, viewport.camera.place_under(pixel), handful)
   }
 
   if pointer.is_held and not toolbar.is_paused and pointer.pixel is some(pixel) {
-    world.sprinkle(toolbar.material, pointer.camera.place_under(pixel), @stream.pour(seconds))
+    world.sprinkle(toolbar.material, viewport.camera.place_under(pixel), @stream.pour(seconds))
   }
 }
 
@@ -98,8 +99,11 @@ fn work_corer(world: World, press: Vec2?, seconds: F32) {
   coring.lower_tube(seconds)
   var aim = press
   if pointer.is_held { aim = pointer.pixel }
-  if aim is none and coring.sample is none { aim = pointer.camera.window / 2 }
-  if aim is some(pixel) { coring.take_at(world.bed, pointer.camera.place_under(pixel)) }
+  if aim is none and coring.sample is none { aim = viewport.camera.window / 2 }
+  if aim is some(pixel) {
+    coring.take_at(world.bed, viewport.camera.place_under(pixel))
+  }
+
   if coring.seek_mixups(world.bed) and coring.sample is some(found) {
     core_panel.bring_into_view(found, world.bed)
   }
@@ -115,14 +119,14 @@ pub view Sea() {
     on.pointerup={pointer.release(event)}
     on.pointercancel={pointer.cancel(event)}
     on.pointerleave={pointer.leave()}
-    on.wheel.prevent={pointer.move_view(gestures.wheel(event))}
+    on.wheel.prevent={viewport.move_view(gestures.wheel(event))}
     on.contextmenu.prevent={}
   ></canvas>
   <div class="zoom">
     <Buttons
-      can_zoom_in={pointer.camera.zoom < camera.closest_zoom}
-      can_zoom_out={pointer.camera.has_moved()}
-      on.zoom={pointer.zoom_by(value)}
+      can_zoom_in={viewport.camera.zoom < camera.closest_zoom}
+      can_zoom_out={viewport.camera.has_moved()}
+      on.zoom={viewport.zoom_by(value)}
     />
   </div>
   if @has_gpu == false {

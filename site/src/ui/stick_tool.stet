@@ -3,10 +3,10 @@ import browser
 import shading { Vec2, vec2 }
 import ../seabed { Cell }
 import ../stick
-import ../terrain
 import ../world { World }
 import ./pointer
 import ./toolbar
+import ./viewport { cell_under }
 
 // `pixel` is where the drag has got to. It isn't a cell, since the view may move under it, and the
 // ring doesn't pass over what the view skips. A finger's path is `held_back` while it may yet be
@@ -31,8 +31,6 @@ pub fn work_stick(edit world: World) {
 
   if not toolbar.is_stick_chosen { @has_met_airless_mud = false }
 }
-
-fn cell_under(pixel: Vec2) -> Cell { terrain.cell_at(pointer.camera.place_under(pixel)) }
 
 pub fn stir_at(pixel: Vec2) { @path.push(cell_under(pixel)) }
 
@@ -76,8 +74,8 @@ pub view Ring() {
   if toolbar.is_stick_chosen and not pointer.is_pinching and pointer.pixel is some(pixel) {
     cell = cell_under(pixel)
     middle = vec2(F32(cell.x) + 0.5, F32(cell.row) + 0.5)
-    at = pointer.camera.pixel_of(middle)
-    radius = pointer.camera.pixel_of(middle + vec2(F32(stick.radius), 0)).x - at.x
+    at = viewport.camera.pixel_of(middle)
+    radius = viewport.camera.pixel_of(middle + vec2(F32(stick.radius), 0)).x - at.x
     <div
       class="stick"
       style.left="{at.x}px"

@@ -8,7 +8,7 @@ import ../oxygen { Percent }
 import ./animals { AnimalSwitches }
 import ./core_panel
 import ./guide
-import ./pointer
+import ./viewport
 
 const fast_pace = 5
 
@@ -25,7 +25,7 @@ var layers_asked_for: List<Material> = []
 pub live is_stick_chosen = @tool == :stick
 
 // The toolbar folds to one row, and the heading shrinks, while a core's reading needs their room.
-pub live is_cramped = @tool == :corer and not core_panel.has_room_in(pointer.camera)
+pub live is_cramped = @tool == :corer and not core_panel.has_room_in(viewport.camera)
 
 // How many seconds pass in the sea for each real one.
 pub live pace: Size = if @is_paused { 0 } else if @is_fast { fast_pace } else { 1 }
