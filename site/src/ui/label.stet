@@ -9,7 +9,6 @@ import ../terrain
 import ../world { World }
 import ./placement { Box, Span }
 import ./pointer
-import ./stick_tool
 import ./viewport
 
 // A label can outstay its grain's time in `cell`, and then the `exposure` isn't known, and the
@@ -98,7 +97,7 @@ fn place_label(pixel: Vec2) -> Box? {
 }
 
 pub view GrainLabel() {
-  if @sighting is some(seen) and not pointer.is_held and not stick_tool.is_pressed {
+  if @sighting is some(seen) and not pointer.hides_label {
     <Label seen={seen}/>
   }
 }

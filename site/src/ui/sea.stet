@@ -72,33 +72,33 @@ fn obey(edit world: World, seconds: F32) {
   world.supply_oxygen(toolbar.supply)
   for k, kind in Kind.all { world.switch_animals(kind, animals.switches[k]) }
   for material in toolbar.take_layers() { world.drop_layer(material) }
-  stick_tool.work_stick(edit world)
+  orders = pointer.take_orders()
+  stick_tool.work_stick(edit world, orders.stick_path)
 
   if toolbar.tool != :corer { core_panel.put_away() }
   viewport.allow_overhang(core_panel.overhang)
-  press = pointer.take_press()
   match toolbar.tool {
-    :sprinkler => sprinkle(edit world, press, seconds)
-    :corer => work_corer(world, press, seconds)
+    :sprinkler => sprinkle(edit world, orders.tap, seconds)
+    :corer => work_corer(world, orders.tap, seconds)
     :stick => {}
   }
 }
 
-fn sprinkle(edit world: World, press: Vec2?, seconds: F32) {
-  if press is some(pixel) {
+fn sprinkle(edit world: World, tap: Vec2?, seconds: F32) {
+  if tap is some(pixel) {
     world.sprinkle(toolbar.material, viewport.camera.place_under(pixel), handful)
   }
 
-  if pointer.is_held and not toolbar.is_paused and pointer.pixel is some(pixel) {
+  if pointer.is_using_tool and not toolbar.is_paused and pointer.pixel is some(pixel) {
     world.sprinkle(toolbar.material, viewport.camera.place_under(pixel), @stream.pour(seconds))
   }
 }
 
 // The first core comes from the middle of the view, and a press or a drag takes another.
-fn work_corer(world: World, press: Vec2?, seconds: F32) {
+fn work_corer(world: World, tap: Vec2?, seconds: F32) {
   coring.lower_tube(seconds)
-  var aim = press
-  if pointer.is_held { aim = pointer.pixel }
+  var aim = tap
+  if pointer.is_using_tool { aim = pointer.pixel }
   if aim is none and coring.sample is none { aim = viewport.camera.window / 2 }
   if aim is some(pixel) {
     coring.take_at(world.bed, viewport.camera.place_under(pixel))
@@ -114,7 +114,7 @@ pub view Sea() {
     role="img"
     aria-label="A cutaway of the deep seabed, where sea cucumbers and worms stir layers of sediment"
     on.mount={@screen = element}
-    on.pointerdown={pointer.press(event)}
+    on.pointerdown={pointer.begin(event)}
     on.pointermove={pointer.move(event)}
     on.pointerup={pointer.release(event)}
     on.pointercancel={pointer.cancel(event)}
