@@ -114,6 +114,7 @@ main:has(.more) .label { display: none; }
 .guide .entries { padding: 0; }
 .guide .entries li { display: flex; align-items: baseline; gap: 10px; }
 
+/* Its width and main's padding add up to panel_room in src/ui/layouts.stet. */
 .core {
   grid-area: right;
   align-self: start;
@@ -155,7 +156,10 @@ main:has(.more) .label { display: none; }
 .core-chart .depth { fill: #86a5ae; text-anchor: end; }
 .core-chart .apparent { text-anchor: end; }
 
-/* Each animal's name goes over its switch, so that they don't need a row of their own. */
+/* The rest of this file is the layouts for smaller windows. src/ui/layouts.stet lists them by these
+   names, and says which of their numbers the code has too. */
+
+/* Stacked. Each animal's name goes over its switch, so that they don't need a row of their own. */
 @media (max-width: 1007px), (pointer: coarse) {
   .animals { gap: 12px; }
   .animals label { display: grid; grid-template-columns: auto auto; place-content: center; gap: 1px 6px; font-size: 12px; }
@@ -163,6 +167,7 @@ main:has(.more) .label { display: none; }
   .animals input { justify-self: end; }
 }
 
+/* Tight. */
 @media (max-width: 860px) {
   .toolbar, .toolbar button, .oxygen label { font-size: 14px; }
   .toolbar { padding: 6px; gap: 4px 6px; }
@@ -172,11 +177,12 @@ main:has(.more) .label { display: none; }
   .toolbar button { padding-inline: 8px; }
 }
 
+/* Narrow. */
 @media (max-width: 640px) {
   .animals { flex-basis: 100%; justify-content: space-around; gap: 2px; }
 }
 
-/* This is a phone, held either way. */
+/* Phone, held either way. */
 @media (max-width: 640px), (max-height: 480px) {
   main { padding: 8px; }
   .heading { padding: 3px 10px 6px; }
@@ -189,14 +195,14 @@ main:has(.more) .label { display: none; }
   .core .search { min-height: 44px; margin: -4px 128px 0 0; }
 }
 
-/* Here a heading with a legend and a notice would hide the bed, or push the toolbar out. */
+/* Tiny. Here a heading with a legend and a notice would hide the bed, or push the toolbar out. */
 @media (max-width: 359px), (max-width: 640px) and (max-height: 559px), (max-height: 389px) {
   main { row-gap: 4px; }
   .heading { font-size: 12px; line-height: 15px; }
   .heading h1 { margin: 0; font-size: 16px; }
 }
 
-/* On the narrowest phones, this saves the toolbar a row, and keeps the others inside it. */
+/* Narrowest. This saves the toolbar a row, and keeps the others inside it. */
 @media (max-width: 359px) {
   .toolbar { padding-inline: 2px; }
   .toolbar button:not(.icon) svg { display: none; }
@@ -208,14 +214,14 @@ main:has(.more) .label { display: none; }
   .core.folded .search { flex-wrap: wrap-reverse; }
 }
 
-/* The heading keeps only its figures, its notices and its legend, to make room for a core's reading. */
+/* Cramped. The heading keeps only its figures, notices and legend, to make room for a core's reading. */
 .cramped .heading { padding-block: 4px; font-size: 12px; line-height: 15px; }
 .cramped .heading :is(h1, .animals-digging, .legend > p) { display: none; }
 .cramped .legend ul { max-width: none; column-gap: 8px; }
 .cramped .core { gap: 2px; }
 .cramped .core .words { line-height: 1.25; }
 
-/* On an upright phone, the reading covers the water, and leaves a strip of the bed to press.
+/* Upright. The reading covers the water, and leaves a strip of the bed to press.
    Folded, it sinks to the toolbar, and uncovers the surface. */
 @media (max-width: 640px) and (min-height: 481px), (max-width: 559px) {
   .core, .core.on-left { grid-area: left / left / left / right; width: auto; max-height: calc(100% - 36px); }

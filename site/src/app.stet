@@ -7,12 +7,16 @@ import ./ui/guide { Guide }
 import ./ui/heading { Heading }
 import ./ui/keys
 import ./ui/label { GrainLabel }
+import ./ui/layouts
 import ./ui/sea { Sea }
 import ./ui/stick_tool { Ring }
 import ./ui/toolbar { Toolbar }
+import ./ui/viewport
 
 view Page() {
-  <main class="dark" class.cramped={toolbar.is_cramped} on.keydown={keys.press(event)}>
+  live is_cramped = layouts.is_cramped(viewport.camera.window, toolbar.tool == :corer)
+
+  <main class="dark" class.cramped={@is_cramped} on.keydown={keys.press(event)}>
     <Sea/>
     <Heading/>
     <Crosshair/>
@@ -20,7 +24,7 @@ view Page() {
     if toolbar.tool == :corer and coring.sample is some(sample) {
       <CorePanel core={sample} on.close={toolbar.switch_tool(:corer)}/>
     }
-    <Toolbar/>
+    <Toolbar is_folded={@is_cramped}/>
     // This comes after the panels, so it's in front of any that it can't keep clear of.
     <GrainLabel/>
     <Guide/>

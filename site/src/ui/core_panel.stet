@@ -8,14 +8,9 @@ import ../seabed { Seabed }
 import ../terrain
 import ./core_chart { CoreChart }
 import ./coring
+import ./layouts { is_upright, panel_room }
 import ./verdict { blame, error_note, verdict }
 import ./viewport
-
-// These are in pixels, and match style.css. The panel's room includes its margin.
-const panel_room: F32 = 384
-const widest_phone: F32 = 640
-const narrowest_sideways: F32 = 560
-const tallest_sideways: F32 = 480
 
 type Side = left | right
 
@@ -26,7 +21,8 @@ var is_folded = false
 var held_side: Side? = none
 
 pub live overhang: F32 = match @held_side {
-  some(side) if has_sides(viewport.camera) => (panel_room + 16) * if side == :left { -1 } else { 1 }
+  some(side) if not is_upright(viewport.camera.window) => (panel_room + 16)
+    * if side == :left { -1 } else { 1 }
   else => 0
 }
 
@@ -43,21 +39,10 @@ fn is_on_left(core: Core, camera: Camera) -> Bool {
   left > camera.window.x * 0.6 or right < panel_room <= left
 }
 
-// On an upright phone the panel takes the whole width, so there's no getting out of its way.
-fn has_sides(camera: Camera) -> Bool {
-  window = camera.window
-  window.x > widest_phone or (window.x >= narrowest_sideways and window.y <= tallest_sideways)
-}
-
-// Whether the longest reading fits between the longest heading and the whole toolbar. These heights
-// were measured, and have a line to spare.
-pub fn has_room_in(camera: Camera) -> Bool {
-  camera.window.y >= if camera.window.x > widest_phone { 600 } else { 700 }
-}
-
+// An upright panel takes the whole width, so there's no getting out of its way.
 fn Side.covers(self, core: Core, camera: Camera) -> Bool {
   (left, right) = room_beside(core, camera)
-  has_sides(camera) and (if self == :left { left } else { right }) < panel_room
+  not is_upright(camera.window) and (if self == :left { left } else { right }) < panel_room
 }
 
 // A panel that's held only changes sides if that uncovers the core.

@@ -6,9 +6,7 @@ import ../chronicle { Material }
 import ../draw/palette { Lens }
 import ../oxygen { Percent }
 import ./animals { AnimalSwitches }
-import ./core_panel
 import ./guide
-import ./viewport
 
 const fast_pace = 5
 
@@ -23,9 +21,6 @@ pub var lens = Lens.color
 var layers_asked_for: List<Material> = []
 
 pub live is_stick_chosen = @tool == :stick
-
-// The toolbar folds to one row, and the heading shrinks, while a core's reading needs their room.
-pub live is_cramped = @tool == :corer and not core_panel.has_room_in(viewport.camera)
 
 // How many seconds pass in the sea for each real one.
 pub live pace: Size = if @is_paused { 0 } else if @is_fast { fast_pace } else { 1 }
@@ -52,9 +47,9 @@ pub fn switch_oxygen() {
   @supply = if @supply == 0 { 100 } else { 0 }
 }
 
-pub view Toolbar() {
+pub view Toolbar(is_folded: Bool) {
   <footer class="toolbar panel">
-    if not @is_cramped {
+    if not is_folded {
       <MaterialControls/>
       <OxygenControls/>
     }
@@ -62,7 +57,7 @@ pub view Toolbar() {
       <Icon name={icons.test_tube}/>
       "Take a core"
     </button>
-    if not @is_cramped { <StirButton/> }
+    if not is_folded { <StirButton/> }
     <div class="group">
       <Toggle label="Color by date" is_on={@lens == :date} on.switch={switch_lens(:date)}>
         <Icon name={icons.rainbow}/>
@@ -77,9 +72,9 @@ pub view Toolbar() {
       <Toggle label="Pause" is_on={@is_paused} on.switch={switch_pause()}>
         <Icon name={icons.pause}/>
       </Toggle>
-      if @is_cramped { <MoreControls/> } else { <SpeedAndGuide/> }
+      if is_folded { <MoreControls/> } else { <SpeedAndGuide/> }
     </div>
-    if not @is_cramped { <AnimalSwitches/> }
+    if not is_folded { <AnimalSwitches/> }
   </footer>
 }
 

@@ -187,21 +187,6 @@ test "on the narrowest phone, the search's answer takes one line, and leaves its
   expect not tab.bounding_boxes(css(".core button")).any(box => box.overlaps(answer))
 }
 
-test "a core folds the toolbar and the heading under 600 high, or under 700 up to 640 wide" {
-  set_time_limit(6m)
-  tab = open_sea(1280, 720, has_touch_screen: each(false, true))
-  tab.press("c")
-  for (width, height, folds) in [
-    (641, 599, true), (640, 699, true), (1280, 599, true), (641, 600, false), (640, 700, false),
-  ] {
-    tab.resize(width, height)
-    wait(200ms)
-    shown =
-      ["More controls", "Drop a layer", "Who Stirred the Seabed"].map(name => tab.is_visible(name))
-    expect (width, height, shown) == (width, height, [folds, not folds, not folds])
-  }
-}
-
 test "a grain's label is hidden while More controls is open" {
   set_time_limit(6m)
   tab = open_sea(900, 500)
