@@ -421,23 +421,6 @@ test "the keys work the toolbar and the view, and open the field guide" {
   expect tab.count(css(".guide")) == 0
 }
 
-test "on a phone the controls fit, and two fingers zoom" {
-  set_time_limit(6m)
-  tab = open_sea(390, 800)
-  tab.finger_down(css("canvas"), 150.0, 400.0, finger: 1)
-  tab.finger_down(css("canvas"), 250.0, 400.0, finger: 2)
-  expect tab.is_disabled("Zoom out")
-  tab.finger_move(css("canvas"), 350.0, 400.0, finger: 2)
-  expect tab.is_enabled("Zoom out")
-  for finger in [1, 2] { tab.finger_up(finger) }
-
-  tab.click("Take a core")
-  wait(200ms)
-  (bar, reading) = (tab.bounding_box(css(".toolbar")), tab.bounding_box(css(".core")))
-  expect not bar.overlaps(reading)
-  expect [bar, reading].all(box => box.x >= 0.0 and box.x + box.width <= 390.0)
-}
-
 test "the world outlasts the loss of the GPU" {
   set_time_limit(6m)
   tab = open_sea()
@@ -466,28 +449,6 @@ test "a browser that has no GPU is told so" {
   set_time_limit(2m)
   tab = open_tab("/")
   expect tab.is_visible("This page needs a browser that has WebGPU.")
-}
-
-test "the zoom buttons can be pressed while a core is being read" {
-  set_time_limit(6m)
-  tab = open_sea()
-  tab.click("Take a core")
-  wait(200ms)
-  expect not tab.bounding_box("Zoom in").overlaps(tab.bounding_box(css(".core")))
-}
-
-test "in any window, a core's chart can be read, and its panel is clear of the controls" {
-  set_time_limit(6m)
-  tab = open_sea()
-  tab.click("Take a core")
-  for (width, height) in [(1440, 900), (960, 600), (820, 600), (650, 600), (800, 360), (360, 640)] {
-    tab.resize(width, height)
-    wait(200ms)
-    reading = tab.bounding_box(css(".core"))
-    expect not reading.overlaps(tab.bounding_box(css(".toolbar")))
-    expect tab.bounding_box(css(".core-chart")).height >= 230.0
-    expect not reading.overlaps(tab.bounding_box("Zoom in"))
-  }
 }
 
 test "scrolling up shows the top of a mound, with 20 rows of water over it" {

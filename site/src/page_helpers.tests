@@ -46,6 +46,14 @@ pub fn press_at(tab: BrowserTab, x: Int, y: Int) {
   wait(100ms)
 }
 
+// A tap by its name would scroll to the control, so the finger goes to where it is.
+pub fn touch(tab: BrowserTab, control: Str) {
+  box = tab.bounding_box(control)
+  tab.finger_down(css("main"), box.x + box.width / 2.0, box.y + box.height / 2.0)
+  tab.finger_up()
+  wait(100ms)
+}
+
 pub fn is_inside(box: BoundingBox, outer: BoundingBox) -> Bool {
   outer.x <= box.x
     and box.x + box.width <= outer.x + outer.width

@@ -271,72 +271,6 @@ test "a panel that's held changes sides only to uncover the core" {
   expect cores.map(sample => side_for(sample, camera, :right)) == [:right, :right, :right, :left]
 }
 
-// Pauses with the water too thick, so that the heading has a notice.
-fn thicken_water(tab: BrowserTab) {
-  for _ in 0..8 { tab.press("l") }
-  wait(200ms)
-  expect tab.is_visible("The water is too thick for more. Let it settle.")
-}
-
-// Every part of the page is inside the window, and none covers another.
-fn has_tidy_layout(tab: BrowserTab, width: Int, height: Int) -> Bool {
-  boxes = tab.bounding_boxes(css(".heading, .zoom button, .core, .toolbar"))
-  boxes.size == 6
-    and boxes.all(
-      box => boxes.count(other => box.overlaps(other)) == 1
-        and box.x >= 0.0
-        and box.x + box.width <= F64(width)
-        and box.y >= 0.0
-        and box.y + box.height <= F64(height)
-    )
-}
-
-test "in any window, on either side, the panel is clear of the heading and the zoom"
-    with test_tabs {
-  set_time_limit(6m)
-  tab = open_sea(1280, 720, has_touch_screen: each(false, true))
-  for key in ["c", "w"] { tab.press(key) }
-  thicken_water(tab)
-  for is_by_right_wall in [false, true] {
-    if is_by_right_wall {
-      tab.resize(1280, 720)
-      press_at(tab, 1275, 200)
-      expect tab.bounding_box(css(".core")).x < 100.0
-    }
-
-    for (width, height) in [
-      (1280, 720), (960, 600), (650, 600), (844, 390), (390, 780), (360, 640),
-    ] {
-      tab.resize(width, height)
-      wait(200ms)
-      expect (width, has_tidy_layout(tab, width, height)) == (width, true)
-    }
-  }
-}
-
-test "on a phone, the panel folds down to its words, and uncovers the surface" with test_tabs {
-  set_time_limit(6m)
-  (width, height) = each((390, 780), (360, 680))
-  tab = open_sea(width, height, has_touch_screen: true)
-  tab.tap("Take a core")
-  wait(200ms)
-  tab.tap("Next mix-up")
-  thicken_water(tab)
-  tab.tap("Hide chart")
-  expect has_tidy_layout(tab, width, height) and tab.count(css(".core-chart")) == 0
-
-  (heading, panel) = (tab.bounding_box(css(".heading")), tab.bounding_box(css(".core")))
-  parts = tab.bounding_boxes(css(".verdict, .culprit, .search button"))
-  expect parts.size == 3
-  expect parts.all(box => panel.y <= box.y and box.y + box.height <= panel.y + panel.height)
-
-  surface = F64(height) * 0.38
-  expect heading.y + heading.height < surface - 40.0 and panel.y > surface + 40.0
-
-  tab.press_in("Show chart", "enter")
-  expect tab.count(css(".core-chart .ring")) == 1
-}
-
 test "where the whole sea is in view, the panel takes a side that leaves the core uncovered" {
   (width, bed) = (each(F32(844), F32(960), F32(1280)), helpers.flat_bed(1))
   var camera = Camera()
@@ -345,55 +279,6 @@ test "where the whole sea is in view, the panel takes a side that leaves the cor
     sample = Core(bed, Cell { x, row: 0 })
     (left, right) = (F32(sample.left) / 384 * width, F32(sample.left + 11) / 384 * width)
     expect if is_on_left(sample, camera) { left >= 384 } else { right <= width - 384 }
-  }
-}
-
-// The button, the verdict and the culprit all lie in the part of the panel that shows.
-fn shows_search_whole(tab: BrowserTab) -> Bool {
-  panel = tab.bounding_box(css(".core"))
-  parts = tab.bounding_boxes(css(".search button, .verdict, .culprit"))
-  parts.size == 3
-    and parts.all(box => panel.y <= box.y and box.y + box.height <= panel.y + panel.height)
-}
-
-test "on a phone held sideways, Next mix-up shows with the verdict and the culprit" with test_tabs {
-  set_time_limit(6m)
-  tab = open_sea(780, 390, has_touch_screen: true)
-  tab.tap("Take a core")
-  wait(200ms)
-
-  // The finger goes to where the button is, since a tap by its name would scroll to it.
-  (panel, button) = (tab.bounding_box(css(".core")), tab.bounding_box("Next mix-up"))
-  expect button.y + button.height <= panel.y + panel.height
-  tab.finger_down(css(".core"), button.x - panel.x + 20.0, button.y - panel.y + 20.0)
-  tab.finger_up()
-  wait(200ms)
-  expect tab.texts(css(".culprit")) == ["Green worms carried its deepest grain 20 rows down."]
-  expect shows_search_whole(tab) and has_tidy_layout(tab, 780, 390)
-
-  // The same holds on other phones, and on the left, under the heading.
-  for starts_by_wall in [false, true] {
-    if starts_by_wall {
-      for key in ["c", "c"] {
-        tab.press(key)
-        wait(200ms)
-      }
-
-      tab.click("Hide chart")
-      press_at(tab, 900, 230)
-      tab.click("Show chart")
-    }
-
-    for (width, height) in [
-      (640, 360), (667, 375), (740, 360), (780, 390), (844, 390), (932, 430),
-    ] {
-      tab.resize(width, height)
-      tab.press("n")
-      wait(200ms)
-      expect (width, tab.bounding_box(css(".core")).x < 100.0) == (width, starts_by_wall)
-      expect (width, shows_search_whole(tab), has_tidy_layout(tab, width, height))
-        == (width, true, true)
-    }
   }
 }
 

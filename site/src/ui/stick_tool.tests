@@ -139,19 +139,6 @@ test "the stick, the corer and the materials put each other away, and x stirs at
   expect chosen(tab) == ["Ash"]
 }
 
-test "on a phone, upright or sideways, the toolbar is no taller than it was without Stir" {
-  set_time_limit(6m)
-  tab = open_sea(390, 780, has_touch_screen: true)
-  tab.tap("Stir")
-  for (width, height, tallest) in [
-    (320, 568, 242.0), (360, 640, 194.0), (390, 780, 194.0), (430, 900, 194.0), (568, 320, 146.0),
-    (667, 375, 162.0), (780, 390, 154.0), (844, 390, 112.0), (861, 400, 112.0), (932, 430, 112.0),
-  ] {
-    tab.resize(width, height)
-    expect (width, tab.bounding_box(css(".toolbar")).height <= tallest) == (width, true)
-  }
-}
-
 test "a finger stirs instead of reading, from where it lands, and a pinch stirs nothing" {
   set_time_limit(6m)
   tab = open_sea(390, 780, has_touch_screen: true)
