@@ -8,6 +8,44 @@ import ../page_helpers {
 
 with test_tabs
 
+fn are_apart_in_window(boxes: [BoundingBox], width: Int, height: Int) -> Bool {
+  boxes.all(
+    box => is_in_window(box, width, height) and boxes.count(other => other.overlaps(box)) == 1
+  )
+}
+
+fn panels_in(tab: BrowserTab) -> List<BoundingBox> {
+  tab.bounding_boxes(css(".heading, .zoom, .core, .toolbar"))
+}
+
+// Every part of the page is inside the window, and none covers another.
+fn has_tidy_layout(tab: BrowserTab, width: Int, height: Int, has_core: Bool = true) -> Bool {
+  panels = panels_in(tab)
+  (zoom, buttons) = (tab.bounding_box(css(".zoom")), tab.bounding_boxes(css(".zoom button")))
+  panels.size == (if has_core { 4 } else { 3 })
+    and are_apart_in_window(panels, width, height)
+    and buttons.size == 3
+    and are_apart_in_window(buttons, width, height)
+    and buttons.all(button => is_inside(button, zoom))
+}
+
+// The button and every sentence lie in the part of the panel that shows.
+pub fn shows_reading_whole(tab: BrowserTab, width: Int, height: Int) -> Bool {
+  (panel, toolbar) = (tab.bounding_box(css(".core")), tab.bounding_box(css(".toolbar")))
+  parts = tab.bounding_boxes(css(".search button, .words p"))
+  parts.size >= 3
+    and parts.all(box => is_inside(box, panel))
+    and is_in_window(panel, width, height)
+    and not panel.overlaps(toolbar)
+}
+
+// Pauses with the water too thick, so that the heading has a notice.
+fn thicken_water(tab: BrowserTab) {
+  for _ in 0..8 { tab.press("l") }
+  wait(200ms)
+  expect tab.is_visible("The water is too thick for more. Let it settle.")
+}
+
 test "the code and the style sheet agree on the panel's room, and on which windows are upright" {
   set_time_limit(6m)
   tab = open_sea()
@@ -93,26 +131,6 @@ test "on a phone, upright or sideways, the toolbar is no taller than it was with
   }
 }
 
-// Pauses with the water too thick, so that the heading has a notice.
-fn thicken_water(tab: BrowserTab) {
-  for _ in 0..8 { tab.press("l") }
-  wait(200ms)
-  expect tab.is_visible("The water is too thick for more. Let it settle.")
-}
-
-// Every part of the page is inside the window, and none covers another.
-fn has_tidy_layout(tab: BrowserTab, width: Int, height: Int) -> Bool {
-  boxes = tab.bounding_boxes(css(".heading, .zoom button, .core, .toolbar"))
-  boxes.size == 6
-    and boxes.all(
-      box => boxes.count(other => box.overlaps(other)) == 1
-        and box.x >= 0.0
-        and box.x + box.width <= F64(width)
-        and box.y >= 0.0
-        and box.y + box.height <= F64(height)
-    )
-}
-
 test "in any window, on either side, the panel is clear of the heading and the zoom" {
   set_time_limit(6m)
   tab = open_sea(1280, 720, has_touch_screen: each(false, true))
@@ -147,23 +165,13 @@ test "on a phone, the panel folds down to its words, and uncovers the surface" {
   expect has_tidy_layout(tab, width, height) and tab.count(css(".core-chart")) == 0
 
   (heading, panel) = (tab.bounding_box(css(".heading")), tab.bounding_box(css(".core")))
-  parts = tab.bounding_boxes(css(".verdict, .culprit, .search button"))
-  expect parts.size == 3
-  expect parts.all(box => panel.y <= box.y and box.y + box.height <= panel.y + panel.height)
+  expect shows_reading_whole(tab, width, height) and tab.count(css(".words p")) == 2
 
   surface = F64(height) * 0.38
   expect heading.y + heading.height < surface - 40.0 and panel.y > surface + 40.0
 
   tab.press_in("Show chart", "enter")
   expect tab.count(css(".core-chart .ring")) == 1
-}
-
-// The button, the verdict and the culprit all lie in the part of the panel that shows.
-fn shows_search_whole(tab: BrowserTab) -> Bool {
-  panel = tab.bounding_box(css(".core"))
-  parts = tab.bounding_boxes(css(".search button, .verdict, .culprit"))
-  parts.size == 3
-    and parts.all(box => panel.y <= box.y and box.y + box.height <= panel.y + panel.height)
 }
 
 test "on a phone held sideways, Next mix-up shows with the verdict and the culprit" {
@@ -179,7 +187,7 @@ test "on a phone held sideways, Next mix-up shows with the verdict and the culpr
   tab.finger_up()
   wait(200ms)
   expect tab.texts(css(".culprit")) == ["Green worms carried its deepest grain 20 rows down."]
-  expect shows_search_whole(tab) and has_tidy_layout(tab, 780, 390)
+  expect shows_reading_whole(tab, 780, 390) and has_tidy_layout(tab, 780, 390)
 
   // The same holds on other phones, and on the left, under the heading.
   for starts_by_wall in [false, true] {
@@ -201,7 +209,8 @@ test "on a phone held sideways, Next mix-up shows with the verdict and the culpr
       tab.press("n")
       wait(200ms)
       expect (width, tab.bounding_box(css(".core")).x < 100.0) == (width, starts_by_wall)
-      expect (width, shows_search_whole(tab), has_tidy_layout(tab, width, height))
+      expect (width, tab.count(css(".words p"))) == (width, 2)
+      expect (width, shows_reading_whole(tab, width, height), has_tidy_layout(tab, width, height))
         == (width, true, true)
     }
   }
@@ -212,16 +221,6 @@ fn core_by_wall(tab: BrowserTab, width: Int, is_right: Bool) {
   tab.point_at(css("canvas"), 2.0, 2.0)
   tab.scroll_by(css("canvas"), if is_right { 2000.0 } else { -2000.0 }, 0.0)
   press_at(tab, if is_right { width - 3 } else { 3 }, 100)
-}
-
-// The button and every sentence lie in the part of the panel that shows.
-pub fn shows_reading_whole(tab: BrowserTab, width: Int, height: Int) -> Bool {
-  (panel, toolbar) = (tab.bounding_box(css(".core")), tab.bounding_box(css(".toolbar")))
-  parts = tab.bounding_boxes(css(".search button, .words p"))
-  parts.size >= 3
-    and parts.all(box => is_inside(box, panel))
-    and is_in_window(panel, width, height)
-    and not panel.overlaps(toolbar)
 }
 
 test "on a small phone, each of twenty mix-ups shows whole, with either coloring, from either wall" {
@@ -262,13 +261,9 @@ test "on the smallest upright phone, a legend doesn't push the controls out of t
   expect controls.size == 6 and controls.all(box => is_in_window(box, 320, 454))
 }
 
-// The panels are in the window and apart, and a fingertip of the bed shows between them.
+// A fingertip of the bed shows between the panels.
 fn leaves_some_bed(tab: BrowserTab, width: Int, height: Int) -> Bool {
-  panels = tab.bounding_boxes(css(".heading, .zoom, .core, .toolbar"))
-  for panel in panels {
-    expect is_in_window(panel, width, height) and panels.count(other => other.overlaps(panel)) == 1
-  }
-
+  panels = panels_in(tab)
   for y in height * 40 / 100..height - 24 by 2 {
     for x in 0..width - 24 by 8 {
       if panels.any(panel => panel.overlaps(BoundingBox {
@@ -295,10 +290,7 @@ fn has_controls_at_hand(tab: BrowserTab, width: Int, height: Int) -> Bool {
   if is_folded { touch(tab, css(".toolbar [aria-expanded]")) }
   controls = tab.bounding_boxes(css(".toolbar :is(button, label):not([aria-expanded])"))
   if is_folded { tab.press("escape") }
-  controls.size == 17
-    and controls.all(
-      box => is_in_window(box, width, height) and controls.count(other => other.overlaps(box)) == 1
-    )
+  controls.size == 17 and are_apart_in_window(controls, width, height)
 }
 
 test "in every window from the smallest up, the reading is whole, and the controls and bed are at hand" {
@@ -321,6 +313,8 @@ test "in every window from the smallest up, the reading is whole, and the contro
   for (width, height) in windows {
     tab.resize(width, height)
     wait(100ms)
+    expect (width, height, has_tidy_layout(tab, width, height, has_core: false))
+      == (width, height, true)
     expect (width, height, leaves_some_bed(tab, width, height)) == (width, height, true)
     expect (width, height, has_controls_at_hand(tab, width, height)) == (width, height, true)
     for is_by_right_wall in [false, true] {
@@ -330,6 +324,7 @@ test "in every window from the smallest up, the reading is whole, and the contro
       wait(100ms)
       expect tab.count(css(".words p")) == 3
       expect (width, height, shows_reading_whole(tab, width, height)) == (width, height, true)
+      expect (width, height, has_tidy_layout(tab, width, height)) == (width, height, true)
       expect (width, height, leaves_some_bed(tab, width, height)) == (width, height, true)
       expect (width, height, has_controls_at_hand(tab, width, height)) == (width, height, true)
       tab.press("c")
