@@ -5,7 +5,7 @@ import ../chronicle { Material }
 import ../draw/palette { Lens }
 import ../record { Kind }
 import ./animals
-import ./core_panel
+import ./coring
 import ./crosshair
 import ./guide
 import ./toolbar { Tool }
@@ -71,7 +71,7 @@ fn run(shortcut: Shortcut) {
     :drop_layer => toolbar.drop_layer()
     :oxygen => toolbar.switch_oxygen()
     :tool(tool) => toolbar.switch_tool(tool)
-    :next_mixup => core_panel.ask_for_mixup()
+    :next_mixup => coring.ask_for_mixup()
     :lens(lens) => toolbar.switch_lens(lens)
     :pause => toolbar.switch_pause()
     :fast => toolbar.switch_speed()

@@ -13,7 +13,6 @@ import ../record { Kind }
 import ../stream { Stream }
 import ../world { World }
 import ./animals
-import ./core_panel
 import ./coring
 import ./heading
 import ./label
@@ -75,8 +74,8 @@ fn obey(edit world: World, seconds: F32) {
   orders = pointer.take_orders()
   stick_tool.work_stick(edit world, orders.stick_path)
 
-  if toolbar.tool != :corer { core_panel.put_away() }
-  viewport.allow_overhang(core_panel.overhang)
+  if toolbar.tool != :corer { coring.put_away() }
+  viewport.allow_overhang(coring.overhang)
   match toolbar.tool {
     :sprinkler => sprinkle(edit world, orders.tap, seconds)
     :corer => work_corer(world, orders.tap, seconds)
@@ -104,9 +103,7 @@ fn work_corer(world: World, tap: Vec2?, seconds: F32) {
     coring.take_at(world.bed, viewport.camera.place_under(pixel))
   }
 
-  if coring.seek_mixups(world.bed) and coring.sample is some(found) {
-    core_panel.bring_into_view(found, world.bed)
-  }
+  coring.seek_mixups(world.bed)
 }
 
 pub view Sea() {
