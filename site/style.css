@@ -101,10 +101,6 @@ main:has(.more) .label { display: none; }
 .swatch-ash { background: conic-gradient(#e2482b 25%, #3f8fe0 0 50%, #f7b521 0 75%, #9b62dc 0); }
 .swatch-shell { background: conic-gradient(#fbf6ea 50%, #f9a3bd 0); }
 .swatch-food { background: #63c947; }
-.swatch-cucumber { background: conic-gradient(#ff9cc0 50%, #ffc94d 0); }
-.swatch-lifter { background: #ff7a5c; }
-.swatch-burier { background: #35e0c0; }
-.swatch-rambler { background: #ffc2d6; }
 .swatch-front { height: 0; border-top: 2px dashed #89f3ff; border-radius: 0; translate: 0 -3px; }
 
 .guide { width: min(640px, 100vw - 24px); max-width: none; background: #06121b; }

@@ -3,10 +3,10 @@ import graphics { Fragment }
 import shading {
   Quad, Rgb, Rgba, Vec2, direction, exp, gray, noise, saturate, smoothstep, srgb, vec2,
 }
-import ../cucumber { Cucumber, Species, gut_size }
+import ../cucumber { Cucumber, gut_size }
 import ../grain { Morsel }
 import ./blob { Blob }
-import ./palette { Lens }
+import ./palette { Lens, skin_hex }
 import ./stage { Stage }
 
 // A body's own x runs from -1 at the tail to 1 at the mouth, and its y runs up from its middle on
@@ -15,11 +15,6 @@ pub data Body { middle: Vec2, forward: Vec2, up: Vec2, bend: F32, stride: F32, s
 
 const thickness: F32 = 0.36
 const leg_length: F32 = 0.16
-
-table skin(species: Species) -> Rgb {
-  :sea_pig   => srgb(0xff9cc0)
-  :sail_tail => srgb(0xffc94d)
-}
 
 pub fn Body.new(cucumber: Cucumber) -> Body {
   // An animal that's turning round is seen end on, so it looks short, but never flat.
@@ -32,7 +27,7 @@ pub fn Body.new(cucumber: Cucumber) -> Body {
     up,
     bend: if cucumber.presence.is_swimming() { cucumber.stride.sin() * 0.25 } else { -0.1 },
     stride: cucumber.stride,
-    skin: skin(cucumber.species),
+    skin: srgb(skin_hex(cucumber.species)),
   }
 }
 

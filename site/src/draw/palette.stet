@@ -1,5 +1,6 @@
-// The colors of grains.
+// The colors of grains, and of the sea cucumbers.
 import shading { Rgb, srgb }
+import ../cucumber { Species }
 import ../grain { Grain, Stuff }
 import ../record { Kind }
 
@@ -47,4 +48,10 @@ pub fn Lens.texel_of(self, grain: Grain) -> u32 {
     :date => date_texels[grain.year % rainbow_years]
     :last_animal => animal_texels[animal_index(grain)]
   }
+}
+
+// A worm has its kind's color, but only one of the two species of sea cucumber does.
+pub table skin_hex(species: Species) -> u32 {
+  :sea_pig   => 0xff9cc0
+  :sail_tail => Kind.cucumber.hex
 }

@@ -1,7 +1,7 @@
 // A switch for each kind of animal, which shows how many of that kind are digging.
 import ../record { Kind }
 import ../world { World }
-import ./toolbar { Swatch }
+import ./swatch { Swatch }
 
 pub var switches = [true; 4]
 var counts: List<Int> = []

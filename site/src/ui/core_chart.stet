@@ -5,6 +5,7 @@ import ../geologist/clue { Clue }
 import ../geologist/dating { Mark, row_of }
 import ../geologist/reading { Reading }
 import ../grain { Stuff }
+import ./swatch { css_color }
 
 // These are in the chart's own units, and a grain is a square of `grain_size`.
 const grain_size = 3
@@ -152,10 +153,5 @@ view TrueYears(core: Core, marks: List<Mark>) {
 }
 
 view Painted(stuff: Stuff, children: view()) {
-  <g
-    class="stuff-{stuff.name}"
-    style.color="rgb({stuff.hex >> 16} {(stuff.hex >> 8) & 0xff} {stuff.hex & 0xff})"
-  >
-    children()
-  </g>
+  <g class="stuff-{stuff.name}" style.color="{css_color(stuff.hex)}">children()</g>
 }

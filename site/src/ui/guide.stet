@@ -2,14 +2,16 @@
 import icons { Icon }
 import widgets/dialog { Dialog }
 import widgets/shortcuts
+import ../draw/palette { skin_hex }
+import ../record { Kind }
 import ./keys
+import ./swatch { SplitSwatch, Swatch }
 
-table Entry | title: Str        | story: Str {
-  cucumber  | "Sea cucumbers"   | "swallow the surface, and leave it in heaps further on."
-  lifter    | "Orange worms"    | "feed deep down, and carry old grains up."
-  burier    | "Green worms"     | "feed near the top, and carry young grains down."
-  rambler   | "Pink worms"      | "tunnel along, and smear grains sideways."
-  front     | "The dashed line" | "is where the oxygen runs out. Nothing below it moves."
+table story(kind: Kind) -> Str {
+  :cucumber => "swallow the surface, and leave it in heaps further on."
+  :lifter   => "feed deep down, and carry old grains up."
+  :burier   => "feed near the top, and carry young grains down."
+  :rambler  => "tunnel along, and smear grains sideways."
 }
 
 var is_open = false
@@ -26,12 +28,23 @@ pub view Guide() {
         </button>
       </header>
       <ul class="entries">
-        for entry in Entry.all {
+        for kind in Kind.all {
           <li>
-            <span class="swatch swatch-{entry.name}"></span>
-            <span><strong>{entry.title}</strong>" {entry.story}"</span>
+            if kind == :cucumber {
+              <SplitSwatch left={skin_hex(:sail_tail)} right={skin_hex(:sea_pig)}/>
+            } else {
+              <Swatch hex={kind.hex}/>
+            }
+            <span><strong>{kind.title}</strong>" {story(kind)}"</span>
           </li>
         }
+        <li>
+          <span class="swatch swatch-front"></span>
+          <span>
+            <strong>"The dashed line"</strong>
+            " is where the oxygen runs out. Nothing below it moves."
+          </span>
+        </li>
       </ul>
       <h3>"Things to try"</h3>
       <ul>

@@ -6,7 +6,8 @@ import ../oxygen { Percent }
 import ../record { Kind }
 import ../world { World }
 import ./stick_tool
-import ./toolbar { Swatch }
+import ./swatch { Swatch }
+import ./toolbar
 
 data Report {
   year: Int,

@@ -175,10 +175,3 @@ view Toggle(label: Str, is_on: Bool, children: view(), on.switch) {
     children()
   </button>
 }
-
-pub view Swatch(hex: u32) {
-  <span
-    class="swatch"
-    style.background-color="rgb({hex >> 16} {(hex >> 8) & 0xff} {hex & 0xff})"
-  ></span>
-}
