@@ -475,3 +475,19 @@ test "scrolling up shows the top of a mound, with 20 rows of water over it" {
   look(tab)
   expect mostly(colors_down(tab, 6, 100, 140), is_ash_gold)
 }
+
+test "the example in README.md gives its words, paused at once or after twenty seconds" {
+  set_time_limit(6m)
+  tab = open_sea(1280, 720, reduces_motion: false)
+  wait(each(0s, 20s))
+  for control in ["Pause", "Take a core"] { tab.click(control) }
+  wait(200ms)
+  expect tab.texts(css(".words p")) == ["All 9 events read in their true order."]
+
+  tab.click("Next mix-up")
+  wait(200ms)
+  expect tab.texts(css(".words p")) == [
+    "The white shell looks older than the violet ash, but it fell 30 years later, in 1,774.",
+    "Green worms carried its deepest grain 20 rows down.",
+  ]
+}
