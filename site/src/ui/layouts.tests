@@ -8,19 +8,17 @@ import ../page_helpers {
 
 with test_tabs
 
+const every_panel = ".heading, .zoom, .core, .toolbar"
+
 fn are_apart_in_window(boxes: [BoundingBox], width: Int, height: Int) -> Bool {
   boxes.all(
     box => is_in_window(box, width, height) and boxes.count(other => other.overlaps(box)) == 1
   )
 }
 
-fn panels_in(tab: BrowserTab) -> List<BoundingBox> {
-  tab.bounding_boxes(css(".heading, .zoom, .core, .toolbar"))
-}
-
 // Every part of the page is inside the window, and none covers another.
 fn has_tidy_layout(tab: BrowserTab, width: Int, height: Int, has_core: Bool = true) -> Bool {
-  panels = panels_in(tab)
+  panels = tab.bounding_boxes(css(every_panel))
   (zoom, buttons) = (tab.bounding_box(css(".zoom")), tab.bounding_boxes(css(".zoom button")))
   panels.size == (if has_core { 4 } else { 3 })
     and are_apart_in_window(panels, width, height)
@@ -263,7 +261,7 @@ test "on the smallest upright phone, a legend doesn't push the controls out of t
 
 // A fingertip of the bed shows between the panels.
 fn leaves_some_bed(tab: BrowserTab, width: Int, height: Int) -> Bool {
-  panels = panels_in(tab)
+  panels = tab.bounding_boxes(css(every_panel))
   for y in height * 40 / 100..height - 24 by 2 {
     for x in 0..width - 24 by 8 {
       if panels.any(panel => panel.overlaps(BoundingBox {

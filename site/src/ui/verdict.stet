@@ -17,15 +17,18 @@ pub fn verdict(marks: [Mark], misreading: Misreading?) -> Text {
     "looks as old as"
   }
 
-  reading = if later.stuff == earlier.stuff {
+  comparison = if later.stuff == earlier.stuff {
     "One fall of {later.stuff.label} {looks} another"
   } else {
     "The {later.stuff.label} {looks} the {earlier.stuff.label}"
   }
 
   (gap, date) = (later.true_year - earlier.true_year, later.true_year.with_commas())
-  if gap == 0 { return "{reading}, but they fell in the same year, {date}." }
-  "{reading}, but it fell {gap.with_noun("year", "years")} later, in {date}."
+  if gap == 0 {
+    return "{comparison}, but they fell in the same year, {date}."
+  }
+
+  "{comparison}, but it fell {gap.with_noun("year", "years")} later, in {date}."
 }
 
 fn accusation(record: Record) -> Text {
